@@ -1,0 +1,28 @@
+// Asking for a shutoff.
+import calls
+import server/backend { Now, User }
+import ../share/plan { Note, Period, Plan }
+import ./job { Job }
+import ./state { State }
+
+// A technician who chose "Now" may take a while to send the request.
+const grace_for_a_past_start = 30m
+const most_days_ahead = 90
+
+// Returns the new job's number.
+export mutation submit(user: User, now: Now, edit db: State, plan: Plan, note: Note) -> Int {
+  check_timely(plan.period, now)
+  number = db.jobs.size() + 1
+  db.jobs.insert(number, Job { technician_id: user.id, plan, note })
+  number
+}
+
+fn check_timely(period: Period, now: Moment) {
+  if period.end <= now or period.start < now - grace_for_a_past_start {
+    fail calls.invalid("That time has already passed. Choose a later one.")
+  }
+
+  if period.start > now + 24h * most_days_ahead {
+    fail calls.invalid("A shutoff can be asked for up to {most_days_ahead} days ahead.")
+  }
+}
