@@ -2,8 +2,7 @@
 import calls
 import server/backend { Now, User }
 import ../share/plan { Note, Period, Plan }
-import ./job { Job }
-import ./state { State }
+import ./state { admit, State }
 
 // A technician who chose "Now" may take a while to send the request.
 const grace_for_a_past_start = 30m
@@ -11,10 +10,9 @@ const most_days_ahead = 90
 
 // Returns the new job's number.
 export mutation submit(user: User, now: Now, edit db: State, plan: Plan, note: Note) -> Int {
+  viewer = admit(user)
   check_timely(plan.period, now)
-  number = db.jobs.size() + 1
-  db.jobs.insert(number, Job { technician_id: user.id, plan, note })
-  number
+  db.add_job(viewer, plan, note)
 }
 
 fn check_timely(period: Period, now: Moment) {

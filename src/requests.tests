@@ -1,19 +1,25 @@
-import time
 import server/scenarios { kill, start }
-import ../share/town { Valve }
-import ./account { joined }
+import ./account { joined, signed_in }
+import ./crew { Crew, hour, plan_for }
 import ./main { play }
+import ./people { invited }
 
-// Hours count from midnight on the day that a scene starts, which is just after 09:00.
-pub fn hour(count: Int) -> Moment { (time.parse("2027-03-01T00:00:00Z") else never) + 1h * count }
+test "only a technician who has a supervisor can request a shutoff" with scenarios {
+  play(() => {
+    (crew, request) = (Crew(), Server.requests.submit(plan_for([:v19]), ""))
+    for person in [crew.sam, crew.cora, signed_in("admin"), joined("mal")] {
+      expect person.send(request) fails e and e.kind is :forbidden
+    }
 
-pub fn plan_for(valves: [Valve], from: Int = 9, to: Int = 11) -> Plan {
-  Plan { valves, period: Period { start: hour(from), end: hour(to) } }
+    expect invited("Ty", :technician).0.send(request) fails e
+      and e.message.contains("no supervisor")
+    expect crew.tess.send(request) == 1
+  })
 }
 
 test "a request is saved once, even if it's sent again after a restart" with scenarios {
   play(() => {
-    tess = joined("Tess")
+    tess = Crew().tess
     request = Server.requests.submit(plan_for([:v19]), "")
     same_call = tess.with_header("idempotency-key", "k1")
     expect same_call.send(request) == 1

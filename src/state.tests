@@ -1,6 +1,6 @@
 // These tests break each rule in `State.rules` on purpose. The mutations never do, so nothing else
 // would notice if a rule were weakened or removed. The same works for a rule that you add.
-import ./requests { plan_for }
+import ./crew { plan_for }
 
 fn is_allowed(user_id: Str, role: Int = 0, make_edit: fn(edit State)) -> Bool {
   before = State {}
@@ -10,14 +10,21 @@ fn is_allowed(user_id: Str, role: Int = 0, make_edit: fn(edit State)) -> Bool {
   tx.broken_rule is none  // It's an Error, whose text() is the rule's message, or else its name.
 }
 
-test "only staff can set someone else's name" {
+test "only an admin sets someone else's name" {
   expect is_allowed("ann", current => current.names.put("ann", "Ann"))
   expect not is_allowed("bo", current => current.names.put("ann", "Ann"))
-  expect is_allowed("bo", Role.staff.rank(), current => current.names.put("ann", "Ann"))
+  expect is_allowed("bo", roles.rank(:admin), current => current.names.put("ann", "Ann"))
 }
 
 test "nobody requests a job in someone else's name" {
   job = Job { technician_id: "ann", plan: plan_for([:v19]), note: "" }
   expect is_allowed("ann", current => current.jobs.put(1, job))
   expect not is_allowed("bo", current => current.jobs.put(1, job))
+}
+
+test "only an admin names a supervisor" {
+  for role in Role.all {
+    expect is_allowed("ann", roles.rank(role), current => current.supervisors.put("ann", "bo"))
+      == (role is :admin)
+  }
 }
