@@ -2,6 +2,15 @@
 
 @palette { color: #0b5fa5 }
 
+:root {
+  --font-size: 16px;
+  --land: light-dark(#f0f2ea, #141b20);
+  --water: light-dark(#1673c4, #4aa3ef);
+  --dry: light-dark(#c25a00, #f9a03f);
+  --other-crew: light-dark(#6b46c1, #b39bf0);
+  --alarm: light-dark(#c81e2c, #ff6672);
+}
+
 .detail { display: block; color: var(--muted-foreground); font-weight: 400 }
 .whoami { color: inherit; text-decoration: none; text-align: end; line-height: 1.2 }
 .wordmark { display: flex; align-items: center; gap: .4rem; color: var(--primary-text); font-weight: 600 }
