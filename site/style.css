@@ -16,6 +16,19 @@
 .wordmark { display: flex; align-items: center; gap: .4rem; color: var(--primary-text); font-weight: 600 }
 .invite { max-width: 30rem }
 
+/* These are for gloved hands. */
+.big { width: 100%; min-height: 3.75rem; font-size: 1.15rem; font-weight: 600; white-space: normal }
+
+.beside-map { display: grid; grid-template-columns: minmax(0, 1fr); gap: 1.25rem; align-items: start }
+@media (min-width: 56rem) {
+  .beside-map { grid-template-columns: minmax(0, 32rem) minmax(0, 1fr); gap: 2rem }
+}
+
+.card.stack { --gap: .6rem }
+.card h2 { margin: 0; font-size: 1.05rem }
+.tally { display: flex; flex-wrap: wrap; gap: .4rem; margin: 0; padding: 0; list-style: none }
+.tally li { margin: 0; padding: .25rem .6rem; border-radius: 8px; background: color-mix(in srgb, #f9a03f 22%, transparent) }
+
 .sign-in { width: 100%; max-width: 24rem; margin-inline: auto }
 .signed-out { visibility: hidden }
 .sign-in-again { width: 26rem; border: 0; background: none; box-shadow: none }

@@ -8,6 +8,9 @@ import ./state { admit, State }
 const grace_for_a_past_start = 30m
 const most_days_ahead = 90
 
+// Says why the caller can't request a shutoff, before they've gone to the trouble of planning one.
+export query why_not(user: User, db: State) -> Text? { db.request_refusal(admit(user)) }
+
 // Returns the new job's number.
 export mutation submit(user: User, now: Now, edit db: State, plan: Plan, note: Note) -> Int {
   viewer = admit(user)

@@ -6,6 +6,7 @@ import ./layout { Plain }
 import ./account_screen
 import ./home_screen
 import ./people_screen
+import ./request_screens
 import ./reset_screens
 import ./sign_in { SignInForm }
 

@@ -31,6 +31,11 @@ pub view Shell(children: view()) in Layout {
       <a class="brand" href="/"><Icon name={icons.droplets}/>"Wendlebrook Water"</a>
       <nav>
         <a href="/" aria-current={current_if("")}><Icon name={icons.map}/>"Today"</a>
+        if @me.role is :technician {
+          <a href="/request" aria-current={current_if("request")}>
+            <Icon name={icons.circle_plus}/>"Request"
+          </a>
+        }
         if @me.role is :admin {
           <a href="/people" aria-current={current_if("people")}>
             <Icon name={icons.users}/>"People"

@@ -1,5 +1,7 @@
 .map { margin: 0; overflow: hidden; border: 1px solid var(--border); border-radius: 14px; background: var(--land) }
-svg { display: block; width: 100%; user-select: none }
+
+/* The padding is for the buttons that zoom. */
+svg { display: block; width: 100%; padding-bottom: 2.25rem; user-select: none }
 text { text-anchor: middle; fill: var(--foreground) }
 
 /* A dry street differs by more than its color: its buildings are filled, and its main is dashed. */

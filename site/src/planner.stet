@@ -1,0 +1,69 @@
+// Where a technician taps valves, picks a time, and sees who would go dry.
+import ../../share/footprint { desks_for }
+import ../../share/plan { Note, Period, Plan, Valves }
+import ../../share/supply { dry_streets }
+import ../../share/town { Valve }
+import ../../share/wording { properties }
+import ./footprint_summary { FootprintSummary }
+import ./network_map { NetworkMap }
+import ./time_picker { TimePicker }
+import ./town_clock { last_quarter_hour, period_text }
+
+pub view Planner(on.send: (Plan, Note)) {
+  var valves: List<Valve> = []
+  var start = last_quarter_hour(Clock.now())
+  var length = 2h
+
+  live period = Period { start: @start, end: @start + @length }
+  live plan = Valves.of(@valves).map(chosen => Plan { valves: chosen, period: @period })
+  live dry = dry_streets(@valves)
+
+  fn toggle(valve: Valve) {
+    if @valves.has(valve) { @valves.retain(other => other != valve) } else { @valves.push(valve) }
+  }
+
+  fn send(note: Note) { await on.send((@plan else return, note)) }
+
+  <div class="beside-map">
+    <div class="map-column">
+      <Selection valves={@valves} on.clear={@valves.clear()}/>
+      <NetworkMap shut={@valves} is_tappable={true} on.tap={toggle(value)}/>
+    </div>
+    <div class="stack">
+      if not @valves.is_empty() {
+        <section class="card stack" aria-label="Who loses supply">
+          <h2>"Who loses supply"</h2>
+          <FootprintSummary dry={@dry}/>
+          <h2>"Who has to sign"</h2>
+          <ol class="desks">
+            for desk in desks_for(@valves) { <li class="badge">{desk.title}</li> }
+          </ol>
+        </section>
+      }
+      <section class="card stack" aria-label="When">
+        <hgroup><h2>"When"</h2><p class="period">{period_text(@period)}</p></hgroup>
+        <TimePicker start={edit @start} length={edit @length}/>
+      </section>
+      <form on.submit={await send(form)}>
+        <label>"Note for the reviewers (optional)" <textarea name="note"></textarea></label>
+        <button class="primary big" disabled={@plan is none}>"Send for approval"</button>
+      </form>
+    </div>
+  </div>
+}
+
+// This keeps one height, so that the diagram below it doesn't move under a finger.
+view Selection(valves: [Valve], on.clear) {
+  <div class="selection">
+    <p role="status">
+      if valves.is_empty() {
+        <strong>"Tap the valves to close"</strong>
+        <small class="detail">"In the order that you'll close them"</small>
+      } else {
+        <strong>"{properties(dry_streets(valves))} would go dry"</strong>
+        <small class="detail">{valves.map(valve => valve.label()).join(" → ")}</small>
+      }
+    </p>
+    <button disabled={valves.is_empty()} on.click={on.clear()}>"Clear"</button>
+  </div>
+}

@@ -1,0 +1,24 @@
+// Requesting a shutoff.
+import router
+import ../../src/requests
+import ./layout { Shell }
+import ./planner { Planner }
+
+view RequestScreen() at "/request" in Shell {
+  live refusal = await Server.requests.why_not()
+
+  <title>"Request a shutoff"</title>
+  <main class="flow">
+    <h1>"Request a shutoff"</h1>
+    if @refusal is some(reason) {
+      <p class="alert warning">{reason}</p>
+    } else {
+      <Planner
+        on.send={
+          _ = await Server.requests.submit(value.0, value.1)
+          router.push("/")
+        }
+      />
+    }
+  </main>
+}

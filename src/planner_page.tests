@@ -1,0 +1,55 @@
+import test_tabs { css, open_blank_tab }
+import server/scenarios
+import ./account { sign_in_by_form }
+import ./crew { Crew }
+import ./main { play }
+
+test "tapping valves shades who goes dry, and names who has to sign" with scenarios, test_tabs {
+  play(() => {
+    tab = Crew().tess.open_tab("/request")
+    expect tab.is_disabled("Send for approval")
+    for valve in ["V9", "V4"] { tab.click("Valve {valve}") }
+    expect tab.is_visible("0 properties would go dry") and tab.count(css(".street.dry")) == 0
+    expect tab.texts(css(".desks li")) == ["Supervisor", "Control room"]
+
+    tab.click("Valve V7")
+    expect tab.is_visible("7 properties would go dry") and tab.is_visible("V9 → V4 → V7")
+    expect tab.texts(css(".street.dry .street-name")) == ["School Lane"]
+    expect tab.count(css(".street.dry .walls")) == 7
+    expect tab.texts(css(".valve.shut")) == ["V4", "V7", "V9"]
+    expect tab.texts(css(".tally li"))
+      == ["6 homes", "1 school: St Anne's Primary", "1 hydrant: H2"]
+    expect tab.texts(css(".desks li"))
+      == ["Supervisor", "Customer liaison", "Fire service", "Control room"]
+
+    tab.press_in("Valve V4", "enter")
+    expect tab.is_visible("V9 → V7") and tab.count(css(".street.dry")) == 0
+  })
+}
+
+test "a time is picked without typing, and is the town's on any device" with scenarios, test_tabs {
+  play(() => {
+    (_, tab) = (Crew(), open_blank_tab())
+    tab.set_time_zone("Asia/Tokyo")
+    tab.visit("/request")
+    sign_in_by_form(tab, "tess", "a-password")
+    expect tab.is_visible("Mon 1 Mar, 09:00 to 11:00")
+    tab.click("Tonight")
+    expect tab.is_visible("Mon 1 Mar, 23:00 to Tue 2 Mar, 01:00")
+    for button in ["Tomorrow", "A day later", "Start later", "Shorter"] { tab.click(button) }
+    expect tab.is_visible("Wed 3 Mar, 09:15 to 10:45") and tab.is_visible("1 h 30 min")
+
+    // The clocks have gone forward by then.
+    tab.type(css("input[type=date]"), "2027-04-01")
+    expect tab.is_visible("Thu 1 Apr, 09:15 to 10:45")
+  })
+}
+
+test "a time that has passed is explained, and the valves stay chosen" with scenarios, test_tabs {
+  play(() => {
+    tab = Crew().tess.open_tab("/request")
+    for button in ["Valve V19", "A day earlier", "Send for approval"] { tab.click(button) }
+    expect tab.is_visible("That time has already passed. Choose a later one.")
+    expect tab.texts(css(".valve.shut")) == ["V19"]
+  })
+}
