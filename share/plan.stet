@@ -21,3 +21,6 @@ pub fn has_no_repeats(valves: [Valve]) -> Bool {
 pub data Plan { valves: Valves, period: Period }
 
 pub type Note = Text where it.char_count() <= 500, "Keep it to 500 characters."
+
+pub type Reason = Text
+  where not it.is_blank() and it.char_count() <= 500, "Give a reason, in up to 500 characters."

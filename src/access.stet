@@ -1,4 +1,4 @@
-// Who may see and do what. The table of jobs is private, so queries and mutations get their rows
+// Who may see and do what. The tables of jobs are private, so queries and mutations get their rows
 // from these functions, and don't test the caller themselves.
 part of state
 
@@ -24,10 +24,51 @@ pub fn State.request_refusal(self, viewer: Viewer) -> Text? {
   none
 }
 
-// Returns the new job's number.
-pub fn State.add_job(edit self, viewer: Viewer, plan: Plan, note: Note) -> Int {
+// ## Reading
+// Colleagues all see every job, since each has to plan around the others.
+
+pub fn State.job(self, _viewer: Viewer, number: Int) -> Job {
+  @jobs.get(number) else fail calls.not_found("There's no job with that number.")
+}
+
+pub fn State.history_of(self, _viewer: Viewer, number: Int) -> List<Entry> {
+  @history.all().under(number).values()
+}
+
+// ## Reviewing
+
+// The desk that the viewer speaks for on this job, if it needs them.
+pub fn State.desk_of(self, viewer: Viewer, job: Job) -> Desk? {
+  if viewer.id == job.technician_id { return none }
+  desk: Desk = match viewer.role {
+    :supervisor if @supervisors.get(job.technician_id) == viewer.id => :supervisor
+    :liaison => :liaison
+    :fire => :fire
+    :control => :control
+    else => return none
+  }
+
+  if desks_for(job.plan.valves).has(desk) { desk } else { none }
+}
+
+pub fn State.desk_to_review(self, viewer: Viewer, job: Job) -> Desk {
+  @desk_of(viewer, job) else fail calls.forbidden("This request isn't yours to review.")
+}
+
+// ## Saving
+
+pub fn State.number_for_new_job(self, viewer: Viewer) -> Int {
   if @request_refusal(viewer) is some(reason) { fail calls.forbidden(reason) }
   number = @jobs.size() + 1
-  @jobs.insert(number, Job { technician_id: viewer.id, plan, note })
+  if @jobs.has(number) { panic("jobs are numbered from 1, and never removed") }
   number
+}
+
+pub fn State.save_job(edit self, viewer: Viewer, now: Moment, number: Int, job: Job, event: Event) {
+  @jobs.put(number, job)
+  @history.insert((number, @history.count_under(number)), Entry {
+    at: now,
+    person_id: viewer.id,
+    event,
+  })
 }

@@ -1,10 +1,15 @@
 // The people and the plans that the scenes share.
+import calls { ExportCall, Seen }
 import time
 import server/scenarios { TestClient }
 import ../share/plan { Period, Plan }
+import ../share/status { Status }
 import ../share/town { Valve }
 import ./account { signed_in }
+import ./jobs
 import ./people { invited }
+import ./requests { Request }
+import ./reviews
 
 // Tess and Theo are technicians, and Sam supervises both. Lia is customer liaison, Finn is the fire
 // service's contact, and Cora is in the control room.
@@ -40,4 +45,33 @@ pub fn hour(count: Int) -> Moment { (time.parse("2027-03-01T00:00:00Z") else nev
 
 pub fn plan_for(valves: [Valve], from: Int = 9, to: Int = 11) -> Plan {
   Plan { valves, period: Period { start: hour(from), end: hour(to) } }
+}
+
+// The valves that isolate some streets. Mill Lane has only homes, and School Lane has a school and
+// a hydrant.
+pub const mill_lane: List<Valve> = [:v9, :v12, :v14]
+pub const school_lane: List<Valve> = [:v4, :v7, :v9]
+
+// Requests a shutoff, and returns its number.
+pub fn ask(person: TestClient, valves: [Valve], from: Int = 9, to: Int = 11) -> Int {
+  person.send(Server.requests.submit(plan_for(valves, from, to), ""))
+}
+
+pub fn seen_by(person: TestClient, job: Int) -> Seen<Request> {
+  Seen.of(person.send(Server.jobs.detail(job)).summary.request)
+}
+
+// The call that signs a request as it is now.
+pub fn signing(person: TestClient, job: Int) -> ExportCall<()> {
+  Server.reviews.sign(seen_by(person, job))
+}
+
+pub fn status(person: TestClient, job: Int) -> Status {
+  person.send(Server.jobs.detail(job)).summary.status
+}
+
+// What the person is told, or "" if the call works.
+pub fn refusal<T: Owned>(person: TestClient, call: ExportCall<T>) -> Text {
+  _ = person.send(call) catch error { return error.message }
+  ""
 }

@@ -1,4 +1,47 @@
 // A job is one shutoff, from its request until its last valve is open again.
-import ../share/plan { Note, Plan }
+import ../share/footprint { Desk, desks_for }
+import ../share/plan { Note, Plan, Reason }
 
-pub data Job { technician_id: Text, plan: Plan, note: Note }
+pub data Signature { desk: Desk, person_id: Text, at: Moment }
+pub data Objection { desk: Desk, person_id: Text, reason: Reason }
+
+pub data Job {
+  technician_id: Text,
+  plan: Plan,  // what's being asked for
+  note: Note,
+  signatures: List<Signature> = [],  // for `plan`
+  objection: Objection? = none,      // why `plan` was sent back
+  permit: Plan? = none,              // what the control room has approved
+}
+
+pub fn Job.is_signed_by(self, desk: Desk) -> Bool {
+  @signatures.any(signature => signature.desk == desk)
+}
+
+// The desks that have yet to sign, with the control room last.
+pub fn Job.unsigned_desks(self) -> List<Desk> {
+  desks_for(@plan.valves).filter(desk => not @is_signed_by(desk))
+}
+
+pub fn Job.is_in_review(self, now: Moment) -> Bool { @why_not_in_review(now) is none }
+
+pub fn Job.why_not_in_review(self, now: Moment) -> Text? {
+  if @objection is not none { return "This request has been sent back to its technician." }
+  if @is_signed_by(:control) { return "This request has already been approved." }
+  if @plan.period.end <= now { return "The time that was asked for has passed." }
+  none
+}
+
+pub fn Job.signing_refusal(self, desk: Desk, person_id: Str, now: Moment) -> Text? {
+  if @why_not_in_review(now) is some(reason) { return reason }
+  if @signatures.any(signature => signature.person_id == person_id) {
+    return "You've already signed this request."
+  }
+
+  if @is_signed_by(desk) { return "A colleague has already signed for your desk." }
+  if desk is :control and @unsigned_desks().any(other => other is not :control) {
+    return "The control room signs last, and someone else has yet to sign."
+  }
+
+  none
+}

@@ -2,11 +2,20 @@
 import calls
 import server/backend { Now, User }
 import ../share/plan { Note, Period, Plan }
+import ./job { Job }
 import ./state { admit, State }
 
 // A technician who chose "Now" may take a while to send the request.
 const grace_for_a_past_start = 30m
 const most_days_ahead = 90
+
+// A request as someone saw it when they decided. Their screen may be out of date, so the page sends
+// this in place of a number, and the mutation refuses if any of it has changed.
+pub data Request { number: Int, plan: Plan, note: Note }
+
+pub fn Request.new(number: Int, job: Job) -> Request {
+  Request { number, plan: job.plan, note: job.note }
+}
 
 // Says why the caller can't request a shutoff, before they've gone to the trouble of planning one.
 export query why_not(user: User, db: State) -> Text? { db.request_refusal(admit(user)) }
@@ -14,8 +23,10 @@ export query why_not(user: User, db: State) -> Text? { db.request_refusal(admit(
 // Returns the new job's number.
 export mutation submit(user: User, now: Now, edit db: State, plan: Plan, note: Note) -> Int {
   viewer = admit(user)
+  number = db.number_for_new_job(viewer)
   check_timely(plan.period, now)
-  db.add_job(viewer, plan, note)
+  db.save_job(viewer, now, number, Job { technician_id: viewer.id, plan, note }, :requested(plan))
+  number
 }
 
 fn check_timely(period: Period, now: Moment) {

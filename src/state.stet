@@ -7,20 +7,26 @@ import server/backend { User }
 import server/members
 import server/saved_state
 import server/store
-import ../share/plan { Note, Plan }
+import ../share/event { Event }
+import ../share/footprint { Desk, desks_for }
 import ../share/role { Role }
 import ./job { Job }
+import ./job_rules { Actor }
 import ./roles
 
 // A form shows the message that follows each `where`.
 pub type UserName = Text
   where not it.is_blank() and it.char_count() <= 100, "Enter a name of up to 100 characters."
 
+// One line of a job's history.
+pub data Entry { at: Moment, person_id: Text, event: Event }
+
 pub type State {
   // By user id. Show these to others, and not email addresses.
   pub names: store.Table<Text, UserName> = store.Table(),
   pub supervisors: store.Table<Text, Text> = store.Table(),  // by their technician's id
   jobs: store.Table<Int, Job> = store.Table(),               // by number, from 1
+  history: store.Table<(Int, Int), Entry> = store.Table(),   // by job, and then in order
 }
 
 pub State is store.Tables
@@ -46,7 +52,7 @@ pub State is saved_state.Stored {
   // nothing is saved. To add a rule, copy one of these, and test it in state.tests.
   fn rules(before: State, after: State, edit tx: saved_state.Tx) {
     // A new table won't compile until it's listed here. Give it a rule, or write `name: _`.
-    State { names, supervisors, jobs } = after
+    State { names, supervisors, jobs, history } = after
 
     is_admin = tx.role >= roles.rank(:admin)
     only_own_name = names.all_changes(before.names, (member_id, _, _) => member_id == tx.user_id)
@@ -56,6 +62,47 @@ pub State is saved_state.Stored {
     tx.guard_rule("only an admin names a supervisor", is_admin or same_supervisors)
 
     is_own = jobs.all_new_values(before.jobs, job => job.technician_id, id => id == tx.user_id)
-    tx.guard_rule("nobody requests a job in someone else's name", is_own)
+    kept_own = tx.keeps_rule("nobody requests a job in someone else's name", is_own)
+    proved require kept_own
+
+    is_recorded = jobs.all_changes(before.jobs, (number, _, _) => {
+      history.count_under(number) > before.history.count_under(number)
+    })
+
+    kept_recorded = tx.keeps_rule("every change to a job is in its history", is_recorded)
+    proved require kept_recorded
+
+    is_fixed = history.all_old_rows(before.history, _ => false)
+    kept_fixed = tx.keeps_rule("the history is never edited", is_fixed)
+    proved require kept_fixed
+
+    approval_rules(before, after, edit tx)
   }
+}
+
+fn approval_rules(before: State, after: State, edit tx: saved_state.Tx) {
+  actor = Actor { id: tx.user_id, role: roles.with_rank(tx.role), now: tx.now }
+  are_genuine = every_change(before, after, (was, job) => {
+    job_rules.signatures_are_genuine(was, job, actor, before.supervisors.get(job.technician_id))
+  })
+
+  kept_genuine = tx.keeps_rule("a reviewer signs only for their own desk, and once", are_genuine)
+  proved require kept_genuine
+
+  is_sent_back = every_change(before, after, job_rules.change_needs_new_signatures)
+  kept_sent_back = tx.keeps_rule("changing a request's valves or time sends it back", is_sent_back)
+  proved require kept_sent_back
+
+  is_signed = every_change(before, after, job_rules.permit_is_signed_for)
+  kept_signed = tx.keeps_rule("approval takes every desk, with the control room last", is_signed)
+  proved require kept_signed
+}
+
+// Tests a rule on each job that has changed. A new one is compared with a bare request, and none
+// may be removed.
+fn every_change(before: State, after: State, rule: fn(Job, Job) -> Bool) -> Bool {
+  after.jobs.all_changes(before.jobs, (_, was, changed) => {
+    job = changed else return false
+    rule(was else Job { technician_id: job.technician_id, plan: job.plan, note: job.note }, job)
+  })
 }

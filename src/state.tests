@@ -1,30 +1,110 @@
 // These tests break each rule in `State.rules` on purpose. The mutations never do, so nothing else
-// would notice if a rule were weakened or removed. The same works for a rule that you add.
-import ./crew { plan_for }
+// would notice if a rule were weakened or removed.
+import ../share/footprint { Desk }
+import ./crew { hour, mill_lane, plan_for, school_lane }
+import ./job { Signature }
 
-fn is_allowed(user_id: Str, role: Int = 0, make_edit: fn(edit State)) -> Bool {
-  before = State {}
-  var after = copy before, tx = saved_state.fake_tx(user_id, Moment.epoch(), role)
-  make_edit(edit after)
-  saved_state.run_rules(before, after, edit tx)
-  tx.broken_rule is none  // It's an Error, whose text() is the rule's message, or else its name.
+table role_of(person_id: Str) -> Role {
+  "tess" or "theo" => :technician
+  "sam" or "sue"   => :supervisor
+  "cora"           => :control
+  "ada"            => :admin
+  else             => :newcomer
 }
 
-test "only an admin sets someone else's name" {
-  expect is_allowed("ann", current => current.names.put("ann", "Ann"))
-  expect not is_allowed("bo", current => current.names.put("ann", "Ann"))
-  expect is_allowed("bo", roles.rank(:admin), current => current.names.put("ann", "Ann"))
+// Returns the name of the rule that the edit breaks, or "" if it's allowed.
+fn broken_rule(before: State, person_id: Str, now: Moment, make_edit: fn(edit State)) -> Text {
+  var after = copy before, tx = saved_state.fake_tx(person_id, now, roles.rank(role_of(person_id)))
+  make_edit(edit after)
+  saved_state.run_rules(before, after, edit tx)
+  if tx.broken_rule is some(rule) { "{rule.text()}" } else { "" }
+}
+
+// Sam supervises Tess, whose job is number 1.
+fn state_with(job: Job) -> State {
+  var db = State {}
+  db.supervisors.put("tess", "sam")
+  force(edit db, 1, job, "tess")
+  db
+}
+
+// Saves a job and a line of its history, with none of the mutations' checks.
+fn force(edit db: State, number: Int, job: Job, person_id: Str) {
+  db.jobs.put(number, job)
+  entry = Entry { at: hour(9), person_id, event: :requested(job.plan) }
+  db.history.insert((number, db.history.count_under(number)), entry)
+}
+
+fn broken_by(person_id: Str, was: Job, job: Job, at: Int = 9) -> Text {
+  broken_rule(state_with(was), person_id, hour(at), db => force(edit db, 1, job, person_id))
+}
+
+fn signed(signers: [(Desk, Str)]) -> Job {
+  signatures = signers.map(((desk, person_id)) => Signature { desk, person_id, at: hour(9) })
+  Job { technician_id: "tess", plan: plan_for(mill_lane), note: "", signatures }
+}
+
+fn requested() -> Job { signed([]) }
+fn supervised() -> Job { signed([(:supervisor, "sam")]) }
+
+fn approved() -> Job {
+  Job { ..signed([(:supervisor, "sam"), (:control, "cora")]), permit: plan_for(mill_lane) }
+}
+
+test "only an admin sets someone else's name, or names a supervisor" {
+  expect broken_rule(State {}, each("tess", "ada"), hour(9), db => db.names.put("tess", "T")) == ""
+  expect broken_rule(State {}, "cora", hour(9), db => db.names.put("tess", "T")).contains("name")
+  expect broken_rule(State {}, "ada", hour(9), db => db.supervisors.put("tess", "sue")) == ""
+  expect broken_rule(
+    State {},
+    each("tess", "sue"),
+    hour(9),
+    db => db.supervisors.put("tess", "sue"),
+  ).contains("supervisor")
 }
 
 test "nobody requests a job in someone else's name" {
-  job = Job { technician_id: "ann", plan: plan_for([:v19]), note: "" }
-  expect is_allowed("ann", current => current.jobs.put(1, job))
-  expect not is_allowed("bo", current => current.jobs.put(1, job))
+  expect broken_rule(State {}, "tess", hour(9), db => force(edit db, 1, requested(), "tess")) == ""
+  expect broken_rule(State {}, "theo", hour(9), db => force(edit db, 1, requested(), "theo"))
+    .contains("else's name")
 }
 
-test "only an admin names a supervisor" {
-  for role in Role.all {
-    expect is_allowed("ann", roles.rank(role), current => current.supervisors.put("ann", "bo"))
-      == (role is :admin)
-  }
+test "a signature is its signer's own, for their own desk" {
+  rule = "signs only for their own desk"
+  expect broken_by("sam", requested(), supervised()) == ""
+  expect broken_by(each("tess", "cora", "ada"), requested(), supervised()).contains(rule)
+  expect broken_by("sue", requested(), signed([(:supervisor, "sue")])).contains(rule)
+  expect broken_by("sam", requested(), signed([(:fire, "sam")])).contains(rule)
+  expect broken_by("cora", signed([(:fire, "cora")]), signed([(:fire, "cora"), (:control, "cora")]))
+    .contains(rule)
+
+  own = Job { ..signed([(:control, "cora")]), technician_id: "cora" }
+  expect broken_by("cora", Job { ..own, signatures: [] }, own).contains(rule)
+}
+
+test "signatures don't outlast a change of valves or time" {
+  plan = each(plan_for([:v19]), plan_for(mill_lane, to: 12))
+  expect broken_by("tess", supervised(), Job { ..requested(), plan }) == ""
+  expect broken_by("tess", supervised(), Job { ..supervised(), plan }).contains("sends it back")
+}
+
+test "a permit needs every signature, with the control room's last" {
+  rule = "every desk"
+  expect broken_by("cora", supervised(), approved()) == ""
+  expect broken_by("cora", supervised(), Job { ..supervised(), permit: approved().permit })
+    .contains(rule)
+  expect broken_by("sam", signed([(:control, "cora")]), approved()).contains(rule)
+  expect broken_by("cora", supervised(), Job { ..approved(), permit: plan_for([:v19]) })
+    .contains(rule)
+
+  plan = plan_for(school_lane)
+  expect broken_by("cora", Job { ..supervised(), plan }, Job { ..approved(), plan, permit: plan })
+    .contains(rule)
+}
+
+test "every change is in the history, which is never edited" {
+  before = state_with(requested())
+  expect broken_rule(before, "sam", hour(9), db => db.jobs.put(1, supervised())).contains("history")
+  expect broken_rule(before, "ada", hour(9), db => db.history.remove((1, 0))).contains("history")
+  expect broken_rule(before, "ada", hour(9), db => db.jobs.remove(1)) != ""
 }

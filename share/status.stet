@@ -1,0 +1,7 @@
+// Where a job stands. It's worked out from the job and the time, and never saved.
+pub table Status | label: Str          | tone: Literal {
+  in_review      | "Awaiting approval" | "primary"
+  sent_back      | "Sent back"         | "warning"
+  lapsed         | "Lapsed"            | "warning"
+  approved       | "Approved"          | "success"
+}

@@ -1,0 +1,42 @@
+// How a job may change. `State.rules` tests each of these on the job as it was and as it is.
+// They share no helpers with the mutations, apart from the model of the network, so that one slip
+// can't loosen both.
+import ../share/footprint { Desk, desks_for }
+import ../share/role { Role }
+import ./job { Job }
+
+// Who is making a change, and when.
+pub data Actor { id: Text, role: Role, now: Moment }
+
+pub fn signatures_are_genuine(was: Job, job: Job, actor: Actor, supervisor_id: Text?) -> Bool {
+  job.signatures.all(signature => {
+    was.signatures.has(signature)
+      or (signature.person_id == actor.id
+        and speaks_for(signature.desk, actor.role, supervisor_id == actor.id)
+        and actor.id != job.technician_id
+        and was.signatures.all(earlier => earlier.person_id != actor.id))
+  })
+}
+
+table speaks_for(desk: Desk, role: Role, is_their_supervisor: Bool) -> Bool {
+  :supervisor | :supervisor | true => true
+  :liaison    | :liaison    | _    => true
+  :fire       | :fire       | _    => true
+  :control    | :control    | _    => true
+  _           | _           | _    => false
+}
+
+pub fn change_needs_new_signatures(was: Job, job: Job) -> Bool {
+  job.plan == was.plan or job.signatures.is_empty()
+}
+
+pub fn permit_is_signed_for(was: Job, job: Job) -> Bool {
+  permit = job.permit else return true
+  if job.permit == was.permit { return true }
+
+  permit == was.plan
+    and has_signed(job, :control)
+    and desks_for(permit.valves).all(desk => desk is :control or has_signed(was, desk))
+}
+
+fn has_signed(job: Job, desk: Desk) -> Bool { job.signatures.any(it => it.desk == desk) }

@@ -1,0 +1,37 @@
+// Signing a request, or sending it back.
+import calls { Seen }
+import server/backend { Now, User }
+import ../share/plan { Reason }
+import ./job { Objection, Signature }
+import ./requests { Request }
+import ./state { admit, State }
+
+export mutation sign(user: User, now: Now, edit db: State, seen: Seen<Request>) {
+  (viewer, number) = (admit(user), seen.value.number)
+  var job = db.job(viewer, number)
+  desk = db.desk_to_review(viewer, job)
+  seen.check_unchanged(Request(number, job))
+  if job.signing_refusal(desk, viewer.id, now) is some(reason) { fail calls.invalid(reason) }
+
+  job.signatures.push(Signature { desk, person_id: viewer.id, at: now })
+  if desk is :control { job.permit = job.plan }
+  db.save_job(viewer, now, number, job, :signed(desk))
+}
+
+export mutation send_back(
+  user: User,
+  now: Now,
+  edit db: State,
+  seen: Seen<Request>,
+  reason: Reason,
+) {
+  (viewer, number) = (admit(user), seen.value.number)
+  var job = db.job(viewer, number)
+  desk = db.desk_to_review(viewer, job)
+  seen.check_unchanged(Request(number, job))
+  if job.why_not_in_review(now) is some(why_not) { fail calls.invalid(why_not) }
+
+  job.signatures.clear()
+  job.objection = Objection { desk, person_id: viewer.id, reason }
+  db.save_job(viewer, now, number, job, :sent_back(desk, reason))
+}
