@@ -1,5 +1,6 @@
 // Phrases that both the page and the server's refusals use.
 import ./footprint { property_count }
+import ./supply { dry_streets }
 import ./town { Street, Valve }
 
 pub fn listed(items: [Text]) -> Text {
@@ -14,4 +15,16 @@ pub fn properties(streets: [Street]) -> Text {
   property_count(streets).with_noun("property", "properties")
 }
 
+// A job goes by the streets that it cuts off.
+pub fn job_title(valves: [Valve]) -> Text {
+  dry = dry_streets(valves)
+  match dry.size {
+    0 => "{valve_names(valves)}, nobody cut off"
+    1 | 2 => street_names(dry)
+    else => "{dry[0].title} and {dry.size - 1} more streets"
+  }
+}
+
+expect job_title([:v3]) == "V3, nobody cut off"
+expect job_title([:v14, :v15]) == "Ferry Road and 4 more streets"
 expect valve_names([:v3]) == "V3" and valve_names([:v3, :v1, :v2]) == "V3, V1 and V2"

@@ -21,8 +21,16 @@
 
 .beside-map { display: grid; grid-template-columns: minmax(0, 1fr); gap: 1.25rem; align-items: start }
 @media (min-width: 56rem) {
-  .beside-map { grid-template-columns: minmax(0, 32rem) minmax(0, 1fr); gap: 2rem }
+  .beside-map { grid-template-columns: minmax(0, 32rem) minmax(0, 1fr); column-gap: 2rem }
+
+  /* On a phone, what there is to decide comes before the diagram. */
+  .map-last { grid-template-rows: auto 1fr }
+  .map-last > :nth-child(2) { grid-area: 1 / 1 / 3 }
 }
+
+blockquote { overflow-wrap: anywhere; white-space: pre-line }
+header > .job-status { padding: .4rem .8rem; font-size: 1rem }
+.pair { display: grid; grid-auto-columns: 1fr; grid-auto-flow: column; gap: .6rem }
 
 .card.stack { --gap: .6rem }
 .card h2 { margin: 0; font-size: 1.05rem }

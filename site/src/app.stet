@@ -5,6 +5,7 @@ import site
 import ./layout { Plain }
 import ./account_screen
 import ./home_screen
+import ./job_screen
 import ./people_screen
 import ./request_screens
 import ./reset_screens

@@ -15,8 +15,8 @@ view RequestScreen() at "/request" in Shell {
     } else {
       <Planner
         on.send={
-          _ = await Server.requests.submit(value.0, value.1)
-          router.push("/")
+          number = await Server.requests.submit(value.0, value.1)
+          router.push("/jobs/{number}")
         }
       />
     }

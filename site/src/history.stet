@@ -1,0 +1,31 @@
+// All that has happened to a job, newest first.
+import ../../share/event { Event }
+import ../../share/plan { Plan }
+import ../../share/wording { valve_names }
+import ../../src/jobs { Happening }
+import ./town_clock { day_and_clock, period_text }
+
+pub view History(happenings: List<Happening>) {
+  <section class="card stack">
+    <h2>"History"</h2>
+    <ol class="history">
+      for i, happening in happenings.reversed() key i {
+        <li>
+          <time>{day_and_clock(happening.stamp.at)}</time>
+          <span>"{happening.stamp.name} {describe(happening.event)}"</span>
+        </li>
+      }
+    </ol>
+  </section>
+}
+
+fn describe(event: Event) -> Text {
+  match event {
+    :requested(plan) => "asked to close {plan_text(plan)}"
+    :signed(:control) => "gave the control room's approval"
+    :signed(desk) => "signed as {desk.title.lower_ascii()}"
+    :sent_back(_, reason) => "sent it back: {reason}"
+  }
+}
+
+fn plan_text(plan: Plan) -> Text { "{valve_names(plan.valves)} on {period_text(plan.period)}" }

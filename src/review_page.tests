@@ -1,0 +1,64 @@
+import test_tabs { css }
+import server/scenarios { becomes_true, wait }
+import ./account { joined }
+import ./crew { Crew, ask, mill_lane, school_lane }
+import ./main { play }
+
+test "a request goes from the street to approval, and each screen follows"
+    with scenarios, test_tabs {
+  play(() => {
+    crew = Crew()
+    tess = crew.tess.open_tab("/request")
+    tess.click("Valve V17")
+    tess.type("Note for the reviewers (optional)", "Loud at the stop tap.")
+    tess.click("Send for approval")
+    expect tess.is_visible("Job 1: Willow Drive and Heron Close") and not tess.is_visible("Approve")
+
+    (sam, cora) = (crew.sam.open_tab("/jobs/1"), crew.cora.open_tab("/jobs/1"))
+    expect sam.is_visible("Mon 1 Mar, 09:00 to 11:00 · Tess")
+      and sam.is_visible("Loud at the stop tap.")
+    expect sam.texts(css(".tally li")) == ["15 homes"]
+      and sam.count(css(".street.dry .walls")) == 15
+    expect cora.texts(css(".approvals small")) == ["Not signed", "Signs last"]
+    expect not cora.is_visible("Approve")
+    sam.click("Approve")
+    wait(5s)
+    cora.click("Approve")
+
+    expect becomes_true(5s, () => tess.is_visible("Approved"))
+    expect tess.texts(css(".approvals small"))
+      == ["Signed by Sam, Mon 1 Mar, 09:00", "Signed by Cora, Mon 1 Mar, 09:00"]
+    expect tess.texts(css(".history span")) == [
+      "Cora gave the control room's approval",
+      "Sam signed as supervisor",
+      "Tess asked to close V17 on Mon 1 Mar, 09:00 to 11:00",
+    ]
+  })
+}
+
+test "a reviewer sends a request back, and has to say why" with scenarios, test_tabs {
+  play(() => {
+    crew = Crew()
+    lia = crew.lia.open_tab("/jobs/{ask(crew.tess, school_lane)}")
+    lia.click("Send back")
+    lia.type("What has to change?", " ")
+    lia.click("Send it back")
+    expect lia.is_visible("Give a reason, in up to 500 characters.")
+    lia.type("What has to change?", "After 16:00, please.")
+    lia.click("Send it back")
+    expect crew.tess.open_tab("/jobs/1")
+      .is_visible("Sent back by Lia (Customer liaison): After 16:00, please.")
+  })
+}
+
+test "a newcomer is told to ask for a role, and a wrong number is explained"
+    with scenarios, test_tabs {
+  play(() => {
+    crew = Crew()
+    _ = ask(crew.tess, mill_lane)
+    expect joined("mal")
+      .open_tab("/jobs/1")
+      .is_visible("You've joined. Now ask your admin to give you a role.")
+    expect crew.sam.open_tab("/jobs/2").is_visible("There's no job with that number.")
+  })
+}
