@@ -1,0 +1,122 @@
+// Whether a plan can go ahead beside other crews' work. The page asks as a technician taps, and the
+// server asks again before it saves anything.
+import ./plan { Period, Plan }
+import ./supply { is_dry }
+import ./town { Street, Valve }
+import ./wording { listed, properties, street_names, valve_names }
+
+// Valves that another job may have shut, and when. An overrun has no end.
+pub data Hold { number: Int, valves: List<Valve>, start: Moment, end: Moment? }
+
+pub fn Hold.of(number: Int, plan: Plan) -> Hold {
+  Hold { number, valves: plan.valves, start: plan.period.start, end: plan.period.end }
+}
+
+pub fn Hold.covers(self, moment: Moment) -> Bool { @start <= moment and @ends_after(moment) }
+
+pub fn Hold.overlaps(self, period: Period) -> Bool {
+  @start < period.end and @ends_after(period.start)
+}
+
+fn Hold.ends_after(self, moment: Moment) -> Bool {
+  if @end is some(end) { moment < end } else { true }
+}
+
+// The other jobs that are in the way, the streets that nobody signed for, and the valves that two
+// crews would both be turning.
+pub data Clash { jobs: List<Int>, streets: List<Street>, valves: List<Valve> }
+
+// Returns the first clash in what's left of the plan's time.
+pub fn clash_for(plan: Plan, holds: [Hold], now: Moment) -> Clash? {
+  moments_to_test(plan.period, holds, now)
+    .filter_map(moment => clash_among(plan.valves, holds_at(moment, holds)))
+    .first()
+}
+
+// Work only gets busier when a job starts, so those are the moments that matter.
+pub fn moments_to_test(period: Period, holds: [Hold], now: Moment) -> List<Moment> {
+  first = max(period.start, now)
+  var moments = holds.map(hold => hold.start).filter(start => first < start and start < period.end)
+  moments.push(first)
+  moments.sorted()
+}
+
+pub fn holds_at(moment: Moment, holds: [Hold]) -> List<Hold> {
+  holds.filter(hold => hold.covers(moment))
+}
+
+// Returns the clash, if there is one, with jobs that are all at work together.
+pub fn clash_among(valves: [Valve], others: [Hold]) -> Clash? {
+  claim (result is none)
+    == (not (any street: Street { is_stranded(street, valves, others) })
+      and every other in others { not shares_a_valve(other, valves) })
+
+  streets = stranded_streets(valves, others)
+  sharing = others.filter(other => shares_a_valve(other, valves))
+  if not streets.is_empty() {
+    return Clash { jobs: jobs_to_blame(valves, others), streets, valves: [] }
+  }
+
+  if sharing.is_empty() { return none }
+  shared = valves.filter(valve => sharing.any(other => other.valves.has(valve)))
+  Clash { jobs: sharing.map(other => other.number), streets: [], valves: shared }
+}
+
+pub fn shares_a_valve(other: Hold, valves: [Valve]) -> Bool {
+  valves.any(valve => other.valves.has(valve))
+}
+
+fn stranded_streets(valves: [Valve], others: [Hold]) -> List<Street> {
+  Street.all.filter(street => is_stranded(street, valves, others))
+}
+
+// Whether closing `valves` could leave the street dry with nobody having signed for it.
+//
+// A job that signed for the street is no excuse, since it may start late or finish early. So the
+// worst case is that all the jobs that didn't sign for it are at work, and none of those that did.
+pub fn is_stranded(street: Street, valves: [Valve], others: [Hold]) -> Bool {
+  shut = worst_case(street, valves, others)
+
+  // An overrun can put two other jobs at odds, which isn't held against work across town.
+  is_extra(street, valves, shut)
+    and valves.any(
+      valve => is_extra(valve.one_side, valves, shut) or is_extra(valve.other_side, valves, shut)
+    )
+}
+
+pub fn worst_case(street: Street, valves: [Valve], others: [Hold]) -> List<Valve> {
+  claim every valve: Valve {
+    result.has(valve)
+      == (valves.has(valve)
+        or any other in others { other.valves.has(valve) and not is_dry(street, other.valves) })
+  }
+
+  unaware = others.filter(other => not is_dry(street, other.valves))
+  Valve.all.filter(valve => valves.has(valve) or unaware.any(other => other.valves.has(valve)))
+}
+
+// Whether `shut` cuts off a street that `valves` alone wouldn't.
+pub fn is_extra(street: Street, valves: [Valve], shut: [Valve]) -> Bool {
+  is_dry(street, shut) and not is_dry(street, valves)
+}
+
+pub fn Clash.explanation(self) -> Text {
+  jobs = listed(@jobs.map(number => "job {number}"))
+  if @streets.is_empty() {
+    "This needs {valve_names(@valves)} at the same time as {jobs}, and a valve can have only one crew."
+  } else {
+    "Together with {jobs}, this would cut off {properties(@streets)} that nobody signed for, in {street_names(@streets)}."
+  }
+}
+
+// Leaves out each job that makes no difference, so that a refusal names only those that do.
+fn jobs_to_blame(valves: [Valve], others: [Hold]) -> List<Int> {
+  streets = stranded_streets(valves, others)
+  var needed: List<Hold> = copy others
+  for other in others {
+    rest = needed.filter(hold => hold != other)
+    if stranded_streets(valves, rest) == streets { needed = rest }
+  }
+
+  needed.map(hold => hold.number)
+}
