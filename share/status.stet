@@ -2,6 +2,7 @@
 pub table Status | label: Str          | tone: Literal {
   in_review      | "Awaiting approval" | "primary"
   sent_back      | "Sent back"         | "warning"
+  refused        | "Refused"           | "danger"
   lapsed         | "Lapsed"            | "warning"
   approved       | "Approved"          | "success"
 }

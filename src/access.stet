@@ -31,6 +31,13 @@ pub fn State.job(self, _viewer: Viewer, number: Int) -> Job {
   @jobs.get(number) else fail calls.not_found("There's no job with that number.")
 }
 
+pub fn State.open_jobs(self, _viewer: Viewer) -> List<(Int, Job)> { @jobs.all().to_list() }
+
+// What would go wrong if this job had that plan.
+pub fn State.clash(self, _viewer: Viewer, number: Int, plan: Plan, now: Moment) -> Clash? {
+  clash_for(plan, @holds_besides(number, now), now)
+}
+
 pub fn State.history_of(self, _viewer: Viewer, number: Int) -> List<Entry> {
   @history.all().under(number).values()
 }

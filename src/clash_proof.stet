@@ -1,5 +1,7 @@
 // The proof that `clash_for` finds every way for a plan to cut off someone that nobody signed for.
-import ../share/clashes { clash_for, Hold, holds_at, is_extra, is_stranded, moments_to_test, worst_case }
+import ../share/clashes {
+  clash_for, Hold, holds_at, is_extra, is_stranded, moments_to_test, worst_case,
+}
 import ../share/plan { Plan }
 import ../share/supply { is_dry, supplied }
 import ../share/town { Street, Valve }
@@ -8,11 +10,21 @@ import ../share/town { Street, Valve }
 // be at work then, with any of their valves shut. If closing some of the plan's valves then cuts a
 // street off, the street is in the footprint of the plan, or of one of the jobs that are at work.
 pub proof fn nobody_unsigned_is_cut_off(
-  plan: Plan, holds: [Hold], now: Moment, moment: Moment, at_work: [Hold], before: [Valve], after: [Valve], street: Street,
+  plan: Plan,
+  holds: [Hold],
+  now: Moment,
+  moment: Moment,
+  at_work: [Hold],
+  before: [Valve],
+  after: [Valve],
+  street: Street,
 ) {
   require clash_for(plan, holds, now) is none and now <= moment and plan.period.has(moment)
   require every job in at_work { holds.has(job) and job.covers(moment) }
-  require every valve in before { any job in at_work { job.valves.has(valve) } }
+  require every valve in before {
+    any job in at_work { job.valves.has(valve) }
+  }
+
   require every valve in after { before.has(valve) or plan.valves.has(valve) }
   require not is_dry(street, before) and is_dry(street, after)
   claim is_dry(street, plan.valves) or any job in at_work { is_dry(street, job.valves) }
@@ -31,7 +43,13 @@ pub proof fn nobody_unsigned_is_cut_off(
   }
 }
 
-proof fn is_in_the_footprint(street: Street, valves: [Valve], others: [Hold], before: [Valve], after: [Valve]) {
+proof fn is_in_the_footprint(
+  street: Street,
+  valves: [Valve],
+  others: [Hold],
+  before: [Valve],
+  after: [Valve],
+) {
   require not is_stranded(street, valves, others)
   require every valve in before { worst_case(street, valves, others).has(valve) }
   require every valve in after { before.has(valve) or valves.has(valve) }
@@ -47,8 +65,11 @@ proof fn is_in_the_footprint(street: Street, valves: [Valve], others: [Hold], be
 // The latest time from `first` to `moment` at which a hold starts, or else `first`.
 spec fn last_start(first: Moment, moment: Moment, holds: [Hold]) -> Moment {
   require first <= moment
-  claim first <= result <= moment and (result == first or any hold in holds { hold.start == result })
-  claim every hold in holds { if hold.start <= moment { hold.start <= result } }
+  claim first <= result <= moment
+    and (result == first or any hold in holds { hold.start == result })
+  claim every hold in holds {
+    if hold.start <= moment { hold.start <= result }
+  }
 
   hold = holds.first() else return first
   latest = last_start(first, moment, holds[1..])
@@ -58,7 +79,9 @@ spec fn last_start(first: Moment, moment: Moment, holds: [Hold]) -> Moment {
 // So while a job's valves are being closed or reopened, it cuts off nobody outside its footprint.
 pub proof fn closing_more_never_helps(fewer: [Valve], more: [Valve]) {
   require every valve in fewer { more.has(valve) }
-  claim every street: Street { if is_dry(street, fewer) { is_dry(street, more) } }
+  claim every street: Street {
+    if is_dry(street, fewer) { is_dry(street, more) }
+  }
 
   still_reaches(fewer, more, supplied(more).size)
 }
@@ -76,8 +99,14 @@ proof fn still_reaches(fewer: [Valve], more: [Valve], count: Size) {
 proof fn stays_wet(valves: [Valve], before: [Valve], after: [Valve], worst: [Valve], count: Size) {
   require count <= supplied(before).size
   require every valve in after { before.has(valve) or valves.has(valve) }
-  require every street: Street { if is_dry(street, after) { is_dry(street, worst) } }
-  require every valve in valves { not is_extra(valve.one_side, valves, worst) and not is_extra(valve.other_side, valves, worst) }
+  require every street: Street {
+    if is_dry(street, after) { is_dry(street, worst) }
+  }
+
+  require every valve in valves {
+    not is_extra(valve.one_side, valves, worst) and not is_extra(valve.other_side, valves, worst)
+  }
+
   claim every i in 0..count { not is_extra(supplied(before)[i], valves, after) }
 
   if count > 0 { stays_wet(valves, before, after, worst, count - 1) }

@@ -48,8 +48,9 @@ pub fn plan_for(valves: [Valve], from: Int = 9, to: Int = 11) -> Plan {
 }
 
 // The valves that isolate some streets. Mill Lane has only homes, and School Lane has a school and
-// a hydrant.
+// a hydrant. Mill Lane and Tannery Row each feed one of the two bridges to the south bank.
 pub const mill_lane: List<Valve> = [:v9, :v12, :v14]
+pub const tannery_row: List<Valve> = [:v11, :v13, :v15]
 pub const school_lane: List<Valve> = [:v4, :v7, :v9]
 
 // Requests a shutoff, and returns its number.
@@ -64,6 +65,29 @@ pub fn seen_by(person: TestClient, job: Int) -> Seen<Request> {
 // The call that signs a request as it is now.
 pub fn signing(person: TestClient, job: Int) -> ExportCall<()> {
   Server.reviews.sign(seen_by(person, job))
+}
+
+// Has each desk sign that needs to.
+pub fn Crew.approve(self, job: Int) {
+  for reviewer in [copy @sam, copy @lia, copy @finn] {
+    if reviewer.send(Server.jobs.detail(job)).summary.may_sign {
+      reviewer.send(signing(reviewer, job))
+    }
+  }
+
+  @cora.send(signing(@cora, job))
+}
+
+pub fn Crew.approved(
+  self,
+  person: TestClient,
+  valves: [Valve],
+  from: Int = 9,
+  to: Int = 11,
+) -> Int {
+  job = ask(person, valves, from, to)
+  @approve(job)
+  job
 }
 
 pub fn status(person: TestClient, job: Int) -> Status {

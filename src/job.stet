@@ -1,4 +1,5 @@
 // A job is one shutoff, from its request until its last valve is open again.
+import ../share/clashes { Hold }
 import ../share/footprint { Desk, desks_for }
 import ../share/plan { Note, Plan, Reason }
 
@@ -44,4 +45,10 @@ pub fn Job.signing_refusal(self, desk: Desk, person_id: Str, now: Moment) -> Tex
   }
 
   none
+}
+
+// What other jobs have to keep clear of.
+pub fn Job.hold(self, number: Int, now: Moment) -> Hold? {
+  permit = try @permit
+  if now < permit.period.end { Hold.of(number, permit) } else { none }
 }

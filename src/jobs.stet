@@ -1,5 +1,6 @@
 // Jobs as the page shows them.
 import server/backend { Now, User }
+import ../share/clashes { Clash, Hold }
 import ../share/event { Event }
 import ../share/footprint { Desk, desks_for }
 import ../share/status { Status }
@@ -8,7 +9,14 @@ import ./job { Job }
 import ./requests { Request }
 import ./state { admit, State, Viewer }
 
-pub data Summary { request: Request, technician: Text, status: Status, may_sign: Bool }
+pub data Summary {
+  request: Request,
+  technician: Text,
+  status: Status,
+  hold: Hold?,
+  clash: Clash?,  // why its request can't be approved as things stand
+  may_sign: Bool,
+}
 
 pub data Stamp { name: Text, at: Moment }
 pub data Approval { key desk: Desk, signed: Stamp? }
@@ -20,6 +28,14 @@ pub data Detail {
   objection: Text?,
   history: List<Happening>,
   may_send_back: Bool,
+}
+
+// The jobs that haven't ended, in the order that they start.
+export query open(user: User, now: Now, db: State) -> List<Summary> {
+  viewer = admit(user)
+  db.open_jobs(viewer)
+    .map(((number, job)) => summarize(db, viewer, number, job, now))
+    .sorted_by(summary => summary.request.plan.period.start)
 }
 
 export query detail(user: User, now: Now, db: State, number: Int) -> Detail {
@@ -40,19 +56,24 @@ export query detail(user: User, now: Now, db: State, number: Int) -> Detail {
 }
 
 fn summarize(db: State, viewer: Viewer, number: Int, job: Job, now: Moment) -> Summary {
+  clash = if job.is_in_review(now) { db.clash(viewer, number, job.plan, now) } else { none }
   Summary {
     request: Request(number, job),
     technician: name_of(db, job.technician_id),
-    status: status_of(job, now),
-    may_sign: db.desk_of(viewer, job) is some(desk)
+    status: status_of(job, now, is_clashing: clash is not none),
+    hold: job.hold(number, now),
+    clash,
+    may_sign: clash is none
+      and db.desk_of(viewer, job) is some(desk)
       and job.signing_refusal(desk, viewer.id, now) is none,
   }
 }
 
-fn status_of(job: Job, now: Moment) -> Status {
+fn status_of(job: Job, now: Moment, is_clashing: Bool) -> Status {
   if job.objection is not none { return :sent_back }
   if job.plan.period.end <= now { return :lapsed }
-  if job.permit is none { :in_review } else { :approved }
+  if job.permit is not none { return :approved }
+  if is_clashing { :refused } else { :in_review }
 }
 
 fn approval(db: State, job: Job, desk: Desk) -> Approval {

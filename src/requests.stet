@@ -1,6 +1,7 @@
 // Asking for a shutoff.
 import calls
 import server/backend { Now, User }
+import ../share/clashes { Clash }
 import ../share/plan { Note, Period, Plan }
 import ./job { Job }
 import ./state { admit, State }
@@ -25,8 +26,13 @@ export mutation submit(user: User, now: Now, edit db: State, plan: Plan, note: N
   viewer = admit(user)
   number = db.number_for_new_job(viewer)
   check_timely(plan.period, now)
+  refuse_if(db.clash(viewer, number, plan, now))
   db.save_job(viewer, now, number, Job { technician_id: viewer.id, plan, note }, :requested(plan))
   number
+}
+
+pub fn refuse_if(clash: Clash?) {
+  if clash is some(found) { fail calls.invalid("Refused. {found.explanation()}") }
 }
 
 fn check_timely(period: Period, now: Moment) {

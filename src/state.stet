@@ -7,8 +7,10 @@ import server/backend { User }
 import server/members
 import server/saved_state
 import server/store
+import ../share/clashes { Clash, clash_for, Hold }
 import ../share/event { Event }
 import ../share/footprint { Desk, desks_for }
+import ../share/plan { Plan }
 import ../share/role { Role }
 import ./job { Job }
 import ./job_rules { Actor }
@@ -77,6 +79,7 @@ pub State is saved_state.Stored {
     proved require kept_fixed
 
     approval_rules(before, after, edit tx)
+    clash_rules(before, after, edit tx)
   }
 }
 
@@ -96,6 +99,29 @@ fn approval_rules(before: State, after: State, edit tx: saved_state.Tx) {
   is_signed = every_change(before, after, job_rules.permit_is_signed_for)
   kept_signed = tx.keeps_rule("approval takes every desk, with the control room last", is_signed)
   proved require kept_signed
+}
+
+fn clash_rules(before: State, after: State, edit tx: saved_state.Tx) {
+  is_one_job = after.jobs.all_changes(before.jobs, (number, _, _) => {
+    after.jobs.all_changes(before.jobs, (other, _, _) => other == number)
+  })
+
+  kept_one_job = tx.keeps_rule("nothing that's done to one job changes another", is_one_job)
+  proved require kept_one_job
+
+  is_clear = after.jobs.all_changes(before.jobs, (number, was, job) => {
+    permit = job?.permit else return true
+    was?.permit == permit or clash_for(permit, before.holds_besides(number, tx.now), tx.now) is none
+  })
+
+  kept_clear = tx.keeps_rule("no job is approved if it clashes with other work", is_clear)
+  proved require kept_clear
+}
+
+fn State.holds_besides(self, number: Int, now: Moment) -> List<Hold> {
+  @jobs.all()
+    .to_list()
+    .filter_map(((other, job)) => if other == number { none } else { job.hold(other, now) })
 }
 
 // Tests a rule on each job that has changed. A new one is compared with a bare request, and none

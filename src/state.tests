@@ -1,7 +1,7 @@
 // These tests break each rule in `State.rules` on purpose. The mutations never do, so nothing else
 // would notice if a rule were weakened or removed.
 import ../share/footprint { Desk }
-import ./crew { hour, mill_lane, plan_for, school_lane }
+import ./crew { hour, mill_lane, plan_for, school_lane, tannery_row }
 import ./job { Signature }
 
 table role_of(person_id: Str) -> Role {
@@ -107,4 +107,16 @@ test "every change is in the history, which is never edited" {
   expect broken_rule(before, "sam", hour(9), db => db.jobs.put(1, supervised())).contains("history")
   expect broken_rule(before, "ada", hour(9), db => db.history.remove((1, 0))).contains("history")
   expect broken_rule(before, "ada", hour(9), db => db.jobs.remove(1)) != ""
+}
+
+test "a job that clashes isn't approved, and doesn't push the other aside" {
+  var before = state_with(supervised())
+  other = Job { ..approved(), plan: plan_for(tannery_row), permit: plan_for(tannery_row) }
+  force(edit before, 2, other, "theo")
+  expect broken_rule(before, "cora", hour(9), db => force(edit db, 1, approved(), "cora"))
+    .contains("clashes")
+  expect broken_rule(before, "cora", hour(9), db => {
+    force(edit db, 2, Job { ..other, permit: none }, "cora")
+    force(edit db, 1, approved(), "cora")
+  }).contains("changes another")
 }

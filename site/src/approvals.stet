@@ -19,14 +19,18 @@ pub view Approvals(job: Detail) {
     if job.may_send_back {
       <div class="pair">
         if job.summary.may_sign {
-          <button class="primary big" on.click={await Server.reviews.sign(@decision.seen)}>"Approve"</button>
+          <button class="primary big" on.click={await Server.reviews.sign(@decision.seen)}>
+            "Approve"
+          </button>
         }
         <button class="big" on.click={@is_objecting = true}>"Send back"</button>
       </div>
     }
     <small class="muted">"A signature covers only these valves and this time."</small>
   </section>
-  if @is_objecting { <SendBackDialog request={job.summary.request} on.close={@is_objecting = false}/> }
+  if @is_objecting {
+    <SendBackDialog request={job.summary.request} on.close={@is_objecting = false}/>
+  }
 }
 
 view ApprovalRow(approval: Approval) {

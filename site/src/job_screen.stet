@@ -40,12 +40,15 @@ view Notices(job: Detail) {
     <p class="alert warning">"Sent back by {objection}"</p>
   }
   if job.summary.status is :lapsed {
-    <p class="alert warning">"The time passed before the work began. It needs a new time, and new signatures."</p>
+    <p class="alert warning">
+      "The time passed before the work began. It needs a new time, and new signatures."
+    </p>
   }
 }
 
 view Footprint(job: Detail) {
   request = job.summary.request
+
   <section class="card stack">
     <h2>"Closing {valve_names(request.plan.valves)} cuts off"</h2>
     <FootprintSummary dry={dry_streets(request.plan.valves)}/>

@@ -1,0 +1,46 @@
+import tasks
+import server/scenarios { wait }
+import ./crew { Crew, ask, mill_lane, plan_for, refusal, signing, status, tannery_row }
+import ./jobs
+import ./main { play }
+import ./requests
+
+with scenarios
+
+test "a request that would cut off the south bank is refused, and the other job stands" {
+  play(() => {
+    crew = Crew()
+    first = crew.approved(crew.tess, mill_lane)
+    before = crew.tess.send(Server.jobs.detail(first))
+    expect refusal(crew.theo, Server.requests.submit(plan_for(tannery_row, 10, 12), ""))
+      == "Refused. Together with job 1, this would cut off 53 properties that nobody signed for, in Ferry Road, Wharf Street, Willow Drive, Heron Close and Meadow Walk."
+    expect crew.tess.send(Server.jobs.detail(first)) == before
+    expect crew.tess.send(Server.jobs.open()).size == 1
+    expect status(crew.theo, crew.approved(crew.theo, tannery_row, 11, 13)) is :approved
+  })
+}
+
+test "of two clashing requests that are approved at once, just one gets through" {
+  play(() => {
+    crew = Crew()
+    numbers = [ask(crew.tess, mill_lane), ask(crew.theo, tannery_row)]
+    for job in numbers { crew.sam.send(signing(crew.sam, job)) }
+    approvals = numbers.map(job => signing(crew.cora, job))
+    _ = simulate(only: [], () => tasks.map_index(2, i => crew.cora.post_call(approvals[i])))
+    statuses = numbers.map(job => status(crew.cora, job))
+    expect statuses.has(:approved) and statuses.has(:refused)
+  })
+}
+
+test "a refused request can go on once the other job's time is over" {
+  play(() => {
+    crew = Crew()
+    second = ask(crew.theo, tannery_row, 10, 14)
+    _ = crew.approved(crew.tess, mill_lane)
+    expect not crew.sam.send(Server.jobs.detail(second)).summary.may_sign
+    expect refusal(crew.sam, signing(crew.sam, second)).starts_with("Refused. Together with job 2")
+    wait(2h)
+    crew.approve(second)
+    expect status(crew.theo, second) is :approved
+  })
+}
