@@ -14,6 +14,7 @@ pub data Summary {
   technician: Text,
   status: Status,
   hold: Hold?,
+  is_in_review: Bool,
   clash: Clash?,  // why its request can't be approved as things stand
   may_sign: Bool,
 }
@@ -62,6 +63,7 @@ fn summarize(db: State, viewer: Viewer, number: Int, job: Job, now: Moment) -> S
     technician: name_of(db, job.technician_id),
     status: status_of(job, now, is_clashing: clash is not none),
     hold: job.hold(number, now),
+    is_in_review: job.is_in_review(now),
     clash,
     may_sign: clash is none
       and db.desk_of(viewer, job) is some(desk)

@@ -1,7 +1,7 @@
 import test_tabs { css, open_blank_tab }
 import server/scenarios
 import ./account { sign_in_by_form }
-import ./crew { Crew }
+import ./crew { Crew, mill_lane }
 import ./main { play }
 
 test "tapping valves shades who goes dry, and names who has to sign" with scenarios, test_tabs {
@@ -51,5 +51,20 @@ test "a time that has passed is explained, and the valves stay chosen" with scen
     for button in ["Valve V19", "A day earlier", "Send for approval"] { tab.click(button) }
     expect tab.is_visible("That time has already passed. Choose a later one.")
     expect tab.texts(css(".valve.shut")) == ["V19"]
+  })
+}
+
+test "a clash shows as she taps, and goes when she picks another time" with scenarios, test_tabs {
+  play(() => {
+    crew = Crew()
+    _ = crew.approved(crew.theo, mill_lane)
+    tab = crew.tess.open_tab("/request")
+    tab.click("Valve V15")
+    expect tab.is_visible("Clashes with other work") and tab.is_disabled("Send for approval")
+    expect tab.count(css(".street.unsigned .walls")) == 53
+    expect tab.texts(css(".valve.held")) == ["V9", "V12", "V14"]
+
+    tab.click("Tonight")
+    expect tab.count(css(".street:not(.wet)")) == 0 and tab.is_enabled("Send for approval")
   })
 }

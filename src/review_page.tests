@@ -1,7 +1,7 @@
 import test_tabs { css }
 import server/scenarios { becomes_true, wait }
 import ./account { joined }
-import ./crew { Crew, ask, mill_lane, school_lane }
+import ./crew { Crew, ask, mill_lane, school_lane, tannery_row }
 import ./main { play }
 
 test "a request goes from the street to approval, and each screen follows"
@@ -60,5 +60,24 @@ test "a newcomer is told to ask for a role, and a wrong number is explained"
       .open_tab("/jobs/1")
       .is_visible("You've joined. Now ask your admin to give you a role.")
     expect crew.sam.open_tab("/jobs/2").is_visible("There's no job with that number.")
+  })
+}
+
+test "a reviewer sees what two requests would cut off together" with scenarios, test_tabs {
+  play(() => {
+    crew = Crew()
+    (job, other) = (ask(crew.tess, mill_lane), ask(crew.theo, tannery_row, 10, 12))
+    _ = ask(crew.theo, [:v19], 11, 12)
+    sam = crew.sam.open_tab("/jobs/{job}")
+    expect sam.texts(css(".neighbors a")) == ["Job 2: Tannery Row"]
+    expect sam.has_text(css(".neighbors .alert"), "this would cut off 53 properties")
+    expect sam.texts(css(".street.others .street-name")) == ["Tannery Row"]
+    expect sam.texts(css(".street.unsigned .street-name"))
+      == ["Ferry Road", "Wharf Street", "Willow Drive", "Heron Close", "Meadow Walk"]
+    sam.click("Show job 2 on the diagram")
+    expect sam.texts(css(".street:not(.wet) .street-name")) == ["Mill Lane"]
+
+    crew.approve(other)
+    expect becomes_true(5s, () => sam.is_visible("Refused")) and not sam.is_visible("Approve")
   })
 }

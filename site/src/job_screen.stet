@@ -8,11 +8,15 @@ import ./history { History }
 import ./job_parts { StatusBadge }
 import ./layout { Shell }
 import ./network_map { NetworkMap }
+import ./other_crews { neighbors_of, OtherCrews, valves_of }
 import ./town_clock { period_text }
 
 view JobScreen(number: Int) at "/jobs/{number}" in Shell {
   live job = await Server.jobs.detail(number)
+  live open_jobs = await Server.jobs.open()
   live plan = @job.summary.request.plan
+  live neighbors = neighbors_of(number, @plan.period, @open_jobs)
+  var hidden: List<Int> = []
 
   <title>"Job {number}"</title>
   <main class="flow">
@@ -27,15 +31,21 @@ view JobScreen(number: Int) at "/jobs/{number}" in Shell {
     <div class="beside-map map-last">
       <div class="stack">
         <Footprint job={@job}/>
+        <OtherCrews plan={@plan} neighbors={@neighbors} hidden={edit @hidden}/>
         <Approvals job={@job}/>
       </div>
-      <NetworkMap shut={@plan.valves}/>
+      <NetworkMap shut={@plan.valves} others={valves_of(@neighbors, @hidden)}/>
       <History happenings={@job.history}/>
     </div>
   </main>
 }
 
 view Notices(job: Detail) {
+  if job.summary.clash is some(clash) {
+    <p class="alert danger">
+      "Refused. {clash.explanation()} It needs other valves or another time."
+    </p>
+  }
   if job.objection is some(objection) {
     <p class="alert warning">"Sent back by {objection}"</p>
   }

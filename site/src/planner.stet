@@ -1,22 +1,29 @@
 // Where a technician taps valves, picks a time, and sees who would go dry.
+import ../../share/clashes { clash_for }
 import ../../share/footprint { desks_for }
 import ../../share/plan { Note, Period, Plan, Valves }
 import ../../share/supply { dry_streets }
 import ../../share/town { Valve }
 import ../../share/wording { properties }
+import ../../src/jobs { Summary }
 import ./footprint_summary { FootprintSummary }
 import ./network_map { NetworkMap }
+import ./other_crews { neighbors_of, OtherCrews, valves_of }
 import ./time_picker { TimePicker }
 import ./town_clock { last_quarter_hour, period_text }
 
-pub view Planner(on.send: (Plan, Note)) {
+pub view Planner(open_jobs: List<Summary>, on.send: (Plan, Note)) {
   var valves: List<Valve> = []
   var start = last_quarter_hour(Clock.now())
   var length = 2h
+  var hidden: List<Int> = []
 
   live period = Period { start: @start, end: @start + @length }
   live plan = Valves.of(@valves).map(chosen => Plan { valves: chosen, period: @period })
   live dry = dry_streets(@valves)
+  live neighbors = neighbors_of(none, @period, open_jobs)
+  live holds = @neighbors.filter_map(neighbor => neighbor.job.hold)
+  live clash = if @plan is some(plan) { clash_for(plan, @holds, @start) } else { none }
 
   fn toggle(valve: Valve) {
     if @valves.has(valve) { @valves.retain(other => other != valve) } else { @valves.push(valve) }
@@ -26,8 +33,13 @@ pub view Planner(on.send: (Plan, Note)) {
 
   <div class="beside-map">
     <div class="map-column">
-      <Selection valves={@valves} on.clear={@valves.clear()}/>
-      <NetworkMap shut={@valves} is_tappable={true} on.tap={toggle(value)}/>
+      <Selection valves={@valves} is_clashing={@clash is not none} on.clear={@valves.clear()}/>
+      <NetworkMap
+        shut={@valves}
+        others={valves_of(@neighbors, @hidden)}
+        is_tappable={true}
+        on.tap={toggle(value)}
+      />
     </div>
     <div class="stack">
       if not @valves.is_empty() {
@@ -44,23 +56,34 @@ pub view Planner(on.send: (Plan, Note)) {
         <hgroup><h2>"When"</h2><p class="period">{period_text(@period)}</p></hgroup>
         <TimePicker start={edit @start} length={edit @length}/>
       </section>
+      // This comes after the time's buttons, so that they don't move as it comes and goes.
+      if @clash is some(clash) {
+        <p class="alert danger">"{clash.explanation()} Choose other valves or another time."</p>
+      }
+      <OtherCrews plan={@plan} neighbors={@neighbors} hidden={edit @hidden}/>
       <form on.submit={await send(form)}>
         <label>"Note for the reviewers (optional)" <textarea name="note"></textarea></label>
-        <button class="primary big" disabled={@plan is none}>"Send for approval"</button>
+        <button class="primary big" disabled={@plan is none or @clash is not none}>
+          "Send for approval"
+        </button>
       </form>
     </div>
   </div>
 }
 
 // This keeps one height, so that the diagram below it doesn't move under a finger.
-view Selection(valves: [Valve], on.clear) {
+view Selection(valves: [Valve], is_clashing: Bool, on.clear) {
   <div class="selection">
     <p role="status">
       if valves.is_empty() {
         <strong>"Tap the valves to close"</strong>
         <small class="detail">"In the order that you'll close them"</small>
       } else {
-        <strong>"{properties(dry_streets(valves))} would go dry"</strong>
+        if is_clashing {
+          <strong class="danger">"Clashes with other work"</strong>
+        } else {
+          <strong>"{properties(dry_streets(valves))} would go dry"</strong>
+        }
         <small class="detail">{valves.map(valve => valve.label()).join(" → ")}</small>
       }
     </p>

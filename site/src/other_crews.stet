@@ -1,0 +1,77 @@
+// What other crews have planned for the same time as a job, and what they'd do together.
+import ../../share/clashes { clash_for, Hold }
+import ../../share/plan { Period, Plan }
+import ../../share/town { Valve }
+import ../../share/wording { job_title, valve_names }
+import ../../src/jobs { Summary }
+import ./job_parts { StatusBadge }
+import ./town_clock { period_text }
+
+// Another job, with the valves that it holds, or that it would if it were approved.
+pub data Neighbor { job: Summary, hold: Hold }
+
+pub fn neighbors_of(number: Int?, period: Period, open_jobs: [Summary]) -> List<Neighbor> {
+  open_jobs.filter(job => job.request.number != number).filter_map(job => {
+    hold = try overlapping_hold(job, period)
+    Neighbor { job, hold }
+  })
+}
+
+fn overlapping_hold(job: Summary, period: Period) -> Hold? {
+  if job.hold is some(held) and held.overlaps(period) { return held }
+  wanted = Hold.of(job.request.number, job.request.plan)
+  if job.is_in_review and job.clash is none and wanted.overlaps(period) { wanted } else { none }
+}
+
+pub fn valves_of(neighbors: [Neighbor], hidden: [Int]) -> List<List<Valve>> {
+  neighbors.filter(it => not hidden.has(it.hold.number)).map(it => it.hold.valves)
+}
+
+// `hidden` has the numbers of the jobs that are left off the diagram.
+pub view OtherCrews(plan: Plan?, neighbors: List<Neighbor>, edit hidden: List<Int>) {
+  fn show(number: Int, is_shown: Bool) {
+    if is_shown { @hidden.retain(other => other != number) } else { @hidden.push(number) }
+  }
+
+  <section class="card stack">
+    <h2>"Other crews at that time"</h2>
+    if neighbors.is_empty() {
+      <p class="muted">"Nobody else has work planned."</p>
+    } else {
+      <ul class="list neighbors">
+        for neighbor in neighbors key neighbor.hold.number {
+          number = neighbor.hold.number
+          <li>
+            <input
+              type="checkbox"
+              aria-label="Show job {number} on the diagram"
+              checked={not @hidden.has(number)}
+              on.change={show(number, checked)}
+            />
+            <NeighborText plan={plan} neighbor={neighbor}/>
+          </li>
+        }
+      </ul>
+      <small class="muted">"The diagram shows the ticked jobs all shut at once."</small>
+    }
+  </section>
+}
+
+view NeighborText(plan: Plan?, neighbor: Neighbor) {
+  Neighbor { job, hold } = neighbor
+
+  <div>
+    <div class="row">
+      <a href="/jobs/{hold.number}">"Job {hold.number}: {job_title(job.request.plan.valves)}"</a>
+      <StatusBadge status={job.status}/>
+    </div>
+    <small>
+      "{job.technician} · {valve_names(hold.valves)} · {period_text(job.request.plan.period)}"
+    </small>
+    if job.hold is none
+        and plan is some(own)
+        and clash_for(own, [hold], own.period.start) is some(clash) {
+      <p class="alert warning">"Only one of the two can be approved. {clash.explanation()}"</p>
+    }
+  </div>
+}
