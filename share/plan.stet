@@ -8,6 +8,7 @@ pub data Period { start: Moment, end: Moment }
   where start < end and end - start <= longest_shutoff,
     "A shutoff has to end after it starts, and within 24 hours."
 
+pub fn Period.length(self) -> Duration { @end - @start }
 pub fn Period.has(self, moment: Moment) -> Bool { @start <= moment and moment < @end }
 
 // They're closed in this order, and reopened in the opposite one.

@@ -5,4 +5,5 @@ pub table Status | label: Str          | tone: Literal {
   refused        | "Refused"           | "danger"
   lapsed         | "Lapsed"            | "warning"
   approved       | "Approved"          | "success"
+  withdrawn      | "Withdrawn"         | "ended"
 }

@@ -31,7 +31,9 @@ pub fn State.job(self, _viewer: Viewer, number: Int) -> Job {
   @jobs.get(number) else fail calls.not_found("There's no job with that number.")
 }
 
-pub fn State.open_jobs(self, _viewer: Viewer) -> List<(Int, Job)> { @jobs.all().to_list() }
+pub fn State.open_jobs(self, _viewer: Viewer) -> List<(Int, Job)> {
+  @jobs.all_by(it => it.open).to_list()
+}
 
 // What would go wrong if this job had that plan.
 pub fn State.clash(self, _viewer: Viewer, number: Int, plan: Plan, now: Moment) -> Clash? {
@@ -40,6 +42,33 @@ pub fn State.clash(self, _viewer: Viewer, number: Int, plan: Plan, now: Moment) 
 
 pub fn State.history_of(self, _viewer: Viewer, number: Int) -> List<Entry> {
   @history.all().under(number).values()
+}
+
+// ## Acting on a job
+
+// To advance a job takes water away, or asks to. To wind it up only ever gives water back.
+pub type Action = advance | wind_up
+
+table refusal(action: Action, role: Role, is_own: Bool) -> Str? {
+  :advance | :technician | true => none
+  :advance | _           | _    => "Only this job's technician can do that."
+  :wind_up | _           | true => none
+  :wind_up | :control    | _    => none
+  :wind_up | _           | _    => "Only this job's technician or the control room can do that."
+}
+
+pub fn Viewer.may(self, action: Action, job: Job) -> Bool {
+  not job.is_ended() and refusal(action, @role, job.technician_id == @id) is none
+}
+
+pub fn State.job_to(self, viewer: Viewer, action: Action, number: Int) -> Job {
+  job = @job(viewer, number)
+  if refusal(action, viewer.role, job.technician_id == viewer.id) is some(reason) {
+    fail calls.forbidden(reason)
+  }
+
+  if job.is_ended() { fail calls.invalid(has_ended) }
+  job
 }
 
 // ## Reviewing

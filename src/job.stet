@@ -6,6 +6,8 @@ import ../share/plan { Note, Plan, Reason }
 pub data Signature { desk: Desk, person_id: Text, at: Moment }
 pub data Objection { desk: Desk, person_id: Text, reason: Reason }
 
+pub type Stage = planning | withdrawn
+
 pub data Job {
   technician_id: Text,
   plan: Plan,  // what's being asked for
@@ -13,7 +15,12 @@ pub data Job {
   signatures: List<Signature> = [],  // for `plan`
   objection: Objection? = none,      // why `plan` was sent back
   permit: Plan? = none,              // what the control room has approved
+  stage: Stage = :planning,
 }
+
+pub const has_ended = "This job has ended."
+
+pub fn Job.is_ended(self) -> Bool { @stage is :withdrawn }
 
 pub fn Job.is_signed_by(self, desk: Desk) -> Bool {
   @signatures.any(signature => signature.desk == desk)
@@ -27,6 +34,7 @@ pub fn Job.unsigned_desks(self) -> List<Desk> {
 pub fn Job.is_in_review(self, now: Moment) -> Bool { @why_not_in_review(now) is none }
 
 pub fn Job.why_not_in_review(self, now: Moment) -> Text? {
+  if @is_ended() { return has_ended }
   if @objection is not none { return "This request has been sent back to its technician." }
   if @is_signed_by(:control) { return "This request has already been approved." }
   if @plan.period.end <= now { return "The time that was asked for has passed." }
@@ -49,6 +57,7 @@ pub fn Job.signing_refusal(self, desk: Desk, person_id: Str, now: Moment) -> Tex
 
 // What other jobs have to keep clear of.
 pub fn Job.hold(self, number: Int, now: Moment) -> Hold? {
+  if @is_ended() { return none }
   permit = try @permit
   if now < permit.period.end { Hold.of(number, permit) } else { none }
 }

@@ -27,7 +27,7 @@ table speaks_for(desk: Desk, role: Role, is_their_supervisor: Bool) -> Bool {
 }
 
 pub fn change_needs_new_signatures(was: Job, job: Job) -> Bool {
-  job.plan == was.plan or job.signatures.is_empty()
+  job.plan == was.plan or (job.signatures.is_empty() and job.permit is none)
 }
 
 pub fn permit_is_signed_for(was: Job, job: Job) -> Bool {

@@ -29,6 +29,8 @@ pub data Detail {
   objection: Text?,
   history: List<Happening>,
   may_send_back: Bool,
+  may_change: Bool,
+  may_withdraw: Bool,
 }
 
 // The jobs that haven't ended, in the order that they start.
@@ -53,6 +55,8 @@ export query detail(user: User, now: Now, db: State, number: Int) -> Detail {
       event: entry.event,
     }),
     may_send_back: db.desk_of(viewer, job) is not none and job.is_in_review(now),
+    may_change: viewer.may(:advance, job),
+    may_withdraw: viewer.may(:wind_up, job),
   }
 }
 
@@ -72,6 +76,7 @@ fn summarize(db: State, viewer: Viewer, number: Int, job: Job, now: Moment) -> S
 }
 
 fn status_of(job: Job, now: Moment, is_clashing: Bool) -> Status {
+  if job.stage is :withdrawn { return :withdrawn }
   if job.objection is not none { return :sent_back }
   if job.plan.period.end <= now { return :lapsed }
   if job.permit is not none { return :approved }

@@ -1,5 +1,5 @@
 // Asking for a shutoff.
-import calls
+import calls { Seen }
 import server/backend { Now, User }
 import ../share/clashes { Clash }
 import ../share/plan { Note, Period, Plan }
@@ -27,16 +27,57 @@ export mutation submit(user: User, now: Now, edit db: State, plan: Plan, note: N
   number = db.number_for_new_job(viewer)
   check_timely(plan.period, now)
   refuse_if(db.clash(viewer, number, plan, now))
-  db.save_job(viewer, now, number, Job { technician_id: viewer.id, plan, note }, :requested(plan))
+  db.save_job(
+    viewer,
+    now,
+    number,
+    Job { technician_id: viewer.id, plan, note },
+    :requested(plan, note),
+  )
   number
+}
+
+// This is also how a request that was sent back is sent again.
+export mutation change(
+  user: User,
+  now: Now,
+  edit db: State,
+  seen: Seen<Request>,
+  plan: Plan,
+  note: Note,
+) {
+  (viewer, number) = (admit(user), seen.value.number)
+  job = db.job_to(viewer, :advance, number)
+  seen.check_unchanged(Request(number, job))
+  if plan == job.plan and job.objection is none and now < plan.period.end {
+    if note != job.note {
+      db.save_job(viewer, now, number, Job { ..job, note }, :noted(note))
+    }
+
+    return
+  }
+
+  check_timely(plan.period, now, kept_start: job.plan.period.start)
+  refuse_if(db.clash(viewer, number, plan, now))
+  afresh = Job { technician_id: job.technician_id, plan, note }
+  db.save_job(viewer, now, number, afresh, :changed(plan, note))
+}
+
+export mutation withdraw(user: User, now: Now, edit db: State, seen: Seen<Request>, note: Note) {
+  (viewer, number) = (admit(user), seen.value.number)
+  job = db.job_to(viewer, :wind_up, number)
+  seen.check_unchanged(Request(number, job))
+  db.save_job(viewer, now, number, Job { ..job, stage: :withdrawn }, :withdrawn(note))
 }
 
 pub fn refuse_if(clash: Clash?) {
   if clash is some(found) { fail calls.invalid("Refused. {found.explanation()}") }
 }
 
-fn check_timely(period: Period, now: Moment) {
-  if period.end <= now or period.start < now - grace_for_a_past_start {
+// A request that's being changed may keep its start, even if that has passed during its review.
+fn check_timely(period: Period, now: Moment, kept_start: Moment? = none) {
+  is_backdated = period.start < now - grace_for_a_past_start and period.start != kept_start
+  if period.end <= now or is_backdated {
     fail calls.invalid("That time has already passed. Choose a later one.")
   }
 

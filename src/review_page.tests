@@ -31,7 +31,7 @@ test "a request goes from the street to approval, and each screen follows"
     expect tess.texts(css(".history span")) == [
       "Cora gave the control room's approval",
       "Sam signed as supervisor",
-      "Tess asked to close V17 on Mon 1 Mar, 09:00 to 11:00",
+      "Tess asked to close V17 on Mon 1 Mar, 09:00 to 11:00: “Loud at the stop tap.”",
     ]
   })
 }

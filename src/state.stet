@@ -12,7 +12,7 @@ import ../share/event { Event }
 import ../share/footprint { Desk, desks_for }
 import ../share/plan { Plan }
 import ../share/role { Role }
-import ./job { Job }
+import ./job { has_ended, Job }
 import ./job_rules { Actor }
 import ./roles
 
@@ -23,12 +23,20 @@ pub type UserName = Text
 // One line of a job's history.
 pub data Entry { at: Moment, person_id: Text, event: Event }
 
+pub data JobIndexes { open: store.Index<Int> }
+
+pub JobIndexes is store.Indexes<Int, Job> {
+  fn add_keys(edit self, number: Int, job: Job) {
+    if not job.is_ended() { @open.add(number) }
+  }
+}
+
 pub type State {
   // By user id. Show these to others, and not email addresses.
   pub names: store.Table<Text, UserName> = store.Table(),
   pub supervisors: store.Table<Text, Text> = store.Table(),  // by their technician's id
-  jobs: store.Table<Int, Job> = store.Table(),               // by number, from 1
-  history: store.Table<(Int, Int), Entry> = store.Table(),   // by job, and then in order
+  jobs: store.Table<Int, Job, store.InMemory, JobIndexes> = store.Table(),  // by number, from 1
+  history: store.Table<(Int, Int), Entry> = store.Table(),  // by job, and then in order
 }
 
 pub State is store.Tables
@@ -78,6 +86,10 @@ pub State is saved_state.Stored {
     kept_fixed = tx.keeps_rule("the history is never edited", is_fixed)
     proved require kept_fixed
 
+    is_final = jobs.all_old_rows(before.jobs, job => job.stage is not :withdrawn)
+    kept_final = tx.keeps_rule("a job that has ended never changes", is_final)
+    proved require kept_final
+
     approval_rules(before, after, edit tx)
     clash_rules(before, after, edit tx)
   }
@@ -91,6 +103,11 @@ fn approval_rules(before: State, after: State, edit tx: saved_state.Tx) {
 
   kept_genuine = tx.keeps_rule("a reviewer signs only for their own desk, and once", are_genuine)
   proved require kept_genuine
+
+  is_own_plan =
+    every_change(before, after, (was, job) => job.plan == was.plan or was.technician_id == actor.id)
+  kept_own_plan = tx.keeps_rule("only its technician changes a job's valves or time", is_own_plan)
+  proved require kept_own_plan
 
   is_sent_back = every_change(before, after, job_rules.change_needs_new_signatures)
   kept_sent_back = tx.keeps_rule("changing a request's valves or time sends it back", is_sent_back)
@@ -119,7 +136,8 @@ fn clash_rules(before: State, after: State, edit tx: saved_state.Tx) {
 }
 
 fn State.holds_besides(self, number: Int, now: Moment) -> List<Hold> {
-  @jobs.all()
+  @jobs
+    .all_by(it => it.open)
     .to_list()
     .filter_map(((other, job)) => if other == number { none } else { job.hold(other, now) })
 }

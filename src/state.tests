@@ -31,7 +31,7 @@ fn state_with(job: Job) -> State {
 // Saves a job and a line of its history, with none of the mutations' checks.
 fn force(edit db: State, number: Int, job: Job, person_id: Str) {
   db.jobs.put(number, job)
-  entry = Entry { at: hour(9), person_id, event: :requested(job.plan) }
+  entry = Entry { at: hour(9), person_id, event: :noted("") }
   db.history.insert((number, db.history.count_under(number)), entry)
 }
 
@@ -86,6 +86,10 @@ test "signatures don't outlast a change of valves or time" {
   plan = each(plan_for([:v19]), plan_for(mill_lane, to: 12))
   expect broken_by("tess", supervised(), Job { ..requested(), plan }) == ""
   expect broken_by("tess", supervised(), Job { ..supervised(), plan }).contains("sends it back")
+  expect broken_by("tess", approved(), Job { ..approved(), plan, signatures: [] })
+    .contains("sends it back")
+  expect broken_by("cora", supervised(), Job { ..requested(), plan })
+    .contains("only its technician")
 }
 
 test "a permit needs every signature, with the control room's last" {
@@ -119,4 +123,9 @@ test "a job that clashes isn't approved, and doesn't push the other aside" {
     force(edit db, 2, Job { ..other, permit: none }, "cora")
     force(edit db, 1, approved(), "cora")
   }).contains("changes another")
+}
+
+test "a job that has ended never changes" {
+  expect broken_by("tess", Job { ..approved(), stage: :withdrawn }, approved())
+    .contains("has ended")
 }

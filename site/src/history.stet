@@ -21,11 +21,18 @@ pub view History(happenings: List<Happening>) {
 
 fn describe(event: Event) -> Text {
   match event {
-    :requested(plan) => "asked to close {plan_text(plan)}"
+    :requested(plan, note) => with_note("asked to close {plan_text(plan)}", note)
+    :changed(plan, note) => with_note("asked again, for {plan_text(plan)}", note)
+    :noted(note) => with_note("changed the note", note)
+    :withdrawn(note) => with_note("withdrew the job", note)
     :signed(:control) => "gave the control room's approval"
     :signed(desk) => "signed as {desk.title.lower_ascii()}"
-    :sent_back(_, reason) => "sent it back: {reason}"
+    :sent_back(_, reason) => with_note("sent it back", reason)
   }
 }
 
 fn plan_text(plan: Plan) -> Text { "{valve_names(plan.valves)} on {period_text(plan.period)}" }
+
+fn with_note(text: Str, note: Str) -> Text {
+  if note.is_blank() { text } else { "{text}: “{note}”" }
+}

@@ -5,6 +5,7 @@ import ../../src/jobs { Detail }
 import ./approvals { Approvals }
 import ./footprint_summary { FootprintSummary }
 import ./history { History }
+import ./job_buttons { JobButtons }
 import ./job_parts { StatusBadge }
 import ./layout { Shell }
 import ./network_map { NetworkMap }
@@ -33,6 +34,7 @@ view JobScreen(number: Int) at "/jobs/{number}" in Shell {
         <Footprint job={@job}/>
         <OtherCrews plan={@plan} neighbors={@neighbors} hidden={edit @hidden}/>
         <Approvals job={@job}/>
+        <JobButtons job={@job}/>
       </div>
       <NetworkMap shut={@plan.valves} others={valves_of(@neighbors, @hidden)}/>
       <History happenings={@job.history}/>

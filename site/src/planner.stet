@@ -6,22 +6,24 @@ import ../../share/supply { dry_streets }
 import ../../share/town { Valve }
 import ../../share/wording { properties }
 import ../../src/jobs { Summary }
+import ../../src/requests { Request }
 import ./footprint_summary { FootprintSummary }
 import ./network_map { NetworkMap }
 import ./other_crews { neighbors_of, OtherCrews, valves_of }
 import ./time_picker { TimePicker }
 import ./town_clock { last_quarter_hour, period_text }
 
-pub view Planner(open_jobs: List<Summary>, on.send: (Plan, Note)) {
-  var valves: List<Valve> = []
-  var start = last_quarter_hour(Clock.now())
-  var length = 2h
+// `earlier` is the request that's being changed, if there is one.
+pub view Planner(open_jobs: List<Summary>, earlier: Request? = none, on.send: (Plan, Note)) {
+  var valves: List<Valve> = earlier?.plan.valves else []
+  var start = earlier?.plan.period.start else last_quarter_hour(Clock.now())
+  var length = earlier?.plan.period.length() else 2h
   var hidden: List<Int> = []
 
   live period = Period { start: @start, end: @start + @length }
   live plan = Valves.of(@valves).map(chosen => Plan { valves: chosen, period: @period })
   live dry = dry_streets(@valves)
-  live neighbors = neighbors_of(none, @period, open_jobs)
+  live neighbors = neighbors_of(earlier?.number, @period, open_jobs)
   live holds = @neighbors.filter_map(neighbor => neighbor.job.hold)
   live clash = if @plan is some(plan) { clash_for(plan, @holds, @start) } else { none }
 
@@ -62,7 +64,10 @@ pub view Planner(open_jobs: List<Summary>, on.send: (Plan, Note)) {
       }
       <OtherCrews plan={@plan} neighbors={@neighbors} hidden={edit @hidden}/>
       <form on.submit={await send(form)}>
-        <label>"Note for the reviewers (optional)" <textarea name="note"></textarea></label>
+        <label>
+          "Note for the reviewers (optional)"
+          <textarea name="note" value={earlier?.note else ""}></textarea>
+        </label>
         <button class="primary big" disabled={@plan is none or @clash is not none}>
           "Send for approval"
         </button>

@@ -1,4 +1,5 @@
-// Requesting a shutoff.
+// Requesting a shutoff, and changing a request.
+import calls
 import router
 import ../../src/jobs
 import ../../src/requests
@@ -16,12 +17,46 @@ view RequestScreen() at "/request" in Shell {
       <p class="alert warning">{reason}</p>
     } else {
       <Planner
+        key={0}
         open_jobs={@open_jobs}
         on.send={
           number = await Server.requests.submit(value.0, value.1)
           router.push("/jobs/{number}")
         }
       />
+    }
+  </main>
+}
+
+view ChangeScreen(number: Int) at "/jobs/{number}/change" in Shell {
+  live job = await Server.jobs.detail(number)
+  live open_jobs = await Server.jobs.open()
+  live decision = calls.deciding_on(@job.summary.request)
+
+  <title>"Change job {number}"</title>
+  <main class="flow">
+    <header>
+      <hgroup>
+        <h1>"Change job {number}"</h1>
+        <p>"Changing the valves or the time sends it back to everyone."</p>
+      </hgroup>
+      <button on.click={router.push("/jobs/{number}")}>"Cancel"</button>
+    </header>
+    if @job.objection is some(objection) { <p class="alert warning">"Sent back by {objection}"</p> }
+    if @job.may_change {
+      <Planner
+        key={number}
+        open_jobs={@open_jobs}
+        earlier={@job.summary.request}
+        on.send={
+          await Server.requests.change(@decision.seen, value.0, value.1)
+          router.push("/jobs/{number}")
+        }
+      />
+    } else {
+      <p class="alert warning">
+        "Only its technician can change a job, and only before the work begins."
+      </p>
     }
   </main>
 }
