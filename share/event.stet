@@ -1,6 +1,8 @@
 // What can happen to a job. Its history is a list of these.
 import ./footprint { Desk }
 import ./plan { Note, Plan }
+import ./step { Finding }
+import ./town { Valve }
 
 pub type Event =
   | requested(plan: Plan, note: Note)
@@ -9,3 +11,8 @@ pub type Event =
   | signed(Desk)
   | sent_back(desk: Desk, reason: Text)
   | withdrawn(Note)
+  | began_closing(Valve)
+  | closed(Valve)
+  | began_reopening
+  | reopened(Valve)
+  | finished(Finding)

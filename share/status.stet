@@ -5,5 +5,10 @@ pub table Status | label: Str          | tone: Literal {
   refused        | "Refused"           | "danger"
   lapsed         | "Lapsed"            | "warning"
   approved       | "Approved"          | "success"
+  closing        | "Closing valves"    | "at-work"
+  isolated       | "Valves shut"       | "at-work"
+  reopening      | "Reopening"         | "at-work"
+  restored       | "Water back on"     | "success"
+  finished       | "Finished"          | "ended"
   withdrawn      | "Withdrawn"         | "ended"
 }

@@ -40,6 +40,17 @@ pub fn State.clash(self, _viewer: Viewer, number: Int, plan: Plan, now: Moment) 
   clash_for(plan, @holds_besides(number, now), now)
 }
 
+// The same, but only with the jobs that have valves shut at this moment.
+pub fn State.clash_on_the_ground(
+  self,
+  _viewer: Viewer,
+  number: Int,
+  plan: Plan,
+  now: Moment,
+) -> Clash? {
+  clash_among(plan.valves, @at_work_besides(number, now))
+}
+
 pub fn State.history_of(self, _viewer: Viewer, number: Int) -> List<Entry> {
   @history.all().under(number).values()
 }

@@ -10,6 +10,7 @@ import ./jobs
 import ./people { invited }
 import ./requests { Request }
 import ./reviews
+import ./valves
 
 // Tess and Theo are technicians, and Sam supervises both. Lia is customer liaison, Finn is the fire
 // service's contact, and Cora is in the control room.
@@ -98,4 +99,15 @@ pub fn status(person: TestClient, job: Int) -> Status {
 pub fn refusal<T: Owned>(person: TestClient, call: ExportCall<T>) -> Text {
   _ = person.send(call) catch error { return error.message }
   ""
+}
+
+pub fn close(person: TestClient, job: Int, chosen: [Valve]) {
+  for valve in chosen {
+    person.send(Server.valves.begin_closing(job, valve))
+    person.send(Server.valves.confirm_closed(job, valve))
+  }
+}
+
+pub fn reopen(person: TestClient, job: Int, chosen: [Valve]) {
+  for valve in chosen { person.send(Server.valves.confirm_open(job, valve)) }
 }

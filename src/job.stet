@@ -1,12 +1,22 @@
 // A job is one shutoff, from its request until its last valve is open again.
+import calls
 import ../share/clashes { Hold }
 import ../share/footprint { Desk, desks_for }
 import ../share/plan { Note, Plan, Reason }
+import ../share/step { Finding, Step }
+import ../share/town { Valve }
+import ../share/wording { valve_names }
 
 pub data Signature { desk: Desk, person_id: Text, at: Moment }
 pub data Objection { desk: Desk, person_id: Text, reason: Reason }
 
-pub type Stage = planning | withdrawn
+pub type Stage =
+  | planning  // No valve has been touched.
+  | turning   // The last valve in `shut` has yet to be confirmed.
+  | closing
+  | reopening
+  | finished(Finding)
+  | withdrawn
 
 pub data Job {
   technician_id: Text,
@@ -16,11 +26,13 @@ pub data Job {
   objection: Objection? = none,      // why `plan` was sent back
   permit: Plan? = none,              // what the control room has approved
   stage: Stage = :planning,
+  shut: List<Valve> = [],
 }
 
 pub const has_ended = "This job has ended."
 
-pub fn Job.is_ended(self) -> Bool { @stage is :withdrawn }
+pub fn Job.is_ended(self) -> Bool { @stage is :finished(_) | :withdrawn }
+pub fn Job.has_begun(self) -> Bool { @stage is not :planning or not @shut.is_empty() }
 
 pub fn Job.is_signed_by(self, desk: Desk) -> Bool {
   @signatures.any(signature => signature.desk == desk)
@@ -57,7 +69,43 @@ pub fn Job.signing_refusal(self, desk: Desk, person_id: Str, now: Moment) -> Tex
 
 // What other jobs have to keep clear of.
 pub fn Job.hold(self, number: Int, now: Moment) -> Hold? {
-  if @is_ended() { return none }
+  if @is_ended() or @next_step() is some(:finish) { return none }
   permit = try @permit
-  if now < permit.period.end { Hold.of(number, permit) } else { none }
+  if now < permit.period.end { return Hold.of(number, permit) }
+  if @shut.is_empty() { return none }
+  Hold { number, valves: @shut, start: permit.period.start, end: none }
+}
+
+pub fn Job.next_step(self) -> Step? {
+  permit = try @permit
+  match @stage {
+    :planning | :closing => {
+      valve = permit.valves.first_where(it => not @shut.has(it)) else return :listen
+      :go_to(valve)
+    }
+    :turning => :close(try @shut.last())
+    :reopening => if @shut.is_empty() { :finish } else { :reopen }
+    :finished(_) | :withdrawn => none
+  }
+}
+
+pub fn Job.record_open(edit self, valve: Valve) {
+  // Nothing about the time or the approvals can stop a reopening.
+  claim succeeds == (old @shut).has(valve)
+  claim every other: Valve {
+    @shut.has(other) == ((old @shut).has(other) and other != valve)
+  }
+
+  if not @shut.has(valve) {
+    fail calls.invalid("{valve.label()} isn't recorded shut for this job.")
+  }
+
+  @shut.retain(other => other != valve)
+  @stage = :reopening
+}
+
+pub fn Job.check_all_open(self) {
+  if not @shut.is_empty() {
+    fail calls.invalid("Reopen {valve_names(@shut)} first. No job ends with a valve recorded shut.")
+  }
 }

@@ -40,3 +40,23 @@ pub fn permit_is_signed_for(was: Job, job: Job) -> Bool {
 }
 
 fn has_signed(job: Job, desk: Desk) -> Bool { job.signatures.any(it => it.desk == desk) }
+
+pub fn closes_only_as_approved(was: Job, job: Job, actor: Actor) -> Bool {
+  job.shut.all(valve => {
+    if was.shut.has(valve) { return true }
+    permit = was.permit else return false
+    permit.valves.has(valve) and permit.period.has(actor.now) and actor.id == job.technician_id
+  })
+}
+
+pub fn reopens_one_at_a_time(was: Job, job: Job, actor: Actor) -> Bool {
+  may_reopen = actor.id == job.technician_id or actor.role is :control
+  was.shut.all(valve => {
+    job.shut.has(valve)
+      or (may_reopen and was.shut.all(other => other == valve or job.shut.has(other)))
+  })
+}
+
+pub fn ends_with_all_open(_was: Job, job: Job) -> Bool {
+  job.shut.is_empty() or job.stage is not :finished(_) | :withdrawn
+}

@@ -55,8 +55,8 @@ export query detail(user: User, now: Now, db: State, number: Int) -> Detail {
       event: entry.event,
     }),
     may_send_back: db.desk_of(viewer, job) is not none and job.is_in_review(now),
-    may_change: viewer.may(:advance, job),
-    may_withdraw: viewer.may(:wind_up, job),
+    may_change: viewer.may(:advance, job) and not job.has_begun(),
+    may_withdraw: viewer.may(:wind_up, job) and not job.has_begun(),
   }
 }
 
@@ -76,11 +76,16 @@ fn summarize(db: State, viewer: Viewer, number: Int, job: Job, now: Moment) -> S
 }
 
 fn status_of(job: Job, now: Moment, is_clashing: Bool) -> Status {
-  if job.stage is :withdrawn { return :withdrawn }
-  if job.objection is not none { return :sent_back }
-  if job.plan.period.end <= now { return :lapsed }
-  if job.permit is not none { return :approved }
-  if is_clashing { :refused } else { :in_review }
+  match job.stage {
+    :withdrawn => :withdrawn
+    :finished(_) => :finished
+    :reopening => if job.shut.is_empty() { :restored } else { :reopening }
+    :turning | :closing => if job.next_step() is some(:listen) { :isolated } else { :closing }
+    :planning if job.objection is not none => :sent_back
+    :planning if job.plan.period.end <= now => :lapsed
+    :planning if job.permit is not none => :approved
+    :planning => if is_clashing { :refused } else { :in_review }
+  }
 }
 
 fn approval(db: State, job: Job, desk: Desk) -> Approval {

@@ -49,6 +49,10 @@ export mutation change(
   (viewer, number) = (admit(user), seen.value.number)
   job = db.job_to(viewer, :advance, number)
   seen.check_unchanged(Request(number, job))
+  if job.has_begun() {
+    fail calls.invalid("The work has begun, so its request can't be changed.")
+  }
+
   if plan == job.plan and job.objection is none and now < plan.period.end {
     if note != job.note {
       db.save_job(viewer, now, number, Job { ..job, note }, :noted(note))
@@ -67,6 +71,11 @@ export mutation withdraw(user: User, now: Now, edit db: State, seen: Seen<Reques
   (viewer, number) = (admit(user), seen.value.number)
   job = db.job_to(viewer, :wind_up, number)
   seen.check_unchanged(Request(number, job))
+  job.check_all_open()
+  if job.has_begun() {
+    fail calls.invalid("The work has been done. Finish the job instead.")
+  }
+
   db.save_job(viewer, now, number, Job { ..job, stage: :withdrawn }, :withdrawn(note))
 }
 

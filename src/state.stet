@@ -7,7 +7,7 @@ import server/backend { User }
 import server/members
 import server/saved_state
 import server/store
-import ../share/clashes { Clash, clash_for, Hold }
+import ../share/clashes { Clash, clash_among, clash_for, Hold }
 import ../share/event { Event }
 import ../share/footprint { Desk, desks_for }
 import ../share/plan { Plan }
@@ -86,17 +86,18 @@ pub State is saved_state.Stored {
     kept_fixed = tx.keeps_rule("the history is never edited", is_fixed)
     proved require kept_fixed
 
-    is_final = jobs.all_old_rows(before.jobs, job => job.stage is not :withdrawn)
+    is_final = jobs.all_old_rows(before.jobs, job => job.stage is not :finished(_) | :withdrawn)
     kept_final = tx.keeps_rule("a job that has ended never changes", is_final)
     proved require kept_final
 
     approval_rules(before, after, edit tx)
     clash_rules(before, after, edit tx)
+    valve_rules(before, after, edit tx)
   }
 }
 
 fn approval_rules(before: State, after: State, edit tx: saved_state.Tx) {
-  actor = Actor { id: tx.user_id, role: roles.with_rank(tx.role), now: tx.now }
+  actor = actor_of(tx)
   are_genuine = every_change(before, after, (was, job) => {
     job_rules.signatures_are_genuine(was, job, actor, before.supervisors.get(job.technician_id))
   })
@@ -133,6 +134,44 @@ fn clash_rules(before: State, after: State, edit tx: saved_state.Tx) {
 
   kept_clear = tx.keeps_rule("no job is approved if it clashes with other work", is_clear)
   proved require kept_clear
+
+  is_safe = after.jobs.all_changes(before.jobs, (number, was, changed) => {
+    job = changed else return true
+    permit = job.permit else return true
+    job.shut.all(valve => was is some(earlier) and earlier.shut.has(valve))
+      or clash_among(permit.valves, before.at_work_besides(number, tx.now)) is none
+  })
+
+  kept_safe = tx.keeps_rule("no valve is closed if it clashes with what's already shut", is_safe)
+  proved require kept_safe
+}
+
+fn valve_rules(before: State, after: State, edit tx: saved_state.Tx) {
+  actor = actor_of(tx)
+  is_approved =
+    every_change(before, after, (was, job) => job_rules.closes_only_as_approved(was, job, actor))
+  kept_approved =
+    tx.keeps_rule("only approved valves are closed, in the approved time", is_approved)
+  proved require kept_approved
+
+  is_confirmed =
+    every_change(before, after, (was, job) => job_rules.reopens_one_at_a_time(was, job, actor))
+  kept_confirmed =
+    tx.keeps_rule("the crew or the control room confirms each reopening", is_confirmed)
+  proved require kept_confirmed
+
+  all_open = every_change(before, after, job_rules.ends_with_all_open)
+  kept_all_open = tx.keeps_rule("no job ends with a valve recorded shut", all_open)
+  proved require kept_all_open
+}
+
+fn actor_of(tx: saved_state.Tx) -> Actor {
+  Actor { id: tx.user_id, role: roles.with_rank(tx.role), now: tx.now }
+}
+
+// The holds of the other jobs that have a valve shut.
+fn State.at_work_besides(self, number: Int, now: Moment) -> List<Hold> {
+  @holds_besides(number, now).filter(hold => @jobs.get(hold.number)?.shut.is_empty() == false)
 }
 
 fn State.holds_besides(self, number: Int, now: Moment) -> List<Hold> {

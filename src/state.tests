@@ -1,6 +1,7 @@
 // These tests break each rule in `State.rules` on purpose. The mutations never do, so nothing else
 // would notice if a rule were weakened or removed.
 import ../share/footprint { Desk }
+import ../share/town { Valve }
 import ./crew { hour, mill_lane, plan_for, school_lane, tannery_row }
 import ./job { Signature }
 
@@ -128,4 +129,32 @@ test "a job that clashes isn't approved, and doesn't push the other aside" {
 test "a job that has ended never changes" {
   expect broken_by("tess", Job { ..approved(), stage: :withdrawn }, approved())
     .contains("has ended")
+}
+
+fn working(shut: [Valve]) -> Job { Job { ..approved(), stage: :closing, shut } }
+
+test "only its technician closes a job's valves, and only those approved, in their time" {
+  rule = "only approved valves"
+  expect broken_by("tess", approved(), working([:v9])) == ""
+  expect broken_by("tess", approved(), working([:v1])).contains(rule)
+  expect broken_by("cora", approved(), working([:v9])).contains(rule)
+  expect broken_by("tess", approved(), working([:v9]), at: each(8, 11)).contains(rule)
+  expect broken_by("tess", supervised(), Job { ..supervised(), shut: [:v9] }).contains(rule)
+}
+
+test "no valve is closed while a job that it clashes with overruns" {
+  var before = state_with(approved())
+  late = plan_for([:v15], 7, 9)
+  force(edit before, 2, Job { ..working([:v15]), plan: late, permit: late }, "theo")
+  expect broken_rule(before, "tess", hour(9), db => force(edit db, 1, working([:v9]), "tess"))
+    .contains("already shut")
+}
+
+test "each reopening is confirmed, and no job ends before that" {
+  (two_shut, rule) = (working([:v9, :v12]), "confirms each reopening")
+  expect broken_by(each("tess", "cora"), two_shut, working([:v9]), at: 20) == ""
+  expect broken_by("theo", two_shut, working([:v9])).contains(rule)
+  expect broken_by("tess", two_shut, working([])).contains(rule)
+  ended = Job { ..two_shut, stage: each(:withdrawn, :finished(:no_leak)) }
+  expect broken_by("tess", two_shut, ended).contains("no job ends")
 }

@@ -25,6 +25,11 @@ fn describe(event: Event) -> Text {
     :changed(plan, note) => with_note("asked again, for {plan_text(plan)}", note)
     :noted(note) => with_note("changed the note", note)
     :withdrawn(note) => with_note("withdrew the job", note)
+    :began_closing(valve) => "began closing {valve.label()}"
+    :closed(valve) => "confirmed {valve.label()} shut"
+    :began_reopening => "called for the valves to be reopened"
+    :reopened(valve) => "confirmed {valve.label()} open"
+    :finished(finding) => with_note("finished the job", finding.label)
     :signed(:control) => "gave the control room's approval"
     :signed(desk) => "signed as {desk.title.lower_ascii()}"
     :sent_back(_, reason) => with_note("sent it back", reason)

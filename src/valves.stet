@@ -1,0 +1,71 @@
+// The work in the street: closing a job's valves one at a time, reopening them, and finishing.
+//
+// Each closure takes two calls. The checks are all made by the first, before the valve is touched,
+// and it's recorded shut from then on. So if the time runs out or the phone dies while it's being
+// turned, there's never a valve that's shut in the ground and open in the record.
+import calls
+import server/backend { Now, User }
+import ../share/step { Finding }
+import ../share/town { Valve }
+import ./job { Job }
+import ./state { admit, State, Viewer }
+
+const out_of_step = "This job has moved on since your screen showed that. Check what it says now."
+
+export mutation begin_closing(user: User, now: Now, edit db: State, number: Int, valve: Valve) {
+  viewer = admit(user)
+  var job = db.job_to(viewer, :advance, number)
+  if closing_refusal(db, viewer, number, job, now) is some(reason) { fail calls.invalid(reason) }
+  if job.next_step() != some(:go_to(valve)) { fail calls.invalid(out_of_step) }
+
+  job.shut.push(valve)
+  job.stage = :turning
+  db.save_job(viewer, now, number, job, :began_closing(valve))
+}
+
+// Returns why the job's next valve has to stay open for now, or none if it may be closed.
+pub fn closing_refusal(db: State, viewer: Viewer, number: Int, job: Job, now: Moment) -> Text? {
+  permit = job.permit else return "This job hasn't been approved."
+  if now < permit.period.start { return "The approved time hasn't begun." }
+  if now >= permit.period.end {
+    return "The approved time is over, so no more valves may be closed."
+  }
+
+  clash = try db.clash_on_the_ground(viewer, number, permit, now)
+  "Another crew still has valves shut. {clash.explanation()}"
+}
+
+export mutation confirm_closed(user: User, now: Now, edit db: State, number: Int, valve: Valve) {
+  viewer = admit(user)
+  job = db.job_to(viewer, :advance, number)
+  if job.next_step() != some(:close(valve)) { fail calls.invalid(out_of_step) }
+  db.save_job(viewer, now, number, Job { ..job, stage: :closing }, :closed(valve))
+}
+
+// No more valves can be closed after this, so it's also how the control room calls a crew off.
+export mutation begin_reopening(user: User, now: Now, edit db: State, number: Int) {
+  viewer = admit(user)
+  job = db.job_to(viewer, :wind_up, number)
+  if job.stage is :reopening { return }
+  if job.shut.is_empty() { fail calls.invalid("This job has no valve shut.") }
+  db.save_job(viewer, now, number, Job { ..job, stage: :reopening }, :began_reopening)
+}
+
+// Valves may be reopened in any order, so that one that has seized doesn't hold up the rest.
+export mutation confirm_open(user: User, now: Now, edit db: State, number: Int, valve: Valve) {
+  viewer = admit(user)
+  var job = db.job_to(viewer, :wind_up, number)
+  job.record_open(valve)
+  db.save_job(viewer, now, number, job, :reopened(valve))
+}
+
+export mutation finish(user: User, now: Now, edit db: State, number: Int, finding: Finding) {
+  viewer = admit(user)
+  job = db.job_to(viewer, :wind_up, number)
+  job.check_all_open()
+  if not job.has_begun() {
+    fail calls.invalid("The work hasn't begun. Withdraw the job instead.")
+  }
+
+  db.save_job(viewer, now, number, Job { ..job, stage: :finished(finding) }, :finished(finding))
+}
