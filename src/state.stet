@@ -175,10 +175,8 @@ fn State.at_work_besides(self, number: Int, now: Moment) -> List<Hold> {
 }
 
 fn State.holds_besides(self, number: Int, now: Moment) -> List<Hold> {
-  @jobs
-    .all_by(it => it.open)
-    .to_list()
-    .filter_map(((other, job)) => if other == number { none } else { job.hold(other, now) })
+  others = @jobs.keys_in_by(it => it.open, :all).filter(other => other != number)
+  others.filter_map(other => @jobs.get(other)?.hold(other, now))
 }
 
 // Tests a rule on each job that has changed. A new one is compared with a bare request, and none

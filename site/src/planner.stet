@@ -63,6 +63,7 @@ pub view Planner(open_jobs: List<Summary>, earlier: Request? = none, on.send: (P
         <p class="alert danger">"{clash.explanation()} Choose other valves or another time."</p>
       }
       <OtherCrews plan={@plan} neighbors={@neighbors} hidden={edit @hidden}/>
+      // allow(unchecked-edit): A change is sent with the request as it was seen, including its note.
       <form on.submit={await send(form)}>
         <label>
           "Note for the reviewers (optional)"
