@@ -1,4 +1,5 @@
 @import "stet/look";
+@import "./street.css";
 
 @palette { color: #0b5fa5 }
 

@@ -72,12 +72,16 @@ pub fn Viewer.may(self, action: Action, job: Job) -> Bool {
   not job.is_ended() and refusal(action, @role, job.technician_id == @id) is none
 }
 
-pub fn State.job_to(self, viewer: Viewer, action: Action, number: Int) -> Job {
-  job = @job(viewer, number)
-  if refusal(action, viewer.role, job.technician_id == viewer.id) is some(reason) {
+pub fn Viewer.check_may(self, action: Action, job: Job) {
+  if refusal(action, @role, job.technician_id == @id) is some(reason) {
     fail calls.forbidden(reason)
   }
+}
 
+// Returns the job if the viewer may do that to it.
+pub fn State.job_to(self, viewer: Viewer, action: Action, number: Int) -> Job {
+  job = @job(viewer, number)
+  viewer.check_may(action, job)
   if job.is_ended() { fail calls.invalid(has_ended) }
   job
 }

@@ -31,6 +31,7 @@ pub data Detail {
   may_send_back: Bool,
   may_change: Bool,
   may_withdraw: Bool,
+  may_work: Bool,
 }
 
 // The jobs that haven't ended, in the order that they start.
@@ -57,6 +58,7 @@ export query detail(user: User, now: Now, db: State, number: Int) -> Detail {
     may_send_back: db.desk_of(viewer, job) is not none and job.is_in_review(now),
     may_change: viewer.may(:advance, job) and not job.has_begun(),
     may_withdraw: viewer.may(:wind_up, job) and not job.has_begun(),
+    may_work: may_work(viewer, job, now),
   }
 }
 
@@ -73,6 +75,12 @@ fn summarize(db: State, viewer: Viewer, number: Int, job: Job, now: Moment) -> S
       and db.desk_of(viewer, job) is some(desk)
       and job.signing_refusal(desk, viewer.id, now) is none,
   }
+}
+
+// Whether the screen for the street has anything for the viewer to do.
+fn may_work(viewer: Viewer, job: Job, now: Moment) -> Bool {
+  if job.has_begun() { return viewer.may(:wind_up, job) }
+  viewer.may(:advance, job) and job.permit is some(permit) and now < permit.period.end
 }
 
 fn status_of(job: Job, now: Moment, is_clashing: Bool) -> Status {

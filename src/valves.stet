@@ -5,12 +5,37 @@
 // turned, there's never a valve that's shut in the ground and open in the record.
 import calls
 import server/backend { Now, User }
-import ../share/step { Finding }
+import ../share/plan { Plan }
+import ../share/step { Finding, Step }
 import ../share/town { Valve }
-import ./job { Job }
+import ./job { has_ended, Job }
 import ./state { admit, State, Viewer }
 
 const out_of_step = "This job has moved on since your screen showed that. Check what it says now."
+
+// What the screen in the street shows.
+pub data Fieldwork {
+  step: Step?,
+  hold_up: Text?,  // why no valve may be closed just now
+  permit: Plan?,
+  shut: List<Valve>,
+  minutes_left: Int,
+  may_close: Bool,
+}
+
+export query fieldwork(user: User, now: Now, db: State, number: Int) -> Fieldwork {
+  viewer = admit(user)
+  job = db.job(viewer, number)
+  viewer.check_may(:wind_up, job)
+  Fieldwork {
+    step: job.next_step(),
+    hold_up: closing_refusal(db, viewer, number, job, now),
+    permit: job.permit,
+    shut: job.shut,
+    minutes_left: ((job.permit?.period.end else now) - now).ms().ceil_div(1m.ms()),
+    may_close: viewer.may(:advance, job),
+  }
+}
 
 export mutation begin_closing(user: User, now: Now, edit db: State, number: Int, valve: Valve) {
   viewer = admit(user)
@@ -24,7 +49,8 @@ export mutation begin_closing(user: User, now: Now, edit db: State, number: Int,
 }
 
 // Returns why the job's next valve has to stay open for now, or none if it may be closed.
-pub fn closing_refusal(db: State, viewer: Viewer, number: Int, job: Job, now: Moment) -> Text? {
+fn closing_refusal(db: State, viewer: Viewer, number: Int, job: Job, now: Moment) -> Text? {
+  if job.is_ended() { return has_ended }
   permit = job.permit else return "This job hasn't been approved."
   if now < permit.period.start { return "The approved time hasn't begun." }
   if now >= permit.period.end {

@@ -31,6 +31,9 @@ view JobScreen(number: Int) at "/jobs/{number}" in Shell {
     <Notices job={@job}/>
     <div class="beside-map map-last">
       <div class="stack">
+        if @job.may_work {
+          <a class="button primary big" href="/jobs/{number}/valves">"Go to the valves"</a>
+        }
         <Footprint job={@job}/>
         <OtherCrews plan={@plan} neighbors={@neighbors} hidden={edit @hidden}/>
         <Approvals job={@job}/>

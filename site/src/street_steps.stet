@@ -1,0 +1,124 @@
+// Each step of the work in the street has one instruction, and one big button.
+import router
+import ../../share/step { Finding }
+import ../../share/supply { dry_streets }
+import ../../share/town { Valve }
+import ../../share/wording { properties }
+import ../../src/valves { Fieldwork }
+
+pub view CurrentStep(number: Int, work: Fieldwork) {
+  var is_stopping = false
+
+  if @is_stopping and work.step is some(:go_to(_) | :close(_) | :listen) {
+    <StopStep number={number} on.cancel={@is_stopping = false}/>
+    return
+  }
+  match work.step {
+    some(:go_to(valve)) => {
+      <GoToStep key={valve} number={number} valve={valve} work={work}/>
+      if not work.shut.is_empty() {
+        <button on.click={@is_stopping = true}>"Stop and reopen"</button>
+      }
+    }
+    some(:close(valve)) => {
+      <Instruction verb="Close" valve={valve} detail="{valve.turns} turns clockwise, slowly"/>
+      if work.may_close {
+        <BigButton key={valve} on.press={await Server.valves.confirm_closed(number, valve)}>
+          "{valve.label()} is shut"
+        </BigButton>
+      }
+      <button on.click={@is_stopping = true}>"Stop and reopen"</button>
+    }
+    some(:listen) => {
+      <Message
+        title="All valves are shut"
+        text="{properties(dry_streets(work.shut))} without water"
+      />
+      <BigButton on.press={@is_stopping = true}>"Start reopening"</BigButton>
+    }
+    some(:reopen) => <ReopenStep key={work.shut.size} number={number} shut={work.shut}/>
+    some(:finish) => <FinishStep number={number}/>
+    none => <Message title="Leave the valves as they are" text={work.hold_up else ""}/>
+  }
+}
+
+view GoToStep(number: Int, valve: Valve, work: Fieldwork) {
+  if work.hold_up is some(reason) {
+    <Message title="Leave {valve.label()} as it is" text={reason}/>
+    return
+  }
+  <Instruction verb="Go to" valve={valve} detail="Don't turn it yet"/>
+  if work.may_close {
+    <BigButton on.press={await Server.valves.begin_closing(number, valve)}>
+      "I'm at {valve.label()}"
+    </BigButton>
+  }
+}
+
+view StopStep(number: Int, on.cancel) {
+  <Message title="Put the water back on?" text="This job can't close a valve again after that."/>
+  <BigButton on.press={await Server.valves.begin_reopening(number)}>"Yes, reopen"</BigButton>
+  <button on.click={on.cancel()}>"Not yet"</button>
+}
+
+// The last valve to be closed is the first to be reopened, unless it's skipped.
+view ReopenStep(number: Int, shut: List<Valve>) {
+  var skipped = 0
+
+  if shut.is_empty() { return }
+
+  valve = shut.reversed()[@skipped % shut.size]
+
+  <Instruction verb="Open" valve={valve} detail="{valve.turns} turns anticlockwise, slowly"/>
+  <BigButton key={valve} on.press={await Server.valves.confirm_open(number, valve)}>
+    "{valve.label()} is open"
+  </BigButton>
+  if shut.size > 1 {
+    <button on.click={@skipped += 1}>"Do another valve first"</button>
+  }
+}
+
+view FinishStep(number: Int) {
+  <Message title="The water is back on" text="What did you find?"/>
+  for finding in Finding.all {
+    <BigButton
+      is_one_of_several={true}
+      on.press={
+        await Server.valves.finish(number, finding)
+        router.push("/jobs/{number}")
+      }
+    >
+      {finding.label}
+    </BigButton>
+  }
+}
+
+view Instruction(verb: Str, valve: Valve, detail: Str) {
+  <div class="step">
+    <h1>"{verb} " <strong>{valve.label()}</strong></h1>
+    <p><b>{detail}</b></p>
+    <p>{valve.cover} <small>"{valve.one_side.title} / {valve.other_side.title}"</small></p>
+  </div>
+}
+
+view Message(title: Str, text: Str) { <div class="step"><h1>{title}</h1><p>{text}</p></div> }
+
+// It can't be pressed for a second after it appears, so a glove that taps twice can't confirm a
+// step that nobody has read.
+view BigButton(children: view(), is_one_of_several: Bool = false, on.press) {
+  var is_ready = false
+
+  task get_ready {
+    await sleep(1s)
+    @is_ready = true
+  }
+
+  <button
+    class="confirm-step"
+    class.several={is_one_of_several}
+    disabled={not @is_ready}
+    on.click={await on.press()}
+  >
+    children()
+  </button>
+}

@@ -1,0 +1,21 @@
+/* The screen that's read in the street is black on white whatever the device prefers, with nothing gray or small. */
+.in-the-street { display: flex; flex-direction: column; gap: .75rem; box-sizing: border-box; min-height: 100dvh; padding: .75rem max(1rem, 50% - 17rem) 1.25rem; background: white; color: black }
+.in-the-street header { display: flex; align-items: center; justify-content: space-between; gap: .75rem }
+.in-the-street main { display: flex; flex: 1; flex-direction: column; gap: .75rem }
+.in-the-street :is(button, .button) { min-height: 3.5rem; border: 2px solid black; border-radius: 14px; background: white; color: black; font-size: 1.25rem; font-weight: 700; white-space: normal; touch-action: manipulation }
+.in-the-street header .button { flex: none }
+.in-the-street .confirm-step { min-height: 6.5rem; border: 0; background: #06305a; color: white; font-size: 2.25rem; line-height: 1.1; transition: opacity .3s }
+.in-the-street .confirm-step.several { min-height: 4.5rem; font-size: 1.4rem }
+
+.deadline { margin: 0; font-size: 1.15rem; line-height: 1.25; text-align: end }
+.deadline strong { display: block }
+
+.valve-strip { display: flex; flex-wrap: wrap; gap: .4rem; margin: 0; padding: 0; list-style: none }
+.valve-strip li { flex: 1; margin: 0; padding: .35rem .4rem; border-bottom: 4px solid black; font-size: 1.1rem; text-align: center; white-space: nowrap }
+.valve-strip .shut { background: black; color: white }
+
+.step { display: grid; flex: 1; gap: 1rem; align-content: center; text-align: center }
+.step h1 { margin: 0; font-size: 2.75rem; line-height: 1.05 }
+.step h1 strong { display: block; font-size: min(8.5rem, 17dvh); font-weight: 800; line-height: 1 }
+.step p { margin: 0; font-size: 1.6rem; line-height: 1.25; text-wrap: balance }
+.step small { display: block; margin-top: .25rem; color: black; font-size: 1.25rem }

@@ -1,0 +1,92 @@
+import test_tabs { BrowserTab, css }
+import server/scenarios { becomes_true, wait }
+import ./crew { Crew, ask, close, mill_lane }
+import ./jobs
+import ./main { play }
+import ./valves
+
+with scenarios
+
+// Takes a moment to read the screen, as a person would.
+fn read_and_press(tab: BrowserTab, instruction: Str, button: Str) {
+  wait(2s)
+  expect tab.texts(css("h1")) == [instruction]
+  tab.click(button)
+}
+
+test "she's led through each valve, and back again in reverse" with test_tabs {
+  play(() => {
+    crew = Crew()
+    tab = crew.tess.open_tab("/jobs/{crew.approved(crew.tess, [:v14, :v9, :v12])}")
+    tab.click("Go to the valves")
+    expect tab.texts(css(".deadline")) == ["Water on by 11:00 2 h left"]
+    expect tab.has_text(css(".step"), "North end of Mill Bridge")
+    for valve in ["V14", "V9", "V12"] {
+      read_and_press(tab, "Go to {valve}", "I'm at {valve}")
+      read_and_press(tab, "Close {valve}", "{valve} is shut")
+    }
+
+    expect tab.is_visible("10 properties without water")
+    read_and_press(tab, "All valves are shut", "Start reopening")
+    read_and_press(tab, "Put the water back on?", "Yes, reopen")
+    expect tab.is_visible("13 turns anticlockwise, slowly")
+    read_and_press(tab, "Open V12", "V12 is open")
+    expect tab.texts(css(".valve-strip li")) == ["V14 shut", "V9 shut", "V12 open"]
+    read_and_press(tab, "Open V9", "Do another valve first")
+    read_and_press(tab, "Open V14", "V14 is open")
+    read_and_press(tab, "Open V9", "V9 is open")
+    read_and_press(tab, "The water is back on", "The leak is in this stretch")
+    expect tab.address() == "/jobs/1" and tab.is_visible("Finished")
+  })
+}
+
+test "neither a double tap nor a lost reply confirms the next step" with test_tabs {
+  play(() => {
+    crew = Crew()
+    tab = crew.tess.open_tab("/jobs/{crew.approved(crew.tess, mill_lane)}/valves")
+    read_and_press(tab, "Go to V9", "I'm at V9")
+    expect tab.is_disabled("V9 is shut")
+    tab.set_network(each(:lost_reply(1), :lost_request(1)), only: "/_calls/valves/confirm_closed")
+    read_and_press(tab, "Close V9", "V9 is shut")
+    wait(45s)
+    expect tab.texts(css("h1")) == ["Go to V12"]
+    expect crew.tess.send(Server.jobs.detail(1)).history.count(it => it.event is :closed(_)) == 1
+  })
+}
+
+test "with no signal, she's never told to close the valve" with test_tabs {
+  play(() => {
+    crew = Crew()
+    tab = crew.tess.open_tab("/jobs/{crew.approved(crew.tess, mill_lane)}/valves")
+    tab.set_network(:offline)
+    read_and_press(tab, "Go to V9", "I'm at V9")
+    wait(1m)
+    expect tab.texts(css("h1")) == ["Go to V9"] and tab.has_text(css("body"), "can't be reached")
+  })
+}
+
+test "her screen follows when the control room calls her off" with test_tabs {
+  play(() => {
+    crew = Crew()
+    job = crew.approved(crew.tess, mill_lane)
+    close(crew.tess, job, [:v9])
+    (tess, cora) = (crew.tess.open_tab("/jobs/1/valves"), crew.cora.open_tab("/jobs/1/valves"))
+    expect not cora.is_visible("I'm at V12")
+    cora.click("Stop and reopen")
+    read_and_press(cora, "Put the water back on?", "Yes, reopen")
+    expect becomes_true(5s, () => tess.texts(css("h1")) == ["Open V9"])
+  })
+}
+
+test "before its approval or its time, the screen says to wait" with test_tabs {
+  play(() => {
+    crew = Crew()
+    job = ask(crew.tess, [:v19], 10, 11)
+    tab = crew.tess.open_tab("/jobs/1/valves")
+    expect tab.is_visible("This job hasn't been approved.")
+    crew.approve(job)
+    expect becomes_true(5s, () => tab.texts(css(".deadline")) == ["Starts Mon 1 Mar, 10:00"])
+    expect tab.is_visible("Leave V19 as it is") and not tab.is_visible("I'm at V19")
+    expect crew.theo.send(Server.valves.fieldwork(job)) fails e and e.kind is :forbidden
+  })
+}
