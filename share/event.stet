@@ -13,6 +13,7 @@ pub type Event =
   | withdrawn(Note)
   | began_closing(Valve)
   | closed(Valve)
+  | asked_for_time(until: Moment)
   | began_reopening
   | reopened(Valve)
   | finished(Finding)

@@ -5,9 +5,11 @@ pub table Status | label: Str          | tone: Literal {
   refused        | "Refused"           | "danger"
   lapsed         | "Lapsed"            | "warning"
   approved       | "Approved"          | "success"
+  held_up        | "Held up"           | "warning"
   closing        | "Closing valves"    | "at-work"
   isolated       | "Valves shut"       | "at-work"
   reopening      | "Reopening"         | "at-work"
+  overrun        | "Overrunning"       | "danger"
   restored       | "Water back on"     | "success"
   finished       | "Finished"          | "ended"
   withdrawn      | "Withdrawn"         | "ended"

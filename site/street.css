@@ -19,3 +19,8 @@
 .step h1 strong { display: block; font-size: min(8.5rem, 17dvh); font-weight: 800; line-height: 1 }
 .step p { margin: 0; font-size: 1.6rem; line-height: 1.25; text-wrap: balance }
 .step small { display: block; margin-top: .25rem; color: black; font-size: 1.25rem }
+
+.late { padding: .4rem .6rem; border-radius: 8px; background: #ffd92e }
+.extension { margin: 0; font-size: 1.2rem; font-weight: 600; text-align: center; overflow-wrap: anywhere }
+.more-time { max-width: 34rem; margin-inline: auto; font-size: 1.25rem }
+.more-time h2 { font-size: 1.75rem }

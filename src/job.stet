@@ -18,6 +18,7 @@ pub type Stage =
   | finished(Finding)
   | withdrawn
 
+// `plan` and `permit` only differ once more time has been asked for.
 pub data Job {
   technician_id: Text,
   plan: Plan,  // what's being asked for
@@ -25,6 +26,7 @@ pub data Job {
   signatures: List<Signature> = [],  // for `plan`
   objection: Objection? = none,      // why `plan` was sent back
   permit: Plan? = none,              // what the control room has approved
+  permit_signatures: List<Signature> = [],
   stage: Stage = :planning,
   shut: List<Valve> = [],
 }
@@ -33,6 +35,10 @@ pub const has_ended = "This job has ended."
 
 pub fn Job.is_ended(self) -> Bool { @stage is :finished(_) | :withdrawn }
 pub fn Job.has_begun(self) -> Bool { @stage is not :planning or not @shut.is_empty() }
+
+pub fn Job.is_overrunning(self, now: Moment) -> Bool {
+  not @shut.is_empty() and @permit is some(permit) and permit.period.end <= now
+}
 
 pub fn Job.is_signed_by(self, desk: Desk) -> Bool {
   @signatures.any(signature => signature.desk == desk)
@@ -47,6 +53,7 @@ pub fn Job.is_in_review(self, now: Moment) -> Bool { @why_not_in_review(now) is 
 
 pub fn Job.why_not_in_review(self, now: Moment) -> Text? {
   if @is_ended() { return has_ended }
+  if @next_step() is some(:finish) { return "The water is already back on." }
   if @objection is not none { return "This request has been sent back to its technician." }
   if @is_signed_by(:control) { return "This request has already been approved." }
   if @plan.period.end <= now { return "The time that was asked for has passed." }

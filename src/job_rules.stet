@@ -26,8 +26,10 @@ table speaks_for(desk: Desk, role: Role, is_their_supervisor: Bool) -> Bool {
   _           | _           | _    => false
 }
 
+// A job that has valves shut keeps its old permit while it asks for more time.
 pub fn change_needs_new_signatures(was: Job, job: Job) -> Bool {
-  job.plan == was.plan or (job.signatures.is_empty() and job.permit is none)
+  job.plan == was.plan
+    or (job.signatures.is_empty() and (job.permit is none or not job.shut.is_empty()))
 }
 
 pub fn permit_is_signed_for(was: Job, job: Job) -> Bool {

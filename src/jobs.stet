@@ -3,19 +3,23 @@ import server/backend { Now, User }
 import ../share/clashes { Clash, Hold }
 import ../share/event { Event }
 import ../share/footprint { Desk, desks_for }
+import ../share/plan { Plan }
 import ../share/status { Status }
+import ../share/town { Valve }
 import ./account { name_of }
-import ./job { Job }
+import ./job { Job, Signature }
 import ./requests { Request }
 import ./state { admit, State, Viewer }
 
 pub data Summary {
   request: Request,
+  plan: Plan,  // what's approved, or else what's asked for
+  shut: List<Valve>,
   technician: Text,
   status: Status,
   hold: Hold?,
   is_in_review: Bool,
-  clash: Clash?,  // why its request can't be approved as things stand
+  clash: Clash?,  // why it can't be approved, or can't start, as things stand
   may_sign: Bool,
 }
 
@@ -45,9 +49,11 @@ export query open(user: User, now: Now, db: State) -> List<Summary> {
 export query detail(user: User, now: Now, db: State, number: Int) -> Detail {
   viewer = admit(user)
   job = db.job(viewer, number)
+  is_settled = job.permit is not none and not job.is_in_review(now)
+  signatures = if is_settled { job.permit_signatures } else { job.signatures }
   Detail {
     summary: summarize(db, viewer, number, job, now),
-    approvals: desks_for(job.plan.valves).map(desk => approval(db, job, desk)),
+    approvals: desks_for(job.plan.valves).map(desk => approval(db, signatures, desk)),
     objection: job.objection.map(
       it => "{name_of(db, it.person_id)} ({it.desk.title}): {it.reason}"
     ),
@@ -63,9 +69,11 @@ export query detail(user: User, now: Now, db: State, number: Int) -> Detail {
 }
 
 fn summarize(db: State, viewer: Viewer, number: Int, job: Job, now: Moment) -> Summary {
-  clash = if job.is_in_review(now) { db.clash(viewer, number, job.plan, now) } else { none }
+  clash = current_clash(db, viewer, number, job, now)
   Summary {
     request: Request(number, job),
+    plan: job.permit else job.plan,
+    shut: job.shut,
     technician: name_of(db, job.technician_id),
     status: status_of(job, now, is_clashing: clash is not none),
     hold: job.hold(number, now),
@@ -77,6 +85,13 @@ fn summarize(db: State, viewer: Viewer, number: Int, job: Job, now: Moment) -> S
   }
 }
 
+fn current_clash(db: State, viewer: Viewer, number: Int, job: Job, now: Moment) -> Clash? {
+  if job.is_in_review(now) { return db.clash(viewer, number, job.plan, now) }
+  permit = try job.permit
+  if job.has_begun() or not permit.period.has(now) { return none }
+  db.clash_on_the_ground(viewer, number, permit, now)
+}
+
 // Whether the screen for the street has anything for the viewer to do.
 fn may_work(viewer: Viewer, job: Job, now: Moment) -> Bool {
   if job.has_begun() { return viewer.may(:wind_up, job) }
@@ -84,6 +99,7 @@ fn may_work(viewer: Viewer, job: Job, now: Moment) -> Bool {
 }
 
 fn status_of(job: Job, now: Moment, is_clashing: Bool) -> Status {
+  if job.is_overrunning(now) { return :overrun }
   match job.stage {
     :withdrawn => :withdrawn
     :finished(_) => :finished
@@ -91,13 +107,13 @@ fn status_of(job: Job, now: Moment, is_clashing: Bool) -> Status {
     :turning | :closing => if job.next_step() is some(:listen) { :isolated } else { :closing }
     :planning if job.objection is not none => :sent_back
     :planning if job.plan.period.end <= now => :lapsed
-    :planning if job.permit is not none => :approved
+    :planning if job.permit is not none => if is_clashing { :held_up } else { :approved }
     :planning => if is_clashing { :refused } else { :in_review }
   }
 }
 
-fn approval(db: State, job: Job, desk: Desk) -> Approval {
-  signature = job.signatures.first_where(it => it.desk == desk)
+fn approval(db: State, signatures: [Signature], desk: Desk) -> Approval {
+  signature = signatures.first_where(it => it.desk == desk)
   Approval {
     desk,
     signed: signature.map(it => Stamp { name: name_of(db, it.person_id), at: it.at }),

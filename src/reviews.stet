@@ -15,7 +15,11 @@ export mutation sign(user: User, now: Now, edit db: State, seen: Seen<Request>) 
   refuse_if(db.clash(viewer, number, job.plan, now))
 
   job.signatures.push(Signature { desk, person_id: viewer.id, at: now })
-  if desk is :control { job.permit = job.plan }
+  if desk is :control {
+    job.permit = job.plan
+    job.permit_signatures = job.signatures
+  }
+
   db.save_job(viewer, now, number, job, :signed(desk))
 }
 

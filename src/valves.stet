@@ -9,6 +9,7 @@ import ../share/plan { Plan }
 import ../share/step { Finding, Step }
 import ../share/town { Valve }
 import ./job { has_ended, Job }
+import ./overruns { later_ends }
 import ./state { admit, State, Viewer }
 
 const out_of_step = "This job has moved on since your screen showed that. Check what it says now."
@@ -21,7 +22,12 @@ pub data Fieldwork {
   shut: List<Valve>,
   minutes_left: Int,
   may_close: Bool,
+  later_ends: List<Moment>,
+  extension: Extension?,
 }
+
+// What has come of asking for more time.
+pub type Extension = waiting(until: Moment) | declined(reason: Text)
 
 export query fieldwork(user: User, now: Now, db: State, number: Int) -> Fieldwork {
   viewer = admit(user)
@@ -34,7 +40,20 @@ export query fieldwork(user: User, now: Now, db: State, number: Int) -> Fieldwor
     shut: job.shut,
     minutes_left: ((job.permit?.period.end else now) - now).ms().ceil_div(1m.ms()),
     may_close: viewer.may(:advance, job),
+    later_ends: if viewer.may(:advance, job) { later_ends(job, now) } else { [] },
+    extension: extension_of(db, viewer, number, job, now),
   }
+}
+
+fn extension_of(db: State, viewer: Viewer, number: Int, job: Job, now: Moment) -> Extension? {
+  if job.shut.is_empty() { return none }
+  if job.objection is some(objection) { return :declined(objection.reason) }
+  if not job.is_in_review(now) { return none }
+  if db.clash(viewer, number, job.plan, now) is some(clash) {
+    return :declined(clash.explanation())
+  }
+
+  :waiting(job.plan.period.end)
 }
 
 export mutation begin_closing(user: User, now: Now, edit db: State, number: Int, valve: Valve) {

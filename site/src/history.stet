@@ -27,6 +27,7 @@ fn describe(event: Event) -> Text {
     :withdrawn(note) => with_note("withdrew the job", note)
     :began_closing(valve) => "began closing {valve.label()}"
     :closed(valve) => "confirmed {valve.label()} shut"
+    :asked_for_time(until) => "asked for more time, until {day_and_clock(until)}"
     :began_reopening => "called for the valves to be reopened"
     :reopened(valve) => "confirmed {valve.label()} open"
     :finished(finding) => with_note("finished the job", finding.label)

@@ -6,6 +6,7 @@ import ./approvals { Approvals }
 import ./footprint_summary { FootprintSummary }
 import ./history { History }
 import ./job_buttons { JobButtons }
+import ./job_notices { Notices }
 import ./job_parts { StatusBadge }
 import ./layout { Shell }
 import ./network_map { NetworkMap }
@@ -15,8 +16,11 @@ import ./town_clock { period_text }
 view JobScreen(number: Int) at "/jobs/{number}" in Shell {
   live job = await Server.jobs.detail(number)
   live open_jobs = await Server.jobs.open()
-  live plan = @job.summary.request.plan
-  live neighbors = neighbors_of(number, @plan.period, @open_jobs)
+
+  // A reviewer has to see the time that they would be signing for.
+  live plan = if @job.summary.is_in_review { @job.summary.request.plan } else { @job.summary.plan }
+  live is_ended = @job.summary.status is :finished | :withdrawn
+  live neighbors = if @is_ended { [] } else { neighbors_of(number, @plan.period, @open_jobs) }
   var hidden: List<Int> = []
 
   <title>"Job {number}"</title>
@@ -35,7 +39,9 @@ view JobScreen(number: Int) at "/jobs/{number}" in Shell {
           <a class="button primary big" href="/jobs/{number}/valves">"Go to the valves"</a>
         }
         <Footprint job={@job}/>
-        <OtherCrews plan={@plan} neighbors={@neighbors} hidden={edit @hidden}/>
+        if not @is_ended {
+          <OtherCrews plan={@plan} neighbors={@neighbors} hidden={edit @hidden}/>
+        }
         <Approvals job={@job}/>
         <JobButtons job={@job}/>
       </div>
@@ -43,22 +49,6 @@ view JobScreen(number: Int) at "/jobs/{number}" in Shell {
       <History happenings={@job.history}/>
     </div>
   </main>
-}
-
-view Notices(job: Detail) {
-  if job.summary.clash is some(clash) {
-    <p class="alert danger">
-      "Refused. {clash.explanation()} It needs other valves or another time."
-    </p>
-  }
-  if job.objection is some(objection) {
-    <p class="alert warning">"Sent back by {objection}"</p>
-  }
-  if job.summary.status is :lapsed {
-    <p class="alert warning">
-      "The time passed before the work began. It needs a new time, and new signatures."
-    </p>
-  }
 }
 
 view Footprint(job: Detail) {

@@ -59,16 +59,16 @@ pub view OtherCrews(plan: Plan?, neighbors: List<Neighbor>, edit hidden: List<In
 
 view NeighborText(plan: Plan?, neighbor: Neighbor) {
   Neighbor { job, hold } = neighbor
+  is_approved = job.hold == hold
+  period = if is_approved { job.plan.period } else { job.request.plan.period }
 
   <div>
     <div class="row">
       <a href="/jobs/{hold.number}">"Job {hold.number}: {job_title(job.request.plan.valves)}"</a>
       <StatusBadge status={job.status}/>
     </div>
-    <small>
-      "{job.technician} · {valve_names(hold.valves)} · {period_text(job.request.plan.period)}"
-    </small>
-    if job.hold is none
+    <small>"{job.technician} · {valve_names(hold.valves)} · {period_text(period)}"</small>
+    if not is_approved
         and plan is some(own)
         and clash_for(own, [hold], own.period.start) is some(clash) {
       <p class="alert warning">"Only one of the two can be approved. {clash.explanation()}"</p>

@@ -3,6 +3,7 @@ import icons { Icon }
 import ../../share/plan { Plan }
 import ../../src/valves { Fieldwork }
 import ./layout { Layout }
+import ./more_time { MoreTime }
 import ./street_steps { CurrentStep }
 import ./town_clock { clock, day_and_clock, length_text }
 
@@ -35,6 +36,7 @@ view StreetScreen(number: Int) at "/jobs/{number}/valves" in Layout {
       </ol>
     }
     <main aria-live="polite"><CurrentStep number={number} work={@work}/></main>
+    <MoreTime number={number} work={@work}/>
   </div>
 }
 
@@ -49,7 +51,7 @@ view Deadline(work: Fieldwork, permit: Plan) {
     } else if left > 0s {
       <strong>"Water on by {clock(permit.period.end)}"</strong>" {length_text(left)} left"
     } else {
-      <strong>"Time ran out at {clock(permit.period.end)}"</strong>
+      <strong class="late">"Time ran out at {clock(permit.period.end)}"</strong>
     }
   </p>
 }

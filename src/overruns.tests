@@ -1,0 +1,107 @@
+import test_tabs { css }
+import server/scenarios { becomes_true, wait }
+import ./crew {
+  Crew, close, hour, mill_lane, plan_for, refusal, reopen, seen_by, signing, status, tannery_row,
+}
+import ./jobs
+import ./main { play }
+import ./reviews
+import ./valves
+
+with scenarios
+
+// Tess has Mill Lane shut off until 11:00, as job 1.
+fn at_work() -> Crew {
+  crew = Crew()
+  close(crew.tess, crew.approved(crew.tess, mill_lane), mill_lane)
+  crew
+}
+
+test "an overrun holds up the next crew, which keeps its approval" {
+  play(() => {
+    crew = at_work()
+    next = crew.approved(crew.theo, tannery_row, 11, 13)
+    wait(2h)
+    expect status(crew.cora, 1) is :overrun and status(crew.cora, next) is :held_up
+    expect refusal(crew.theo, Server.valves.begin_closing(next, :v11))
+      .starts_with("Another crew still has valves shut. Together with job 1")
+    expect refusal(crew.tess, Server.overruns.ask_for_time(1, hour(12)))
+      .starts_with("Refused. Together with job 2")
+
+    reopen(crew.tess, 1, [:v14, :v9])
+    close(crew.theo, next, tannery_row)
+    expect status(crew.cora, 1) is :overrun
+    reopen(crew.tess, 1, [:v12])
+    expect status(crew.cora, 1) is :restored
+  })
+}
+
+test "an overrun has no known end, so it refuses later work that clashes, and only that" {
+  play(() => {
+    crew = at_work()
+    wait(2h)
+    expect refusal(crew.theo, Server.requests.submit(plan_for(tannery_row, 48, 50), ""))
+      .starts_with("Refused.")
+    close(crew.theo, crew.approved(crew.theo, [:v19], 11, 12), [:v19])
+  })
+}
+
+test "asking for more time gives none until everyone has signed again" {
+  play(() => {
+    crew = Crew()
+    close(crew.tess, crew.approved(crew.tess, mill_lane), [:v9])
+    crew.tess.send(Server.overruns.ask_for_time(1, hour(12)))
+    close(crew.tess, 1, [:v12])
+    wait(2h)
+    expect refusal(crew.tess, Server.valves.begin_closing(1, :v14))
+      .starts_with("The approved time is over")
+    expect refusal(crew.cora, signing(crew.cora, 1)).contains("signs last")
+    crew.approve(1)
+    close(crew.tess, 1, [:v14])
+    expect status(crew.cora, 1) is :isolated
+  })
+}
+
+test "more time is only for its technician, for a later end, and while valves are shut" {
+  play(() => {
+    crew = at_work()
+    asking = Server.overruns.ask_for_time(1, hour(12))
+    expect crew.cora.send(asking) fails e and e.kind is :forbidden
+    expect refusal(crew.tess, Server.overruns.ask_for_time(1, hour(11))).contains("no more time")
+    expect refusal(crew.tess, Server.overruns.ask_for_time(1, hour(34))).contains("24 hours")
+    crew.tess.send(asking)
+    reopen(crew.tess, 1, mill_lane)
+    expect refusal(crew.tess, asking).contains("has valves shut")
+    expect refusal(crew.sam, signing(crew.sam, 1)) == "The water is already back on."
+
+    // What's shown is the approval that she worked under.
+    shown = crew.tess.send(Server.jobs.detail(1))
+    expect shown.summary.plan == plan_for(mill_lane)
+      and shown.approvals.all(it => it.signed is not none)
+  })
+}
+
+test "she asks for more time from the street, and sees each answer" with test_tabs {
+  play(() => {
+    crew = at_work()
+    wait(2h + 10m)
+    tess = crew.tess.open_tab("/jobs/1/valves")
+    expect tess.is_visible("Time ran out at 11:00")
+    tess.click("Ask for more time")
+    expect tess.texts(css("dialog .confirm-step")) == ["Until 12:00", "Until 12:30", "Until 13:30"]
+    tess.click("Until 13:30")
+    expect tess.is_visible("Asked for until 13:30. Not approved yet.")
+    expect crew.sam.open_tab("/jobs/1").texts(css(".alert")) == [
+      "The water was due back on Mon 1 Mar, 11:00. Still shut: V9, V12 and V14.",
+      "Tess asks for more time, until Mon 1 Mar, 13:30. Everyone has to sign again.",
+    ]
+
+    crew.sam.send(Server.reviews.send_back(seen_by(crew.sam, 1), "Noon at the latest."))
+    wait(5s)
+    expect tess.is_visible("No more time: Noon at the latest.")
+    tess.click("Ask for more time")
+    tess.click("Until 12:00")
+    crew.approve(1)
+    expect becomes_true(5s, () => tess.texts(css(".deadline")) == ["Water on by 12:00 50 min left"])
+  })
+}
