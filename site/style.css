@@ -30,6 +30,7 @@
 }
 
 blockquote { overflow-wrap: anywhere; white-space: pre-line }
+.badge.at-work { background: #f9a03f; color: #1c1005 }
 header > .job-status { padding: .4rem .8rem; font-size: 1rem }
 .pair { display: grid; grid-auto-columns: 1fr; grid-auto-flow: column; gap: .6rem }
 

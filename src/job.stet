@@ -40,13 +40,20 @@ pub fn Job.is_overrunning(self, now: Moment) -> Bool {
   not @shut.is_empty() and @permit is some(permit) and permit.period.end <= now
 }
 
-pub fn Job.is_signed_by(self, desk: Desk) -> Bool {
+fn Job.is_signed_by(self, desk: Desk) -> Bool {
   @signatures.any(signature => signature.desk == desk)
 }
 
 // The desks that have yet to sign, with the control room last.
-pub fn Job.unsigned_desks(self) -> List<Desk> {
+fn Job.unsigned_desks(self) -> List<Desk> {
   desks_for(@plan.valves).filter(desk => not @is_signed_by(desk))
+}
+
+// The desks whose turn it is.
+pub fn Job.waiting_for(self, now: Moment) -> List<Desk> {
+  if not @is_in_review(now) { return [] }
+  before_control = @unsigned_desks().filter(desk => desk is not :control)
+  if before_control.is_empty() { [:control] } else { before_control }
 }
 
 pub fn Job.is_in_review(self, now: Moment) -> Bool { @why_not_in_review(now) is none }

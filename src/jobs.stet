@@ -20,8 +20,13 @@ pub data Summary {
   hold: Hold?,
   is_in_review: Bool,
   clash: Clash?,  // why it can't be approved, or can't start, as things stand
+  waiting_for: List<Desk>,
   may_sign: Bool,
+  to_do: ToDo?,
 }
+
+// What a job needs from the person who is looking at it.
+pub type ToDo = review | change | work
 
 pub data Stamp { name: Text, at: Moment }
 pub data Approval { key desk: Desk, signed: Stamp? }
@@ -70,19 +75,31 @@ export query detail(user: User, now: Now, db: State, number: Int) -> Detail {
 
 fn summarize(db: State, viewer: Viewer, number: Int, job: Job, now: Moment) -> Summary {
   clash = current_clash(db, viewer, number, job, now)
+  status = status_of(job, now, is_clashing: clash is not none)
+  may_sign = clash is none
+    and db.desk_of(viewer, job) is some(desk)
+    and job.signing_refusal(desk, viewer.id, now) is none
   Summary {
     request: Request(number, job),
     plan: job.permit else job.plan,
     shut: job.shut,
     technician: name_of(db, job.technician_id),
-    status: status_of(job, now, is_clashing: clash is not none),
+    status,
     hold: job.hold(number, now),
     is_in_review: job.is_in_review(now),
     clash,
-    may_sign: clash is none
-      and db.desk_of(viewer, job) is some(desk)
-      and job.signing_refusal(desk, viewer.id, now) is none,
+    waiting_for: if clash is none { job.waiting_for(now) } else { [] },
+    may_sign,
+    to_do: to_do(may_sign, is_own: viewer.may(:advance, job), status: status),
   }
+}
+
+table to_do(may_sign: Bool, is_own: Bool, status: Status) -> ToDo? {
+  true | _     | _                                 => :review
+  _    | false | _                                 => none
+  _    | _     | :sent_back or :refused or :lapsed => :change
+  _    | _     | :in_review                        => none
+  _    | _     | _                                 => :work
 }
 
 fn current_clash(db: State, viewer: Viewer, number: Int, job: Job, now: Moment) -> Clash? {

@@ -1,7 +1,101 @@
-// The first screen.
+// Today: what's waiting for this person, and the network as it stands.
+import icons { Icon }
+import ../../share/footprint { places_on, property_count }
+import ../../share/supply { dry_streets }
+import ../../share/wording { job_title, listed, properties, valve_names }
+import ../../src/account
+import ../../src/jobs { Summary, ToDo }
+import ./job_parts { StatusBadge }
 import ./layout { Shell }
 import ./network_map { NetworkMap }
+import ./town_clock { day_and_clock, period_text }
 
 view HomeScreen() at "/" in Shell {
-  <main class="flow"><h1>"Today"</h1><NetworkMap shut={[]}/></main>
+  live me = await Server.account.me()
+  live open_jobs = await Server.jobs.open()
+  live shut = @open_jobs.flat_map(job => job.shut)
+  live mine = @open_jobs.filter(job => job.to_do is not none)
+  live rest = @open_jobs.filter(job => job.to_do is none and job.status is not :lapsed)
+
+  <title>
+    {if @mine.is_empty() { "Today" } else { "({@mine.size}) Today" }}
+  </title>
+  <main class="flow">
+    <h1>"Today in Wendlebrook"</h1>
+    for job in @open_jobs key job.request.number {
+      if job.status is :overrun { <OverrunAlert job={job}/> }
+    }
+    <div class="beside-map map-last">
+      <div class="stack">
+        if @me.role is :technician {
+          <a class="button primary big" href="/request">
+            <Icon name={icons.plus}/>"Request a shutoff"
+          </a>
+        }
+        <JobList title="Waiting for you" jobs={@mine} empty="Nothing needs you just now."/>
+        <JobList title="Other work" jobs={@rest} empty="Nothing else is planned or under way."/>
+      </div>
+      <div class="stack">
+        dry = dry_streets(@shut)
+        <dl class="figures">
+          <div><dt>"Valves shut now"</dt><dd>"{@shut.size}"</dd></div>
+          <div><dt>"Properties dry"</dt><dd>"{property_count(dry)}"</dd></div>
+          <div>
+            <dt>"Hydrants dry"</dt>
+            <dd>"{places_on(dry).count(place => place.kind is :hydrant)}"</dd>
+          </div>
+        </dl>
+        <NetworkMap shut={@shut}/>
+      </div>
+    </div>
+  </main>
+}
+
+view OverrunAlert(job: Summary) {
+  number = job.request.number
+
+  <p class="alert danger">
+    <span>
+      <a href="/jobs/{number}">"Job {number} is overrunning."</a>
+      " {job.technician} still has {valve_names(job.shut)} shut, and was due to finish on {day_and_clock(job.plan.period.end)}."
+    </span>
+  </p>
+}
+
+view JobList(title: Str, jobs: [Summary], empty: Str) {
+  <section class="job-list" aria-label={title}>
+    <h2>{title}</h2>
+    if jobs.is_empty() { <p class="muted">{empty}</p> }
+    for job in jobs key job.request.number { <JobCard job={job}/> }
+  </section>
+}
+
+view JobCard(job: Summary) {
+  number = job.request.number
+
+  <article class="card stack">
+    <div class="row">
+      <h3><a href="/jobs/{number}">"Job {number}: {job_title(job.plan.valves)}"</a></h3>
+      <span class="end"><StatusBadge status={job.status}/></span>
+    </div>
+    <p>
+      {period_text(job.plan.period)}
+      <small class="detail">"{job.technician} · {properties(dry_streets(job.plan.valves))}"</small>
+      if not job.waiting_for.is_empty() {
+        subject = if job.shut.is_empty() { "Waiting for" } else { "More time is waiting for" }
+        <small class="detail">
+          "{subject} {listed(job.waiting_for.map(desk => desk.title.lower_ascii()))}"
+        </small>
+      }
+    </p>
+    if job.to_do is some(to_do) { <ToDoLink number={number} to_do={to_do}/> }
+  </article>
+}
+
+view ToDoLink(number: Int, to_do: ToDo) {
+  match to_do {
+    :review => <a class="button" href="/jobs/{number}">"Review job {number}"</a>
+    :change => <a class="button" href="/jobs/{number}">"Change or withdraw job {number}"</a>
+    :work => <a class="button" href="/jobs/{number}/valves">"Go to job {number}'s valves"</a>
+  }
 }

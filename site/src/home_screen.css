@@ -1,0 +1,10 @@
+.job-list { display: grid; gap: .6rem; margin-bottom: .5rem }
+h2 { margin: 0; font-size: 1.15rem }
+h3 { margin: 0; font-size: 1.05rem }
+h3 a { color: inherit; text-decoration-color: var(--border) }
+article .row { --gap: .25rem .5rem }
+article .button { width: 100%; min-height: 3.25rem; background: color-mix(in srgb, var(--primary) 13%, transparent); color: var(--primary-text); font-weight: 600 }
+
+.figures { display: grid; grid-template-columns: repeat(3, 1fr); gap: .5rem; margin: 0 }
+.figures dt { color: var(--muted-foreground); font-size: .85rem; font-weight: 400 }
+.figures dd { margin: 0; font-size: 1.9rem; font-weight: 700; line-height: 1.15 }
