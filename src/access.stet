@@ -35,6 +35,10 @@ pub fn State.open_jobs(self, _viewer: Viewer) -> List<(Int, Job)> {
   @jobs.all_by(it => it.open).to_list()
 }
 
+pub fn State.latest_jobs(self, _viewer: Viewer, count: Size) -> List<(Int, Job)> {
+  @jobs.all().reversed().limit(count).to_list()
+}
+
 // What would go wrong if this job had that plan.
 pub fn State.clash(self, _viewer: Viewer, number: Int, plan: Plan, now: Moment) -> Clash? {
   clash_for(plan, @holds_besides(number, now), now)

@@ -5,6 +5,7 @@ import ../share/event { Event }
 import ../share/footprint { Desk, desks_for }
 import ../share/plan { Plan }
 import ../share/status { Status }
+import ../share/step { Finding }
 import ../share/town { Valve }
 import ./account { name_of }
 import ./job { Job, Signature }
@@ -17,6 +18,7 @@ pub data Summary {
   shut: List<Valve>,
   technician: Text,
   status: Status,
+  finding: Finding?,
   hold: Hold?,
   is_in_review: Bool,
   clash: Clash?,  // why it can't be approved, or can't start, as things stand
@@ -49,6 +51,14 @@ export query open(user: User, now: Now, db: State) -> List<Summary> {
   db.open_jobs(viewer)
     .map(((number, job)) => summarize(db, viewer, number, job, now))
     .sorted_by(summary => summary.request.plan.period.start)
+}
+
+const jobs_in_the_log = 500
+
+export query recent(user: User, now: Now, db: State) -> List<Summary> {
+  viewer = admit(user)
+  db.latest_jobs(viewer, jobs_in_the_log)
+    .map(((number, job)) => summarize(db, viewer, number, job, now))
 }
 
 export query detail(user: User, now: Now, db: State, number: Int) -> Detail {
@@ -85,6 +95,7 @@ fn summarize(db: State, viewer: Viewer, number: Int, job: Job, now: Moment) -> S
     shut: job.shut,
     technician: name_of(db, job.technician_id),
     status,
+    finding: if job.stage is :finished(finding) { finding } else { none },
     hold: job.hold(number, now),
     is_in_review: job.is_in_review(now),
     clash,

@@ -9,6 +9,7 @@ import ./job_screen
 import ./people_screen
 import ./request_screens
 import ./reset_screens
+import ./schedule_screen
 import ./sign_in { SignInForm }
 import ./street_screen
 

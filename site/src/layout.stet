@@ -31,6 +31,9 @@ pub view Shell(children: view()) in Layout {
       <a class="brand" href="/"><Icon name={icons.droplets}/>"Wendlebrook Water"</a>
       <nav>
         <a href="/" aria-current={current_if("")}><Icon name={icons.map}/>"Today"</a>
+        <a href="/jobs" aria-current={current_if("jobs")}>
+          <Icon name={icons.calendar_clock}/>"Schedule"
+        </a>
         if @me.role is :technician {
           <a href="/request" aria-current={current_if("request")}>
             <Icon name={icons.circle_plus}/>"Request"

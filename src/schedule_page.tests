@@ -1,0 +1,49 @@
+import test_tabs { BrowserTab, css }
+import server/scenarios { wait }
+import ./crew { Crew, ask, close, mill_lane, reopen, seen_by }
+import ./main { play }
+import ./requests
+import ./valves
+
+with scenarios
+
+fn bar_style(tab: BrowserTab, tone: Str) -> Text {
+  tab.attribute(css(".bar.is-{tone}"), "style") else ""
+}
+
+test "the timeline puts each job in its hours, across midnight too" with test_tabs {
+  play(() => {
+    crew = Crew()
+    _ = ask(crew.tess, [:v19], 21, 30)
+    _ = crew.approved(crew.theo, mill_lane, 12, 15)
+    crew.tess.send(Server.requests.withdraw(seen_by(crew.tess, ask(crew.tess, [:v3])), ""))
+    tab = crew.sam.open_tab("/jobs")
+    expect tab.texts(css(".who small"))
+      == ["12:00 to 15:00 · Approved", "21:00 to 06:00 · Awaiting approval"]
+    expect bar_style(tab, "success") == "left: 50%; width: 12.5%;"
+    expect bar_style(tab, "primary") == "left: 87.5%; width: 12.5%;"
+
+    tab.click("The day after")
+    expect tab.texts(css(".who a")) == ["Job 1: Heron Close"]
+    expect bar_style(tab, "primary") == "left: 0%; width: 25%;"
+    tab.click("The day after")
+    expect tab.is_visible("No work on this day.")
+  })
+}
+
+test "the log has what each job found, and is searched by any street that it cut off"
+    with test_tabs {
+  play(() => {
+    crew = Crew()
+    close(crew.tess, crew.approved(crew.tess, [:v19]), [:v19])
+    reopen(crew.tess, 1, [:v19])
+    crew.tess.send(Server.valves.finish(1, :no_leak))
+    _ = ask(crew.theo, [:v14, :v15], 12, 13)
+    tab = crew.sam.open_tab("/jobs")
+    expect tab.texts(css("tbody tr:last-child > *"))
+      == ["1. Heron Close", "Mon 1 Mar, 09:00", "Tess", "7", "Finished", "No leak in this stretch"]
+    tab.type(css("input[type=search]"), "wharf")
+    wait(1s)
+    expect tab.texts(css(".row-link")) == ["2. Ferry Road and 4 more streets"]
+  })
+}
