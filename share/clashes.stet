@@ -24,7 +24,7 @@ fn Hold.ends_after(self, moment: Moment) -> Bool {
 
 // The other jobs that are in the way, the streets that nobody signed for, and the valves that two
 // crews would both be turning.
-pub data Clash { jobs: List<Int>, streets: List<Street>, valves: List<Valve> }
+pub data Clash { jobs: List<Hold>, streets: List<Street>, valves: List<Valve> }
 
 // Returns the first clash in what's left of the plan's time.
 pub fn clash_for(plan: Plan, holds: [Hold], now: Moment) -> Clash? {
@@ -59,7 +59,7 @@ pub fn clash_among(valves: [Valve], others: [Hold]) -> Clash? {
 
   if sharing.is_empty() { return none }
   shared = valves.filter(valve => sharing.any(other => other.valves.has(valve)))
-  Clash { jobs: sharing.map(other => other.number), streets: [], valves: shared }
+  Clash { jobs: sharing, streets: [], valves: shared }
 }
 
 pub fn shares_a_valve(other: Hold, valves: [Valve]) -> Bool {
@@ -101,7 +101,11 @@ pub fn is_extra(street: Street, valves: [Valve], shut: [Valve]) -> Bool {
 }
 
 pub fn Clash.explanation(self) -> Text {
-  jobs = listed(@jobs.map(number => "job {number}"))
+  jobs = listed(
+    @jobs.map(
+      job => "job {job.number}{if job.end is none { " (which is overrunning)" } else { "" }}"
+    )
+  )
   if @streets.is_empty() {
     "This needs {valve_names(@valves)} at the same time as {jobs}, and a valve can have only one crew."
   } else {
@@ -110,7 +114,7 @@ pub fn Clash.explanation(self) -> Text {
 }
 
 // Leaves out each job that makes no difference, so that a refusal names only those that do.
-fn jobs_to_blame(valves: [Valve], others: [Hold]) -> List<Int> {
+fn jobs_to_blame(valves: [Valve], others: [Hold]) -> List<Hold> {
   streets = stranded_streets(valves, others)
   var needed: List<Hold> = copy others
   for other in others {
@@ -118,5 +122,5 @@ fn jobs_to_blame(valves: [Valve], others: [Hold]) -> List<Int> {
     if stranded_streets(valves, rest) == streets { needed = rest }
   }
 
-  needed.map(hold => hold.number)
+  needed
 }

@@ -22,12 +22,13 @@ const south_bank: List<Street> = [
 
 test "two harmless closures cut off the south bank together, and a bystander isn't blamed" {
   expect clash([:v14], [hold(1, [:v3]), hold(2, [:v15])])
-    == Clash { jobs: [2], streets: south_bank, valves: [] }
+    == Clash { jobs: [hold(2, [:v15])], streets: south_bank, valves: [] }
 }
 
 test "three closures can clash when no two of them do" {
   expect clash([:v9], [hold(1, [each(Valve.v10, Valve.v11)])]) is none
-  expect clash([:v9], [hold(1, [:v10]), hold(2, [:v11], from: 10)])?.jobs == [1, 2]
+  expect clash([:v9], [hold(1, [:v10]), hold(2, [:v11], from: 10)])?.jobs.map(job => job.number)
+    == [1, 2]
   expect clash([:v9], [hold(1, [:v10], to: 10), hold(2, [:v11], from: 10)]) is none
 }
 

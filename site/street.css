@@ -22,5 +22,6 @@
 
 .late { padding: .4rem .6rem; border-radius: 8px; background: #ffd92e }
 .extension { margin: 0; font-size: 1.2rem; font-weight: 600; text-align: center; overflow-wrap: anywhere }
-.more-time { max-width: 34rem; margin-inline: auto; font-size: 1.25rem }
+.more-time { display: grid; gap: .75rem; max-width: 34rem; margin-inline: auto; font-size: 1.25rem }
 .more-time h2 { font-size: 1.75rem }
+.more-time > * { margin: 0 }

@@ -29,7 +29,8 @@
   .map-last > :nth-child(2) { grid-area: 1 / 1 / 3 }
 }
 
-blockquote { overflow-wrap: anywhere; white-space: pre-line }
+.alert { max-width: none; overflow-wrap: anywhere }
+blockquote { padding: .1rem .75rem; border-inline-start: 3px solid var(--water); color: inherit; overflow-wrap: anywhere; white-space: pre-line }
 .badge.at-work { background: #f9a03f; color: #1c1005 }
 header > .job-status { padding: .4rem .8rem; font-size: 1rem }
 .pair { display: grid; grid-auto-columns: 1fr; grid-auto-flow: column; gap: .6rem }

@@ -24,7 +24,7 @@ test "an overrun holds up the next crew, which keeps its approval" {
     wait(2h)
     expect status(crew.cora, 1) is :overrun and status(crew.cora, next) is :held_up
     expect refusal(crew.theo, Server.valves.begin_closing(next, :v11))
-      .starts_with("Another crew still has valves shut. Together with job 1")
+      .starts_with("Another crew still has valves shut. Together with job 1 (which is overrunning)")
     expect refusal(crew.tess, Server.overruns.ask_for_time(1, hour(12)))
       .starts_with("Refused. Together with job 2")
 

@@ -40,10 +40,29 @@ test "the log has what each job found, and is searched by any street that it cut
     crew.tess.send(Server.valves.finish(1, :no_leak))
     _ = ask(crew.theo, [:v14, :v15], 12, 13)
     tab = crew.sam.open_tab("/jobs")
-    expect tab.texts(css("tbody tr:last-child > *"))
-      == ["1. Heron Close", "Mon 1 Mar, 09:00", "Tess", "7", "Finished", "No leak in this stretch"]
+    expect tab.texts(css("tbody tr:last-child > *")) == [
+      "Heron Close",
+      "1",
+      "Mon 1 Mar, 09:00",
+      "Tess",
+      "7",
+      "Finished",
+      "No leak in this stretch",
+    ]
     tab.type(css("input[type=search]"), "wharf")
     wait(1s)
-    expect tab.texts(css(".row-link")) == ["2. Ferry Road and 4 more streets"]
+    expect tab.texts(css(".row-link")) == ["Ferry Road and 4 more streets"]
+  })
+}
+
+test "an overrun's bar has no end" with test_tabs {
+  play(() => {
+    crew = Crew()
+    close(crew.tess, crew.approved(crew.tess, [:v19]), [:v19])
+    wait(2h)
+    tab = crew.cora.open_tab("/jobs")
+    expect bar_style(tab, "danger") == "left: 37.5%; width: 62.5%;"
+    tab.click("The day after")
+    expect bar_style(tab, "danger") == "left: 0%; width: 100%;"
   })
 }

@@ -1,7 +1,8 @@
-.job-list { display: grid; gap: .6rem; margin-bottom: .5rem }
+.job-list { display: flex; flex-direction: column; gap: .6rem; margin-bottom: .5rem }
 h2 { margin: 0; font-size: 1.15rem }
 h3 { margin: 0; font-size: 1.05rem }
 h3 a { color: inherit; text-decoration-color: var(--border) }
+article.card { height: auto; margin: 0; padding: .9rem 1rem }
 article .row { --gap: .25rem .5rem }
 article .button { width: 100%; min-height: 3.25rem; background: color-mix(in srgb, var(--primary) 13%, transparent); color: var(--primary-text); font-weight: 600 }
 

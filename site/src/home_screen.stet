@@ -45,7 +45,7 @@ view HomeScreen() at "/" in Shell {
             <dd>"{places_on(dry).count(place => place.kind is :hydrant)}"</dd>
           </div>
         </dl>
-        <NetworkMap shut={@shut}/>
+        <NetworkMap shut={@shut} is_live={true}/>
       </div>
     </div>
   </main>

@@ -36,7 +36,8 @@ fn LogRow.new(job: Summary) -> LogRow {
 
 pub view JobLog(jobs: [Summary]) {
   live columns = [
-    data_table.column("number", "Job", cell_class: "job-title", also_shows: ["title", "streets"]),
+    data_table.column("title", "Streets", also_shows: ["streets"]),
+    data_table.column("number", "Job"),
     data_table.column("start", "Start"),
     data_table.column("technician", "Technician", filter: true),
     data_table.column("properties", "Properties"),
@@ -49,7 +50,7 @@ pub view JobLog(jobs: [Summary]) {
   <DataTable table={@table} label="Job log" empty="No jobs yet.">
     view cell(row, field) {
       match field {
-        "number" => <a class="row-link" href="/jobs/{row.number}">"{row.number}. {row.title}"</a>
+        "title" => <a class="row-link" href="/jobs/{row.number}">{row.title}</a>
         "start" => "{day_and_clock(row.start)}"
         else => "{@table.cell_text(row, field)}"
       }

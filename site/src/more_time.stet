@@ -18,7 +18,7 @@ pub view MoreTime(number: Int, work: Fieldwork) {
   <button on.click={@is_choosing = true}>"Ask for more time"</button>
   if @is_choosing {
     <dialog.Sheet side={:bottom} aria-label="More time" on.close={@is_choosing = false}>
-      <div class="stack more-time">
+      <div class="more-time">
         <h2>"How long do you need?"</h2>
         <p>"Everyone has to sign again."</p>
         for until in work.later_ends key until.ms() {

@@ -8,15 +8,16 @@ import ./map_layout { name_position, pipes, valve_position }
 
 table Shade | meaning: Str {
   wet       | "Has water"
-  dry       | "Dry"
+  dry       | "Without water"
   others    | "Another crew's"
-  unsigned  | "Dry only in combination"
+  unsigned  | "Cut off only in combination"
 }
 
 // `shut` are the valves that the screen is about, and `others` has those of each other job to show.
 pub view NetworkMap(
   shut: [Valve],
   others: List<List<Valve>> = [],
+  is_live: Bool = false,
   is_tappable: Bool = false,
   on.tap: Valve,
 ) {
@@ -54,7 +55,9 @@ pub view NetworkMap(
       for shade in Shade.all if shade is :wet | :dry or not others.is_empty() {
         <span class="key {shade.name}">{shade.meaning}</span>
       }
-      <span class="key shut">"Shut valve"</span>
+      <span class="key shut">
+        {if is_live { "Shut now" } else { "This job's valves" }}
+      </span>
       <span class="key hydrant">"Hydrant"</span>
     </figcaption>
   </figure>

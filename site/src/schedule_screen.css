@@ -9,5 +9,6 @@
 .is-primary { border: 2px dashed var(--water); background: var(--card) }
 .is-success { background: #239150 }
 .is-at-work, .is-warning { background: #f9a03f }
-.is-danger { background: var(--alarm) }
+.is-danger { border: 2px dashed var(--alarm); background: var(--card) }
+.endless { border: 0; background: linear-gradient(to right, var(--alarm), transparent) }
 @media (min-width: 48rem) { .timeline { grid-template-columns: 19rem 1fr } }

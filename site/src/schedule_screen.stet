@@ -41,7 +41,8 @@ view ScheduleScreen() at "/jobs" in Shell {
 
 view TimelineRow(job: Summary, day: time.Date) {
   (number, period) = (job.request.number, job.plan.period)
-  (left, right) = (percent_through(day, period.start), percent_through(day, period.end))
+  left = percent_through(day, period.start)
+  right = if job.status is :overrun { 100.0 } else { percent_through(day, period.end) }
 
   <div class="who">
     <a href="/jobs/{number}">"Job {number}: {job_title(job.plan.valves)}"</a>
@@ -50,7 +51,12 @@ view TimelineRow(job: Summary, day: time.Date) {
     </small>
   </div>
   <div class="track">
-    <div class="bar is-{job.status.tone}" style.left="{left}%" style.width="{right - left}%"></div>
+    <div
+      class="bar is-{job.status.tone}"
+      class.endless={job.status is :overrun}
+      style.left="{left}%"
+      style.width="{right - left}%"
+    ></div>
   </div>
 }
 
@@ -58,7 +64,7 @@ fn is_on(day: time.Date, job: Summary) -> Bool {
   period = job.plan.period
   job.status is not :withdrawn | :sent_back | :lapsed
     and day_of(period.start) <= day
-    and day <= day_of(period.end - 1ms)
+    and (day <= day_of(period.end - 1ms) or job.status is :overrun)
 }
 
 fn percent_through(day: time.Date, moment: Moment) -> F64 {
