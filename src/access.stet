@@ -121,6 +121,7 @@ pub fn State.number_for_new_job(self, viewer: Viewer) -> Int {
 
 pub fn State.save_job(edit self, viewer: Viewer, now: Moment, number: Int, job: Job, event: Event) {
   @jobs.put(number, job)
+  @look_soon(number, job.plan, now)
   @history.insert((number, @history.count_under(number)), Entry {
     at: now,
     person_id: viewer.id,

@@ -4,6 +4,7 @@ import server/http
 import ./account
 import ./account_mail
 import ./jobs
+import ./notice_mail
 import ./overruns
 import ./people
 import ./requests
@@ -30,6 +31,7 @@ pub fn add(edit router: backend.Router) {
   reviews.add_routes(edit router)
   valves.add_routes(edit router)
   backend.add_sign_out(edit router, database)
+  notice_mail.add_to(edit router)
   router.background(() => account_mail.send_codes(database))
   router.background(() => account_mail.send_links(database))
 }

@@ -1,8 +1,10 @@
 // What the server saves, and the rules that it follows. Rows are held in memory, and each change is
 // synced to a log on disk before the reply is sent.
 part access
+part notices
 
 import calls
+import json { Json }
 import server/backend { User }
 import server/members
 import server/saved_state
@@ -37,6 +39,7 @@ pub type State {
   pub supervisors: store.Table<Text, Text> = store.Table(),  // by their technician's id
   jobs: store.Table<Int, Job, store.InMemory, JobIndexes> = store.Table(),  // by number, from 1
   history: store.Table<(Int, Int), Entry> = store.Table(),  // by job, and then in order
+  watches: store.Table<Int, Watch, store.InMemory, WatchIndexes> = store.Table(),  // by job
 }
 
 pub State is store.Tables
@@ -62,7 +65,7 @@ pub State is saved_state.Stored {
   // nothing is saved. To add a rule, copy one of these, and test it in state.tests.
   fn rules(before: State, after: State, edit tx: saved_state.Tx) {
     // A new table won't compile until it's listed here. Give it a rule, or write `name: _`.
-    State { names, supervisors, jobs, history } = after
+    State { names, supervisors, jobs, history, watches: _ } = after
 
     is_admin = tx.role >= roles.rank(:admin)
     only_own_name = names.all_changes(before.names, (member_id, _, _) => member_id == tx.user_id)

@@ -1,0 +1,62 @@
+import server/scenarios { Checkpoint, checkpoint, kill, last_as_reply, start, wait }
+import ./crew { Crew, ask, close, hour, mill_lane, plan_for, reopen, school_lane, seen_by, signing }
+import ./main { play }
+import ./overruns
+import ./requests
+import ./reviews
+
+with scenarios
+
+// The first line of each mail that they've had.
+fn mail_to(name: Str, since: Checkpoint) -> List<Text> {
+  wait(10s)
+  since.outgoing_calls("MAIL {name}@example.com")
+    .map(call => Text(last_as_reply([copy call]).body.lines()[0]))
+}
+
+const your_turn = "Job 1 is waiting for your signature."
+const overrun = "Job 1 is overrunning, with valves still shut."
+
+test "each reviewer is mailed once when it's their turn, and the technician when it's approved" {
+  play(() => {
+    (crew, since) = (Crew(), checkpoint())
+    job = ask(crew.tess, [:v18])
+    expect mail_to("sam", since) == [your_turn]
+    crew.sam.send(signing(crew.sam, job))
+    expect mail_to("lia", since) == [your_turn] and mail_to("cora", since).is_empty()
+    crew.lia.send(signing(crew.lia, job))
+    expect mail_to("cora", since) == [your_turn]
+    crew.cora.send(signing(crew.cora, job))
+    expect mail_to("tess", since) == ["Job 1 is approved."]
+    expect mail_to("finn", since).is_empty() and mail_to("theo", since).is_empty()
+  })
+}
+
+test "a request that's changed is mailed again, and one that's sent back is too" {
+  play(() => {
+    (crew, since) = (Crew(), checkpoint())
+    job = ask(crew.tess, mill_lane)
+    wait(10s)
+    crew.tess.send(Server.requests.change(seen_by(crew.tess, job), plan_for([:v19]), ""))
+    expect mail_to("sam", since) == [your_turn, your_turn]
+    crew.sam.send(Server.reviews.send_back(seen_by(crew.sam, job), "Not today."))
+    expect mail_to("tess", since) == ["Job 1 has been sent back."]
+  })
+}
+
+test "every desk that signed hears of an overrun, even across a restart" {
+  play(() => {
+    crew = Crew()
+    close(crew.tess, crew.approved(crew.tess, school_lane), school_lane)
+    close(crew.theo, crew.approved(crew.theo, [:v19]), [:v19])
+    reopen(crew.theo, 2, [:v19])
+    if each(false, true) { crew.tess.send(Server.overruns.ask_for_time(1, hour(14))) }
+    wait(1m)
+    kill()
+    start([])
+    since = checkpoint()
+    wait(2h)
+    for name in ["tess", "sam", "lia", "finn", "cora"] { expect mail_to(name, since) == [overrun] }
+    expect mail_to("theo", since).is_empty()
+  })
+}

@@ -1,0 +1,68 @@
+// Decides who should hear about a job, since a technician may be standing in the road while nobody
+// is watching the page. Each job is looked at after it changes, and again when its time runs out.
+part of state
+
+pub data Notice { person_id: Text, number: Int, topic: Topic }
+pub Notice is Json { is_saved = true }
+
+pub table Topic | news: Str {
+  review        | "is waiting for your signature"
+  approved      | "is approved"
+  sent_back     | "has been sent back"
+  overrun       | "is overrunning, with valves still shut"
+}
+
+// `told` has the notices that applied to `plan` at the last look, so that none is sent twice.
+pub data Watch { next_look: Moment?, plan: Plan, told: List<Notice> = [] }
+pub data WatchIndexes { due: store.Due }
+
+pub WatchIndexes is store.Indexes<Int, Watch> {
+  fn add_keys(edit self, _number: Int, watch: Watch) { @due.add(watch.next_look) }
+}
+
+fn State.look_soon(edit self, number: Int, plan: Plan, now: Moment) {
+  told = if @watches.get(number) is some(watch) and watch.plan == plan { watch.told } else { [] }
+  @watches.put(number, Watch { next_look: now, plan, told })
+}
+
+pub fn State.looks_due(self) -> store.Times<Int> { @watches.times(it => it.due) }
+
+// Returns the notices that haven't been sent yet, and sets the time of the next look.
+pub fn State.take_notices(
+  edit self,
+  number: Int,
+  staff: [members.Member],
+  now: Moment,
+) -> List<Notice> {
+  job = @jobs.get(number) else panic("only a job is watched")
+  told = @watches.get(number)?.told else []
+  current = staff.flat_map(member => {
+    viewer = Viewer { id: member.id, role: roles.with_rank(member.role) }
+    topics = Topic.all.filter(topic => @should_hear(viewer, topic, job, now))
+    topics.map(topic => Notice { person_id: member.id, number, topic })
+  })
+
+  if job.is_ended() {
+    @watches.remove(number)
+  } else {
+    next_look = if job.permit is some(permit) and now < permit.period.end {
+      permit.period.end
+    } else {
+      none
+    }
+
+    @watches.put(number, Watch { next_look, plan: job.plan, told: current })
+  }
+
+  current.filter(notice => not told.has(notice))
+}
+
+fn State.should_hear(self, viewer: Viewer, topic: Topic, job: Job, now: Moment) -> Bool {
+  (desk, is_own) = (@desk_of(viewer, job), viewer.may(:advance, job))
+  match topic {
+    :review => desk is some(theirs) and job.waiting_for(now).has(theirs)
+    :approved => is_own and job.permit == job.plan
+    :sent_back => is_own and job.objection is not none
+    :overrun => (is_own or desk is not none) and job.is_overrunning(now)
+  }
+}
