@@ -1,10 +1,15 @@
+import calls { Seen }
 import server/access_test { Customer }
-import server/scenarios { anonymous }
+import server/scenarios { TestClient, anonymous }
 import server/two_worlds
 import ./account { joined, signed_in }
-import ./crew { plan_for, technician }
+import ./crew { ask, close, Crew, hour, plan_for, reopen, signing, technician }
 import ./main { play }
+import ./overruns
 import ./people { invited }
+import ./requests { Request }
+import ./reviews
+import ./valves
 
 // Colleagues share every job, so what this looks for is a route that lets in an outsider, or that
 // lets anyone but an admin manage people. It finds each export by itself.
@@ -28,6 +33,36 @@ test "only an admin can tell what a member's email address is" with scenarios {
   })
 }
 
+test "neither a newcomer nor a visitor can tell that there's a job" with scenarios {
+  set_time_limit(5m)
+  two_worlds.run(play, worlds => {
+    (crew, newcomer, plan) = (Crew(), joined("mal"), plan_for([:v19]))
+    request = Server.requests.submit(plan, "")
+    _ = worlds.secretly(
+      owner: crew.tess,
+      outsiders: [copy newcomer, anonymous()],
+      () => crew.tess.post_call(request),
+    )
+
+    // These need an exact guess, which the test couldn't make up.
+    guess = Seen.of(Request { number: 1, plan, note: "" })
+    _ = newcomer.post_call(request)
+    guesses = [
+      Server.requests.change(guess, plan, ""),
+      Server.requests.withdraw(guess, ""),
+      Server.reviews.sign(guess),
+      Server.reviews.send_back(guess, "No"),
+      Server.valves.begin_closing(1, :v19),
+      Server.valves.confirm_closed(1, :v19),
+      Server.valves.begin_reopening(1),
+      Server.valves.confirm_open(1, :v19),
+      Server.valves.finish(1, :unknown),
+      Server.overruns.ask_for_time(1, hour(12)),
+    ]
+    for call in guesses { _ = newcomer.post_call(call) }
+  })
+}
+
 // What a role may use comes after `except`, so that a route that's added later is refused too.
 const all_but_their_account = """
   /_calls/* except /_calls/account/* /_calls/reset/* /_calls/session /_calls/sign_out
@@ -42,9 +77,11 @@ fn set_up_users(name: Str) -> Customer {
   requester = technician(name, supervisor_id)
   (leaver, leaver_id) = invited("left-{name}", :control)
   admin.send(Server.people.set_disabled(leaver_id, true))
+  control = invited("control-{name}", :control).0
+  work_a_job(requester, supervisor, control)
   _ = requester.send(Server.requests.submit(plan_for([:v19]), name))
   Customer {
-    people: [requester, supervisor],
+    people: [requester, supervisor, control],
     staff: [admin],
     staff_only: ["/_calls/people/*"],
     refused: [
@@ -53,4 +90,15 @@ fn set_up_users(name: Str) -> Customer {
       (leaver, all_but_their_account),
     ],
   }
+}
+
+fn work_a_job(requester: TestClient, supervisor: TestClient, control: TestClient) {
+  job = ask(requester, [:v3])
+  supervisor.send(signing(supervisor, job))
+  control.send(signing(control, job))
+  close(requester, job, [:v3])
+  requester.send(Server.overruns.ask_for_time(job, hour(12)))
+  requester.send(Server.valves.begin_reopening(job))
+  reopen(requester, job, [:v3])
+  requester.send(Server.valves.finish(job, :no_leak))
 }
