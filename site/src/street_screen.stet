@@ -4,6 +4,7 @@ import ../../share/plan { Plan }
 import ../../src/valves { Fieldwork }
 import ./layout { Layout }
 import ./more_time { MoreTime }
+import ./stay_awake { StayAwake }
 import ./street_steps { CurrentStep }
 import ./town_clock { clock, day_and_clock, length_text }
 
@@ -13,6 +14,7 @@ view StreetScreen(number: Int) at "/jobs/{number}/valves" in Layout {
   task live { await Server.follow_changes() }
 
   <title>"Valves for job {number}"</title>
+  <StayAwake/>
   <div class="in-the-street light">
     <header>
       <a class="button" href="/jobs/{number}"><Icon name={icons.chevron_left}/>"Job {number}"</a>
