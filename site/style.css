@@ -41,6 +41,8 @@ header > .job-status { padding: .4rem .8rem; font-size: 1rem }
 .tally li { margin: 0; padding: .25rem .6rem; border-radius: 8px; background: color-mix(in srgb, #f9a03f 22%, transparent) }
 
 .sign-in { width: 100%; max-width: 24rem; margin-inline: auto }
+.sign-in h1 { font-size: 1.5rem }
+.sign-in button { width: 100%; min-height: 3rem }
 .signed-out { visibility: hidden }
 .sign-in-again { width: 26rem; border: 0; background: none; box-shadow: none }
 .sign-in-again[open] { display: grid; gap: 1rem }

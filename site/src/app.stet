@@ -2,7 +2,7 @@
 // import that file here.
 import calls { CallError }
 import site
-import ./layout { Plain }
+import ./layout { Layout }
 import ./account_screen
 import ./home_screen
 import ./job_screen
@@ -18,15 +18,17 @@ const config = site.Config {}
 
 // This takes a screen's place if there's no such address, or if a query that the screen awaits is
 // refused.
-view ErrorPage(error: CallError) at else in Plain {
-  // If a session has just ended, the layout is already offering a sign-in.
-  if error.kind is :signed_out and not Server.session_ended {
-    <SignInForm/>
-  } else {
-    <h1>{error.message}</h1>
-    <div class="row">
-      <a class="button primary" href="/">"Go to today's work"</a>
-      <button on.click={Server.sign_out("/")}>"Sign out"</button>
-    </div>
-  }
+view ErrorPage(error: CallError) at else in Layout {
+  <main class="flow narrow">
+    // If a session has just ended, the layout is already offering a sign-in.
+    if error.kind is :signed_out and not Server.session_ended {
+      <SignInForm/>
+    } else {
+      <h1>{error.message}</h1>
+      <div class="row">
+        <a class="button primary" href="/">"Go to today's work"</a>
+        <button on.click={Server.sign_out("/")}>"Sign out"</button>
+      </div>
+    }
+  </main>
 }

@@ -3,6 +3,7 @@ h2 { margin: 0; font-size: 1.15rem }
 h3 { margin: 0; font-size: 1.05rem }
 h3 a { color: inherit; text-decoration-color: var(--border) }
 article.card { height: auto; margin: 0; padding: .9rem 1rem }
+article p { margin: 0 }
 article .row { --gap: .25rem .5rem }
 article .button { width: 100%; min-height: 3.25rem; background: color-mix(in srgb, var(--primary) 13%, transparent); color: var(--primary-text); font-weight: 600 }
 
