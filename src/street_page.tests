@@ -90,3 +90,16 @@ test "before its approval or its time, the screen says to wait" with test_tabs {
     expect crew.theo.send(Server.valves.fieldwork(job)) fails e and e.kind is :forbidden
   })
 }
+
+test "a screen that's left on a closure stops asking for it when the time runs out" with test_tabs {
+  play(() => {
+    crew = Crew()
+    crew.tess.send(Server.valves.begin_closing(crew.approved(crew.tess, mill_lane), :v9))
+    wait(119m)
+    tab = crew.tess.open_tab("/jobs/1/valves")
+    expect tab.texts(css("h1")) == ["Close V9"] and tab.is_visible("19 turns clockwise, slowly")
+    wait(65s)
+    read_and_press(tab, "Don't start on V9", "V9 is shut")
+    expect tab.texts(css("h1")) == ["Leave V12 as it is"]
+  })
+}

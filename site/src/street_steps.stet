@@ -21,12 +21,7 @@ pub view CurrentStep(number: Int, work: Fieldwork) {
       }
     }
     some(:close(valve)) => {
-      <Instruction verb="Close" valve={valve} detail="{valve.turns} turns clockwise, slowly"/>
-      if work.may_close {
-        <BigButton key={valve} on.press={await Server.valves.confirm_closed(number, valve)}>
-          "{valve.label()} is shut"
-        </BigButton>
-      }
+      <CloseStep key={valve} number={number} valve={valve} work={work}/>
       <button on.click={@is_stopping = true}>"Stop and reopen"</button>
     }
     some(:listen) => {
@@ -52,6 +47,17 @@ view GoToStep(number: Int, valve: Valve, work: Fieldwork) {
     <BigButton on.press={await Server.valves.begin_closing(number, valve)}>
       "I'm at {valve.label()}"
     </BigButton>
+  }
+}
+
+view CloseStep(number: Int, valve: Valve, work: Fieldwork) {
+  if work.hold_up is some(reason) {
+    <Message title="Don't start on {valve.label()}" text="{reason} If it's already shut, confirm that."/>
+  } else {
+    <Instruction verb="Close" valve={valve} detail="{valve.turns} turns clockwise, slowly"/>
+  }
+  if work.may_close {
+    <BigButton on.press={await Server.valves.confirm_closed(number, valve)}>"{valve.label()} is shut"</BigButton>
   }
 }
 
