@@ -83,6 +83,13 @@ pub fn Job.signing_refusal(self, desk: Desk, person_id: Str, now: Moment) -> Tex
 
 // What other jobs have to keep clear of.
 pub fn Job.hold(self, number: Int, now: Moment) -> Hold? {
+  // However late it gets, the clock never frees a valve that's still shut.
+  claim every valve in @shut {
+    if not @is_ended() and @permit?.valves.has(valve) == true {
+      result is some(held) and held.valves.has(valve) and (if held.end is some(end) { now < end })
+    }
+  }
+
   if @is_ended() or @next_step() is some(:finish) { return none }
   permit = try @permit
   if now < permit.period.end { return Hold.of(number, permit) }

@@ -1,7 +1,8 @@
 import test_tabs { css, open_blank_tab }
+import time
 import server/scenarios
 import ./account { sign_in_by_form }
-import ./crew { Crew, mill_lane }
+import ./crew { Crew, mill_lane, seen_by }
 import ./main { play }
 
 test "tapping valves shades who goes dry, and names who has to sign" with scenarios, test_tabs {
@@ -29,7 +30,7 @@ test "tapping valves shades who goes dry, and names who has to sign" with scenar
 
 test "a time is picked without typing, and is the town's on any device" with scenarios, test_tabs {
   play(() => {
-    (_, tab) = (Crew(), open_blank_tab())
+    (crew, tab) = (Crew(), open_blank_tab())
     tab.set_time_zone("Asia/Tokyo")
     tab.visit("/request")
     sign_in_by_form(tab, "tess", "a-password")
@@ -42,6 +43,8 @@ test "a time is picked without typing, and is the town's on any device" with sce
     // The clocks have gone forward by then.
     tab.type(css("input[type=date]"), "2027-04-01")
     expect tab.is_visible("Thu 1 Apr, 09:15 to 10:45")
+    for button in ["Valve V19", "Send for approval"] { tab.click(button) }
+    expect seen_by(crew.tess, 1).value.plan.period.start == time.parse("2027-04-01T08:15:00Z")
   })
 }
 

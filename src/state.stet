@@ -166,6 +166,14 @@ fn valve_rules(before: State, after: State, edit tx: saved_state.Tx) {
   all_open = every_change(before, after, job_rules.ends_with_all_open)
   kept_all_open = tx.keeps_rule("no job ends with a valve recorded shut", all_open)
   proved require kept_all_open
+
+  // Other jobs keep clear of a shut valve because of the permit that it's on.
+  is_held = every_change(
+    before,
+    after,
+    (_, job) => job.shut.all(valve => job.permit?.valves.has(valve) == true),
+  )
+  tx.guard_rule("a valve stays on its job's permit while it's shut", is_held)
 }
 
 fn actor_of(tx: saved_state.Tx) -> Actor {

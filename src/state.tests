@@ -158,3 +158,8 @@ test "each reopening is confirmed, and no job ends before that" {
   ended = Job { ..two_shut, stage: each(:withdrawn, :finished(:no_leak)) }
   expect broken_by("tess", two_shut, ended).contains("no job ends")
 }
+
+test "a job doesn't lose its permit while it has a valve shut" {
+  expect broken_by("cora", working([:v9]), Job { ..working([:v9]), permit: none })
+    .contains("stays on its job's permit")
+}

@@ -52,12 +52,17 @@ view GoToStep(number: Int, valve: Valve, work: Fieldwork) {
 
 view CloseStep(number: Int, valve: Valve, work: Fieldwork) {
   if work.hold_up is some(reason) {
-    <Message title="Don't start on {valve.label()}" text="{reason} If it's already shut, confirm that."/>
+    <Message
+      title="Don't start on {valve.label()}"
+      text="{reason} If it's already shut, confirm that."
+    />
   } else {
     <Instruction verb="Close" valve={valve} detail="{valve.turns} turns clockwise, slowly"/>
   }
   if work.may_close {
-    <BigButton on.press={await Server.valves.confirm_closed(number, valve)}>"{valve.label()} is shut"</BigButton>
+    <BigButton on.press={await Server.valves.confirm_closed(number, valve)}>
+      "{valve.label()} is shut"
+    </BigButton>
   }
 }
 
