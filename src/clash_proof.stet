@@ -29,10 +29,11 @@ pub proof fn nobody_unsigned_is_cut_off(
   require not is_dry(street, before) and is_dry(street, after)
   claim is_dry(street, plan.valves) or any job in at_work { is_dry(street, job.valves) }
 
-  // Whoever is at work now was already at work at the last moment that was tested.
   tested = last_start(max(plan.period.start, now), moment, holds)
   prove moments_to_test(plan.period, holds, now).has(tested)
   others = holds_at(tested, holds)
+
+  // Whoever is at work now was already at work at the last moment that was tested.
   prove every job in at_work { others.has(job) }
   prove not is_stranded(street, plan.valves, others)
 

@@ -2,6 +2,7 @@
 // synced to a log on disk before the reply is sent.
 part access
 part notices
+part safety_rules
 
 import calls
 import json { Json }
@@ -62,7 +63,7 @@ pub State is saved_state.Stored {
   staff_role = roles.rank(:admin)  // The lowest rank for an export that takes `Staff`.
 
   // This runs after every change, whichever mutation, job or sign-up made it. If a rule is broken,
-  // nothing is saved. To add a rule, copy one of these, and test it in state.tests.
+  // nothing is saved. Those with `keeps_rule` are also proved for every mutation.
   fn rules(before: State, after: State, edit tx: saved_state.Tx) {
     // A new table won't compile until it's listed here. Give it a rule, or write `name: _`.
     State { names, supervisors, jobs, history, watches: _ } = after
@@ -97,104 +98,4 @@ pub State is saved_state.Stored {
     clash_rules(before, after, edit tx)
     valve_rules(before, after, edit tx)
   }
-}
-
-fn approval_rules(before: State, after: State, edit tx: saved_state.Tx) {
-  actor = actor_of(tx)
-  are_genuine = every_change(before, after, (was, job) => {
-    job_rules.signatures_are_genuine(was, job, actor, before.supervisors.get(job.technician_id))
-  })
-
-  kept_genuine = tx.keeps_rule("a reviewer signs only for their own desk, and once", are_genuine)
-  proved require kept_genuine
-
-  is_own_plan =
-    every_change(before, after, (was, job) => job.plan == was.plan or was.technician_id == actor.id)
-  kept_own_plan = tx.keeps_rule("only its technician changes a job's valves or time", is_own_plan)
-  proved require kept_own_plan
-
-  is_sent_back = every_change(before, after, job_rules.change_needs_new_signatures)
-  kept_sent_back = tx.keeps_rule("changing a request's valves or time sends it back", is_sent_back)
-  proved require kept_sent_back
-
-  is_signed = every_change(before, after, job_rules.permit_is_signed_for)
-  kept_signed = tx.keeps_rule("approval takes every desk, with the control room last", is_signed)
-  proved require kept_signed
-}
-
-fn clash_rules(before: State, after: State, edit tx: saved_state.Tx) {
-  is_one_job = after.jobs.all_changes(before.jobs, (number, _, _) => {
-    after.jobs.all_changes(before.jobs, (other, _, _) => other == number)
-  })
-
-  kept_one_job = tx.keeps_rule("nothing that's done to one job changes another", is_one_job)
-  proved require kept_one_job
-
-  is_clear = after.jobs.all_changes(before.jobs, (number, was, job) => {
-    permit = job?.permit else return true
-    was?.permit == permit or clash_for(permit, before.holds_besides(number, tx.now), tx.now) is none
-  })
-
-  kept_clear = tx.keeps_rule("no job is approved if it clashes with other work", is_clear)
-  proved require kept_clear
-
-  is_safe = after.jobs.all_changes(before.jobs, (number, was, changed) => {
-    job = changed else return true
-    permit = job.permit else return true
-    job.shut.all(valve => was is some(earlier) and earlier.shut.has(valve))
-      or clash_among(permit.valves, before.at_work_besides(number, tx.now)) is none
-  })
-
-  kept_safe = tx.keeps_rule("no valve is closed if it clashes with what's already shut", is_safe)
-  proved require kept_safe
-}
-
-fn valve_rules(before: State, after: State, edit tx: saved_state.Tx) {
-  actor = actor_of(tx)
-  is_approved =
-    every_change(before, after, (was, job) => job_rules.closes_only_as_approved(was, job, actor))
-  kept_approved =
-    tx.keeps_rule("only approved valves are closed, in the approved time", is_approved)
-  proved require kept_approved
-
-  is_confirmed =
-    every_change(before, after, (was, job) => job_rules.reopens_one_at_a_time(was, job, actor))
-  kept_confirmed =
-    tx.keeps_rule("the crew or the control room confirms each reopening", is_confirmed)
-  proved require kept_confirmed
-
-  all_open = every_change(before, after, job_rules.ends_with_all_open)
-  kept_all_open = tx.keeps_rule("no job ends with a valve recorded shut", all_open)
-  proved require kept_all_open
-
-  // Other jobs keep clear of a shut valve because of the permit that it's on.
-  is_held = every_change(
-    before,
-    after,
-    (_, job) => job.shut.all(valve => job.permit?.valves.has(valve) == true),
-  )
-  tx.guard_rule("a valve stays on its job's permit while it's shut", is_held)
-}
-
-fn actor_of(tx: saved_state.Tx) -> Actor {
-  Actor { id: tx.user_id, role: roles.with_rank(tx.role), now: tx.now }
-}
-
-// The holds of the other jobs that have a valve shut.
-fn State.at_work_besides(self, number: Int, now: Moment) -> List<Hold> {
-  @holds_besides(number, now).filter(hold => @jobs.get(hold.number)?.shut.is_empty() == false)
-}
-
-fn State.holds_besides(self, number: Int, now: Moment) -> List<Hold> {
-  others = @jobs.keys_in_by(it => it.open, :all).filter(other => other != number)
-  others.filter_map(other => @jobs.get(other)?.hold(other, now))
-}
-
-// Tests a rule on each job that has changed. A new one is compared with a bare request, and none
-// may be removed.
-fn every_change(before: State, after: State, rule: fn(Job, Job) -> Bool) -> Bool {
-  after.jobs.all_changes(before.jobs, (_, was, changed) => {
-    job = changed else return false
-    rule(was else Job { technician_id: job.technician_id, plan: job.plan, note: job.note }, job)
-  })
 }
