@@ -96,3 +96,12 @@ test "she answers an objection an hour later, and then withdraws the job" with t
     expect tess.is_visible("Withdrawn") and not tess.is_visible("Change")
   })
 }
+
+test "an approved job doesn't clash with itself while it's being changed" with test_tabs {
+  play(() => {
+    crew = Crew()
+    tab = crew.tess.open_tab("/jobs/{crew.approved(crew.tess, mill_lane)}/change")
+    for button in ["Longer", "Send for approval"] { tab.click(button) }
+    expect tab.is_visible("Awaiting approval")
+  })
+}

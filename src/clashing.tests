@@ -1,6 +1,8 @@
 import tasks
 import server/scenarios { wait }
-import ./crew { Crew, ask, mill_lane, plan_for, refusal, signing, status, tannery_row }
+import ./crew {
+  Crew, ask, close, mill_lane, plan_for, refusal, reopen, signing, status, tannery_row,
+}
 import ./jobs
 import ./main { play }
 import ./requests
@@ -42,5 +44,16 @@ test "a refused request can go on once the other job's time is over" {
     wait(2h)
     crew.approve(second)
     expect status(crew.theo, second) is :approved
+  })
+}
+
+test "a crew that reopens early frees the rest of its time" {
+  play(() => {
+    crew = Crew()
+    close(crew.tess, crew.approved(crew.tess, mill_lane), mill_lane)
+    request = Server.requests.submit(plan_for(tannery_row), "")
+    expect refusal(crew.theo, request).starts_with("Refused.")
+    reopen(crew.tess, 1, mill_lane)
+    expect refusal(crew.theo, request) == ""
   })
 }

@@ -91,7 +91,9 @@ test "she asks for more time from the street, and sees each answer" with test_ta
     expect tess.texts(css("dialog .confirm-step")) == ["Until 12:00", "Until 12:30", "Until 13:30"]
     tess.click("Until 13:30")
     expect tess.is_visible("Asked for until 13:30. Not approved yet.")
-    expect crew.sam.open_tab("/jobs/1").texts(css(".alert")) == [
+    sam = crew.sam.open_tab("/jobs/1")
+    expect sam.is_visible("Mon 1 Mar, 09:00 to 13:30 · Tess")
+    expect sam.texts(css(".alert")) == [
       "The water was due back on Mon 1 Mar, 11:00. Still shut: V9, V12 and V14.",
       "Tess asks for more time, until Mon 1 Mar, 13:30. Everyone has to sign again.",
     ]

@@ -1,8 +1,9 @@
 import test_tabs { css }
 import server/scenarios { becomes_true, wait }
 import ./account { joined }
-import ./crew { Crew, ask, mill_lane, school_lane, tannery_row }
+import ./crew { Crew, ask, close, mill_lane, school_lane, seen_by, tannery_row }
 import ./main { play }
+import ./reviews
 
 test "a request goes from the street to approval, and each screen follows"
     with scenarios, test_tabs {
@@ -68,6 +69,7 @@ test "a reviewer sees what two requests would cut off together" with scenarios, 
     crew = Crew()
     (job, other) = (ask(crew.tess, mill_lane), ask(crew.theo, tannery_row, 10, 12))
     _ = ask(crew.theo, [:v19], 11, 12)
+    crew.sam.send(Server.reviews.send_back(seen_by(crew.sam, ask(crew.theo, [:v18])), "No."))
     sam = crew.sam.open_tab("/jobs/{job}")
     expect sam.texts(css(".neighbors a")) == ["Job 2: Tannery Row"]
     expect sam.has_text(css(".neighbors .alert"), "this would cut off 53 properties")
@@ -79,5 +81,17 @@ test "a reviewer sees what two requests would cut off together" with scenarios, 
 
     crew.approve(other)
     expect becomes_true(5s, () => sam.is_visible("Refused")) and not sam.is_visible("Approve")
+  })
+}
+
+test "a job that's under way shows what's shut, and can't be changed or withdrawn"
+    with scenarios, test_tabs {
+  play(() => {
+    crew = Crew()
+    close(crew.tess, crew.approved(crew.tess, mill_lane), [:v9, :v12])
+    tab = crew.tess.open_tab("/jobs/1")
+    expect tab.is_visible("Closing valves") and tab.is_visible("Shut now: V9 and V12.")
+    expect not tab.is_visible("Change") and not tab.is_visible("Withdraw")
+    expect not crew.theo.open_tab("/jobs/1").is_visible("Go to the valves")
   })
 }
