@@ -4,6 +4,7 @@
 - **May two crews use one valve at the same time?** The brief doesn't say. It's refused, since the first crew to finish would reopen it and put water into the other's main.
 - **What counts as "signed for"?** Here, it's whoever a job's own valves cut off. So if two jobs only cut someone off together, nobody can sign for that, and one of them has to move, or be asked for as a single job.
 - **Who covers for a supervisor who's away?** Only a technician's own supervisor can sign, so the admin has to name another.
+- **Should an overrun block clashing requests for later days too?** It does, since nobody knows when it will end. They can go ahead as soon as it reopens, or is given a new end.
 
 ## Rules that always hold
 1. Nobody is told to close a valve unless that valve is approved, and it's within the approved time.
@@ -11,12 +12,13 @@
 3. A signature covers only the valves and the time that its signer saw. Changing either sends the request back to everyone.
 4. Nobody signs for someone else, for their own job, or twice for one request.
 5. No job is approved if, together with approved or active work, it could cut off anyone that nobody signed for. That stays true whichever of those jobs starts late, finishes early or is withdrawn.
-6. Nothing that's done to one job changes another, so a refusal leaves the others intact.
-7. No job finishes, or is withdrawn, with a valve still recorded shut. A valve stays recorded shut until someone confirms that it's open.
-8. Reopening is never refused because of the time or an approval.
-9. Every change to a job is in its history, which is never edited. A job that has ended never changes.
+6. No valve is closed if its job clashes with one that still has valves shut, as after an overrun.
+7. Nothing that's done to one job changes another, so a refusal leaves the others intact.
+8. No job finishes, or is withdrawn, with a valve still recorded shut. A valve stays recorded shut until someone confirms that it's open.
+9. Reopening is never refused because of the time or an approval.
+10. Every change to a job is in its history, which is never edited. A job that has ended never changes.
 
-## Who may do what
+### Who may do what
 | Person | May |
 |-|-|
 | Visitor, or newcomer with no role yet | See no job and no colleague |
@@ -24,5 +26,27 @@
 | Technician | Request, change, withdraw, work and finish their own jobs |
 | Supervisor | Sign or send back their own technicians' requests |
 | Customer liaison, fire service | Sign or send back the requests that need them |
-| Control room | Sign last, send back, and withdraw any job. Call a crew off, and record its reopenings and its finish, as when its phone has died |
+| Control room | Sign last, send back, and withdraw any job that hasn't begun. Call a crew off, and record its reopenings and its finish, as when its phone has died |
 | Admin | Give roles, name each technician's supervisor, and invite or disable people. An admin signs nothing |
+
+## Other rules
+**Requests**
+- Times are the town's (Europe/London). A shutoff lasts up to 24 hours, and starts from 30 minutes ago to 90 days ahead. One job may start as another ends.
+- Valves are closed in the order that they were tapped, and changing that order counts as a change. Changing only the note keeps the signatures.
+- A technician with no supervisor can't request. If her supervisor is replaced, what they've signed stands.
+- The desks before the control room sign in any order. Until it's approved, any of them, or the control room, can send a request back with a reason, which drops its signatures.
+- A new request or a change that clashes isn't saved. A request that's only waiting reserves nothing, so if a clashing one is approved first, it shows as refused for as long as that one is in the way.
+- A request whose time passes before the work begins has lapsed. It stays on its technician's list until she changes or withdraws it.
+
+**In the street**
+- A valve counts as shut from "I'm at V9", before it's turned. Every step needs a connection.
+- Valves are offered for reopening in reverse, but any order is accepted. Once reopening has begun, the job can't close another.
+- Once a valve has been touched, the job can't be changed or withdrawn. It's reopened, and finished with what was found. Its valves are free for others as soon as all are open.
+
+**Overruns**
+- A job that has a valve shut at its approved end is overrunning, and can close no more. Approved work that would clash is held up, and keeps its approval.
+- More time needs every signature again, and is refused if it clashes. The old approval stands meanwhile, for the old time only.
+
+**Mail and lists**
+- Reviewers are mailed when it's their turn, and a technician when her request is approved or sent back. An overrun is mailed to her and to each desk that signed. Refusals and withdrawals show only on the page.
+- The schedule and the log have the latest 500 jobs. Older ones are still at /jobs/NUMBER.
