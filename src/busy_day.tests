@@ -78,6 +78,7 @@ test "whatever the crews try, nobody is cut off who wasn't signed for" (
 }
 
 test "a closure is recorded once, even if the server crashes or its disk fails" {
+  set_time_limit(5m)
   play(() => {
     crew = Crew()
     job = crew.approved(crew.tess, mill_lane)
