@@ -57,3 +57,18 @@ test "a crew that reopens early frees the rest of its time" {
     expect refusal(crew.theo, request) == ""
   })
 }
+
+test "an approved job that hasn't begun holds its own time, and no other" {
+  play(() => {
+    crew = Crew()
+    _ = crew.approved(crew.tess, mill_lane, 48, 50)
+    for (from, to) in [(47, 49), (49, 51), (47, 51)] {
+      request = Server.requests.submit(plan_for(tannery_row, from, to), "")
+      expect refusal(crew.theo, request).starts_with("Refused. Together with job 1,")
+    }
+
+    for (from, to) in [(46, 48), (50, 52)] {
+      expect status(crew.theo, crew.approved(crew.theo, tannery_row, from, to)) is :approved
+    }
+  })
+}

@@ -81,6 +81,16 @@ pub fn Job.signing_refusal(self, desk: Desk, person_id: Str, now: Moment) -> Tex
   none
 }
 
+// Whether, for all that's known now, the valve could be shut for this job at that moment. Approved
+// work counts whether or not it has begun, until its water is back on. An overrun has no known end.
+pub spec fn Job.may_have_shut(self, valve: Valve, moment: Moment, now: Moment) -> Bool {
+  permit = @permit else return false
+  if @stage is :finished(_) | :withdrawn or moment < permit.period.start { return false }
+  if permit.period.end <= now { return @shut.has(valve) }
+  is_water_back_on = @stage is :reopening and @shut.is_empty()
+  permit.valves.has(valve) and moment < permit.period.end and not is_water_back_on
+}
+
 // What other jobs have to keep clear of.
 pub fn Job.hold(self, number: Int, now: Moment) -> Hold? {
   // However late it gets, the clock never frees a valve that's still shut.
@@ -89,6 +99,18 @@ pub fn Job.hold(self, number: Int, now: Moment) -> Hold? {
       result is some(held) and held.valves.has(valve) and (if held.end is some(end) { now < end })
     }
   }
+
+  // It holds all that it may have shut, at every moment from now on, and nothing else.
+  claim every moment: Moment {
+    every valve: Valve {
+      if now <= moment {
+        (result is some(held) and held.covers(moment) and held.valves.has(valve))
+          == @may_have_shut(valve, moment, now)
+      }
+    }
+  }
+
+  claim if result is some(held) { held.number == number }
 
   if @is_ended() or @next_step() is some(:finish) { return none }
   permit = try @permit

@@ -84,11 +84,34 @@ fn actor_of(tx: saved_state.Tx) -> Actor {
 
 // The holds of the other jobs that have a valve shut.
 fn State.at_work_besides(self, number: Int, now: Moment) -> List<Hold> {
+  claim every other: Int {
+    if other != number and @jobs.row(other) is some(job) and not job.shut.is_empty() {
+      if job.hold(other, now) is some(hold) { result.has(hold) }
+    }
+  }
+
+  claim every hold in result {
+    hold.number != number
+      and @jobs.row(hold.number) is some(job)
+      and not job.shut.is_empty()
+      and job.hold(hold.number, now) == hold
+  }
+
   @holds_besides(number, now).filter(hold => @jobs.get(hold.number)?.shut.is_empty() == false)
 }
 
+// The mutations and the rules above both use these two, so their claims tie them to the saved rows.
 fn State.holds_besides(self, number: Int, now: Moment) -> List<Hold> {
-  others = @jobs.keys_in_by(it => it.open, :all).filter(other => other != number)
+  // No saved job is left out, and nothing is added.
+  claim every other: Int {
+    if other != number and @jobs.row(other)?.hold(other, now) is some(hold) { result.has(hold) }
+  }
+
+  claim every hold in result {
+    hold.number != number and @jobs.row(hold.number)?.hold(hold.number, now) == hold
+  }
+
+  others = @jobs.all_by(it => it.open).keys().filter(other => other != number)
   others.filter_map(other => @jobs.get(other)?.hold(other, now))
 }
 
