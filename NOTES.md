@@ -17,6 +17,7 @@
 8. No job finishes, or is withdrawn, with a valve still recorded shut. A valve stays recorded shut until someone confirms that it's open.
 9. Reopening is never refused because of the time or an approval.
 10. Every change to a job is in its history, which is never edited. A job that has ended never changes.
+11. Once a job's reopening has begun, it closes no more valves. That's how the control room calls a crew off.
 
 ### Who may do what
 | Person | May |
@@ -40,7 +41,7 @@
 
 **In the street**
 - A valve counts as shut from "I'm at V9", before it's turned. Every step needs a connection.
-- Valves are offered for reopening in reverse, but any order is accepted. Once reopening has begun, the job can't close another.
+- Valves are offered for reopening in reverse, but any order is accepted.
 - Once a valve has been touched, the job can't be changed or withdrawn. It's reopened, and finished with what was found. Its valves are free for others as soon as all are open.
 
 **Overruns**

@@ -59,6 +59,15 @@ pub fn reopens_one_at_a_time(was: Job, job: Job, actor: Actor) -> Bool {
   })
 }
 
+// Reopening begins when it's called for, or else with the first valve that's confirmed open.
+pub fn reopening_is_final(was: Job, job: Job) -> Bool {
+  has_begun = was.stage is :reopening
+    or job.stage is :reopening
+    or was.shut.any(valve => not job.shut.has(valve))
+  not has_begun
+    or (job.stage is :reopening | :finished(_) and job.shut.all(valve => was.shut.has(valve)))
+}
+
 pub fn ends_with_all_open(_was: Job, job: Job) -> Bool {
   job.shut.is_empty() or job.stage is not :finished(_) | :withdrawn
 }

@@ -65,6 +65,10 @@ fn valve_rules(before: State, after: State, edit tx: saved_state.Tx) {
     tx.keeps_rule("the crew or the control room confirms each reopening", is_confirmed)
   proved require kept_confirmed
 
+  is_final = every_change(before, after, job_rules.reopening_is_final)
+  kept_final = tx.keeps_rule("once reopening has begun, a job closes no more valves", is_final)
+  proved require kept_final
+
   all_open = every_change(before, after, job_rules.ends_with_all_open)
   kept_all_open = tx.keeps_rule("no job ends with a valve recorded shut", all_open)
   proved require kept_all_open

@@ -132,6 +132,7 @@ test "a job that has ended never changes" {
 }
 
 fn working(shut: [Valve]) -> Job { Job { ..approved(), stage: :closing, shut } }
+fn reopening(shut: [Valve]) -> Job { Job { ..approved(), stage: :reopening, shut } }
 
 test "only its technician closes a job's valves, and only those approved, in their time" {
   rule = "only approved valves"
@@ -152,11 +153,20 @@ test "no valve is closed while a job that it clashes with overruns" {
 
 test "each reopening is confirmed, and no job ends before that" {
   (two_shut, rule) = (working([:v9, :v12]), "confirms each reopening")
-  expect broken_by(each("tess", "cora"), two_shut, working([:v9]), at: 20) == ""
-  expect broken_by("theo", two_shut, working([:v9])).contains(rule)
-  expect broken_by("tess", two_shut, working([])).contains(rule)
+  expect broken_by(each("tess", "cora"), two_shut, reopening([:v9]), at: 20) == ""
+  expect broken_by("theo", two_shut, reopening([:v9])).contains(rule)
+  expect broken_by("tess", two_shut, reopening([])).contains(rule)
   ended = Job { ..two_shut, stage: each(:withdrawn, :finished(:no_leak)) }
   expect broken_by("tess", two_shut, ended).contains("no job ends")
+}
+
+test "a crew that's been called off can't close another valve, or go back to closing" {
+  (called_off, rule) = (reopening([:v9]), "once reopening has begun")
+  expect broken_by("cora", working([:v9]), called_off) == ""
+  expect broken_by("tess", each(called_off, working([:v9])), reopening([:v9, :v12])).contains(rule)
+  resumed = Job { ..called_off, stage: each(:planning, :turning, :closing) }
+  expect broken_by("tess", called_off, resumed).contains(rule)
+  expect broken_by("tess", working([:v9, :v12]), working([:v9])).contains(rule)
 }
 
 test "a job doesn't lose its permit while it has a valve shut" {
