@@ -27,6 +27,9 @@ pub fn State.request_refusal(self, viewer: Viewer) -> Text? {
 // ## Reading
 // Colleagues all see every job, since each has to plan around the others.
 
+// This is for claims, and can't be called by code that runs.
+pub spec fn State.saved_job(self, number: Int) -> Job? { @jobs.row(number) }
+
 pub fn State.job(self, _viewer: Viewer, number: Int) -> Job {
   @jobs.get(number) else fail calls.not_found("There's no job with that number.")
 }

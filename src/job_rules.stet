@@ -12,6 +12,7 @@ pub fn signatures_are_genuine(was: Job, job: Job, actor: Actor, supervisor_id: T
   job.signatures.all(signature => {
     was.signatures.has(signature)
       or (signature.person_id == actor.id
+        and signature.at == actor.now
         and speaks_for(signature.desk, actor.role, supervisor_id == actor.id)
         and actor.id != job.technician_id
         and was.signatures.all(earlier => earlier.person_id != actor.id))
@@ -39,6 +40,17 @@ pub fn permit_is_signed_for(was: Job, job: Job) -> Bool {
   permit == was.plan
     and has_signed(job, :control)
     and desks_for(permit.valves).all(desk => desk is :control or has_signed(was, desk))
+}
+
+// The page shows `permit_signatures` as who approved the job. They're set when the control room
+// signs, and then last exactly as long as that permit does.
+pub fn permit_keeps_its_signatures(was: Job, job: Job) -> Bool {
+  if has_signed(job, :control) and not has_signed(was, :control) {
+    return job.permit == job.plan and job.permit_signatures == job.signatures
+  }
+
+  (job.permit == was.permit and job.permit_signatures == was.permit_signatures)
+    or (job.permit is none and job.permit_signatures.is_empty())
 }
 
 fn has_signed(job: Job, desk: Desk) -> Bool { job.signatures.any(it => it.desk == desk) }

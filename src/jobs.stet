@@ -62,6 +62,15 @@ export query recent(user: User, now: Now, db: State) -> List<Summary> {
 }
 
 export query detail(user: User, now: Now, db: State, number: Int) -> Detail {
+  // The page credits the permit's signers, except while more time is being asked for.
+  claim if succeeds and db.saved_job(number) is some(saved) {
+    if saved.permit is none or saved.is_in_review(now) {
+      shows_signers(result.approvals, db, saved.plan, saved.signatures)
+    } else {
+      shows_signers(result.approvals, db, saved.plan, saved.permit_signatures)
+    }
+  }
+
   viewer = admit(user)
   job = db.job(viewer, number)
   is_settled = job.permit is not none and not job.is_in_review(now)
@@ -80,6 +89,21 @@ export query detail(user: User, now: Now, db: State, number: Int) -> Detail {
     may_change: viewer.may(:advance, job) and not job.has_begun(),
     may_withdraw: viewer.may(:wind_up, job) and not job.has_begun(),
     may_work: may_work(viewer, job, now),
+  }
+}
+
+// There's a row for each desk that the plan needs. It's stamped if that desk has signed, with the
+// signer's name and time.
+spec fn shows_signers(rows: [Approval], db: State, plan: Plan, signatures: [Signature]) -> Bool {
+  rows.map(row => row.desk) == desks_for(plan.valves) and every row in rows {
+    match row.signed {
+      some(stamp) => any signature in signatures {
+        signature.desk == row.desk
+          and signature.at == stamp.at
+          and (db.names.row(signature.person_id) else "") == stamp.name
+      }
+      none => every signature in signatures { signature.desk != row.desk }
+    }
   }
 }
 

@@ -22,6 +22,10 @@ fn approval_rules(before: State, after: State, edit tx: saved_state.Tx) {
   is_signed = every_change(before, after, job_rules.permit_is_signed_for)
   kept_signed = tx.keeps_rule("approval takes every desk, with the control room last", is_signed)
   proved require kept_signed
+
+  is_credited = every_change(before, after, job_rules.permit_keeps_its_signatures)
+  kept_credited = tx.keeps_rule("a permit names just those who signed for it", is_credited)
+  proved require kept_credited
 }
 
 fn clash_rules(before: State, after: State, edit tx: saved_state.Tx) {

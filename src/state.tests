@@ -49,7 +49,8 @@ fn requested() -> Job { signed([]) }
 fn supervised() -> Job { signed([(:supervisor, "sam")]) }
 
 fn approved() -> Job {
-  Job { ..signed([(:supervisor, "sam"), (:control, "cora")]), permit: plan_for(mill_lane) }
+  job = signed([(:supervisor, "sam"), (:control, "cora")])
+  Job { ..job, permit: job.plan, permit_signatures: job.signatures }
 }
 
 test "only an admin sets someone else's name, or names a supervisor" {
@@ -74,6 +75,7 @@ test "a signature is its signer's own, for their own desk" {
   rule = "signs only for their own desk"
   expect broken_by("sam", requested(), supervised()) == ""
   expect broken_by(each("tess", "cora", "ada"), requested(), supervised()).contains(rule)
+  expect broken_by("sam", requested(), supervised(), at: 10).contains(rule)
   expect broken_by("sue", requested(), signed([(:supervisor, "sue")])).contains(rule)
   expect broken_by("sam", requested(), signed([(:fire, "sam")])).contains(rule)
   expect broken_by("cora", signed([(:fire, "cora")]), signed([(:fire, "cora"), (:control, "cora")]))
@@ -107,6 +109,16 @@ test "a permit needs every signature, with the control room's last" {
     .contains(rule)
 }
 
+test "a permit names just those who signed for it, for as long as it lasts" {
+  rule = "a permit names just those"
+  others = signed([(:supervisor, "sue"), (:control, "cora")]).signatures
+  forged = Job { ..approved(), permit_signatures: each(others, supervised().signatures, []) }
+  expect broken_by("cora", each(supervised(), approved()), forged).contains(rule)
+
+  left_over = Job { ..requested(), permit_signatures: approved().signatures }
+  expect broken_by("tess", each(requested(), approved()), left_over).contains(rule)
+}
+
 test "every change is in the history, which is never edited" {
   before = state_with(requested())
   expect broken_rule(before, "sam", hour(9), db => db.jobs.put(1, supervised())).contains("history")
@@ -121,7 +133,7 @@ test "a job that clashes isn't approved, and doesn't push the other aside" {
   expect broken_rule(before, "cora", hour(9), db => force(edit db, 1, approved(), "cora"))
     .contains("clashes")
   expect broken_rule(before, "cora", hour(9), db => {
-    force(edit db, 2, Job { ..other, permit: none }, "cora")
+    force(edit db, 2, Job { ..other, permit: none, permit_signatures: [] }, "cora")
     force(edit db, 1, approved(), "cora")
   }).contains("changes another")
 }
@@ -170,6 +182,9 @@ test "a crew that's been called off can't close another valve, or go back to clo
 }
 
 test "a job doesn't lose its permit while it has a valve shut" {
-  expect broken_by("cora", working([:v9]), Job { ..working([:v9]), permit: none })
-    .contains("stays on its job's permit")
+  expect broken_by("cora", working([:v9]), Job {
+    ..working([:v9]),
+    permit: none,
+    permit_signatures: [],
+  }).contains("stays on its job's permit")
 }
