@@ -20,13 +20,35 @@ pub fn supplied(shut: [Valve]) -> List<Street> {
 
   claim every valve: Valve { shut.has(valve) or not is_on_edge(valve, result) }
   claim every i in 0..result.size { is_fed(result[i], result[..i], shut) }
+  claim terminates
+  claim never panics
 
   var wet = Street.all.filter(street => street.is_source)
   loop {
+    // A list that's this small can't run out of room, so proofs know that the call returns.
+    invariant wet.size + count_outside(wet) <= 2 * Street.all.size
+    decreases count_outside(wet)
+
     way_out = Valve.all.first_where(valve => not shut.has(valve) and is_on_edge(valve, wet))
     valve = way_out else return wet
-    wet.push(if wet.has(valve.one_side) { valve.other_side } else { valve.one_side })
+    reached = if wet.has(valve.one_side) { valve.other_side } else { valve.one_side }
+    proof one_fewer_outside(wet, reached)
+    wet.push(reached)
   }
+}
+
+spec fn count_outside(area: [Street]) -> Int { Street.all.count(street => not area.has(street)) }
+
+proof fn one_fewer_outside(area: [Street], added: Street) {
+  require not area.has(added)
+  claim count_outside(area + [added]) == count_outside(area) - 1
+
+  count_differs_at(
+    Street.all,
+    Int(added),
+    it => not area.has(it),
+    it => not (area + [added]).has(it),
+  )
 }
 
 // Whether the valve has the area on just one of its sides.

@@ -3,7 +3,7 @@
 // can't loosen both.
 import ../share/footprint { Desk, desks_for }
 import ../share/role { Role }
-import ./job { Job }
+import ./job { Job, Signature }
 
 // Who is making a change, and when.
 pub data Actor { id: Text, role: Role, now: Moment }
@@ -82,4 +82,29 @@ pub fn reopening_is_final(was: Job, job: Job) -> Bool {
 
 pub fn ends_with_all_open(_was: Job, job: Job) -> Bool {
   job.shut.is_empty() or job.stage is not :finished(_) | :withdrawn
+}
+
+// ## What's true of every saved job
+
+// Other jobs only keep clear of a shut valve if it's on the permit of a job that hasn't ended.
+pub fn keeps_to_its_permit(job: Job) -> Bool {
+  permit = job.permit else return job.shut.is_empty()
+  permit.valves == job.plan.valves
+    and job.shut.all(valve => permit.valves.has(valve))
+    and (job.shut.is_empty() or job.stage is :turning | :closing | :reopening)
+}
+
+pub fn is_properly_signed(job: Job) -> Bool {
+  if not has_separate_signers(job.signatures, job.technician_id) { return false }
+  permit = job.permit else return job.permit_signatures.is_empty()
+  has_separate_signers(job.permit_signatures, job.technician_id)
+    and desks_for(permit.valves).all(desk => job.permit_signatures.any(it => it.desk == desk))
+    and job.permit_signatures.last()?.desk == some(:control)
+}
+
+fn has_separate_signers(signatures: [Signature], technician_id: Str) -> Bool {
+  signatures.all(one => {
+    one.person_id != technician_id
+      and signatures.all(other => one.person_id != other.person_id or one == other)
+  })
 }

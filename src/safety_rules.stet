@@ -84,6 +84,9 @@ fn valve_rules(before: State, after: State, edit tx: saved_state.Tx) {
     (_, job) => job.shut.all(valve => job.permit?.valves.has(valve) == true),
   )
   tx.guard_rule("a valve stays on its job's permit while it's shut", is_held)
+  if not tx.skips_proof {
+    proved require if before.is_valid() { is_held }
+  }
 }
 
 fn actor_of(tx: saved_state.Tx) -> Actor {

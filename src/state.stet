@@ -1,6 +1,7 @@
 // What the server saves, and the rules that it follows. Rows are held in memory, and each change is
 // synced to a log on disk before the reply is sent.
 part access
+part invariants
 part notices
 part safety_rules
 
@@ -97,5 +98,16 @@ pub State is saved_state.Stored {
     approval_rules(before, after, edit tx)
     clash_rules(before, after, edit tx)
     valve_rules(before, after, edit tx)
+
+    // Only the tests that break a rule on purpose can skip the proof (package.stet).
+    if not tx.skips_proof {
+      proved require if before.is_valid() { after.is_valid() }
+    }
+  }
+
+  // `before` is empty at a start. Later changes are covered by the proof above, and skip the walk.
+  fn invariants(before: State, after: State, edit checks: saved_state.Checks) {
+    are_valid = before.jobs.size() > 0 or after.has_valid_jobs()
+    checks.guard_rule("the saved jobs are valid, as invariants.stet has it", are_valid)
   }
 }

@@ -188,3 +188,32 @@ test "a job doesn't lose its permit while it has a valve shut" {
     permit_signatures: [],
   }).contains("stays on its job's permit")
 }
+
+// ## The rows that a release would start on
+
+fn would_start_on(jobs: [Job]) -> Bool {
+  var db = State {}
+  for i, job in jobs { db.jobs.put(i + 1, job) }
+  db.has_valid_jobs()
+}
+
+test "a start refuses a job that has strayed from its permit" {
+  expect would_start_on([requested(), supervised(), approved(), working([:v9])])
+  strayed = each(
+    working([:v1]),
+    Job { ..supervised(), stage: :closing, shut: [:v9] },
+    Job { ..working([:v9]), stage: :withdrawn },
+    Job { ..working([:v9]), plan: plan_for([:v9]) },
+  )
+  expect not would_start_on([requested(), strayed])
+}
+
+test "a start refuses a permit that isn't properly signed" {
+  bad = each(
+    signed([(:control, "cora")]),
+    signed([(:control, "cora"), (:supervisor, "sam")]),
+    signed([(:supervisor, "cora"), (:control, "cora")]),
+    signed([(:supervisor, "tess"), (:control, "cora")]),
+  )
+  expect not would_start_on([Job { ..approved(), permit_signatures: bad.signatures }])
+}
