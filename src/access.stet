@@ -31,6 +31,8 @@ pub fn State.request_refusal(self, viewer: Viewer) -> Text? {
 pub spec fn State.saved_job(self, number: Int) -> Job? { @jobs.row(number) }
 
 pub fn State.job(self, _viewer: Viewer, number: Int) -> Job {
+  claim if succeeds and @is_valid() { is_sound(result) }
+
   @jobs.get(number) else fail calls.not_found("There's no job with that number.")
 }
 
@@ -55,7 +57,13 @@ pub fn State.clash_on_the_ground(
   plan: Plan,
   now: Moment,
 ) -> Clash? {
-  clash_among(plan.valves, @at_work_besides(number, now))
+  spec is_its_permit = @is_valid() and @jobs.row(number)?.permit == some(plan)
+  claim if is_its_permit and result is none { is_safe_to_close(@jobs, number, plan.valves) }
+
+  others = @at_work_besides(number, now)
+  clash = clash_among(plan.valves, others)
+  proof if is_its_permit and clash is none { no_clash_is_safe(@jobs, number, plan.valves, others) }
+  clash
 }
 
 pub fn State.history_of(self, _viewer: Viewer, number: Int) -> List<Entry> {
@@ -123,6 +131,11 @@ pub fn State.number_for_new_job(self, viewer: Viewer) -> Int {
 }
 
 pub fn State.save_job(edit self, viewer: Viewer, now: Moment, number: Int, job: Job, event: Event) {
+  proved require if @is_valid() { is_sound(job) and is_safe_to_save(@jobs, number, job) }
+  claim if (old self).is_valid() { @is_valid() } by {
+    saving_is_safe(old @jobs, @jobs, number, job)
+  }
+
   @jobs.put(number, job)
   @look_soon(number, job.plan, now)
   @history.insert((number, @history.count_under(number)), Entry {

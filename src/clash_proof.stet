@@ -44,7 +44,7 @@ pub proof fn nobody_unsigned_is_cut_off(
   }
 }
 
-proof fn is_in_the_footprint(
+pub proof fn is_in_the_footprint(
   street: Street,
   valves: [Valve],
   others: [Hold],

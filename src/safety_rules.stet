@@ -108,6 +108,16 @@ fn State.at_work_besides(self, number: Int, now: Moment) -> List<Hold> {
       and job.hold(hold.number, now) == hold
   }
 
+  claim if are_sound(@jobs) { covers_the_ground(result, @jobs, number) } by {
+    prove every other: Int {
+      if @jobs.row(other) is some(job) and not job.shut.is_empty() {
+        job.hold(other, now) is some(hold) and stands_for(hold, job)
+      }
+    } by {
+      if @jobs.row(other) is some(job) { hold_stands_for(job, other, now) }
+    }
+  }
+
   @holds_besides(number, now).filter(hold => @jobs.get(hold.number)?.shut.is_empty() == false)
 }
 

@@ -1,9 +1,11 @@
 // What the server saves, and the rules that it follows. Rows are held in memory, and each change is
 // synced to a log on disk before the reply is sent.
 part access
+part closing_proof
 part invariants
 part notices
 part safety_rules
+part start_check
 
 import calls
 import json { Json }
@@ -11,11 +13,16 @@ import server/backend { User }
 import server/members
 import server/saved_state
 import server/store
-import ../share/clashes { Clash, clash_among, clash_for, Hold }
+import ../share/clashes {
+  Clash, clash_among, clash_for, Hold, is_stranded, shares_a_valve, worst_case,
+}
 import ../share/event { Event }
 import ../share/footprint { Desk, desks_for }
 import ../share/plan { Plan }
 import ../share/role { Role }
+import ../share/supply { is_dry }
+import ../share/town { Street, Valve }
+import ./clash_proof { closing_more_never_helps, is_in_the_footprint }
 import ./job { has_ended, Job }
 import ./job_rules { Actor }
 import ./roles

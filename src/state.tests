@@ -217,3 +217,24 @@ test "a start refuses a permit that isn't properly signed" {
   )
   expect not would_start_on([Job { ..approved(), permit_signatures: bad.signatures }])
 }
+
+// A job that all four desks have signed for, with all of its valves shut.
+fn isolating(valves: [Valve]) -> Job {
+  job = signed([(:supervisor, "sam"), (:liaison, "lia"), (:fire, "finn"), (:control, "cora")])
+  plan = plan_for(valves)
+  Job {
+    ..job,
+    plan,
+    permit: plan,
+    permit_signatures: job.signatures,
+    stage: :closing,
+    shut: valves,
+  }
+}
+
+test "a start refuses jobs that share a valve, or that cut off a street that neither signed for" {
+  expect would_start_on([isolating(mill_lane), isolating([:v19])])
+  expect would_start_on([isolating([:v14, :v15])])
+  expect not would_start_on([isolating([:v14]), isolating([:v15])])
+  expect not would_start_on([isolating([:v19]), isolating([:v3, :v19])])
+}
