@@ -44,6 +44,17 @@ pub proof fn nobody_unsigned_is_cut_off(
   }
 }
 
+// Nor does such a plan need a valve at a moment when another job holds it.
+pub proof fn no_valve_is_shared(plan: Plan, holds: [Hold], now: Moment, moment: Moment, job: Hold) {
+  require clash_for(plan, holds, now) is none and now <= moment and plan.period.has(moment)
+  require holds.has(job) and job.covers(moment)
+  claim every valve in plan.valves { not job.valves.has(valve) }
+
+  tested = last_start(max(plan.period.start, now), moment, holds)
+  prove moments_to_test(plan.period, holds, now).has(tested)
+  prove holds_at(tested, holds).has(job)
+}
+
 pub proof fn is_in_the_footprint(
   street: Street,
   valves: [Valve],

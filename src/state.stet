@@ -1,6 +1,7 @@
 // What the server saves, and the rules that it follows. Rows are held in memory, and each change is
 // synced to a log on disk before the reply is sent.
 part access
+part approval_proof
 part closing_proof
 part invariants
 part notices
@@ -22,7 +23,9 @@ import ../share/plan { Plan }
 import ../share/role { Role }
 import ../share/supply { is_dry }
 import ../share/town { Street, Valve }
-import ./clash_proof { closing_more_never_helps, is_in_the_footprint }
+import ./clash_proof {
+  closing_more_never_helps, is_in_the_footprint, no_valve_is_shared, nobody_unsigned_is_cut_off,
+}
 import ./job { has_ended, Job }
 import ./job_rules { Actor }
 import ./roles
