@@ -81,10 +81,13 @@ pub State is saved_state.Stored {
 
     is_admin = tx.role >= roles.rank(:admin)
     only_own_name = names.all_changes(before.names, (member_id, _, _) => member_id == tx.user_id)
-    tx.guard_rule("only an admin sets someone else's name", is_admin or only_own_name)
+    kept_names = tx.keeps_rule("only an admin sets someone else's name", is_admin or only_own_name)
+    proved require kept_names
 
     same_supervisors = supervisors.all_changes(before.supervisors, (_, _, _) => false)
-    tx.guard_rule("only an admin names a supervisor", is_admin or same_supervisors)
+    kept_supervisors =
+      tx.keeps_rule("only an admin names a supervisor", is_admin or same_supervisors)
+    proved require kept_supervisors
 
     is_own = jobs.all_new_values(before.jobs, job => job.technician_id, id => id == tx.user_id)
     kept_own = tx.keeps_rule("nobody requests a job in someone else's name", is_own)

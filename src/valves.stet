@@ -10,6 +10,7 @@ import ../share/step { Finding, Step }
 import ../share/town { Valve }
 import ./job { has_ended, Job }
 import ./overruns { later_ends }
+import ./roles
 import ./state { admit, State, Viewer }
 
 const out_of_step = "This job has moved on since your screen showed that. Check what it says now."
@@ -30,6 +31,15 @@ pub data Fieldwork {
 pub type Extension = waiting(until: Moment) | declined(reason: Text)
 
 export query fieldwork(user: User, now: Now, db: State, number: Int) -> Fieldwork {
+  // Whoever may reopen a job's valves always gets its screen, with all that's shut.
+  claim succeeds == (db.saved_job(number) is some(saved) and may_reopen(user, saved))
+  claim if succeeds and db.saved_job(number) is some(saved) {
+    result.shut == saved.shut
+      and if saved.stage is :reopening and not saved.shut.is_empty() and db.is_valid() {
+        result.step is some(:reopen)
+      }
+  }
+
   viewer = admit(user)
   job = db.job(viewer, number)
   viewer.check_may(:wind_up, job)
@@ -87,8 +97,28 @@ export mutation confirm_closed(user: User, now: Now, edit db: State, number: Int
   db.save_job(viewer, now, number, Job { ..job, stage: :closing }, :closed(valve))
 }
 
+// ## Reopening
+// Each of these claims exactly when it succeeds, and neither the time nor an approval comes into
+// it.
+
+spec fn may_reopen(user: User, job: Job) -> Bool {
+  role = roles.with_rank(user.role)
+  role is :control or (user.id == job.technician_id and role is not :newcomer)
+}
+
+// The job, if it hasn't ended and the user may reopen its valves.
+spec fn job_to_reopen(db: State, user: User, number: Int) -> Job? {
+  job = try db.saved_job(number)
+  if may_reopen(user, job) and job.stage is not :finished(_) | :withdrawn { job } else { none }
+}
+
 // No more valves can be closed after this, so it's also how the control room calls a crew off.
 export mutation begin_reopening(user: User, now: Now, edit db: State, number: Int) {
+  claim succeeds
+    == (job_to_reopen(old db, user, number) is some(was)
+      and (not was.shut.is_empty() or was.stage is :reopening))
+  claim if succeeds { db.saved_job(number)?.stage is some(:reopening) }
+
   viewer = admit(user)
   job = db.job_to(viewer, :wind_up, number)
   if job.stage is :reopening { return }
@@ -98,6 +128,13 @@ export mutation begin_reopening(user: User, now: Now, edit db: State, number: In
 
 // Valves may be reopened in any order, so that one that has seized doesn't hold up the rest.
 export mutation confirm_open(user: User, now: Now, edit db: State, number: Int, valve: Valve) {
+  claim succeeds == (job_to_reopen(old db, user, number) is some(was) and was.shut.has(valve))
+  claim if succeeds and (old db).saved_job(number) is some(was) {
+    db.saved_job(number) is some(saved) and every other: Valve {
+      saved.shut.has(other) == (was.shut.has(other) and other != valve)
+    }
+  }
+
   viewer = admit(user)
   var job = db.job_to(viewer, :wind_up, number)
   job.record_open(valve)
@@ -105,6 +142,12 @@ export mutation confirm_open(user: User, now: Now, edit db: State, number: Int, 
 }
 
 export mutation finish(user: User, now: Now, edit db: State, number: Int, finding: Finding) {
+  claim succeeds
+    == (job_to_reopen(old db, user, number) is some(was)
+      and was.shut.is_empty()
+      and was.stage is not :planning)
+  claim if succeeds { db.saved_job(number)?.stage == some(:finished(finding)) }
+
   viewer = admit(user)
   job = db.job_to(viewer, :wind_up, number)
   job.check_all_open()

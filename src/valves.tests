@@ -1,7 +1,10 @@
 import server/scenarios { kill, start, wait }
-import ./crew { Crew, ask, close, mill_lane, plan_for, refusal, reopen, seen_by, status }
+import ./crew {
+  Crew, ask, close, hour, mill_lane, plan_for, refusal, reopen, seen_by, status, tannery_row,
+}
 import ./main { play }
 import ./requests
+import ./reviews
 
 with scenarios
 
@@ -84,5 +87,23 @@ test "the control room can call a crew off and finish for it, and nobody else ca
       crew.cora.send(call)
       expect refusal(crew.tess, closing[0]) != ""
     }
+  })
+}
+
+test "valves are reopened days late, with more time refused and a clashing job waiting" {
+  play(() => {
+    crew = Crew()
+    job = crew.approved(crew.tess, mill_lane)
+    _ = crew.approved(crew.theo, tannery_row, 56, 60)
+    close(crew.tess, job, mill_lane)
+    crew.tess.send(Server.overruns.ask_for_time(job, hour(12)))
+    crew.sam.send(Server.reviews.send_back(seen_by(crew.sam, job), "No."))
+    wait(48h)
+    person = if each(true, false) { crew.tess } else { crew.cora }
+    person.send(Server.valves.begin_reopening(job))
+    expect person.send(Server.valves.fieldwork(job)).step is some(:reopen)
+    reopen(person, job, mill_lane)
+    person.send(Server.valves.finish(job, :leak_here))
+    expect status(person, job) is :finished
   })
 }
