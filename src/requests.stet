@@ -23,6 +23,11 @@ export query why_not(user: User, db: State) -> Text? { db.request_refusal(admit(
 
 // Returns the new job's number.
 export mutation submit(user: User, now: Now, edit db: State, plan: Plan, note: Note) -> Int {
+  // It's a new job, for just what was asked.
+  claim if succeeds {
+    (old db).saved_job(result) is none and db.saved_job(result)?.plan == plan
+  }
+
   viewer = admit(user)
   number = db.number_for_new_job(viewer)
   check_timely(plan.period, now)
@@ -46,6 +51,8 @@ export mutation change(
   plan: Plan,
   note: Note,
 ) {
+  claim if succeeds { db.saved_job(seen.value.number)?.plan == plan }
+
   (viewer, number) = (admit(user), seen.value.number)
   job = db.job_to(viewer, :advance, number)
   seen.check_unchanged(Request(number, job))

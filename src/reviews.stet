@@ -7,6 +7,13 @@ import ./requests { refuse_if, Request }
 import ./state { admit, State }
 
 export mutation sign(user: User, now: Now, edit db: State, seen: Seen<Request>) {
+  // The signature goes on the valves and the time that the signer saw.
+  claim if succeeds {
+    db.saved_job(seen.value.number) is some(saved)
+      and saved.plan == seen.value.plan
+      and saved.signatures.last()?.person_id == user.id
+  }
+
   (viewer, number) = (admit(user), seen.value.number)
   var job = db.job(viewer, number)
   desk = db.desk_to_review(viewer, job)

@@ -31,6 +31,17 @@ pub data Fieldwork {
 pub type Extension = waiting(until: Moment) | declined(reason: Text)
 
 export query fieldwork(user: User, now: Now, db: State, number: Int) -> Fieldwork {
+  // The screen only sends anyone to close a valve if it's approved, and in the approved time.
+  claim if succeeds
+      and db.is_valid()
+      and result.hold_up is none
+      and result.step is some(:go_to(valve) | :close(valve)) {
+    db.saved_job(number)?.permit is some(permit)
+      and permit.valves.has(valve)
+      and permit.period.start <= now
+      and now < permit.period.end
+  }
+
   // Whoever may reopen a job's valves always gets its screen, with all that's shut.
   claim succeeds == (db.saved_job(number) is some(saved) and may_reopen(user, saved))
   claim if succeeds and db.saved_job(number) is some(saved) {
@@ -67,6 +78,11 @@ fn extension_of(db: State, viewer: Viewer, number: Int, job: Job, now: Moment) -
 }
 
 export mutation begin_closing(user: User, now: Now, edit db: State, number: Int, valve: Valve) {
+  // She turns the key once this succeeds, so by then the valve has to be on record.
+  claim if succeeds {
+    db.saved_job(number) is some(saved) and saved.shut.has(valve)
+  }
+
   viewer = admit(user)
   var job = db.job_to(viewer, :advance, number)
   if closing_refusal(db, viewer, number, job, now) is some(reason) { fail calls.invalid(reason) }
