@@ -16,7 +16,7 @@
 7. Nothing that's done to one job changes another, so a refusal leaves the others intact.
 8. No job finishes, or is withdrawn, with a valve still recorded shut. A valve stays recorded shut until someone confirms that it's open.
 9. Reopening is never refused because of the time or an approval.
-10. Every change to a job is in its history, which is never edited. A job that has ended never changes.
+10. Every change to a job is in its history, which says who did what and when, and is never edited. A job that has ended never changes.
 11. Once a job's reopening has begun, it closes no more valves. That's how the control room calls a crew off.
 12. The people who are shown as having approved a job are those who signed for its permit, with the times that they did.
 13. With all the valves that are recorded shut, every dry street is in the footprint of a job that has valves shut. No valve is recorded shut for two jobs.

@@ -1,4 +1,4 @@
-// The rules about approvals, clashes and valves, which `State.rules` runs after every change.
+// The rules about approvals, clashes, valves and history, which `State.rules` runs on every change.
 part of state
 
 fn approval_rules(before: State, after: State, edit tx: saved_state.Tx) {
@@ -87,6 +87,29 @@ fn valve_rules(before: State, after: State, edit tx: saved_state.Tx) {
   if not tx.skips_proof {
     proved require if before.is_valid() { is_held }
   }
+}
+
+fn entry_rules(before: State, after: State, edit tx: saved_state.Tx) {
+  actor = actor_of(tx)
+  is_stamped = after.history.all_changes(before.history, ((number, position), _, added) => {
+    entry = added else return false
+    entry.person_id == actor.id
+      and entry.at == actor.now
+      and position == before.history.count_under(number)
+  })
+
+  kept_stamped =
+    tx.keeps_rule("a new line of history comes next, and says who and when", is_stamped)
+  proved require kept_stamped
+
+  is_true = after.history.all_changes(before.history, ((number, _), _, added) => {
+    entry = added else return false
+    job = after.jobs.get(number) else return false
+    history_rules.tells_the_change(entry.event, before.jobs.get(number), job, actor)
+  })
+
+  kept_true = tx.keeps_rule("a new line of history says just what happened to its job", is_true)
+  proved require kept_true
 }
 
 fn actor_of(tx: saved_state.Tx) -> Actor {

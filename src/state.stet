@@ -26,6 +26,7 @@ import ../share/town { Street, Valve }
 import ./clash_proof {
   closing_more_never_helps, is_in_the_footprint, no_valve_is_shared, nobody_unsigned_is_cut_off,
 }
+import ./history_rules
 import ./job { has_ended, Job }
 import ./job_rules { Actor }
 import ./roles
@@ -111,6 +112,7 @@ pub State is saved_state.Stored {
     approval_rules(before, after, edit tx)
     clash_rules(before, after, edit tx)
     valve_rules(before, after, edit tx)
+    entry_rules(before, after, edit tx)
 
     // Only the tests that break a rule on purpose can skip the proof (package.stet).
     if not tx.skips_proof {

@@ -29,15 +29,25 @@ fn state_with(job: Job) -> State {
   db
 }
 
-// Saves a job and a line of its history, with none of the mutations' checks.
-fn force(edit db: State, number: Int, job: Job, person_id: Str) {
+// Saves a job and a line of its history, with none of the mutations' checks. The rules on that line
+// run last, so a test of another rule needn't give the event.
+fn force(
+  edit db: State,
+  number: Int,
+  job: Job,
+  person_id: Str,
+  at: Int = 9,
+  event: Event = :noted(""),
+) {
   db.jobs.put(number, job)
-  entry = Entry { at: hour(9), person_id, event: :noted("") }
+  entry = Entry { at: hour(at), person_id, event }
   db.history.insert((number, db.history.count_under(number)), entry)
 }
 
-fn broken_by(person_id: Str, was: Job, job: Job, at: Int = 9) -> Text {
-  broken_rule(state_with(was), person_id, hour(at), db => force(edit db, 1, job, person_id))
+fn broken_by(person_id: Str, was: Job, job: Job, at: Int = 9, event: Event = :noted("")) -> Text {
+  broken_rule(state_with(was), person_id, hour(at), db => {
+    force(edit db, 1, job, person_id, at, event)
+  })
 }
 
 fn signed(signers: [(Desk, Str)]) -> Job {
@@ -66,14 +76,18 @@ test "only an admin sets someone else's name, or names a supervisor" {
 }
 
 test "nobody requests a job in someone else's name" {
-  expect broken_rule(State {}, "tess", hour(9), db => force(edit db, 1, requested(), "tess")) == ""
+  event = Event.requested(plan_for(mill_lane), "")
+  expect broken_rule(State {}, "tess", hour(9), db => {
+    force(edit db, 1, requested(), "tess", event: event)
+  }) == ""
+
   expect broken_rule(State {}, "theo", hour(9), db => force(edit db, 1, requested(), "theo"))
     .contains("else's name")
 }
 
 test "a signature is its signer's own, for their own desk" {
   rule = "signs only for their own desk"
-  expect broken_by("sam", requested(), supervised()) == ""
+  expect broken_by("sam", requested(), supervised(), event: :signed(:supervisor)) == ""
   expect broken_by(each("tess", "cora", "ada"), requested(), supervised()).contains(rule)
   expect broken_by("sam", requested(), supervised(), at: 10).contains(rule)
   expect broken_by("sue", requested(), signed([(:supervisor, "sue")])).contains(rule)
@@ -87,7 +101,8 @@ test "a signature is its signer's own, for their own desk" {
 
 test "signatures don't outlast a change of valves or time" {
   plan = each(plan_for([:v19]), plan_for(mill_lane, to: 12))
-  expect broken_by("tess", supervised(), Job { ..requested(), plan }) == ""
+  expect broken_by("tess", supervised(), Job { ..requested(), plan }, event: :changed(plan, ""))
+    == ""
   expect broken_by("tess", supervised(), Job { ..supervised(), plan }).contains("sends it back")
   expect broken_by("tess", approved(), Job { ..approved(), plan, signatures: [] })
     .contains("sends it back")
@@ -97,7 +112,7 @@ test "signatures don't outlast a change of valves or time" {
 
 test "a permit needs every signature, with the control room's last" {
   rule = "every desk"
-  expect broken_by("cora", supervised(), approved()) == ""
+  expect broken_by("cora", supervised(), approved(), event: :signed(:control)) == ""
   expect broken_by("cora", supervised(), Job { ..supervised(), permit: approved().permit })
     .contains(rule)
   expect broken_by("sam", signed([(:control, "cora")]), approved()).contains(rule)
@@ -143,12 +158,13 @@ test "a job that has ended never changes" {
     .contains("has ended")
 }
 
+fn turning(shut: [Valve]) -> Job { Job { ..approved(), stage: :turning, shut } }
 fn working(shut: [Valve]) -> Job { Job { ..approved(), stage: :closing, shut } }
 fn reopening(shut: [Valve]) -> Job { Job { ..approved(), stage: :reopening, shut } }
 
 test "only its technician closes a job's valves, and only those approved, in their time" {
   rule = "only approved valves"
-  expect broken_by("tess", approved(), working([:v9])) == ""
+  expect broken_by("tess", approved(), turning([:v9]), event: :began_closing(:v9)) == ""
   expect broken_by("tess", approved(), working([:v1])).contains(rule)
   expect broken_by("cora", approved(), working([:v9])).contains(rule)
   expect broken_by("tess", approved(), working([:v9]), at: each(8, 11)).contains(rule)
@@ -165,7 +181,8 @@ test "no valve is closed while a job that it clashes with overruns" {
 
 test "each reopening is confirmed, and no job ends before that" {
   (two_shut, rule) = (working([:v9, :v12]), "confirms each reopening")
-  expect broken_by(each("tess", "cora"), two_shut, reopening([:v9]), at: 20) == ""
+  expect broken_by(each("tess", "cora"), two_shut, reopening([:v9]), at: 20, event: :reopened(:v12))
+    == ""
   expect broken_by("theo", two_shut, reopening([:v9])).contains(rule)
   expect broken_by("tess", two_shut, reopening([])).contains(rule)
   ended = Job { ..two_shut, stage: each(:withdrawn, :finished(:no_leak)) }
@@ -174,7 +191,7 @@ test "each reopening is confirmed, and no job ends before that" {
 
 test "a crew that's been called off can't close another valve, or go back to closing" {
   (called_off, rule) = (reopening([:v9]), "once reopening has begun")
-  expect broken_by("cora", working([:v9]), called_off) == ""
+  expect broken_by("cora", working([:v9]), called_off, event: :began_reopening) == ""
   expect broken_by("tess", each(called_off, working([:v9])), reopening([:v9, :v12])).contains(rule)
   resumed = Job { ..called_off, stage: each(:planning, :turning, :closing) }
   expect broken_by("tess", called_off, resumed).contains(rule)
@@ -187,6 +204,47 @@ test "a job doesn't lose its permit while it has a valve shut" {
     permit: none,
     permit_signatures: [],
   }).contains("stays on its job's permit")
+}
+
+test "a line of history can't name the wrong person or time, or be out of its place" {
+  (before, rule) = (state_with(requested()), "says who and when")
+  honest = Entry { at: hour(9), person_id: "sam", event: :signed(:supervisor) }
+  (position, entry) = each(
+    (1, Entry { ..honest, person_id: "sue" }),
+    (1, Entry { ..honest, at: hour(8) }),
+    (2, honest),
+  )
+  expect broken_rule(before, "sam", hour(9), db => {
+    db.jobs.put(1, supervised())
+    db.history.insert((1, position), entry)
+  }).contains(rule)
+}
+
+test "a line of history can't name the wrong valve, desk or finding, or leave something out" {
+  (one_shut, two_shut) = (working([:v9]), working([:v9, :v12]))
+  lies: List<(Str, Job, Job, Event)> = [
+    ("tess", one_shut, turning([:v9, :v12]), :began_closing(:v14)),
+    ("tess", turning([:v9, :v12]), two_shut, :closed(:v9)),
+    ("tess", two_shut, reopening([:v9]), :reopened(:v9)),
+    ("tess", two_shut, reopening([:v9]), :began_reopening),
+    ("tess", reopening([:v9]), reopening([:v9]), :reopened(:v12)),
+    (
+      "tess",
+      reopening([]),
+      Job { ..approved(), stage: :finished(:leak_here) },
+      :finished(:no_leak),
+    ),
+    ("sam", requested(), supervised(), :signed(:fire)),
+    (
+      "theo",
+      requested(),
+      Job { ..requested(), technician_id: "theo", note: "Mine" },
+      :noted("Mine"),
+    ),
+  ]
+  for (person_id, was, job, event) in lies {
+    expect broken_by(person_id, was, job, event: event).contains("says just what happened")
+  }
 }
 
 // ## The rows that a release would start on

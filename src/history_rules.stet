@@ -1,0 +1,47 @@
+// What each line of a job's history has to mean. Like job_rules.stet, this checks the mutations, so
+// it shares no helpers with them.
+import ../share/event { Event }
+import ./job { Job, Signature }
+import ./job_rules { Actor }
+
+// Whether the event is all that happened to the job, which is none before it's requested.
+pub fn tells_the_change(event: Event, earlier: Job?, job: Job, actor: Actor) -> Bool {
+  was = earlier
+    else return event is :requested(plan, note)
+      and job == Job { technician_id: actor.id, plan, note }
+
+  match event {
+    :requested(_, _) => false
+    :changed(plan, note) => was.stage is :planning
+      and job == Job { technician_id: was.technician_id, plan, note }
+    :noted(note) => note != was.note and job == Job { ..was, note }
+    :signed(desk) => is_signing(was, job, Signature { desk, person_id: actor.id, at: actor.now })
+    :sent_back(desk, reason) => job.objection is some(objection)
+      and objection.desk == desk
+      and objection.person_id == actor.id
+      and objection.reason == reason
+      and job == Job { ..was, signatures: [], objection }
+    :withdrawn(_) => was.stage is :planning and job == Job { ..was, stage: :withdrawn }
+    :began_closing(valve) => not was.shut.has(valve)
+      and job == Job { ..was, stage: :turning, shut: was.shut + [valve] }
+    :closed(valve) => was.stage is :turning
+      and was.shut.last() == valve
+      and job == Job { ..was, stage: :closing }
+    :asked_for_time(until) => was.permit is some(permit)
+      and job.plan.valves == permit.valves
+      and job.plan.period.start == permit.period.start
+      and job.plan.period.end == until
+      and job == Job { ..was, plan: job.plan, signatures: [], objection: none }
+    :began_reopening => was.stage is not :reopening and job == Job { ..was, stage: :reopening }
+    :reopened(valve) => was.shut.has(valve)
+      and job == Job { ..was, stage: :reopening, shut: was.shut.filter(it => it != valve) }
+    :finished(finding) => was.stage is not :planning
+      and job == Job { ..was, stage: :finished(finding) }
+  }
+}
+
+fn is_signing(was: Job, job: Job, signature: Signature) -> Bool {
+  signatures = was.signatures + [signature]
+  if signature.desk is not :control { return job == Job { ..was, signatures } }
+  job == Job { ..was, signatures, permit: was.plan, permit_signatures: signatures }
+}
