@@ -6,6 +6,8 @@ part of state
 pub check Viewer { pub readonly id: Text, pub readonly role: Role }
 
 pub fn admit(user: User) -> Viewer {
+  claim succeeds == (roles.with_rank(user.role) is not :newcomer)
+
   role = roles.with_rank(user.role)
   if role is :newcomer {
     fail calls.forbidden("You've joined. Now ask your admin to give you a role.")

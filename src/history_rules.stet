@@ -1,8 +1,9 @@
 // What each line of a job's history has to mean. Like job_rules.stet, this checks the mutations, so
-// it shares no helpers with them.
+// it shares no helpers with them, apart from the model of the network.
 import ../share/event { Event }
+import ../share/footprint { desks_for }
 import ./job { Job, Signature }
-import ./job_rules { Actor }
+import ./job_rules { Actor, speaks_for }
 
 // Whether the event is all that happened to the job, which is none before it's requested.
 pub fn tells_the_change(event: Event, earlier: Job?, job: Job, actor: Actor) -> Bool {
@@ -44,4 +45,19 @@ fn is_signing(was: Job, job: Job, signature: Signature) -> Bool {
   signatures = was.signatures + [signature]
   if signature.desk is not :control { return job == Job { ..was, signatures } }
   job == Job { ..was, signatures, permit: was.plan, permit_signatures: signatures }
+}
+
+// Every change to a job is one of these events, so this is all of who may do what to one.
+pub fn is_theirs_to_do(event: Event, job: Job, actor: Actor, supervisor_id: Text?) -> Bool {
+  is_own = actor.id == job.technician_id
+  match event {
+    :requested(_, _) => is_own and actor.role is :technician and supervisor_id is not none
+    :changed(_, _) | :noted(_) | :began_closing(_) | :closed(_) | :asked_for_time(_) =>
+      is_own and actor.role is :technician
+    :signed(desk) | :sent_back(desk, _) => not is_own
+      and speaks_for(desk, actor.role, supervisor_id == actor.id)
+      and desks_for(job.plan.valves).has(desk)
+    :withdrawn(_) | :began_reopening | :reopened(_) | :finished(_) =>
+      actor.role is :control or (is_own and actor.role is not :newcomer)
+  }
 }

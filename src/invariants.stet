@@ -4,7 +4,7 @@ part of state
 
 type Jobs = store.Table<Int, Job, store.InMemory, JobIndexes>
 
-pub spec fn State.is_valid(self) -> Bool { are_sound(@jobs) and are_safe_together(@jobs) }
+pub spec fn State.is_valid(self) -> Bool { are_valid(@jobs) }
 
 pub proof fn new_state_is_valid() {
   claim State {}.is_valid()
@@ -29,6 +29,11 @@ pub proof fn every_dry_street_is_signed_for(db: State, shut: [Valve], street: St
 
   unaware = shut_unaware_of(db.jobs, street)
   if every valve in shut { unaware.has(valve) } { closing_more_never_helps(shut, unaware) }
+}
+
+spec fn are_valid(jobs: Jobs) -> Bool {
+  opaque
+  are_sound(jobs) and are_safe_together(jobs)
 }
 
 spec fn are_sound(jobs: Jobs) -> Bool {

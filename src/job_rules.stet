@@ -19,7 +19,7 @@ pub fn signatures_are_genuine(was: Job, job: Job, actor: Actor, supervisor_id: T
   })
 }
 
-table speaks_for(desk: Desk, role: Role, is_their_supervisor: Bool) -> Bool {
+pub table speaks_for(desk: Desk, role: Role, is_their_supervisor: Bool) -> Bool {
   :supervisor | :supervisor | true => true
   :liaison    | :liaison    | _    => true
   :fire       | :fire       | _    => true

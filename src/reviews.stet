@@ -14,6 +14,8 @@ export mutation sign(user: User, now: Now, edit db: State, seen: Seen<Request>) 
       and saved.signatures.last()?.person_id == user.id
   }
 
+  claim if (old db).is_valid() { db.is_valid() }  // This keeps the proof of `State.rules` short.
+
   (viewer, number) = (admit(user), seen.value.number)
   var job = db.job(viewer, number)
   desk = db.desk_to_review(viewer, job)

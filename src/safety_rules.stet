@@ -110,6 +110,16 @@ fn entry_rules(before: State, after: State, edit tx: saved_state.Tx) {
 
   kept_true = tx.keeps_rule("a new line of history says just what happened to its job", is_true)
   proved require kept_true
+
+  is_allowed = after.history.all_changes(before.history, ((number, _), _, added) => {
+    entry = added else return false
+    job = after.jobs.get(number) else return false
+    supervisor_id = before.supervisors.get(job.technician_id)
+    history_rules.is_theirs_to_do(entry.event, job, actor, supervisor_id)
+  })
+
+  kept_allowed = tx.keeps_rule("people do to a job only what their role allows", is_allowed)
+  proved require kept_allowed
 }
 
 fn actor_of(tx: saved_state.Tx) -> Actor {

@@ -80,6 +80,11 @@ pub State is saved_state.Stored {
     // A new table won't compile until it's listed here. Give it a rule, or write `name: _`.
     State { names, supervisors, jobs, history, watches: _ } = after
 
+    // Only the tests that break a rule on purpose can skip the proof (package.stet).
+    if not tx.skips_proof {
+      proved require if before.is_valid() { after.is_valid() }
+    }
+
     is_admin = tx.role >= roles.rank(:admin)
     only_own_name = names.all_changes(before.names, (member_id, _, _) => member_id == tx.user_id)
     kept_names = tx.keeps_rule("only an admin sets someone else's name", is_admin or only_own_name)
@@ -113,11 +118,6 @@ pub State is saved_state.Stored {
     clash_rules(before, after, edit tx)
     valve_rules(before, after, edit tx)
     entry_rules(before, after, edit tx)
-
-    // Only the tests that break a rule on purpose can skip the proof (package.stet).
-    if not tx.skips_proof {
-      proved require if before.is_valid() { after.is_valid() }
-    }
   }
 
   // `before` is empty at a start. Later changes are covered by the proof above, and skip the walk.

@@ -3,7 +3,7 @@
 import ../share/footprint { Desk }
 import ../share/town { Valve }
 import ./crew { hour, mill_lane, plan_for, school_lane, tannery_row }
-import ./job { Signature }
+import ./job { Objection, Signature }
 
 table role_of(person_id: Str) -> Role {
   "tess" or "theo" => :technician
@@ -77,8 +77,8 @@ test "only an admin sets someone else's name, or names a supervisor" {
 
 test "nobody requests a job in someone else's name" {
   event = Event.requested(plan_for(mill_lane), "")
-  expect broken_rule(State {}, "tess", hour(9), db => {
-    force(edit db, 1, requested(), "tess", event: event)
+  expect broken_rule(state_with(requested()), "tess", hour(9), db => {
+    force(edit db, 2, requested(), "tess", event: event)
   }) == ""
 
   expect broken_rule(State {}, "theo", hour(9), db => force(edit db, 1, requested(), "theo"))
@@ -245,6 +245,33 @@ test "a line of history can't name the wrong valve, desk or finding, or leave so
   for (person_id, was, job, event) in lies {
     expect broken_by(person_id, was, job, event: event).contains("says just what happened")
   }
+}
+
+test "people do to a job only what their role allows" {
+  rule = "what their role allows"
+  steps: List<(Job, Job, Event)> = [
+    (approved(), Job { ..approved(), stage: :withdrawn }, :withdrawn("")),
+    (working([:v9]), reopening([:v9]), :began_reopening),
+    (reopening([]), Job { ..approved(), stage: :finished(:unknown) }, :finished(:unknown)),
+  ]
+  for (was, job, event) in steps {
+    for person_id in ["tess", "cora"] { expect broken_by(person_id, was, job, event: event) == "" }
+    for person_id in ["theo", "sam", "ada"] {
+      expect broken_by(person_id, was, job, event: event).contains(rule)
+    }
+  }
+
+  expect broken_by("cora", turning([:v9]), working([:v9]), event: :closed(:v9)).contains(rule)
+
+  objection = Objection { desk: :supervisor, person_id: "sue", reason: "No" }
+  sent_back = Job { ..requested(), objection }
+  expect broken_by("sue", requested(), sent_back, event: :sent_back(:supervisor, "No"))
+    .contains(rule)
+
+  unsupervised = Job { ..requested(), technician_id: "theo" }
+  expect broken_rule(State {}, "theo", hour(9), db => {
+    force(edit db, 1, unsupervised, "theo", event: :requested(unsupervised.plan, ""))
+  }).contains(rule)
 }
 
 // ## The rows that a release would start on

@@ -151,6 +151,8 @@ export mutation confirm_open(user: User, now: Now, edit db: State, number: Int, 
     }
   }
 
+  claim if (old db).is_valid() { db.is_valid() }  // This keeps the proof of `State.rules` short.
+
   viewer = admit(user)
   var job = db.job_to(viewer, :wind_up, number)
   job.record_open(valve)
