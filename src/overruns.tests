@@ -1,3 +1,4 @@
+import tasks
 import test_tabs { css }
 import server/scenarios { becomes_true, wait }
 import ./crew {
@@ -7,6 +8,7 @@ import ./jobs
 import ./main { play }
 import ./reviews
 import ./valves
+import ../share/town { Valve }
 
 with scenarios
 
@@ -33,6 +35,25 @@ test "an overrun holds up the next crew, which keeps its approval" {
     expect status(crew.cora, 1) is :overrun
     reopen(crew.tess, 1, [:v12])
     expect status(crew.cora, 1) is :restored
+  })
+}
+
+test "if an overrun leaves room for one of two crews, and both start at once, just one closes" {
+  play(() => {
+    crew = Crew()
+    close(crew.tess, crew.approved(crew.tess, [:v9], 9, 10), [:v9])
+    starts = [
+      (copy crew.tess, crew.approved(crew.tess, [:v10], 10, 12), Valve.v10),
+      (copy crew.theo, crew.approved(crew.theo, [:v11], 10, 12), Valve.v11),
+    ]
+    wait(1h)
+    _ = simulate(only: [], () => tasks.map_index(2, i => {
+      (person, job, valve) = starts[i]
+      person.post_call(Server.valves.begin_closing(job, valve))
+    }))
+
+    statuses = [2, 3].map(job => status(crew.cora, job))
+    expect statuses.has(:closing) and statuses.has(:held_up)
   })
 }
 
