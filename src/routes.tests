@@ -2,6 +2,7 @@ import calls { Seen }
 import server/access_test { Customer }
 import server/scenarios { TestClient, anonymous }
 import server/two_worlds
+import ../share/role { Role }
 import ./account { joined, signed_in }
 import ./crew { ask, close, Crew, hour, plan_for, reopen, signing, technician }
 import ./main { play }
@@ -22,45 +23,50 @@ test "each route keeps outsiders out" with scenarios {
 // a secret, and fails if any route then sends an outsider something different.
 test "only an admin can tell what a member's email address is" with scenarios {
   set_time_limit(5m)
+  role = each(Role.newcomer, Role.control)
   two_worlds.run(play, worlds => {
-    (admin, (bo, _)) = (signed_in("admin"), invited("bo"))
+    (admin, (bo, _)) = (signed_in("admin"), invited("bo", role))
     _ = worlds.secretly_either(
       owner: admin,
-      outsiders: [bo, anonymous()],
+      outsiders: [copy bo, anonymous()],
       () => admin.post_call(Server.people.invite("Ann", "ann@example.com", :fire)),
       () => admin.post_call(Server.people.invite("Ann", "amy@example.com", :fire)),
     )
+    guess_at_job(bo)
   })
 }
 
 test "neither a newcomer nor a visitor can tell that there's a job" with scenarios {
   set_time_limit(5m)
   two_worlds.run(play, worlds => {
-    (crew, newcomer, plan) = (Crew(), joined("mal"), plan_for([:v19]))
-    request = Server.requests.submit(plan, "")
+    (crew, newcomer) = (Crew(), joined("mal"))
     _ = worlds.secretly(
       owner: crew.tess,
       outsiders: [copy newcomer, anonymous()],
-      () => crew.tess.post_call(request),
+      () => crew.tess.post_call(Server.requests.submit(plan_for([:v19]), "")),
     )
-
-    // These need an exact guess, which the test couldn't make up.
-    guess = Seen.of(Request { number: 1, plan, note: "" })
-    _ = newcomer.post_call(request)
-    guesses = [
-      Server.requests.change(guess, plan, ""),
-      Server.requests.withdraw(guess, ""),
-      Server.reviews.sign(guess),
-      Server.reviews.send_back(guess, "No"),
-      Server.valves.begin_closing(1, :v19),
-      Server.valves.confirm_closed(1, :v19),
-      Server.valves.begin_reopening(1),
-      Server.valves.confirm_open(1, :v19),
-      Server.valves.finish(1, :unknown),
-      Server.overruns.ask_for_time(1, hour(12)),
-    ]
-    for call in guesses { _ = newcomer.post_call(call) }
+    guess_at_job(newcomer)
   })
+}
+
+// These need an exact guess, which the tests above couldn't make up.
+fn guess_at_job(outsider: TestClient) {
+  plan = plan_for([:v19])
+  guess = Seen.of(Request { number: 1, plan, note: "" })
+  _ = outsider.post_call(Server.requests.submit(plan, ""))
+  guesses = [
+    Server.requests.change(guess, plan, ""),
+    Server.requests.withdraw(guess, ""),
+    Server.reviews.sign(guess),
+    Server.reviews.send_back(guess, "No"),
+    Server.valves.begin_closing(1, :v19),
+    Server.valves.confirm_closed(1, :v19),
+    Server.valves.begin_reopening(1),
+    Server.valves.confirm_open(1, :v19),
+    Server.valves.finish(1, :unknown),
+    Server.overruns.ask_for_time(1, hour(12)),
+  ]
+  for call in guesses { _ = outsider.post_call(call) }
 }
 
 // What a role may use comes after `except`, so that a route that's added later is refused too.
@@ -76,6 +82,10 @@ fn set_up_users(name: Str) -> Customer {
   (supervisor, supervisor_id) = invited("supervisor-{name}", :supervisor)
   requester = technician(name, supervisor_id)
   (leaver, leaver_id) = invited("left-{name}", :control)
+  for role in [Role.supervisor, :liaison, :fire, :admin, :control] {
+    admin.send(Server.people.assign(leaver_id, role, none))
+  }
+
   admin.send(Server.people.set_disabled(leaver_id, true))
   control = invited("control-{name}", :control).0
   work_a_job(requester, supervisor, control)
