@@ -44,6 +44,7 @@
 **In the street**
 - A valve counts as shut from "I'm at V9", before it's turned. Every step needs a connection.
 - Valves are offered for reopening in reverse, but any order is accepted.
+- A technician who's given another role can still reopen, finish or withdraw her jobs, but can't close a valve. If she's left with no role, only the control room can wind them up.
 - Once a valve has been touched, the job can't be changed or withdrawn. It's reopened, and finished with what was found. Its valves are free for others as soon as all are open.
 
 **Overruns**

@@ -14,23 +14,46 @@ Sign in as the admin, and open People. Invite a technician, a supervisor, custom
 To see a clash, request V9, V12 and V14 (Mill Lane), and then V11, V13 and V15 (Tannery Row) for the same time. Each is one street, but together they cut off the whole south bank.
 
 ## What's proved
+The numbers are those of the rules in NOTES.md.
+
+**Who loses water**
 - A street counts as dry exactly when no run of open valves joins it to a source, and the desks that have to sign follow from what's on those streets.
-- No mutation can approve a job without all of those desks, or with the control room anywhere but last. Nobody can sign for another desk, for a technician who isn't theirs, for their own job, or twice.
-- A change of valves or time drops every signature. It drops the approval too, unless the job has valves shut.
-- A valve is only ever recorded shut by its job's technician, if it's approved, and in the approved time.
-- No job ends with a valve recorded shut, no change touches two jobs, an ended job never changes, and every change adds to a history that's never edited.
-- No job is approved, and no valve is recorded shut, unless it passes the clash check. A plan that passes can't cut off a street that's outside its own footprint and those of the jobs at work, whichever of the jobs that it was checked against those are. Gathering the jobs to check against is only tested.
+- With all the valves that are recorded shut, every dry street is in the footprint of a job that's at work and fully signed for. No valve is shut for two jobs (13).
+- No job is approved, and no valve is recorded shut, unless it passes the clash check. For an approval, that takes in every other job that's approved or overrunning, whether or not it has begun. For a closure, it takes in every job that has a valve shut (5, 6).
+- In what's left of its time, a plan that passes needs no valve that another of those jobs may have shut. Closing its valves can't cut off a street that's outside its own footprint and those of the jobs at work, whichever of them those are (5).
+
+**Signatures**
+- No job is approved without all of its desks, or with the control room anywhere but last. Nobody can sign for another desk, for a technician who isn't theirs, for their own job, or twice (2, 4).
+- A signature only goes on the valves and the time that the signer's page sent. A change of either drops every signature. It drops the approval too, unless the job has valves shut (3).
+- The server names as a job's approvers just those who signed for its permit, with their times. While more time is in review, it names those who have signed for that (12).
+
+**In the street**
+- A valve is only ever recorded shut by its job's technician, if it's approved, and in the approved time. Otherwise the server never gives a step to close it without a reason to hold off (1).
+- Once reopening has begun, a job closes no more valves (11). No job ends with a valve recorded shut (8).
+- The technician and the control room always get the street screen. If a valve is shut, their calls to begin reopening and to confirm it open are accepted, and so is a finish once all are open again. Neither the time nor an approval can change that (9).
+
+**The record**
+- No change touches two jobs, and an ended job never changes (7, 10).
+- Each change adds one line to a history that's never edited. That line has the real caller and time, and says just what changed, down to the valve, the desk or the finding (10).
+- Nobody does anything to a job that NOTES.md doesn't allow their role. Only an admin names a supervisor or renames someone else.
+
+### Where the proofs stop
+- They're about the record and the server's replies, and not about the valves in the ground or what the page draws.
+- They trust Stet's store and sign-in, the server's clock, and the town's data. They say nothing of a call that panics, or whose save fails.
+- A plan is checked against the jobs as they stand when it's approved. A later overrun can still get in its way, which is why each closure is checked again.
+- They cover this build's changes. Rows that another build saved are checked at a start, and the server won't start if they break src/invariants.stet. Their history isn't checked.
 
 ## What's only tested
-- That the clash check doesn't refuse safe plans, by comparison with a model that tries every combination of jobs.
-- That fair requests get through, that outsiders learn nothing about jobs, the rest of who may do what, the town's own data, the mail, and all that the page shows.
-- Races, lost replies, stale screens, crashes, and generated days of overrunning work.
+- That fair requests, signatures and closures get through. The clash check is compared with a model that tries every combination of jobs, and so is the server, on generated days of two technicians' work. That model has no opinion once an overrun has put other jobs at odds.
+- That outsiders learn nothing about jobs, that only admins see email addresses, and who may manage accounts.
+- The limits on a request's time, each job's status, the town's own data, the mail, and all that the page shows, including the history.
+- Races, lost replies, stale screens and crashes.
 
-Two more rules are checked on every change: only an admin names a supervisor or renames someone, and a shut valve stays on its job's permit. Keeping a phone's screen awake isn't tested, and nothing has been tried on a real phone.
+Keeping a phone's screen awake isn't tested, and nothing has been tried on a real phone.
 
 ## Finding your way
 - share/ has the town, the flow of water and the clash check, which the page and the server both use. Anyone who loads the page can read it, so a real network would have to be served only to staff.
-- src/ is the server. Start at job.stet, then access.stet and safety_rules.stet. clash_proof.stet has the main proof.
+- src/ is the server. Start at job.stet, then access.stet and safety_rules.stet. invariants.stet says what's true of the saved jobs as a whole, and the files that end in _proof.stet say why.
 - site/src/ is the page, with a file for each screen.
 
 The page uses Stet's look, icons, avatar, dialog, extra/zoomable and extra/data_table. It leaves out toasts, since a message mustn't fade while she's turning a key, and tooltips, menus and MultiSelect, since their targets are too small for gloves. It leaves out tabs, since a reviewer needs the footprint and the other crews in view together.

@@ -84,7 +84,7 @@ pub fn ends_with_all_open(_was: Job, job: Job) -> Bool {
   job.shut.is_empty() or job.stage is not :finished(_) | :withdrawn
 }
 
-// ## What's true of every saved job
+// ## What's true of every saved job (invariants.stet)
 
 // Other jobs only keep clear of a shut valve if it's on the permit of a job that hasn't ended.
 pub fn keeps_to_its_permit(job: Job) -> Bool {

@@ -75,7 +75,7 @@ pub State is saved_state.Stored {
   staff_role = roles.rank(:admin)  // The lowest rank for an export that takes `Staff`.
 
   // This runs after every change, whichever mutation, job or sign-up made it. If a rule is broken,
-  // nothing is saved. Those with `keeps_rule` are also proved for every mutation.
+  // nothing is saved. Each is also proved for every mutation.
   fn rules(before: State, after: State, edit tx: saved_state.Tx) {
     // A new table won't compile until it's listed here. Give it a rule, or write `name: _`.
     State { names, supervisors, jobs, history, watches: _ } = after
