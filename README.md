@@ -30,7 +30,7 @@ The numbers are those of the rules in NOTES.md.
 **In the street**
 - A valve is only ever recorded shut by its job's technician, if it's approved, and in the approved time. Otherwise the server never gives a step to close it without a reason to hold off (1).
 - Once reopening has begun, a job closes no more valves (11). No job ends with a valve recorded shut (8).
-- The technician and the control room always get the street screen. If a valve is shut, their calls to begin reopening and to confirm it open are accepted, and so is a finish once all are open again. Neither the time nor an approval can change that (9).
+- The control room always gets the street screen, and so does the technician while she has any role. If a valve is shut, their calls to begin reopening and to confirm it open are accepted, and so is a finish once all are open again. Neither the time nor an approval can change that (9).
 
 **The record**
 - No change touches two jobs, and an ended job never changes (7, 10).
