@@ -103,3 +103,16 @@ test "a screen that's left on a closure stops asking for it when the time runs o
     expect tab.texts(css("h1")) == ["Leave V12 as it is"]
   })
 }
+
+test "a screen that has lost its signal stops asking for a closure when the time runs out"
+    with test_tabs {
+  play(() => {
+    crew = Crew()
+    crew.tess.send(Server.valves.begin_closing(crew.approved(crew.tess, mill_lane), :v9))
+    wait(115m)
+    tab = crew.tess.open_tab("/jobs/1/valves")
+    tab.set_network(:offline)
+    wait(6m)
+    expect tab.texts(css("h1")) == ["Don't start on V9"] and tab.is_visible("Time ran out at 11:00")
+  })
+}
