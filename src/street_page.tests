@@ -1,5 +1,5 @@
 import test_tabs { BrowserTab, css }
-import server/scenarios { becomes_true, wait }
+import server/scenarios { becomes_true, move_clock, wait }
 import ./crew { Crew, ask, close, mill_lane }
 import ./jobs
 import ./main { play }
@@ -114,5 +114,36 @@ test "a screen that has lost its signal stops asking for a closure when the time
     tab.set_network(:offline)
     wait(6m)
     expect tab.texts(css("h1")) == ["Don't start on V9"] and tab.is_visible("Time ran out at 11:00")
+  })
+}
+
+// All that a street screen says to do, and about the time.
+fn guidance(tab: BrowserTab) -> List<Text> { tab.texts(css("main")) + tab.texts(css(".deadline")) }
+
+test "at every step, a phone with no signal keeps time with one that has it" with test_tabs {
+  set_time_limit(2m)
+  play(() => {
+    crew = Crew()
+    job = crew.approved(crew.tess, [:v14, :v9])
+    calls = [
+      Server.valves.begin_closing(job, :v14),
+      Server.valves.confirm_closed(job, :v14),
+      Server.valves.begin_closing(job, :v9),
+      Server.valves.confirm_closed(job, :v9),
+      Server.valves.begin_reopening(job),
+    ]
+    for call in calls[..each(0..=5)] { crew.tess.send(call) }
+
+    // This moves only the server's clock, so both phones' are wrong by most of two hours.
+    move_clock(117m + 30s)
+    connected = crew.tess.open_tab("/jobs/1/valves")
+    cut_off = crew.tess.open_tab("/jobs/1/valves", browser: "phone")
+    cut_off.set_network(:offline)
+    for _ in 0..4 {
+      wait(1m)
+      expect guidance(cut_off) == guidance(connected)
+    }
+
+    expect connected.is_visible("Time ran out at 11:00")
   })
 }
