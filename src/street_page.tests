@@ -135,15 +135,30 @@ test "at every step, a phone with no signal keeps time with one that has it" wit
     for call in calls[..each(0..=5)] { crew.tess.send(call) }
 
     // This moves only the server's clock, so both phones' are wrong by most of two hours.
-    move_clock(117m + 30s)
+    move_clock(118m + 30s)
     connected = crew.tess.open_tab("/jobs/1/valves")
     cut_off = crew.tess.open_tab("/jobs/1/valves", browser: "phone")
     cut_off.set_network(:offline)
-    for _ in 0..4 {
+    for _ in 0..2 {
       wait(1m)
       expect guidance(cut_off) == guidance(connected)
     }
 
     expect connected.is_visible("Time ran out at 11:00")
+  })
+}
+
+test "going back to the street screen with no signal doesn't turn its clock back" with test_tabs {
+  play(() => {
+    crew = Crew()
+    crew.tess.send(Server.valves.begin_closing(crew.approved(crew.tess, mill_lane), :v9))
+    wait(118m)
+    tab = crew.tess.open_tab("/jobs/1/valves")
+    tab.click("Job 1")
+    tab.set_network(:offline)
+    wait(3m)
+    tab.back()
+    wait(1s)
+    expect tab.texts(css("h1")) == ["Don't start on V9"]
   })
 }

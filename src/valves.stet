@@ -6,7 +6,7 @@
 import calls
 import server/backend { Now, User }
 import ../share/plan { Plan }
-import ../share/step { Finding, Step }
+import ../share/step { Finding, Step, time_is_over }
 import ../share/town { Valve }
 import ./job { has_ended, Job }
 import ./overruns { later_ends }
@@ -21,7 +21,7 @@ pub data Fieldwork {
   hold_up: Text?,  // why no valve may be closed just now
   permit: Plan?,
   shut: List<Valve>,
-  minutes_left: Int,
+  as_of: Moment,  // by the server's clock
   may_close: Bool,
   later_ends: List<Moment>,
   extension: Extension?,
@@ -59,7 +59,7 @@ export query fieldwork(user: User, now: Now, db: State, number: Int) -> Fieldwor
     hold_up: closing_refusal(db, viewer, number, job, now),
     permit: job.permit,
     shut: job.shut,
-    minutes_left: ((job.permit?.period.end else now) - now).ms().ceil_div(1m.ms()),
+    as_of: now,
     may_close: viewer.may(:advance, job),
     later_ends: if viewer.may(:advance, job) { later_ends(job, now) } else { [] },
     extension: extension_of(db, viewer, number, job, now),
@@ -98,9 +98,7 @@ fn closing_refusal(db: State, viewer: Viewer, number: Int, job: Job, now: Moment
   if job.is_ended() { return has_ended }
   permit = job.permit else return "This job hasn't been approved."
   if now < permit.period.start { return "The approved time hasn't begun." }
-  if now >= permit.period.end {
-    return "The approved time is over, so no more valves may be closed."
-  }
+  if now >= permit.period.end { return time_is_over }
 
   clash = try db.clash_on_the_ground(viewer, number, permit, now)
   "Another crew still has valves shut. {clash.explanation()}"

@@ -1,15 +1,19 @@
 // What a crew reads in the street: one step at a time, in type that's legible in sunlight.
 import icons { Icon }
 import ../../share/plan { Plan }
+import ../../share/step { time_is_over }
 import ../../src/valves { Fieldwork }
 import ./layout { Layout }
 import ./more_time { MoreTime }
+import ./server_clock { server_clock }
 import ./stay_awake { StayAwake }
 import ./street_steps { CurrentStep }
 import ./town_clock { clock, day_and_clock, length_text }
 
 view StreetScreen(number: Int) at "/jobs/{number}/valves" in Layout {
-  live work = await Server.valves.fieldwork(number)
+  live sent = await Server.valves.fieldwork(number)
+  live time = server_clock(@sent.as_of)
+  live work = as_of(@time.now, @sent)
 
   task live { await Server.follow_changes() }
 
@@ -42,13 +46,23 @@ view StreetScreen(number: Int) at "/jobs/{number}/valves" in Layout {
   </div>
 }
 
+// Brings what the server sent up to a later time.
+fn as_of(now: Moment, sent: Fieldwork) -> Fieldwork {
+  var work = Fieldwork { ..sent, as_of: now }
+  if work.step is not none and work.permit is some(permit) and permit.period.end <= work.as_of {
+    work.hold_up = time_is_over
+  }
+
+  work
+}
+
 view Deadline(work: Fieldwork, permit: Plan) {
-  left = 1m * work.minutes_left
+  left = 1m * (permit.period.end - work.as_of).ms().ceil_div(1m.ms())
 
   <p class="deadline">
     if work.step is some(:finish) {
       <strong>"All valves open"</strong>
-    } else if left > permit.period.length() {
+    } else if work.as_of < permit.period.start {
       "Starts " <strong>{day_and_clock(permit.period.start)}</strong>
     } else if left > 0s {
       <strong>"Water on by {clock(permit.period.end)}"</strong>" {length_text(left)} left"
