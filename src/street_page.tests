@@ -1,8 +1,10 @@
 import test_tabs { BrowserTab, css }
 import server/scenarios { becomes_true, move_clock, wait }
+import ./account { signed_in }
 import ./crew { Crew, ask, close, mill_lane }
 import ./jobs
 import ./main { play }
+import ./people { id_of }
 import ./valves
 
 with scenarios
@@ -160,5 +162,19 @@ test "going back to the street screen with no signal doesn't turn its clock back
     tab.back()
     wait(1s)
     expect tab.texts(css("h1")) == ["Don't start on V9"]
+  })
+}
+
+test "nobody is told to close a valve unless they're its job's technician" with test_tabs {
+  play(() => {
+    (crew, admin) = (Crew(), signed_in("admin"))
+    crew.tess.send(Server.valves.begin_closing(crew.approved(crew.tess, mill_lane), :v9))
+    admin.send(Server.people.assign(id_of(admin, "tess"), :supervisor, none))
+    for person in [copy crew.tess, copy crew.cora] {
+      tab = person.open_tab("/jobs/1/valves")
+      expect tab.texts(css(".step"))
+        == ["Don't start on V9 Only this job's technician can close its valves."]
+      expect tab.is_visible("Stop and reopen")
+    }
   })
 }
