@@ -31,12 +31,16 @@ pub data Fieldwork {
 pub type Extension = waiting(until: Moment) | declined(reason: Text)
 
 export query fieldwork(user: User, now: Now, db: State, number: Int) -> Fieldwork {
-  // The screen only sends anyone to close a valve if it's approved, and in the approved time.
+  // The screen only sends a job's own technician to close a valve, if it's approved, and in the
+  // approved time.
   claim if succeeds
       and db.is_valid()
       and result.hold_up is none
       and result.step is some(:go_to(valve) | :close(valve)) {
-    db.saved_job(number)?.permit is some(permit)
+    db.saved_job(number) is some(saved)
+      and saved.technician_id == user.id
+      and roles.with_rank(user.role) is :technician
+      and saved.permit is some(permit)
       and permit.valves.has(valve)
       and permit.period.start <= now
       and now < permit.period.end
