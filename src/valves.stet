@@ -103,6 +103,7 @@ fn closing_refusal(db: State, viewer: Viewer, number: Int, job: Job, now: Moment
   permit = job.permit else return "This job hasn't been approved."
   if now < permit.period.start { return "The approved time hasn't begun." }
   if now >= permit.period.end { return time_is_over }
+  if not viewer.may(:advance, job) { return "Only this job's technician can close its valves." }
 
   clash = try db.clash_on_the_ground(viewer, number, permit, now)
   "Another crew still has valves shut. {clash.explanation()}"

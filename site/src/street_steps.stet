@@ -43,18 +43,16 @@ view GoToStep(number: Int, valve: Valve, work: Fieldwork) {
     return
   }
   <Instruction verb="Go to" valve={valve} detail="Don't turn it yet"/>
-  if work.may_close {
-    <BigButton on.press={await Server.valves.begin_closing(number, valve)}>
-      "I'm at {valve.label()}"
-    </BigButton>
-  }
+  <BigButton on.press={await Server.valves.begin_closing(number, valve)}>
+    "I'm at {valve.label()}"
+  </BigButton>
 }
 
 view CloseStep(number: Int, valve: Valve, work: Fieldwork) {
   if work.hold_up is some(reason) {
     <Message
       title="Don't start on {valve.label()}"
-      text="{reason} If it's already shut, confirm that."
+      text={if work.may_close { "{reason} If it's already shut, confirm that." } else { reason }}
     />
   } else {
     <Instruction verb="Close" valve={valve} detail="{valve.turns} turns clockwise, slowly"/>
