@@ -1,7 +1,9 @@
 import server/scenarios { Checkpoint, checkpoint, kill, last_as_reply, start, wait }
+import ./account { signed_in }
 import ./crew { Crew, ask, close, hour, mill_lane, plan_for, reopen, school_lane, seen_by, signing }
 import ./main { play }
 import ./overruns
+import ./people { id_of }
 import ./requests
 import ./reviews
 
@@ -58,5 +60,17 @@ test "every desk that signed hears of an overrun, even across a restart" {
     wait(2h)
     for name in ["tess", "sam", "lia", "finn", "cora"] { expect mail_to(name, since) == [overrun] }
     expect mail_to("theo", since).is_empty()
+  })
+}
+
+test "a technician who's given another role still hears of her overrun" {
+  play(() => {
+    (crew, admin) = (Crew(), signed_in("admin"))
+    close(crew.tess, crew.approved(crew.tess, mill_lane), mill_lane)
+    admin.send(Server.people.assign(id_of(admin, "tess"), :supervisor, none))
+    wait(1m)
+    since = checkpoint()
+    wait(2h)
+    expect mail_to("tess", since) == [overrun] and mail_to("sam", since) == [overrun]
   })
 }

@@ -1,7 +1,9 @@
 import test_tabs { BrowserTab, css }
 import server/scenarios { becomes_true, wait }
+import ./account { signed_in }
 import ./crew { Crew, ask, close, reopen, school_lane, signing }
 import ./main { play }
+import ./people { id_of }
 
 with scenarios
 
@@ -52,5 +54,16 @@ test "the diagram follows the valves, and an overrun is flagged" with test_tabs 
 
     reopen(crew.tess, 1, [:v9])
     expect becomes_true(5s, () => tab.texts(css("dd")) == ["3", "7", "0"])
+  })
+}
+
+test "a technician who's given another role is still sent to the valves that she shut"
+    with test_tabs {
+  play(() => {
+    (crew, admin) = (Crew(), signed_in("admin"))
+    close(crew.tess, crew.approved(crew.tess, [:v19]), [:v19])
+    _ = crew.approved(crew.tess, [:v3])
+    admin.send(Server.people.assign(id_of(admin, "tess"), :supervisor, none))
+    expect to_dos(crew.tess.open_tab("/")) == ["Go to job 1's valves"]
   })
 }
