@@ -1,4 +1,5 @@
 import server/scenarios { Checkpoint, checkpoint, kill, last_as_reply, start, wait }
+import ../share/role { Role }
 import ./account { signed_in }
 import ./crew { Crew, ask, close, hour, mill_lane, plan_for, reopen, school_lane, seen_by, signing }
 import ./main { play }
@@ -72,5 +73,23 @@ test "a technician who's given another role still hears of her overrun" {
     since = checkpoint()
     wait(2h)
     expect mail_to("tess", since) == [overrun] and mail_to("sam", since) == [overrun]
+  })
+}
+
+test "whoever asked or signed for a job hears of its overrun, for as long as they have a role" {
+  set_time_limit(2m)
+  play(() => {
+    (crew, admin) = (Crew(), signed_in("admin"))
+    close(crew.tess, crew.approved(crew.tess, school_lane), school_lane)
+    concerned = ["tess", "sam", "lia", "finn", "cora"]
+    (moved, role) = (concerned[each(0..5)], each(Role.technician, Role.admin, Role.newcomer))
+    admin.send(Server.people.assign(id_of(admin, moved), role, none))
+    wait(1m)
+    since = checkpoint()
+    wait(2h)
+    for name in concerned {
+      has_left = name == moved and role is :newcomer
+      expect mail_to(name, since) == if has_left { [] } else { [overrun] }
+    }
   })
 }
