@@ -89,6 +89,11 @@ pub fn Viewer.may(self, action: Action, job: Job) -> Bool {
   not job.is_ended() and refusal(action, @role, job.technician_id == @id) is none
 }
 
+// A technician who's given another role still has to see through the work that she has begun.
+pub fn Viewer.is_crew_of(self, job: Job) -> Bool {
+  job.technician_id == @id and @may(if job.has_begun() { :wind_up } else { :advance }, job)
+}
+
 pub fn Viewer.check_may(self, action: Action, job: Job) {
   if refusal(action, @role, job.technician_id == @id) is some(reason) {
     fail calls.forbidden(reason)

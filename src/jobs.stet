@@ -125,7 +125,7 @@ fn summarize(db: State, viewer: Viewer, number: Int, job: Job, now: Moment) -> S
     clash,
     waiting_for: if clash is none { job.waiting_for(now) } else { [] },
     may_sign,
-    to_do: to_do(may_sign, is_own: viewer.may(:advance, job), status: status),
+    to_do: to_do(may_sign, is_own: viewer.is_crew_of(job), status: status),
   }
 }
 

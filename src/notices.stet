@@ -37,7 +37,9 @@ pub fn State.take_notices(
   job = @jobs.get(number) else panic("only a job is watched")
   told = @watches.get(number)?.told else []
   current = staff.flat_map(member => {
-    viewer = Viewer { id: member.id, role: roles.with_rank(member.role) }
+    role = roles.with_rank(member.role)
+    if role is :newcomer { return [] }
+    viewer = Viewer { id: member.id, role }
     topics = Topic.all.filter(topic => @should_hear(viewer, topic, job, now))
     topics.map(topic => Notice { person_id: member.id, number, topic })
   })
@@ -58,11 +60,12 @@ pub fn State.take_notices(
 }
 
 fn State.should_hear(self, viewer: Viewer, topic: Topic, job: Job, now: Moment) -> Bool {
-  (desk, is_own) = (@desk_of(viewer, job), viewer.may(:advance, job))
+  (desk, is_own) = (@desk_of(viewer, job), viewer.is_crew_of(job))
+  has_signed = job.permit_signatures.any(signature => signature.person_id == viewer.id)
   match topic {
     :review => desk is some(theirs) and job.waiting_for(now).has(theirs)
     :approved => is_own and job.permit == job.plan
     :sent_back => is_own and job.objection is not none
-    :overrun => (is_own or desk is not none) and job.is_overrunning(now)
+    :overrun => (is_own or has_signed or desk is not none) and job.is_overrunning(now)
   }
 }
