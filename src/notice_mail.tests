@@ -4,7 +4,7 @@ import ./account { signed_in }
 import ./crew { Crew, ask, close, hour, mill_lane, plan_for, reopen, school_lane, seen_by, signing }
 import ./main { play }
 import ./overruns
-import ./people { id_of }
+import ./people { id_of, invited }
 import ./requests
 import ./reviews
 
@@ -91,5 +91,16 @@ test "whoever asked or signed for a job hears of its overrun, for as long as the
       has_left = name == moved and role is :newcomer
       expect mail_to(name, since) == if has_left { [] } else { [overrun] }
     }
+  })
+}
+
+test "a supervisor who's named to cover for another is mailed the request that's waiting" {
+  play(() => {
+    (crew, admin, (_, sue_id)) = (Crew(), signed_in("admin"), invited("Sue", :supervisor))
+    _ = ask(crew.tess, mill_lane)
+    wait(1m)
+    since = checkpoint()
+    admin.send(Server.people.assign(id_of(admin, "tess"), :technician, sue_id))
+    expect mail_to("sue", since) == [your_turn]
   })
 }
