@@ -104,3 +104,33 @@ test "a supervisor who's named to cover for another is mailed the request that's
     expect mail_to("sue", since) == [your_turn]
   })
 }
+
+type Arrival = given_the_role | invited | enabled
+
+test "however someone comes to a desk, they're mailed what it has waiting, and nobody else is" {
+  play(() => {
+    (crew, admin, arrival) = (Crew(), signed_in("admin"), Arrival.all[each(0..3)])
+    if arrival is :given_the_role { _ = invited("Fay", :liaison) }
+    if arrival is :enabled {
+      admin.send(Server.people.set_disabled(invited("Fay", :fire).1, true))
+    }
+
+    close(crew.theo, crew.approved(crew.theo, [:v5, :v7, :v8, :v10]), [:v5])
+    wait(2h)
+    _ = ask(crew.tess, [:v1, :v2], 12, 13)
+    wait(1m)
+
+    since = checkpoint()
+    admin.send(match arrival {
+      :given_the_role => Server.people.assign(id_of(admin, "fay"), :fire, none)
+      :invited => Server.people.invite("Fay", "fay@example.com", :fire)
+      :enabled => Server.people.set_disabled(id_of(admin, "fay"), false)
+    })
+
+    expect mail_to("fay", since).filter(line => line.starts_with("Job")).sorted()
+      == [overrun, "Job 2 is waiting for your signature."]
+    for name in ["tess", "theo", "sam", "lia", "finn", "cora"] {
+      expect mail_to(name, since).is_empty()
+    }
+  })
+}
