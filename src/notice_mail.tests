@@ -110,7 +110,7 @@ type Arrival = given_the_role | invited | enabled
 test "however someone comes to a desk, they're mailed what it has waiting, and nobody else is" {
   play(() => {
     (crew, admin, arrival) = (Crew(), signed_in("admin"), Arrival.all[each(0..3)])
-    if arrival is :given_the_role { _ = invited("Fay", :liaison) }
+    if arrival is :given_the_role { _ = invited("Fay", :technician) }
     if arrival is :enabled {
       admin.send(Server.people.set_disabled(invited("Fay", :fire).1, true))
     }

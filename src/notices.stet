@@ -1,5 +1,6 @@
 // Decides who should hear about a job, since a technician may be standing in the road while nobody
-// is watching the page. Each job is looked at after it changes, and again when its time runs out.
+// is watching the page. Each job is looked at after it changes, when its time runs out, and when
+// the admin changes who does what.
 part of state
 
 pub data Notice { person_id: Text, number: Int, topic: Topic }
@@ -23,6 +24,13 @@ pub WatchIndexes is store.Indexes<Int, Watch> {
 fn State.look_soon(edit self, number: Int, plan: Plan, now: Moment) {
   told = if @watches.get(number) is some(watch) and watch.plan == plan { watch.told } else { [] }
   @watches.put(number, Watch { next_look: now, plan, told })
+}
+
+// Call this whenever someone may have come to a desk.
+pub fn State.look_at_every_job(edit self, now: Moment) {
+  for number in @watches.all().keys() {
+    _ = @watches.update(number, watch => { watch.next_look = now })
+  }
 }
 
 pub fn State.looks_due(self) -> store.Times<Int> { @watches.times(it => it.due) }

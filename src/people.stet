@@ -72,6 +72,7 @@ Invitation is backend.Change {
     db.names.put(member.id, @name)
     if @role is not :technician { db.supervisors.remove(member.id) }
     if @role is not :supervisor { release_technicians(edit db, member.id) }
+    db.look_at_every_job(tx.now)
   }
 }
 
@@ -95,6 +96,7 @@ export mutation assign(
   members.set_role(edit tx, id, roles.rank(role), members.as_staff(staff), database)
   if role is not :supervisor { release_technicians(edit db, id) }
   db.supervisors.remove(id)
+  db.look_at_every_job(tx.now)
 
   chosen_id = supervisor_id else return
   if role is not :technician { fail calls.invalid("Only a technician has a supervisor.") }
@@ -128,5 +130,6 @@ export mutation set_disabled(
     release_technicians(edit db, id)
   } else {
     members.enable(edit tx, id, members.as_staff(staff), database)
+    db.look_at_every_job(tx.now)
   }
 }
