@@ -134,3 +134,22 @@ test "however someone comes to a desk, they're mailed what it has waiting, and n
     }
   })
 }
+
+test "an overrun is mailed once, whatever is done about it, and again only if it runs over again" {
+  play(() => {
+    crew = Crew()
+    close(crew.tess, crew.approved(crew.tess, mill_lane), mill_lane)
+    since = checkpoint()
+    wait(2h)
+    crew.tess.send(Server.overruns.ask_for_time(1, hour(13)))
+    expect mail_to("cora", since).count(line => line == overrun) == 1
+    crew.sam.send(Server.reviews.send_back(seen_by(crew.sam, 1), "Noon at the latest."))
+    crew.tess.send(Server.overruns.ask_for_time(1, hour(12)))
+    reopen(crew.tess, 1, [:v14])
+    expect mail_to("cora", since).count(line => line == overrun) == 1
+
+    crew.approve(1)
+    wait(1h)
+    expect mail_to("cora", since).count(line => line == overrun) == 2
+  })
+}
