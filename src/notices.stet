@@ -22,7 +22,9 @@ pub WatchIndexes is store.Indexes<Int, Watch> {
 }
 
 fn State.look_soon(edit self, number: Int, plan: Plan, now: Moment) {
-  told = if @watches.get(number) is some(watch) and watch.plan == plan { watch.told } else { [] }
+  // A new plan needs new answers, but asking for more time doesn't make an overrun a new one.
+  earlier = @watches.get(number) else Watch { next_look: none, plan }
+  told = earlier.told.filter(notice => earlier.plan == plan or notice.topic is :overrun)
   @watches.put(number, Watch { next_look: now, plan, told })
 }
 
