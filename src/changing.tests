@@ -1,8 +1,13 @@
 import test_tabs { css }
 import server/scenarios { becomes_true, wait }
-import ./crew { Crew, ask, mill_lane, plan_for, refusal, seen_by, signing, status, tannery_row }
+import ./account { signed_in }
+import ./crew {
+  Crew, ask, close, hour, mill_lane, plan_for, refusal, seen_by, signing, status, tannery_row,
+}
 import ./jobs
 import ./main { play }
+import ./overruns
+import ./people { id_of }
 import ./requests
 import ./reviews
 
@@ -103,5 +108,19 @@ test "an approved job doesn't clash with itself while it's being changed" with t
     tab = crew.tess.open_tab("/jobs/{crew.approved(crew.tess, mill_lane)}/change")
     for button in ["Longer", "Send for approval"] { tab.click(button) }
     expect tab.is_visible("Awaiting approval")
+  })
+}
+
+test "with no supervisor, she can't ask again or for more time, and keeps her approval" {
+  play(() => {
+    (crew, admin) = (Crew(), signed_in("admin"))
+    (tess, job) = (crew.tess, crew.approved(crew.tess, mill_lane))
+    admin.send(Server.people.set_disabled(id_of(admin, "sam"), true))
+    needs_one = "You have no supervisor to sign for you. Ask your admin to name one."
+    expect refusal(tess, Server.requests.change(seen_by(tess, job), plan_for([:v19]), ""))
+      == needs_one
+    tess.send(Server.requests.change(seen_by(tess, job), plan_for(mill_lane), "Cones are out."))
+    close(tess, job, mill_lane)
+    expect refusal(tess, Server.overruns.ask_for_time(job, hour(12))) == needs_one
   })
 }
