@@ -51,9 +51,9 @@ fn is_signing(was: Job, job: Job, signature: Signature) -> Bool {
 pub fn is_theirs_to_do(event: Event, job: Job, actor: Actor, supervisor_id: Text?) -> Bool {
   is_own = actor.id == job.technician_id
   match event {
-    :requested(_, _) => is_own and actor.role is :technician and supervisor_id is not none
-    :changed(_, _) | :noted(_) | :began_closing(_) | :closed(_) | :asked_for_time(_) =>
-      is_own and actor.role is :technician
+    :requested(_, _) | :changed(_, _) | :asked_for_time(_) =>
+      is_own and actor.role is :technician and supervisor_id is not none
+    :noted(_) | :began_closing(_) | :closed(_) => is_own and actor.role is :technician
     :signed(desk) | :sent_back(desk, _) => not is_own
       and speaks_for(desk, actor.role, supervisor_id == actor.id)
       and desks_for(job.plan.valves).has(desk)

@@ -274,6 +274,29 @@ test "people do to a job only what their role allows" {
   }).contains(rule)
 }
 
+test "nobody asks for signatures again without a supervisor to give the first" {
+  longer = plan_for(mill_lane, to: 12)
+  askings: List<(Job, Job, Event)> = [
+    (approved(), Job { ..requested(), plan: longer }, :changed(longer, "")),
+    (
+      working([:v9]),
+      Job { ..working([:v9]), plan: longer, signatures: [] },
+      :asked_for_time(hour(12)),
+    ),
+  ]
+  for (was, job, event) in askings {
+    expect broken_by("tess", was, job, event: event) == ""
+    var unsupervised = state_with(was)
+    unsupervised.supervisors.remove("tess")
+    expect broken_rule(
+      unsupervised,
+      "tess",
+      hour(9),
+      db => force(edit db, 1, job, "tess", 9, event),
+    ).contains("what their role allows")
+  }
+}
+
 // ## The rows that a release would start on
 
 fn would_start_on(jobs: [Job]) -> Bool {
