@@ -36,7 +36,7 @@
 **Requests**
 - Times are the town's (Europe/London). A shutoff lasts up to 24 hours, and starts from 30 minutes ago to 90 days ahead. One job may start as another ends.
 - Valves are closed in the order that they were tapped, and changing that order counts as a change. Changing only the note keeps the signatures.
-- A technician with no supervisor can't request. If her supervisor is replaced, what they've signed stands.
+- A technician with no supervisor can't request, change a job's valves or time, or ask for more time. If her supervisor is replaced, what they've signed stands.
 - The desks before the control room sign in any order. Until it's approved, any of them, or the control room, can send a request back with a reason, which drops its signatures.
 - A new request or a change that clashes isn't saved. A request that's only waiting reserves nothing, so if a clashing one is approved first, it shows as refused for as long as that one is in the way.
 - A request whose time passes before the work begins has lapsed. It stays on its technician's list until she changes or withdraws it.

@@ -26,6 +26,11 @@ pub fn State.request_refusal(self, viewer: Viewer) -> Text? {
   none
 }
 
+// A change and more time are requests too.
+pub fn State.check_may_request(self, viewer: Viewer) {
+  if @request_refusal(viewer) is some(reason) { fail calls.forbidden(reason) }
+}
+
 // ## Reading
 // Colleagues all see every job, since each has to plan around the others.
 
@@ -131,7 +136,7 @@ pub fn State.desk_to_review(self, viewer: Viewer, job: Job) -> Desk {
 // ## Saving
 
 pub fn State.number_for_new_job(self, viewer: Viewer) -> Int {
-  if @request_refusal(viewer) is some(reason) { fail calls.forbidden(reason) }
+  @check_may_request(viewer)
   number = @jobs.size() + 1
   if @jobs.has(number) { panic("jobs are numbered from 1, and never removed") }
   number

@@ -16,6 +16,7 @@ export mutation ask_for_time(user: User, now: Now, edit db: State, number: Int, 
   plan = extended(job, until, now)
   if plan == job.plan and job.objection is none { return }
 
+  db.check_may_request(viewer)
   refuse_if(db.clash(viewer, number, plan, now))
   asking = Job { ..job, plan, signatures: [], objection: none }
   db.save_job(viewer, now, number, asking, :asked_for_time(until))

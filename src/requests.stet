@@ -68,6 +68,7 @@ export mutation change(
     return
   }
 
+  db.check_may_request(viewer)
   check_timely(plan.period, now, kept_start: job.plan.period.start)
   refuse_if(db.clash(viewer, number, plan, now))
   afresh = Job { technician_id: job.technician_id, plan, note }
