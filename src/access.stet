@@ -51,6 +51,11 @@ pub fn State.latest_jobs(self, _viewer: Viewer, count: Size) -> List<(Int, Job)>
   @jobs.all().reversed().limit(count).to_list()
 }
 
+// What every job holds. A list of jobs asks for this once, where `clash` would gather it for each.
+pub fn State.holds(self, _viewer: Viewer, now: Moment) -> List<Hold> {
+  @holds_besides(0, now)  // Jobs are numbered from 1.
+}
+
 // What would go wrong if this job had that plan.
 pub fn State.clash(self, _viewer: Viewer, number: Int, plan: Plan, now: Moment) -> Clash? {
   clash_for(plan, @holds_besides(number, now), now)

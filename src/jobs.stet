@@ -1,6 +1,6 @@
 // Jobs as the page shows them.
 import server/backend { Now, User }
-import ../share/clashes { Clash, Hold }
+import ../share/clashes { Clash, clash_for, Hold }
 import ../share/event { Event }
 import ../share/footprint { Desk, desks_for }
 import ../share/plan { Plan }
@@ -48,8 +48,7 @@ pub data Detail {
 // The jobs that haven't ended, in the order that they start.
 export query open(user: User, now: Now, db: State) -> List<Summary> {
   viewer = admit(user)
-  db.open_jobs(viewer)
-    .map(((number, job)) => summarize(db, viewer, number, job, now))
+  summarize_all(db, viewer, db.open_jobs(viewer), now)
     .sorted_by(summary => summary.request.plan.period.start)
 }
 
@@ -57,8 +56,7 @@ const jobs_in_the_log = 500
 
 export query recent(user: User, now: Now, db: State) -> List<Summary> {
   viewer = admit(user)
-  db.latest_jobs(viewer, jobs_in_the_log)
-    .map(((number, job)) => summarize(db, viewer, number, job, now))
+  summarize_all(db, viewer, db.latest_jobs(viewer, jobs_in_the_log), now)
 }
 
 export query detail(user: User, now: Now, db: State, number: Int) -> Detail {
@@ -76,7 +74,7 @@ export query detail(user: User, now: Now, db: State, number: Int) -> Detail {
   is_settled = job.permit is not none and not job.is_in_review(now)
   signatures = if is_settled { job.permit_signatures } else { job.signatures }
   Detail {
-    summary: summarize(db, viewer, number, job, now),
+    summary: summarize(db, viewer, number, job, db.holds(viewer, now), now),
     approvals: desks_for(job.plan.valves).map(desk => approval(db, signatures, desk)),
     objection: job.objection.map(
       it => "{name_of(db, it.person_id)} ({it.desk.title}): {it.reason}"
@@ -107,8 +105,13 @@ spec fn shows_signers(rows: [Approval], db: State, plan: Plan, signatures: [Sign
   }
 }
 
-fn summarize(db: State, viewer: Viewer, number: Int, job: Job, now: Moment) -> Summary {
-  clash = current_clash(db, viewer, number, job, now)
+fn summarize_all(db: State, viewer: Viewer, jobs: [(Int, Job)], now: Moment) -> List<Summary> {
+  holds = db.holds(viewer, now)
+  jobs.map(((number, job)) => summarize(db, viewer, number, job, holds, now))
+}
+
+fn summarize(db: State, viewer: Viewer, number: Int, job: Job, holds: [Hold], now: Moment) -> Summary {
+  clash = current_clash(db, viewer, number, job, holds, now)
   status = status_of(job, now, is_clashing: clash is not none)
   may_sign = clash is none
     and db.desk_of(viewer, job) is some(desk)
@@ -137,8 +140,12 @@ table to_do(may_sign: Bool, is_own: Bool, status: Status) -> ToDo? {
   _    | _     | _                                 => :work
 }
 
-fn current_clash(db: State, viewer: Viewer, number: Int, job: Job, now: Moment) -> Clash? {
-  if job.is_in_review(now) { return db.clash(viewer, number, job.plan, now) }
+fn current_clash(db: State, viewer: Viewer, number: Int, job: Job, holds: [Hold], now: Moment) -> Clash? {
+  if job.is_in_review(now) {
+    others = holds.filter(hold => hold.number != number and hold.overlaps(job.plan.period))
+    return clash_for(job.plan, others, now)
+  }
+
   permit = try job.permit
   if job.has_begun() or not permit.period.has(now) { return none }
   db.clash_on_the_ground(viewer, number, permit, now)
