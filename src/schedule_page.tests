@@ -1,6 +1,7 @@
 import test_tabs { BrowserTab, css }
 import server/scenarios { wait }
 import ./crew { Crew, ask, close, mill_lane, reopen, seen_by }
+import ./jobs
 import ./main { play }
 import ./requests
 import ./valves
@@ -64,5 +65,17 @@ test "an overrun's bar has no end" with test_tabs {
     expect bar_style(tab, "danger") == "left: 37.5%; width: 62.5%;"
     tab.click("The day after")
     expect bar_style(tab, "danger") == "left: 0%; width: 100%;"
+  })
+}
+
+test "a job that was approved long ahead stays on the schedule, however many come after it" {
+  set_time_limit(2m)
+  play(() => {
+    crew = Crew()
+    crew.tess.send(Server.requests.withdraw(seen_by(crew.tess, ask(crew.tess, [:v3])), ""))
+    _ = crew.approved(crew.tess, mill_lane, 33, 35)
+    for _ in 0..500 { _ = ask(crew.theo, [:v19], 72, 73) }
+    numbers = crew.sam.send(Server.jobs.recent()).map(job => job.request.number)
+    expect numbers.size == 501 and numbers.min() == 2 and numbers.max() == 502
   })
 }
