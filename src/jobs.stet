@@ -55,6 +55,13 @@ export query open(user: User, now: Now, db: State) -> List<Summary> {
 const jobs_in_the_log = 500
 
 export query recent(user: User, now: Now, db: State) -> List<Summary> {
+  // The schedule is drawn from this, so it has every job that hasn't ended, however old.
+  claim every number: Int {
+    if succeeds and db.saved_job(number) is some(saved) and not saved.is_ended() {
+      any summary in result { summary.request.number == number }
+    }
+  }
+
   viewer = admit(user)
   summarize_all(db, viewer, db.latest_jobs(viewer, jobs_in_the_log), now)
 }
