@@ -53,4 +53,4 @@
 
 **Mail and lists**
 - Reviewers are mailed when it's their turn, or when they come to a desk that has something waiting, and a technician when her request is approved or sent back. An overrun is mailed to her, to the desks that the job needs, and to whoever signed for it and still has a role. Refusals and withdrawals show only on the page.
-- The schedule and the log have the latest 500 jobs. Older ones are still at /jobs/NUMBER.
+- The schedule and the log have every job that hasn't ended, and the latest 500. Older ones are still at /jobs/NUMBER.

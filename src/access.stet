@@ -43,12 +43,16 @@ pub fn State.job(self, _viewer: Viewer, number: Int) -> Job {
   @jobs.get(number) else fail calls.not_found("There's no job with that number.")
 }
 
-pub fn State.open_jobs(self, _viewer: Viewer) -> List<(Int, Job)> {
-  @jobs.all_by(it => it.open).to_list()
+pub fn State.open_numbers(self, _viewer: Viewer) -> List<Int> {
+  claim every number: Int {
+    if @saved_job(number) is some(job) and not job.is_ended() { result.has(number) }
+  }
+
+  @jobs.all_by(it => it.open).keys()
 }
 
-pub fn State.latest_jobs(self, _viewer: Viewer, count: Size) -> List<(Int, Job)> {
-  @jobs.all().reversed().limit(count).to_list()
+pub fn State.latest_numbers(self, _viewer: Viewer, count: Size) -> List<Int> {
+  @jobs.all().reversed().limit(count).keys()
 }
 
 // What every job holds. A list of jobs asks for this once, where `clash` would gather it for each.

@@ -48,7 +48,7 @@ pub data Detail {
 // The jobs that haven't ended, in the order that they start.
 export query open(user: User, now: Now, db: State) -> List<Summary> {
   viewer = admit(user)
-  summarize_all(db, viewer, db.open_jobs(viewer), now)
+  summarize_all(db, viewer, db.open_numbers(viewer), now)
     .sorted_by(summary => summary.request.plan.period.start)
 }
 
@@ -63,7 +63,9 @@ export query recent(user: User, now: Now, db: State) -> List<Summary> {
   }
 
   viewer = admit(user)
-  summarize_all(db, viewer, db.latest_jobs(viewer, jobs_in_the_log), now)
+  latest = db.latest_numbers(viewer, jobs_in_the_log)
+  older = db.open_numbers(viewer).filter(number => not latest.has(number))
+  summarize_all(db, viewer, latest + older, now)
 }
 
 export query detail(user: User, now: Now, db: State, number: Int) -> Detail {
@@ -112,12 +114,16 @@ spec fn shows_signers(rows: [Approval], db: State, plan: Plan, signatures: [Sign
   }
 }
 
-fn summarize_all(db: State, viewer: Viewer, jobs: [(Int, Job)], now: Moment) -> List<Summary> {
+fn summarize_all(db: State, viewer: Viewer, numbers: [Int], now: Moment) -> List<Summary> {
+  claim if succeeds { result.map(summary => summary.request.number) == numbers }
+
   holds = db.holds(viewer, now)
-  jobs.map(((number, job)) => summarize(db, viewer, number, job, holds, now))
+  numbers.map(number => summarize(db, viewer, number, db.job(viewer, number), holds, now))
 }
 
 fn summarize(db: State, viewer: Viewer, number: Int, job: Job, holds: [Hold], now: Moment) -> Summary {
+  claim result.request.number == number
+
   clash = current_clash(db, viewer, number, job, holds, now)
   status = status_of(job, now, is_clashing: clash is not none)
   may_sign = clash is none
