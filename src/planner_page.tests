@@ -71,3 +71,14 @@ test "a clash shows as she taps, and goes when she picks another time" with scen
     expect tab.count(css(".street:not(.wet)")) == 0 and tab.is_enabled("Send for approval")
   })
 }
+
+test "the night that the clocks go back, a time says which 01:30 it is" with scenarios, test_tabs {
+  play(() => {
+    tab = Crew().tess.open_tab("/request")
+    tab.type(css("input[type=date]"), "2027-10-31")
+    tab.type(css("input[type=time]"), "00:30")
+    expect tab.texts(css(".period")) == ["Sun 31 Oct, 00:30 to 01:30 GMT"]
+    for _ in 0..2 { tab.click("Shorter") }
+    expect tab.texts(css(".period")) == ["Sun 31 Oct, 00:30 to 01:30 BST"]
+  })
+}
