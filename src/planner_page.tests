@@ -82,3 +82,17 @@ test "the night that the clocks go back, a time says which 01:30 it is" with sce
     expect tab.texts(css(".period")) == ["Sun 31 Oct, 00:30 to 01:30 BST"]
   })
 }
+
+test "no two moments read the same, even as the clocks change" with scenarios, test_tabs {
+  play(() => {
+    tab = Crew().tess.open_tab("/request")
+    tab.type(css("input[type=date]"), each("2027-03-28", "2027-10-31"))
+    tab.type(css("input[type=time]"), "00:00")
+    var starts = Set<Text>()
+    for count in 1..=14 {
+      starts.add(tab.texts(css(".period"))[0].cut_text(" to ").0)
+      expect starts.size == count
+      tab.click("Start later")
+    }
+  })
+}
