@@ -34,7 +34,7 @@
 
 ## Other rules
 **Requests**
-- Times are the town's (Europe/London). A shutoff lasts up to 24 hours, and starts from 30 minutes ago to 90 days ahead. One job may start as another ends.
+- Times are the town's (Europe/London), and say BST or GMT in the hour that comes twice. A shutoff lasts up to 24 hours, and starts from 30 minutes ago to 90 days ahead. One job may start as another ends.
 - Valves are closed in the order that they were tapped, and changing that order counts as a change. Changing only the note keeps the signatures.
 - A technician with no supervisor can't request, change a job's valves or time, or ask for more time. If her supervisor is replaced, what they've signed stands.
 - The desks before the control room sign in any order. Until it's approved, any of them, or the control room, can send a request back with a reason, which drops its signatures.

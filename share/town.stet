@@ -2,6 +2,8 @@
 // valve joins two of those. The five streets south of the river are fed only over two bridges.
 
 pub const time_zone = "Europe/London"
+pub const summer_time = "BST"
+pub const winter_time = "GMT"
 
 pub table Street | title: Str         | is_source: Bool {
   reservoir_main | "Reservoir main"   | true

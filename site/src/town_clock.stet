@@ -2,7 +2,7 @@
 import locale
 import time
 import ../../share/plan { Period }
-import ../../share/town { time_zone }
+import ../../share/town { summer_time, time_zone, winter_time }
 
 fn on_the_wall(moment: Moment) -> Moment {
   moment + (locale.utc_offset(moment, time_zone) else panic("every browser knows the town's zone"))
@@ -15,10 +15,12 @@ pub fn moment_at(day: time.Date, of_day: time.TimeOfDay) -> Moment? {
   locale.moment_at(day, of_day, time_zone)
 }
 
-// "09:30"
+// "09:30", or "01:30 BST" in the hour that comes twice when the clocks go back.
 pub fn clock(moment: Moment) -> Text {
   of_day = time_of(moment)
-  "{of_day.hour.zero_pad(2)}:{of_day.minute.zero_pad(2)}"
+  text = "{of_day.hour.zero_pad(2)}:{of_day.minute.zero_pad(2)}"
+  if time_of(moment + 1h) == of_day { return "{text} {summer_time}" }
+  if time_of(moment - 1h) == of_day { "{text} {winter_time}" } else { text }
 }
 
 // "Mon 1 Mar"
