@@ -96,3 +96,14 @@ test "no two moments read the same, even as the clocks change" with scenarios, t
     }
   })
 }
+
+test "on a phone, nothing about another crew's job is cut off" with scenarios, test_tabs {
+  play(() => {
+    crew = Crew()
+    _ = crew.approved(crew.theo, [:v1, :v2, :v3, :v4, :v5], 9, 30)
+    tab = crew.tess.open_tab("/request")
+    tab.resize(360, 640)
+    expect tab.has_text(css(".neighbors"), "09:00 to Tue 2 Mar, 06:00")
+    expect not tab.overflows_horizontally(css(".neighbors :is(li, div, a, small)"))
+  })
+}
