@@ -107,3 +107,15 @@ test "on a phone, nothing about another crew's job is cut off" with scenarios, t
     expect not tab.overflows_horizontally(css(".neighbors :is(li, div, a, small)"))
   })
 }
+
+test "her taps and her time are still there after a look at another crew's job"
+    with scenarios, test_tabs {
+  play(() => {
+    crew = Crew()
+    _ = crew.approved(crew.theo, mill_lane)
+    tab = crew.tess.open_tab("/request")
+    for button in ["Valve V15", "Valve V11", "Longer", "Job 1: Mill Lane"] { tab.click(button) }
+    tab.back()
+    expect tab.is_visible("V15 → V11") and tab.is_visible("Mon 1 Mar, 09:00 to 11:30")
+  })
+}
