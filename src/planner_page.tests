@@ -1,8 +1,8 @@
 import test_tabs { css, open_blank_tab }
 import time
-import server/scenarios
+import server/scenarios { wait }
 import ./account { sign_in_by_form }
-import ./crew { Crew, mill_lane, seen_by }
+import ./crew { Crew, ask, mill_lane, plan_for, seen_by }
 import ./main { play }
 
 test "tapping valves shades who goes dry, and names who has to sign" with scenarios, test_tabs {
@@ -117,5 +117,31 @@ test "her taps and her time are still there after a look at another crew's job"
     for button in ["Valve V15", "Valve V11", "Longer", "Job 1: Mill Lane"] { tab.click(button) }
     tab.back()
     expect tab.is_visible("V15 → V11") and tab.is_visible("Mon 1 Mar, 09:00 to 11:30")
+  })
+}
+
+test "however she leaves the planner and returns, she sends the plan that she left"
+    with scenarios, test_tabs {
+  set_time_limit(2m)
+  play(() => {
+    crew = Crew()
+    _ = ask(crew.tess, [:v19])
+    is_new = each(true, false)
+    tab = crew.tess.open_tab(if is_new { "/request" } else { "/jobs/1/change" })
+    if not is_new { tab.click("Clear") }
+    tab.type(css("input[type=date]"), "2027-03-02")
+    for button in ["Valve V17", "Valve V3", "A day later", "Longer", "Longer"] { tab.click(button) }
+    tab.type("Note for the reviewers (optional)", "Loud.")
+    if each(true, false) {
+      tab.reload()
+    } else {
+      tab.click("Schedule")
+      tab.back()
+    }
+
+    wait(2s)
+    tab.click("Send for approval")
+    sent = seen_by(crew.tess, if is_new { 2 } else { 1 }).value
+    expect sent.plan == plan_for([:v17, :v3], 57, 60) and sent.note == "Loud."
   })
 }
