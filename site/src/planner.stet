@@ -10,32 +10,37 @@ import ../../src/requests { Request }
 import ./footprint_summary { FootprintSummary }
 import ./network_map { NetworkMap }
 import ./other_crews { neighbors_of, OtherCrews, valves_of }
+import ./sketch { Sketch }
 import ./time_picker { TimePicker }
 import ./town_clock { last_quarter_hour, period_text }
 
-// `earlier` is the request that's being changed, if there is one.
-pub view Planner(open_jobs: List<Summary>, earlier: Request? = none, on.send: (Plan, Note)) {
-  var valves: List<Valve> = earlier?.plan.valves else []
-  var start = earlier?.plan.period.start else last_quarter_hour(Clock.now())
-  var length = earlier?.plan.period.length() else 2h
+// `earlier` is the request that's being changed, if there is one. `draft` is an encoded Sketch, and
+// is blank until something is chosen.
+pub view Planner(open_jobs: List<Summary>, earlier: Request? = none, edit draft: Text, on.send: (Plan, Note)) {
+  var untouched = first_sketch(earlier, Clock.now())
   var hidden: List<Int> = []
 
-  live period = Period { start: @start, end: @start + @length }
+  live sketch = Sketch.decode(@draft) else @untouched
+  live valves = @sketch.valves
+  live period = @sketch.period
   live plan = Valves.of(@valves).map(chosen => Plan { valves: chosen, period: @period })
   live dry = dry_streets(@valves)
   live neighbors = neighbors_of(earlier?.number, @period, open_jobs)
   live holds = @neighbors.filter_map(neighbor => neighbor.job.hold)
-  live clash = if @plan is some(plan) { clash_for(plan, @holds, @start) } else { none }
+  live clash = if @plan is some(plan) { clash_for(plan, @holds, @period.start) } else { none }
+
+  fn choose(valves: List<Valve>) { @draft = Sketch { ..@sketch, valves }.encoded() }
+  fn move_to(period: Period) { @draft = Sketch { ..@sketch, period }.encoded() }
 
   fn toggle(valve: Valve) {
-    if @valves.has(valve) { @valves.retain(other => other != valve) } else { @valves.push(valve) }
+    choose(if @valves.has(valve) { @valves.filter(other => other != valve) } else { @valves + [valve] })
   }
 
   fn send(note: Note) { await on.send((@plan else return, note)) }
 
   <div class="beside-map">
     <div class="map-column">
-      <Selection valves={@valves} is_clashing={@clash is not none} on.clear={@valves.clear()}/>
+      <Selection valves={@valves} is_clashing={@clash is not none} on.clear={choose([])}/>
       <NetworkMap
         shut={@valves}
         others={valves_of(@neighbors, @hidden)}
@@ -56,7 +61,7 @@ pub view Planner(open_jobs: List<Summary>, earlier: Request? = none, on.send: (P
       }
       <section class="card stack" aria-label="When">
         <hgroup><h2>"When"</h2><p class="period">{period_text(@period)}</p></hgroup>
-        <TimePicker start={edit @start} length={edit @length}/>
+        <TimePicker period={@period} on.pick={move_to(value)}/>
       </section>
       // This comes after the time's buttons, so that they don't move as it comes and goes.
       if @clash is some(clash) {
@@ -75,6 +80,15 @@ pub view Planner(open_jobs: List<Summary>, earlier: Request? = none, on.send: (P
       </form>
     </div>
   </div>
+}
+
+fn first_sketch(earlier: Request?, now: Moment) -> Sketch {
+  if earlier is some(request) {
+    return Sketch { valves: request.plan.valves, period: request.plan.period }
+  }
+
+  start = last_quarter_hour(now)
+  Sketch { valves: [], period: Period { start, end: start + 2h } }
 }
 
 // This keeps one height, so that the diagram below it doesn't move under a finger.

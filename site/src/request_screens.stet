@@ -6,7 +6,7 @@ import ../../src/requests
 import ./layout { Shell }
 import ./planner { Planner }
 
-view RequestScreen() at "/request" in Shell {
+view RequestScreen(edit draft: Text = "") at "/request" in Shell {
   live refusal = await Server.requests.why_not()
   live open_jobs = await Server.jobs.open()
 
@@ -18,17 +18,18 @@ view RequestScreen() at "/request" in Shell {
     } else {
       <Planner
         key={0}
+        draft={edit @draft}
         open_jobs={@open_jobs}
         on.send={
           number = await Server.requests.submit(value.0, value.1)
-          router.push("/jobs/{number}")
+          router.replace("/jobs/{number}")  // so that Back doesn't offer to send it again
         }
       />
     }
   </main>
 }
 
-view ChangeScreen(number: Int) at "/jobs/{number}/change" in Shell {
+view ChangeScreen(number: Int, edit draft: Text = "") at "/jobs/{number}/change" in Shell {
   live job = await Server.jobs.detail(number)
   live open_jobs = await Server.jobs.open()
   live decision = calls.deciding_on(@job.summary.request)
@@ -46,11 +47,12 @@ view ChangeScreen(number: Int) at "/jobs/{number}/change" in Shell {
     if @job.may_change {
       <Planner
         key={number}
+        draft={edit @draft}
         open_jobs={@open_jobs}
         earlier={@job.summary.request}
         on.send={
           await Server.requests.change(@decision.seen, value.0, value.1)
-          router.push("/jobs/{number}")
+          router.replace("/jobs/{number}")
         }
       />
     } else {

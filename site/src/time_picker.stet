@@ -1,12 +1,17 @@
 // Picks a time with big buttons, so that nobody has to take a glove off to type.
 import icons { Icon }
 import time
-import ../../share/plan { longest_shutoff }
+import ../../share/plan { longest_shutoff, Period }
 import ./town_clock { day_of, last_quarter_hour, length_text, moment_at, time_of }
 
-pub view TimePicker(edit start: Moment, edit length: Duration) {
+pub view TimePicker(period: Period, on.pick: Period) {
+  live start = period.start
+  live length = period.length()
+
+  fn pick(from: Moment, lasting: Duration) { on.pick(Period { start: from, end: from + lasting }) }
+
   fn move_to(day: time.Date?, of_day: time.TimeOfDay?) {
-    @start = moment_at(day else return, of_day else return) else return
+    pick(moment_at(day else return, of_day else return) else return, @length)
   }
 
   fn days_from_now(count: Int, hour: Int) {
@@ -14,7 +19,7 @@ pub view TimePicker(edit start: Moment, edit length: Duration) {
   }
 
   <div class="presets">
-    <button on.click={@start = last_quarter_hour(Clock.now())}>"Now"</button>
+    <button on.click={pick(last_quarter_hour(Clock.now()), @length)}>"Now"</button>
     <button on.click={days_from_now(0, 23)}>"Tonight"</button>
     <button on.click={days_from_now(1, 9)}>"Tomorrow"</button>
   </div>
@@ -31,7 +36,7 @@ pub view TimePicker(edit start: Moment, edit length: Duration) {
       on.change={move_to(value, time_of(@start))}
     />
   </Stepper>
-  <Stepper label="From" less="Start earlier" more="Start later" on.step={@start += 15m * value}>
+  <Stepper label="From" less="Start earlier" more="Start later" on.step={pick(@start + 15m * value, @length)}>
     <input
       type="time"
       aria-label="From"
@@ -43,7 +48,7 @@ pub view TimePicker(edit start: Moment, edit length: Duration) {
     label="For"
     less="Shorter"
     more="Longer"
-    on.step={@length = min(max(@length + 30m * value, 30m), longest_shutoff)}
+    on.step={pick(@start, min(max(@length + 30m * value, 30m), longest_shutoff))}
   >
     <output>{length_text(@length)}</output>
   </Stepper>
