@@ -121,7 +121,14 @@ fn summarize_all(db: State, viewer: Viewer, numbers: [Int], now: Moment) -> List
   numbers.map(number => summarize(db, viewer, number, db.job(viewer, number), holds, now))
 }
 
-fn summarize(db: State, viewer: Viewer, number: Int, job: Job, holds: [Hold], now: Moment) -> Summary {
+fn summarize(
+  db: State,
+  viewer: Viewer,
+  number: Int,
+  job: Job,
+  holds: [Hold],
+  now: Moment,
+) -> Summary {
   claim result.request.number == number
 
   clash = current_clash(db, viewer, number, job, holds, now)
@@ -153,7 +160,14 @@ table to_do(may_sign: Bool, is_own: Bool, status: Status) -> ToDo? {
   _    | _     | _                                 => :work
 }
 
-fn current_clash(db: State, viewer: Viewer, number: Int, job: Job, holds: [Hold], now: Moment) -> Clash? {
+fn current_clash(
+  db: State,
+  viewer: Viewer,
+  number: Int,
+  job: Job,
+  holds: [Hold],
+  now: Moment,
+) -> Clash? {
   if job.is_in_review(now) {
     others = holds.filter(hold => hold.number != number and hold.overlaps(job.plan.period))
     return clash_for(job.plan, others, now)

@@ -16,7 +16,12 @@ import ./town_clock { last_quarter_hour, period_text }
 
 // `earlier` is the request that's being changed, if there is one. `draft` is an encoded Sketch, and
 // is blank until something is chosen.
-pub view Planner(open_jobs: List<Summary>, earlier: Request? = none, edit draft: Text, on.send: (Plan, Note)) {
+pub view Planner(
+  open_jobs: List<Summary>,
+  earlier: Request? = none,
+  edit draft: Text,
+  on.send: (Plan, Note),
+) {
   var untouched = first_sketch(earlier, Clock.now())
   var hidden: List<Int> = []
 
@@ -33,7 +38,9 @@ pub view Planner(open_jobs: List<Summary>, earlier: Request? = none, edit draft:
   fn move_to(period: Period) { @draft = Sketch { ..@sketch, period }.encoded() }
 
   fn toggle(valve: Valve) {
-    choose(if @valves.has(valve) { @valves.filter(other => other != valve) } else { @valves + [valve] })
+    choose(
+      if @valves.has(valve) { @valves.filter(other => other != valve) } else { @valves + [valve] }
+    )
   }
 
   fn send(note: Note) { await on.send((@plan else return, note)) }

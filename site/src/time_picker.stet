@@ -36,7 +36,12 @@ pub view TimePicker(period: Period, on.pick: Period) {
       on.change={move_to(value, time_of(@start))}
     />
   </Stepper>
-  <Stepper label="From" less="Start earlier" more="Start later" on.step={pick(@start + 15m * value, @length)}>
+  <Stepper
+    label="From"
+    less="Start earlier"
+    more="Start later"
+    on.step={pick(@start + 15m * value, @length)}
+  >
     <input
       type="time"
       aria-label="From"
