@@ -5,9 +5,15 @@
 - **What counts as "signed for"?** Here, it's whoever a job's own valves cut off. So if two jobs only cut someone off together, nobody can sign for that, and one of them has to move, or be asked for as a single job.
 - **Who covers for a supervisor who's away?** Only a technician's own supervisor can sign, so the admin has to name another.
 - **Should an overrun block clashing requests for later days too?** It does, since nobody knows when it will end. They can go ahead as soon as it reopens, or is given a new end.
+- **Should the control room have to say that it has spoken to the crew before it records a valve open?** It doesn't. A phone with no signal can't be called off, and says "Close V9" until the approved time ends. If the control room records V9 open and finishes the job meanwhile, V9 may be shut in the ground with no job to show for it.
+- **If an overrun is at odds with an approved job, should work that touches the streets at risk be refused too?** It is, even if it makes no difference. With V14 overrunning and V15 approved for tomorrow, a request for V19 at V15's time is refused. The other way is to approve it, and rely on the check at each closure.
+- **Should more time be judged by just the valves that are still shut, once reopening has begun?** It's judged by all the job's valves. So a crew with one seized valve can be refused because of valves that it has reopened, and its overrun then has no end.
+- **Should a withdrawal by the control room, or a refusal and its lifting, be mailed?** They aren't. A withdrawn job leaves its technician's Today screen with no word, and nobody is reminded of a request that can be signed again.
+- **Should disabling someone undo what they've asked or signed for?** It doesn't. Their signatures stand, and their requests can still be approved and hold valves, until the control room withdraws them.
+- **Should there be a limit on one technician's waiting requests?** There's none, and each is listed for everyone and mailed to its reviewers.
 
 ## Rules that always hold
-1. Nobody is told to close a valve unless that valve is approved, and it's within the approved time.
+1. Nobody is told to close a valve unless they're its job's technician, that valve is approved, and it's within the approved time.
 2. A job is approved only when the technician's own supervisor has signed, and customer liaison if it cuts off a school or a care home, and the fire service if it cuts off a hydrant, and the control room after all of them.
 3. A signature covers only the valves and the time that its signer saw. Changing either sends the request back to everyone.
 4. Nobody signs for someone else, for their own job, or twice for one request.
@@ -35,6 +41,7 @@
 ## Other rules
 **Requests**
 - Times are the town's (Europe/London), and say BST or GMT in the hour that comes twice. A shutoff lasts up to 24 hours, and starts from 30 minutes ago to 90 days ahead. One job may start as another ends.
+- The valves and the time that she has chosen are kept in the planner's address, so Back and a reload bring them back.
 - Valves are closed in the order that they were tapped, and changing that order counts as a change. Changing only the note keeps the signatures.
 - A technician with no supervisor can't request, change a job's valves or time, or ask for more time. If her supervisor is replaced, what they've signed stands.
 - The desks before the control room sign in any order. Until it's approved, any of them, or the control room, can send a request back with a reason, which drops its signatures.
@@ -42,7 +49,7 @@
 - A request whose time passes before the work begins has lapsed. It stays on its technician's list until she changes or withdraws it.
 
 **In the street**
-- A valve counts as shut from "I'm at V9", before it's turned. Every step needs a connection.
+- A valve counts as shut from "I'm at V9", before it's turned. Every step needs a connection. Without one, the screen keeps counting down, and stops asking for a closure at the approved end.
 - Valves are offered for reopening in reverse, but any order is accepted.
 - A technician who's given another role can still reopen, finish or withdraw her jobs, but can't close a valve. If she's left with no role, only the control room can wind them up.
 - Once a valve has been touched, the job can't be changed or withdrawn. It's reopened, and finished with what was found. Its valves are free for others as soon as all are open.
@@ -52,5 +59,5 @@
 - More time needs every signature again, and is refused if it clashes. The old approval stands meanwhile, for the old time only.
 
 **Mail and lists**
-- Reviewers are mailed when it's their turn, or when they come to a desk that has something waiting, and a technician when her request is approved or sent back. An overrun is mailed to her, to the desks that the job needs, and to whoever signed for it and still has a role. Refusals and withdrawals show only on the page.
+- Reviewers are mailed when it's their turn, or when they come to a desk that has something waiting, and a technician when her request is approved or sent back. An overrun is mailed once to her, to the desks that the job needs, and to whoever signed for it and still has a role. Refusals and withdrawals show only on the page.
 - The schedule and the log have every job that hasn't ended, and the latest 500. Older ones are still at /jobs/NUMBER.

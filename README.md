@@ -24,17 +24,19 @@ The numbers are those of the rules in NOTES.md.
 
 **Signatures**
 - No job is approved without all of its desks, or with the control room anywhere but last. Nobody can sign for another desk, for a technician who isn't theirs, for their own job, or twice (2, 4).
+- Nobody asks for a shutoff, changes its valves or time, or asks for more time, without a supervisor to sign for them.
 - A signature only goes on the valves and the time that the signer's page sent. A change of either drops every signature. It drops the approval too, unless the job has valves shut (3).
 - The server names as a job's approvers just those who signed for its permit, with their times. While more time is in review, it names those who have signed for that (12).
 
 **In the street**
-- A valve is only ever recorded shut by its job's technician, if it's approved, and in the approved time. Otherwise the server never gives a step to close it without a reason to hold off (1).
+- A valve is only ever recorded shut by its job's technician, if it's approved, and in the approved time. If any of those isn't so, the server never gives a step to close it without a reason to hold off (1).
 - Once reopening has begun, a job closes no more valves (11). No job ends with a valve recorded shut (8).
 - The control room always gets the street screen, and so does the technician while she has any role. If a valve is shut, their calls to begin reopening and to confirm it open are accepted, and so is a finish once all are open again. Neither the time nor an approval can change that (9).
 
 **The record**
 - No change touches two jobs, and an ended job never changes (7, 10).
 - Each change adds one line to a history that's never edited. That line has the real caller and time, and says just what changed, down to the valve, the desk or the finding (10).
+- The list that the schedule is drawn from has every job that hasn't ended.
 - Nobody does anything to a job that NOTES.md doesn't allow their role. Only an admin names a supervisor or renames someone else.
 
 ### Where the proofs stop
@@ -45,9 +47,11 @@ The numbers are those of the rules in NOTES.md.
 
 ## What's only tested
 - That fair requests, signatures and closures get through. The clash check is compared with a model that tries every combination of jobs, and so is the server, on generated days of two technicians' work. That model has no opinion once an overrun has put other jobs at odds.
+- That a request that clashes is refused as soon as it's made, and that one that was sent back can't be signed until it's sent again.
 - That outsiders learn nothing about jobs, that only admins see email addresses, and who may manage accounts.
 - The limits on a request's time, each job's status, the town's own data, the mail, and all that the page shows, including the history.
-- Races, lost replies, stale screens and crashes.
+- Races, lost replies, stale screens and crashes, and that a phone with no signal stops asking for a closure on time.
+- That the time to list the jobs grows no faster than their number, up to 3,000 waiting requests.
 
 Keeping a phone's screen awake isn't tested, and nothing has been tried on a real phone.
 
