@@ -1,16 +1,9 @@
 # Notes
 
 ## Open questions
-- **May two crews use one valve at the same time?** The brief doesn't say. It's refused, since the first crew to finish would reopen it and put water into the other's main.
-- **What counts as "signed for"?** Here, it's whoever a job's own valves cut off. So if two jobs only cut someone off together, nobody can sign for that, and one of them has to move, or be asked for as a single job.
-- **Who covers for a supervisor who's away?** Only a technician's own supervisor can sign, so the admin has to name another.
-- **Should an overrun block clashing requests for later days too?** It does, since nobody knows when it will end. They can go ahead as soon as it reopens, or is given a new end.
 - **Should the control room have to say that it has spoken to the crew before it records a valve open?** It doesn't. A phone with no signal can't be called off, and says "Close V9" until the approved time ends. If the control room records V9 open and finishes the job meanwhile, V9 may be shut in the ground with no job to show for it.
-- **If an overrun is at odds with an approved job, should work that touches the streets at risk be refused too?** It is, even if it makes no difference. With V14 overrunning and V15 approved for tomorrow, a request for V19 at V15's time is refused. The other way is to approve it, and rely on the check at each closure.
 - **Should more time be judged by just the valves that are still shut, once reopening has begun?** It's judged by all the job's valves. So a crew with one seized valve can be refused because of valves that it has reopened, and its overrun then has no end.
-- **Should a withdrawal by the control room, or a refusal and its lifting, be mailed?** They aren't. A withdrawn job leaves its technician's Today screen with no word, and nobody is reminded of a request that can be signed again.
-- **Should disabling someone undo what they've asked or signed for?** It doesn't. Their signatures stand, and their requests can still be approved and hold valves, until the control room withdraws them.
-- **Should there be a limit on one technician's waiting requests?** There's none, and each is listed for everyone and mailed to its reviewers.
+- **Should a withdrawal by the control room be mailed?** It isn't. A withdrawn job leaves its technician's Today screen with no word.
 
 ## Rules that always hold
 1. Nobody is told to close a valve unless they're its job's technician, that valve is approved, and it's within the approved time.
@@ -43,9 +36,14 @@
 - Times are the town's (Europe/London), and say BST or GMT in the hour that comes twice. A shutoff lasts up to 24 hours, and starts from 30 minutes ago to 90 days ahead. One job may start as another ends.
 - The valves and the time that she has chosen are kept in the planner's address, so Back and a reload bring them back.
 - Valves are closed in the order that they were tapped, and changing that order counts as a change. Changing only the note keeps the signatures.
+- A valve has one crew at a time, since the first crew to finish would reopen it and put water into the other's main.
+- "Signed for" means a job's own footprint. If two jobs only cut someone off together, nobody can sign for that, so one of them has to move, or they have to be asked for as a single job.
+- Only a technician's own supervisor signs for her. To cover for one who's away, the admin names another.
 - A technician with no supervisor can't request, change a job's valves or time, or ask for more time. If her supervisor is replaced, what they've signed stands.
 - The desks before the control room sign in any order. Until it's approved, any of them, or the control room, can send a request back with a reason, which drops its signatures.
 - A new request or a change that clashes isn't saved. A request that's only waiting reserves nothing, so if a clashing one is approved first, it shows as refused for as long as that one is in the way.
+- Waiting requests have no limit.
+- A disabled person's signatures and requests stand. Their requests can still be approved and hold valves, until the control room withdraws them.
 - A request whose time passes before the work begins has lapsed. It stays on its technician's list until she changes or withdraws it.
 
 **In the street**
@@ -56,8 +54,9 @@
 
 **Overruns**
 - A job that has a valve shut at its approved end is overrunning, and can close no more. Approved work that would clash is held up, and keeps its approval.
+- An overrun blocks clashing work on later days too, until it reopens or is given a new end. If it's at odds with an approved job, it also blocks work that touches the streets at risk, even work that would make no difference.
 - More time needs every signature again, and is refused if it clashes. The old approval stands meanwhile, for the old time only.
 
 **Mail and lists**
-- Reviewers are mailed when it's their turn, or when they come to a desk that has something waiting, and a technician when her request is approved or sent back. An overrun is mailed once to her, to the desks that the job needs, and to whoever signed for it and still has a role. Refusals and withdrawals show only on the page.
+- Reviewers are mailed when it's their turn, or when they come to a desk that has something waiting, and a technician when her request is approved or sent back. An overrun is mailed once to her, to the desks that the job needs, and to whoever signed for it and still has a role. A refusal and its lifting show only on the page.
 - The schedule and the log have every job that hasn't ended, and the latest 500. Older ones are still at /jobs/NUMBER.
