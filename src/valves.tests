@@ -107,3 +107,14 @@ test "valves are reopened days late, with more time refused and a clashing job w
     expect status(person, job) is :finished
   })
 }
+
+test "the control room can't record a valve open with one press" {
+  play(() => {
+    crew = Crew()
+    job = crew.approved(crew.tess, mill_lane)
+    crew.tess.send(Server.valves.begin_closing(job, :v9))
+    crew.cora.send(Server.valves.begin_reopening(job))
+    expect crew.cora.send(Server.valves.confirm_open(job, :v9)) fails e and e.kind is :forbidden
+    expect refusal(crew.cora, Server.valves.finish(job, :unknown)).starts_with("Reopen V9")
+  })
+}
