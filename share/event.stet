@@ -1,7 +1,7 @@
 // What can happen to a job. Its history is a list of these.
 import ./footprint { Desk }
 import ./plan { Note, Plan }
-import ./step { Finding }
+import ./step { Finding, Witness }
 import ./town { Valve }
 
 pub type Event =
@@ -16,4 +16,5 @@ pub type Event =
   | asked_for_time(until: Moment)
   | began_reopening
   | reopened(Valve)
+  | seen_open(valve: Valve, witness: Witness)
   | finished(Finding)

@@ -34,7 +34,7 @@ pub fn tells_the_change(event: Event, earlier: Job?, job: Job, actor: Actor) -> 
       and job.plan.period.end == until
       and job == Job { ..was, plan: job.plan, signatures: [], objection: none }
     :began_reopening => was.stage is not :reopening and job == Job { ..was, stage: :reopening }
-    :reopened(valve) => was.shut.has(valve)
+    :reopened(valve) | :seen_open(valve, _) => was.shut.has(valve)
       and job == Job { ..was, stage: :reopening, shut: was.shut.filter(it => it != valve) }
     :finished(finding) => was.stage is not :planning
       and job == Job { ..was, stage: :finished(finding) }
@@ -47,6 +47,12 @@ fn is_signing(was: Job, job: Job, signature: Signature) -> Bool {
   job == Job { ..was, signatures, permit: was.plan, permit_signatures: signatures }
 }
 
+// Whichever event takes a valve off the record, someone has to have seen that valve open.
+pub fn opens_only_what_was_seen(event: Event, was: Job, job: Job, actor: Actor) -> Bool {
+  actor.id == was.technician_id
+    or was.shut.all(valve => job.shut.has(valve) or (event is :seen_open(seen, _) and seen == valve))
+}
+
 // Every change to a job is one of these events, so this is all of who may do what to one.
 pub fn is_theirs_to_do(event: Event, job: Job, actor: Actor, supervisor_id: Text?) -> Bool {
   is_own = actor.id == job.technician_id
@@ -57,7 +63,7 @@ pub fn is_theirs_to_do(event: Event, job: Job, actor: Actor, supervisor_id: Text
     :signed(desk) | :sent_back(desk, _) => not is_own
       and speaks_for(desk, actor.role, supervisor_id == actor.id)
       and desks_for(job.plan.valves).has(desk)
-    :withdrawn(_) | :began_reopening | :reopened(_) | :finished(_) =>
+    :withdrawn(_) | :began_reopening | :reopened(_) | :seen_open(_, _) | :finished(_) =>
       actor.role is :control or (is_own and actor.role is not :newcomer)
   }
 }

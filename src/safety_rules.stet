@@ -120,6 +120,16 @@ fn entry_rules(before: State, after: State, edit tx: saved_state.Tx) {
 
   kept_allowed = tx.keeps_rule("people do to a job only what their role allows", is_allowed)
   proved require kept_allowed
+
+  is_seen = after.history.all_changes(before.history, ((number, _), _, added) => {
+    entry = added else return false
+    job = after.jobs.get(number) else return false
+    was = before.jobs.get(number) else return true
+    history_rules.opens_only_what_was_seen(entry.event, was, job, actor)
+  })
+
+  kept_seen = tx.keeps_rule("only its technician records a valve open without a witness", is_seen)
+  proved require kept_seen
 }
 
 fn actor_of(tx: saved_state.Tx) -> Actor {

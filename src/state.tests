@@ -181,12 +181,18 @@ test "no valve is closed while a job that it clashes with overruns" {
 
 test "each reopening is confirmed, and no job ends before that" {
   (two_shut, rule) = (working([:v9, :v12]), "confirms each reopening")
-  expect broken_by(each("tess", "cora"), two_shut, reopening([:v9]), at: 20, event: :reopened(:v12))
-    == ""
+  (person_id, event) = each(("tess", Event.reopened(:v12)), ("cora", Event.seen_open(:v12, "Theo")))
+  expect broken_by(person_id, two_shut, reopening([:v9]), at: 20, event: event) == ""
   expect broken_by("theo", two_shut, reopening([:v9])).contains(rule)
   expect broken_by("tess", two_shut, reopening([])).contains(rule)
   ended = Job { ..two_shut, stage: each(:withdrawn, :finished(:no_leak)) }
   expect broken_by("tess", two_shut, ended).contains("no job ends")
+}
+
+test "anyone but its technician names a witness for the very valve that they record open" {
+  (was, job) = (working([:v9, :v12]), reopening([:v9]))
+  expect broken_by("cora", was, job, event: :reopened(:v12)).contains("without a witness")
+  expect broken_by("cora", was, job, event: :seen_open(:v9, "Theo")).contains("just what happened")
 }
 
 test "a crew that's been called off can't close another valve, or go back to closing" {

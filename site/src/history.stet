@@ -30,6 +30,7 @@ fn describe(event: Event) -> Text {
     :asked_for_time(until) => "asked for more time, until {day_and_clock(until)}"
     :began_reopening => "called for the valves to be reopened"
     :reopened(valve) => "confirmed {valve.label()} open"
+    :seen_open(valve, witness) => "recorded {valve.label()} open, as seen by {witness}"
     :finished(finding) => with_note("finished the job", finding.label)
     :signed(:control) => "gave the control room's approval"
     :signed(desk) => "signed as {desk.title.lower_ascii()}"
