@@ -1,7 +1,6 @@
 # Notes
 
 ## Open questions
-- **Should the control room have to say that it has spoken to the crew before it records a valve open?** It doesn't. A phone with no signal can't be called off, and says "Close V9" until the approved time ends. If the control room records V9 open and finishes the job meanwhile, V9 may be shut in the ground with no job to show for it.
 - **Should more time be judged by just the valves that are still shut, once reopening has begun?** It's judged by all the job's valves. So a crew with one seized valve can be refused because of valves that it has reopened, and its overrun then has no end.
 - **Should a withdrawal by the control room be mailed?** It isn't. A withdrawn job leaves its technician's Today screen with no word.
 
@@ -19,6 +18,7 @@
 11. Once a job's reopening has begun, it closes no more valves. That's how the control room calls a crew off.
 12. The people who are shown as having approved a job are those who signed for its permit, with the times that they did.
 13. With all the valves that are recorded shut, every dry street is in the footprint of a job that has valves shut. No valve is recorded shut for two jobs.
+14. A valve is recorded open only by its job's technician, or with the name of someone who saw it open.
 
 ### Who may do what
 | Person | May |
@@ -28,7 +28,7 @@
 | Technician | Request, change, withdraw, work and finish their own jobs |
 | Supervisor | Sign or send back their own technicians' requests |
 | Customer liaison, fire service | Sign or send back the requests that need them |
-| Control room | Sign last, send back, and withdraw any job that hasn't begun. Call a crew off, and record its reopenings and its finish, as when its phone has died |
+| Control room | Sign last, send back, and withdraw any job that hasn't begun. Call a crew off, and record its reopenings (with a witness) and its finish, as when its phone has died |
 | Admin | Give roles, name each technician's supervisor, and invite or disable people. An admin signs nothing |
 
 ## Other rules
@@ -49,6 +49,8 @@
 **In the street**
 - A valve counts as shut from "I'm at V9", before it's turned. Every step needs a connection. Without one, the screen keeps counting down, and stops asking for a closure at the approved end.
 - Valves are offered for reopening in reverse, but any order is accepted.
+- Her own reopenings take one press, and so does confirming a call-off. Anyone else who records a valve open has to confirm that she has been told to stop, and name whoever saw it open, in 1 to 100 characters and not only spaces. That's asked afresh for each valve, and the history keeps the name.
+- If someone else records open a valve that she had gone to but not confirmed shut, her street screen for that job says "V9 is recorded open. If you shut it, ring the control room now." That stands above any step that she has left, and stays after the job has ended. Nobody else's screen says it.
 - A technician who's given another role can still reopen, finish or withdraw her jobs, but can't close a valve. If she's left with no role, only the control room can wind them up.
 - Once a valve has been touched, the job can't be changed or withdrawn. It's reopened, and finished with what was found. Its valves are free for others as soon as all are open.
 

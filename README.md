@@ -2,6 +2,8 @@
 
 A leak technician asks for a water shutoff from the street. She taps valves on a diagram of Wendlebrook, an invented town, and whoever would go dry decides who has to sign. Reviewers see other crews' plans beside hers. Once it's approved, her phone leads her through one valve at a time, and back again. NOTES.md has the rules, and who may do what.
 
+**A phone with no signal can't be called off.** It goes on saying "Close V9" until the approved time ends. So when the control room records a valve open, that rests on its word that the technician has been told to stop, and that the person it names saw the valve open. Her phone can only warn her once its signal is back.
+
 ## Starting it
 It's written in Stet, and its tests and `stet run --watch` need Node 22.15 or later.
 
@@ -31,7 +33,8 @@ The numbers are those of the rules in NOTES.md.
 **In the street**
 - A valve is only ever recorded shut by its job's technician, if it's approved, and in the approved time. If any of those isn't so, the server never gives a step to close it without a reason to hold off (1).
 - Once reopening has begun, a job closes no more valves (11). No job ends with a valve recorded shut (8).
-- The control room always gets the street screen, and so does the technician while she has any role. If a valve is shut, their calls to begin reopening and to confirm it open are accepted, and so is a finish once all are open again. Neither the time nor an approval can change that (9).
+- A valve is recorded open only by its job's technician, or with a witness's name for that valve in the history (14).
+- The control room always gets the street screen, and so does the technician while she has any role. If a valve is shut, their calls to begin reopening and to confirm it open are accepted, and so is a finish once all are open again. The control room's confirmation needs just a name, and its word that she has been told to stop. Neither the time nor an approval can change that (9).
 
 **The record**
 - No change touches two jobs, and an ended job never changes (7, 10).
@@ -50,6 +53,7 @@ The numbers are those of the rules in NOTES.md.
 - That a request that clashes is refused as soon as it's made, and that one that was sent back can't be signed until it's sent again.
 - That outsiders learn nothing about jobs, that only admins see email addresses, and who may manage accounts.
 - The limits on a request's time, each job's status, the town's own data, the mail, and all that the page shows, including the history.
+- The warning that someone else has recorded her valve open.
 - Races, lost replies, stale screens and crashes, and that a phone with no signal stops asking for a closure on time.
 - That the time to list the jobs grows no faster than their number, up to 3,000 waiting requests.
 

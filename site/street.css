@@ -20,6 +20,13 @@
 .step p { margin: 0; font-size: 1.6rem; line-height: 1.25; text-wrap: balance }
 .step small { display: block; margin-top: .25rem; color: black; font-size: 1.25rem }
 
+.in-the-street .in-doubt { margin: 0; padding: .75rem 1rem; border-radius: 14px; background: #ffd92e; font-size: 2rem; line-height: 1.1; text-align: center }
+.in-the-street .in-doubt:only-child { margin-block: auto; font-size: 2.75rem }
+.in-the-street .witness :is(label, input) { align-items: center; font-size: 1.25rem; font-weight: 600 }
+.in-the-street .witness input { border: 2px solid black }
+.in-the-street .witness input[type=checkbox] { width: 2rem; height: 2rem }
+.in-the-street .witness button { width: 100% }
+
 .late { padding: .4rem .6rem; border-radius: 8px; background: #ffd92e }
 .extension { margin: 0; font-size: 1.2rem; font-weight: 600; text-align: center; overflow-wrap: anywhere }
 .more-time { display: grid; gap: .75rem; max-width: 34rem; margin-inline: auto; font-size: 1.25rem }

@@ -114,6 +114,9 @@ pub fn Viewer.check_may(self, action: Action, job: Job) {
   }
 }
 
+// Only its technician is taken at her word that a valve is open.
+pub fn Viewer.needs_a_witness(self, job: Job) -> Bool { job.technician_id != @id }
+
 // Returns the job if the viewer may do that to it.
 pub fn State.job_to(self, viewer: Viewer, action: Action, number: Int) -> Job {
   job = @job(viewer, number)

@@ -108,6 +108,11 @@ pub fn close(person: TestClient, job: Int, chosen: [Valve]) {
   }
 }
 
+// The call by which the control room records a valve open.
+pub fn seen_open(job: Int, valve: Valve) -> ExportCall<()> {
+  Server.valves.confirm_seen_open(job, valve, true, "Theo Marsh")
+}
+
 pub fn reopen(person: TestClient, job: Int, chosen: [Valve]) {
   for valve in chosen { person.send(Server.valves.confirm_open(job, valve)) }
 }

@@ -50,7 +50,9 @@ fn is_signing(was: Job, job: Job, signature: Signature) -> Bool {
 // Whichever event takes a valve off the record, someone has to have seen that valve open.
 pub fn opens_only_what_was_seen(event: Event, was: Job, job: Job, actor: Actor) -> Bool {
   actor.id == was.technician_id
-    or was.shut.all(valve => job.shut.has(valve) or (event is :seen_open(seen, _) and seen == valve))
+    or was.shut.all(
+      valve => job.shut.has(valve) or (event is :seen_open(seen, _) and seen == valve)
+    )
 }
 
 // Every change to a job is one of these events, so this is all of who may do what to one.

@@ -4,7 +4,7 @@ import server/scenarios { TestClient, anonymous }
 import server/two_worlds
 import ../share/role { Role }
 import ./account { joined, signed_in }
-import ./crew { ask, close, Crew, hour, plan_for, reopen, signing, technician }
+import ./crew { ask, close, Crew, hour, plan_for, reopen, seen_open, signing, technician }
 import ./main { play }
 import ./overruns
 import ./people { invited }
@@ -63,6 +63,7 @@ fn guess_at_job(outsider: TestClient) {
     Server.valves.confirm_closed(1, :v19),
     Server.valves.begin_reopening(1),
     Server.valves.confirm_open(1, :v19),
+    seen_open(1, :v19),
     Server.valves.finish(1, :unknown),
     Server.overruns.ask_for_time(1, hour(12)),
   ]
@@ -103,12 +104,13 @@ fn set_up_users(name: Str) -> Customer {
 }
 
 fn work_a_job(requester: TestClient, supervisor: TestClient, control: TestClient) {
-  job = ask(requester, [:v3])
+  job = ask(requester, [:v3, :v5])
   supervisor.send(signing(supervisor, job))
   control.send(signing(control, job))
-  close(requester, job, [:v3])
+  close(requester, job, [:v3, :v5])
   requester.send(Server.overruns.ask_for_time(job, hour(12)))
   requester.send(Server.valves.begin_reopening(job))
   reopen(requester, job, [:v3])
+  control.send(seen_open(job, :v5))
   requester.send(Server.valves.finish(job, :no_leak))
 }

@@ -6,8 +6,9 @@
 import calls
 import server/backend { Now, User }
 import ../share/plan { Plan }
-import ../share/step { Finding, Step, time_is_over }
+import ../share/step { Finding, Step, time_is_over, Witness }
 import ../share/town { Valve }
+import ./account { name_of }
 import ./job { has_ended, Job }
 import ./overruns { later_ends }
 import ./roles
@@ -23,6 +24,9 @@ pub data Fieldwork {
   shut: List<Valve>,
   as_of: Moment,  // by the server's clock
   may_close: Bool,
+  technician: Text,
+  needs_a_witness: Bool,
+  in_doubt: Valve?,  // recorded open by someone else, though the viewer may have shut it
   later_ends: List<Moment>,
   extension: Extension?,
 }
@@ -65,9 +69,30 @@ export query fieldwork(user: User, now: Now, db: State, number: Int) -> Fieldwor
     shut: job.shut,
     as_of: now,
     may_close: viewer.may(:advance, job),
+    technician: name_of(db, job.technician_id),
+    needs_a_witness: viewer.needs_a_witness(job),
+    in_doubt: valve_in_doubt(db, viewer, number, job),
     later_ends: if viewer.may(:advance, job) { later_ends(job, now) } else { [] },
     extension: extension_of(db, viewer, number, job, now),
   }
+}
+
+// The valve that the viewer went to and never confirmed shut, if someone else has recorded it open.
+// With no signal, her phone goes on telling her to close it.
+fn valve_in_doubt(db: State, viewer: Viewer, number: Int, job: Job) -> Valve? {
+  var unconfirmed: Valve? = none
+  for entry in db.history_of(viewer, number) {
+    is_hers = entry.person_id == viewer.id
+    match entry.event {
+      :began_closing(valve) if is_hers => unconfirmed = valve
+      :closed(valve) | :reopened(valve) | :seen_open(valve, _)
+        if is_hers and unconfirmed == valve => unconfirmed = none
+      else => {}
+    }
+  }
+
+  valve = try unconfirmed
+  if job.shut.has(valve) { none } else { valve }
 }
 
 fn extension_of(db: State, viewer: Viewer, number: Int, job: Job, now: Moment) -> Extension? {
@@ -147,19 +172,63 @@ export mutation begin_reopening(user: User, now: Now, edit db: State, number: In
 
 // Valves may be reopened in any order, so that one that has seized doesn't hold up the rest.
 export mutation confirm_open(user: User, now: Now, edit db: State, number: Int, valve: Valve) {
-  claim succeeds == (job_to_reopen(old db, user, number) is some(was) and was.shut.has(valve))
-  claim if succeeds and (old db).saved_job(number) is some(was) {
-    db.saved_job(number) is some(saved) and every other: Valve {
-      saved.shut.has(other) == (was.shut.has(other) and other != valve)
-    }
+  claim succeeds
+    == (job_to_reopen(old db, user, number) is some(was)
+      and was.shut.has(valve)
+      and user.id == was.technician_id)
+  claim if succeeds {
+    opens_just(valve, (old db).saved_job(number), db.saved_job(number))
   }
 
   claim if (old db).is_valid() { db.is_valid() }  // This keeps the proof of `State.rules` short.
 
   viewer = admit(user)
   var job = db.job_to(viewer, :wind_up, number)
+  if viewer.needs_a_witness(job) {
+    fail calls.forbidden("Only this job's technician can record a valve open without a witness.")
+  }
+
   job.record_open(valve)
   db.save_job(viewer, now, number, job, :reopened(valve))
+}
+
+// This is for the control room, which can't see the valve, or call off a phone that has no signal.
+export mutation confirm_seen_open(
+  user: User,
+  now: Now,
+  edit db: State,
+  number: Int,
+  valve: Valve,
+  was_told_to_stop: Bool,
+  witness: Witness,
+) {
+  claim succeeds
+    == (job_to_reopen(old db, user, number) is some(was)
+      and was.shut.has(valve)
+      and was_told_to_stop)
+  claim if succeeds {
+    opens_just(valve, (old db).saved_job(number), db.saved_job(number))
+  }
+
+  claim if (old db).is_valid() { db.is_valid() }  // This keeps the proof of `State.rules` short.
+
+  viewer = admit(user)
+  var job = db.job_to(viewer, :wind_up, number)
+  if not was_told_to_stop {
+    fail calls.invalid(
+      "Confirm that the technician has been told to stop.",
+      field: "was_told_to_stop",
+    )
+  }
+
+  job.record_open(valve)
+  db.save_job(viewer, now, number, job, :seen_open(valve, witness))
+}
+
+spec fn opens_just(valve: Valve, before: Job?, after: Job?) -> Bool {
+  before is some(was) and after is some(saved) and every other: Valve {
+    saved.shut.has(other) == (was.shut.has(other) and other != valve)
+  }
 }
 
 export mutation finish(user: User, now: Now, edit db: State, number: Int, finding: Finding) {

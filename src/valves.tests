@@ -1,6 +1,7 @@
 import server/scenarios { kill, start, wait }
 import ./crew {
-  Crew, ask, close, hour, mill_lane, plan_for, refusal, reopen, seen_by, status, tannery_row,
+  Crew, ask, close, hour, mill_lane, plan_for, refusal, reopen, seen_by, seen_open, status,
+  tannery_row,
 }
 import ./main { play }
 import ./requests
@@ -70,7 +71,7 @@ test "the control room can call a crew off and finish for it, and nobody else ca
     closing = [Server.valves.begin_closing(job, :v12), Server.valves.confirm_closed(job, :v12)]
     winding_up = [
       Server.valves.begin_reopening(job),
-      Server.valves.confirm_open(job, :v9),
+      seen_open(job, :v9),
       Server.valves.finish(job, :unknown),
     ]
     for call in closing {
@@ -99,10 +100,16 @@ test "valves are reopened days late, with more time refused and a clashing job w
     crew.tess.send(Server.overruns.ask_for_time(job, hour(12)))
     crew.sam.send(Server.reviews.send_back(seen_by(crew.sam, job), "No."))
     wait(48h)
-    person = if each(true, false) { crew.tess } else { crew.cora }
+    is_tess = each(true, false)
+    person = if is_tess { crew.tess } else { crew.cora }
     person.send(Server.valves.begin_reopening(job))
     expect person.send(Server.valves.fieldwork(job)).step is some(:reopen)
-    reopen(person, job, mill_lane)
+    for valve in mill_lane {
+      person.send(
+        if is_tess { Server.valves.confirm_open(job, valve) } else { seen_open(job, valve) }
+      )
+    }
+
     person.send(Server.valves.finish(job, :leak_here))
     expect status(person, job) is :finished
   })

@@ -13,6 +13,11 @@ pub view CurrentStep(number: Int, work: Fieldwork) {
     <StopStep number={number} on.cancel={@is_stopping = false}/>
     return
   }
+  if work.in_doubt is some(valve) {
+    <h1 class="in-doubt">
+      "{valve.label()} is recorded open. If you shut it, ring the control room now."
+    </h1>
+  }
   match work.step {
     some(:go_to(valve)) => {
       <GoToStep key={valve} number={number} valve={valve} work={work}/>
@@ -31,9 +36,11 @@ pub view CurrentStep(number: Int, work: Fieldwork) {
       />
       <BigButton on.press={@is_stopping = true}>"Start reopening"</BigButton>
     }
-    some(:reopen) => <ReopenStep key={work.shut.size} number={number} shut={work.shut}/>
+    some(:reopen) => <ReopenStep key={work.shut.size} number={number} work={work}/>
     some(:finish) => <FinishStep number={number}/>
-    none => <Message title="Leave the valves as they are" text={work.hold_up else ""}/>
+    none => if work.in_doubt is none {
+      <Message title="Leave the valves as they are" text={work.hold_up else ""}/>
+    }
   }
 }
 
@@ -71,20 +78,42 @@ view StopStep(number: Int, on.cancel) {
 }
 
 // The last valve to be closed is the first to be reopened, unless it's skipped.
-view ReopenStep(number: Int, shut: List<Valve>) {
+view ReopenStep(number: Int, work: Fieldwork) {
   var skipped = 0
+
+  shut = work.shut
 
   if shut.is_empty() { return }
 
   valve = shut.reversed()[@skipped % shut.size]
 
   <Instruction verb="Open" valve={valve} detail="{valve.turns} turns anticlockwise, slowly"/>
-  <BigButton key={valve} on.press={await Server.valves.confirm_open(number, valve)}>
-    "{valve.label()} is open"
-  </BigButton>
+  if work.needs_a_witness {
+    <WitnessForm key={valve} number={number} valve={valve} technician={work.technician}/>
+  } else {
+    <BigButton key={valve} on.press={await Server.valves.confirm_open(number, valve)}>
+      "{valve.label()} is open"
+    </BigButton>
+  }
   if shut.size > 1 {
     <button on.click={@skipped += 1}>"Do another valve first"</button>
   }
+}
+
+// Nothing is kept on the device, so that what was said of one valve can't be put back for another.
+view WitnessForm(number: Int, valve: Valve, technician: Str) {
+  <form
+    class="witness"
+    data-never-store=""
+    on.submit={await Server.valves.confirm_seen_open(number, valve, form)}
+  >
+    <label>
+      <input name="was_told_to_stop" type="checkbox"/>
+      "{technician} has been told to stop"
+    </label>
+    <label>"Who saw {valve.label()} open?" <input name="witness" autocomplete="off"/></label>
+    <button class="confirm-step several">"Record {valve.label()} open"</button>
+  </form>
 }
 
 view FinishStep(number: Int) {
