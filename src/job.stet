@@ -82,13 +82,14 @@ pub fn Job.signing_refusal(self, desk: Desk, person_id: Str, now: Moment) -> Tex
 }
 
 // Whether, for all that's known now, the valve could be shut for this job at that moment. Approved
-// work counts whether or not it has begun, until its water is back on. An overrun has no known end.
+// work counts whether or not it has begun, but a valve that's open once reopening has begun stays
+// open. An overrun has no known end.
 pub spec fn Job.may_have_shut(self, valve: Valve, moment: Moment, now: Moment) -> Bool {
   permit = @permit else return false
   if @stage is :finished(_) | :withdrawn or moment < permit.period.start { return false }
   if permit.period.end <= now { return @shut.has(valve) }
-  is_water_back_on = @stage is :reopening and @shut.is_empty()
-  permit.valves.has(valve) and moment < permit.period.end and not is_water_back_on
+  if moment >= permit.period.end { return false }
+  if @stage is :reopening { @shut.has(valve) } else { permit.valves.has(valve) }
 }
 
 // What other jobs have to keep clear of.

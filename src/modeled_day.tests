@@ -3,7 +3,7 @@
 import calls { ExportCall }
 import server/scenarios { TestClient, wait }
 import ../share/supply { dry_streets }
-import ../share/town { Valve }
+import ../share/town { Street, Valve }
 import ./crew { Crew, hour, plan_for, seen_by }
 import ./jobs
 import ./main { play }
@@ -34,20 +34,29 @@ data Work {
   is_reopening: Bool = false,
 }
 
-fn Work.valves_at(self, at: Int, now: Int) -> List<Valve> {
-  if now >= @to { return @shut }
-  if @is_reopening and @shut.is_empty() { return [] }
-  if @from <= at < @to { @valves } else { [] }
+data Closure { valves: List<Valve> = [], signed_for: List<Street> = [] }
+
+// What the job may do in its approved time.
+fn Work.closure(self) -> Closure {
+  Closure { valves: if @is_reopening { @shut } else { @valves }, signed_for: dry_streets(@valves) }
+}
+
+fn Work.closure_at(self, at: Int, now: Int) -> Closure {
+  if now >= @to {
+    return Closure { valves: @shut, signed_for: dry_streets(@shut) }
+  }
+
+  if @from <= at < @to { @closure() } else { Closure {} }
 }
 
 // Tries every choice of the closures that might be in place together.
-fn are_harmless(closures: [List<Valve>]) -> Bool {
+fn are_harmless(closures: [Closure]) -> Bool {
   for choice in 0..(1 << closures.size) {
     var shut = List<Valve>(), signed_for = dry_streets([])
     for i, closure in closures {
       if (choice >> i) & 1 == 0 { continue }
-      shut.extend(closure)
-      signed_for.extend(dry_streets(closure))
+      shut.extend(closure.valves)
+      signed_for.extend(closure.signed_for)
     }
 
     if Set.of(shut).size < shut.size { return false }
@@ -58,7 +67,7 @@ fn are_harmless(closures: [List<Valve>]) -> Bool {
 }
 
 // Returns none if an overrun has already put the others at odds, where the model has no opinion.
-fn fits_beside(others: List<List<Valve>>, wanted: List<Valve>) -> Bool? {
+fn fits_beside(others: List<Closure>, wanted: Closure) -> Bool? {
   if are_harmless(others) { are_harmless(others + [wanted]) } else { none }
 }
 
@@ -74,7 +83,7 @@ data Day { crew: Crew, now: Int = 9, open: List<Work> = [], job_count: Int = 0 }
 fn Day.has_room_for(self, work: Work) -> Bool? {
   var verdict: Bool? = true
   for at in max(@now, work.from)..work.to {
-    fits = fits_beside(@open.map(other => other.valves_at(at, @now)), work.valves)
+    fits = fits_beside(@open.map(other => other.closure_at(at, @now)), work.closure())
     if fits == false { return false }
     if fits is none { verdict = none }
   }
@@ -85,7 +94,7 @@ fn Day.has_room_for(self, work: Work) -> Bool? {
 fn Day.may_close(self, work: Work) -> Bool? {
   if work.is_reopening or @now < work.from or @now >= work.to { return false }
   at_work = @open.filter(other => not other.shut.is_empty())
-  fits_beside(at_work.map(other => other.valves_at(@now, @now)), work.valves)
+  fits_beside(at_work.map(other => other.closure_at(@now, @now)), work.closure())
 }
 
 fn Day.request(edit self, turn: Turn) {
@@ -166,8 +175,7 @@ fn Day.expect_agreement_and_no_harm(self) {
   expect dry_streets(shut).all(street => signed_for.has(street)) and Set.of(shut).size == shut.size
 }
 
-test "two crews' calls are accepted just when a plain model finds them fair" (turns: [Turn; 24]) {
-  set_time_limit(5m)
+fn play_day(turns: [Turn]) {
   play(() => {
     var day = Day { crew: Crew() }
     for turn in turns {
@@ -182,4 +190,21 @@ test "two crews' calls are accepted just when a plain model finds them fair" (tu
       day.expect_agreement_and_no_harm()
     }
   })
+}
+
+test "two crews' calls are accepted just when a plain model finds them fair" (turns: [Turn; 24]) {
+  set_time_limit(5m)
+  play_day(turns)
+}
+
+// Few generated days get this far with a job while its time is still running.
+test "the model also agrees on days that begin with a job that's part reopened" (
+  picks: [Pick; 2],
+  is_called_off: Bool,
+  turns: [Turn; 10],
+) {
+  set_time_limit(5m)
+  first = Turn { slot: 0, move: :close, picks, is_later: false, is_theo: false }
+  moves: List<Move> = if is_called_off { [:close, :call_off] } else { [:close, :close, :reopen] }
+  play_day([first] + moves.map(move => Turn { ..first, move }) + turns)
 }
