@@ -1,7 +1,6 @@
 # Notes
 
 ## Open questions
-- **Should more time be judged by just the valves that are still shut, once reopening has begun?** It's judged by all the job's valves. So a crew with one seized valve can be refused because of valves that it has reopened, and its overrun then has no end.
 - **Should a withdrawal by the control room be mailed?** It isn't. A withdrawn job leaves its technician's Today screen with no word.
 
 ## Rules that always hold
@@ -19,6 +18,7 @@
 12. The people who are shown as having approved a job are those who signed for its permit, with the times that they did.
 13. With all the valves that are recorded shut, every dry street is in the footprint of a job that has valves shut. No valve is recorded shut for two jobs.
 14. A valve is recorded open only by its job's technician, or with the name of someone who saw it open.
+15. Neither more time nor a freed valve lets anyone be cut off whom nobody signed for.
 
 ### Who may do what
 | Person | May |
@@ -52,12 +52,14 @@
 - Her own reopenings take one press, and so does confirming a call-off. Anyone else who records a valve open has to confirm that she has been told to stop, and name whoever saw it open, in 1 to 100 characters and not only spaces. That's asked afresh for each valve, and the history keeps the name.
 - If someone else records open a valve that she had gone to but not confirmed shut, her street screen for that job says "V9 is recorded open. If you shut it, ring the control room now." That stands above any step that she has left, and stays after the job has ended. Nobody else's screen says it.
 - A technician who's given another role can still reopen, finish or withdraw her jobs, but can't close a valve. If she's left with no role, only the control room can wind them up.
-- Once a valve has been touched, the job can't be changed or withdrawn. It's reopened, and finished with what was found. Its valves are free for others as soon as all are open.
+- Once a valve has been touched, the job can't be changed or withdrawn. It's reopened, and finished with what was found.
+- Once a job's reopening has begun, only the valves that it still has shut count, both for its own request for more time and against other crews. The diagram marks just those, and shades its whole footprint.
+- While it has any valve shut, its whole footprint stays signed for until its approved end, including an end that more time gives it. So another crew may take its freed valves and cut those streets off again. If it then overruns, valves that the other crew has shut stay shut, but no more are closed that would clash.
 
 **Overruns**
 - A job that has a valve shut at its approved end is overrunning, and can close no more. Approved work that would clash is held up, and keeps its approval.
 - An overrun blocks clashing work on later days too, until it reopens or is given a new end. If it's at odds with an approved job, it also blocks work that touches the streets at risk, even work that would make no difference.
-- More time needs every signature again, and is refused if it clashes. The old approval stands meanwhile, for the old time only.
+- More time needs every signature again, from the same desks however few valves are still shut, and is refused if it clashes. The old approval stands meanwhile, for the old time only.
 
 **Mail and lists**
 - Reviewers are mailed when it's their turn, or when they come to a desk that has something waiting, and a technician when her request is approved or sent back. An overrun is mailed once to her, to the desks that the job needs, and to whoever signed for it and still has a role. A refusal and its lifting show only on the page.

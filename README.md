@@ -23,6 +23,7 @@ The numbers are those of the rules in NOTES.md.
 - With all the valves that are recorded shut, every dry street is in the footprint of a job that's at work and fully signed for. No valve is shut for two jobs (13).
 - No job is approved, and no valve is recorded shut, unless it passes the clash check. For an approval, that takes in every other job that's approved or overrunning, whether or not it has begun. For a closure, it takes in every job that has a valve shut (5, 6).
 - In what's left of its time, a plan that passes needs no valve that another of those jobs may have shut. Closing its valves can't cut off a street that's outside its own footprint and those of the jobs at work, whichever of them those are (5).
+- That goes for more time and for freed valves too. A job whose reopening has begun holds just the valves that it still has shut. Its whole footprint counts as signed for until its approved end, and after that, only what those valves cut off (15).
 
 **Signatures**
 - No job is approved without all of its desks, or with the control room anywhere but last. Nobody can sign for another desk, for a technician who isn't theirs, for their own job, or twice (2, 4).
@@ -49,7 +50,7 @@ The numbers are those of the rules in NOTES.md.
 - They cover this build's changes. Rows that another build saved are checked at a start, and the server won't start if they break src/invariants.stet. Their history isn't checked.
 
 ## What's only tested
-- That fair requests, signatures and closures get through. The clash check is compared with a model that tries every combination of jobs, and so is the server, on generated days of two technicians' work. That model has no opinion once an overrun has put other jobs at odds.
+- That fair requests, signatures, closures and more time get through. The clash check is compared with a model that tries every combination of jobs, and so is the server, on generated days of two technicians' work. That model has no opinion once an overrun has put other jobs at odds.
 - That a request that clashes is refused as soon as it's made, and that one that was sent back can't be signed until it's sent again.
 - That outsiders learn nothing about jobs, that only admins see email addresses, and who may manage accounts.
 - The limits on a request's time, each job's status, the town's own data, the mail, and all that the page shows, including the history.

@@ -1,15 +1,25 @@
 // Whether a plan can go ahead beside other crews' work. The page asks as a technician taps, and the
 // server asks again before it saves anything.
 import ./plan { Period, Plan }
-import ./supply { is_dry }
+import ./supply { dry_streets, is_dry }
 import ./town { Street, Valve }
 import ./wording { listed, properties, street_names, valve_names }
 
-// Valves that another job may have shut, and when. An overrun has no end.
-pub data Hold { number: Int, valves: List<Valve>, start: Moment, end: Moment? }
+// Valves that another job may have shut, the streets that it may leave dry, and when. An overrun
+// has no end.
+pub data Hold {
+  number: Int,
+  valves: List<Valve>,
+  signed_for: List<Street>,
+  start: Moment,
+  end: Moment?,
+}
 
-pub fn Hold.of(number: Int, plan: Plan) -> Hold {
-  Hold { number, valves: plan.valves, start: plan.period.start, end: plan.period.end }
+// Here and below, `valves` are those of the plan that its job still needs. The plan's whole
+// footprint is signed for, however few they are.
+pub fn Hold.of(number: Int, plan: Plan, valves: [Valve]) -> Hold {
+  Period { start, end } = plan.period
+  Hold { number, valves, signed_for: dry_streets(plan.valves), start, end }
 }
 
 pub fn Hold.covers(self, moment: Moment) -> Bool { @start <= moment and @ends_after(moment) }
@@ -27,9 +37,10 @@ fn Hold.ends_after(self, moment: Moment) -> Bool {
 pub data Clash { jobs: List<Hold>, streets: List<Street>, valves: List<Valve> }
 
 // Returns the first clash in what's left of the plan's time.
-pub fn clash_for(plan: Plan, holds: [Hold], now: Moment) -> Clash? {
+pub fn clash_for(plan: Plan, valves: [Valve], holds: [Hold], now: Moment) -> Clash? {
+  signed_for = dry_streets(plan.valves)
   moments_to_test(plan.period, holds, now)
-    .filter_map(moment => clash_among(plan.valves, holds_at(moment, holds)))
+    .filter_map(moment => clash_among(valves, holds_at(moment, holds), signed_for: signed_for))
     .first()
 }
 
@@ -45,16 +56,18 @@ pub fn holds_at(moment: Moment, holds: [Hold]) -> List<Hold> {
   holds.filter(hold => hold.covers(moment))
 }
 
-// Returns the clash, if there is one, with jobs that are all at work together.
-pub fn clash_among(valves: [Valve], others: [Hold]) -> Clash? {
+// Returns the clash, if there is one, with jobs that are all at work together. What
+// `valves` cut off alone is always signed for, and `signed_for` can add to that.
+pub fn clash_among(valves: [Valve], others: [Hold], signed_for: [Street] = []) -> Clash? {
   claim (result is none)
-    == (not (any street: Street { is_stranded(street, valves, others) })
-      and every other in others { not shares_a_valve(other, valves) })
+    == (not (any street: Street {
+      not signed_for.has(street) and is_stranded(street, valves, others)
+    }) and every other in others { not shares_a_valve(other, valves) })
 
-  streets = stranded_streets(valves, others)
+  streets = stranded_streets(valves, signed_for, others)
   sharing = others.filter(other => shares_a_valve(other, valves))
   if not streets.is_empty() {
-    return Clash { jobs: jobs_to_blame(valves, others), streets, valves: [] }
+    return Clash { jobs: jobs_to_blame(valves, signed_for, others), streets, valves: [] }
   }
 
   if sharing.is_empty() { return none }
@@ -66,11 +79,12 @@ pub fn shares_a_valve(other: Hold, valves: [Valve]) -> Bool {
   valves.any(valve => other.valves.has(valve))
 }
 
-fn stranded_streets(valves: [Valve], others: [Hold]) -> List<Street> {
-  Street.all.filter(street => is_stranded(street, valves, others))
+fn stranded_streets(valves: [Valve], signed_for: [Street], others: [Hold]) -> List<Street> {
+  Street.all.filter(street => not signed_for.has(street) and is_stranded(street, valves, others))
 }
 
-// Whether closing `valves` could leave the street dry with nobody having signed for it.
+// Whether closing `valves` could leave the street dry, though they don't cut it off alone, and no
+// other job that's at work signed for it.
 //
 // A job that signed for the street is no excuse, since it may start late or finish early. So the
 // worst case is that all the jobs that didn't sign for it are at work, and none of those that did.
@@ -88,10 +102,10 @@ pub fn worst_case(street: Street, valves: [Valve], others: [Hold]) -> List<Valve
   claim every valve: Valve {
     result.has(valve)
       == (valves.has(valve)
-        or any other in others { other.valves.has(valve) and not is_dry(street, other.valves) })
+        or any other in others { other.valves.has(valve) and not other.signed_for.has(street) })
   }
 
-  unaware = others.filter(other => not is_dry(street, other.valves))
+  unaware = others.filter(other => not other.signed_for.has(street))
   Valve.all.filter(valve => valves.has(valve) or unaware.any(other => other.valves.has(valve)))
 }
 
@@ -114,12 +128,12 @@ pub fn Clash.explanation(self) -> Text {
 }
 
 // Leaves out each job that makes no difference, so that a refusal names only those that do.
-fn jobs_to_blame(valves: [Valve], others: [Hold]) -> List<Hold> {
-  streets = stranded_streets(valves, others)
+fn jobs_to_blame(valves: [Valve], signed_for: [Street], others: [Hold]) -> List<Hold> {
+  streets = stranded_streets(valves, signed_for, others)
   var needed: List<Hold> = copy others
   for other in others {
     rest = needed.filter(hold => hold != other)
-    if stranded_streets(valves, rest) == streets { needed = rest }
+    if stranded_streets(valves, signed_for, rest) == streets { needed = rest }
   }
 
   needed

@@ -8,12 +8,12 @@ fn plan_for(valves: [Valve], from: Int, to: Int) -> Plan {
 }
 
 fn hold(number: Int, valves: [Valve], from: Int = 9, to: Int = 11) -> Hold {
-  Hold.of(number, plan_for(valves, from, to))
+  Hold.of(number, plan_for(valves, from, to), valves)
 }
 
 // The clash for a job from 09:00 to 11:00.
 fn clash(valves: [Valve], holds: [Hold], now: Int = 0) -> Clash? {
-  clash_for(plan_for(valves, 9, 11), holds, hour(now))
+  clash_for(plan_for(valves, 9, 11), valves, holds, hour(now))
 }
 
 const south_bank: List<Street> = [
@@ -57,15 +57,17 @@ test "two crews can't share a valve" {
 // ## A slow model, which tries every hour and every choice of the jobs that might be at work
 
 type Hour = Int where 0 <= it <= 3
-data Wish { valves: [Valve; 3], from: Hour, extra_hours: Hour }
+type Freed = Int where 0 <= it <= 2
+data Wish { valves: [Valve; 3], freed: Freed, from: Hour, extra_hours: Hour }
 
-fn is_safe(plans: [Plan]) -> Bool {
+// Each plan comes with the valves that it still needs.
+fn is_safe(plans: [(Plan, List<Valve>)]) -> Bool {
   for at in 0..8 {
     for choice in 0..(1 << plans.size) {
       var shut = List<Valve>(), signed_for = List<Street>()
-      for i, plan in plans {
+      for i, (plan, needed) in plans {
         if (choice >> i) & 1 == 0 or not plan.period.has(hour(at)) { continue }
-        shut.extend(plan.valves)
+        shut.extend(needed)
         signed_for.extend(dry_streets(plan.valves))
       }
 
@@ -79,12 +81,14 @@ fn is_safe(plans: [Plan]) -> Bool {
 }
 
 test "a plan is refused exactly when the model finds it unsafe" (wishes: [Wish; 6]) {
-  var approved = List<Plan>()
+  var approved = List<(Plan, List<Valve>)>()
   for wish in wishes {
     valves = Valves.of(Valve.all.filter(it => wish.valves.has(it))) else never
     plan = plan_for(valves, wish.from, wish.from + wish.extra_hours + 1)
-    is_accepted = clash_for(plan, approved.map(other => Hold.of(0, other)), hour(0)) is none
-    expect is_accepted == is_safe(approved + [plan])
-    if is_accepted { approved.push(plan) }
+    needed = valves.filter(it => wish.valves[wish.freed..].has(it))
+    holds = approved.map(((other, its_valves)) => Hold.of(0, other, its_valves))
+    is_accepted = clash_for(plan, needed, holds, hour(0)) is none
+    expect is_accepted == is_safe(approved + [(copy plan, copy needed)])
+    if is_accepted { approved.push((plan, needed)) }
   }
 }

@@ -60,12 +60,12 @@ pub fn State.holds(self, _viewer: Viewer, now: Moment) -> List<Hold> {
   @holds_besides(0, now)  // Jobs are numbered from 1.
 }
 
-// What would go wrong if this job had that plan.
-pub fn State.clash(self, _viewer: Viewer, number: Int, plan: Plan, now: Moment) -> Clash? {
-  clash_for(plan, @holds_besides(number, now), now)
+// What would go wrong if the job's plan were approved.
+pub fn State.clash(self, _viewer: Viewer, number: Int, job: Job, now: Moment) -> Clash? {
+  clash_for(job.plan, job.needed_valves(), @holds_besides(number, now), now)
 }
 
-// The same, but only with the jobs that have valves shut at this moment.
+// What would go wrong if all of a plan's valves were closed beside the jobs that have valves shut.
 pub fn State.clash_on_the_ground(
   self,
   _viewer: Viewer,

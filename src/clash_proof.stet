@@ -6,11 +6,12 @@ import ../share/plan { Plan }
 import ../share/supply { is_dry, supplied }
 import ../share/town { Street, Valve }
 
-// Take a plan that has no clash, and any moment that's left of its time. Let any of the other jobs
-// be at work then, with any of their valves shut. If closing some of the plan's valves then cuts a
-// street off, the street is in the footprint of the plan, or of one of the jobs that are at work.
+// Take some of a plan's valves that have no clash, and any moment that's left of its time. Let any
+// of the other jobs be at work then, with any of their valves shut. If closing some of those valves
+// then cuts a street off, it's in the plan's footprint, or a job that's at work signed for it.
 pub proof fn nobody_unsigned_is_cut_off(
   plan: Plan,
+  valves: [Valve],
   holds: [Hold],
   now: Moment,
   moment: Moment,
@@ -19,36 +20,46 @@ pub proof fn nobody_unsigned_is_cut_off(
   after: [Valve],
   street: Street,
 ) {
-  require clash_for(plan, holds, now) is none and now <= moment and plan.period.has(moment)
+  require every valve in valves { plan.valves.has(valve) }
+  require clash_for(plan, valves, holds, now) is none and now <= moment and plan.period.has(moment)
   require every job in at_work { holds.has(job) and job.covers(moment) }
   require every valve in before {
     any job in at_work { job.valves.has(valve) }
   }
 
-  require every valve in after { before.has(valve) or plan.valves.has(valve) }
+  require every valve in after { before.has(valve) or valves.has(valve) }
   require not is_dry(street, before) and is_dry(street, after)
-  claim is_dry(street, plan.valves) or any job in at_work { is_dry(street, job.valves) }
+  claim is_dry(street, plan.valves) or any job in at_work { job.signed_for.has(street) }
 
+  if is_dry(street, plan.valves) { return }
   tested = last_start(max(plan.period.start, now), moment, holds)
   prove moments_to_test(plan.period, holds, now).has(tested)
   others = holds_at(tested, holds)
 
   // Whoever is at work now was already at work at the last moment that was tested.
   prove every job in at_work { others.has(job) }
-  prove not is_stranded(street, plan.valves, others)
+  prove not is_stranded(street, valves, others)
 
-  if every job in at_work { not is_dry(street, job.valves) } {
-    worst = worst_case(street, plan.valves, others)
+  if every job in at_work { not job.signed_for.has(street) } {
+    worst = worst_case(street, valves, others)
     prove every valve in before { worst.has(valve) }
-    is_in_the_footprint(street, plan.valves, others, before, after)
+    is_in_the_footprint(street, valves, others, before, after)
+    closing_more_never_helps(valves, plan.valves)
   }
 }
 
 // Nor does such a plan need a valve at a moment when another job holds it.
-pub proof fn no_valve_is_shared(plan: Plan, holds: [Hold], now: Moment, moment: Moment, job: Hold) {
-  require clash_for(plan, holds, now) is none and now <= moment and plan.period.has(moment)
+pub proof fn no_valve_is_shared(
+  plan: Plan,
+  valves: [Valve],
+  holds: [Hold],
+  now: Moment,
+  moment: Moment,
+  job: Hold,
+) {
+  require clash_for(plan, valves, holds, now) is none and now <= moment and plan.period.has(moment)
   require holds.has(job) and job.covers(moment)
-  claim every valve in plan.valves { not job.valves.has(valve) }
+  claim every valve in valves { not job.valves.has(valve) }
 
   tested = last_start(max(plan.period.start, now), moment, holds)
   prove moments_to_test(plan.period, holds, now).has(tested)

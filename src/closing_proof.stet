@@ -89,7 +89,7 @@ proof fn saving_leaves_water(before: Jobs, after: Jobs, number: Int, job: Job, s
   }
 }
 
-// Each valve that another job has shut is in a hold that keeps to that job's permit.
+// Each valve that another job has shut is in a hold that keeps to that job's footprint.
 spec fn covers_the_ground(holds: [Hold], jobs: Jobs, number: Int) -> Bool {
   every other: Int {
     if other != number and jobs.row(other) is some(job) and not job.shut.is_empty() {
@@ -100,14 +100,15 @@ spec fn covers_the_ground(holds: [Hold], jobs: Jobs, number: Int) -> Bool {
 
 spec fn stands_for(hold: Hold, job: Job) -> Bool {
   opaque
-  permit = job.permit else return false
   (every valve in job.shut { hold.valves.has(valve) })
-    and every valve in hold.valves { permit.valves.has(valve) }
+    and every street in hold.signed_for { is_in_footprint(street, job) }
 }
 
 proof fn hold_stands_for(job: Job, number: Int, now: Moment) {
   require is_sound(job) and not job.shut.is_empty()
   claim job.hold(number, now) is some(hold) and stands_for(hold, job)
+
+  if job.permit is some(permit) { closing_more_never_helps(job.shut, permit.valves) }
 }
 
 proof fn no_clash_is_safe(jobs: Jobs, number: Int, valves: [Valve], holds: [Hold]) {
@@ -140,12 +141,6 @@ proof fn is_within_worst_case(
   claim every other: Int {
     if other != number and jobs.row(other) is some(job) and not is_in_footprint(street, job) {
       every valve in job.shut { worst_case(street, valves, holds).has(valve) }
-    }
-  } by {
-    if jobs.row(other) is some(job)
-        and job.permit is some(permit)
-        and holds.first_where(it => stands_for(it, job)) is some(hold) {
-      closing_more_never_helps(hold.valves, permit.valves)
     }
   }
 }

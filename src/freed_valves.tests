@@ -84,7 +84,7 @@ test "her whole footprint is signed for until her approved end, and again with m
 }
 
 // V9 borders only Mill Lane and School Lane, but with V12 and V15 shut it feeds the south bank too.
-test "neither more time nor a freed valve cuts off the streets beyond her footprint" {
+test "more time can't cut off the streets beyond her footprint" {
   play(() => {
     crew = overrunning(:v9, [:v12, :v15])
     expect refusal(crew.tess, Server.overruns.ask_for_time(1, hour(12)))
@@ -129,6 +129,7 @@ test "the planner offers a freed valve, and shades her footprint as signed for" 
     expect tab.texts(css(".valve.held")) == ["V9"] and tab.is_enabled("Send for approval")
     expect tab.texts(css(".street.others .street-name")) == ["Mill Lane"]
 
+    wait(1s)  // Two quick taps on V14 would zoom the diagram.
     for button in ["Valve V14", "Valve V15"] { tab.click(button) }
     expect tab.count(css(".street.unsigned .walls")) == 53 and tab.is_disabled("Send for approval")
   })

@@ -4,7 +4,8 @@ import ../share/clashes { Hold }
 import ../share/footprint { Desk, desks_for }
 import ../share/plan { Note, Plan, Reason }
 import ../share/step { Finding, Step }
-import ../share/town { Valve }
+import ../share/supply { dry_streets, is_dry }
+import ../share/town { Street, Valve }
 import ../share/wording { valve_names }
 
 pub data Signature { desk: Desk, person_id: Text, at: Moment }
@@ -38,6 +39,11 @@ pub fn Job.has_begun(self) -> Bool { @stage is not :planning or not @shut.is_emp
 
 pub fn Job.is_overrunning(self, now: Moment) -> Bool {
   not @shut.is_empty() and @permit is some(permit) and permit.period.end <= now
+}
+
+// The valves that count when its plan is checked for a clash.
+pub fn Job.needed_valves(self) -> List<Valve> {
+  if @stage is :reopening { @shut } else { @plan.valves }
 }
 
 fn Job.is_signed_by(self, desk: Desk) -> Bool {
@@ -92,6 +98,13 @@ pub spec fn Job.may_have_shut(self, valve: Valve, moment: Moment, now: Moment) -
   if @stage is :reopening { @shut.has(valve) } else { permit.valves.has(valve) }
 }
 
+// Whether the job accounts for the street being dry. Its whole footprint is signed for until its
+// approved end. After that, it only accounts for what its own shut valves cut off.
+pub spec fn Job.accounts_for(self, street: Street, now: Moment) -> Bool {
+  permit = @permit else return false
+  if now < permit.period.end { is_dry(street, permit.valves) } else { is_dry(street, @shut) }
+}
+
 // What other jobs have to keep clear of.
 pub fn Job.hold(self, number: Int, now: Moment) -> Hold? {
   // However late it gets, the clock never frees a valve that's still shut.
@@ -111,13 +124,25 @@ pub fn Job.hold(self, number: Int, now: Moment) -> Hold? {
     }
   }
 
-  claim if result is some(held) { held.number == number }
+  claim if result is some(held) {
+    held.number == number
+      and every street: Street { held.signed_for.has(street) == @accounts_for(street, now) }
+  }
 
   if @is_ended() or @next_step() is some(:finish) { return none }
   permit = try @permit
-  if now < permit.period.end { return Hold.of(number, permit) }
+  if now < permit.period.end {
+    return Hold.of(number, permit, if @stage is :reopening { @shut } else { permit.valves })
+  }
+
   if @shut.is_empty() { return none }
-  Hold { number, valves: @shut, start: permit.period.start, end: none }
+  Hold {
+    number,
+    valves: @shut,
+    signed_for: dry_streets(@shut),
+    start: permit.period.start,
+    end: none,
+  }
 }
 
 pub fn Job.next_step(self) -> Step? {

@@ -16,6 +16,7 @@ pub data Summary {
   request: Request,
   plan: Plan,  // what's approved, or else what's asked for
   shut: List<Valve>,
+  needed: List<Valve>,  // the valves that count in a clash
   technician: Text,
   status: Status,
   finding: Finding?,
@@ -140,6 +141,7 @@ fn summarize(
     request: Request(number, job),
     plan: job.permit else job.plan,
     shut: job.shut,
+    needed: job.needed_valves(),
     technician: name_of(db, job.technician_id),
     status,
     finding: if job.stage is :finished(finding) { finding } else { none },
@@ -170,7 +172,7 @@ fn current_clash(
 ) -> Clash? {
   if job.is_in_review(now) {
     others = holds.filter(hold => hold.number != number and hold.overlaps(job.plan.period))
-    return clash_for(job.plan, others, now)
+    return clash_for(job.plan, job.needed_valves(), others, now)
   }
 
   permit = try job.permit

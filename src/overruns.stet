@@ -17,8 +17,8 @@ export mutation ask_for_time(user: User, now: Now, edit db: State, number: Int, 
   if plan == job.plan and job.objection is none { return }
 
   db.check_may_request(viewer)
-  refuse_if(db.clash(viewer, number, plan, now))
   asking = Job { ..job, plan, signatures: [], objection: none }
+  refuse_if(db.clash(viewer, number, asking, now))
   db.save_job(viewer, now, number, asking, :asked_for_time(until))
 }
 

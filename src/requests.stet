@@ -31,14 +31,9 @@ export mutation submit(user: User, now: Now, edit db: State, plan: Plan, note: N
   viewer = admit(user)
   number = db.number_for_new_job(viewer)
   check_timely(plan.period, now)
-  refuse_if(db.clash(viewer, number, plan, now))
-  db.save_job(
-    viewer,
-    now,
-    number,
-    Job { technician_id: viewer.id, plan, note },
-    :requested(plan, note),
-  )
+  job = Job { technician_id: viewer.id, plan, note }
+  refuse_if(db.clash(viewer, number, job, now))
+  db.save_job(viewer, now, number, job, :requested(plan, note))
   number
 }
 
@@ -70,8 +65,8 @@ export mutation change(
 
   db.check_may_request(viewer)
   check_timely(plan.period, now, kept_start: job.plan.period.start)
-  refuse_if(db.clash(viewer, number, plan, now))
   afresh = Job { technician_id: job.technician_id, plan, note }
+  refuse_if(db.clash(viewer, number, afresh, now))
   db.save_job(viewer, now, number, afresh, :changed(plan, note))
 }
 

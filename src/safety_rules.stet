@@ -36,9 +36,15 @@ fn clash_rules(before: State, after: State, edit tx: saved_state.Tx) {
   kept_one_job = tx.keeps_rule("nothing that's done to one job changes another", is_one_job)
   proved require kept_one_job
 
-  is_clear = after.jobs.all_changes(before.jobs, (number, was, job) => {
-    permit = job?.permit else return true
-    was?.permit == permit or clash_for(permit, before.holds_besides(number, tx.now), tx.now) is none
+  is_clear = after.jobs.all_changes(before.jobs, (number, was, changed) => {
+    job = changed else return true
+    permit = job.permit else return true
+    if was?.permit == permit { return true }
+    holds = before.holds_besides(number, tx.now)
+
+    // It can never close more than it has shut by then (`reopening_is_final`).
+    if job.stage is :reopening { return clash_for(permit, job.shut, holds, tx.now) is none }
+    clash_for(permit, permit.valves, holds, tx.now) is none
   })
 
   kept_clear = tx.keeps_rule("no job is approved if it clashes with other work", is_clear)

@@ -179,6 +179,19 @@ test "no valve is closed while a job that it clashes with overruns" {
     .contains("already shut")
 }
 
+test "more time is judged by all of a job's valves, until its reopening has begun" {
+  (longer, later) = (plan_for(mill_lane, to: 12), plan_for(tannery_row, 11, 13))
+  (job, is_fair) =
+    each((reopening([:v9]), true), (reopening([:v14]), false), (working([:v9]), false))
+  var before = state_with(Job { ..job, plan: longer, signatures: supervised().signatures })
+  force(edit before, 2, Job { ..approved(), plan: later, permit: later }, "theo")
+  rule = broken_rule(before, "cora", hour(9), db => {
+    force(edit db, 1, Job { ..job, plan: longer, permit: longer }, "cora", event: :signed(:control))
+  })
+
+  expect if is_fair { rule == "" } else { rule.contains("clashes") }
+}
+
 test "each reopening is confirmed, and no job ends before that" {
   (two_shut, rule) = (working([:v9, :v12]), "confirms each reopening")
   (person_id, event) = each(("tess", Event.reopened(:v12)), ("cora", Event.seen_open(:v12, "Theo")))

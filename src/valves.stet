@@ -99,9 +99,7 @@ fn extension_of(db: State, viewer: Viewer, number: Int, job: Job, now: Moment) -
   if job.shut.is_empty() { return none }
   if job.objection is some(objection) { return :declined(objection.reason) }
   if not job.is_in_review(now) { return none }
-  if db.clash(viewer, number, job.plan, now) is some(clash) {
-    return :declined(clash.explanation())
-  }
+  if db.clash(viewer, number, job, now) is some(clash) { return :declined(clash.explanation()) }
 
   :waiting(job.plan.period.end)
 }

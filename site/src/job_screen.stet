@@ -10,7 +10,7 @@ import ./job_notices { Notices }
 import ./job_parts { StatusBadge }
 import ./layout { Shell }
 import ./network_map { NetworkMap }
-import ./other_crews { neighbors_of, OtherCrews, valves_of }
+import ./other_crews { holds_to_show, neighbors_of, OtherCrews }
 import ./town_clock { period_text }
 
 view JobScreen(number: Int) at "/jobs/{number}" in Shell {
@@ -40,12 +40,21 @@ view JobScreen(number: Int) at "/jobs/{number}" in Shell {
         }
         <Footprint job={@job}/>
         if not @is_ended {
-          <OtherCrews plan={@plan} neighbors={@neighbors} hidden={edit @hidden}/>
+          <OtherCrews
+            plan={@plan}
+            needed={@job.summary.needed}
+            neighbors={@neighbors}
+            hidden={edit @hidden}
+          />
         }
         <Approvals job={@job}/>
         <JobButtons job={@job}/>
       </div>
-      <NetworkMap shut={@plan.valves} others={valves_of(@neighbors, @hidden)}/>
+      <NetworkMap
+        shut={@job.summary.needed}
+        footprint={dry_streets(@plan.valves)}
+        others={holds_to_show(@neighbors, @hidden)}
+      />
       <History happenings={@job.history}/>
     </div>
   </main>

@@ -1,5 +1,6 @@
 // The network diagram, with every property that's dry shaded.
 import extra/zoomable { Zoomable }
+import ../../share/clashes { Hold }
 import ../../share/footprint { places_on }
 import ../../share/places { Place }
 import ../../share/supply { dry_streets }
@@ -13,17 +14,19 @@ table Shade | meaning: Str {
   unsigned  | "Cut off only in combination"
 }
 
-// `shut` are the valves that the screen is about, and `others` has those of each other job to show.
+// `shut` are the valves that the screen is about, and `others` are the other jobs to show. The
+// `footprint` is what `shut` cuts off, unless it's given.
 pub view NetworkMap(
   shut: [Valve],
-  others: List<List<Valve>> = [],
+  footprint: List<Street>? = none,
+  others: List<Hold> = [],
   is_live: Bool = false,
   is_tappable: Bool = false,
   on.tap: Valve,
 ) {
-  live other_valves = others.flat_map(valves => copy valves)
-  live dry = dry_streets(shut)
-  live dry_for_others = others.flat_map(valves => dry_streets(valves))
+  live other_valves = others.flat_map(hold => hold.valves)
+  live dry = footprint else dry_streets(shut)
+  live dry_for_others = others.flat_map(hold => hold.signed_for)
   live dry_together = dry_streets(@other_valves + shut)
 
   fn shade_of(street: Street) -> Shade {

@@ -19,16 +19,22 @@ pub fn neighbors_of(number: Int?, period: Period, open_jobs: [Summary]) -> List<
 
 fn overlapping_hold(job: Summary, period: Period) -> Hold? {
   if job.hold is some(held) and held.overlaps(period) { return held }
-  wanted = Hold.of(job.request.number, job.request.plan)
+  wanted = Hold.of(job.request.number, job.request.plan, job.needed)
   if job.is_in_review and job.clash is none and wanted.overlaps(period) { wanted } else { none }
 }
 
-pub fn valves_of(neighbors: [Neighbor], hidden: [Int]) -> List<List<Valve>> {
-  neighbors.filter(it => not hidden.has(it.hold.number)).map(it => it.hold.valves)
+pub fn holds_to_show(neighbors: [Neighbor], hidden: [Int]) -> List<Hold> {
+  neighbors.filter(it => not hidden.has(it.hold.number)).map(it => it.hold)
 }
 
-// `hidden` has the numbers of the jobs that are left off the diagram.
-pub view OtherCrews(plan: Plan?, neighbors: List<Neighbor>, edit hidden: List<Int>) {
+// `needed` has the plan's valves that count in a clash, and `hidden` has the numbers of the jobs
+// that are left off the diagram.
+pub view OtherCrews(
+  plan: Plan?,
+  needed: [Valve],
+  neighbors: List<Neighbor>,
+  edit hidden: List<Int>,
+) {
   fn show(number: Int, is_shown: Bool) {
     if is_shown { @hidden.retain(other => other != number) } else { @hidden.push(number) }
   }
@@ -48,7 +54,7 @@ pub view OtherCrews(plan: Plan?, neighbors: List<Neighbor>, edit hidden: List<In
               checked={not @hidden.has(number)}
               on.change={show(number, checked)}
             />
-            <NeighborText plan={plan} neighbor={neighbor}/>
+            <NeighborText plan={plan} needed={needed} neighbor={neighbor}/>
           </li>
         }
       </ul>
@@ -57,7 +63,7 @@ pub view OtherCrews(plan: Plan?, neighbors: List<Neighbor>, edit hidden: List<In
   </section>
 }
 
-view NeighborText(plan: Plan?, neighbor: Neighbor) {
+view NeighborText(plan: Plan?, needed: [Valve], neighbor: Neighbor) {
   Neighbor { job, hold } = neighbor
   is_approved = job.hold == hold
   period = if is_approved { job.plan.period } else { job.request.plan.period }
@@ -70,7 +76,7 @@ view NeighborText(plan: Plan?, neighbor: Neighbor) {
     <small>"{job.technician} · {valve_names(hold.valves)} · {period_text(period)}"</small>
     if not is_approved
         and plan is some(own)
-        and clash_for(own, [hold], own.period.start) is some(clash) {
+        and clash_for(own, needed, [hold], own.period.start) is some(clash) {
       <p class="alert warning">"Only one of the two can be approved. {clash.explanation()}"</p>
     }
   </div>

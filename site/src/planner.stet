@@ -9,7 +9,7 @@ import ../../src/jobs { Summary }
 import ../../src/requests { Request }
 import ./footprint_summary { FootprintSummary }
 import ./network_map { NetworkMap }
-import ./other_crews { neighbors_of, OtherCrews, valves_of }
+import ./other_crews { holds_to_show, neighbors_of, OtherCrews }
 import ./sketch { Sketch }
 import ./time_picker { TimePicker }
 import ./town_clock { last_quarter_hour, period_text }
@@ -32,7 +32,11 @@ pub view Planner(
   live dry = dry_streets(@valves)
   live neighbors = neighbors_of(earlier?.number, @period, open_jobs)
   live holds = @neighbors.filter_map(neighbor => neighbor.job.hold)
-  live clash = if @plan is some(plan) { clash_for(plan, @holds, @period.start) } else { none }
+  live clash = if @plan is some(plan) {
+    clash_for(plan, @valves, @holds, @period.start)
+  } else {
+    none
+  }
 
   fn choose(valves: List<Valve>) { @draft = Sketch { ..@sketch, valves }.encoded() }
   fn move_to(period: Period) { @draft = Sketch { ..@sketch, period }.encoded() }
@@ -50,7 +54,7 @@ pub view Planner(
       <Selection valves={@valves} is_clashing={@clash is not none} on.clear={choose([])}/>
       <NetworkMap
         shut={@valves}
-        others={valves_of(@neighbors, @hidden)}
+        others={holds_to_show(@neighbors, @hidden)}
         is_tappable={true}
         on.tap={toggle(value)}
       />
@@ -74,7 +78,7 @@ pub view Planner(
       if @clash is some(clash) {
         <p class="alert danger">"{clash.explanation()} Choose other valves or another time."</p>
       }
-      <OtherCrews plan={@plan} neighbors={@neighbors} hidden={edit @hidden}/>
+      <OtherCrews plan={@plan} needed={@valves} neighbors={@neighbors} hidden={edit @hidden}/>
       // allow(unchecked-edit): A change is sent with the request as it was seen, including its note.
       <form on.submit={await send(form)}>
         <label>
