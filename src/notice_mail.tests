@@ -11,7 +11,7 @@ import ./reviews
 with scenarios
 
 // The first line of each mail that they've had.
-fn mail_to(name: Str, since: Checkpoint) -> List<Text> {
+pub fn mail_to(name: Str, since: Checkpoint) -> List<Text> {
   wait(10s)
   since.outgoing_calls("MAIL {name}@example.com")
     .map(call => Text(last_as_reply([copy call]).body.lines()[0]))
