@@ -1,9 +1,13 @@
 import test_tabs { BrowserTab, css }
 import server/scenarios { becomes_true, checkpoint, kill, start, wait }
-import ./crew { Crew, ask, school_lane, seen_by, signing }
+import ../share/role { Role }
+import ./account { signed_in }
+import ./crew { Crew, ask, plan_for, school_lane, seen_by, signing }
 import ./main { play }
 import ./notice_mail { mail_to }
+import ./people { id_of, invited }
 import ./requests
+import ./reviews
 
 with scenarios
 
@@ -60,5 +64,68 @@ test "when she withdraws her own request, only whoever had signed it is told" wi
     expect mail_to("sam", since) == [withdrawn]
     for name in ["tess", "theo", "lia", "finn", "cora"] { expect mail_to(name, since).is_empty() }
     expect waiting(crew.tess.open_tab("/")) == ["Nothing needs you just now."]
+  })
+}
+
+const everyone: List<Text> = ["tess", "theo", "sam", "lia", "finn", "cora"]
+
+type Past = part_signed | approved | sent_back | changed | lapsed
+
+test "whatever a job has been through, its withdrawal reaches just those who counted on it"
+    with test_tabs {
+  set_time_limit(2m)
+  play(() => {
+    (crew, past, is_by_tess) = (Crew(), Past.all[each(0..5)], each(true, false))
+    job = ask(crew.tess, school_lane, 10, 11)
+    crew.lia.send(signing(crew.lia, job))
+    if past is :approved | :changed | :lapsed { crew.approve(job) }
+    match past {
+      :sent_back => crew.sam.send(Server.reviews.send_back(seen_by(crew.sam, job), "No."))
+      :changed => crew.tess.send(
+        Server.requests.change(seen_by(crew.tess, job), plan_for([:v19], 10, 11), "")
+      )
+      else => {}
+    }
+
+    wait(if past is :lapsed { 2h } else { 1m })
+    since = checkpoint()
+    (withdrawer, their_name) = if is_by_tess { (crew.tess, "tess") } else { (crew.cora, "cora") }
+    withdrawer.send(Server.requests.withdraw(seen_by(withdrawer, job), ""))
+    concerned: List<Text> = match past {
+      :part_signed => ["tess", "lia"]
+      :approved | :lapsed => ["tess", "sam", "lia", "finn", "cora"]
+      :sent_back | :changed => ["tess"]
+    }
+
+    for name in everyone {
+      is_due = concerned.has(name) and name != their_name
+      expect mail_to(name, since) == if is_due { [withdrawn] } else { [] }
+    }
+
+    is_shown = not is_by_tess and past is not :lapsed
+    expect waiting(crew.tess.open_tab("/")).last()
+      == if is_shown { "Cora withdrew it" } else { "Nothing needs you just now." }
+  })
+}
+
+test "a withdrawal is mailed to those who have a role when it's made, and to nobody later" {
+  set_time_limit(2m)
+  play(() => {
+    (crew, admin) = (Crew(), signed_in("admin"))
+    job = crew.approved(crew.tess, school_lane, 14, 16)
+    (moved, role) = (["tess", "lia"][each(0..2)], each(Role.supervisor, Role.newcomer))
+    admin.send(Server.people.assign(id_of(admin, moved), role, none))
+    _ = invited("Fay", :fire)
+    wait(1m)
+    since = checkpoint()
+    crew.cora.send(Server.requests.withdraw(seen_by(crew.cora, job), ""))
+    wait(1m)
+    admin.send(Server.people.assign(id_of(admin, moved), :liaison, none))
+    for name in ["tess", "sam", "lia", "finn"] {
+      had_left = name == moved and role is :newcomer
+      expect mail_to(name, since) == if had_left { [] } else { [withdrawn] }
+    }
+
+    expect mail_to("fay", since).is_empty()
   })
 }
