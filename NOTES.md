@@ -1,7 +1,7 @@
 # Notes
 
 ## Open questions
-- **Should a withdrawal by the control room be mailed?** It isn't. A withdrawn job leaves its technician's Today screen with no word.
+None.
 
 ## Rules that always hold
 1. Nobody is told to close a valve unless they're its job's technician, that valve is approved, and it's within the approved time.
@@ -63,4 +63,6 @@
 
 **Mail and lists**
 - Reviewers are mailed when it's their turn, or when they come to a desk that has something waiting, and a technician when her request is approved or sent back. An overrun is mailed once to her, to the desks that the job needs, and to whoever signed for it and still has a role. A refusal and its lifting show only on the page.
+- A withdrawal is mailed once, as "Job 1 has been withdrawn.", to the technician and to everyone whose signature stood on it, if they still have a role and aren't disabled. Whoever withdrew it isn't mailed.
+- If someone else withdrew it, it stays on her Today screen until its planned end, with who withdrew it and any reason. It comes first under "Waiting for you", and counts in the page's title.
 - The schedule and the log have every job that hasn't ended, and the latest 500. Older ones are still at /jobs/NUMBER.

@@ -53,7 +53,7 @@ The numbers are those of the rules in NOTES.md.
 - That fair requests, signatures, closures and more time get through. The clash check is compared with a model that tries every combination of jobs, and so is the server, on generated days of two technicians' work. That model has no opinion once an overrun has put other jobs at odds.
 - That a request that clashes is refused as soon as it's made, and that one that was sent back can't be signed until it's sent again.
 - That outsiders learn nothing about jobs, that only admins see email addresses, and who may manage accounts.
-- The limits on a request's time, each job's status, the town's own data, the mail, and all that the page shows, including the history.
+- The limits on a request's time, each job's status, the town's own data, the mail, and all that the page shows, including the history and the withdrawals on Today.
 - The warning that someone else has recorded her valve open.
 - Races, lost replies, stale screens and crashes, and that a phone with no signal stops asking for a closure on time.
 - That the time to list the jobs grows no faster than their number, up to 3,000 waiting requests.

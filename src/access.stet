@@ -51,6 +51,11 @@ pub fn State.open_numbers(self, _viewer: Viewer) -> List<Int> {
   @jobs.all_by(it => it.open).keys()
 }
 
+// The viewer's own jobs that have been withdrawn, and whose planned end is still to come.
+pub fn State.withdrawn_numbers(self, viewer: Viewer, now: Moment) -> List<Int> {
+  @jobs.all_by(it => it.withdrawn).under(viewer.id).after((viewer.id, now)).keys()
+}
+
 pub fn State.latest_numbers(self, _viewer: Viewer, count: Size) -> List<Int> {
   @jobs.all().reversed().limit(count).keys()
 }
@@ -84,6 +89,12 @@ pub fn State.clash_on_the_ground(
 
 pub fn State.history_of(self, _viewer: Viewer, number: Int) -> List<Entry> {
   @history.all().under(number).values()
+}
+
+// For a job that has ended, this says who ended it, and how.
+pub fn State.last_entry(self, _viewer: Viewer, number: Int) -> Entry {
+  last = @history.all().under(number).reversed().limit(1).values()
+  last.first() else panic("a job's history begins with its request")
 }
 
 // ## Acting on a job

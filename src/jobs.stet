@@ -3,7 +3,7 @@ import server/backend { Now, User }
 import ../share/clashes { Clash, clash_for, Hold }
 import ../share/event { Event }
 import ../share/footprint { Desk, desks_for }
-import ../share/plan { Plan }
+import ../share/plan { Note, Plan }
 import ../share/status { Status }
 import ../share/step { Finding }
 import ../share/town { Valve }
@@ -51,6 +51,24 @@ export query open(user: User, now: Now, db: State) -> List<Summary> {
   viewer = admit(user)
   summarize_all(db, viewer, db.open_numbers(viewer), now)
     .sorted_by(summary => summary.request.plan.period.start)
+}
+
+pub data Withdrawal { key number: Int, plan: Plan, by: Text, reason: Note }
+
+// The caller's jobs that someone else has withdrawn, each until its planned end.
+export query withdrawals(user: User, now: Now, db: State) -> List<Withdrawal> {
+  viewer = admit(user)
+  db.withdrawn_numbers(viewer, now).filter_map(number => {
+    entry = db.last_entry(viewer, number)
+    :withdrawn(reason) = entry.event else panic("nothing happens to a job after it's withdrawn")
+    if entry.person_id == viewer.id { return none }
+    Withdrawal {
+      number,
+      plan: db.job(viewer, number).plan,
+      by: name_of(db, entry.person_id),
+      reason,
+    }
+  })
 }
 
 const jobs_in_the_log = 500

@@ -11,6 +11,7 @@ pub table Topic | news: Str {
   approved      | "is approved"
   sent_back     | "has been sent back"
   overrun       | "is overrunning, with valves still shut"
+  withdrawn     | "has been withdrawn"
 }
 
 // `told` has the notices that applied to `plan` at the last look, so that none is sent twice.
@@ -50,7 +51,7 @@ pub fn State.take_notices(
     role = roles.with_rank(member.role)
     if role is :newcomer { return [] }
     viewer = Viewer { id: member.id, role }
-    topics = Topic.all.filter(topic => @should_hear(viewer, topic, job, now))
+    topics = Topic.all.filter(topic => @should_hear(viewer, topic, number, job, now))
     topics.map(topic => Notice { person_id: member.id, number, topic })
   })
 
@@ -69,7 +70,14 @@ pub fn State.take_notices(
   current.filter(notice => not told.has(notice))
 }
 
-fn State.should_hear(self, viewer: Viewer, topic: Topic, job: Job, now: Moment) -> Bool {
+fn State.should_hear(
+  self,
+  viewer: Viewer,
+  topic: Topic,
+  number: Int,
+  job: Job,
+  now: Moment,
+) -> Bool {
   (desk, is_own) = (@desk_of(viewer, job), viewer.is_crew_of(job))
   has_signed = job.permit_signatures.any(signature => signature.person_id == viewer.id)
   match topic {
@@ -77,5 +85,8 @@ fn State.should_hear(self, viewer: Viewer, topic: Topic, job: Job, now: Moment) 
     :approved => is_own and job.permit == job.plan
     :sent_back => is_own and job.objection is not none
     :overrun => (is_own or has_signed or desk is not none) and job.is_overrunning(now)
+    :withdrawn => job.stage is :withdrawn
+      and (viewer.id == job.technician_id or job.signatures.any(it => it.person_id == viewer.id))
+      and viewer.id != @last_entry(viewer, number).person_id
   }
 }

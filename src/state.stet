@@ -38,11 +38,15 @@ pub type UserName = Text
 // One line of a job's history.
 pub data Entry { at: Moment, person_id: Text, event: Event }
 
-pub data JobIndexes { open: store.Index<Int> }
+pub data JobIndexes {
+  open: store.Index<Int>,
+  withdrawn: store.Index<(Text, Moment)>,  // by technician, and then by planned end
+}
 
 pub JobIndexes is store.Indexes<Int, Job> {
   fn add_keys(edit self, number: Int, job: Job) {
     if not job.is_ended() { @open.add(number) }
+    if job.stage is :withdrawn { @withdrawn.add((job.technician_id, job.plan.period.end)) }
   }
 }
 

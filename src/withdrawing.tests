@@ -3,6 +3,7 @@ import server/scenarios { becomes_true, checkpoint, kill, start, wait }
 import ../share/role { Role }
 import ./account { signed_in }
 import ./crew { Crew, ask, plan_for, school_lane, seen_by, signing }
+import ./jobs
 import ./main { play }
 import ./notice_mail { mail_to }
 import ./people { id_of, invited }
@@ -40,6 +41,8 @@ test "a job that someone else withdrew stays on her Today screen until its plann
     job = crew.approved(crew.tess, school_lane, 14, 16)
     wait(1h)
     crew.cora.send(Server.requests.withdraw(seen_by(crew.cora, job), "Burst on Beacon Hill"))
+    theos = ask(crew.theo, [:v19], 14, 17)
+    crew.cora.send(Server.requests.withdraw(seen_by(crew.cora, theos), ""))
     wait(5h + 59m)
     tess = crew.tess.open_tab("/")
     expect waiting(tess) == [
@@ -48,7 +51,8 @@ test "a job that someone else withdrew stays on her Today screen until its plann
       "Mon 1 Mar, 14:00 to 16:00",
       "Cora withdrew it: “Burst on Beacon Hill”",
     ]
-    expect waiting(crew.theo.open_tab("/", browser: "phone")) == ["Nothing needs you just now."]
+    expect tess.title() == "(1) Today"
+    expect crew.theo.send(Server.jobs.withdrawals()).map(it => it.number) == [theos]
     expect becomes_true(65s, () => waiting(tess) == ["Nothing needs you just now."])
   })
 }

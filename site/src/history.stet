@@ -40,6 +40,6 @@ fn describe(event: Event) -> Text {
 
 fn plan_text(plan: Plan) -> Text { "{valve_names(plan.valves)} on {period_text(plan.period)}" }
 
-fn with_note(text: Str, note: Str) -> Text {
+pub fn with_note(text: Str, note: Str) -> Text {
   if note.is_blank() { text } else { "{text}: “{note}”" }
 }

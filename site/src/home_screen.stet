@@ -4,7 +4,8 @@ import ../../share/footprint { places_on, property_count }
 import ../../share/supply { dry_streets }
 import ../../share/wording { job_title, listed, properties, valve_names }
 import ../../src/account
-import ../../src/jobs { Summary, ToDo }
+import ../../src/jobs { Summary, ToDo, Withdrawal }
+import ./history { with_note }
 import ./job_parts { StatusBadge }
 import ./layout { Shell }
 import ./network_map { NetworkMap }
@@ -13,12 +14,14 @@ import ./town_clock { day_and_clock, period_text }
 view HomeScreen() at "/" in Shell {
   live me = await Server.account.me()
   live open_jobs = await Server.jobs.open()
+  live withdrawals = await Server.jobs.withdrawals()
   live shut = @open_jobs.flat_map(job => job.shut)
   live mine = @open_jobs.filter(job => job.to_do is not none)
   live rest = @open_jobs.filter(job => job.to_do is none and job.status is not :lapsed)
+  live waiting_count = @withdrawals.size + @mine.size
 
   <title>
-    {if @mine.is_empty() { "Today" } else { "({@mine.size}) Today" }}
+    {if @waiting_count == 0 { "Today" } else { "({@waiting_count}) Today" }}
   </title>
   <main class="flow">
     <h1>"Today in Wendlebrook"</h1>
@@ -32,7 +35,12 @@ view HomeScreen() at "/" in Shell {
             <Icon name={icons.plus}/>"Request a shutoff"
           </a>
         }
-        <JobList title="Waiting for you" jobs={@mine} empty="Nothing needs you just now."/>
+        <JobList
+          title="Waiting for you"
+          withdrawals={@withdrawals}
+          jobs={@mine}
+          empty="Nothing needs you just now."
+        />
         <JobList title="Other work" jobs={@rest} empty="Nothing else is planned or under way."/>
       </div>
       <div class="stack">
@@ -62,10 +70,11 @@ view OverrunAlert(job: Summary) {
   </p>
 }
 
-view JobList(title: Str, jobs: [Summary], empty: Str) {
+view JobList(title: Str, withdrawals: List<Withdrawal> = [], jobs: [Summary], empty: Str) {
   <section class="job-list" aria-label={title}>
     <h2>{title}</h2>
-    if jobs.is_empty() { <p class="muted">{empty}</p> }
+    if withdrawals.is_empty() and jobs.is_empty() { <p class="muted">{empty}</p> }
+    for withdrawal in withdrawals { <WithdrawalCard withdrawal={withdrawal}/> }
     for job in jobs key job.request.number { <JobCard job={job}/> }
   </section>
 }
@@ -89,6 +98,19 @@ view JobCard(job: Summary) {
       }
     </p>
     if job.to_do is some(to_do) { <ToDoLink number={number} to_do={to_do}/> }
+  </article>
+}
+
+view WithdrawalCard(withdrawal: Withdrawal) {
+  Withdrawal { number, plan, by, reason } = withdrawal
+
+  <article class="card stack">
+    <div class="row">
+      <h3><a href="/jobs/{number}">"Job {number}: {job_title(plan.valves)}"</a></h3>
+      <span class="end"><StatusBadge status={:withdrawn}/></span>
+    </div>
+    <p>{period_text(plan.period)}</p>
+    <p class="alert warning">{with_note("{by} withdrew it", reason)}</p>
   </article>
 }
 
