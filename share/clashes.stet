@@ -56,8 +56,8 @@ pub fn holds_at(moment: Moment, holds: [Hold]) -> List<Hold> {
   holds.filter(hold => hold.covers(moment))
 }
 
-// Returns the clash, if there is one, with jobs that are all at work together. What
-// `valves` cut off alone is always signed for, and `signed_for` can add to that.
+// Returns the clash, if there is one, with jobs that are all at work together. What `valves` cut
+// off alone is always signed for, and `signed_for` can add to that.
 pub fn clash_among(valves: [Valve], others: [Hold], signed_for: [Street] = []) -> Clash? {
   claim (result is none)
     == (not (any street: Street {

@@ -2,7 +2,8 @@
 //
 // Each closure takes two calls. The checks are all made by the first, before the valve is touched,
 // and it's recorded shut from then on. So if the time runs out or the phone dies while it's being
-// turned, there's never a valve that's shut in the ground and open in the record.
+// turned, it isn't left shut in the ground and open in the record. After that, it takes the crew or
+// a witness to record it open.
 import calls
 import server/backend { Now, User }
 import ../share/plan { Plan }
