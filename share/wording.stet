@@ -15,6 +15,10 @@ pub fn properties(streets: [Street]) -> Text {
   property_count(streets).with_noun("property", "properties")
 }
 
+pub fn doubt_warning(valve: Valve) -> Text {
+  "{valve.label()} is recorded open. If you shut it, ring the control room now."
+}
+
 // A job goes by the streets that it cuts off.
 pub fn job_title(valves: [Valve]) -> Text {
   dry = dry_streets(valves)

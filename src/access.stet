@@ -91,6 +91,14 @@ pub fn State.history_of(self, _viewer: Viewer, number: Int) -> List<Entry> {
   @history.all().under(number).values()
 }
 
+// The valves that have been recorded open on a witness's word since then, with their jobs' numbers.
+pub fn State.seen_open_since(self, _viewer: Viewer, since: Moment) -> List<(Int, Valve)> {
+  @history.all_by(it => it.seen_open).after(since).map(row => {
+    :seen_open(valve, _) = row.value().event else panic("the index has no other event")
+    (row.key().0, valve)
+  })
+}
+
 // For a job that has ended, this says who ended it, and how.
 pub fn State.last_entry(self, _viewer: Viewer, number: Int) -> Entry {
   last = @history.all().under(number).reversed().limit(1).values()

@@ -145,3 +145,33 @@ test "however far she got, she's warned of just the unconfirmed valve that someo
     }
   })
 }
+
+test "Today repeats her warning for 24 hours from when the valve was recorded open" with test_tabs {
+  play(() => {
+    crew = Crew()
+    close(crew.tess, crew.approved(crew.tess, [:v12, :v9]), [:v12])
+    crew.tess.send(Server.valves.begin_closing(1, :v9))
+    crew.cora.send(Server.valves.begin_reopening(1))
+    wait(1h)
+    tess = crew.tess.open_tab("/")
+    expect tess.count(css(".in-doubt")) == 0
+    crew.cora.send(seen_open(1, :v9))
+    expect becomes_true(5s, () => tess.texts(css(".in-doubt")) == [v9_warning])
+    tess.close()
+
+    // Neither a valve that she had confirmed nor the job's end starts the 24 hours again.
+    wait(1h)
+    crew.cora.send(seen_open(1, :v12))
+    crew.cora.send(Server.valves.finish(1, :unknown))
+    for other in [copy crew.cora, copy crew.theo] {
+      expect other.send(Server.valves.doubts()).is_empty()
+    }
+
+    wait(22h + 58m)
+    next_day = crew.tess.open_tab("/")
+    expect next_day.texts(css(".in-doubt")) == [v9_warning]
+    wait(3m)
+    expect next_day.count(css(".in-doubt")) == 0
+    expect crew.tess.send(Server.valves.fieldwork(1)).in_doubt == some(:v9)
+  })
+}

@@ -38,6 +38,14 @@ pub type UserName = Text
 // One line of a job's history.
 pub data Entry { at: Moment, person_id: Text, event: Event }
 
+pub data EntryIndexes { seen_open: store.Index<Moment> }
+
+pub EntryIndexes is store.Indexes<(Int, Int), Entry> {
+  fn add_keys(edit self, _key: (Int, Int), entry: Entry) {
+    if entry.event is :seen_open(_, _) { @seen_open.add(entry.at) }
+  }
+}
+
 pub data JobIndexes {
   open: store.Index<Int>,
   withdrawn: store.Index<(Text, Moment)>,  // by technician, and then by planned end
@@ -55,7 +63,8 @@ pub type State {
   pub names: store.Table<Text, UserName> = store.Table(),
   pub supervisors: store.Table<Text, Text> = store.Table(),  // by their technician's id
   jobs: store.Table<Int, Job, store.InMemory, JobIndexes> = store.Table(),  // by number, from 1
-  history: store.Table<(Int, Int), Entry> = store.Table(),  // by job, and then in order
+  // By job, and then in order.
+  history: store.Table<(Int, Int), Entry, store.InMemory, EntryIndexes> = store.Table(),
   watches: store.Table<Int, Watch, store.InMemory, WatchIndexes> = store.Table(),  // by job
 }
 

@@ -78,6 +78,19 @@ export query fieldwork(user: User, now: Now, db: State, number: Int) -> Fieldwor
   }
 }
 
+pub data Doubt { key number: Int, valve: Valve }
+
+const doubt_stays_on_today = 24h
+
+// The warnings from the caller's street screens that Today repeats, since she may have left those.
+export query doubts(user: User, now: Now, db: State) -> List<Doubt> {
+  viewer = admit(user)
+  db.seen_open_since(viewer, now - doubt_stays_on_today).filter_map(((number, valve)) => {
+    is_in_doubt = valve_in_doubt(db, viewer, number, db.job(viewer, number)) == valve
+    if is_in_doubt { Doubt { number, valve } } else { none }
+  })
+}
+
 // The valve that the viewer went to and never confirmed shut, if someone else has recorded it open.
 // With no signal, her phone goes on telling her to close it.
 fn valve_in_doubt(db: State, viewer: Viewer, number: Int, job: Job) -> Valve? {

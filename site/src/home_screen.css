@@ -10,3 +10,5 @@ article .button { width: 100%; min-height: 3.25rem; background: color-mix(in srg
 .figures { display: grid; grid-template-columns: repeat(3, 1fr); gap: .5rem; margin: 0 }
 .figures dt { color: var(--muted-foreground); font-size: .85rem; font-weight: 400 }
 .figures dd { margin: 0; font-size: 1.9rem; font-weight: 700; line-height: 1.15 }
+
+.in-doubt { display: block; padding: .75rem 1rem; border-radius: 14px; background: #ffd92e; color: black; font-size: 1.5rem; font-weight: 700; line-height: 1.2; text-decoration: none }

@@ -2,9 +2,10 @@
 import icons { Icon }
 import ../../share/footprint { places_on, property_count }
 import ../../share/supply { dry_streets }
-import ../../share/wording { job_title, listed, properties, valve_names }
+import ../../share/wording { doubt_warning, job_title, listed, properties, valve_names }
 import ../../src/account
 import ../../src/jobs { Summary, ToDo, Withdrawal }
+import ../../src/valves
 import ./history { with_note }
 import ./job_parts { StatusBadge }
 import ./layout { Shell }
@@ -15,6 +16,7 @@ view HomeScreen() at "/" in Shell {
   live me = await Server.account.me()
   live open_jobs = await Server.jobs.open()
   live withdrawals = await Server.jobs.withdrawals()
+  live doubts = await Server.valves.doubts()
   live shut = @open_jobs.flat_map(job => job.shut)
   live mine = @open_jobs.filter(job => job.to_do is not none)
   live rest = @open_jobs.filter(job => job.to_do is none and job.status is not :lapsed)
@@ -25,6 +27,9 @@ view HomeScreen() at "/" in Shell {
   </title>
   <main class="flow">
     <h1>"Today in Wendlebrook"</h1>
+    for doubt in @doubts {
+      <a class="in-doubt" href="/jobs/{doubt.number}">{doubt_warning(doubt.valve)}</a>
+    }
     for job in @open_jobs key job.request.number {
       if job.status is :overrun { <OverrunAlert job={job}/> }
     }

@@ -3,7 +3,7 @@ import router
 import ../../share/step { Finding }
 import ../../share/supply { dry_streets }
 import ../../share/town { Valve }
-import ../../share/wording { properties }
+import ../../share/wording { doubt_warning, properties }
 import ../../src/valves { Fieldwork }
 
 pub view CurrentStep(number: Int, work: Fieldwork) {
@@ -14,9 +14,7 @@ pub view CurrentStep(number: Int, work: Fieldwork) {
     return
   }
   if work.in_doubt is some(valve) {
-    <h1 class="in-doubt">
-      "{valve.label()} is recorded open. If you shut it, ring the control room now."
-    </h1>
+    <h1 class="in-doubt">{doubt_warning(valve)}</h1>
   }
   match work.step {
     some(:go_to(valve)) => {
