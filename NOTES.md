@@ -63,7 +63,7 @@
 
 **Faulty valves**
 - Between "I'm at V12" and confirming it shut, even after the approved end, she can press "V12 won't shut". She's told to wind it fully open, and can back out. Nothing is saved until she confirms, and V12 is then recorded open and faulty.
-- A report doesn't begin her reopening. If it leaves her with nothing shut, the job has still begun: she can widen it, ask for more time or finish it, and the control room can call it off. Once its time is over, it shows as "Water back on".
+- A report doesn't begin her reopening. If it leaves her with nothing shut, the job has still begun: she can widen it, ask for more time or finish it, and the control room can call it off. If its time is over and the valve has been repaired, it shows as "Water back on".
 - A request, a change of valves or time, or a widening that includes a faulty valve is refused, naming it. One that's already waiting shows as refused, and can't be signed.
 - An approved job that includes one shows as held up from the report on, unless it's overrunning or reopening. It keeps its approval, and other crews still have to keep clear of it.
 - A fault never stops more time. After the repair, jobs go on with the signatures that they had.

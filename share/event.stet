@@ -18,3 +18,4 @@ pub type Event =
   | reopened(Valve)
   | seen_open(valve: Valve, witness: Witness)
   | finished(Finding)
+  | reported_faulty(Valve)

@@ -15,6 +15,14 @@ pub fn properties(streets: [Street]) -> Text {
   property_count(streets).with_noun("property", "properties")
 }
 
+fn are_faulty(valves: [Valve]) -> Text {
+  "{valve_names(valves)} {if valves.size == 1 { "is" } else { "are" }} faulty"
+}
+
+pub fn fault_hold_up(faulty: [Valve]) -> Text {
+  "{are_faulty(faulty)}, so this job can't close any valve."
+}
+
 pub fn doubt_warning(valve: Valve) -> Text {
   "{valve.label()} is recorded open. If you shut it, ring the control room now."
 }

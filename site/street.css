@@ -13,6 +13,7 @@
 .valve-strip { display: flex; flex-wrap: wrap; gap: .4rem; margin: 0; padding: 0; list-style: none }
 .valve-strip li { flex: 1; margin: 0; padding: .35rem .4rem; border-bottom: 4px solid black; font-size: 1.1rem; text-align: center; white-space: nowrap }
 .valve-strip .shut { background: black; color: white }
+.valve-strip .faulty { background: #ffd92e }
 
 .step { display: grid; flex: 1; gap: 1rem; align-content: center; text-align: center }
 .step h1 { margin: 0; font-size: 2.75rem; line-height: 1.05 }

@@ -105,6 +105,13 @@ pub fn State.last_entry(self, _viewer: Viewer, number: Int) -> Entry {
   last.first() else panic("a job's history begins with its request")
 }
 
+pub fn State.faulty_valves(self, _viewer: Viewer) -> List<Valve> { @unrepaired_valves() }
+
+// Each comes with its number, oldest first.
+pub fn State.unrepaired_faults(self, _viewer: Viewer) -> List<(Int, Fault)> {
+  @faults.all_by(it => it.unrepaired).to_list()
+}
+
 // ## Acting on a job
 
 // To advance a job takes water away, or asks to. To wind it up only ever gives water back.
@@ -135,6 +142,15 @@ pub fn Viewer.check_may(self, action: Action, job: Job) {
 
 // Only its technician is taken at her word that a valve is open.
 pub fn Viewer.needs_a_witness(self, job: Job) -> Bool { job.technician_id != @id }
+
+// A report only gives water back, so she can make it whatever role she has been given since.
+pub fn Viewer.check_may_report(self, job: Job) {
+  if job.technician_id != @id {
+    fail calls.forbidden("Only this job's technician can report its valves.")
+  }
+}
+
+pub fn Viewer.may_repair(self) -> Bool { @role is :control }
 
 // Returns the job if the viewer may do that to it.
 pub fn State.job_to(self, viewer: Viewer, action: Action, number: Int) -> Job {
@@ -186,4 +202,19 @@ pub fn State.save_job(edit self, viewer: Viewer, now: Moment, number: Int, job: 
     person_id: viewer.id,
     event,
   })
+}
+
+pub fn State.mark_faulty(edit self, viewer: Viewer, now: Moment, job_number: Int, valve: Valve) {
+  report = Deed { person_id: viewer.id, at: now }
+  @faults.insert(@faults.size() + 1, Fault { valve, job_number, report })
+}
+
+pub fn State.mark_repaired(edit self, viewer: Viewer, now: Moment, number: Int) {
+  if not viewer.may_repair() {
+    fail calls.forbidden("Only the control room can mark a valve repaired.")
+  }
+
+  fault = @faults.get(number) else fail calls.not_found("There's no fault with that number.")
+  if fault.repair is not none { fail calls.invalid("That fault has already been repaired.") }
+  @faults.put(number, Fault { ..fault, repair: Deed { person_id: viewer.id, at: now } })
 }

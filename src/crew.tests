@@ -1,11 +1,12 @@
 // The people and the plans that the scenes share.
 import calls { ExportCall, Seen }
 import time
-import server/scenarios { TestClient }
+import server/scenarios { TestClient, wait }
 import ../share/plan { Period, Plan }
 import ../share/status { Status }
 import ../share/town { Valve }
 import ./account { signed_in }
+import ./faults
 import ./jobs
 import ./people { invited }
 import ./requests { Request }
@@ -115,4 +116,23 @@ pub fn seen_open(job: Int, valve: Valve) -> ExportCall<()> {
 
 pub fn reopen(person: TestClient, job: Int, chosen: [Valve]) {
   for valve in chosen { person.send(Server.valves.confirm_open(job, valve)) }
+}
+
+pub fn shut_for(crew: Crew, job: Int) -> List<Valve> {
+  crew.cora.send(Server.jobs.detail(job)).summary.shut
+}
+
+// Goes to the job's next valve, and finds that it won't shut.
+pub fn report_faulty(person: TestClient, job: Int, valve: Valve) {
+  person.send(Server.valves.begin_closing(job, valve))
+  person.send(Server.faults.report(job, valve))
+}
+
+// Job 1 is Tess's, for Mill Lane until 11:00. She has shut V9, and has reported V12 at 09:20.
+pub fn after_the_report() -> Crew {
+  crew = Crew()
+  close(crew.tess, crew.approved(crew.tess, mill_lane), [:v9])
+  wait(20m)
+  report_faulty(crew.tess, 1, :v12)
+  crew
 }

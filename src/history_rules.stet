@@ -28,6 +28,9 @@ pub fn tells_the_change(event: Event, earlier: Job?, job: Job, actor: Actor) -> 
     :closed(valve) => was.stage is :turning
       and was.shut.last() == valve
       and job == Job { ..was, stage: :closing }
+    :reported_faulty(valve) => was.stage is :turning
+      and was.shut.last() == valve
+      and job == Job { ..was, stage: :closing, shut: was.shut.filter(it => it != valve) }
     :asked_for_time(until) => was.permit is some(permit)
       and job.plan.valves == permit.valves
       and job.plan.period.start == permit.period.start
@@ -62,6 +65,7 @@ pub fn is_theirs_to_do(event: Event, job: Job, actor: Actor, supervisor_id: Text
     :requested(_, _) | :changed(_, _) | :asked_for_time(_) =>
       is_own and actor.role is :technician and supervisor_id is not none
     :noted(_) | :began_closing(_) | :closed(_) => is_own and actor.role is :technician
+    :reported_faulty(_) => is_own and actor.role is not :newcomer
     :signed(desk) | :sent_back(desk, _) => not is_own
       and speaks_for(desk, actor.role, supervisor_id == actor.id)
       and desks_for(job.plan.valves).has(desk)

@@ -34,11 +34,24 @@ pub data Job {
 
 pub const has_ended = "This job has ended."
 
+pub const out_of_step =
+  "This job has moved on since your screen showed that. Check what it says now."
+
 pub fn Job.is_ended(self) -> Bool { @stage is :finished(_) | :withdrawn }
 pub fn Job.has_begun(self) -> Bool { @stage is not :planning or not @shut.is_empty() }
 
 pub fn Job.is_overrunning(self, now: Moment) -> Bool {
   not @shut.is_empty() and @permit is some(permit) and permit.period.end <= now
+}
+
+// Nothing may be shut yet, if its first valve was reported faulty.
+pub fn Job.is_at_work(self) -> Bool { not @shut.is_empty() or @stage is :closing }
+
+// The faulty valves on its permit, unless it's past closing any.
+pub fn Job.held_up_by(self, faulty: [Valve], now: Moment) -> List<Valve> {
+  permit = @permit else return []
+  may_go_on = @stage is :turning | :closing or (@stage is :planning and now < permit.period.end)
+  if may_go_on { permit.valves.filter(valve => faulty.has(valve)) } else { [] }
 }
 
 // The valves that count when its plan is checked for a clash.

@@ -3,6 +3,7 @@
 // can't loosen both.
 import ../share/footprint { Desk, desks_for }
 import ../share/role { Role }
+import ../share/town { Valve }
 import ./job { Job, Signature }
 
 // Who is making a change, and when.
@@ -27,10 +28,11 @@ pub table speaks_for(desk: Desk, role: Role, is_their_supervisor: Bool) -> Bool 
   _           | _           | _    => false
 }
 
-// A job that has valves shut keeps its old permit while it asks for more time.
+// A job that's under way keeps its old permit while it asks for more time.
 pub fn change_needs_new_signatures(was: Job, job: Job) -> Bool {
   job.plan == was.plan
-    or (job.signatures.is_empty() and (job.permit is none or not job.shut.is_empty()))
+    or (job.signatures.is_empty()
+      and (job.permit is none or not job.shut.is_empty() or job.stage is :closing))
 }
 
 pub fn permit_is_signed_for(was: Job, job: Job) -> Bool {
@@ -63,6 +65,11 @@ pub fn closes_only_as_approved(was: Job, job: Job, actor: Actor) -> Bool {
   })
 }
 
+pub fn is_held_up_by_faults(was: Job, job: Job, faulty: [Valve]) -> Bool {
+  job.shut.all(valve => was.shut.has(valve))
+    or (was.permit is some(permit) and permit.valves.all(valve => not faulty.has(valve)))
+}
+
 pub fn reopens_one_at_a_time(was: Job, job: Job, actor: Actor) -> Bool {
   may_reopen = actor.id == job.technician_id or actor.role is :control
   was.shut.all(valve => {
@@ -71,11 +78,13 @@ pub fn reopens_one_at_a_time(was: Job, job: Job, actor: Actor) -> Bool {
   })
 }
 
-// Reopening begins when it's called for, or else with the first valve that's confirmed open.
+// Reopening begins when it's called for, or else with the first valve that's confirmed open. The
+// one that she's closing doesn't count, since it may not shut.
 pub fn reopening_is_final(was: Job, job: Job) -> Bool {
+  unconfirmed = if was.stage is :turning and job.stage is :closing { was.shut.last() } else { none }
   has_begun = was.stage is :reopening
     or job.stage is :reopening
-    or was.shut.any(valve => not job.shut.has(valve))
+    or was.shut.any(valve => not job.shut.has(valve) and valve != unconfirmed)
   not has_begun
     or (job.stage is :reopening | :finished(_) and job.shut.all(valve => was.shut.has(valve)))
 }

@@ -22,7 +22,8 @@ pub data Summary {
   finding: Finding?,
   hold: Hold?,
   is_in_review: Bool,
-  clash: Clash?,  // why it can't be approved, or can't start, as things stand
+  clash: Clash?,            // why it can't be approved, or can't start, as things stand
+  held_up_by: List<Valve>,  // the faulty valves on its permit
   waiting_for: List<Desk>,
   may_sign: Bool,
   to_do: ToDo?,
@@ -102,7 +103,7 @@ export query detail(user: User, now: Now, db: State, number: Int) -> Detail {
   is_settled = job.permit is not none and not job.is_in_review(now)
   signatures = if is_settled { job.permit_signatures } else { job.signatures }
   Detail {
-    summary: summarize(db, viewer, number, job, db.holds(viewer, now), now),
+    summary: summarize(db, viewer, number, job, Network(db, viewer, now), now),
     approvals: desks_for(job.plan.valves).map(desk => approval(db, signatures, desk)),
     objection: job.objection.map(
       it => "{name_of(db, it.person_id)} ({it.desk.title}): {it.reason}"
@@ -133,11 +134,18 @@ spec fn shows_signers(rows: [Approval], db: State, plan: Plan, signatures: [Sign
   }
 }
 
+// What can get in any job's way. A list gathers it once.
+data Network { holds: List<Hold>, faulty: List<Valve> }
+
+fn Network.new(db: State, viewer: Viewer, now: Moment) -> Network {
+  Network { holds: db.holds(viewer, now), faulty: db.faulty_valves(viewer) }
+}
+
 fn summarize_all(db: State, viewer: Viewer, numbers: [Int], now: Moment) -> List<Summary> {
   claim if succeeds { result.map(summary => summary.request.number) == numbers }
 
-  holds = db.holds(viewer, now)
-  numbers.map(number => summarize(db, viewer, number, db.job(viewer, number), holds, now))
+  network = Network(db, viewer, now)
+  numbers.map(number => summarize(db, viewer, number, db.job(viewer, number), network, now))
 }
 
 fn summarize(
@@ -145,13 +153,15 @@ fn summarize(
   viewer: Viewer,
   number: Int,
   job: Job,
-  holds: [Hold],
+  network: Network,
   now: Moment,
 ) -> Summary {
   claim result.request.number == number
 
-  clash = current_clash(db, viewer, number, job, holds, now)
-  status = status_of(job, now, is_clashing: clash is not none)
+  clash = current_clash(db, viewer, number, job, network.holds, now)
+  held_up_by = job.held_up_by(network.faulty, now)
+  status =
+    status_of(job, now, is_blocked: clash is not none, has_a_fault: not held_up_by.is_empty())
   may_sign = clash is none
     and db.desk_of(viewer, job) is some(desk)
     and job.signing_refusal(desk, viewer.id, now) is none
@@ -166,6 +176,7 @@ fn summarize(
     hold: job.hold(number, now),
     is_in_review: job.is_in_review(now),
     clash,
+    held_up_by,
     waiting_for: if clash is none { job.waiting_for(now) } else { [] },
     may_sign,
     to_do: to_do(may_sign, is_own: viewer.is_crew_of(job), status: status),
@@ -204,17 +215,19 @@ fn may_work(viewer: Viewer, job: Job, now: Moment) -> Bool {
   viewer.may(:advance, job) and job.permit is some(permit) and now < permit.period.end
 }
 
-fn status_of(job: Job, now: Moment, is_clashing: Bool) -> Status {
+fn status_of(job: Job, now: Moment, is_blocked: Bool, has_a_fault: Bool) -> Status {
   if job.is_overrunning(now) { return :overrun }
+  if has_a_fault { return :held_up }
   match job.stage {
     :withdrawn => :withdrawn
     :finished(_) => :finished
     :reopening => if job.shut.is_empty() { :restored } else { :reopening }
+    :closing if job.permit is some(permit) and permit.period.end <= now => :restored
     :turning | :closing => if job.next_step() is some(:listen) { :isolated } else { :closing }
     :planning if job.objection is not none => :sent_back
     :planning if job.plan.period.end <= now => :lapsed
-    :planning if job.permit is not none => if is_clashing { :held_up } else { :approved }
-    :planning => if is_clashing { :refused } else { :in_review }
+    :planning if job.permit is not none => if is_blocked { :held_up } else { :approved }
+    :planning => if is_blocked { :refused } else { :in_review }
   }
 }
 

@@ -24,7 +24,7 @@ export mutation ask_for_time(user: User, now: Now, edit db: State, number: Int, 
 
 fn extended(job: Job, until: Moment, now: Moment) -> Plan {
   permit = job.permit else fail calls.invalid("This job hasn't been approved.")
-  if job.shut.is_empty() {
+  if not job.is_at_work() {
     fail calls.invalid("More time is only for a job that has valves shut.")
   }
 
@@ -43,7 +43,7 @@ fn extended(job: Job, until: Moment, now: Moment) -> Plan {
 // end, so that they seldom change under a finger.
 pub fn later_ends(job: Job, now: Moment) -> List<Moment> {
   period = job.permit?.period else return []
-  if job.shut.is_empty() { return [] }
+  if not job.is_at_work() { return [] }
   base = period.end + 30m * max(0, (now - period.end).ms().ceil_div(30m.ms()))
   [base + 30m, base + 1h, base + 2h].filter(end => end - period.start <= longest_shutoff)
 }

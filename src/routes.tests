@@ -4,7 +4,10 @@ import server/scenarios { TestClient, anonymous }
 import server/two_worlds
 import ../share/role { Role }
 import ./account { joined, signed_in }
-import ./crew { ask, close, Crew, hour, plan_for, reopen, seen_open, signing, technician }
+import ./crew {
+  ask, close, Crew, hour, plan_for, reopen, report_faulty, seen_open, signing, technician,
+}
+import ./faults
 import ./main { play }
 import ./overruns
 import ./people { invited }
@@ -66,6 +69,8 @@ fn guess_at_job(outsider: TestClient) {
     seen_open(1, :v19),
     Server.valves.finish(1, :unknown),
     Server.overruns.ask_for_time(1, hour(12)),
+    Server.faults.report(1, :v19),
+    Server.faults.mark_repaired(1),
   ]
   for call in guesses { _ = outsider.post_call(call) }
 }
@@ -107,6 +112,8 @@ fn work_a_job(requester: TestClient, supervisor: TestClient, control: TestClient
   job = ask(requester, [:v3, :v5])
   supervisor.send(signing(supervisor, job))
   control.send(signing(control, job))
+  report_faulty(requester, job, :v3)
+  control.send(Server.faults.mark_repaired(control.send(Server.faults.unrepaired())[0].number))
   close(requester, job, [:v3, :v5])
   requester.send(Server.overruns.ask_for_time(job, hour(12)))
   requester.send(Server.valves.begin_reopening(job))

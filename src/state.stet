@@ -3,6 +3,7 @@
 part access
 part approval_proof
 part closing_proof
+part fault_rules
 part invariants
 part notices
 part safety_rules
@@ -26,6 +27,7 @@ import ../share/town { Street, Valve }
 import ./clash_proof {
   closing_more_never_helps, is_in_the_footprint, no_valve_is_shared, nobody_unsigned_is_cut_off,
 }
+import ./fault { Deed, Fault }
 import ./history_rules
 import ./job { has_ended, Job }
 import ./job_rules { Actor }
@@ -58,6 +60,14 @@ pub JobIndexes is store.Indexes<Int, Job> {
   }
 }
 
+pub data FaultIndexes { unrepaired: store.Index<Int> }
+
+pub FaultIndexes is store.Indexes<Int, Fault> {
+  fn add_keys(edit self, number: Int, fault: Fault) {
+    if fault.repair is none { @unrepaired.add(number) }
+  }
+}
+
 pub type State {
   // By user id. Show these to others, and not email addresses.
   pub names: store.Table<Text, UserName> = store.Table(),
@@ -66,6 +76,7 @@ pub type State {
   // By job, and then in order.
   history: store.Table<(Int, Int), Entry, store.InMemory, EntryIndexes> = store.Table(),
   watches: store.Table<Int, Watch, store.InMemory, WatchIndexes> = store.Table(),  // by job
+  faults: store.Table<Int, Fault, store.InMemory, FaultIndexes> = store.Table(),   // by number
 }
 
 pub State is store.Tables
@@ -91,7 +102,7 @@ pub State is saved_state.Stored {
   // nothing is saved. Each is also proved for every mutation.
   fn rules(before: State, after: State, edit tx: saved_state.Tx) {
     // A new table won't compile until it's listed here. Give it a rule, or write `name: _`.
-    State { names, supervisors, jobs, history, watches: _ } = after
+    State { names, supervisors, jobs, history, watches: _, faults: _ } = after
 
     // Only the tests that break a rule on purpose can skip the proof (package.stet).
     if not tx.skips_proof {
@@ -131,6 +142,7 @@ pub State is saved_state.Stored {
     clash_rules(before, after, edit tx)
     valve_rules(before, after, edit tx)
     entry_rules(before, after, edit tx)
+    fault_rules(before, after, edit tx)
   }
 
   // `before` is empty at a start. Later changes are covered by the proof above, and skip the walk.

@@ -316,6 +316,65 @@ test "nobody asks for signatures again without a supervisor to give the first" {
   }
 }
 
+// ## Faulty valves
+
+const v12_fault = Fault {
+  valve: :v12,
+  job_number: 1,
+  report: Deed { person_id: "tess", at: hour(9) },
+}
+
+fn with_v12_faulty(job: Job) -> State {
+  var db = state_with(job)
+  db.faults.put(1, v12_fault)
+  db
+}
+
+test "a valve is marked faulty just when the technician who is closing it reports it" {
+  (before, rule) = (state_with(turning([:v9, :v12])), "who is closing a valve reports it")
+  (fault, broken) = each(
+    (some(v12_fault), ""),
+    (none, "is marked faulty"),
+    (some(Fault { ..v12_fault, valve: :v9 }), rule),
+    (some(Fault { ..v12_fault, job_number: 2 }), rule),
+    (some(Fault { ..v12_fault, report: Deed { person_id: "theo", at: hour(9) } }), rule),
+    (some(Fault { ..v12_fault, repair: v12_fault.report }), rule),
+  )
+  found = broken_rule(before, "tess", hour(9), db => {
+    force(edit db, 1, working([:v9]), "tess", event: :reported_faulty(:v12))
+    if fault is some(row) { db.faults.put(1, row) }
+  })
+
+  expect if broken == "" { found == "" } else { found.contains(broken) }
+  expect broken_rule(before, "tess", hour(9), db => db.faults.put(1, v12_fault)).contains(rule)
+}
+
+test "a report frees only the valve that she's closing, and only she makes it" {
+  (was, job) = (turning([:v9, :v12]), working([:v9]))
+  expect broken_by("tess", was, working([:v12]), event: :reported_faulty(:v9))
+    .contains("once reopening has begun")
+  expect broken_by("tess", was, job, event: :closed(:v12)).contains("just what happened")
+  expect broken_by("cora", was, job, event: :reported_faulty(:v12)).contains("their role allows")
+}
+
+test "only the control room repairs a fault, and its record is never edited" {
+  (before, rule) = (with_v12_faulty(approved()), "when the control room repairs it")
+  by_cora = Fault { ..v12_fault, repair: Deed { person_id: "cora", at: hour(10) } }
+  by_sam = Fault { ..v12_fault, repair: Deed { person_id: "sam", at: hour(10) } }
+  expect broken_rule(before, "cora", hour(10), db => db.faults.put(1, by_cora)) == ""
+  expect broken_rule(before, "sam", hour(10), db => db.faults.put(1, by_sam)).contains(rule)
+  expect broken_rule(before, "cora", hour(10), db => db.faults.remove(1)).contains(rule)
+  for forged in [by_sam, Fault { ..by_cora, valve: :v9 }] {
+    expect broken_rule(before, "cora", hour(10), db => db.faults.put(1, forged)).contains(rule)
+  }
+}
+
+test "a job that includes a faulty valve closes none of the others either" {
+  expect broken_rule(with_v12_faulty(approved()), "tess", hour(9), db => {
+    force(edit db, 1, turning([:v9]), "tess", event: :began_closing(:v9))
+  }).contains("closes none")
+}
+
 // ## The rows that a release would start on
 
 fn would_start_on(jobs: [Job]) -> Bool {

@@ -10,7 +10,7 @@ import ./valves
 with scenarios
 
 // Takes a moment to read the screen, as a person would.
-fn read_and_press(tab: BrowserTab, instruction: Str, button: Str) {
+pub fn read_and_press(tab: BrowserTab, instruction: Str, button: Str) {
   wait(2s)
   expect tab.texts(css("h1")) == [instruction]
   tab.click(button)

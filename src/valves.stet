@@ -9,13 +9,12 @@ import server/backend { Now, User }
 import ../share/plan { Plan }
 import ../share/step { Finding, Step, time_is_over, Witness }
 import ../share/town { Valve }
+import ../share/wording { fault_hold_up }
 import ./account { name_of }
-import ./job { has_ended, Job }
+import ./job { has_ended, Job, out_of_step }
 import ./overruns { later_ends }
 import ./roles
 import ./state { admit, State, Viewer }
-
-const out_of_step = "This job has moved on since your screen showed that. Check what it says now."
 
 // What the screen in the street shows.
 pub data Fieldwork {
@@ -23,7 +22,9 @@ pub data Fieldwork {
   hold_up: Text?,  // why no valve may be closed just now
   permit: Plan?,
   shut: List<Valve>,
-  as_of: Moment,  // by the server's clock
+  faulty: List<Valve>,  // in the whole town
+  as_of: Moment,        // by the server's clock
+  is_at_work: Bool,
   may_close: Bool,
   technician: Text,
   needs_a_witness: Bool,
@@ -37,7 +38,7 @@ pub type Extension = waiting(until: Moment) | declined(reason: Text)
 
 export query fieldwork(user: User, now: Now, db: State, number: Int) -> Fieldwork {
   // The screen only sends a job's own technician to close a valve, if it's approved, and in the
-  // approved time.
+  // approved time. None of the job's valves is faulty then.
   claim if succeeds
       and db.is_valid()
       and result.hold_up is none
@@ -49,6 +50,7 @@ export query fieldwork(user: User, now: Now, db: State, number: Int) -> Fieldwor
       and permit.valves.has(valve)
       and permit.period.start <= now
       and now < permit.period.end
+      and every approved in permit.valves { not db.is_faulty(approved) }
   }
 
   // Whoever may reopen a job's valves always gets its screen, with all that's shut.
@@ -68,7 +70,9 @@ export query fieldwork(user: User, now: Now, db: State, number: Int) -> Fieldwor
     hold_up: closing_refusal(db, viewer, number, job, now),
     permit: job.permit,
     shut: job.shut,
+    faulty: db.faulty_valves(viewer),
     as_of: now,
+    is_at_work: job.is_at_work(),
     may_close: viewer.may(:advance, job),
     technician: name_of(db, job.technician_id),
     needs_a_witness: viewer.needs_a_witness(job),
@@ -99,7 +103,7 @@ fn valve_in_doubt(db: State, viewer: Viewer, number: Int, job: Job) -> Valve? {
     is_hers = entry.person_id == viewer.id
     match entry.event {
       :began_closing(valve) if is_hers => unconfirmed = valve
-      :closed(valve) | :reopened(valve) | :seen_open(valve, _)
+      :closed(valve) | :reported_faulty(valve) | :reopened(valve) | :seen_open(valve, _)
         if is_hers and unconfirmed == valve => unconfirmed = none
       else => {}
     }
@@ -110,7 +114,7 @@ fn valve_in_doubt(db: State, viewer: Viewer, number: Int, job: Job) -> Valve? {
 }
 
 fn extension_of(db: State, viewer: Viewer, number: Int, job: Job, now: Moment) -> Extension? {
-  if job.shut.is_empty() { return none }
+  if not job.is_at_work() { return none }
   if job.objection is some(objection) { return :declined(objection.reason) }
   if not job.is_in_review(now) { return none }
   if db.clash(viewer, number, job, now) is some(clash) { return :declined(clash.explanation()) }
@@ -138,8 +142,13 @@ export mutation begin_closing(user: User, now: Now, edit db: State, number: Int,
 fn closing_refusal(db: State, viewer: Viewer, number: Int, job: Job, now: Moment) -> Text? {
   if job.is_ended() { return has_ended }
   permit = job.permit else return "This job hasn't been approved."
-  if now < permit.period.start { return "The approved time hasn't begun." }
   if now >= permit.period.end { return time_is_over }
+  faulty = db.faulty_valves(viewer)
+  if permit.valves.any(valve => faulty.has(valve)) {
+    return fault_hold_up(permit.valves.filter(valve => faulty.has(valve)))
+  }
+
+  if now < permit.period.start { return "The approved time hasn't begun." }
   if not viewer.may(:advance, job) { return "Only this job's technician can close its valves." }
 
   clash = try db.clash_on_the_ground(viewer, number, permit, now)
@@ -172,13 +181,13 @@ spec fn job_to_reopen(db: State, user: User, number: Int) -> Job? {
 export mutation begin_reopening(user: User, now: Now, edit db: State, number: Int) {
   claim succeeds
     == (job_to_reopen(old db, user, number) is some(was)
-      and (not was.shut.is_empty() or was.stage is :reopening))
+      and (not was.shut.is_empty() or was.stage is :closing | :reopening))
   claim if succeeds { db.saved_job(number)?.stage is some(:reopening) }
 
   viewer = admit(user)
   job = db.job_to(viewer, :wind_up, number)
   if job.stage is :reopening { return }
-  if job.shut.is_empty() { fail calls.invalid("This job has no valve shut.") }
+  if not job.is_at_work() { fail calls.invalid("This job has no valve shut.") }
   db.save_job(viewer, now, number, Job { ..job, stage: :reopening }, :began_reopening)
 }
 

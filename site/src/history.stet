@@ -27,6 +27,8 @@ fn describe(event: Event) -> Text {
     :withdrawn(note) => with_note("withdrew the job", note)
     :began_closing(valve) => "began closing {valve.label()}"
     :closed(valve) => "confirmed {valve.label()} shut"
+    :reported_faulty(valve) =>
+      "reported that {valve.label()} won't shut, and confirmed it fully open"
     :asked_for_time(until) => "asked for more time, until {day_and_clock(until)}"
     :began_reopening => "called for the valves to be reopened"
     :reopened(valve) => "confirmed {valve.label()} open"

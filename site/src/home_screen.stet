@@ -96,7 +96,11 @@ view JobCard(job: Summary) {
       {period_text(job.plan.period)}
       <small class="detail">"{job.technician} · {properties(dry_streets(job.plan.valves))}"</small>
       if not job.waiting_for.is_empty() {
-        subject = if job.shut.is_empty() { "Waiting for" } else { "More time is waiting for" }
+        subject = if job.request.plan == job.plan {
+          "Waiting for"
+        } else {
+          "More time is waiting for"
+        }
         <small class="detail">
           "{subject} {listed(job.waiting_for.map(desk => desk.title.lower_ascii()))}"
         </small>

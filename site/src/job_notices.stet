@@ -1,5 +1,5 @@
 // What needs attention about a job, at the top of its screen.
-import ../../share/wording { valve_names }
+import ../../share/wording { fault_hold_up, valve_names }
 import ../../src/jobs { Detail }
 import ./town_clock { day_and_clock }
 
@@ -20,14 +20,17 @@ pub view Notices(job: Detail) {
       <p class="alert">"Shut now: {valve_names(@summary.shut)}."</p>
     }
   }
-  if @is_at_work and @summary.is_in_review {
+  if not @summary.held_up_by.is_empty() {
+    <p class="alert warning">{fault_hold_up(@summary.held_up_by)}</p>
+  }
+  if @summary.is_in_review and @summary.request.plan != @summary.plan {
     until = day_and_clock(@summary.request.plan.period.end)
     <p class="alert primary">
       "{@summary.technician} asks for more time, until {until}. Everyone has to sign again."
     </p>
   }
   if @summary.clash is some(clash) {
-    if @summary.status is :held_up {
+    if not @summary.is_in_review {
       <p class="alert warning">
         "This has to wait for another crew to reopen. {clash.explanation()}"
       </p>

@@ -34,10 +34,14 @@ view StreetScreen(number: Int) at "/jobs/{number}/valves" in Layout {
             "closing"
           } else if is_shut {
             "shut"
+          } else if @work.faulty.has(valve) {
+            "faulty"
           } else {
             "open"
           }
-          <li class.shut={is_shut}><strong>{valve.label()}</strong>" {state}"</li>
+          <li class.shut={is_shut} class.faulty={@work.faulty.has(valve)}>
+            <strong>{valve.label()}</strong>" {state}"
+          </li>
         }
       </ol>
     }

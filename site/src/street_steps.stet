@@ -4,13 +4,14 @@ import ../../share/step { Finding }
 import ../../share/supply { dry_streets }
 import ../../share/town { Valve }
 import ../../share/wording { doubt_warning, properties }
+import ../../src/faults
 import ../../src/valves { Fieldwork }
 
 pub view CurrentStep(number: Int, work: Fieldwork) {
   var is_stopping = false
 
   if @is_stopping and work.step is some(:go_to(_) | :close(_) | :listen) {
-    <StopStep number={number} on.cancel={@is_stopping = false}/>
+    <StopStep number={number} is_all_open={work.shut.is_empty()} on.cancel={@is_stopping = false}/>
     return
   }
   if work.in_doubt is some(valve) {
@@ -21,12 +22,17 @@ pub view CurrentStep(number: Int, work: Fieldwork) {
       <GoToStep key={valve} number={number} valve={valve} work={work}/>
       if not work.shut.is_empty() {
         <button on.click={@is_stopping = true}>"Stop and reopen"</button>
+      } else if work.is_at_work {
+        <button on.click={@is_stopping = true}>"Finish the job"</button>
       }
     }
-    some(:close(valve)) => {
-      <CloseStep key={valve} number={number} valve={valve} work={work}/>
-      <button on.click={@is_stopping = true}>"Stop and reopen"</button>
-    }
+    some(:close(valve)) => <CloseStep
+      key={valve}
+      number={number}
+      valve={valve}
+      work={work}
+      on.stop={@is_stopping = true}
+    />
     some(:listen) => {
       <Message
         title="All valves are shut"
@@ -53,7 +59,13 @@ view GoToStep(number: Int, valve: Valve, work: Fieldwork) {
   </BigButton>
 }
 
-view CloseStep(number: Int, valve: Valve, work: Fieldwork) {
+view CloseStep(number: Int, valve: Valve, work: Fieldwork, on.stop) {
+  var is_reporting = false
+
+  if @is_reporting {
+    <ReportStep number={number} valve={valve} on.cancel={@is_reporting = false}/>
+    return
+  }
   if work.hold_up is some(reason) {
     <Message
       title="Don't start on {valve.label()}"
@@ -67,11 +79,35 @@ view CloseStep(number: Int, valve: Valve, work: Fieldwork) {
       "{valve.label()} is shut"
     </BigButton>
   }
+  <div class="pair">
+    // A report says that the valve is open, so it has to come from the crew.
+    if not work.needs_a_witness {
+      <button on.click={@is_reporting = true}>"{valve.label()} won't shut"</button>
+    }
+    <button on.click={on.stop()}>"Stop and reopen"</button>
+  </div>
 }
 
-view StopStep(number: Int, on.cancel) {
-  <Message title="Put the water back on?" text="This job can't close a valve again after that."/>
-  <BigButton on.press={await Server.valves.begin_reopening(number)}>"Yes, reopen"</BigButton>
+view ReportStep(number: Int, valve: Valve, on.cancel) {
+  <div class="step">
+    <h1>"Open " <strong>{valve.label()}</strong></h1>
+    <p><b>"Wind it fully open, slowly"</b></p>
+    <p>"It will then be marked faulty"</p>
+  </div>
+  <BigButton on.press={await Server.faults.report(number, valve)}>
+    "{valve.label()} is fully open"
+  </BigButton>
+  <button on.click={on.cancel()}>"Go back"</button>
+}
+
+view StopStep(number: Int, is_all_open: Bool, on.cancel) {
+  <Message
+    title={if is_all_open { "Finish the job?" } else { "Put the water back on?" }}
+    text="This job can't close a valve again after that."
+  />
+  <BigButton on.press={await Server.valves.begin_reopening(number)}>
+    {if is_all_open { "Yes, finish" } else { "Yes, reopen" }}
+  </BigButton>
   <button on.click={on.cancel()}>"Not yet"</button>
 }
 

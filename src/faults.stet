@@ -1,0 +1,56 @@
+// Valves that won't shut. A fault changes no job but its reporter's. Which others it stops is
+// worked out whenever they're looked at, so after the repair they go on as they were.
+import calls
+import server/backend { Now, User }
+import ../share/town { Valve }
+import ./account { name_of }
+import ./fault { Deed, Fault }
+import ./jobs { Stamp }
+import ./job { Job, out_of_step }
+import ./state { admit, State, Viewer }
+
+pub data Report {
+  key number: Int,
+  valve: Valve,
+  job_number: Int,
+  reported: Stamp,
+  repaired: Stamp?,
+  may_repair: Bool,
+}
+
+fn Report.new(db: State, viewer: Viewer, number: Int, fault: Fault) -> Report {
+  Report {
+    number,
+    valve: fault.valve,
+    job_number: fault.job_number,
+    reported: stamp(db, fault.report),
+    repaired: fault.repair.map(repair => stamp(db, repair)),
+    may_repair: viewer.may_repair() and fault.repair is none,
+  }
+}
+
+fn stamp(db: State, deed: Deed) -> Stamp {
+  Stamp { name: name_of(db, deed.person_id), at: deed.at }
+}
+
+export query unrepaired(user: User, db: State) -> List<Report> {
+  viewer = admit(user)
+  db.unrepaired_faults(viewer).map(((number, fault)) => Report(db, viewer, number, fault))
+}
+
+// She sends this once she has wound the valve fully open again. Until then, it counts as shut.
+export mutation report(user: User, now: Now, edit db: State, number: Int, valve: Valve) {
+  viewer = admit(user)
+  job = db.job(viewer, number)
+  viewer.check_may_report(job)
+  if job.next_step() != some(:close(valve)) { fail calls.invalid(out_of_step) }
+
+  reported = Job { ..job, stage: :closing, shut: job.shut.filter(other => other != valve) }
+  db.save_job(viewer, now, number, reported, :reported_faulty(valve))
+  db.mark_faulty(viewer, now, number, valve)
+}
+
+// This takes the fault's number, so that a stale screen can't clear a later report of that valve.
+export mutation mark_repaired(user: User, now: Now, edit db: State, number: Int) {
+  db.mark_repaired(admit(user), now, number)
+}

@@ -1,0 +1,155 @@
+import test_tabs { css }
+import server/scenarios { becomes_true, kill, start, wait }
+import ./account { signed_in }
+import ./crew {
+  after_the_report, close, Crew, hour, mill_lane, refusal, reopen, report_faulty, shut_for, status,
+}
+import ./main { play }
+import ./overruns
+import ./people { id_of }
+import ./street_page { read_and_press }
+import ./valves
+
+with scenarios
+
+const v12_holds_it_up = "V12 is faulty, so this job can't close any valve."
+
+// Tess has shut V9, and has pressed "I'm at V12".
+fn at_v12() -> Crew {
+  crew = Crew()
+  close(crew.tess, crew.approved(crew.tess, mill_lane), [:v9])
+  crew.tess.send(Server.valves.begin_closing(1, :v12))
+  crew
+}
+
+test "a valve that won't shut is recorded open and faulty once she has wound it back"
+    with test_tabs {
+  play(() => {
+    crew = at_v12()
+    tess = crew.tess.open_tab("/jobs/1/valves")
+    read_and_press(tess, "Close V12", "V12 won't shut")
+    read_and_press(tess, "Open V12", "Go back")
+    read_and_press(tess, "Close V12", "V12 won't shut")
+    expect tess.is_visible("Wind it fully open, slowly") and shut_for(crew, 1) == [:v9, :v12]
+    read_and_press(tess, "Open V12", "V12 is fully open")
+
+    expect shut_for(crew, 1) == [:v9] and status(crew.sam, 1) is :held_up
+    expect tess.texts(css(".valve-strip li")) == ["V9 shut", "V12 faulty", "V14 open"]
+    expect tess.texts(css("h1")) == ["Leave V12 as it is"] and tess.is_visible(v12_holds_it_up)
+    expect crew.tess.send(Server.valves.doubts()).is_empty()
+    for valve in [Valve.v12, :v14] {
+      expect refusal(crew.tess, Server.valves.begin_closing(1, valve)) == v12_holds_it_up
+    }
+
+    sam = crew.sam.open_tab("/jobs/1")
+    expect sam.texts(css(".alert")) == ["Shut now: V9.", v12_holds_it_up]
+    expect sam.texts(css(".history span"))[0]
+      == "Tess reported that V12 won't shut, and confirmed it fully open"
+
+    wait(1h)
+    crew.cora.send(Server.faults.mark_repaired(1))
+    expect becomes_true(5s, () => tess.texts(css("h1")) == ["Go to V12"])
+    read_and_press(tess, "Go to V12", "I'm at V12")
+    expect tess.texts(css("h1")) == ["Close V12"]
+  })
+}
+
+test "only its technician reports a valve, and only the one that she's closing" {
+  play(() => {
+    crew = at_v12()
+    for valve in [Valve.v9, :v14] {
+      expect refusal(crew.tess, Server.faults.report(1, valve)) == out_of_step
+    }
+
+    for other in [copy crew.theo, copy crew.cora] {
+      expect other.send(Server.faults.report(1, :v12)) fails e and e.kind is :forbidden
+    }
+
+    crew.tess.send(each(Server.valves.confirm_closed(1, :v12), Server.valves.begin_reopening(1)))
+    expect refusal(crew.tess, Server.faults.report(1, :v12)) == out_of_step
+    expect shut_for(crew, 1) == [:v9, :v12]
+  })
+}
+
+test "she can report it after the approved end, or in another role, and then reopen and finish"
+    with test_tabs {
+  play(() => {
+    (crew, admin) = (at_v12(), signed_in("admin"))
+    if each(true, false) {
+      wait(3h)
+    } else {
+      admin.send(Server.people.assign(id_of(admin, "tess"), :supervisor, none))
+    }
+
+    expect not crew.cora.open_tab("/jobs/1/valves").is_visible("V12 won't shut")
+    tess = crew.tess.open_tab("/jobs/1/valves")
+    read_and_press(tess, "Don't start on V12", "V12 won't shut")
+    read_and_press(tess, "Open V12", "V12 is fully open")
+    read_and_press(tess, "Leave V12 as it is", "Stop and reopen")
+    read_and_press(tess, "Put the water back on?", "Yes, reopen")
+    read_and_press(tess, "Open V9", "V9 is open")
+    read_and_press(tess, "The water is back on", "Couldn't tell")
+    expect status(crew.sam, 1) is :finished
+  })
+}
+
+test "a job whose first valve won't shut has nothing shut, and can be finished" with test_tabs {
+  play(() => {
+    crew = Crew()
+    report_faulty(crew.tess, crew.approved(crew.tess, mill_lane), :v9)
+    expect shut_for(crew, 1).is_empty() and status(crew.sam, 1) is :held_up
+    tab = each(copy crew.tess, copy crew.cora).open_tab("/jobs/1/valves")
+    read_and_press(tab, "Leave V9 as it is", "Finish the job")
+    read_and_press(tab, "Finish the job?", "Yes, finish")
+    read_and_press(tab, "The water is back on", "Couldn't tell")
+    expect status(crew.sam, 1) is :finished
+  })
+}
+
+test "with nothing shut she never overruns, and can get more time to wait for the repair" {
+  play(() => {
+    crew = Crew()
+    report_faulty(crew.tess, crew.approved(crew.tess, mill_lane), :v9)
+    wait(2h)
+    expect status(crew.sam, 1) is :held_up
+    crew.cora.send(Server.faults.mark_repaired(1))
+    expect status(crew.sam, 1) is :restored
+    crew.tess.send(Server.overruns.ask_for_time(1, hour(12)))
+    crew.approve(1)
+    close(crew.tess, 1, mill_lane)
+  })
+}
+
+test "a fault holds up another crew's approved job, until the control room repairs it" {
+  play(() => {
+    crew = at_v12()
+    next = crew.approved(crew.theo, [:v10, :v12, :v13], 14, 16)
+    crew.tess.send(Server.faults.report(1, :v12))
+    reopen(crew.tess, 1, [:v9])
+    crew.tess.send(Server.valves.finish(1, :unknown))
+    expect status(crew.theo, next) is :held_up
+
+    wait(5h)
+    kill()
+    start([])
+    expect status(crew.theo, next) is :held_up
+    expect refusal(crew.theo, Server.valves.begin_closing(next, :v10)) == v12_holds_it_up
+    for other in [copy crew.sam, copy crew.tess, signed_in("admin")] {
+      expect other.send(Server.faults.mark_repaired(1)) fails e and e.kind is :forbidden
+    }
+
+    crew.cora.send(Server.faults.mark_repaired(1))
+    close(crew.theo, next, [:v10, :v12, :v13])
+  })
+}
+
+test "a stale screen can't repair a valve that has been reported again" {
+  play(() => {
+    crew = after_the_report()
+    crew.cora.send(Server.faults.mark_repaired(1))
+    report_faulty(crew.tess, 1, :v12)
+    expect refusal(crew.cora, Server.faults.mark_repaired(1)).contains("already been")
+    expect crew.cora.send(Server.faults.mark_repaired(3)) fails e and e.kind is :not_found
+    expect status(crew.sam, 1) is :held_up
+  })
+}
