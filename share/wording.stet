@@ -19,6 +19,8 @@ fn are_faulty(valves: [Valve]) -> Text {
   "{valve_names(valves)} {if valves.size == 1 { "is" } else { "are" }} faulty"
 }
 
+pub fn fault_refusal(faulty: [Valve]) -> Text { "{are_faulty(faulty)}, and can't be closed." }
+
 pub fn fault_hold_up(faulty: [Valve]) -> Text {
   "{are_faulty(faulty)}, so this job can't close any valve."
 }

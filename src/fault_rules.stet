@@ -55,4 +55,17 @@ fn fault_rules(before: State, after: State, edit tx: saved_state.Tx) {
     every_change(before, after, (was, job) => job_rules.is_held_up_by_faults(was, job, faulty))
   kept_held_up = tx.keeps_rule("a job that includes a faulty valve closes none", is_held_up)
   proved require kept_held_up
+
+  is_refused = after.history.all_changes(before.history, (_, _, added) => {
+    entry = added else return true
+    history_rules.asks_for_no_faulty_valve(entry.event, faulty)
+  })
+
+  kept_refused = tx.keeps_rule("nobody asks for a faulty valve", is_refused)
+  proved require kept_refused
+
+  is_unsigned =
+    every_change(before, after, (was, job) => job_rules.signs_for_no_faulty_valve(was, job, faulty))
+  kept_unsigned = tx.keeps_rule("nobody signs for a faulty valve, but for more time", is_unsigned)
+  proved require kept_unsigned
 }

@@ -2,11 +2,13 @@ import test_tabs { css }
 import server/scenarios { becomes_true, kill, start, wait }
 import ./account { signed_in }
 import ./crew {
-  after_the_report, close, Crew, hour, mill_lane, refusal, reopen, report_faulty, shut_for, status,
+  after_the_report, ask, plan_for, seen_by, signing, close, Crew, hour, mill_lane, refusal, reopen,
+  report_faulty, shut_for, status,
 }
 import ./main { play }
 import ./overruns
 import ./people { id_of }
+import ./requests
 import ./street_page { read_and_press }
 import ./valves
 
@@ -151,5 +153,44 @@ test "a stale screen can't repair a valve that has been reported again" {
     expect refusal(crew.cora, Server.faults.mark_repaired(1)).contains("already been")
     expect crew.cora.send(Server.faults.mark_repaired(3)) fails e and e.kind is :not_found
     expect status(crew.sam, 1) is :held_up
+  })
+}
+
+const v12_refusal = "Refused. V12 is faulty, and can't be closed."
+
+test "a request that includes a faulty valve is refused, and keeps its signatures" with test_tabs {
+  play(() => {
+    crew = at_v12()
+    (waiting, signed) = (ask(crew.theo, [:v12], 33, 35), ask(crew.theo, [:v3, :v12], 36, 37))
+    crew.sam.send(signing(crew.sam, signed))
+    elsewhere = ask(crew.theo, [:v19])
+    crew.tess.send(Server.faults.report(1, :v12))
+
+    plan = plan_for([:v19, :v12], 40, 41)
+    changing = Server.requests.change(seen_by(crew.theo, elsewhere), plan, "")
+    expect refusal(crew.theo, Server.requests.submit(plan, "")) == v12_refusal
+    expect refusal(crew.theo, changing) == v12_refusal
+    expect refusal(crew.sam, signing(crew.sam, waiting)) == v12_refusal
+    expect refusal(crew.cora, signing(crew.cora, signed)) == v12_refusal
+    expect [waiting, signed, elsewhere].map(job => status(crew.theo, job))
+      == [:refused, :refused, :in_review]
+    sam = crew.sam.open_tab("/jobs/{waiting}")
+    expect sam.texts(css(".alert")) == [v12_refusal] and not sam.is_visible("Approve")
+
+    crew.cora.send(Server.faults.mark_repaired(1))
+    crew.sam.send(signing(crew.sam, waiting))
+    crew.cora.send(signing(crew.cora, signed))
+    expect status(crew.theo, signed) is :approved
+  })
+}
+
+test "a fault never stops more time" {
+  play(() => {
+    crew = after_the_report()
+    crew.tess.send(Server.overruns.ask_for_time(1, hour(12)))
+    expect crew.sam.send(Server.jobs.detail(1)).summary.may_sign
+    crew.approve(1)
+    shown = crew.tess.send(Server.jobs.detail(1)).summary
+    expect shown.plan == plan_for(mill_lane, to: 12) and shown.status is :held_up
   })
 }

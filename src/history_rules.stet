@@ -2,6 +2,7 @@
 // it shares no helpers with them, apart from the model of the network.
 import ../share/event { Event }
 import ../share/footprint { desks_for }
+import ../share/town { Valve }
 import ./job { Job, Signature }
 import ./job_rules { Actor, speaks_for }
 
@@ -56,6 +57,13 @@ pub fn opens_only_what_was_seen(event: Event, was: Job, job: Job, actor: Actor) 
     or was.shut.all(
       valve => job.shut.has(valve) or (event is :seen_open(seen, _) and seen == valve)
     )
+}
+
+pub fn asks_for_no_faulty_valve(event: Event, faulty: [Valve]) -> Bool {
+  match event {
+    :requested(plan, _) | :changed(plan, _) => plan.valves.all(valve => not faulty.has(valve))
+    else => true
+  }
 }
 
 // Every change to a job is one of these events, so this is all of who may do what to one.

@@ -54,6 +54,12 @@ pub fn Job.held_up_by(self, faulty: [Valve], now: Moment) -> List<Valve> {
   if may_go_on { permit.valves.filter(valve => faulty.has(valve)) } else { [] }
 }
 
+// The faulty valves that its request asks for. A fault never stops more time.
+pub fn Job.refused_for(self, faulty: [Valve]) -> List<Valve> {
+  if @permit?.valves == some(@plan.valves) { return [] }
+  @plan.valves.filter(valve => faulty.has(valve))
+}
+
 // The valves that count when its plan is checked for a clash.
 pub fn Job.needed_valves(self) -> List<Valve> {
   if @stage is :reopening { @shut } else { @plan.valves }

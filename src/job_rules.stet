@@ -70,6 +70,13 @@ pub fn is_held_up_by_faults(was: Job, job: Job, faulty: [Valve]) -> Bool {
     or (was.permit is some(permit) and permit.valves.all(valve => not faulty.has(valve)))
 }
 
+// A signature for more time may cover one, since that approves no new valve.
+pub fn signs_for_no_faulty_valve(was: Job, job: Job, faulty: [Valve]) -> Bool {
+  job.signatures.all(signature => was.signatures.has(signature))
+    or (was.permit is some(permit) and permit.valves == job.plan.valves)
+    or job.plan.valves.all(valve => not faulty.has(valve))
+}
+
 pub fn reopens_one_at_a_time(was: Job, job: Job, actor: Actor) -> Bool {
   may_reopen = actor.id == job.technician_id or actor.role is :control
   was.shut.all(valve => {

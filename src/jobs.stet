@@ -22,8 +22,9 @@ pub data Summary {
   finding: Finding?,
   hold: Hold?,
   is_in_review: Bool,
-  clash: Clash?,            // why it can't be approved, or can't start, as things stand
-  held_up_by: List<Valve>,  // the faulty valves on its permit
+  clash: Clash?,             // why it can't be approved, or can't start, as things stand
+  refused_for: List<Valve>,  // the faulty valves in a request that's waiting
+  held_up_by: List<Valve>,   // the faulty valves on its permit
   waiting_for: List<Desk>,
   may_sign: Bool,
   to_do: ToDo?,
@@ -159,10 +160,11 @@ fn summarize(
   claim result.request.number == number
 
   clash = current_clash(db, viewer, number, job, network.holds, now)
+  refused_for = if job.is_in_review(now) { job.refused_for(network.faulty) } else { [] }
+  is_blocked = clash is not none or not refused_for.is_empty()
   held_up_by = job.held_up_by(network.faulty, now)
-  status =
-    status_of(job, now, is_blocked: clash is not none, has_a_fault: not held_up_by.is_empty())
-  may_sign = clash is none
+  status = status_of(job, now, is_blocked, has_a_fault: not held_up_by.is_empty())
+  may_sign = not is_blocked
     and db.desk_of(viewer, job) is some(desk)
     and job.signing_refusal(desk, viewer.id, now) is none
   Summary {
@@ -176,8 +178,9 @@ fn summarize(
     hold: job.hold(number, now),
     is_in_review: job.is_in_review(now),
     clash,
+    refused_for,
     held_up_by,
-    waiting_for: if clash is none { job.waiting_for(now) } else { [] },
+    waiting_for: if is_blocked { [] } else { job.waiting_for(now) },
     may_sign,
     to_do: to_do(may_sign, is_own: viewer.is_crew_of(job), status: status),
   }

@@ -6,7 +6,7 @@ import calls
 import server/backend { Now, User }
 import ../share/plan { longest_shutoff, Period, Plan }
 import ./job { Job }
-import ./requests { refuse_if }
+import ./requests { obstacle, refuse_if }
 import ./state { admit, State }
 
 // More time is a change of time, so everyone signs again. The old permit stands meanwhile.
@@ -18,7 +18,7 @@ export mutation ask_for_time(user: User, now: Now, edit db: State, number: Int, 
 
   db.check_may_request(viewer)
   asking = Job { ..job, plan, signatures: [], objection: none }
-  refuse_if(db.clash(viewer, number, asking, now))
+  refuse_if(obstacle(db, viewer, number, asking, now))
   db.save_job(viewer, now, number, asking, :asked_for_time(until))
 }
 

@@ -1,10 +1,10 @@
 // Asking for a shutoff.
 import calls { Seen }
 import server/backend { Now, User }
-import ../share/clashes { Clash }
 import ../share/plan { Note, Period, Plan }
+import ../share/wording { fault_refusal }
 import ./job { Job }
-import ./state { admit, State }
+import ./state { admit, State, Viewer }
 
 // A technician who chose "Now" may take a while to send the request.
 const grace_for_a_past_start = 30m
@@ -32,7 +32,7 @@ export mutation submit(user: User, now: Now, edit db: State, plan: Plan, note: N
   number = db.number_for_new_job(viewer)
   check_timely(plan.period, now)
   job = Job { technician_id: viewer.id, plan, note }
-  refuse_if(db.clash(viewer, number, job, now))
+  refuse_if(obstacle(db, viewer, number, job, now))
   db.save_job(viewer, now, number, job, :requested(plan, note))
   number
 }
@@ -66,7 +66,7 @@ export mutation change(
   db.check_may_request(viewer)
   check_timely(plan.period, now, kept_start: job.plan.period.start)
   afresh = Job { technician_id: job.technician_id, plan, note }
-  refuse_if(db.clash(viewer, number, afresh, now))
+  refuse_if(obstacle(db, viewer, number, afresh, now))
   db.save_job(viewer, now, number, afresh, :changed(plan, note))
 }
 
@@ -82,8 +82,16 @@ export mutation withdraw(user: User, now: Now, edit db: State, seen: Seen<Reques
   db.save_job(viewer, now, number, Job { ..job, stage: :withdrawn }, :withdrawn(note))
 }
 
-pub fn refuse_if(clash: Clash?) {
-  if clash is some(found) { fail calls.invalid("Refused. {found.explanation()}") }
+// Returns why the job's plan can't be approved as things stand, or none if it can.
+pub fn obstacle(db: State, viewer: Viewer, number: Int, job: Job, now: Moment) -> Text? {
+  faulty = job.refused_for(db.faulty_valves(viewer))
+  if not faulty.is_empty() { return fault_refusal(faulty) }
+  clash = try db.clash(viewer, number, job, now)
+  clash.explanation()
+}
+
+pub fn refuse_if(found: Text?) {
+  if found is some(reason) { fail calls.invalid("Refused. {reason}") }
 }
 
 // A request that's being changed may keep its start, even if that has passed during its review.

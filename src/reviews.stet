@@ -3,7 +3,7 @@ import calls { Seen }
 import server/backend { Now, User }
 import ../share/plan { Reason }
 import ./job { Objection, Signature }
-import ./requests { refuse_if, Request }
+import ./requests { obstacle, refuse_if, Request }
 import ./state { admit, State }
 
 export mutation sign(user: User, now: Now, edit db: State, seen: Seen<Request>) {
@@ -21,7 +21,7 @@ export mutation sign(user: User, now: Now, edit db: State, seen: Seen<Request>) 
   desk = db.desk_to_review(viewer, job)
   seen.check_unchanged(Request(number, job))
   if job.signing_refusal(desk, viewer.id, now) is some(reason) { fail calls.invalid(reason) }
-  refuse_if(db.clash(viewer, number, job, now))
+  refuse_if(obstacle(db, viewer, number, job, now))
 
   job.signatures.push(Signature { desk, person_id: viewer.id, at: now })
   if desk is :control {

@@ -375,6 +375,22 @@ test "a job that includes a faulty valve closes none of the others either" {
   }).contains("closes none")
 }
 
+test "a faulty valve isn't asked for or signed for, but for more time" {
+  longer = plan_for(mill_lane, to: 12)
+  expect broken_rule(with_v12_faulty(requested()), "tess", hour(9), db => {
+    force(edit db, 1, Job { ..requested(), plan: longer }, "tess", event: :changed(longer, ""))
+  }).contains("nobody asks for a faulty")
+
+  (was, broken) = each(
+    (requested(), "nobody signs for a faulty valve, but for more time"),
+    (Job { ..working([:v9]), plan: longer, signatures: [] }, ""),
+  )
+  expect broken_rule(with_v12_faulty(was), "sam", hour(9), db => {
+    job = Job { ..was, signatures: supervised().signatures }
+    force(edit db, 1, job, "sam", event: :signed(:supervisor))
+  }) == broken
+}
+
 // ## The rows that a release would start on
 
 fn would_start_on(jobs: [Job]) -> Bool {

@@ -1,5 +1,5 @@
 // What needs attention about a job, at the top of its screen.
-import ../../share/wording { fault_hold_up, valve_names }
+import ../../share/wording { fault_hold_up, fault_refusal, valve_names }
 import ../../src/jobs { Detail }
 import ./town_clock { day_and_clock }
 
@@ -28,6 +28,9 @@ pub view Notices(job: Detail) {
     <p class="alert primary">
       "{@summary.technician} asks for more time, until {until}. Everyone has to sign again."
     </p>
+  }
+  if not @summary.refused_for.is_empty() {
+    <p class="alert danger">"Refused. {fault_refusal(@summary.refused_for)}"</p>
   }
   if @summary.clash is some(clash) {
     if not @summary.is_in_review {

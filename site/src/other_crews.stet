@@ -20,7 +20,8 @@ pub fn neighbors_of(number: Int?, period: Period, open_jobs: [Summary]) -> List<
 fn overlapping_hold(job: Summary, period: Period) -> Hold? {
   if job.hold is some(held) and held.overlaps(period) { return held }
   wanted = Hold.of(job.request.number, job.request.plan, job.needed)
-  if job.is_in_review and job.clash is none and wanted.overlaps(period) { wanted } else { none }
+  may_be_approved = job.is_in_review and job.clash is none and job.refused_for.is_empty()
+  if may_be_approved and wanted.overlaps(period) { wanted } else { none }
 }
 
 pub fn holds_to_show(neighbors: [Neighbor], hidden: [Int]) -> List<Hold> {
