@@ -1,12 +1,13 @@
 // Valves that won't shut. A fault changes no job but its reporter's. Which others it stops is
 // worked out whenever they're looked at, so after the repair they go on as they were.
 import calls
-import server/backend { Now, User }
+import server/backend { Now, Tx, User }
 import ../share/town { Valve }
 import ./account { name_of }
 import ./fault { Deed, Fault }
-import ./jobs { Stamp }
 import ./job { Job, out_of_step }
+import ./jobs { Stamp }
+import ./notice_mail { queue_fault_notices }
 import ./state { admit, State, Viewer }
 
 pub data Report {
@@ -39,7 +40,14 @@ export query unrepaired(user: User, db: State) -> List<Report> {
 }
 
 // She sends this once she has wound the valve fully open again. Until then, it counts as shut.
-export mutation report(user: User, now: Now, edit db: State, number: Int, valve: Valve) {
+export mutation report(
+  user: User,
+  now: Now,
+  edit db: State,
+  edit tx: Tx,
+  number: Int,
+  valve: Valve,
+) {
   viewer = admit(user)
   job = db.job(viewer, number)
   viewer.check_may_report(job)
@@ -48,6 +56,7 @@ export mutation report(user: User, now: Now, edit db: State, number: Int, valve:
   reported = Job { ..job, stage: :closing, shut: job.shut.filter(other => other != valve) }
   db.save_job(viewer, now, number, reported, :reported_faulty(valve))
   db.mark_faulty(viewer, now, number, valve)
+  queue_fault_notices(db, edit tx, viewer, valve)
 }
 
 // This takes the fault's number, so that a stale screen can't clear a later report of that valve.

@@ -1,14 +1,16 @@
 import test_tabs { css }
-import server/scenarios { becomes_true, kill, start, wait }
+import server/scenarios { becomes_true, checkpoint, kill, start, wait }
 import ./account { signed_in }
 import ./crew {
   after_the_report, ask, plan_for, seen_by, signing, close, Crew, hour, mill_lane, refusal, reopen,
   report_faulty, shut_for, status,
 }
 import ./main { play }
+import ./notice_mail { mail_to }
 import ./overruns
 import ./people { id_of }
 import ./requests
+import ./reviews
 import ./street_page { read_and_press }
 import ./valves
 
@@ -192,5 +194,62 @@ test "a fault never stops more time" {
     crew.approve(1)
     shown = crew.tess.send(Server.jobs.detail(1)).summary
     expect shown.plan == plan_for(mill_lane, to: 12) and shown.status is :held_up
+  })
+}
+
+// ## Mail
+
+const v12_mail = "V12 has been reported faulty."
+
+test "a fault is mailed once to the control room, and once to a technician whose jobs it stops" {
+  play(() => {
+    crew = at_v12()
+    _ = crew.approved(crew.theo, [:v10, :v12, :v13], 14, 16)
+    _ = ask(crew.theo, [:v12], 33, 35)
+    _ = ask(crew.tess, [:v12], 36, 37)
+    wait(1m)
+    since = checkpoint()
+    crew.tess.send(Server.faults.report(1, :v12))
+    expect mail_to("cora", since) == [v12_mail]
+
+    kill()
+    start([])
+    crew.cora.send(Server.faults.mark_repaired(1))
+    for name in ["cora", "theo"] { expect mail_to(name, since) == [v12_mail] }
+    for name in ["tess", "sam", "lia", "finn"] { expect mail_to(name, since).is_empty() }
+  })
+}
+
+type Standing = waiting | approved | sent_back | withdrawn | lapsed | elsewhere
+
+test "a technician is mailed a fault only if her job could otherwise have gone ahead" {
+  play(() => {
+    (crew, standing) = (at_v12(), Standing.all[each(0..6)])
+    job = ask(crew.theo, if standing is :elsewhere { [:v19] } else { [:v12] }, 11, 12)
+    match standing {
+      :waiting => {}
+      :approved | :lapsed | :elsewhere => crew.approve(job)
+      :sent_back => crew.sam.send(Server.reviews.send_back(seen_by(crew.sam, job), "No."))
+      :withdrawn => crew.theo.send(Server.requests.withdraw(seen_by(crew.theo, job), ""))
+    }
+
+    wait(if standing is :lapsed { 3h } else { 1m })
+    since = checkpoint()
+    crew.tess.send(Server.faults.report(1, :v12))
+    expect mail_to("theo", since) == if standing is :waiting | :approved { [v12_mail] } else { [] }
+  })
+}
+
+test "a report is recorded once, and mailed, even if the server crashes or its disk fails" {
+  set_time_limit(5m)
+  play(() => {
+    (crew, reporting) = (at_v12(), Server.faults.report(1, :v12))
+    same_call = crew.tess.with_header("idempotency-key", "k1")
+    since = checkpoint()
+    _ = simulate(() => same_call.post_call(reporting))
+    same_call.send(reporting)
+    expect shut_for(crew, 1) == [:v9] and crew.cora.send(Server.faults.unrepaired()).size == 1
+    wait(1m)
+    expect mail_to("cora", since).has(v12_mail)
   })
 }

@@ -60,6 +60,11 @@ pub fn Job.refused_for(self, faulty: [Valve]) -> List<Valve> {
   @plan.valves.filter(valve => faulty.has(valve))
 }
 
+pub fn Job.is_stopped_by(self, faulty: Valve, now: Moment) -> Bool {
+  not @held_up_by([faulty], now).is_empty()
+    or (@is_in_review(now) and not @refused_for([faulty]).is_empty())
+}
+
 // The valves that count when its plan is checked for a clash.
 pub fn Job.needed_valves(self) -> List<Valve> {
   if @stage is :reopening { @shut } else { @plan.valves }

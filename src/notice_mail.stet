@@ -1,12 +1,14 @@
-// Mails the notices that notices.stet picks. Each has only a job's number and a link.
+// Mails the notices that notices.stet picks. Each has only a job's or a valve's number, and a link.
 import error
 import smtp
 import server/backend
 import server/jobs
 import server/mail
+import server/members
 import server/saved_state { Tx }
+import ../share/town { Valve }
 import ./mail_settings
-import ./state { database, Notice, State }
+import ./state { database, FaultNotice, Notice, State, Viewer }
 
 data Outbox {}
 
@@ -15,29 +17,55 @@ Outbox is jobs.Queue {
   Value = Notice
 }
 
+data FaultOutbox {}
+
+FaultOutbox is jobs.Queue {
+  name = "fault_notices"
+  Value = FaultNotice
+}
+
 pub fn add_to(edit router: backend.Router) {
   router.background(() => jobs.when_due(database, db => db.looks_due(), queue_notices))
   router.background(() => Outbox {}.run_calls(database, :one_peer, queued => send(queued.value)))
+  router.background(() => FaultOutbox {}.run_calls(database, :one_peer, it => send_fault(it.value)))
 }
 
 fn queue_notices(edit db: State, edit tx: Tx, number: Int) {
-  staff = tx.members.list().items.filter(member => not member.disabled)
-  for notice in db.take_notices(number, staff, tx.now) {
+  for notice in db.take_notices(number, enabled_staff(tx), tx.now) {
     Outbox {}.add(edit tx, notice.person_id, notice)
   }
 }
 
+pub fn queue_fault_notices(db: State, edit tx: Tx, reporter: Viewer, valve: Valve) {
+  for notice in db.fault_notices(reporter, valve, enabled_staff(tx), tx.now) {
+    FaultOutbox {}.add(edit tx, notice.person_id, notice)
+  }
+}
+
+fn enabled_staff(tx: Tx) -> List<members.Member> {
+  tx.members.list().items.filter(member => not member.disabled)
+}
+
 fn send(notice: Notice) {
-  member = database.members().get(notice.person_id) else return
+  link: Href = "{mail_settings.site_url()}/jobs/{notice.number}"
+  send_news(notice.person_id, "Job {notice.number} {notice.topic.news}", link)
+}
+
+fn send_fault(notice: FaultNotice) {
+  link: Href = "{mail_settings.site_url()}/"
+  send_news(notice.person_id, "{notice.valve.label()} has been reported faulty", link)
+}
+
+fn send_news(person_id: Str, news: Str, link: Href) {
+  member = database.members().get(person_id) else return
   address = smtp.Address.parse_international(member.name)
     else fail jobs.give_up(error.other("the address isn't valid"))
   mailer = mail_settings.mailer()
-  link: Href = "{mail_settings.site_url()}/jobs/{notice.number}"
   message = smtp.Mail {
     sender: smtp.Mailbox { name: "", address: mailer.sender },
     to: [smtp.Mailbox { name: "", address }],
-    subject: "Job {notice.number} {notice.topic.news}",
-    text: "Job {notice.number} {notice.topic.news}.\n\n{link}\n",
+    subject: news,
+    text: "{news}.\n\n{link}\n",
   }
 
   with mail.Transport = mailer.relay { jobs.require_sent(mail.try_send("", message)) }

@@ -90,3 +90,27 @@ fn State.should_hear(
       and viewer.id != @last_entry(viewer, number).person_id
   }
 }
+
+// ## Faults
+// Who hears of one is settled when it's reported, so there's nothing to watch.
+
+pub data FaultNotice { person_id: Text, valve: Valve }
+pub FaultNotice is Json { is_saved = true }
+
+// There's one for each person, however many of their jobs it stops.
+pub fn State.fault_notices(
+  self,
+  reporter: Viewer,
+  valve: Valve,
+  staff: [members.Member],
+  now: Moment,
+) -> List<FaultNotice> {
+  stopped = @jobs.all_by(it => it.open).values().filter(job => job.is_stopped_by(valve, now))
+  staff.filter_map(member => {
+    role = roles.with_rank(member.role)
+    if role is :newcomer or member.id == reporter.id { return none }
+    viewer = Viewer { id: member.id, role }
+    should_hear = viewer.may_repair() or stopped.any(job => viewer.is_crew_of(job))
+    if should_hear { FaultNotice { person_id: member.id, valve } } else { none }
+  })
+}
