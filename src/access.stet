@@ -112,6 +112,8 @@ pub fn State.unrepaired_faults(self, _viewer: Viewer) -> List<(Int, Fault)> {
   @faults.all_by(it => it.unrepaired).to_list()
 }
 
+pub fn State.all_faults(self, _viewer: Viewer) -> List<(Int, Fault)> { @faults.all().to_list() }
+
 // ## Acting on a job
 
 // To advance a job takes water away, or asks to. To wind it up only ever gives water back.

@@ -39,6 +39,11 @@ export query unrepaired(user: User, db: State) -> List<Report> {
   db.unrepaired_faults(viewer).map(((number, fault)) => Report(db, viewer, number, fault))
 }
 
+export query all(user: User, db: State) -> List<Report> {
+  viewer = admit(user)
+  db.all_faults(viewer).map(((number, fault)) => Report(db, viewer, number, fault))
+}
+
 // She sends this once she has wound the valve fully open again. Until then, it counts as shut.
 export mutation report(
   user: User,

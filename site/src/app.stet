@@ -4,6 +4,7 @@ import calls { CallError }
 import site
 import ./layout { Layout }
 import ./account_screen
+import ./faults_screen
 import ./home_screen
 import ./job_screen
 import ./people_screen

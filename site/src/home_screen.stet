@@ -4,8 +4,10 @@ import ../../share/footprint { places_on, property_count }
 import ../../share/supply { dry_streets }
 import ../../share/wording { doubt_warning, job_title, listed, properties, valve_names }
 import ../../src/account
+import ../../src/faults
 import ../../src/jobs { Summary, ToDo, Withdrawal }
 import ../../src/valves
+import ./faults_screen { FaultyValves }
 import ./history { with_note }
 import ./job_parts { StatusBadge }
 import ./layout { Shell }
@@ -17,6 +19,7 @@ view HomeScreen() at "/" in Shell {
   live open_jobs = await Server.jobs.open()
   live withdrawals = await Server.jobs.withdrawals()
   live doubts = await Server.valves.doubts()
+  live reports = await Server.faults.unrepaired()
   live shut = @open_jobs.flat_map(job => job.shut)
   live mine = @open_jobs.filter(job => job.to_do is not none)
   live rest = @open_jobs.filter(job => job.to_do is none and job.status is not :lapsed)
@@ -46,6 +49,7 @@ view HomeScreen() at "/" in Shell {
           jobs={@mine}
           empty="Nothing needs you just now."
         />
+        <FaultyValves reports={@reports}/>
         <JobList title="Other work" jobs={@rest} empty="Nothing else is planned or under way."/>
       </div>
       <div class="stack">
@@ -58,7 +62,7 @@ view HomeScreen() at "/" in Shell {
             <dd>"{places_on(dry).count(place => place.kind is :hydrant)}"</dd>
           </div>
         </dl>
-        <NetworkMap shut={@shut} is_live={true}/>
+        <NetworkMap shut={@shut} faulty={@reports.map(report => report.valve)} is_live={true}/>
       </div>
     </div>
   </main>

@@ -1,6 +1,7 @@
 // One job: who it cuts off, who has signed, and what has happened so far.
 import ../../share/supply { dry_streets }
 import ../../share/wording { job_title, valve_names }
+import ../../src/faults
 import ../../src/jobs { Detail }
 import ./approvals { Approvals }
 import ./footprint_summary { FootprintSummary }
@@ -16,6 +17,7 @@ import ./town_clock { period_text }
 view JobScreen(number: Int) at "/jobs/{number}" in Shell {
   live job = await Server.jobs.detail(number)
   live open_jobs = await Server.jobs.open()
+  live reports = await Server.faults.unrepaired()
 
   // A reviewer has to see the time that they would be signing for.
   live plan = if @job.summary.is_in_review { @job.summary.request.plan } else { @job.summary.plan }
@@ -52,6 +54,7 @@ view JobScreen(number: Int) at "/jobs/{number}" in Shell {
       </div>
       <NetworkMap
         shut={@job.summary.needed}
+        faulty={@reports.map(report => report.valve)}
         footprint={dry_streets(@plan.valves)}
         others={holds_to_show(@neighbors, @hidden)}
       />

@@ -34,6 +34,9 @@ pub view Shell(children: view()) in Layout {
         <a href="/jobs" aria-current={current_if("jobs")}>
           <Icon name={icons.calendar_clock}/>"Schedule"
         </a>
+        <a href="/faults" aria-current={current_if("faults")}>
+          <Icon name={icons.triangle_alert}/>"Faults"
+        </a>
         if @me.role is :technician {
           <a href="/request" aria-current={current_if("request")}>
             <Icon name={icons.circle_plus}/>"Request"

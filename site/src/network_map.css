@@ -35,6 +35,7 @@ text { text-anchor: middle; fill: var(--foreground) }
 .valve.shut .wheel { fill: #111; stroke: #f9a03f; stroke-width: 8 }
 .valve.shut.held .wheel { stroke: var(--alarm) }
 .valve.shut text, .valve.held text { fill: white }
+.fault-sign { fill: #ffd92e; stroke: #111; stroke-width: 5; stroke-linecap: round; stroke-linejoin: round }
 .target { fill: transparent; cursor: pointer; outline: none; -webkit-tap-highlight-color: transparent }
 .target:focus-visible { stroke: var(--ring); stroke-width: 5 }
 @media (hover: hover) { .target:hover { fill: color-mix(in srgb, var(--water) 15%, transparent) } }
@@ -44,3 +45,4 @@ figcaption { display: flex; flex-wrap: wrap; gap: .25rem .9rem; margin: 0; paddi
 .key::before { content: ""; box-sizing: border-box; width: .9rem; height: .9rem; border: 1.5px solid var(--edge); border-radius: 3px; background: var(--fill) }
 .key.shut::before { border: 3px solid #f9a03f; border-radius: 50%; background: #111 }
 .key.hydrant { --fill: #ffd92e; --edge: #3d3300 }
+.key.faulty::before { content: "!"; width: 1.1rem; height: 1rem; border: 0; background: #ffd92e; color: #111; font-weight: 800; line-height: 1.15rem; text-align: center; clip-path: polygon(50% 0, 100% 100%, 0 100%) }

@@ -18,6 +18,7 @@ table Shade | meaning: Str {
 // `footprint` is what `shut` cuts off, unless it's given.
 pub view NetworkMap(
   shut: [Valve],
+  faulty: [Valve],
   footprint: List<Street>? = none,
   others: List<Hold> = [],
   is_live: Bool = false,
@@ -48,6 +49,7 @@ pub view NetworkMap(
             valve={valve}
             is_shut={shut.has(valve)}
             is_others={@other_valves.has(valve)}
+            is_faulty={faulty.has(valve)}
             is_tappable={is_tappable}
             on.tap={on.tap(valve)}
           />
@@ -61,6 +63,7 @@ pub view NetworkMap(
       <span class="key shut">
         {if is_live { "Shut now" } else { "This job's valves" }}
       </span>
+      if not faulty.is_empty() { <span class="key faulty">"Faulty valve"</span> }
       <span class="key hydrant">"Hydrant"</span>
     </figcaption>
   </figure>
@@ -114,12 +117,25 @@ view PlaceDrawing(place: Place) {
 }
 
 // The unseen circle makes the target wide enough for a gloved finger.
-view ValveMark(valve: Valve, is_shut: Bool, is_others: Bool, is_tappable: Bool, on.tap) {
+view ValveMark(
+  valve: Valve,
+  is_shut: Bool,
+  is_others: Bool,
+  is_faulty: Bool,
+  is_tappable: Bool,
+  on.tap,
+) {
   (x, y) = valve_position(valve)
 
   <g class="valve" class.shut={is_shut} class.held={is_others} transform="translate({x} {y})">
     <circle class="wheel" r="28"/>
     <text y="7">{valve.label()}</text>
+    if is_faulty {
+      <g class="fault-sign" role="img" aria-label="{valve.label()} is faulty">
+        <path d="M0 -62 L24 -20 H-24 Z"/>
+        <path d="M0 -47 V-37 M0 -28 V-27.5"/>
+      </g>
+    }
     if is_tappable {
       <circle
         class="target"

@@ -4,7 +4,7 @@ import ../../share/footprint { desks_for }
 import ../../share/plan { Note, Period, Plan, Valves }
 import ../../share/supply { dry_streets }
 import ../../share/town { Valve }
-import ../../share/wording { properties }
+import ../../share/wording { fault_refusal, properties }
 import ../../src/jobs { Summary }
 import ../../src/requests { Request }
 import ./footprint_summary { FootprintSummary }
@@ -14,10 +14,14 @@ import ./sketch { Sketch }
 import ./time_picker { TimePicker }
 import ./town_clock { last_quarter_hour, period_text }
 
+// Why what's chosen can't be sent, in brief and in full.
+data Problem { title: Text, text: Text }
+
 // `earlier` is the request that's being changed, if there is one. `draft` is an encoded Sketch, and
 // is blank until something is chosen.
 pub view Planner(
   open_jobs: List<Summary>,
+  faulty: List<Valve>,
   earlier: Request? = none,
   edit draft: Text,
   on.send: (Plan, Note),
@@ -38,6 +42,16 @@ pub view Planner(
     none
   }
 
+  live chosen_faulty = @valves.filter(valve => faulty.has(valve))
+  live problem = if not @chosen_faulty.is_empty() {
+    some(Problem { title: "Has a faulty valve", text: fault_refusal(@chosen_faulty) })
+  } else {
+    @clash.map(clash => Problem {
+      title: "Clashes with other work",
+      text: "{clash.explanation()} Choose other valves or another time.",
+    })
+  }
+
   fn choose(valves: List<Valve>) { @draft = Sketch { ..@sketch, valves }.encoded() }
   fn move_to(period: Period) { @draft = Sketch { ..@sketch, period }.encoded() }
 
@@ -51,9 +65,10 @@ pub view Planner(
 
   <div class="beside-map">
     <div class="map-column">
-      <Selection valves={@valves} is_clashing={@clash is not none} on.clear={choose([])}/>
+      <Selection valves={@valves} problem={@problem} on.clear={choose([])}/>
       <NetworkMap
         shut={@valves}
+        faulty={faulty}
         others={holds_to_show(@neighbors, @hidden)}
         is_tappable={true}
         on.tap={toggle(value)}
@@ -75,9 +90,7 @@ pub view Planner(
         <TimePicker period={@period} on.pick={move_to(value)}/>
       </section>
       // This comes after the time's buttons, so that they don't move as it comes and goes.
-      if @clash is some(clash) {
-        <p class="alert danger">"{clash.explanation()} Choose other valves or another time."</p>
-      }
+      if @problem is some(problem) { <p class="alert danger">{problem.text}</p> }
       <OtherCrews plan={@plan} needed={@valves} neighbors={@neighbors} hidden={edit @hidden}/>
       // allow(unchecked-edit): A change is sent with the request as it was seen, including its note.
       <form on.submit={await send(form)}>
@@ -85,7 +98,7 @@ pub view Planner(
           "Note for the reviewers (optional)"
           <textarea name="note" value={earlier?.note else ""}></textarea>
         </label>
-        <button class="primary big" disabled={@plan is none or @clash is not none}>
+        <button class="primary big" disabled={@plan is none or @problem is not none}>
           "Send for approval"
         </button>
       </form>
@@ -103,15 +116,15 @@ fn first_sketch(earlier: Request?, now: Moment) -> Sketch {
 }
 
 // This keeps one height, so that the diagram below it doesn't move under a finger.
-view Selection(valves: [Valve], is_clashing: Bool, on.clear) {
+view Selection(valves: [Valve], problem: Problem?, on.clear) {
   <div class="selection">
     <p role="status">
       if valves.is_empty() {
         <strong>"Tap the valves to close"</strong>
         <small class="detail">"In the order that you'll close them"</small>
       } else {
-        if is_clashing {
-          <strong class="danger">"Clashes with other work"</strong>
+        if problem is some(found) {
+          <strong class="danger">{found.title}</strong>
         } else {
           <strong>"{properties(dry_streets(valves))} would go dry"</strong>
         }

@@ -1,6 +1,7 @@
 // Requesting a shutoff, and changing a request.
 import calls
 import router
+import ../../src/faults
 import ../../src/jobs
 import ../../src/requests
 import ./layout { Shell }
@@ -9,6 +10,7 @@ import ./planner { Planner }
 view RequestScreen(edit draft: Text = "") at "/request" in Shell {
   live refusal = await Server.requests.why_not()
   live open_jobs = await Server.jobs.open()
+  live reports = await Server.faults.unrepaired()
 
   <title>"Request a shutoff"</title>
   <main class="flow">
@@ -20,6 +22,7 @@ view RequestScreen(edit draft: Text = "") at "/request" in Shell {
         key={0}
         draft={edit @draft}
         open_jobs={@open_jobs}
+        faulty={@reports.map(report => report.valve)}
         on.send={
           number = await Server.requests.submit(value.0, value.1)
           router.replace("/jobs/{number}")  // so that Back doesn't offer to send it again
@@ -32,6 +35,7 @@ view RequestScreen(edit draft: Text = "") at "/request" in Shell {
 view ChangeScreen(number: Int, edit draft: Text = "") at "/jobs/{number}/change" in Shell {
   live job = await Server.jobs.detail(number)
   live open_jobs = await Server.jobs.open()
+  live reports = await Server.faults.unrepaired()
   live decision = calls.deciding_on(@job.summary.request)
 
   <title>"Change job {number}"</title>
@@ -49,6 +53,7 @@ view ChangeScreen(number: Int, edit draft: Text = "") at "/jobs/{number}/change"
         key={number}
         draft={edit @draft}
         open_jobs={@open_jobs}
+        faulty={@reports.map(report => report.valve)}
         earlier={@job.summary.request}
         on.send={
           await Server.requests.change(@decision.seen, value.0, value.1)
