@@ -19,3 +19,5 @@ pub type Event =
   | seen_open(valve: Valve, witness: Witness)
   | finished(Finding)
   | reported_faulty(Valve)
+  | asked_to_widen(Plan)
+  | took_back_widening

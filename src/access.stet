@@ -26,7 +26,7 @@ pub fn State.request_refusal(self, viewer: Viewer) -> Text? {
   none
 }
 
-// A change and more time are requests too.
+// A change, more time and a widening are requests too.
 pub fn State.check_may_request(self, viewer: Viewer) {
   if @request_refusal(viewer) is some(reason) { fail calls.forbidden(reason) }
 }
@@ -67,7 +67,7 @@ pub fn State.holds(self, _viewer: Viewer, now: Moment) -> List<Hold> {
 
 // What would go wrong if the job's plan were approved.
 pub fn State.clash(self, _viewer: Viewer, number: Int, job: Job, now: Moment) -> Clash? {
-  clash_for(job.plan, job.needed_valves(), @holds_besides(number, now), now)
+  clash_for(job.plan, job.needed_valves(job.plan), @holds_besides(number, now), now)
 }
 
 // What would go wrong if all of a plan's valves were closed beside the jobs that have valves shut.

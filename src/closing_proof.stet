@@ -25,15 +25,18 @@ spec fn either(some_valves: [Valve], other_valves: [Valve]) -> [Valve] {
   Valve.all.filter(valve => some_valves.has(valve) or other_valves.has(valve))
 }
 
-// A job keeps its footprint while it has valves shut, and only closes another if that's safe.
+// A job keeps all of its footprint while it has valves shut, and only closes another if that's
+// safe.
 spec fn is_safe_to_save(jobs: Jobs, number: Int, job: Job) -> Bool {
   if job.shut.is_empty() { return true }
   was = jobs.row(number) else return false
   permit = was.permit else return false
   job.permit is some(kept)
-    and kept.valves == permit.valves
-    and ((every valve in job.shut { was.shut.has(valve) })
-      or is_safe_to_close(jobs, number, permit.valves))
+    and if every valve in job.shut { was.shut.has(valve) } {
+      kept.valves == permit.valves or job_rules.cuts_off_as_much(kept.valves, permit.valves)
+    } else {
+      kept.valves == permit.valves and is_safe_to_close(jobs, number, permit.valves)
+    }
 }
 
 proof fn saving_is_safe(before: Jobs, after: Jobs, number: Int, job: Job) {
@@ -79,11 +82,12 @@ proof fn saving_leaves_water(before: Jobs, after: Jobs, number: Int, job: Job, s
     }
   }
 
-  if shut.first_where(valve => not was_shut.has(valve)) is some(added) {
-    prove job.shut.has(added) and not is_dry(street, job.plan.valves)
+  if shut.first_where(valve => not was_shut.has(valve)) is some(added)
+      and job.permit is some(permit) {
+    prove job.shut.has(added) and not is_dry(street, permit.valves)
     prove is_unaware(before, number, street) and not has_shut(before, number, added)
-    prove is_safe_to_close(before, number, job.plan.valves)
-    closing_more_never_helps(shut, either(job.plan.valves, was_shut))
+    prove is_safe_to_close(before, number, permit.valves)
+    closing_more_never_helps(shut, either(permit.valves, was_shut))
   } else {
     closing_more_never_helps(shut, was_shut)
   }

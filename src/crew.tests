@@ -54,6 +54,7 @@ pub fn plan_for(valves: [Valve], from: Int = 9, to: Int = 11) -> Plan {
 pub const mill_lane: List<Valve> = [:v9, :v12, :v14]
 pub const tannery_row: List<Valve> = [:v11, :v13, :v15]
 pub const school_lane: List<Valve> = [:v4, :v7, :v9]
+pub const around_v12: List<Valve> = [:v9, :v10, :v13, :v14]  // Mill Lane and High Street
 
 // Requests a shutoff, and returns its number.
 pub fn ask(person: TestClient, valves: [Valve], from: Int = 9, to: Int = 11) -> Int {

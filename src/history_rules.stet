@@ -4,7 +4,7 @@ import ../share/event { Event }
 import ../share/footprint { desks_for }
 import ../share/town { Valve }
 import ./job { Job, Signature }
-import ./job_rules { Actor, speaks_for }
+import ./job_rules { Actor, speaks_for, wants_other_valves }
 
 // Whether the event is all that happened to the job, which is none before it's requested.
 pub fn tells_the_change(event: Event, earlier: Job?, job: Job, actor: Actor) -> Bool {
@@ -33,16 +33,26 @@ pub fn tells_the_change(event: Event, earlier: Job?, job: Job, actor: Actor) -> 
       and was.shut.last() == valve
       and job == Job { ..was, stage: :closing, shut: was.shut.filter(it => it != valve) }
     :asked_for_time(until) => was.permit is some(permit)
-      and job.plan.valves == permit.valves
+      and job.plan.valves == (if is_widening(was, actor) { was.plan.valves } else { permit.valves })
       and job.plan.period.start == permit.period.start
       and job.plan.period.end == until
-      and job == Job { ..was, plan: job.plan, signatures: [], objection: none }
+      and job
+        == Job { ..was, plan: job.plan, signatures: [], objection: none, is_taken_back: false }
+    :asked_to_widen(plan) => was.stage is :closing
+      and actor.now < plan.period.end
+      and job == Job { ..was, plan, signatures: [], objection: none, is_taken_back: false }
+    :took_back_widening => is_widening(was, actor)
+      and job == Job { ..was, signatures: [], is_taken_back: true }
     :began_reopening => was.stage is not :reopening and job == Job { ..was, stage: :reopening }
     :reopened(valve) | :seen_open(valve, _) => was.shut.has(valve)
       and job == Job { ..was, stage: :reopening, shut: was.shut.filter(it => it != valve) }
     :finished(finding) => was.stage is not :planning
       and job == Job { ..was, stage: :finished(finding) }
   }
+}
+
+fn is_widening(job: Job, actor: Actor) -> Bool {
+  wants_other_valves(job) and actor.now < job.plan.period.end
 }
 
 fn is_signing(was: Job, job: Job, signature: Signature) -> Bool {
@@ -61,7 +71,8 @@ pub fn opens_only_what_was_seen(event: Event, was: Job, job: Job, actor: Actor) 
 
 pub fn asks_for_no_faulty_valve(event: Event, faulty: [Valve]) -> Bool {
   match event {
-    :requested(plan, _) | :changed(plan, _) => plan.valves.all(valve => not faulty.has(valve))
+    :requested(plan, _) | :changed(plan, _) | :asked_to_widen(plan) =>
+      plan.valves.all(valve => not faulty.has(valve))
     else => true
   }
 }
@@ -70,9 +81,10 @@ pub fn asks_for_no_faulty_valve(event: Event, faulty: [Valve]) -> Bool {
 pub fn is_theirs_to_do(event: Event, job: Job, actor: Actor, supervisor_id: Text?) -> Bool {
   is_own = actor.id == job.technician_id
   match event {
-    :requested(_, _) | :changed(_, _) | :asked_for_time(_) =>
+    :requested(_, _) | :changed(_, _) | :asked_for_time(_) | :asked_to_widen(_) =>
       is_own and actor.role is :technician and supervisor_id is not none
-    :noted(_) | :began_closing(_) | :closed(_) => is_own and actor.role is :technician
+    :noted(_) | :began_closing(_) | :closed(_) | :took_back_widening =>
+      is_own and actor.role is :technician
     :reported_faulty(_) => is_own and actor.role is not :newcomer
     :signed(desk) | :sent_back(desk, _) => not is_own
       and speaks_for(desk, actor.role, supervisor_id == actor.id)

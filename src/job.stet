@@ -19,7 +19,8 @@ pub type Stage =
   | finished(Finding)
   | withdrawn
 
-// `plan` and `permit` only differ once more time has been asked for.
+// `plan` and `permit` only differ once more time or a widening has been asked for. If that isn't
+// approved, `plan` stays as the last thing that was asked for, and the permit goes on.
 pub data Job {
   technician_id: Text,
   plan: Plan,  // what's being asked for
@@ -30,6 +31,7 @@ pub data Job {
   permit_signatures: List<Signature> = [],
   stage: Stage = :planning,
   shut: List<Valve> = [],
+  is_taken_back: Bool = false,  // whether `plan` is a widening that she no longer wants
 }
 
 pub const has_ended = "This job has ended."
@@ -46,6 +48,33 @@ pub fn Job.is_overrunning(self, now: Moment) -> Bool {
 
 // Nothing may be shut yet, if its first valve was reported faulty.
 pub fn Job.is_at_work(self) -> Bool { not @shut.is_empty() or @stage is :closing }
+
+pub fn Job.asking_for(self, plan: Plan) -> Job {
+  Job { ..self, plan, signatures: [], objection: none, is_taken_back: false }
+}
+
+// Whether the last thing that was asked for was a widening, and it hasn't been approved.
+pub fn Job.asked_to_widen(self) -> Bool {
+  @permit is some(permit) and permit.valves != @plan.valves
+}
+
+pub fn Job.awaits_widening(self, now: Moment) -> Bool {
+  @asked_to_widen()
+    and @stage is :turning | :closing
+    and @objection is none
+    and not @is_taken_back
+    and now < @plan.period.end
+}
+
+pub fn Job.why_not_widen(self) -> Text? {
+  match @stage {
+    :planning => "The work hasn't begun. Change the request instead."
+    :turning => "First confirm the valve that you're closing, or report that it won't shut."
+    :closing => none
+    :reopening => "Its reopening has begun, so this job can't be widened."
+    :finished(_) | :withdrawn => has_ended
+  }
+}
 
 // The faulty valves on its permit, unless it's past closing any.
 pub fn Job.held_up_by(self, faulty: [Valve], now: Moment) -> List<Valve> {
@@ -65,9 +94,9 @@ pub fn Job.is_stopped_by(self, faulty: Valve, now: Moment) -> Bool {
     or (@is_in_review(now) and not @refused_for([faulty]).is_empty())
 }
 
-// The valves that count when its plan is checked for a clash.
-pub fn Job.needed_valves(self) -> List<Valve> {
-  if @stage is :reopening { @shut } else { @plan.valves }
+// The valves that count when its plan, or its permit, is checked for a clash.
+pub fn Job.needed_valves(self, plan: Plan) -> List<Valve> {
+  if @stage is :reopening { @shut } else { plan.valves }
 }
 
 fn Job.is_signed_by(self, desk: Desk) -> Bool {
@@ -94,6 +123,7 @@ pub fn Job.why_not_in_review(self, now: Moment) -> Text? {
   if @objection is not none { return "This request has been sent back to its technician." }
   if @is_signed_by(:control) { return "This request has already been approved." }
   if @plan.period.end <= now { return "The time that was asked for has passed." }
+  if @asked_to_widen() and not @awaits_widening(now) { return "This widening has been dropped." }
   none
 }
 

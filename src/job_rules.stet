@@ -2,8 +2,10 @@
 // They share no helpers with the mutations, apart from the model of the network, so that one slip
 // can't loosen both.
 import ../share/footprint { Desk, desks_for }
+import ../share/plan { Plan }
 import ../share/role { Role }
-import ../share/town { Valve }
+import ../share/supply { is_dry }
+import ../share/town { Street, Valve }
 import ./job { Job, Signature }
 
 // Who is making a change, and when.
@@ -28,7 +30,7 @@ pub table speaks_for(desk: Desk, role: Role, is_their_supervisor: Bool) -> Bool 
   _           | _           | _    => false
 }
 
-// A job that's under way keeps its old permit while it asks for more time.
+// A job that's under way keeps its old permit while it asks for more time or a widening.
 pub fn change_needs_new_signatures(was: Job, job: Job) -> Bool {
   job.plan == was.plan
     or (job.signatures.is_empty()
@@ -70,6 +72,19 @@ pub fn is_held_up_by_faults(was: Job, job: Job, faulty: [Valve]) -> Bool {
     or (was.permit is some(permit) and permit.valves.all(valve => not faulty.has(valve)))
 }
 
+pub fn closes_nothing_while_widening(was: Job, job: Job) -> Bool {
+  not wants_other_valves(was) or job.shut.all(valve => was.shut.has(valve))
+}
+
+// Whether a widening has been asked for, and nothing but the time could have ended it.
+pub fn wants_other_valves(job: Job) -> Bool {
+  job.permit is some(permit)
+    and permit.valves != job.plan.valves
+    and job.objection is none
+    and not job.is_taken_back
+    and job.stage is :turning | :closing
+}
+
 // A signature for more time may cover one, since that approves no new valve.
 pub fn signs_for_no_faulty_valve(was: Job, job: Job, faulty: [Valve]) -> Bool {
   job.signatures.all(signature => was.signatures.has(signature))
@@ -105,9 +120,22 @@ pub fn ends_with_all_open(_was: Job, job: Job) -> Bool {
 // Other jobs only keep clear of a shut valve if it's on the permit of a job that hasn't ended.
 pub fn keeps_to_its_permit(job: Job) -> Bool {
   permit = job.permit else return job.shut.is_empty()
-  permit.valves == job.plan.valves
+  (permit.valves == job.plan.valves or is_a_widening(job, permit))
     and job.shut.all(valve => permit.valves.has(valve))
     and (job.shut.is_empty() or job.stage is :turning | :closing | :reopening)
+}
+
+// Were it approved, the job would keep every valve that it has shut, and all of its footprint.
+fn is_a_widening(job: Job, permit: Plan) -> Bool {
+  job.stage is not :planning
+    and job.plan.period.start == permit.period.start
+    and job.plan.period.end >= permit.period.end
+    and cuts_off_as_much(job.plan.valves, permit.valves)
+    and (not wants_other_valves(job) or job.shut.all(valve => job.plan.valves.has(valve)))
+}
+
+pub fn cuts_off_as_much(valves: [Valve], earlier: [Valve]) -> Bool {
+  Street.all.all(street => is_dry(street, valves) or not is_dry(street, earlier))
 }
 
 pub fn is_properly_signed(job: Job) -> Bool {

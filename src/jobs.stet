@@ -90,22 +90,26 @@ export query recent(user: User, now: Now, db: State) -> List<Summary> {
 }
 
 export query detail(user: User, now: Now, db: State, number: Int) -> Detail {
-  // The page credits the permit's signers, except while more time is being asked for.
+  // The page credits the permit's signers, except while more time or a widening is in review.
   claim if succeeds and db.saved_job(number) is some(saved) {
-    if saved.permit is none or saved.is_in_review(now) {
-      shows_signers(result.approvals, db, saved.plan, saved.signatures)
+    if saved.permit is some(permit) and not saved.is_in_review(now) {
+      shows_signers(result.approvals, db, permit, saved.permit_signatures)
     } else {
-      shows_signers(result.approvals, db, saved.plan, saved.permit_signatures)
+      shows_signers(result.approvals, db, saved.plan, saved.signatures)
     }
   }
 
   viewer = admit(user)
   job = db.job(viewer, number)
-  is_settled = job.permit is not none and not job.is_in_review(now)
-  signatures = if is_settled { job.permit_signatures } else { job.signatures }
+  (plan, signatures) = if job.permit is some(permit) and not job.is_in_review(now) {
+    (permit, job.permit_signatures)
+  } else {
+    (job.plan, job.signatures)
+  }
+
   Detail {
     summary: summarize(db, viewer, number, job, Network(db, viewer, now), now),
-    approvals: desks_for(job.plan.valves).map(desk => approval(db, signatures, desk)),
+    approvals: desks_for(plan.valves).map(desk => approval(db, signatures, desk)),
     objection: job.objection.map(
       it => "{name_of(db, it.person_id)} ({it.desk.title}): {it.reason}"
     ),
@@ -171,7 +175,9 @@ fn summarize(
     request: Request(number, job),
     plan: job.permit else job.plan,
     shut: job.shut,
-    needed: job.needed_valves(),
+    needed: job.needed_valves(
+      if job.is_in_review(now) { job.plan } else { job.permit else job.plan }
+    ),
     technician: name_of(db, job.technician_id),
     status,
     finding: if job.stage is :finished(finding) { finding } else { none },
@@ -204,7 +210,7 @@ fn current_clash(
 ) -> Clash? {
   if job.is_in_review(now) {
     others = holds.filter(hold => hold.number != number and hold.overlaps(job.plan.period))
-    return clash_for(job.plan, job.needed_valves(), others, now)
+    return clash_for(job.plan, job.needed_valves(job.plan), others, now)
   }
 
   permit = try job.permit

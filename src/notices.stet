@@ -80,11 +80,12 @@ fn State.should_hear(
 ) -> Bool {
   (desk, is_own) = (@desk_of(viewer, job), viewer.is_crew_of(job))
   has_signed = job.permit_signatures.any(signature => signature.person_id == viewer.id)
+  is_needed = desk is some(own) and job.permit is some(permit) and desks_for(permit.valves).has(own)
   match topic {
     :review => desk is some(theirs) and job.waiting_for(now).has(theirs)
     :approved => is_own and job.permit == job.plan
     :sent_back => is_own and job.objection is not none
-    :overrun => (is_own or has_signed or desk is not none) and job.is_overrunning(now)
+    :overrun => (is_own or has_signed or is_needed) and job.is_overrunning(now)
     :withdrawn => job.stage is :withdrawn
       and (viewer.id == job.technician_id or job.signatures.any(it => it.person_id == viewer.id))
       and viewer.id != @last_entry(viewer, number).person_id

@@ -6,10 +6,11 @@ import calls
 import server/backend { Now, User }
 import ../share/plan { longest_shutoff, Period, Plan }
 import ./job { Job }
-import ./requests { obstacle, refuse_if }
+import ./requests { refuse_if }
 import ./state { admit, State }
 
-// More time is a change of time, so everyone signs again. The old permit stands meanwhile.
+// More time is a change of time, so everyone signs again. The old permit stands meanwhile. If a
+// widening is waiting, this moves its end. A faulty valve never stops it.
 export mutation ask_for_time(user: User, now: Now, edit db: State, number: Int, until: Moment) {
   viewer = admit(user)
   job = db.job_to(viewer, :advance, number)
@@ -17,8 +18,8 @@ export mutation ask_for_time(user: User, now: Now, edit db: State, number: Int, 
   if plan == job.plan and job.objection is none { return }
 
   db.check_may_request(viewer)
-  asking = Job { ..job, plan, signatures: [], objection: none }
-  refuse_if(obstacle(db, viewer, number, asking, now))
+  asking = job.asking_for(plan)
+  refuse_if(db.clash(viewer, number, asking, now).map(clash => clash.explanation()))
   db.save_job(viewer, now, number, asking, :asked_for_time(until))
 }
 
@@ -32,18 +33,26 @@ fn extended(job: Job, until: Moment, now: Moment) -> Plan {
     fail calls.invalid("That would give you no more time.")
   }
 
+  valves = if job.awaits_widening(now) { job.plan.valves } else { permit.valves }
+  Plan { valves, period: period_until(permit, until) }
+}
+
+pub fn period_until(permit: Plan, until: Moment) -> Period {
+  require permit.period.end <= until
+
   if until - permit.period.start > longest_shutoff {
     fail calls.invalid("A shutoff can't last more than 24 hours.")
   }
 
-  Plan { ..permit, period: Period { start: permit.period.start, end: until } }
+  Period { start: permit.period.start, end: until }
 }
 
 // The ends that the screen in the street offers. They go in steps of half an hour from the approved
-// end, so that they seldom change under a finger.
+// end, or a waiting widening's, so that they seldom change under a finger.
 pub fn later_ends(job: Job, now: Moment) -> List<Moment> {
-  period = job.permit?.period else return []
+  permit = job.permit else return []
   if not job.is_at_work() { return [] }
+  period = if job.awaits_widening(now) { job.plan.period } else { permit.period }
   base = period.end + 30m * max(0, (now - period.end).ms().ceil_div(30m.ms()))
   [base + 30m, base + 1h, base + 2h].filter(end => end - period.start <= longest_shutoff)
 }

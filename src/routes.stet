@@ -13,6 +13,7 @@ import ./reset
 import ./reviews
 import ./state { database }
 import ./valves
+import ./widenings
 
 // To keep one user from filling the server, add `calls_per_tenant` (`stet doc OVERLOAD`).
 pub fn config() -> http.Config {
@@ -32,6 +33,7 @@ pub fn add(edit router: backend.Router) {
   reset.add_routes(edit router)
   reviews.add_routes(edit router)
   valves.add_routes(edit router)
+  widenings.add_routes(edit router)
   backend.add_sign_out(edit router, database)
   notice_mail.add_to(edit router)
   router.background(() => account_mail.send_codes(database))

@@ -14,6 +14,7 @@ import ./people { invited }
 import ./requests { Request }
 import ./reviews
 import ./valves
+import ./widenings
 
 // Colleagues share every job, so what this looks for is a route that lets in an outsider, or that
 // lets anyone but an admin manage people. It finds each export by itself.
@@ -71,6 +72,8 @@ fn guess_at_job(outsider: TestClient) {
     Server.overruns.ask_for_time(1, hour(12)),
     Server.faults.report(1, :v19),
     Server.faults.mark_repaired(1),
+    Server.widenings.ask(1, [:v19, :v17], hour(12)),
+    Server.widenings.take_back(1),
   ]
   for call in guesses { _ = outsider.post_call(call) }
 }
@@ -115,6 +118,8 @@ fn work_a_job(requester: TestClient, supervisor: TestClient, control: TestClient
   report_faulty(requester, job, :v3)
   control.send(Server.faults.mark_repaired(control.send(Server.faults.unrepaired())[0].number))
   close(requester, job, [:v3, :v5])
+  requester.send(Server.widenings.ask(job, [:v3, :v5, :v8], hour(12)))
+  requester.send(Server.widenings.take_back(job))
   requester.send(Server.overruns.ask_for_time(job, hour(12)))
   requester.send(Server.valves.begin_reopening(job))
   reopen(requester, job, [:v3])

@@ -93,6 +93,12 @@ fn valve_rules(before: State, after: State, edit tx: saved_state.Tx) {
   if not tx.skips_proof {
     proved require if before.is_valid() { is_held }
   }
+
+  is_waiting = every_change(before, after, job_rules.closes_nothing_while_widening)
+  tx.guard_rule("a job closes nothing while its widening waits", is_waiting)
+  if not tx.skips_proof {
+    proved require if before.is_valid() { is_waiting }
+  }
 }
 
 fn entry_rules(before: State, after: State, edit tx: saved_state.Tx) {

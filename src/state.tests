@@ -2,7 +2,7 @@
 // would notice if a rule were weakened or removed.
 import ../share/footprint { Desk }
 import ../share/town { Valve }
-import ./crew { hour, mill_lane, plan_for, school_lane, tannery_row }
+import ./crew { around_v12, hour, mill_lane, plan_for, school_lane, tannery_row }
 import ./job { Objection, Signature }
 
 table role_of(person_id: Str) -> Role {
@@ -391,6 +391,42 @@ test "a faulty valve isn't asked for or signed for, but for more time" {
   }) == broken
 }
 
+// ## Widening
+
+fn widening() -> Job {
+  Job { ..working([:v9]), plan: plan_for(around_v12), signatures: [] }
+}
+
+test "only its technician widens a job, between closures, and takes that back" {
+  asking = Event.asked_to_widen(widening().plan)
+  expect broken_by("tess", working([:v9]), widening(), event: asking) == ""
+  expect broken_by("cora", working([:v9]), widening(), event: asking)
+    .contains("only its technician")
+  expect broken_by("tess", turning([:v9]), Job { ..widening(), stage: :turning }, event: asking)
+    .contains("just what happened")
+
+  dropped = Job { ..widening(), is_taken_back: true }
+  expect broken_by("tess", widening(), dropped, event: :took_back_widening) == ""
+  expect broken_by("cora", widening(), dropped, event: :took_back_widening).contains("role allows")
+}
+
+test "a job closes nothing while its widening waits, and no added valve if that's dropped" {
+  dropped = Job { ..widening(), is_taken_back: true }
+  (was, valve, broken) = each(
+    (widening(), Valve.v14, "a job closes nothing while its widening waits"),
+    (dropped, Valve.v14, ""),
+    (dropped, Valve.v10, "only approved valves are closed, in the approved time"),
+  )
+  job = Job { ..was, stage: :turning, shut: [:v9, valve] }
+  expect broken_by("tess", was, job, event: :began_closing(valve)) == broken
+}
+
+test "a widening isn't approved by just the desks that the old footprint needed" {
+  was = Job { ..widening(), signatures: supervised().signatures }
+  job = Job { ..was, signatures: approved().signatures, permit: was.plan }
+  expect broken_by("cora", was, job, event: :signed(:control)).contains("every desk")
+}
+
 // ## The rows that a release would start on
 
 fn would_start_on(jobs: [Job]) -> Bool {
@@ -408,6 +444,17 @@ test "a start refuses a job that has strayed from its permit" {
     Job { ..working([:v9]), plan: plan_for([:v9]) },
   )
   expect not would_start_on([requested(), strayed])
+}
+
+test "a start refuses a widening that would lose a shut valve, a street or some time" {
+  expect would_start_on([widening()])
+  plan = each(
+    plan_for([:v4, :v7, :v10, :v13, :v14]),
+    plan_for([:v9, :v14]),
+    plan_for(around_v12, to: 10),
+    plan_for(around_v12, from: 10),
+  )
+  expect not would_start_on([Job { ..widening(), plan }])
 }
 
 test "a start refuses a permit that isn't properly signed" {

@@ -150,6 +150,7 @@ fn closing_refusal(db: State, viewer: Viewer, number: Int, job: Job, now: Moment
 
   if now < permit.period.start { return "The approved time hasn't begun." }
   if not viewer.may(:advance, job) { return "Only this job's technician can close its valves." }
+  if job.awaits_widening(now) { return "Close nothing while your widening is waiting." }
 
   clash = try db.clash_on_the_ground(viewer, number, permit, now)
   "Another crew still has valves shut. {clash.explanation()}"

@@ -30,6 +30,8 @@ fn describe(event: Event) -> Text {
     :reported_faulty(valve) =>
       "reported that {valve.label()} won't shut, and confirmed it fully open"
     :asked_for_time(until) => "asked for more time, until {day_and_clock(until)}"
+    :asked_to_widen(plan) => "asked to widen the job, to {plan_text(plan)}"
+    :took_back_widening => "took the widening back"
     :began_reopening => "called for the valves to be reopened"
     :reopened(valve) => "confirmed {valve.label()} open"
     :seen_open(valve, witness) => "recorded {valve.label()} open, as seen by {witness}"
