@@ -9,7 +9,7 @@ import ../../src/jobs { Summary, ToDo, Withdrawal }
 import ../../src/valves
 import ./faults_screen { FaultyValves }
 import ./history { with_note }
-import ./job_parts { StatusBadge }
+import ./job_parts { is_for_widening, StatusBadge }
 import ./layout { Shell }
 import ./network_map { NetworkMap }
 import ./town_clock { day_and_clock, period_text }
@@ -102,12 +102,16 @@ view JobCard(job: Summary) {
       if not job.waiting_for.is_empty() {
         subject = if job.request.plan == job.plan {
           "Waiting for"
+        } else if is_for_widening(job) {
+          "A widening is waiting for"
         } else {
           "More time is waiting for"
         }
         <small class="detail">
           "{subject} {listed(job.waiting_for.map(desk => desk.title.lower_ascii()))}"
         </small>
+      } else if job.is_in_review and is_for_widening(job) {
+        <small class="detail">"A widening is refused"</small>
       }
     </p>
     if job.to_do is some(to_do) { <ToDoLink number={number} to_do={to_do}/> }

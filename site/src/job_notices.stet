@@ -1,6 +1,8 @@
 // What needs attention about a job, at the top of its screen.
-import ../../share/wording { fault_hold_up, fault_refusal, valve_names }
-import ../../src/jobs { Detail }
+import ../../share/supply { dry_streets }
+import ../../share/wording { fault_hold_up, fault_refusal, street_names, valve_names }
+import ../../src/jobs { Detail, Summary }
+import ./job_parts { is_for_widening }
 import ./town_clock { day_and_clock }
 
 pub view Notices(job: Detail) {
@@ -23,7 +25,9 @@ pub view Notices(job: Detail) {
   if not @summary.held_up_by.is_empty() {
     <p class="alert warning">{fault_hold_up(@summary.held_up_by)}</p>
   }
-  if @summary.is_in_review and @summary.request.plan != @summary.plan {
+  if @summary.is_in_review and is_for_widening(@summary) {
+    <WideningNotice job={@summary}/>
+  } else if @summary.is_in_review and @summary.request.plan != @summary.plan {
     until = day_and_clock(@summary.request.plan.period.end)
     <p class="alert primary">
       "{@summary.technician} asks for more time, until {until}. Everyone has to sign again."
@@ -42,7 +46,34 @@ pub view Notices(job: Detail) {
     }
   }
   if job.objection is some(objection) {
-    verb = if @summary.status is :sent_back { "Sent back" } else { "More time was declined" }
+    verb = if @summary.status is :sent_back {
+      "Sent back"
+    } else if is_for_widening(@summary) {
+      "The widening was sent back"
+    } else {
+      "More time was declined"
+    }
     <p class="alert warning">"{verb} by {objection}"</p>
   }
+}
+
+view WideningNotice(job: Summary) {
+  (approved, wanted) = (job.plan.valves, job.request.plan.valves)
+  added = wanted.filter(valve => not approved.has(valve))
+  dropped = approved.filter(valve => not wanted.has(valve))
+  streets = dry_streets(wanted).filter(street => not dry_streets(approved).has(street))
+  until = day_and_clock(job.request.plan.period.end)
+
+  <div class="alert primary">
+    <div class="widening">
+      <span>
+        "{job.technician} asks to widen this job, until {until}. Everyone has to sign again."
+      </span>
+      <strong>"New valves: {if added.is_empty() { "none" } else { valve_names(added) }}"</strong>
+      <strong>
+        "New streets: {if streets.is_empty() { "none" } else { street_names(streets) }}"
+      </strong>
+      if not dropped.is_empty() { <span>"No longer needed: {valve_names(dropped)}"</span> }
+    </div>
+  </div>
 }

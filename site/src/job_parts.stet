@@ -1,5 +1,13 @@
-// Small views of a job that several screens use.
+// What several screens need to show a job.
 import ../../share/status { Status }
+import ../../src/jobs { Summary }
+
+// Whether its request is for other valves than those that are approved.
+pub fn is_for_widening(job: Summary) -> Bool { job.request.plan.valves != job.plan.valves }
+
+pub fn may_be_approved(job: Summary) -> Bool {
+  job.is_in_review and job.clash is none and job.refused_for.is_empty()
+}
 
 pub view StatusBadge(status: Status) {
   <span class="badge job-status {status.tone}">{status.label}</span>

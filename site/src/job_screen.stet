@@ -1,8 +1,9 @@
 // One job: who it cuts off, who has signed, and what has happened so far.
 import ../../share/supply { dry_streets }
+import ../../share/town { Valve }
 import ../../share/wording { job_title, valve_names }
 import ../../src/faults
-import ../../src/jobs { Detail }
+import ../../src/jobs
 import ./approvals { Approvals }
 import ./footprint_summary { FootprintSummary }
 import ./history { History }
@@ -19,7 +20,7 @@ view JobScreen(number: Int) at "/jobs/{number}" in Shell {
   live open_jobs = await Server.jobs.open()
   live reports = await Server.faults.unrepaired()
 
-  // A reviewer has to see the time that they would be signing for.
+  // A reviewer has to see the valves and the time that they would be signing for.
   live plan = if @job.summary.is_in_review { @job.summary.request.plan } else { @job.summary.plan }
   live is_ended = @job.summary.status is :finished | :withdrawn
   live neighbors = if @is_ended { [] } else { neighbors_of(number, @plan.period, @open_jobs) }
@@ -40,7 +41,7 @@ view JobScreen(number: Int) at "/jobs/{number}" in Shell {
         if @job.may_work {
           <a class="button primary big" href="/jobs/{number}/valves">"Go to the valves"</a>
         }
-        <Footprint job={@job}/>
+        <Footprint valves={@plan.valves} note={@job.summary.request.note}/>
         if not @is_ended {
           <OtherCrews
             plan={@plan}
@@ -63,12 +64,10 @@ view JobScreen(number: Int) at "/jobs/{number}" in Shell {
   </main>
 }
 
-view Footprint(job: Detail) {
-  request = job.summary.request
-
+view Footprint(valves: [Valve], note: Str) {
   <section class="card stack">
-    <h2>"Closing {valve_names(request.plan.valves)} cuts off"</h2>
-    <FootprintSummary dry={dry_streets(request.plan.valves)}/>
-    if not request.note.is_blank() { <blockquote>{request.note}</blockquote> }
+    <h2>"Closing {valve_names(valves)} cuts off"</h2>
+    <FootprintSummary dry={dry_streets(valves)}/>
+    if not note.is_blank() { <blockquote>{note}</blockquote> }
   </section>
 }

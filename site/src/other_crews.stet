@@ -4,7 +4,7 @@ import ../../share/plan { Period, Plan }
 import ../../share/town { Valve }
 import ../../share/wording { job_title, valve_names }
 import ../../src/jobs { Summary }
-import ./job_parts { StatusBadge }
+import ./job_parts { is_for_widening, may_be_approved, StatusBadge }
 import ./town_clock { period_text }
 
 // Another job, with the valves that it holds, or that it would if it were approved.
@@ -19,9 +19,16 @@ pub fn neighbors_of(number: Int?, period: Period, open_jobs: [Summary]) -> List<
 
 fn overlapping_hold(job: Summary, period: Period) -> Hold? {
   if job.hold is some(held) and held.overlaps(period) { return held }
-  wanted = Hold.of(job.request.number, job.request.plan, job.needed)
-  may_be_approved = job.is_in_review and job.clash is none and job.refused_for.is_empty()
-  if may_be_approved and wanted.overlaps(period) { wanted } else { none }
+  wanted = try wanted_hold(job)
+  if wanted.overlaps(period) { wanted } else { none }
+}
+
+fn wanted_hold(job: Summary) -> Hold? {
+  if may_be_approved(job) {
+    Hold.of(job.request.number, job.request.plan, job.needed)
+  } else {
+    none
+  }
 }
 
 pub fn holds_to_show(neighbors: [Neighbor], hidden: [Int]) -> List<Hold> {
@@ -67,17 +74,23 @@ pub view OtherCrews(
 view NeighborText(plan: Plan?, needed: [Valve], neighbor: Neighbor) {
   Neighbor { job, hold } = neighbor
   is_approved = job.hold == hold
-  period = if is_approved { job.plan.period } else { job.request.plan.period }
+  shown = if is_approved { job.plan } else { job.request.plan }
+  wanted = if is_approved and not is_for_widening(job) { none } else { wanted_hold(job) }
 
   <div>
     <div class="row">
-      <a href="/jobs/{hold.number}">"Job {hold.number}: {job_title(job.request.plan.valves)}"</a>
+      <a href="/jobs/{hold.number}">"Job {hold.number}: {job_title(shown.valves)}"</a>
       <StatusBadge status={job.status}/>
     </div>
-    <small>"{job.technician} · {valve_names(hold.valves)} · {period_text(period)}"</small>
-    if not is_approved
+    <small>"{job.technician} · {valve_names(hold.valves)} · {period_text(shown.period)}"</small>
+    if is_approved and wanted is some(wider) {
+      <small>
+        "Asks to widen to {valve_names(wider.valves)} · {period_text(job.request.plan.period)}"
+      </small>
+    }
+    if wanted is some(rival)
         and plan is some(own)
-        and clash_for(own, needed, [hold], own.period.start) is some(clash) {
+        and clash_for(own, needed, [rival], own.period.start) is some(clash) {
       <p class="alert warning">"Only one of the two can be approved. {clash.explanation()}"</p>
     }
   </div>

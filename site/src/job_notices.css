@@ -1,0 +1,1 @@
+.widening { display: grid; gap: .2rem }

@@ -1,0 +1,91 @@
+import test_tabs { css }
+import server/scenarios { becomes_true, wait }
+import ./crew { after_the_report, around_v12, ask, close, Crew, hour, mill_lane, seen_by }
+import ./main { play }
+import ./reviews
+import ./widenings { nearly_widened }
+
+with scenarios
+
+// ## Reviewers
+
+test "a reviewer sees which valves and streets are new" with test_tabs {
+  play(() => {
+    crew = after_the_report()
+    crew.tess.send(Server.widenings.ask(1, around_v12, hour(12)))
+    finn = crew.finn.open_tab("/")
+    expect finn.is_visible("A widening is waiting for supervisor and fire service")
+    finn.click("Review job 1")
+    expect finn.texts(css("h1")) == ["Job 1: Mill Lane and High Street"]
+    expect finn.texts(css(".widening > *")) == [
+      "Tess asks to widen this job, until Mon 1 Mar, 12:00. Everyone has to sign again.",
+      "New valves: V10 and V13",
+      "New streets: High Street",
+      "No longer needed: V12",
+    ]
+
+    expect finn.texts(css(".tally li")) == ["13 homes", "6 businesses", "1 hydrant: H4"]
+    expect finn.texts(css(".valve.shut")) == ["V9", "V10", "V13", "V14"]
+    expect finn.texts(css(".history span"))[0]
+      == "Tess asked to widen the job, to V9, V10, V13 and V14 on Mon 1 Mar, 09:00 to 12:00"
+    finn.click("Approve")
+    expect finn.texts(css(".approvals small"))
+      == ["Not signed", "Signed by Finn, Mon 1 Mar, 09:20", "Signs last"]
+  })
+}
+
+test "a widening that adds no street says so" with test_tabs {
+  play(() => {
+    crew = Crew()
+    close(crew.tess, crew.approved(crew.tess, mill_lane), [:v9])
+    crew.tess.send(Server.widenings.ask(1, [:v9, :v12, :v14, :v3], hour(11)))
+    expect crew.sam.open_tab("/jobs/1").texts(css(".widening > *"))[1..]
+      == ["New valves: V3", "New streets: none"]
+  })
+}
+
+test "once a widening is dropped, the job shows its old valves, end and approvers" with test_tabs {
+  play(() => {
+    (crew, is_sent_back) = (nearly_widened(), each(true, false))
+    if is_sent_back {
+      crew.finn.send(Server.reviews.send_back(seen_by(crew.finn, 1), "We need H4."))
+    } else {
+      crew.tess.send(Server.widenings.take_back(1))
+    }
+
+    sam = crew.sam.open_tab("/jobs/1")
+    expect sam.is_visible("Held up") and sam.is_visible("Mon 1 Mar, 09:00 to 11:00 · Tess")
+    expect sam.is_visible("Closing V9, V12 and V14 cuts off") and sam.count(css(".widening")) == 0
+    expect sam.texts(css(".tally li")) == ["10 homes"]
+    expect sam.texts(css(".valve.shut")) == ["V9", "V12", "V14"]
+    expect sam.texts(css(".approvals small"))
+      == ["Signed by Sam, Mon 1 Mar, 09:00", "Signed by Cora, Mon 1 Mar, 09:00"]
+    expect sam.is_visible("The widening was sent back by Finn (Fire service): We need H4.")
+      == is_sent_back
+    expect sam.is_visible("Tess took the widening back") != is_sent_back
+
+    _ = ask(crew.theo, [:v19])
+    expect crew.sam.open_tab("/jobs/2").texts(css(".neighbors a")) == ["Job 1: Mill Lane"]
+  })
+}
+
+test "another job's reviewer sees a waiting widening, which is refused if that job goes first"
+    with test_tabs {
+  play(() => {
+    crew = nearly_widened()
+    rival = ask(crew.theo, [:v13], 10, 11)
+    sam = crew.sam.open_tab("/jobs/{rival}")
+    expect sam.texts(css(".neighbors small")) == [
+      "Tess · V9, V12 and V14 · Mon 1 Mar, 09:00 to 11:00",
+      "Asks to widen to V9, V10, V13 and V14 · Mon 1 Mar, 09:00 to 12:00",
+    ]
+
+    expect sam.has_text(css(".neighbors .alert"), "Only one of the two can be approved.")
+    cora = crew.cora.open_tab("/jobs/1")
+    expect cora.is_visible("Approve")
+    crew.approve(rival)
+    expect becomes_true(5s, () => not cora.is_visible("Approve"))
+    expect cora.has_text(css(".alert.danger"), "Refused. This needs V13 at the same time as job 2")
+    expect crew.tess.open_tab("/").is_visible("A widening is refused")
+  })
+}
