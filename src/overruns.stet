@@ -50,9 +50,18 @@ pub fn period_until(permit: Plan, until: Moment) -> Period {
 // The ends that the screen in the street offers. They go in steps of half an hour from the approved
 // end, or a waiting widening's, so that they seldom change under a finger.
 pub fn later_ends(job: Job, now: Moment) -> List<Moment> {
-  permit = job.permit else return []
-  if not job.is_at_work() { return [] }
-  period = if job.awaits_widening(now) { job.plan.period } else { permit.period }
+  period = period_to_extend(job, now) else return []
   base = period.end + 30m * max(0, (now - period.end).ms().ceil_div(30m.ms()))
   [base + 30m, base + 1h, base + 2h].filter(end => end - period.start <= longest_shutoff)
+}
+
+// A widening may also keep the end that it has.
+pub fn widening_ends(job: Job, now: Moment) -> List<Moment> {
+  period = period_to_extend(job, now) else return []
+  [period.end].filter(end => now < end) + later_ends(job, now)
+}
+
+fn period_to_extend(job: Job, now: Moment) -> Period? {
+  if not job.is_at_work() { return none }
+  if job.awaits_widening(now) { job.plan.period } else { job.permit?.period }
 }

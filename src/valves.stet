@@ -12,9 +12,12 @@ import ../share/town { Valve }
 import ../share/wording { fault_hold_up }
 import ./account { name_of }
 import ./job { has_ended, Job, out_of_step }
-import ./overruns { later_ends }
+import ./overruns { later_ends, widening_ends }
+import ./requests { obstacle }
 import ./roles
 import ./state { admit, State, Viewer }
+
+const not_hers_to_widen = "Only its technician can widen a job, and only while it's under way."
 
 // What the screen in the street shows.
 pub data Fieldwork {
@@ -31,10 +34,16 @@ pub data Fieldwork {
   in_doubt: Valve?,  // recorded open by someone else, though the viewer may have shut it
   later_ends: List<Moment>,
   extension: Extension?,
+  why_not_widen: Text?,
+  widening_ends: List<Moment>,
+  widening: Widening?,
 }
 
 // What has come of asking for more time.
 pub type Extension = waiting(until: Moment) | declined(reason: Text)
+
+// What has come of asking to widen it.
+pub type Widening = waiting(Plan) | refused(reason: Text) | sent_back(reason: Text)
 
 export query fieldwork(user: User, now: Now, db: State, number: Int) -> Fieldwork {
   // The screen only sends a job's own technician to close a valve, if it's approved, and in the
@@ -79,6 +88,9 @@ export query fieldwork(user: User, now: Now, db: State, number: Int) -> Fieldwor
     in_doubt: valve_in_doubt(db, viewer, number, job),
     later_ends: if viewer.may(:advance, job) { later_ends(job, now) } else { [] },
     extension: extension_of(db, viewer, number, job, now),
+    why_not_widen: if viewer.may(:advance, job) { job.why_not_widen() } else { not_hers_to_widen },
+    widening_ends: widening_ends(job, now),
+    widening: widening_of(db, viewer, number, job, now),
   }
 }
 
@@ -114,12 +126,21 @@ fn valve_in_doubt(db: State, viewer: Viewer, number: Int, job: Job) -> Valve? {
 }
 
 fn extension_of(db: State, viewer: Viewer, number: Int, job: Job, now: Moment) -> Extension? {
-  if not job.is_at_work() { return none }
+  if not job.is_at_work() or job.asked_to_widen() { return none }
   if job.objection is some(objection) { return :declined(objection.reason) }
   if not job.is_in_review(now) { return none }
   if db.clash(viewer, number, job, now) is some(clash) { return :declined(clash.explanation()) }
 
   :waiting(job.plan.period.end)
+}
+
+fn widening_of(db: State, viewer: Viewer, number: Int, job: Job, now: Moment) -> Widening? {
+  if not job.asked_to_widen() or job.stage is not :turning | :closing { return none }
+  if job.objection is some(objection) { return :sent_back(objection.reason) }
+  if not job.awaits_widening(now) { return none }
+  if obstacle(db, viewer, number, job, now) is some(reason) { return :refused(reason) }
+
+  :waiting(job.plan)
 }
 
 export mutation begin_closing(user: User, now: Now, edit db: State, number: Int, valve: Valve) {

@@ -1,8 +1,11 @@
 import test_tabs { css }
 import server/scenarios { becomes_true, wait }
-import ./crew { after_the_report, around_v12, ask, close, Crew, hour, mill_lane, seen_by }
+import ./crew {
+  after_the_report, around_v12, ask, close, Crew, hour, mill_lane, plan_for, report_faulty, seen_by,
+}
 import ./main { play }
 import ./reviews
+import ./valves
 import ./widenings { nearly_widened }
 
 with scenarios
@@ -87,5 +90,68 @@ test "another job's reviewer sees a waiting widening, which is refused if that j
     expect becomes_true(5s, () => not cora.is_visible("Approve"))
     expect cora.has_text(css(".alert.danger"), "Refused. This needs V13 at the same time as job 2")
     expect crew.tess.open_tab("/").is_visible("A widening is refused")
+  })
+}
+
+// ## Choosing on the diagram
+
+test "the diagram starts from the suggestion, and says what's wrong with her changes"
+    with test_tabs {
+  play(() => {
+    crew = after_the_report()
+    tess = crew.tess.open_tab("/jobs/1/widen")
+    expect tess.is_visible("V9 → V10 → V13 → V14") and tess.is_enabled("Send for approval")
+    expect tess.texts(css(".valve:has(.fault-sign)")) == ["V12"]
+    for (valve, problem) in [
+      ("V9", "It has to include V9, which you've shut."),
+      ("V12", "V12 is faulty, and can't be closed."),
+      ("V13", "It has to cut off Mill Lane."),
+    ] {
+      tess.click("Valve {valve}")
+      expect tess.texts(css(".alert")) == [problem] and tess.is_disabled("Send for approval")
+      wait(1s)  // A double tap would zoom the diagram.
+      tess.click("Valve {valve}")
+    }
+
+    for button in ["Valve V11", "Valve V13", "End earlier", "End later"] { tess.click(button) }
+    tess.reload()
+    expect tess.is_visible("Mon 1 Mar, 09:00 to 11:30")
+    for button in ["End later", "Send for approval"] { tess.click(button) }
+    expect tess.address() == "/jobs/1/valves"
+    expect seen_by(crew.sam, 1).value.plan == plan_for([:v10, :v14, :v9, :v11], to: 12)
+
+    tess.visit("/jobs/1/widen")
+    expect tess.is_visible("V10 → V14 → V9 → V11") and tess.is_visible("Mon 1 Mar, 09:00 to 12:00")
+  })
+}
+
+test "a widening's clash shows as she picks its end" with test_tabs {
+  play(() => {
+    crew = after_the_report()
+    _ = crew.approved(crew.theo, [:v15], 11, 13)
+    tess = crew.tess.open_tab("/jobs/1/widen")
+    expect tess.is_enabled("Send for approval")
+    tess.click("End later")
+    expect tess.has_text(css(".alert"), "Together with job 2, this would cut off 53 properties")
+    expect tess.is_disabled("Send for approval")
+  })
+}
+
+test "the page says when no valves would do, or none is needed" with test_tabs {
+  play(() => {
+    (crew, is_hopeless) = (Crew(), each(true, false))
+    _ = crew.approved(crew.tess, if is_hopeless { [:v1, :v3, :v4] } else { [:v1] })
+    report_faulty(crew.tess, 1, :v1)
+    expect crew.tess.open_tab("/jobs/1/widen").texts(css(".suggestion h2"))
+      == [if is_hopeless { "No valves would do" } else { "There's nothing to suggest" }]
+  })
+}
+
+test "the diagram isn't offered to the control room, or once reopening has begun" with test_tabs {
+  play(() => {
+    crew = after_the_report()
+    expect crew.cora.open_tab("/jobs/1/widen").has_text(css(".alert"), "Only its technician")
+    crew.cora.send(Server.valves.begin_reopening(1))
+    expect crew.tess.open_tab("/jobs/1/widen").has_text(css(".alert"), "Its reopening has begun")
   })
 }

@@ -4,6 +4,7 @@ import ../../share/footprint { desks_for }
 import ../../share/plan { Note, Period, Plan, Valves }
 import ../../share/supply { dry_streets }
 import ../../share/town { Valve }
+import ../../share/widening { widening_refusal }
 import ../../share/wording { fault_refusal, properties }
 import ../../src/jobs { Summary }
 import ../../src/requests { Request }
@@ -11,18 +12,21 @@ import ./footprint_summary { FootprintSummary }
 import ./network_map { NetworkMap }
 import ./other_crews { holds_to_show, neighbors_of, OtherCrews }
 import ./sketch { Sketch }
-import ./time_picker { TimePicker }
+import ./time_picker { EndPicker, TimePicker }
 import ./town_clock { last_quarter_hour, period_text }
 
 // Why what's chosen can't be sent, in brief and in full.
 data Problem { title: Text, text: Text }
 
-// `earlier` is the request that's being changed, if there is one. `draft` is an encoded Sketch, and
-// is blank until something is chosen.
+pub data UnderWay { permit: Plan, shut: List<Valve> }
+
+// `earlier` is the request that's being changed, if there is one, and `under_way` makes that a
+// widening. `draft` is an encoded Sketch, and is blank until something is chosen.
 pub view Planner(
   open_jobs: List<Summary>,
   faulty: List<Valve>,
   earlier: Request? = none,
+  under_way: UnderWay? = none,
   edit draft: Text,
   on.send: (Plan, Note),
 ) {
@@ -45,6 +49,9 @@ pub view Planner(
   live chosen_faulty = @valves.filter(valve => faulty.has(valve))
   live problem = if not @chosen_faulty.is_empty() {
     some(Problem { title: "Has a faulty valve", text: fault_refusal(@chosen_faulty) })
+  } else if under_way is some(job)
+      and widening_refusal(job.permit.valves, job.shut, @valves) is some(text) {
+    some(Problem { title: "Not a widening yet", text })
   } else {
     @clash.map(clash => Problem {
       title: "Clashes with other work",
@@ -87,21 +94,30 @@ pub view Planner(
       }
       <section class="card stack" aria-label="When">
         <hgroup><h2>"When"</h2><p class="period">{period_text(@period)}</p></hgroup>
-        <TimePicker period={@period} on.pick={move_to(value)}/>
+        if under_way is some(job) {
+          <EndPicker approved={job.permit.period} end={@period.end} on.pick={move_to(value)}/>
+        } else {
+          <TimePicker period={@period} on.pick={move_to(value)}/>
+        }
       </section>
       // This comes after the time's buttons, so that they don't move as it comes and goes.
       if @problem is some(problem) { <p class="alert danger">{problem.text}</p> }
       <OtherCrews plan={@plan} needed={@valves} neighbors={@neighbors} hidden={edit @hidden}/>
-      // allow(unchecked-edit): A change is sent with the request as it was seen, including its note.
-      <form on.submit={await send(form)}>
-        <label>
-          "Note for the reviewers (optional)"
-          <textarea name="note" value={earlier?.note else ""}></textarea>
-        </label>
-        <button class="primary big" disabled={@plan is none or @problem is not none}>
+      is_unfit = @plan is none or @problem is not none
+      if under_way is not none {
+        <button class="primary big" disabled={is_unfit} on.click={await send("")}>
           "Send for approval"
         </button>
-      </form>
+      } else {
+        // allow(unchecked-edit): A change is sent with the request as it was seen, including its note.
+        <form on.submit={await send(form)}>
+          <label>
+            "Note for the reviewers (optional)"
+            <textarea name="note" value={earlier?.note else ""}></textarea>
+          </label>
+          <button class="primary big" disabled={is_unfit}>"Send for approval"</button>
+        </form>
+      }
     </div>
   </div>
 }

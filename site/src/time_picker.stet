@@ -2,7 +2,7 @@
 import icons { Icon }
 import time
 import ../../share/plan { longest_shutoff, Period }
-import ./town_clock { day_of, last_quarter_hour, length_text, moment_at, time_of }
+import ./town_clock { clock, day_of, last_quarter_hour, length_text, moment_at, time_of }
 
 pub view TimePicker(period: Period, on.pick: Period) {
   live start = period.start
@@ -56,6 +56,18 @@ pub view TimePicker(period: Period, on.pick: Period) {
     on.step={pick(@start, min(max(@length + 30m * value, 30m), longest_shutoff))}
   >
     <output>{length_text(@length)}</output>
+  </Stepper>
+}
+
+// For a job that's under way, whose start stays.
+pub view EndPicker(approved: Period, end: Moment, on.pick: Period) {
+  fn pick(wanted: Moment) {
+    latest = approved.start + longest_shutoff
+    on.pick(Period { start: approved.start, end: min(max(wanted, approved.end), latest) })
+  }
+
+  <Stepper label="Until" less="End earlier" more="End later" on.step={pick(end + 30m * value)}>
+    <output>{clock(end)}</output>
   </Stepper>
 }
 

@@ -1,0 +1,2 @@
+.suggestion { display: grid; gap: .4rem }
+.suggestion > * { margin: 0 }
