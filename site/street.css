@@ -29,7 +29,11 @@
 .in-the-street .witness button { width: 100% }
 
 .late { padding: .4rem .6rem; border-radius: 8px; background: #ffd92e }
-.extension { margin: 0; font-size: 1.2rem; font-weight: 600; text-align: center; overflow-wrap: anywhere }
+.asking { display: flex; flex-wrap: wrap; gap: .6rem }
+.asking:empty { display: none }
+.asking > :is(button, .button), .in-the-street .pair > button { flex: 1; padding-inline: .5rem; line-height: 1.1; text-align: center }
+.ends { display: grid; grid-template-columns: 1fr 1fr; gap: .6rem }
+.extension { order: -1; width: 100%; margin: 0; font-size: 1.2rem; font-weight: 600; text-align: center; overflow-wrap: anywhere }
 .more-time { display: grid; gap: .75rem; max-width: 34rem; margin-inline: auto; font-size: 1.25rem }
 .more-time h2 { font-size: 1.75rem }
 .more-time > * { margin: 0 }

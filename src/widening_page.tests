@@ -2,9 +2,11 @@ import test_tabs { css }
 import server/scenarios { becomes_true, wait }
 import ./crew {
   after_the_report, around_v12, ask, close, Crew, hour, mill_lane, plan_for, report_faulty, seen_by,
+  seen_open, signing, status,
 }
 import ./main { play }
 import ./reviews
+import ./street_page { read_and_press }
 import ./valves
 import ./widenings { nearly_widened }
 
@@ -153,5 +155,119 @@ test "the diagram isn't offered to the control room, or once reopening has begun
     expect crew.cora.open_tab("/jobs/1/widen").has_text(css(".alert"), "Only its technician")
     crew.cora.send(Server.valves.begin_reopening(1))
     expect crew.tess.open_tab("/jobs/1/widen").has_text(css(".alert"), "Its reopening has begun")
+  })
+}
+
+// ## In the street
+
+test "she sends the suggestion without the diagram, and is led on from the valve that she shut"
+    with test_tabs {
+  play(() => {
+    crew = after_the_report()
+    tess = crew.tess.open_tab("/jobs/1/valves")
+    tess.click("Widen the job")
+    expect tess.texts(css(".suggestion > *")) == [
+      "Suggested: V9, V10, V13 and V14",
+      "That cuts off Mill Lane and High Street: 19 properties and 1 hydrant.",
+      "To sign: supervisor, fire service and control room.",
+    ]
+
+    expect tess.texts(css(".ends button"))
+      == ["Ask until 11:00", "Ask until 11:30", "Ask until 12:00", "Ask until 13:00"]
+    tess.click("Ask until 12:00")
+    expect tess.texts(css(".extension"))
+      == ["Asked to widen to V9, V10, V13 and V14, until 12:00. Not approved yet."]
+    expect tess.is_visible("Water on by 11:00") and tess.count(css(".confirm-step")) == 0
+
+    crew.approve(1)
+    expect becomes_true(5s, () => tess.is_visible("Water on by 12:00"))
+    expect tess.texts(css(".valve-strip li")) == ["V9 shut", "V10 open", "V13 open", "V14 open"]
+    for valve in ["V10", "V13", "V14"] {
+      read_and_press(tess, "Go to {valve}", "I'm at {valve}")
+      expect not tess.is_visible("Widen the job")
+      read_and_press(tess, "Close {valve}", "{valve} is shut")
+    }
+
+    read_and_press(tess, "All valves are shut", "Start reopening")
+    read_and_press(tess, "Put the water back on?", "Yes, reopen")
+    for valve in ["V14", "V13", "V10", "V9"] {
+      read_and_press(tess, "Open {valve}", "{valve} is open")
+    }
+
+    read_and_press(tess, "The water is back on", "The leak is in this stretch")
+    expect tess.texts(css(".valve:has(.fault-sign)")) == ["V12"]
+  })
+}
+
+test "with nothing shut she's offered a widening too, unless no valves would do" with test_tabs {
+  play(() => {
+    crew = Crew()
+    report_faulty(crew.theo, crew.approved(crew.theo, [:v1, :v3, :v4]), :v1)
+    theo = crew.theo.open_tab("/jobs/1/valves")
+    theo.click("Widen the job")
+    expect theo.texts(css("dialog :is(h2, button, a)")) == ["No valves would do", "Cancel"]
+    crew.theo.send(Server.valves.finish(1, :unknown))
+
+    report_faulty(crew.tess, crew.approved(crew.tess, mill_lane), :v9)
+    tess = crew.tess.open_tab("/jobs/2/valves")
+    for button in ["Widen the job", "Ask until 11:00"] { tess.click(button) }
+    crew.approve(2)
+    expect becomes_true(5s, () => tess.texts(css("h1")) == ["Go to V4"])
+  })
+}
+
+test "she sees what comes of her widening, and can move its end or take it back" with test_tabs {
+  play(() => {
+    crew = nearly_widened()
+    tess = crew.tess.open_tab("/jobs/1/valves")
+    tess.click("Ask for more time")
+    expect tess.is_visible("This moves your widening's end.")
+    tess.click("Until 12:30")
+    expect tess.texts(css(".extension"))
+      == ["Asked to widen to V9, V10, V13 and V14, until 12:30. Not approved yet."]
+
+    crew.sam.send(Server.reviews.send_back(seen_by(crew.sam, 1), "Noon at the latest."))
+    wait(5s)
+    expect tess.texts(css(".extension")) == ["Widening sent back: Noon at the latest."]
+    for button in ["Widen the job", "Ask until 12:00"] { tess.click(button) }
+
+    _ = crew.approved(crew.theo, [:v13], 10, 11)
+    wait(5s)
+    expect tess.has_text(css(".extension"), "Widening refused: This needs V13 at the same time")
+    for button in ["Change the widening", "Take the widening back"] { tess.click(button) }
+    expect tess.count(css(".extension")) == 0 and tess.texts(css("h1")) == ["Leave V12 as it is"]
+
+    for button in ["Widen the job", "Ask until 11:00"] { tess.click(button) }
+    expect tess.has_text(css("body"), "Refused. This needs V13 at the same time as job 2")
+  })
+}
+
+test "an overrun can be widened with no fault, and she's warned of an added valve" with test_tabs {
+  play(() => {
+    (crew, wider) = (Crew(), plan_for([:v9, :v12, :v14, :v10, :v13]).valves)
+    close(crew.tess, crew.approved(crew.tess, mill_lane), mill_lane)
+    wait(2h + 5m)
+    expect crew.tess.send(Server.widenings.ask(1, wider, hour(11))) fails e
+      and e.message.contains("already passed")
+    tess = crew.tess.open_tab("/jobs/1/valves")
+    for button in ["Widen the job", "Valve V10", "Valve V13", "Send for approval"] {
+      tess.click(button)
+    }
+
+    expect seen_by(crew.sam, 1).value.plan == plan_for(wider, to: 12)
+    for person in [copy crew.sam, copy crew.finn, copy crew.cora] {
+      expect status(person, 1) is :overrun
+      person.send(signing(person, 1))
+    }
+
+    wait(3s)
+    read_and_press(tess, "Go to V10", "I'm at V10")
+    tess.close()
+    wait(25m)
+    crew.cora.send(Server.valves.begin_reopening(1))
+    for valve in wider[..4].reversed() { crew.cora.send(seen_open(1, valve)) }
+    crew.cora.send(Server.valves.finish(1, :unknown))
+    expect crew.tess.open_tab("/").texts(css(".in-doubt"))
+      == ["V10 is recorded open. If you shut it, ring the control room now."]
   })
 }

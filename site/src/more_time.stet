@@ -20,6 +20,9 @@ pub view MoreTime(number: Int, work: Fieldwork) {
     <dialog.Sheet side={:bottom} aria-label="More time" on.close={@is_choosing = false}>
       <div class="more-time">
         <h2>"How long do you need?"</h2>
+        if work.widening is some(:waiting(_) | :refused(_)) {
+          <p>"This moves your widening's end."</p>
+        }
         <p>"Everyone has to sign again."</p>
         for until in work.later_ends key until.ms() {
           <button

@@ -9,6 +9,7 @@ import ./server_clock { server_clock }
 import ./stay_awake { StayAwake }
 import ./street_steps { CurrentStep }
 import ./town_clock { clock, day_and_clock, length_text }
+import ./widen_from_street { WidenFromStreet }
 
 view StreetScreen(number: Int) at "/jobs/{number}/valves" in Layout {
   live sent = await Server.valves.fieldwork(number)
@@ -46,7 +47,10 @@ view StreetScreen(number: Int) at "/jobs/{number}/valves" in Layout {
       </ol>
     }
     <main aria-live="polite"><CurrentStep number={number} work={@work}/></main>
-    <MoreTime number={number} work={@work}/>
+    <div class="asking">
+      <WidenFromStreet number={number} work={@work}/>
+      <MoreTime number={number} work={@work}/>
+    </div>
   </div>
 }
 
