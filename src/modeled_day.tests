@@ -4,12 +4,14 @@ import calls { ExportCall }
 import server/scenarios { TestClient, wait }
 import ../share/supply { dry_streets }
 import ../share/town { Street, Valve }
-import ./crew { Crew, hour, plan_for, seen_by }
+import ./crew { Crew, hour, plan_for, seen_by, signing }
+import ./faults
 import ./jobs
 import ./main { play }
 import ./overruns
 import ./requests
 import ./valves
+import ./widenings
 
 with scenarios
 
@@ -18,10 +20,26 @@ const busy_valves: List<Valve> = [:v9, :v10, :v11, :v14, :v15, :v16]
 
 type Pick = Int where 0 <= it <= 5
 type Slot = Int where 0 <= it <= 3
-type Move = close | overrun | reopen | call_off | extend | end
+
+type Move =
+  | close
+  | overrun
+  | reopen
+  | call_off
+  | extend
+  | end
+  | report
+  | repair
+  | widen
+  | sign
+  | take_back
 
 // A turn moves one of the open jobs. If its slot has none, it asks for a new one.
 data Turn { slot: Slot, move: Move, picks: [Pick; 2], is_later: Bool, is_theo: Bool }
+
+type PlainTurn = Turn where it.move is not :report | :repair | :widen | :sign | :take_back
+
+data Wanted { valves: List<Valve>, to: Int }
 
 // An approved job, with its times in hours.
 data Work {
@@ -31,10 +49,19 @@ data Work {
   from: Int,
   to: Int,
   shut: List<Valve> = [],
+  has_begun: Bool = false,
   is_reopening: Bool = false,
+  wanted: Wanted? = none,  // a widening
 }
 
 data Closure { valves: List<Valve> = [], signed_for: List<Street> = [] }
+
+// The job as it would be if its widening were approved, unless none is waiting.
+fn Work.widened(self, now: Int) -> Work? {
+  wanted = try @wanted
+  if @is_reopening or wanted.to <= now { return none }
+  Work { ..self, valves: wanted.valves, to: wanted.to, wanted: none }
+}
 
 // What the job may do in its approved time.
 fn Work.closure(self) -> Closure {
@@ -78,7 +105,13 @@ fn is_accepted<T: Owned>(person: TestClient, call: ExportCall<T>, expected: Bool
   status == 200
 }
 
-data Day { crew: Crew, now: Int = 9, open: List<Work> = [], job_count: Int = 0 }
+data Day {
+  crew: Crew,
+  now: Int = 9,
+  open: List<Work> = [],
+  job_count: Int = 0,
+  faulty: List<Valve> = [],
+}
 
 fn Day.has_room_for(self, work: Work) -> Bool? {
   var verdict: Bool? = true
@@ -91,7 +124,25 @@ fn Day.has_room_for(self, work: Work) -> Bool? {
   verdict
 }
 
+fn Day.has_a_fault(self, work: Work) -> Bool { work.valves.any(valve => @faulty.has(valve)) }
+
+fn Day.may_approve(self, work: Work) -> Bool? {
+  if @has_a_fault(work) { false } else { @has_room_for(work) }
+}
+
+fn Day.may_widen(self, work: Work, wider: Work) -> Bool? {
+  is_fair = work.has_begun
+    and not work.is_reopening
+    and wider.valves != work.valves
+    and work.shut.all(valve => wider.valves.has(valve))
+    and dry_streets(work.valves).all(street => dry_streets(wider.valves).has(street))
+    and @now < wider.to
+    and wider.to - wider.from <= 24
+  if is_fair { @may_approve(wider) } else { false }
+}
+
 fn Day.may_close(self, work: Work) -> Bool? {
+  if @has_a_fault(work) or work.widened(@now) is not none { return false }
   if work.is_reopening or @now < work.from or @now >= work.to { return false }
   at_work = @open.filter(other => not other.shut.is_empty())
   fits_beside(at_work.map(other => other.closure_at(@now, @now)), work.closure())
@@ -108,21 +159,22 @@ fn Day.request(edit self, turn: Turn) {
   }
 
   asking = Server.requests.submit(plan_for(work.valves, work.from, work.to), "")
-  if not is_accepted(work.technician, asking, @has_room_for(work)) { return }
+  if not is_accepted(work.technician, asking, @may_approve(work)) { return }
   @crew.approve(work.number)
   @job_count += 1
   @open.push(work)
 }
 
 // The job is out of `open` meanwhile. Returns whether it has ended.
-fn Day.make(edit self, move: Move, edit work: Work) -> Bool {
-  (number, technician) = (work.number, copy work.technician)
+fn Day.make(edit self, turn: Turn, edit work: Work) -> Bool {
+  (move, number, technician) = (turn.move, work.number, copy work.technician)
   match move {
     :close | :overrun => {
       for valve in work.valves.filter(it => not work.shut.has(it)) {
         if is_accepted(technician, Server.valves.begin_closing(number, valve), @may_close(work)) {
           technician.send(Server.valves.confirm_closed(number, valve))
           work.shut.push(valve)
+          work.has_begun = true
         }
 
         if move is :close { break }
@@ -137,21 +189,67 @@ fn Day.make(edit self, move: Move, edit work: Work) -> Bool {
       technician.send(Server.valves.confirm_open(number, valve))
       work.is_reopening = true
     }
-    :call_off => if not work.shut.is_empty() {
+    :call_off => if work.has_begun {
       @crew.cora.send(Server.valves.begin_reopening(number))
       work.is_reopening = true
     }
+    :extend if work.widened(@now) is some(wider) => {
+      longer = Work { ..wider, to: wider.to + 1 }
+      expected = if longer.to - longer.from <= 24 { @has_room_for(longer) } else { false }
+      if is_accepted(technician, Server.overruns.ask_for_time(number, hour(longer.to)), expected) {
+        work.wanted = Wanted { valves: longer.valves, to: longer.to }
+      }
+    }
     :extend => {
-      longer = Work { ..work, to: max(@now, work.to) + 1 }
-      may_ask = not work.shut.is_empty() and longer.to - longer.from <= 24
+      longer = Work { ..work, to: max(@now, work.to) + 1, wanted: none }
+      is_at_work = not work.shut.is_empty() or (work.has_begun and not work.is_reopening)
+      may_ask = is_at_work and longer.to - longer.from <= 24
       asking = Server.overruns.ask_for_time(number, hour(longer.to))
       if is_accepted(technician, asking, if may_ask { @has_room_for(longer) } else { false }) {
         @crew.approve(number)
         work = longer
       }
     }
+    :report => if work.valves.first_where(it => not work.shut.has(it)) is some(valve) {
+      if is_accepted(technician, Server.valves.begin_closing(number, valve), @may_close(work)) {
+        technician.send(Server.faults.report(number, valve))
+        @faulty.push(valve)
+        work.has_begun = true
+      }
+    }
+    :repair => if @crew.cora.send(Server.faults.unrepaired()).last() is some(report) {
+      @crew.cora.send(Server.faults.mark_repaired(report.number))
+      _ = @faulty.pop()
+    }
+    :widen => {
+      kept = if turn.is_theo { work.shut } else { work.valves.filter(it => not @faulty.has(it)) }
+      wider = Work {
+        ..work,
+        valves: busy_valves.filter(it => kept.has(it) or turn.picks.any(i => busy_valves[i] == it)),
+        to: if turn.is_later { max(@now, work.to) + 1 } else { work.to },
+      }
+
+      asking = Server.widenings.ask(number, wider.valves, hour(wider.to))
+      if is_accepted(technician, asking, @may_widen(work, wider)) {
+        work.wanted = Wanted { valves: wider.valves, to: wider.to }
+      }
+    }
+    :sign => {
+      wider = work.widened(@now)
+      expected = if wider is some(waiting) { @may_approve(waiting) } else { false }
+      if is_accepted(@crew.sam, signing(@crew.sam, number), expected) {
+        @crew.approve(number)
+        work = wider else never
+      }
+    }
+    :take_back => {
+      is_waiting = work.widened(@now) is not none
+      if is_accepted(technician, Server.widenings.take_back(number), is_waiting) {
+        work.wanted = none
+      }
+    }
     :end => {
-      ending = if work.is_reopening {
+      ending = if work.has_begun {
         Server.valves.finish(number, :unknown)
       } else {
         Server.requests.withdraw(seen_by(technician, number), "")
@@ -173,6 +271,8 @@ fn Day.expect_agreement_and_no_harm(self) {
   shut = at_work.flat_map(work => work.shut)
   signed_for = at_work.flat_map(work => dry_streets(work.valves))
   expect dry_streets(shut).all(street => signed_for.has(street)) and Set.of(shut).size == shut.size
+  expect @crew.cora.send(Server.faults.unrepaired()).map(report => report.valve) == @faulty
+  expect not shut.any(valve => @faulty.has(valve))
 }
 
 fn play_day(turns: [Turn]) {
@@ -181,7 +281,7 @@ fn play_day(turns: [Turn]) {
     for turn in turns {
       if turn.slot < day.open.size {
         var work = day.open.remove(turn.slot)
-        has_ended = day.make(turn.move, edit work)
+        has_ended = day.make(turn, edit work)
         if not has_ended { day.open.insert(turn.slot, work) }
       } else {
         day.request(turn)
@@ -192,7 +292,9 @@ fn play_day(turns: [Turn]) {
   })
 }
 
-test "two crews' calls are accepted just when a plain model finds them fair" (turns: [Turn; 24]) {
+test "two crews' calls are accepted just when a plain model finds them fair" (
+  turns: [PlainTurn; 24],
+) {
   set_time_limit(5m)
   play_day(turns)
 }
@@ -201,10 +303,30 @@ test "two crews' calls are accepted just when a plain model finds them fair" (tu
 test "the model also agrees on days that begin with a job that's part reopened" (
   picks: [Pick; 2],
   is_called_off: Bool,
-  turns: [Turn; 10],
+  turns: [PlainTurn; 10],
 ) {
   set_time_limit(5m)
   first = Turn { slot: 0, move: :close, picks, is_later: false, is_theo: false }
   moves: List<Move> = if is_called_off { [:close, :call_off] } else { [:close, :close, :reopen] }
   play_day([first] + moves.map(move => Turn { ..first, move }) + turns)
+}
+
+// These begin with a widening, since few generated days would reach one.
+test "the model agrees on days with faults and widenings" (
+  picks: [Pick; 2],
+  start: Move,
+  widening: Turn,
+  turns: [Turn; 16],
+) {
+  set_time_limit(5m)
+  first = Turn { slot: 0, move: :close, picks, is_later: false, is_theo: false }
+  moves: List<Move> = match start {
+    :report | :repair => [:report]
+    :widen | :sign | :take_back => [:close, :report]
+    :overrun => [:overrun]
+    else => [:close]
+  }
+
+  opening = moves.map(move => Turn { ..first, move }) + [Turn { ..widening, slot: 0, move: :widen }]
+  play_day([first] + opening + turns.map(turn => Turn { ..turn, slot: turn.slot % 2 }))
 }
