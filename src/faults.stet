@@ -8,7 +8,9 @@ import ./fault { Deed, Fault }
 import ./job { Job, out_of_step }
 import ./jobs { Stamp }
 import ./notice_mail { queue_fault_notices }
+import ./roles
 import ./state { admit, State, Viewer }
+import ./valves { opens_just }
 
 pub data Report {
   key number: Int,
@@ -53,6 +55,22 @@ export mutation report(
   number: Int,
   valve: Valve,
 ) {
+  // She can always report the valve that she's closing, however late it is.
+  claim succeeds
+    == ((old db).saved_job(number) is some(was)
+      and was.technician_id == user.id
+      and roles.with_rank(user.role) is not :newcomer
+      and was.stage is :turning
+      and was.permit is not none
+      and was.shut.last() == valve)
+
+  // Her other valves stay shut, and her reopening hasn't begun.
+  claim if succeeds {
+    db.is_faulty(valve)
+      and opens_just(valve, (old db).saved_job(number), db.saved_job(number))
+      and db.saved_job(number)?.stage is some(:closing)
+  }
+
   viewer = admit(user)
   job = db.job(viewer, number)
   viewer.check_may_report(job)

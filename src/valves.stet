@@ -12,6 +12,7 @@ import ../share/town { Valve }
 import ../share/wording { fault_hold_up }
 import ./account { name_of }
 import ./job { has_ended, Job, out_of_step }
+import ./job_rules
 import ./overruns { later_ends, widening_ends }
 import ./requests { obstacle }
 import ./roles
@@ -47,7 +48,7 @@ pub type Widening = waiting(Plan) | refused(reason: Text) | sent_back(reason: Te
 
 export query fieldwork(user: User, now: Now, db: State, number: Int) -> Fieldwork {
   // The screen only sends a job's own technician to close a valve, if it's approved, and in the
-  // approved time. None of the job's valves is faulty then.
+  // approved time. None of the job's valves is faulty then, and no widening is waiting.
   claim if succeeds
       and db.is_valid()
       and result.hold_up is none
@@ -59,6 +60,7 @@ export query fieldwork(user: User, now: Now, db: State, number: Int) -> Fieldwor
       and permit.valves.has(valve)
       and permit.period.start <= now
       and now < permit.period.end
+      and not job_rules.wants_other_valves(saved)
       and every approved in permit.valves { not db.is_faulty(approved) }
   }
 
@@ -268,7 +270,7 @@ export mutation confirm_seen_open(
   db.save_job(viewer, now, number, job, :seen_open(valve, witness))
 }
 
-spec fn opens_just(valve: Valve, before: Job?, after: Job?) -> Bool {
+pub spec fn opens_just(valve: Valve, before: Job?, after: Job?) -> Bool {
   before is some(was) and after is some(saved) and every other: Valve {
     saved.shut.has(other) == (was.shut.has(other) and other != valve)
   }

@@ -6,6 +6,7 @@ import calls
 import server/backend { Now, User }
 import ../share/plan { Plan, Valves }
 import ../share/widening { widening_refusal }
+import ./job_rules
 import ./overruns { period_until }
 import ./requests { obstacle, refuse_if }
 import ./state { admit, State }
@@ -28,12 +29,15 @@ export mutation ask(
       and saved.shut == was.shut
   }
 
+  claim if (old db).is_valid() { db.is_valid() }  // This keeps the proof of `State.rules` short.
+
   viewer = admit(user)
   job = db.job_to(viewer, :advance, number)
   db.check_may_request(viewer)
   if job.why_not_widen() is some(reason) { fail calls.invalid(reason) }
   permit = job.permit else fail calls.invalid("This job hasn't been approved.")
   refuse_if(widening_refusal(permit.valves, job.shut, valves))
+  prove job_rules.cuts_off_as_much(valves, permit.valves)
   if until < permit.period.end {
     fail calls.invalid("A widening can't end before the approved end.")
   }
