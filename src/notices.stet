@@ -80,16 +80,20 @@ fn State.should_hear(
 ) -> Bool {
   (desk, is_own) = (@desk_of(viewer, job), viewer.is_crew_of(job))
   has_signed = job.permit_signatures.any(signature => signature.person_id == viewer.id)
-  is_needed = desk is some(own) and job.permit is some(permit) and desks_for(permit.valves).has(own)
   match topic {
     :review => desk is some(theirs) and job.waiting_for(now).has(theirs)
     :approved => is_own and job.permit == job.plan
     :sent_back => is_own and job.objection is not none
-    :overrun => (is_own or has_signed or is_needed) and job.is_overrunning(now)
+    :overrun => job.is_overrunning(now) and (is_own or has_signed or is_needed_by_permit(desk, job))
     :withdrawn => job.stage is :withdrawn
       and (viewer.id == job.technician_id or job.signatures.any(it => it.person_id == viewer.id))
       and viewer.id != @last_entry(viewer, number).person_id
   }
+}
+
+// A widening that hasn't been approved may need more desks than the job does.
+fn is_needed_by_permit(desk: Desk?, job: Job) -> Bool {
+  desk is some(theirs) and job.permit is some(permit) and desks_for(permit.valves).has(theirs)
 }
 
 // ## Faults
