@@ -1,6 +1,6 @@
 # Permission to Close Valves
 
-A leak technician asks for a water shutoff from the street. She taps valves on a diagram of Wendlebrook, an invented town, and whoever would go dry decides who has to sign. Reviewers see other crews' plans beside hers. Once it's approved, her phone leads her through one valve at a time, and back again. NOTES.md has the rules, and who may do what.
+A leak technician asks for a water shutoff from the street. She taps valves on a diagram of Wendlebrook, an invented town, and whoever would go dry decides who has to sign. Reviewers see other crews' plans beside hers. Once it's approved, her phone leads her through one valve at a time, and back again. If a valve won't shut, she reports it, and the page suggests how to widen the job around it. NOTES.md has the rules, and who may do what.
 
 **A phone with no signal can't be called off.** It goes on saying "Close V9" until the approved time ends. So when the control room records a valve open, that rests on its word that the technician has been told to stop, and that the person it names saw the valve open. Her phone can only warn her once its signal is back.
 
@@ -15,6 +15,8 @@ Sign in as the admin, and open People. Invite a technician, a supervisor, custom
 
 To see a clash, request V9, V12 and V14 (Mill Lane), and then V11, V13 and V15 (Tannery Row) for the same time. Each is one street, but together they cut off the whole south bank.
 
+To see a widening, get Mill Lane approved, shut V9, and press "V12 won't shut" at the next valve. Then press "Widen the job".
+
 ## What's proved
 The numbers are those of the rules in NOTES.md.
 
@@ -27,15 +29,26 @@ The numbers are those of the rules in NOTES.md.
 
 **Signatures**
 - No job is approved without all of its desks, or with the control room anywhere but last. Nobody can sign for another desk, for a technician who isn't theirs, for their own job, or twice (2, 4).
-- Nobody asks for a shutoff, changes its valves or time, or asks for more time, without a supervisor to sign for them.
-- A signature only goes on the valves and the time that the signer's page sent. A change of either drops every signature. It drops the approval too, unless the job has valves shut (3).
-- The server names as a job's approvers just those who signed for its permit, with their times. While more time is in review, it names those who have signed for that (12).
+- Nobody asks for a shutoff, changes its valves or time, widens it, or asks for more time, without a supervisor to sign for them.
+- A signature only goes on the valves and the time that the signer's page sent. A change of either drops every signature. It drops the approval too, unless the job is under way (3).
+- The server names as a job's approvers just those who signed for its permit, with their times. While more time or a widening is in review, it names those who have signed for that (12).
 
 **In the street**
 - A valve is only ever recorded shut by its job's technician, if it's approved, and in the approved time. If any of those isn't so, the server never gives a step to close it without a reason to hold off (1).
 - Once reopening has begun, a job closes no more valves (11). No job ends with a valve recorded shut (8).
 - A valve is recorded open only by its job's technician, or with a witness's name for that valve in the history (14).
-- The control room always gets the street screen, and so does the technician while she has any role. If a valve is shut, their calls to begin reopening and to confirm it open are accepted, and so is a finish once all are open again. The control room's confirmation needs just a name, and its word that she has been told to stop. Neither the time nor an approval can change that (9).
+- The control room always gets the street screen, and so does the technician while she has any role. If a valve is shut, their calls to begin reopening and to confirm it open are accepted, and so is a finish once all are open again. The control room's confirmation needs just a name, and its word that she has been told to stop. Neither the time, an approval, a fault nor a widening can change that (9, 19).
+
+**Faulty valves**
+- A job whose permit includes a faulty valve records no more valves shut, and the server never gives it a step to close one without a reason to hold off (16).
+- No request, change of valves or time, or widening is saved with a faulty valve in it. Nobody signs for one, except for more time.
+- While its technician has any role, her report of the valve that she's closing is accepted. It records just that valve open, marks it faulty, and doesn't begin her reopening.
+- Nothing else marks a valve faulty, and only the control room marks it repaired. Each is saved with the real caller and time, and never edited (17).
+
+**Widening**
+- A widening keeps the start and the whole footprint, and doesn't end earlier. Until it's dropped, it includes every valve that the job has shut (19).
+- While it waits, the job records no more valves shut, and the server never gives a step to close one without a reason to hold off.
+- All that's said above of approvals, clashes and closures goes for a widening too. So no added valve is recorded shut until every desk of the new footprint has signed, and nobody is cut off whom nobody signed for (18).
 
 **The record**
 - No change touches two jobs, and an ended job never changes (7, 10).
@@ -50,19 +63,20 @@ The numbers are those of the rules in NOTES.md.
 - They cover this build's changes. Rows that another build saved are checked at a start, and the server won't start if they break src/invariants.stet. Their history isn't checked.
 
 ## What's only tested
-- That fair requests, signatures, closures and more time get through. The clash check is compared with a model that tries every combination of jobs, and so is the server, on generated days of two technicians' work. That model has no opinion once an overrun has put other jobs at odds.
+- That fair requests, signatures, closures, more time, widenings and repairs get through, and that a fault doesn't stop more time. The clash check is compared with a model that tries every combination of jobs, and so is the server, on generated days of two technicians' work, with faults and widenings among them. That model has no opinion once an overrun has put other jobs at odds.
 - That a request that clashes is refused as soon as it's made, and that one that was sent back can't be signed until it's sent again.
+- That the suggested valves are the best ones. They're compared with a search of every choice of valves, and the server checks them like any others.
 - That outsiders learn nothing about jobs, that only admins see email addresses, and who may manage accounts.
-- The limits on a request's time, each job's status, the town's own data, the mail, and all that the page shows, including the history and the withdrawals on Today.
-- The warning that someone else has recorded her valve open.
+- The limits on a request's time, each job's status, the town's own data, the mail, and all that the page shows, including the history, the withdrawals on Today, the marks on faulty valves and what a widening adds.
+- The warning that someone else has recorded her valve open, and its 24 hours on Today.
 - Races, lost replies, stale screens and crashes, and that a phone with no signal stops asking for a closure on time.
 - That the time to list the jobs grows no faster than their number, up to 3,000 waiting requests.
 
 Keeping a phone's screen awake isn't tested, and nothing has been tried on a real phone.
 
 ## Finding your way
-- share/ has the town, the flow of water and the clash check, which the page and the server both use. Anyone who loads the page can read it, so a real network would have to be served only to staff.
-- src/ is the server. Start at job.stet, then access.stet and safety_rules.stet. invariants.stet says what's true of the saved jobs as a whole, and the files that end in _proof.stet say why.
+- share/ has the town, the flow of water, the clash check and what counts as a widening, which the page and the server both use. Anyone who loads the page can read it, so a real network would have to be served only to staff.
+- src/ is the server. Start at job.stet, then access.stet, safety_rules.stet and fault_rules.stet. invariants.stet says what's true of the saved jobs as a whole, and the files that end in _proof.stet say why.
 - site/src/ is the page, with a file for each screen.
 
 The page uses Stet's look, icons, avatar, dialog, extra/zoomable and extra/data_table. It leaves out toasts, since a message mustn't fade while she's turning a key, and tooltips, menus and MultiSelect, since their targets are too small for gloves. It leaves out tabs, since a reviewer needs the footprint and the other crews in view together.
