@@ -2,7 +2,8 @@
 import calls { Seen }
 import server/backend { Now, User }
 import ../share/plan { Reason }
-import ./job { Objection, Signature }
+import ./job { Job, Objection, Signature }
+import ./job_rules
 import ./requests { obstacle, refuse_if, Request }
 import ./state { admit, State }
 
@@ -17,19 +18,48 @@ export mutation sign(user: User, now: Now, edit db: State, seen: Seen<Request>) 
   claim if (old db).is_valid() { db.is_valid() }  // This keeps the proof of `State.rules` short.
 
   (viewer, number) = (admit(user), seen.value.number)
-  var job = db.job(viewer, number)
+  job = db.job(viewer, number)
   desk = db.desk_to_review(viewer, job)
   seen.check_unchanged(Request(number, job))
-  if job.signing_refusal(desk, viewer.id, now) is some(reason) { fail calls.invalid(reason) }
+  signed = with_signature(job, Signature { desk, person_id: viewer.id, at: now })
   refuse_if(obstacle(db, viewer, number, job, now))
+  db.save_job(viewer, now, number, signed, :signed(desk))
+}
 
-  job.signatures.push(Signature { desk, person_id: viewer.id, at: now })
-  if desk is :control {
-    job.permit = job.plan
-    job.permit_signatures = job.signatures
+fn with_signature(job: Job, signature: Signature) -> Job {
+  claim if succeeds {
+    result.plan == job.plan and result.signatures.last() == signature
   }
 
-  db.save_job(viewer, now, number, job, :signed(desk))
+  claim if succeeds { job_rules.permit_is_signed_for(job, result) }
+
+  // If this approves a widening, the job keeps every valve that it has shut, and all its footprint.
+  claim if succeeds and job_rules.keeps_to_its_permit(job) {
+    job_rules.keeps_to_its_permit(result)
+      and result.shut == job.shut
+      and if job.permit is some(earlier) {
+        result.permit is some(permit)
+          and (permit.valves == earlier.valves
+            or job_rules.cuts_off_as_much(permit.valves, earlier.valves))
+      }
+  }
+
+  claim if succeeds
+      and job_rules.is_properly_signed(job)
+      and signature.person_id != job.technician_id {
+    job_rules.is_properly_signed(result)
+  }
+
+  Signature { desk, person_id, at } = signature
+  if job.signing_refusal(desk, person_id, at) is some(reason) { fail calls.invalid(reason) }
+  var signed = copy job
+  signed.signatures.push(signature)
+  if desk is :control {
+    signed.permit = signed.plan
+    signed.permit_signatures = signed.signatures
+  }
+
+  signed
 }
 
 export mutation send_back(
