@@ -1,8 +1,8 @@
 # Notes
 
 ## Open questions
-- Should she be able to report a valve once she has been called off? Today a call-off ends the closure, so a valve that she's winding open just then is recorded open, and not faulty.
-- Should a job that cuts nobody off get a suggestion when nothing is shut? Any harmless valve in town would fit the rule, so today the page says that there's nothing to suggest.
+- If a request is handed to a technician who has another supervisor, should that one sign too? Today the first supervisor's signature stands, as it does when the admin replaces one, since the review "goes on from where it stands".
+- May a job be handed to someone who signed for it, and has since been made a technician? Today that's refused, since they'd have signed for their own job (rule 4).
 
 ## Rules that always hold
 1. Nobody is told to close a valve unless they're its job's technician, that valve is approved, and it's within the approved time.
@@ -24,16 +24,18 @@
 17. A valve is marked faulty only by the technician who is closing it, and repaired only by the control room. Who did each, and when, is never edited.
 18. No added valve is closed until every desk has signed for the widening, and widening never cuts off anyone whom nobody signed for.
 19. A shut valve stays with its job until it's confirmed open, and neither a fault nor a widening ever stops a reopening.
+20. A job has one technician at a time, and only that technician or the control room can hand it over.
+21. A handover records no valve shut or open, and changes no other job.
 
 ### Who may do what
 | Person | May |
 |-|-|
 | Visitor, or newcomer with no role yet | See no job and no colleague |
 | Everyone with a role | See every job, its history, the state of the network, and who reported and repaired each valve |
-| Technician | Request, change, withdraw, work, widen and finish their own jobs, and report a valve that won't shut |
+| Technician | Request, change, withdraw, work, widen, hand over and finish their own jobs, and report a valve that won't shut |
 | Supervisor | Sign or send back their own technicians' requests |
 | Customer liaison, fire service | Sign or send back the requests that need them |
-| Control room | Sign last, send back, and withdraw any job that hasn't begun. Call a crew off, and record its reopenings (with a witness) and its finish, as when its phone has died. Mark a valve repaired |
+| Control room | Sign last, send back, withdraw any job that hasn't begun, and hand over any that hasn't ended. Call a crew off, and record its reopenings (with a witness) and its finish, as when its phone has died. Mark a valve repaired |
 | Admin | Give roles, name each technician's supervisor, and invite or disable people. An admin signs nothing |
 
 ## Other rules
@@ -55,14 +57,14 @@
 - A valve counts as shut from "I'm at V9", before it's turned. Every step needs a connection. Without one, the screen keeps counting down, and stops asking for a closure at the approved end.
 - Valves are offered for reopening in reverse, but any order is accepted.
 - Her own reopenings take one press, and so does confirming a call-off. Anyone else who records a valve open has to confirm that she has been told to stop, and name whoever saw it open, in 1 to 100 characters and not only spaces. That's asked afresh for each valve, and the history keeps the name.
-- If someone else records open a valve that she had gone to but not confirmed shut, her street screen for that job says "V9 is recorded open. If you shut it, ring the control room now." That stands above any step that she has left, and stays after the job has ended. Her Today screen says it too, for 24 hours from when the valve was recorded open. Nobody else's screen says it.
-- A technician who's given another role can still reopen, finish or withdraw her jobs, and report the valve that she's at, but can't close a valve. If she's left with no role, only the control room can wind them up.
+- If someone else records open a valve that she had gone to but not confirmed shut, her street screen for that job says "V9 is recorded open. If you shut it, ring the control room now." That stands above any step that she has left, and stays after the job has ended. Her Today screen says it too, for 24 hours from when the valve was recorded open. Nobody else's screen says it, except after a handover.
+- A technician who's given another role can still reopen, finish, withdraw or hand over her jobs, and report the valve that she's at, but can't close a valve. If she's left with no role, only the control room can wind them up.
 - Once a valve has been touched, the job can't be changed or withdrawn. It can be widened, and it's reopened, and finished with what was found.
 - Once a job's reopening has begun, only the valves that it still has shut count, both for its own request for more time and against other crews. The diagram marks just those, and shades its whole footprint.
 - While it has any valve shut, its whole footprint stays signed for until its approved end, including an end that more time gives it. So another crew may take its freed valves and cut those streets off again. If it then overruns, valves that the other crew has shut stay shut, but no more are closed that would clash.
 
 **Faulty valves**
-- Between "I'm at V12" and confirming it shut, even after the approved end, she can press "V12 won't shut". She's told to wind it fully open, and can back out. Nothing is saved until she confirms, and V12 is then recorded open and faulty.
+- Between "I'm at V12" and confirming it shut, even after the approved end, she can press "V12 won't shut". She's told to wind it fully open, and can back out. Nothing is saved until she confirms, and V12 is then recorded open and faulty. She can't report it after a call-off.
 - A report doesn't begin her reopening. If it leaves her with nothing shut, the job has still begun: she can widen it, ask for more time or finish it, and the control room can call it off. If its time is over and the valve has been repaired, it shows as "Water back on".
 - A request, a change of valves or time, or a widening that includes a faulty valve is refused, naming it. One that's already waiting shows as refused, and can't be signed.
 - An approved job that includes one shows as held up from the report on, unless it's overrunning or reopening. It keeps its approval, and other crews still have to keep clear of it.
@@ -72,12 +74,21 @@
 **Widening**
 - Its technician can ask from a job's first valve until its reopening begins, with or without a fault, but not while a closure is unconfirmed.
 - The new valves must include all that she has shut, and cut off at least the approved footprint. The start stays. The end is the approved one or later, is still to come, and keeps to the 24 hours. Asking for the very valves that are approved, in the same order, is refused, since that's only more time.
-- While the permit includes a faulty valve, the page suggests the valves that do this with the fewest properties dry, and then with the fewest valves, ignoring other crews. Her shut ones come first, and the rest in number order. If no valves would do, it says so.
+- While the permit includes a faulty valve, the page suggests the valves that do this with the fewest properties dry, and then with the fewest valves, ignoring other crews. Her shut ones come first, and the rest in number order. If no valves would do, it says so. A job that cuts nobody off and has nothing shut gets no suggestion.
 - It's refused if it clashes, reserves nothing while it waits, and needs every desk of the new footprint afresh. Reviewers see which valves and streets are new.
 - It replaces any waiting request for more time. While it waits, even if it shows as refused, the old approval stands, but she closes nothing.
 - Widening again replaces it, and asking for more time moves its end. Both drop its signatures, unless they ask for just what's already waiting.
 - If it's sent back, lapses, or she takes it back, the old approval goes on, and more time is then for the old valves. Beginning to reopen, or finishing, drops it.
 - Once approved, it replaces the old approval, and frees the valves that it dropped.
+
+**Handovers**
+- "Hand over" is on the job's page until the job ends. It offers every other technician, apart from those who are disabled or have yet to accept their invitation. It takes effect at once, and is refused if the job has changed hands since the screen showed it.
+- Only the technician changes. The job keeps its number, valves, time, note, signatures and shut valves, and any widening or more time that's waiting. It can be handed on, or back.
+- If the supervisor's desk has yet to sign, the new technician's supervisor signs for it. He needn't have one to take a job, but it then waits until the admin names one.
+- It can't go to someone who has signed its request or its permit.
+- Anyone who used to have the job sees it as a colleague does. Their street screen says "Job 1 has been handed to Theo.", naming whoever has it now, and gives no step.
+- If it's handed over between "I'm at V12" and confirming that, the new technician is told to close V12. From then on each of the two is warned if anyone else records V12 open, unless they've confirmed it themselves.
+- The history says who handed it over, from whom, to whom, and when. Earlier lines and fault reports keep their names.
 
 **Overruns**
 - A job that has a valve shut at its approved end is overrunning, and can close no more. Approved work that would clash is held up, and keeps its approval.
@@ -87,6 +98,7 @@
 **Mail and lists**
 - Reviewers are mailed when it's their turn, or when they come to a desk that has something waiting, and a technician when her request is approved or sent back. An overrun is mailed once to her, to the desks that its permit needs, and to whoever signed for it and still has a role. A refusal and its lifting show only on the page.
 - "V12 has been reported faulty." is mailed once to the control room, and once to each other technician who has a job that it holds up, or a waiting request or widening that it refuses. A repair shows only on the page.
+- "Job 1 has been handed to Theo." is mailed once to each of the two, unless they made the handover, are disabled or have no role. Later news goes to the new technician. He isn't mailed an approval, a sending back or an overrun from before he had the job.
 - A withdrawal is mailed once, as "Job 1 has been withdrawn.", to the technician and to everyone whose signature stood on it, if they still have a role and aren't disabled. Whoever withdrew it isn't mailed.
 - If someone else withdrew it, it stays on her Today screen until its planned end, with who withdrew it and any reason. It comes first under "Waiting for you", and counts in the page's title.
 - The schedule and the log have every job that hasn't ended, and the latest 500. Older ones are still at /jobs/NUMBER.
