@@ -116,7 +116,8 @@ pub fn State.all_faults(self, _viewer: Viewer) -> List<(Int, Fault)> { @faults.a
 
 // ## Acting on a job
 
-// To advance a job takes water away, or asks to. To wind it up only ever gives water back.
+// To advance a job takes water away, or asks to. To wind it up only ever gives water back,
+// or passes the job to someone else.
 pub type Action = advance | wind_up
 
 table refusal(action: Action, role: Role, is_own: Bool) -> Str? {

@@ -43,6 +43,9 @@ pub fn tells_the_change(event: Event, earlier: Job?, job: Job, actor: Actor) -> 
       and job == Job { ..was, plan, signatures: [], objection: none, is_taken_back: false }
     :took_back_widening => is_widening(was, actor)
       and job == Job { ..was, signatures: [], is_taken_back: true }
+    :handed_over(from, to) => from == was.technician_id
+      and to != from
+      and job == Job { ..was, technician_id: to }
     :began_reopening => was.stage is not :reopening and job == Job { ..was, stage: :reopening }
     :reopened(valve) | :seen_open(valve, _) => was.shut.has(valve)
       and job == Job { ..was, stage: :reopening, shut: was.shut.filter(it => it != valve) }
@@ -89,6 +92,8 @@ pub fn is_theirs_to_do(event: Event, job: Job, actor: Actor, supervisor_id: Text
     :signed(desk) | :sent_back(desk, _) => not is_own
       and speaks_for(desk, actor.role, supervisor_id == actor.id)
       and desks_for(job.plan.valves).has(desk)
+    :handed_over(from, _) => actor.role is :control
+      or (actor.id == from and actor.role is not :newcomer)
     :withdrawn(_) | :began_reopening | :reopened(_) | :seen_open(_, _) | :finished(_) =>
       actor.role is :control or (is_own and actor.role is not :newcomer)
   }

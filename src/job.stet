@@ -103,6 +103,11 @@ fn Job.is_signed_by(self, desk: Desk) -> Bool {
   @signatures.any(signature => signature.desk == desk)
 }
 
+pub fn Job.has_a_signature_from(self, person_id: Str) -> Bool {
+  @signatures.any(signature => signature.person_id == person_id)
+    or @permit_signatures.any(signature => signature.person_id == person_id)
+}
+
 // The desks that have yet to sign, with the control room last.
 fn Job.unsigned_desks(self) -> List<Desk> {
   desks_for(@plan.valves).filter(desk => not @is_signed_by(desk))

@@ -115,6 +115,14 @@ pub fn ends_with_all_open(_was: Job, job: Job) -> Bool {
   job.shut.is_empty() or job.stage is not :finished(_) | :withdrawn
 }
 
+pub fn changes_hands_by_right(was: Job, job: Job, actor: Actor) -> Bool {
+  job.technician_id == was.technician_id or actor.id == was.technician_id or actor.role is :control
+}
+
+pub fn changes_hands_as_it_stands(was: Job, job: Job) -> Bool {
+  job.technician_id == was.technician_id or was == Job { ..job, technician_id: was.technician_id }
+}
+
 // ## What's true of every saved job (invariants.stet)
 
 // Other jobs only keep clear of a shut valve if it's on the permit of a job that hasn't ended.

@@ -8,6 +8,7 @@ import ../share/status { Status }
 import ../share/step { Finding }
 import ../share/town { Valve }
 import ./account { name_of }
+import ./handovers { Charge }
 import ./job { Job, Signature }
 import ./requests { Request }
 import ./state { admit, State, Viewer }
@@ -39,6 +40,7 @@ pub data Happening { stamp: Stamp, event: Event }
 
 pub data Detail {
   summary: Summary,
+  charge: Charge,
   approvals: List<Approval>,
   objection: Text?,
   history: List<Happening>,
@@ -109,19 +111,25 @@ export query detail(user: User, now: Now, db: State, number: Int) -> Detail {
 
   Detail {
     summary: summarize(db, viewer, number, job, Network(db, viewer, now), now),
+    charge: Charge(number, job),
     approvals: desks_for(plan.valves).map(desk => approval(db, signatures, desk)),
     objection: job.objection.map(
       it => "{name_of(db, it.person_id)} ({it.desk.title}): {it.reason}"
     ),
     history: db.history_of(viewer, number).map(entry => Happening {
       stamp: Stamp { name: name_of(db, entry.person_id), at: entry.at },
-      event: entry.event,
+      event: with_names(db, entry.event),
     }),
     may_send_back: db.desk_of(viewer, job) is not none and job.is_in_review(now),
     may_change: viewer.may(:advance, job) and not job.has_begun(),
     may_withdraw: viewer.may(:wind_up, job) and not job.has_begun(),
     may_work: may_work(viewer, job, now),
   }
+}
+
+fn with_names(db: State, event: Event) -> Event {
+  :handed_over(from, to) = event else return event
+  :handed_over(name_of(db, from), name_of(db, to))
 }
 
 // There's a row for each desk that the plan needs. It's stamped if that desk has signed, with the

@@ -4,6 +4,7 @@ import server/http
 import ./account
 import ./account_mail
 import ./faults
+import ./handovers
 import ./jobs
 import ./notice_mail
 import ./overruns
@@ -26,6 +27,7 @@ pub fn config() -> http.Config {
 pub fn add(edit router: backend.Router) {
   account.add_routes(edit router)
   faults.add_routes(edit router)
+  handovers.add_routes(edit router)
   jobs.add_routes(edit router)
   overruns.add_routes(edit router)
   people.add_routes(edit router)

@@ -8,6 +8,8 @@ import ./crew {
   ask, close, Crew, hour, plan_for, reopen, report_faulty, seen_open, signing, technician,
 }
 import ./faults
+import ./handovers { Charge }
+import ./jobs
 import ./main { play }
 import ./overruns
 import ./people { invited }
@@ -74,6 +76,7 @@ fn guess_at_job(outsider: TestClient) {
     Server.faults.mark_repaired(1),
     Server.widenings.ask(1, [:v19, :v17], hour(12)),
     Server.widenings.take_back(1),
+    Server.handovers.hand_over(Seen.of(Charge { number: 1, technician_id: "" }), ""),
   ]
   for call in guesses { _ = outsider.post_call(call) }
 }
@@ -98,6 +101,7 @@ fn set_up_users(name: Str) -> Customer {
   admin.send(Server.people.set_disabled(leaver_id, true))
   control = invited("control-{name}", :control).0
   work_a_job(requester, supervisor, control)
+  hand_a_job_over(requester, invited("relief-{name}", :technician).1)
   _ = requester.send(Server.requests.submit(plan_for([:v19]), name))
   Customer {
     people: [requester, supervisor, control],
@@ -125,4 +129,9 @@ fn work_a_job(requester: TestClient, supervisor: TestClient, control: TestClient
   reopen(requester, job, [:v3])
   control.send(seen_open(job, :v5))
   requester.send(Server.valves.finish(job, :no_leak))
+}
+
+fn hand_a_job_over(requester: TestClient, to_id: Text) {
+  charge = requester.send(Server.jobs.detail(ask(requester, [:v19]))).charge
+  requester.send(Server.handovers.hand_over(Seen.of(charge), to_id))
 }

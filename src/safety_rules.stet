@@ -1,4 +1,5 @@
-// The rules about approvals, clashes, valves and history, which `State.rules` runs on every change.
+// The rules about approvals, clashes, valves, handovers and history, which `State.rules` runs on
+// every change.
 part of state
 
 fn approval_rules(before: State, after: State, edit tx: saved_state.Tx) {
@@ -99,6 +100,19 @@ fn valve_rules(before: State, after: State, edit tx: saved_state.Tx) {
   if not tx.skips_proof {
     proved require if before.is_valid() { is_waiting }
   }
+}
+
+fn handover_rules(before: State, after: State, edit tx: saved_state.Tx) {
+  actor = actor_of(tx)
+  is_by_right =
+    every_change(before, after, (was, job) => job_rules.changes_hands_by_right(was, job, actor))
+  kept_by_right =
+    tx.keeps_rule("only its technician or the control room hands a job over", is_by_right)
+  proved require kept_by_right
+
+  is_intact = every_change(before, after, job_rules.changes_hands_as_it_stands)
+  kept_intact = tx.keeps_rule("a handover changes nothing else about its job", is_intact)
+  proved require kept_intact
 }
 
 fn entry_rules(before: State, after: State, edit tx: saved_state.Tx) {

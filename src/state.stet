@@ -119,7 +119,10 @@ pub State is saved_state.Stored {
       tx.keeps_rule("only an admin names a supervisor", is_admin or same_supervisors)
     proved require kept_supervisors
 
-    is_own = jobs.all_new_values(before.jobs, job => job.technician_id, id => id == tx.user_id)
+    is_own = jobs.all_changes(before.jobs, (_, was, job) => {
+      was is not none or job?.technician_id == tx.user_id
+    })
+
     kept_own = tx.keeps_rule("nobody requests a job in someone else's name", is_own)
     proved require kept_own
 
@@ -141,6 +144,7 @@ pub State is saved_state.Stored {
     approval_rules(before, after, edit tx)
     clash_rules(before, after, edit tx)
     valve_rules(before, after, edit tx)
+    handover_rules(before, after, edit tx)
     entry_rules(before, after, edit tx)
     fault_rules(before, after, edit tx)
   }

@@ -254,12 +254,7 @@ test "a line of history can't name the wrong valve, desk or finding, or leave so
       :finished(:no_leak),
     ),
     ("sam", requested(), supervised(), :signed(:fire)),
-    (
-      "theo",
-      requested(),
-      Job { ..requested(), technician_id: "theo", note: "Mine" },
-      :noted("Mine"),
-    ),
+    ("tess", requested(), theos(requested()), :noted("Yours")),
   ]
   for (person_id, was, job, event) in lies {
     expect broken_by(person_id, was, job, event: event).contains("says just what happened")
@@ -425,6 +420,44 @@ test "a widening isn't approved by just the desks that the old footprint needed"
   was = Job { ..widening(), signatures: supervised().signatures }
   job = Job { ..was, signatures: approved().signatures, permit: was.plan }
   expect broken_by("cora", was, job, event: :signed(:control)).contains("every desk")
+}
+
+// ## Handovers
+
+fn theos(job: Job) -> Job { Job { ..job, technician_id: "theo" } }
+
+test "only its technician or the control room hands a job over" {
+  (was, event) = (each(requested(), turning([:v9])), Event.handed_over("tess", "theo"))
+  expect broken_by(each("tess", "cora"), was, theos(was), event: event) == ""
+  expect broken_by(each("theo", "sam", "ada"), was, theos(was), event: event)
+    .contains("hands a job over")
+
+  expect broken_by("theo", was, Job { ..theos(was), note: "Mine" }, event: :noted("Mine"))
+    .contains("hands a job over")
+
+  roleless = Job { ..was, technician_id: "nina" }
+  expect broken_by("nina", roleless, theos(was), event: :handed_over("nina", "theo"))
+    .contains("their role allows")
+}
+
+test "a handover records no valve open, and drops no signature" {
+  (was, job) = each(
+    (working([:v9]), reopening([])),
+    (turning([:v9]), working([:v9])),
+    (supervised(), requested()),
+  )
+  expect broken_by("cora", was, theos(job), event: :handed_over("tess", "theo"))
+    .contains("changes nothing else")
+}
+
+test "a handover's line of history names just whom the job came from and went to" {
+  (job, event) = each(
+    (theos(approved()), Event.handed_over("tom", "theo")),
+    (theos(approved()), Event.handed_over("tess", "tom")),
+    (theos(approved()), Event.noted("")),
+    (approved(), Event.handed_over("tess", "tess")),
+  )
+  expect broken_by("cora", approved(), job, event: event).contains("just what happened")
 }
 
 // ## The rows that a release would start on

@@ -32,6 +32,7 @@ fn describe(event: Event) -> Text {
     :asked_for_time(until) => "asked for more time, until {day_and_clock(until)}"
     :asked_to_widen(plan) => "asked to widen the job, to {plan_text(plan)}"
     :took_back_widening => "took the widening back"
+    :handed_over(from, to) => "handed the job over from {from} to {to}"
     :began_reopening => "called for the valves to be reopened"
     :reopened(valve) => "confirmed {valve.label()} open"
     :seen_open(valve, witness) => "recorded {valve.label()} open, as seen by {witness}"

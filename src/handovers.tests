@@ -1,0 +1,216 @@
+import calls { ExportCall }
+import server/scenarios { TestClient, wait }
+import ../share/role { Role }
+import ./account { signed_in }
+import ./crew {
+  after_the_report, around_v12, ask, close, Crew, hour, mill_lane, plan_for, refusal, reopen,
+  school_lane, seen_by, shut_for, signing, status,
+}
+import ./faults
+import ./handovers
+import ./jobs
+import ./main { play }
+import ./overruns
+import ./people { id_of, invited }
+import ./requests
+import ./reviews
+import ./valves
+import ./widenings
+
+with scenarios
+
+// The call that hands a job over from whoever has it now.
+pub fn handing(crew: Crew, job: Int, to: Str) -> ExportCall<()> {
+  charge = crew.cora.send(Server.jobs.detail(job)).charge
+  Server.handovers.hand_over(Seen.of(charge), id_of(signed_in("admin"), to))
+}
+
+// Job 1 is Tess's, for Mill Lane until 11:00. She has shut V9, and it's 09:30.
+pub fn with_v9_shut() -> Crew {
+  crew = Crew()
+  close(crew.tess, crew.approved(crew.tess, mill_lane), [:v9])
+  wait(30m)
+  crew
+}
+
+pub fn give_role(name: Str, role: Role, supervisor_id: Text? = none) {
+  admin = signed_in("admin")
+  admin.send(Server.people.assign(id_of(admin, name), role, supervisor_id))
+}
+
+pub fn disable(name: Str) {
+  admin = signed_in("admin")
+  admin.send(Server.people.set_disabled(id_of(admin, name), true))
+}
+
+fn technician_of(crew: Crew, job: Int) -> Text {
+  crew.cora.send(Server.jobs.detail(job)).summary.technician
+}
+
+// Returns the reason, once it has checked that job 1 and its history are as they were.
+fn harmless_refusal(crew: Crew, person: TestClient, call: ExportCall<()>) -> Text {
+  before = crew.cora.send(Server.jobs.detail(1))
+  reason = refusal(person, call)
+  expect crew.cora.send(Server.jobs.detail(1)) == before
+  reason
+}
+
+test "a handover changes only the job's technician, and no other job" {
+  play(() => {
+    crew = with_v9_shut()
+    _ = crew.approved(crew.tess, [:v19], from: 10)
+    (was, other) = (crew.sam.send(Server.jobs.detail(1)), crew.sam.send(Server.jobs.detail(2)))
+    each(copy crew.tess, copy crew.cora).send(handing(crew, 1, "theo"))
+
+    job = crew.sam.send(Server.jobs.detail(1))
+    expect job.summary == jobs.Summary { ..was.summary, technician: "Theo" }
+    expect job.approvals == was.approvals and job.history[..was.history.size] == was.history
+    expect job.history[was.history.size..].map(it => it.event) == [:handed_over("Tess", "Theo")]
+    expect crew.sam.send(Server.jobs.detail(2)) == other
+  })
+}
+
+test "she can do nothing more to it, until it's handed back" {
+  play(() => {
+    crew = with_v9_shut()
+    crew.tess.send(handing(crew, 1, "theo"))
+    attempts = [
+      Server.valves.begin_closing(1, :v12),
+      Server.valves.confirm_open(1, :v9),
+      Server.valves.begin_reopening(1),
+      Server.overruns.ask_for_time(1, hour(12)),
+      Server.widenings.ask(1, around_v12, hour(12)),
+      handing(crew, 1, "tess"),
+    ]
+    for call in attempts {
+      expect harmless_refusal(crew, crew.tess, call).starts_with("Only this job's technician")
+    }
+
+    crew.theo.send(handing(crew, 1, "tess"))
+    expect refusal(crew.theo, Server.valves.begin_closing(1, :v12)) != ""
+    close(crew.tess, 1, [:v12])
+  })
+}
+
+test "a handover that can't be made is refused with a reason, and changes nothing" {
+  play(() => {
+    crew = with_v9_shut()
+    for person in [copy crew.sam, copy crew.lia, copy crew.theo, signed_in("admin")] {
+      expect harmless_refusal(crew, person, handing(crew, 1, "theo"))
+        == "Only this job's technician or the control room can do that."
+    }
+
+    disable("theo")
+    signed_in("admin").send(Server.people.invite("Ivy", "ivy@example.com", :technician))
+    to_nobody = Server.handovers.hand_over(Seen.of(crew.sam.send(Server.jobs.detail(1)).charge), "")
+    attempts = [
+      (handing(crew, 1, "tess"), "It's already that technician's job."),
+      (handing(crew, 1, "finn"), "A job can only be handed to a leak technician."),
+      (to_nobody, "A job can only be handed to a leak technician."),
+      (handing(crew, 1, "theo"), "That technician's account is disabled."),
+      (handing(crew, 1, "ivy"), "That technician has yet to accept their invitation."),
+    ]
+    for (call, reason) in attempts {
+      expect harmless_refusal(crew, crew.tess, call) == reason
+      expect harmless_refusal(crew, crew.cora, call) == reason
+    }
+  })
+}
+
+test "a job that has ended can't be handed over" {
+  play(() => {
+    crew = Crew()
+    job = crew.approved(crew.tess, mill_lane)
+    if each(true, false) {
+      crew.tess.send(Server.requests.withdraw(seen_by(crew.tess, job), ""))
+    } else {
+      close(crew.tess, job, [:v9])
+      reopen(crew.tess, job, [:v9])
+      crew.tess.send(Server.valves.finish(job, :no_leak))
+    }
+
+    for person in [copy crew.tess, copy crew.cora] {
+      expect harmless_refusal(crew, person, handing(crew, job, "theo")) == "This job has ended."
+    }
+  })
+}
+
+test "it can't go to someone who has signed its request or its permit" {
+  play(() => {
+    (crew, progress) = (Crew(), each(0..3))
+    job = ask(crew.tess, school_lane)
+    crew.lia.send(signing(crew.lia, job))
+    if progress >= 1 { crew.approve(job) }
+    if progress == 2 {
+      close(crew.tess, job, [:v4])
+      crew.tess.send(Server.overruns.ask_for_time(job, hour(12)))
+    }
+
+    give_role("lia", :technician)
+    expect harmless_refusal(crew, crew.tess, handing(crew, job, "lia"))
+      == "Lia has signed for this job, and nobody signs for their own."
+  })
+}
+
+test "she can hand her job over with any role, but not with none" {
+  play(() => {
+    (crew, role) = (with_v9_shut(), each(Role.fire, Role.newcomer))
+    give_role("tess", role)
+    expect (refusal(crew.tess, handing(crew, 1, "theo")) == "") == (role is :fire)
+  })
+}
+
+test "a handover from a screen that's out of date is refused" {
+  play(() => {
+    (crew, _) = (with_v9_shut(), invited("Tom", :technician))
+    stale = handing(crew, 1, "tom")
+    crew.tess.send(handing(crew, 1, "theo"))
+    expect harmless_refusal(crew, crew.cora, stale)
+      == "This job has just changed hands. Look again."
+  })
+}
+
+test "his own supervisor signs, unless hers already has" {
+  play(() => {
+    (crew, (sue, sue_id), has_signed) = (Crew(), invited("Sue", :supervisor), each(true, false))
+    give_role("theo", :technician)
+    job = ask(crew.tess, mill_lane)
+    if has_signed { crew.sam.send(signing(crew.sam, job)) }
+    crew.tess.send(handing(crew, job, "theo"))
+    expect refusal(crew.sam, signing(crew.sam, job)) == "This request isn't yours to review."
+
+    give_role("theo", :technician, sue_id)
+    expect (refusal(sue, signing(sue, job)) == "") == (not has_signed)
+    crew.cora.send(signing(crew.cora, job))
+    expect crew.cora.send(Server.jobs.detail(job)).approvals.map(it => it.signed?.name else "")
+      == [if has_signed { "Sam" } else { "Sue" }, "Cora"]
+  })
+}
+
+test "a request that was sent back is his to change" {
+  play(() => {
+    crew = Crew()
+    job = ask(crew.tess, mill_lane)
+    crew.sam.send(Server.reviews.send_back(seen_by(crew.sam, job), "Too early."))
+    crew.tess.send(handing(crew, job, "theo"))
+    expect status(crew.theo, job) is :sent_back
+    change = Server.requests.change(seen_by(crew.theo, job), plan_for(mill_lane, 12, 13), "")
+    expect refusal(crew.tess, change) != "" and refusal(crew.theo, change) == ""
+    expect technician_of(crew, job) == "Theo" and status(crew.theo, job) is :in_review
+  })
+}
+
+test "a widening keeps its signatures, and the fault keeps her name" {
+  play(() => {
+    crew = after_the_report()
+    crew.tess.send(Server.widenings.ask(1, around_v12, hour(12)))
+    crew.sam.send(signing(crew.sam, 1))
+    crew.tess.send(handing(crew, 1, "theo"))
+    crew.finn.send(signing(crew.finn, 1))
+    crew.cora.send(signing(crew.cora, 1))
+    work = crew.theo.send(Server.valves.fieldwork(1))
+    expect work.step == some(:go_to(:v10)) and work.hold_up is none and shut_for(crew, 1) == [:v9]
+    expect crew.theo.send(Server.faults.all()).map(it => (it.valve, it.reported.name))
+      == [(:v12, "Tess")]
+  })
+}
