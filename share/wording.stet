@@ -29,6 +29,8 @@ pub fn doubt_warning(valve: Valve) -> Text {
   "{valve.label()} is recorded open. If you shut it, ring the control room now."
 }
 
+pub fn handover_news(number: Int, to: Str) -> Text { "Job {number} has been handed to {to}" }
+
 // A job goes by the streets that it cuts off.
 pub fn job_title(valves: [Valve]) -> Text {
   dry = dry_streets(valves)

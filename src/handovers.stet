@@ -5,6 +5,7 @@ import server/backend { Now, Tx, User }
 import server/members { Member }
 import ./account { name_of }
 import ./job { Job }
+import ./notice_mail { queue_handover_notices, queue_notices }
 import ./roles
 import ./state { admit, State }
 
@@ -44,8 +45,11 @@ export mutation hand_over(
     )
   }
 
+  queue_notices(edit db, edit tx, number)  // Any news that hasn't gone out yet is still hers.
   handed = Job { ..job, technician_id: to_id }
   db.save_job(viewer, now, number, handed, :handed_over(job.technician_id, to_id))
+  db.skip_old_news(number, handed, now)
+  queue_handover_notices(db, edit tx, viewer, number, job.technician_id, to_id)
 }
 
 const not_a_technician = "A job can only be handed to a leak technician."

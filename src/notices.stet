@@ -119,3 +119,17 @@ pub fn State.fault_notices(
     if should_hear { FaultNotice { person_id: member.id, valve } } else { none }
   })
 }
+
+// ## Handovers
+
+pub data HandoverNotice { person_id: Text, number: Int, to: Text }
+pub HandoverNotice is Json { is_saved = true }
+
+// Its new technician only hears what happens from now on, so what's true already counts as told.
+pub fn State.skip_old_news(edit self, number: Int, job: Job, now: Moment) {
+  viewer = Viewer { id: job.technician_id, role: :technician }
+  topics = Topic.all.filter(topic => @should_hear(viewer, topic, number, job, now))
+  _ = @watches.update(number, watch => {
+    watch.told.extend(topics.map(topic => Notice { person_id: viewer.id, number, topic }))
+  })
+}
