@@ -16,7 +16,7 @@
 .valve-strip .faulty { background: #ffd92e }
 
 .step { display: grid; flex: 1; gap: 1rem; align-content: center; text-align: center }
-.step h1 { margin: 0; font-size: 2.75rem; line-height: 1.05 }
+.step h1 { margin: 0; font-size: 2.75rem; line-height: 1.05; overflow-wrap: anywhere }
 .step h1 strong { display: block; font-size: min(8.5rem, 17dvh); font-weight: 800; line-height: 1 }
 .step p { margin: 0; font-size: 1.6rem; line-height: 1.25; text-wrap: balance }
 .step small { display: block; margin-top: .25rem; color: black; font-size: 1.25rem }

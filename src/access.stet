@@ -91,6 +91,18 @@ pub fn State.history_of(self, _viewer: Viewer, number: Int) -> List<Entry> {
   @history.all().under(number).values()
 }
 
+pub spec fn State.was_handed_from(self, person_id: Str, number: Int) -> Bool {
+  any position: Int {
+    @history.row((number, position))?.event is some(:handed_over(from, _)) and from == person_id
+  }
+}
+
+pub fn State.used_to_have(self, viewer: Viewer, number: Int) -> Bool {
+  claim result == @was_handed_from(viewer.id, number)
+
+  @history_of(viewer, number).any(it => it.event is :handed_over(from, _) and from == viewer.id)
+}
+
 // The valves that have been recorded open on a witness's word since then, with their jobs' numbers.
 pub fn State.seen_open_since(self, _viewer: Viewer, since: Moment) -> List<(Int, Valve)> {
   @history.all_by(it => it.seen_open).after(since).map(row => {
@@ -135,6 +147,11 @@ pub fn Viewer.may(self, action: Action, job: Job) -> Bool {
 // A technician who's given another role still has to see through the work that she has begun.
 pub fn Viewer.is_crew_of(self, job: Job) -> Bool {
   job.technician_id == @id and @may(if job.has_begun() { :wind_up } else { :advance }, job)
+}
+
+// Whoever may wind a job up keeps its street screen after it has ended.
+pub fn Viewer.is_shown_steps(self, job: Job) -> Bool {
+  refusal(:wind_up, @role, job.technician_id == @id) is none
 }
 
 pub fn Viewer.check_may(self, action: Action, job: Job) {

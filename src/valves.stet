@@ -31,6 +31,7 @@ pub data Fieldwork {
   is_at_work: Bool,
   may_close: Bool,
   technician: Text,
+  is_handed_over: Bool,  // The viewer used to have this job, and is only told who has it now.
   needs_a_witness: Bool,
   in_doubt: Valve?,  // recorded open by someone else, though the viewer may have shut it
   later_ends: List<Moment>,
@@ -65,19 +66,30 @@ export query fieldwork(user: User, now: Now, db: State, number: Int) -> Fieldwor
   }
 
   // Whoever may reopen a job's valves always gets its screen, with all that's shut.
-  claim succeeds == (db.saved_job(number) is some(saved) and may_reopen(user, saved))
-  claim if succeeds and db.saved_job(number) is some(saved) {
-    result.shut == saved.shut
+  claim if db.saved_job(number) is some(saved) and may_reopen(user, saved) {
+    succeeds
+      and not result.is_handed_over
+      and result.shut == saved.shut
       and if saved.stage is :reopening and not saved.shut.is_empty() and db.is_valid() {
         result.step is some(:reopen)
       }
   }
 
+  // Anyone else gets it only if they used to have the job, and then with no step.
+  claim if not (db.saved_job(number) is some(saved) and may_reopen(user, saved)) {
+    succeeds
+      == (db.saved_job(number) is not none
+        and roles.with_rank(user.role) is not :newcomer
+        and db.was_handed_from(user.id, number))
+      and if succeeds { result.is_handed_over and result.step is none }
+  }
+
   viewer = admit(user)
   job = db.job(viewer, number)
-  viewer.check_may(:wind_up, job)
+  is_handed_over = not viewer.is_shown_steps(job) and db.used_to_have(viewer, number)
+  if not is_handed_over { viewer.check_may(:wind_up, job) }
   Fieldwork {
-    step: job.next_step(),
+    step: if is_handed_over { none } else { job.next_step() },
     hold_up: closing_refusal(db, viewer, number, job, now),
     permit: job.permit,
     shut: job.shut,
@@ -86,6 +98,7 @@ export query fieldwork(user: User, now: Now, db: State, number: Int) -> Fieldwor
     is_at_work: job.is_at_work(),
     may_close: viewer.may(:advance, job),
     technician: name_of(db, job.technician_id),
+    is_handed_over,
     needs_a_witness: viewer.needs_a_witness(job),
     in_doubt: valve_in_doubt(db, viewer, number, job),
     later_ends: if viewer.may(:advance, job) { later_ends(job, now) } else { [] },

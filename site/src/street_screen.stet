@@ -46,8 +46,9 @@ view StreetScreen(number: Int) at "/jobs/{number}/valves" in Layout {
         }
       </ol>
     }
-    <main aria-live="polite"><CurrentStep number={number} work={@work}/></main>
-    <div class="asking">
+    // The keys drop whatever was half chosen when the job was handed over.
+    <main aria-live="polite"><CurrentStep key={@work.is_handed_over} number={number} work={@work}/></main>
+    <div class="asking" key={@work.is_handed_over}>
       <WidenFromStreet number={number} work={@work}/>
       <MoreTime number={number} work={@work}/>
     </div>

@@ -3,7 +3,7 @@ import router
 import ../../share/step { Finding }
 import ../../share/supply { dry_streets }
 import ../../share/town { Valve }
-import ../../share/wording { doubt_warning, properties }
+import ../../share/wording { doubt_warning, handover_news, properties }
 import ../../src/faults
 import ../../src/valves { Fieldwork }
 
@@ -42,6 +42,9 @@ pub view CurrentStep(number: Int, work: Fieldwork) {
     }
     some(:reopen) => <ReopenStep key={work.shut.size} number={number} work={work}/>
     some(:finish) => <FinishStep number={number}/>
+    none if work.is_handed_over => <div class="step">
+      <h1>"{handover_news(number, work.technician)}."</h1>
+    </div>
     none => if work.in_doubt is none {
       <Message title="Leave the valves as they are" text={work.hold_up else ""}/>
     }
