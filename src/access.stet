@@ -103,10 +103,10 @@ pub fn State.used_to_have(self, viewer: Viewer, number: Int) -> Bool {
   @history_of(viewer, number).any(it => it.event is :handed_over(from, _) and from == viewer.id)
 }
 
-// The valves that have been recorded open on a witness's word since then, with their jobs' numbers.
-pub fn State.seen_open_since(self, _viewer: Viewer, since: Moment) -> List<(Int, Valve)> {
-  @history.all_by(it => it.seen_open).after(since).map(row => {
-    :seen_open(valve, _) = row.value().event else panic("the index has no other event")
+// The valves that have been recorded open since then, with their jobs' numbers.
+pub fn State.opened_since(self, _viewer: Viewer, since: Moment) -> List<(Int, Valve)> {
+  @history.all_by(it => it.opened).after(since).map(row => {
+    :reopened(valve) | :seen_open(valve, _) | :reported_faulty(valve) = row.value().event else panic("the index has no other event")
     (row.key().0, valve)
   })
 }

@@ -140,8 +140,8 @@ test "however far she got, she's warned of just the unconfirmed valve that someo
 
       if is_by_cora and valve == next { is_warned = true }
       expect crew.tess.send(Server.valves.fieldwork(job)).in_doubt
-        == if is_warned { some(next) } else { none }
-      expect crew.cora.send(Server.valves.fieldwork(job)).in_doubt is none
+        == if is_warned { [next] } else { [] }
+      expect crew.cora.send(Server.valves.fieldwork(job)).in_doubt.is_empty()
     }
   })
 }
@@ -172,6 +172,6 @@ test "Today repeats her warning for 24 hours from when the valve was recorded op
     expect next_day.texts(css(".in-doubt")) == [v9_warning]
     wait(3m)
     expect next_day.count(css(".in-doubt")) == 0
-    expect crew.tess.send(Server.valves.fieldwork(1)).in_doubt == some(:v9)
+    expect crew.tess.send(Server.valves.fieldwork(1)).in_doubt == [:v9]
   })
 }

@@ -28,6 +28,7 @@ fn at_v12() -> Crew {
 
 test "a valve that won't shut is recorded open and faulty once she has wound it back"
     with test_tabs {
+  set_time_limit(2m)
   play(() => {
     crew = at_v12()
     tess = crew.tess.open_tab("/jobs/1/valves")

@@ -1,6 +1,8 @@
 import test_tabs { css }
-import server/scenarios { becomes_true }
-import ./crew { refusal, reopen }
+import server/scenarios { becomes_true, TestClient, wait }
+import ../share/town { Valve }
+import ./crew { close, Crew, refusal, reopen, seen_open }
+import ./faults
 import ./handovers { give_role, handing, with_v9_shut }
 import ./main { play }
 import ./people { invited }
@@ -51,5 +53,79 @@ test "if she has moved to the control room, she gets its screen" with test_tabs 
     give_role("tess", :control)
     crew.tess.send(Server.valves.begin_reopening(1))
     expect crew.tess.open_tab("/jobs/1/valves").is_visible("Theo has been told to stop")
+  })
+}
+
+// ## In the middle of a closure
+
+const v12_warning = "V12 is recorded open. If you shut it, ring the control room now."
+
+fn at_v12() -> Crew {
+  crew = with_v9_shut()
+  crew.tess.send(Server.valves.begin_closing(1, :v12))
+  crew
+}
+
+// What their street screen warns of, which Today has to repeat.
+fn warnings_of(person: TestClient) -> List<Valve> {
+  in_doubt = person.send(Server.valves.fieldwork(1)).in_doubt
+  expect person.send(Server.valves.doubts()).map(doubt => doubt.valve) == in_doubt
+  in_doubt
+}
+
+test "if he records open the valve that she's closing with no signal, she's warned" with test_tabs {
+  play(() => {
+    crew = at_v12()
+    tess = crew.tess.open_tab("/jobs/1/valves")
+    tess.set_network(:offline)
+    crew.cora.send(handing(crew, 1, "theo"))
+    theo = crew.theo.open_tab("/jobs/1/valves")
+    expect theo.texts(css("h1")) == ["Close V12"]
+    theo.close()
+    expect warnings_of(crew.tess).is_empty()
+    crew.theo.send(each(Server.valves.confirm_open(1, :v12), Server.faults.report(1, :v12)))
+    expect warnings_of(crew.theo).is_empty()
+
+    read_and_press(tess, "Close V12", "V12 is shut")
+    tess.set_network(:ok)
+    expect becomes_true(1m, () => tess.texts(css("main h1")) == [v12_warning, to_theo])
+    tess.close()
+    wait(23h + 58m)
+    today = crew.tess.open_tab("/")
+    expect today.texts(css(".in-doubt")) == [v12_warning]
+    wait(3m)
+    expect today.count(css(".in-doubt")) == 0
+  })
+}
+
+test "he's warned too of a closure that he took over, but only if he was told to make it" {
+  play(() => {
+    (crew, progress) = (at_v12(), each(0..4))
+    if progress == 1 { crew.tess.send(Server.valves.confirm_closed(1, :v12)) }
+    if progress == 2 { crew.cora.send(Server.valves.begin_reopening(1)) }
+    crew.cora.send(handing(crew, 1, "theo"))
+    if progress == 3 { crew.theo.send(Server.valves.confirm_closed(1, :v12)) }
+    crew.cora.send(seen_open(1, :v12))
+    expect warnings_of(crew.theo) == if progress == 0 { [:v12] } else { [] }
+    expect warnings_of(crew.tess) == if progress == 1 { [] } else { [:v12] }
+    expect warnings_of(crew.cora).is_empty()
+  })
+}
+
+test "a second valve in doubt doesn't hide the first" with test_tabs {
+  play(() => {
+    crew = at_v12()
+    crew.cora.send(handing(crew, 1, "theo"))
+    crew.theo.send(Server.faults.report(1, :v12))
+    crew.cora.send(Server.faults.mark_repaired(1))
+    close(crew.theo, 1, [:v12])
+    crew.theo.send(Server.valves.begin_closing(1, :v14))
+    crew.theo.send(handing(crew, 1, "tess"))
+    crew.cora.send(seen_open(1, :v14))
+    crew.cora.send(seen_open(1, :v12))
+    expect warnings_of(crew.tess) == [:v12, :v14] and warnings_of(crew.theo) == [:v14]
+    for path in ["/", "/jobs/1/valves"] {
+      expect crew.tess.open_tab(path).count(css(".in-doubt")) == 2
+    }
   })
 }

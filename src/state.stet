@@ -40,11 +40,11 @@ pub type UserName = Text
 // One line of a job's history.
 pub data Entry { at: Moment, person_id: Text, event: Event }
 
-pub data EntryIndexes { seen_open: store.Index<Moment> }
+pub data EntryIndexes { opened: store.Index<Moment> }
 
 pub EntryIndexes is store.Indexes<(Int, Int), Entry> {
   fn add_keys(edit self, _key: (Int, Int), entry: Entry) {
-    if entry.event is :seen_open(_, _) { @seen_open.add(entry.at) }
+    if entry.event is :reopened(_) | :seen_open(_, _) | :reported_faulty(_) { @opened.add(entry.at) }
   }
 }
 

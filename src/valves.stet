@@ -33,7 +33,7 @@ pub data Fieldwork {
   technician: Text,
   is_handed_over: Bool,  // The viewer used to have this job, and is only told who has it now.
   needs_a_witness: Bool,
-  in_doubt: Valve?,  // recorded open by someone else, though the viewer may have shut it
+  in_doubt: List<Valve>,  // recorded open by someone else, though the viewer may have shut them
   later_ends: List<Moment>,
   extension: Extension?,
   why_not_widen: Text?,
@@ -100,7 +100,7 @@ export query fieldwork(user: User, now: Now, db: State, number: Int) -> Fieldwor
     technician: name_of(db, job.technician_id),
     is_handed_over,
     needs_a_witness: viewer.needs_a_witness(job),
-    in_doubt: valve_in_doubt(db, viewer, number, job),
+    in_doubt: valves_in_doubt(db, viewer, number, job),
     later_ends: if viewer.may(:advance, job) { later_ends(job, now) } else { [] },
     extension: extension_of(db, viewer, number, job, now),
     why_not_widen: if viewer.may(:advance, job) { job.why_not_widen() } else { not_hers_to_widen },
@@ -109,35 +109,48 @@ export query fieldwork(user: User, now: Now, db: State, number: Int) -> Fieldwor
   }
 }
 
-pub data Doubt { key number: Int, valve: Valve }
+pub data Doubt { number: Int, valve: Valve }
 
 const doubt_stays_on_today = 24h
 
 // The warnings from the caller's street screens that Today repeats, since she may have left those.
 export query doubts(user: User, now: Now, db: State) -> List<Doubt> {
   viewer = admit(user)
-  db.seen_open_since(viewer, now - doubt_stays_on_today).filter_map(((number, valve)) => {
-    is_in_doubt = valve_in_doubt(db, viewer, number, db.job(viewer, number)) == valve
-    if is_in_doubt { Doubt { number, valve } } else { none }
+  var opened = Map<Int, List<Valve>>()
+  for (number, valve) in db.opened_since(viewer, now - doubt_stays_on_today) {
+    opened.get_or_insert(number, []).push(valve)
+  }
+
+  opened.keys().flat_map(number => {
+    valves_in_doubt(db, viewer, number, db.job(viewer, number))
+      .filter(valve => opened[number].has(valve))
+      .map(valve => Doubt { number, valve })
   })
 }
 
-// The valve that the viewer went to and never confirmed shut, if someone else has recorded it open.
-// With no signal, her phone goes on telling her to close it.
-fn valve_in_doubt(db: State, viewer: Viewer, number: Int, job: Job) -> Valve? {
-  var unconfirmed: Valve? = none
+// The valves that the viewer was told to close and never confirmed shut, if someone else has
+// recorded them open. With no signal, her phone goes on telling her to close one, even after a
+// handover, which passes that step to the new technician too.
+fn valves_in_doubt(db: State, viewer: Viewer, number: Int, job: Job) -> List<Valve> {
+  var turning: Valve? = none, unconfirmed = Set<Valve>()
   for entry in db.history_of(viewer, number) {
     is_hers = entry.person_id == viewer.id
     match entry.event {
-      :began_closing(valve) if is_hers => unconfirmed = valve
-      :closed(valve) | :reported_faulty(valve) | :reopened(valve) | :seen_open(valve, _)
-        if is_hers and unconfirmed == valve => unconfirmed = none
+      :began_closing(valve) => {
+        turning = valve
+        if is_hers { unconfirmed.add(valve) }
+      }
+      :handed_over(_, to) if to == viewer.id and turning is some(valve) => unconfirmed.add(valve)
+      :closed(valve) | :reported_faulty(valve) | :reopened(valve) | :seen_open(valve, _) => {
+        turning = none
+        if is_hers { unconfirmed.swap_remove(valve) }
+      }
+      :began_reopening => turning = none
       else => {}
     }
   }
 
-  valve = try unconfirmed
-  if job.shut.has(valve) { none } else { valve }
+  Valve.all.filter(valve => unconfirmed.has(valve) and not job.shut.has(valve))
 }
 
 fn extension_of(db: State, viewer: Viewer, number: Int, job: Job, now: Moment) -> Extension? {

@@ -30,7 +30,7 @@ view HomeScreen() at "/" in Shell {
   </title>
   <main class="flow">
     <h1>"Today in Wendlebrook"</h1>
-    for doubt in @doubts {
+    for doubt in @doubts key (doubt.number, doubt.valve) {
       <a class="in-doubt" href="/jobs/{doubt.number}">{doubt_warning(doubt.valve)}</a>
     }
     for job in @open_jobs key job.request.number {

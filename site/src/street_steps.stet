@@ -14,7 +14,7 @@ pub view CurrentStep(number: Int, work: Fieldwork) {
     <StopStep number={number} is_all_open={work.shut.is_empty()} on.cancel={@is_stopping = false}/>
     return
   }
-  if work.in_doubt is some(valve) {
+  for valve in work.in_doubt {
     <h1 class="in-doubt">{doubt_warning(valve)}</h1>
   }
   match work.step {
@@ -45,7 +45,7 @@ pub view CurrentStep(number: Int, work: Fieldwork) {
     none if work.is_handed_over => <div class="step">
       <h1>"{handover_news(number, work.technician)}."</h1>
     </div>
-    none => if work.in_doubt is none {
+    none => if work.in_doubt.is_empty() {
       <Message title="Leave the valves as they are" text={work.hold_up else ""}/>
     }
   }
