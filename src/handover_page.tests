@@ -1,17 +1,108 @@
 import test_tabs { css }
 import server/scenarios { becomes_true, TestClient, wait }
 import ../share/town { Valve }
-import ./crew { close, Crew, refusal, reopen, seen_open }
+import ./account { signed_in }
+import ./crew { ask, close, Crew, mill_lane, refusal, reopen, seen_by, seen_open }
 import ./faults
-import ./handovers { give_role, handing, with_v9_shut }
+import ./handovers { disable, give_role, handing, with_v9_shut }
 import ./main { play }
 import ./people { invited }
+import ./requests
 import ./street_page { read_and_press }
 import ./valves
 
 with scenarios
 
 const to_theo = "Job 1 has been handed to Theo."
+
+test "she hands her job over in the street, and he sees it through" with test_tabs {
+  set_time_limit(2m)
+  play(() => {
+    crew = with_v9_shut()
+    tess = crew.tess.open_tab("/jobs/1")
+    tess.click("Hand over")
+    expect tess.is_disabled("Choose a name")
+    tess.click("Theo")
+    expect tess.has_text(css("hgroup"), "Tess")
+    tess.set_network(each(:ok, :lost_reply(1)), only: "/_calls/handovers/hand_over")
+    tess.click("Hand it to Theo")
+    expect becomes_true(45s, () => tess.has_text(css("hgroup"), "09:00 to 11:00 · Theo"))
+    expect tess.count(css("dialog")) == 0 and tess.count(css("[role=alert]", text: "hands")) == 0
+    expect not tess.is_visible("Hand over") and not tess.is_visible("Go to the valves")
+    expect tess.texts(css(".approvals small"))
+      == ["Signed by Sam, Mon 1 Mar, 09:00", "Signed by Cora, Mon 1 Mar, 09:00"]
+    expect tess.texts(css(".history time"))[0] == "Mon 1 Mar, 09:30"
+    tess.click("Today")
+    expect tess.has_text(css("[aria-label='Other work']"), "Theo · 10 properties")
+    tess.click("Schedule")
+    expect tess.has_text(css("tbody"), "Theo") and not tess.has_text(css("main"), "Tess")
+
+    theo = crew.theo.open_tab("/")
+    theo.click("Go to job 1's valves")
+    expect theo.is_visible("Water on by 11:00")
+    for valve in ["V12", "V14"] {
+      read_and_press(theo, "Go to {valve}", "I'm at {valve}")
+      read_and_press(theo, "Close {valve}", "{valve} is shut")
+    }
+
+    read_and_press(theo, "All valves are shut", "Start reopening")
+    read_and_press(theo, "Put the water back on?", "Yes, reopen")
+    for valve in ["V14", "V12", "V9"] { read_and_press(theo, "Open {valve}", "{valve} is open") }
+    read_and_press(theo, "The water is back on", "No leak in this stretch")
+    history = theo.texts(css(".history span")).reversed()
+    expect history[3..6] == [
+      "Tess began closing V9",
+      "Tess confirmed V9 shut",
+      "Tess handed the job over from Tess to Theo",
+    ]
+    expect history.size == 15 and history[6..].all(line => line.starts_with("Theo "))
+    expect not theo.is_visible("Hand over")
+  })
+}
+
+test "the other technicians are offered by name, but nobody who's disabled or only invited"
+    with test_tabs {
+  play(() => {
+    crew = Crew()
+    _ = ask(crew.tess, mill_lane)
+    for name in ["Zoe", "abe"] { _ = invited(name, :technician) }
+    signed_in("admin").send(Server.people.invite("Ivy", "ivy@example.com", :technician))
+    cora = crew.cora.open_tab("/jobs/1")
+    cora.click("Hand over")
+    expect cora.texts(css(".technicians button")) == ["abe", "Theo", "Zoe"]
+    cora.click("Theo")
+    disable("theo")
+    expect becomes_true(5s, () => cora.texts(css(".technicians button")) == ["abe", "Zoe"])
+    expect cora.is_disabled("Choose a name")
+    for name in ["zoe", "abe"] { disable(name) }
+    expect becomes_true(5s, () => cora.is_visible("There's no other technician to hand it to."))
+    cora.click("Cancel")
+    expect cora.count(css("dialog")) == 0
+  })
+}
+
+test "only its technician and the control room see the button, until the job ends" with test_tabs {
+  play(() => {
+    crew = Crew()
+    _ = ask(crew.tess, mill_lane)
+    tabs = [copy crew.tess, copy crew.cora, copy crew.theo, copy crew.sam].map(
+      it => it.open_tab("/jobs/1")
+    )
+    expect tabs.map(tab => tab.is_visible("Hand over")) == [true, true, false, false]
+    crew.tess.send(Server.requests.withdraw(seen_by(crew.tess, 1), ""))
+    expect becomes_true(5s, () => not tabs.any(tab => tab.is_visible("Hand over")))
+  })
+}
+
+test "a refusal is shown where she chose" with test_tabs {
+  play(() => {
+    crew = with_v9_shut()
+    give_role("sam", :technician)
+    tess = crew.tess.open_tab("/jobs/1")
+    for label in ["Hand over", "Sam", "Hand it to Sam"] { tess.click(label) }
+    expect tess.has_text(css("dialog"), "Sam has signed for this job")
+  })
+}
 
 test "her street screen gives no step once the job is his, and goes on when it's handed back"
     with test_tabs {

@@ -1,19 +1,32 @@
 // Handing a job to another technician, as at the end of a shift. Only its technician changes, so
 // its review, or its work in the street, goes on from where it stands.
 import calls { Seen }
+import unicode
 import server/backend { Now, Tx, User }
 import server/members { Member }
 import ./account { name_of }
 import ./job { Job }
 import ./notice_mail { queue_handover_notices, queue_notices }
 import ./roles
-import ./state { admit, State }
+import ./state { admit, database, State }
 
 // Whose job it was when someone decided to hand it over. Their screen may be out of date.
 pub data Charge { number: Int, technician_id: Text }
 
 pub fn Charge.new(number: Int, job: Job) -> Charge {
   Charge { number, technician_id: job.technician_id }
+}
+
+pub data Technician { key id: Text, name: Text }
+
+// Those who can take a job, in the order of their names.
+export query technicians(user: User) -> List<Technician> {
+  _ = admit(user)
+  db = database.state()
+  database.members().list().items
+    .filter(member => why_not_take_a_job(member) is none)
+    .map(member => Technician { id: member.id, name: name_of(db, member.id) })
+    .sorted_by(technician => unicode.lower(technician.name))
 }
 
 export mutation hand_over(

@@ -47,6 +47,7 @@ pub data Detail {
   may_send_back: Bool,
   may_change: Bool,
   may_withdraw: Bool,
+  may_hand_over: Bool,
   may_work: Bool,
 }
 
@@ -123,6 +124,7 @@ export query detail(user: User, now: Now, db: State, number: Int) -> Detail {
     may_send_back: db.desk_of(viewer, job) is not none and job.is_in_review(now),
     may_change: viewer.may(:advance, job) and not job.has_begun(),
     may_withdraw: viewer.may(:wind_up, job) and not job.has_begun(),
+    may_hand_over: viewer.may(:wind_up, job),
     may_work: may_work(viewer, job, now),
   }
 }

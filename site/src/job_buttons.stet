@@ -3,6 +3,7 @@ import calls
 import widgets/dialog
 import ../../src/jobs { Detail }
 import ../../src/requests { Request }
+import ./hand_over { HandOver }
 
 pub view JobButtons(job: Detail) {
   live number = job.summary.request.number
@@ -18,6 +19,7 @@ pub view JobButtons(job: Detail) {
       }
     </div>
   }
+  if job.may_hand_over { <HandOver charge={job.charge}/> }
   if @is_withdrawing {
     <WithdrawDialog request={job.summary.request} on.close={@is_withdrawing = false}/>
   }
