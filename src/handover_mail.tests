@@ -1,3 +1,4 @@
+import test_tabs
 import server/scenarios { anonymous, checkpoint, kill, start, wait }
 import ./account { mailed_code, signed_in }
 import ./crew {
@@ -11,7 +12,6 @@ import ./overruns
 import ./people { invited }
 import ./requests
 import ./reset
-import ./valves
 
 with scenarios
 
@@ -31,7 +31,8 @@ test "each of the two is mailed once, unless they made the handover, and nobody 
   })
 }
 
-test "he takes over an overrun from someone who has left, and gets more time for it" {
+test "he takes over an overrun from someone who has left, and gets more time for it"
+    with test_tabs {
   play(() => {
     crew = Crew()
     close(crew.tess, crew.approved(crew.tess, mill_lane), mill_lane)
@@ -47,7 +48,9 @@ test "he takes over an overrun from someone who has left, and gets more time for
 
     crew.theo.send(Server.overruns.ask_for_time(1, hour(12)))
     crew.approve(1)
-    expect crew.theo.send(Server.valves.fieldwork(1)).permit?.period.end == hour(12)
+    theo = crew.theo.open_tab("/jobs/1/valves")
+    expect theo.is_visible("Water on by 12:00")
+    theo.close()
     wait(1h)
     expect mail_to("theo", since) == [to_theo, "Job 1 is approved.", overrun]
     expect mail_to("tess", since).is_empty()

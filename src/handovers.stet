@@ -23,7 +23,8 @@ pub data Technician { key id: Text, name: Text }
 export query technicians(user: User) -> List<Technician> {
   _ = admit(user)
   db = database.state()
-  database.members().list().items
+  database.members()
+    .list().items
     .filter(member => why_not_take_a_job(member) is none)
     .map(member => Technician { id: member.id, name: name_of(db, member.id) })
     .sorted_by(technician => unicode.lower(technician.name))

@@ -1,5 +1,7 @@
 import calls { ExportCall }
-import server/scenarios { TestClient, wait }
+import tasks
+import test_tabs { css }
+import server/scenarios { checkpoint, TestClient, wait }
 import ../share/role { Role }
 import ./account { signed_in }
 import ./crew {
@@ -10,6 +12,7 @@ import ./faults
 import ./handovers
 import ./jobs
 import ./main { play }
+import ./notice_mail { mail_to }
 import ./overruns
 import ./people { id_of, invited }
 import ./requests
@@ -200,7 +203,7 @@ test "a request that was sent back is his to change" {
   })
 }
 
-test "a widening keeps its signatures, and the fault keeps her name" {
+test "a widening keeps its signatures, and the fault keeps her name" with test_tabs {
   play(() => {
     crew = after_the_report()
     crew.tess.send(Server.widenings.ask(1, around_v12, hour(12)))
@@ -208,9 +211,51 @@ test "a widening keeps its signatures, and the fault keeps her name" {
     crew.tess.send(handing(crew, 1, "theo"))
     crew.finn.send(signing(crew.finn, 1))
     crew.cora.send(signing(crew.cora, 1))
-    work = crew.theo.send(Server.valves.fieldwork(1))
-    expect work.step == some(:go_to(:v10)) and work.hold_up is none and shut_for(crew, 1) == [:v9]
+    expect crew.theo.open_tab("/jobs/1/valves").texts(css("h1")) == ["Go to V10"]
+    expect shut_for(crew, 1) == [:v9]
     expect crew.theo.send(Server.faults.all()).map(it => (it.valve, it.reported.name))
       == [(:v12, "Tess")]
+  })
+}
+
+test "if she and the control room hand it to different people at once, just one of them gets it" {
+  play(() => {
+    (crew, _) = (with_v9_shut(), invited("Tom", :technician))
+    racers = [(copy crew.tess, handing(crew, 1, "theo")), (copy crew.cora, handing(crew, 1, "tom"))]
+    statuses =
+      simulate(only: [], () => tasks.map_index(2, i => racers[i].0.post_call(racers[i].1).status()))
+    expect statuses.count(code => code == 200) == 1 and statuses.all(code => code < 500)
+    expect technician_of(crew, 1) == if statuses[0] == 200 { "Theo" } else { "Tom" }
+  })
+}
+
+test "if a handover races her next closure, he's given the step that the record calls for" {
+  play(() => {
+    crew = with_v9_shut()
+    racers = [
+      (copy crew.tess, Server.valves.begin_closing(1, :v12)),
+      (copy crew.cora, handing(crew, 1, "theo")),
+    ]
+    statuses =
+      simulate(only: [], () => tasks.map_index(2, i => racers[i].0.post_call(racers[i].1).status()))
+    expect statuses == [200, 200] or statuses == [403, 200]
+    expect crew.theo.send(Server.valves.fieldwork(1)).step
+      == some(if statuses[0] == 200 { :close(:v12) } else { :go_to(:v12) })
+  })
+}
+
+test "a handover is recorded once, and mailed, even if the server crashes or its disk fails" {
+  set_time_limit(5m)
+  play(() => {
+    crew = with_v9_shut()
+    (same_call, call) = (crew.tess.with_header("idempotency-key", "k1"), handing(crew, 1, "theo"))
+    since = checkpoint()
+    _ = simulate(() => same_call.post_call(call))
+    same_call.send(call)
+    history = crew.cora.send(Server.jobs.detail(1)).history
+    expect history.count(it => it.event is :handed_over(_, _)) == 1
+    expect technician_of(crew, 1) == "Theo" and shut_for(crew, 1) == [:v9]
+    wait(1m)
+    expect mail_to("theo", since).has("Job 1 has been handed to Theo.")
   })
 }

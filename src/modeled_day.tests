@@ -6,6 +6,7 @@ import ../share/supply { dry_streets }
 import ../share/town { Street, Valve }
 import ./crew { Crew, hour, plan_for, seen_by, signing }
 import ./faults
+import ./handovers { handing }
 import ./jobs
 import ./main { play }
 import ./overruns
@@ -33,18 +34,20 @@ type Move =
   | widen
   | sign
   | take_back
+  | hand_over
 
 // A turn moves one of the open jobs. If its slot has none, it asks for a new one.
 data Turn { slot: Slot, move: Move, picks: [Pick; 2], is_later: Bool, is_theo: Bool }
 
-type PlainTurn = Turn where it.move is not :report | :repair | :widen | :sign | :take_back
+type PlainTurn = Turn
+  where it.move is not :report | :repair | :widen | :sign | :take_back | :hand_over
 
 data Wanted { valves: List<Valve>, to: Int }
 
 // An approved job, with its times in hours.
 data Work {
   number: Int,
-  technician: TestClient,
+  is_theos: Bool,
   valves: List<Valve>,
   from: Int,
   to: Int,
@@ -113,6 +116,14 @@ data Day {
   faulty: List<Valve> = [],
 }
 
+fn Day.technician(self, is_theo: Bool) -> TestClient {
+  if is_theo { @crew.theo } else { @crew.tess }
+}
+
+fn name_for(is_theo: Bool) -> Text {
+  if is_theo { "Theo" } else { "Tess" }
+}
+
 fn Day.has_room_for(self, work: Work) -> Bool? {
   var verdict: Bool? = true
   for at in max(@now, work.from)..work.to {
@@ -152,14 +163,14 @@ fn Day.request(edit self, turn: Turn) {
   from = @now + Int(turn.is_later)
   work = Work {
     number: @job_count + 1,
-    technician: if turn.is_theo { @crew.theo } else { @crew.tess },
+    is_theos: turn.is_theo,
     valves: busy_valves.filter(valve => turn.picks.any(pick => busy_valves[pick] == valve)),
     from,
     to: from + 1,
   }
 
   asking = Server.requests.submit(plan_for(work.valves, work.from, work.to), "")
-  if not is_accepted(work.technician, asking, @may_approve(work)) { return }
+  if not is_accepted(@technician(work.is_theos), asking, @may_approve(work)) { return }
   @crew.approve(work.number)
   @job_count += 1
   @open.push(work)
@@ -167,7 +178,7 @@ fn Day.request(edit self, turn: Turn) {
 
 // The job is out of `open` meanwhile. Returns whether it has ended.
 fn Day.make(edit self, turn: Turn, edit work: Work) -> Bool {
-  (move, number, technician) = (turn.move, work.number, copy work.technician)
+  (move, number, technician) = (turn.move, work.number, @technician(work.is_theos))
   match move {
     :close | :overrun => {
       for valve in work.valves.filter(it => not work.shut.has(it)) {
@@ -248,6 +259,24 @@ fn Day.make(edit self, turn: Turn, edit work: Work) -> Bool {
         work.wanted = none
       }
     }
+    :hand_over => {
+      (giver, may_give) = match turn.picks[0] {
+        0 | 1 => (copy technician, true)
+        2 | 3 => (copy @crew.cora, true)
+        4 => (@technician(not work.is_theos), false)
+        else => (copy @crew.sam, false)
+      }
+
+      is_theos = if turn.picks[1] == 5 { work.is_theos } else { not work.is_theos }
+      call = handing(@crew, number, name_for(is_theos))
+      if is_accepted(giver, call, may_give and is_theos != work.is_theos) {
+        work.is_theos = is_theos
+        for valve in work.valves {
+          _ = is_accepted(technician, Server.valves.begin_closing(number, valve), false)
+          _ = is_accepted(technician, Server.valves.confirm_open(number, valve), false)
+        }
+      }
+    }
     :end => {
       ending = if work.has_begun {
         Server.valves.finish(number, :unknown)
@@ -266,6 +295,7 @@ fn Day.expect_agreement_and_no_harm(self) {
   shown = @crew.cora.send(Server.jobs.open()).sorted_by(job => job.request.number)
   expect shown.map(job => (job.request.number, job.plan, job.shut))
     == @open.map(work => (work.number, plan_for(work.valves, work.from, work.to), work.shut))
+  expect shown.map(job => job.technician) == @open.map(work => name_for(work.is_theos))
 
   at_work = @open.filter(work => not work.shut.is_empty())
   shut = at_work.flat_map(work => work.shut)
@@ -329,4 +359,17 @@ test "the model agrees on days with faults and widenings" (
 
   opening = moves.map(move => Turn { ..first, move }) + [Turn { ..widening, slot: 0, move: :widen }]
   play_day([first] + opening + turns.map(turn => Turn { ..turn, slot: turn.slot % 2 }))
+}
+
+test "the model agrees on days when a handover is tried after every step" (
+  picks: [Pick; 2],
+  turns: [Turn; 8],
+) {
+  set_time_limit(5m)
+  first = Turn { slot: 0, move: :close, picks, is_later: false, is_theo: false }
+  opening: List<Turn> = [first, first]
+  play_day((opening + turns).flat_map(turn => {
+    step = Turn { ..turn, slot: turn.slot % 2 }
+    [step, Turn { ..step, move: :hand_over }]
+  }))
 }
