@@ -92,21 +92,26 @@ pub fn State.history_of(self, _viewer: Viewer, number: Int) -> List<Entry> {
 }
 
 pub spec fn State.was_handed_from(self, person_id: Str, number: Int) -> Bool {
-  any position: Int {
-    @history.row((number, position))?.event is some(:handed_over(from, _)) and from == person_id
+  any key: (Int, Int) {
+    key.0 == number
+      and @history.row(key)?.event is some(:handed_over(from, _))
+      and from == person_id
   }
 }
 
 pub fn State.used_to_have(self, viewer: Viewer, number: Int) -> Bool {
   claim result == @was_handed_from(viewer.id, number)
 
-  @history_of(viewer, number).any(it => it.event is :handed_over(from, _) and from == viewer.id)
+  @history.all().under(number).keys().any(key => {
+    @history.get(key)?.event is some(:handed_over(from, _)) and from == viewer.id
+  })
 }
 
 // The valves that have been recorded open since then, with their jobs' numbers.
 pub fn State.opened_since(self, _viewer: Viewer, since: Moment) -> List<(Int, Valve)> {
   @history.all_by(it => it.opened).after(since).map(row => {
-    :reopened(valve) | :seen_open(valve, _) | :reported_faulty(valve) = row.value().event else panic("the index has no other event")
+    :reopened(valve) | :seen_open(valve, _) | :reported_faulty(valve) =
+      row.value().event else panic("the index has no other event")
     (row.key().0, valve)
   })
 }

@@ -92,8 +92,8 @@ pub fn is_theirs_to_do(event: Event, job: Job, actor: Actor, supervisor_id: Text
     :signed(desk) | :sent_back(desk, _) => not is_own
       and speaks_for(desk, actor.role, supervisor_id == actor.id)
       and desks_for(job.plan.valves).has(desk)
-    :handed_over(from, _) => actor.role is :control
-      or (actor.id == from and actor.role is not :newcomer)
+    :handed_over(from, _) =>
+      actor.role is :control or (actor.id == from and actor.role is not :newcomer)
     :withdrawn(_) | :began_reopening | :reopened(_) | :seen_open(_, _) | :finished(_) =>
       actor.role is :control or (is_own and actor.role is not :newcomer)
   }

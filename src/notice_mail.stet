@@ -38,7 +38,9 @@ pub fn add_to(edit router: backend.Router) {
   router.background(() => jobs.when_due(database, db => db.looks_due(), queue_notices))
   router.background(() => Outbox {}.run_calls(database, :one_peer, queued => send(queued.value)))
   router.background(() => FaultOutbox {}.run_calls(database, :one_peer, it => send_fault(it.value)))
-  router.background(() => HandoverOutbox {}.run_calls(database, :one_peer, it => send_handover(it.value)))
+  router.background(
+    () => HandoverOutbox {}.run_calls(database, :one_peer, it => send_handover(it.value))
+  )
 }
 
 pub fn queue_notices(edit db: State, edit tx: Tx, number: Int) {

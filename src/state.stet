@@ -44,7 +44,9 @@ pub data EntryIndexes { opened: store.Index<Moment> }
 
 pub EntryIndexes is store.Indexes<(Int, Int), Entry> {
   fn add_keys(edit self, _key: (Int, Int), entry: Entry) {
-    if entry.event is :reopened(_) | :seen_open(_, _) | :reported_faulty(_) { @opened.add(entry.at) }
+    if entry.event is :reopened(_) | :seen_open(_, _) | :reported_faulty(_) {
+      @opened.add(entry.at)
+    }
   }
 }
 

@@ -78,9 +78,9 @@ export query fieldwork(user: User, now: Now, db: State, number: Int) -> Fieldwor
   // Anyone else gets it only if they used to have the job, and then with no step.
   claim if not (db.saved_job(number) is some(saved) and may_reopen(user, saved)) {
     succeeds
-      == (db.saved_job(number) is not none
-        and roles.with_rank(user.role) is not :newcomer
-        and db.was_handed_from(user.id, number))
+        == (db.saved_job(number) is not none
+          and roles.with_rank(user.role) is not :newcomer
+          and db.was_handed_from(user.id, number))
       and if succeeds { result.is_handed_over and result.step is none }
   }
 

@@ -47,7 +47,9 @@ view StreetScreen(number: Int) at "/jobs/{number}/valves" in Layout {
       </ol>
     }
     // The keys drop whatever was half chosen when the job was handed over.
-    <main aria-live="polite"><CurrentStep key={@work.is_handed_over} number={number} work={@work}/></main>
+    <main aria-live="polite">
+      <CurrentStep key={@work.is_handed_over} number={number} work={@work}/>
+    </main>
     <div class="asking" key={@work.is_handed_over}>
       <WidenFromStreet number={number} work={@work}/>
       <MoreTime number={number} work={@work}/>
