@@ -1,8 +1,8 @@
 # Permission to Close Valves
 
-A leak technician asks for a water shutoff from the street. She taps valves on a diagram of Wendlebrook, an invented town, and whoever would go dry decides who has to sign. Reviewers see other crews' plans beside hers. Once it's approved, her phone leads her through one valve at a time, and back again. If a valve won't shut, she reports it, and the page suggests how to widen the job around it. NOTES.md has the rules, and who may do what.
+A leak technician asks for a water shutoff from the street. She taps valves on a diagram of Wendlebrook, an invented town, and whoever would go dry decides who has to sign. Reviewers see other crews' plans beside hers. Once it's approved, her phone leads her through one valve at a time, and back again. If a valve won't shut, she reports it, and the page suggests how to widen the job around it. At the end of her shift, she can hand the job to another technician. NOTES.md has the rules, and who may do what.
 
-**A phone with no signal can't be called off.** It goes on saying "Close V9" until the approved time ends. So when the control room records a valve open, that rests on its word that the technician has been told to stop, and that the person it names saw the valve open. Her phone can only warn her once its signal is back.
+**A phone with no signal can't be called off.** It goes on saying "Close V9" until the approved time ends. So when the control room records a valve open, that rests on its word that the technician has been told to stop, and that the person it names saw the valve open. Her phone can only warn her once its signal is back. The same goes for a handover, which such a phone doesn't hear of either.
 
 ## Starting it
 It's written in Stet, and its tests and `stet run --watch` need Node 22.15 or later.
@@ -50,9 +50,15 @@ The numbers are those of the rules in NOTES.md.
 - While it waits, the job records no more valves shut, and the server never gives a step to close one without a reason to hold off.
 - All that's said above of approvals, clashes and closures goes for a widening too. So no added valve is recorded shut until every desk of the new footprint has signed, and nobody is cut off whom nobody signed for (18).
 
+**Handovers**
+- A job's technician changes only when that technician or the control room hands it over (20).
+- It goes to whoever was chosen, from whoever the caller's page named, and nothing else about it changes. So it keeps its valves, time, note and signatures, and no valve is recorded shut or open (21).
+- It never goes to someone whose signature is on its request or its permit (4). A supervisor's signature was from the supervisor of whoever had the job when it was given (2).
+- Someone who used to have a job gets its street screen while they have a role, but with no step, unless it's theirs again or they're in the control room. No other colleague gets it.
+
 **The record**
 - No change touches two jobs, and an ended job never changes (7, 10).
-- Each change adds one line to a history that's never edited. That line has the real caller and time, and says just what changed, down to the valve, the desk or the finding (10).
+- Each change adds one line to a history that's never edited. That line has the real caller and time, and says just what changed, down to the valve, the desk, the finding or the two technicians (10).
 - The list that the schedule is drawn from has every job that hasn't ended.
 - Nobody does anything to a job that NOTES.md doesn't allow their role. Only an admin names a supervisor or renames someone else.
 
@@ -63,12 +69,13 @@ The numbers are those of the rules in NOTES.md.
 - They cover this build's changes. Rows that another build saved are checked at a start, and the server won't start if they break src/invariants.stet. Their history isn't checked.
 
 ## What's only tested
-- That fair requests, signatures, closures, more time, widenings and repairs get through, and that a fault doesn't stop more time. The clash check is compared with a model that tries every combination of jobs, and so is the server, on generated days of two technicians' work, with faults and widenings among them. That model has no opinion once an overrun has put other jobs at odds.
+- That fair requests, signatures, closures, more time, widenings, repairs and handovers get through, and that a fault doesn't stop more time. The clash check is compared with a model that tries every combination of jobs, and so is the server, on generated days of two technicians' work, with faults, widenings and handovers among them. That model has no opinion once an overrun has put other jobs at odds.
 - That a request that clashes is refused as soon as it's made, and that one that was sent back can't be signed until it's sent again.
 - That the suggested valves are the best ones. They're compared with a search of every choice of valves, and the server checks them like any others.
+- That a job is only offered and handed to a technician who has accepted their invitation and isn't disabled.
 - That outsiders learn nothing about jobs, that only admins see email addresses, and who may manage accounts.
 - The limits on a request's time, each job's status, the town's own data, the mail, and all that the page shows, including the history, the withdrawals on Today, the marks on faulty valves and what a widening adds.
-- The warning that someone else has recorded her valve open, and its 24 hours on Today.
+- The warning that someone else has recorded her valve open, before or after a handover, and its 24 hours on Today.
 - Races, lost replies, stale screens and crashes, and that a phone with no signal stops asking for a closure on time.
 - That the time to list the jobs grows no faster than their number, up to 3,000 waiting requests.
 
@@ -79,7 +86,7 @@ Keeping a phone's screen awake isn't tested, and nothing has been tried on a rea
 - src/ is the server. Start at job.stet, then access.stet, safety_rules.stet and fault_rules.stet. invariants.stet says what's true of the saved jobs as a whole, and the files that end in _proof.stet say why.
 - site/src/ is the page, with a file for each screen.
 
-The page uses Stet's look, icons, avatar, dialog, extra/zoomable and extra/data_table. It leaves out toasts, since a message mustn't fade while she's turning a key, and tooltips, menus and MultiSelect, since their targets are too small for gloves. It leaves out tabs, since a reviewer needs the footprint and the other crews in view together.
+The page uses Stet's look, icons, avatar, dialog, extra/zoomable and extra/data_table. It leaves out toasts, since a message mustn't fade while she's turning a key, and tooltips, menus, the combobox and MultiSelect, since their targets are too small for gloves. It leaves out tabs, since a reviewer needs the footprint and the other crews in view together.
 
 ## Putting it online
 Stet's pages are experimental. Run `stet accept` whenever the saved types have changed.
