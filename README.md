@@ -18,55 +18,56 @@ To see a clash, request V9, V12 and V14 (Mill Lane), and then V11, V13 and V15 (
 To see a widening, get Mill Lane approved, shut V9, and press "V12 won't shut" at the next valve. Then press "Widen the job".
 
 ## What's proved
-The numbers are those of the rules in NOTES.md.
+The numbers are those of the rules in NOTES.md. A job's *footprint* is the streets that its own valves cut off. A *desk* is the supervisor, customer liaison, the fire service or the control room. A job's technician is whoever has it now.
 
 **Who loses water**
-- A street counts as dry exactly when no run of open valves joins it to a source, and the desks that have to sign follow from what's on those streets.
-- With all the valves that are recorded shut, every dry street is in the footprint of a job that's at work and fully signed for. No valve is shut for two jobs (13).
-- No job is approved, and no valve is recorded shut, unless it passes the clash check. For an approval, that takes in every other job that's approved or overrunning, whether or not it has begun. For a closure, it takes in every job that has a valve shut (5, 6).
-- In what's left of its time, a plan that passes needs no valve that another of those jobs may have shut. Closing its valves can't cut off a street that's outside its own footprint and those of the jobs at work, whichever of them those are (5).
-- That goes for more time and for freed valves too. A job whose reopening has begun holds just the valves that it still has shut. Its whole footprint counts as signed for until its approved end, and after that, only what those valves cut off (15).
+- A street counts as dry exactly when no run of open valves joins it to a source, and the desks that have to sign follow from what's in the footprint.
+- Every street that's dry on the record is in the footprint of a fully signed job that has valves shut, though that job's time may have run out. No valve is shut for two jobs (13).
+- Each approval is checked for a clash with every other job that's approved or overrunning, whether or not it has begun. Each closure is checked again, against every job that has a valve shut. Nothing that fails is saved (5, 6).
+- A plan that passes never needs a valve while another of those jobs may have it shut. It can only cut off streets in its own footprint, or in that of a job that's at work then, even if some of those jobs start late or finish early (5).
+- That goes for more time and for freed valves too. Once a job's reopening has begun, it holds just the valves that it still has shut. Its whole footprint counts as signed for until its approved end, so another crew may cut those streets off again. After that end, only what its shut valves cut off counts (15).
 
 **Signatures**
-- No job is approved without all of its desks, or with the control room anywhere but last. Nobody can sign for another desk, for a technician who isn't theirs, for their own job, or twice (2, 4).
+- No job is approved until all of its desks have signed, with the control room last. Nobody signs for another desk, or twice for one request (2, 4).
+- A supervisor signs only for their own technician, and nobody signs for their own job. Both go by who has the job at that moment. So a supervisor's signature outlasts a handover, and someone who has handed a job over may sign it if they're given a desk (2, 4).
 - Nobody asks for a shutoff, changes its valves or time, widens it, or asks for more time, without a supervisor to sign for them.
 - A signature only goes on the valves and the time that the signer's page sent. A change of either drops every signature. It drops the approval too, unless the job is under way (3).
-- The server names as a job's approvers just those who signed for its permit, with their times. While more time or a widening is in review, it names those who have signed for that (12).
+- The server names as a job's approvers just those who signed its approval, with their times (12). While more time or a widening is in review, it names those who have signed for that instead. Telling whether one is in review is only tested.
 
 **In the street**
-- A valve is only ever recorded shut by its job's technician, if it's approved, and in the approved time. If any of those isn't so, the server never gives a step to close it without a reason to hold off (1).
+- Only a job's technician records a valve shut, and only an approved valve, in the approved time. The server tells nobody to close a valve otherwise (1).
 - Once reopening has begun, a job closes no more valves (11). No job ends with a valve recorded shut (8).
-- A valve is recorded open only by its job's technician, or with a witness's name for that valve in the history (14).
-- The control room always gets the street screen, and so does the technician while she has any role. If a valve is shut, their calls to begin reopening and to confirm it open are accepted, and so is a finish once all are open again. The control room's confirmation needs just a name, and its word that she has been told to stop. Neither the time, an approval, a fault nor a widening can change that (9, 19).
+- A valve is recorded open only by its job's technician, or with a witness's name for that valve in the history (14). That it's the name that was typed is only tested.
+- The control room always gets the street screen, and so does the technician while she has any role. If a valve is shut, either can begin reopening, record each shut valve open, and then finish. The control room has only to name a witness, and confirm that she has been told to stop. Neither the time, an approval, a fault nor a widening can get in the way (9, 19).
 
 **Faulty valves**
-- A job whose permit includes a faulty valve records no more valves shut, and the server never gives it a step to close one without a reason to hold off (16).
-- No request, change of valves or time, or widening is saved with a faulty valve in it. Nobody signs for one, except for more time.
+- If one of a job's approved valves is faulty, the job records no more valves shut, and the server doesn't tell its technician to close any (16).
+- A request, a change of valves or time, or a widening is refused if it includes a faulty valve. One that was already waiting can't be signed, even if its end is moved. More time for the approved valves is the one exception.
 - While its technician has any role, her report of the valve that she's closing is accepted. It records just that valve open, marks it faulty, and doesn't begin her reopening.
-- Nothing else marks a valve faulty, and only the control room marks it repaired. Each is saved with the real caller and time, and never edited (17).
+- Nothing else marks a valve faulty, and only the control room marks it repaired. Who did each, and when, is saved and never edited (17).
 
 **Widening**
 - A widening keeps the start and the whole footprint, and doesn't end earlier. Until it's dropped, it includes every valve that the job has shut (19).
-- While it waits, the job records no more valves shut, and the server never gives a step to close one without a reason to hold off.
+- While it waits, the job records no more valves shut, and the server doesn't tell its technician to close any.
 - All that's said above of approvals, clashes and closures goes for a widening too. So no added valve is recorded shut until every desk of the new footprint has signed, and nobody is cut off whom nobody signed for (18).
 
 **Handovers**
 - A job's technician changes only when that technician or the control room hands it over (20).
-- It goes to whoever was chosen, from whoever the caller's page named, and nothing else about it changes. So it keeps its valves, time, note and signatures, and no valve is recorded shut or open (21).
-- It never goes to someone whose signature is on its request or its permit (4). A supervisor's signature was from the supervisor of whoever had the job when it was given (2).
-- Someone who used to have a job gets its street screen while they have a role, but with no step, unless it's theirs again or they're in the control room. No other colleague gets it.
+- It goes to whoever was chosen, and only if it's with the technician whom the page showed. Nothing else about it changes, so it keeps its valves, time, note and signatures, and no valve is recorded shut or open (21).
+- It never goes to someone whose signature is on its request or its approval (4).
+- Someone who used to have a job still gets its street screen while they have a role. The server gives them no step, unless it's theirs again or they're in the control room. No other colleague gets that screen.
 
 **The record**
 - No change touches two jobs, and an ended job never changes (7, 10).
-- Each change adds one line to a history that's never edited. That line has the real caller and time, and says just what changed, down to the valve, the desk, the finding or the two technicians (10).
+- Each change adds one line to a history that's never edited. That line says who made the change, when, and just what changed, down to the valve, the desk, the finding or the two technicians (10).
 - The list that the schedule is drawn from has every job that hasn't ended.
 - Nobody does anything to a job that NOTES.md doesn't allow their role. Only an admin names a supervisor or renames someone else.
 
 ### Where the proofs stop
-- They're about the record and the server's replies, and not about the valves in the ground or what the page draws.
+- They're about the record and the server's replies, and not about the valves in the ground or what the page draws. With no signal, a phone shows an old reply, which may say to close a valve when the server no longer would. REVIEWS.md has a case in which Back brings one back.
 - They trust Stet's store and sign-in, the server's clock, and the town's data. They say nothing of a call that panics, or whose save fails.
-- A plan is checked against the jobs as they stand when it's approved. A later overrun can still get in its way, which is why each closure is checked again.
-- They cover this build's changes. Rows that another build saved are checked at a start, and the server won't start if they break src/invariants.stet. Their history isn't checked.
+- A plan is checked against the jobs as they stand when it's approved. A later overrun can still get in its way, which is why each closure is checked again. Nothing makes the water come back on time.
+- They cover the changes that this build makes. Jobs that another build saved are checked at a start, and the server won't start if they break src/invariants.stet. Their history isn't checked.
 
 ## What's only tested
 - That fair requests, signatures, closures, more time, widenings, repairs and handovers get through, and that a fault doesn't stop more time. The clash check is compared with a model that tries every combination of jobs, and so is the server, on generated days of two technicians' work, with faults, widenings and handovers among them. That model has no opinion once an overrun has put other jobs at odds.
