@@ -3,6 +3,7 @@
 import test_tabs { BrowserTab, css }
 import server/scenarios { becomes_true, wait }
 import ./crew { Crew, seen_open }
+import ./faults
 import ./handovers { handing, with_v9_shut }
 import ./main { play }
 import ./street_page { read_and_press }
@@ -65,5 +66,114 @@ test "if nothing has changed and she has a signal, Back leads to her step" with 
     expect tess.texts(css("h1")) == ["Close V12"]
     read_and_press(tess, "Close V12", "V12 is shut")
     expect tess.texts(css("h1")) == ["Go to V14"]
+  })
+}
+
+// ## Any way of coming back
+
+type Move = follow_a_link | other_link | back | forward | switch_tabs | pause
+type News = handed_over | called_off | finished | faulty
+
+// `behind` and `ahead` count the screens that Back and Forward can reach.
+data Tab { tab: BrowserTab, behind: Int = 0, ahead: Int = 0 }
+
+// The tab in front is the one that she sees.
+data Phone { front: Tab, other: Tab }
+
+fn Phone.make(edit self, move: Move) {
+  match move {
+    :follow_a_link | :other_link => {
+      var links = ["Job 1", "Go to the valves", "Go to job 1's valves", "Today", "Widen the job"]
+      if move is :other_link { links.reverse() }
+      link = links.first_where(it => @front.tab.count(css("a", text: it)) == 1) else return
+      from = @front.tab.address()
+      if not @front.tab.is_visible(link) { return }
+      @front.tab.click(css("a", text: link))
+      if @front.tab.address() != from {
+        @front = Tab { tab: @front.tab, behind: @front.behind + 1 }
+      }
+    }
+    :back => if @front.behind > 0 {
+      @front.tab.back()
+      @front = Tab { ..@front, behind: @front.behind - 1, ahead: @front.ahead + 1 }
+    }
+    :forward => if @front.ahead > 0 {
+      @front.tab.forward()
+      @front = Tab { ..@front, behind: @front.behind + 1, ahead: @front.ahead - 1 }
+    }
+    :switch_tabs => {
+      @front.tab.hide()
+      @other.tab.show()
+      self = Phone { front: @other, other: @front }
+    }
+    :pause => wait(5s)
+  }
+}
+
+fn Phone.says_to_close_v12(self) -> Bool {
+  @front.tab.texts(css("h1")).has("Close V12") or @front.tab.texts(css("button")).has("V12 is shut")
+}
+
+test "wherever she goes, a phone that has shown that V12 isn't hers never says to close it" (
+  before: [Move; 4],
+  news: News,
+  after: [Move; 2],
+) with test_tabs {
+  set_time_limit(5m)
+  play(() => {
+    crew = with_v9_shut()
+    from_a_mail = crew.tess.open_tab("/jobs/1")
+    from_a_mail.hide()
+    var phone = Phone { front: Tab { tab: phone_at_v12(crew) }, other: Tab { tab: from_a_mail } }
+    for move in before {
+      phone.make(move)
+      if phone.front.tab.address() == "/jobs/1/valves" { expect phone.says_to_close_v12() }
+    }
+
+    match news {
+      :handed_over => crew.cora.send(handing(crew, 1, "theo"))
+      :called_off => crew.cora.send(Server.valves.begin_reopening(1))
+      :finished => call_off_and_finish(crew)
+      :faulty => crew.tess.send(Server.faults.report(1, :v12))
+    }
+
+    wait(3s)  // Whichever screen is in front now shows that.
+    phone.front.tab.set_network(:offline)
+    every_screen = List.filled(6, Move.back) + List.filled(6, Move.forward)
+    for move in after + every_screen + [:switch_tabs] + every_screen {
+      phone.make(move)
+      expect not phone.says_to_close_v12()
+    }
+  })
+}
+
+test "a street screen that was left in another tab gives no step either" with test_tabs {
+  play(() => {
+    crew = with_v9_shut()
+    street = phone_at_v12(crew)
+    street.hide()
+    crew.cora.send(handing(crew, 1, "theo"))
+    expect crew.tess.open_tab("/jobs/1").has_text(css("hgroup"), "Theo")
+    street.set_network(:offline)
+    street.show()
+    expect street.texts(css("h1")) == ["Waiting for a signal"]
+  })
+}
+
+test "nor does Back while the server's answer is on its way" with test_tabs {
+  play(() => {
+    crew = with_v9_shut()
+    tess = phone_at_v12(crew)
+    tess.click("Job 1")
+    crew.cora.send(handing(crew, 1, "theo"))
+    expect becomes_true(5s, () => tess.has_text(css("hgroup"), "Theo"))
+    tess.set_network(:late_reply(2s), only: "fieldwork")
+    tess.back()
+    for _ in 0..30 {
+      expect not tess.texts(css("h1")).has("Close V12")
+      wait(100ms)
+    }
+
+    expect tess.texts(css("main")) == ["Job 1 has been handed to Theo."]
   })
 }
