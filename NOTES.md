@@ -26,6 +26,7 @@
 19. A shut valve stays with its job until it's confirmed open, and neither a fault nor a widening ever stops a reopening.
 20. A job has one technician at a time, and only that technician or the control room can hand it over.
 21. A handover records no valve shut or open, and changes no other job.
+22. A phone that has shown that a valve is no longer hers to close never tells her to close it, until the server says so afresh.
 
 ### Who may do what
 | Person | May |
@@ -55,6 +56,7 @@
 
 **In the street**
 - A valve counts as shut from "I'm at V9", before it's turned. Every step needs a connection. Without one, the screen keeps counting down, and stops asking for a closure at the approved end.
+- A street screen that she comes back to, by Back or Forward or from another tab or a locked phone, gives no step until the server has answered, and says why. It keeps its countdown and any warning. After another tab or a locked phone, she's then where she left off.
 - Valves are offered for reopening in reverse, but any order is accepted.
 - Her own reopenings take one press, and so does confirming a call-off. Anyone else who records a valve open has to confirm that she has been told to stop, and name whoever saw it open, in 1 to 100 characters and not only spaces. That's asked afresh for each valve, and the history keeps the name.
 - If someone else records open a valve that she had gone to but not confirmed shut, her street screen for that job says "V9 is recorded open. If you shut it, ring the control room now." That stands above any step that she has left, and stays after the job has ended. Her Today screen says it too, for 24 hours from when the valve was recorded open. Nobody else's screen says it, except after a handover.

@@ -2,7 +2,7 @@
 
 A leak technician asks for a water shutoff from the street. She taps valves on a diagram of Wendlebrook, an invented town, and whoever would go dry decides who has to sign. Reviewers see other crews' plans beside hers. Once it's approved, her phone leads her through one valve at a time, and back again. If a valve won't shut, she reports it, and the page suggests how to widen the job around it. At the end of her shift, she can hand the job to another technician. NOTES.md has the rules, and who may do what.
 
-**A phone with no signal can't be called off.** It goes on saying "Close V9" until the approved time ends. So when the control room records a valve open, that rests on its word that the technician has been told to stop, and that the person it names saw the valve open. Her phone can only warn her once its signal is back. The same goes for a handover, which such a phone doesn't hear of either.
+**A phone with no signal can't be called off.** Unless she leaves the screen, it goes on saying "Close V9" until the approved time ends. So when the control room records a valve open, that rests on its word that the technician has been told to stop, and that the person it names saw the valve open. Her phone can only warn her once its signal is back. The same goes for a handover, which such a phone doesn't hear of either.
 
 ## Starting it
 It's written in Stet, and its tests and `stet run --watch` need Node 22.15 or later.
@@ -64,7 +64,7 @@ The numbers are those of the rules in NOTES.md. A job's *footprint* is the stree
 - Nobody does anything to a job that NOTES.md doesn't allow their role. Only an admin names a supervisor or renames someone else.
 
 ### Where the proofs stop
-- They're about the record and the server's replies, and not about the valves in the ground or what the page draws. With no signal, a phone shows an old reply, which may say to close a valve when the server no longer would. REVIEWS.md has a case in which Back brings one back.
+- They're about the record and the server's replies, and not about the valves in the ground or what the page draws. With no signal, a street screen that stays in view shows an old reply, which may say to close a valve when the server no longer would.
 - They trust Stet's store and sign-in, the server's clock, and the town's data. They say nothing of a call that panics, or whose save fails.
 - A plan is checked against the jobs as they stand when it's approved. A later overrun can still get in its way, which is why each closure is checked again. Nothing makes the water come back on time.
 - They cover the changes that this build makes. Jobs that another build saved are checked at a start, and the server won't start if they break src/invariants.stet. Their history isn't checked.
@@ -77,6 +77,7 @@ The numbers are those of the rules in NOTES.md. A job's *footprint* is the stree
 - That outsiders learn nothing about jobs, that only admins see email addresses, and who may manage accounts.
 - The limits on a request's time, each job's status, the town's own data, the mail, and all that the page shows, including the history, the withdrawals on Today, the marks on faulty valves and what a widening adds.
 - The warning that someone else has recorded her valve open, before or after a handover, and its 24 hours on Today.
+- That a street screen she comes back to gives no step until the server has answered (22). That's tried on generated trips through links, Back, Forward and two tabs.
 - Races, lost replies, stale screens and crashes, and that a phone with no signal stops asking for a closure on time.
 - That the time to list the jobs grows no faster than their number, up to 3,000 waiting requests.
 

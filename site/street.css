@@ -2,6 +2,7 @@
 .in-the-street { display: flex; flex-direction: column; gap: .75rem; box-sizing: border-box; min-height: 100dvh; padding: .75rem max(1rem, 50% - 17rem) 1.25rem; background: white; color: black }
 .in-the-street header { display: flex; align-items: center; justify-content: space-between; gap: .75rem }
 .in-the-street main { display: flex; flex: 1; flex-direction: column; gap: .75rem }
+.current-step:not([hidden]) { display: contents }
 .in-the-street :is(button, .button) { min-height: 3.5rem; border: 2px solid black; border-radius: 14px; background: white; color: black; font-size: 1.25rem; font-weight: 700; white-space: normal; touch-action: manipulation }
 .in-the-street header .button { flex: none }
 .in-the-street .confirm-step { min-height: 6.5rem; border: 0; background: #06305a; color: white; font-size: 2.25rem; line-height: 1.1; transition: opacity .3s }

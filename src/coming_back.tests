@@ -28,6 +28,7 @@ fn call_off_and_finish(crew: Crew) {
 }
 
 test "Back gives no step until the server has answered, and says why" with test_tabs {
+  set_time_limit(2m)
   play(() => {
     (crew, is_finished, went_on) = (with_v9_shut(), each(false, true), each(false, true))
     tess = phone_at_v12(crew)
@@ -42,8 +43,8 @@ test "Back gives no step until the server has answered, and says why" with test_
     tess.back()
     for pause in [0s, 5s, 10m] {
       wait(pause)
-      expect tess.texts(css("h1")) == ["Waiting for a signal"]
-      expect tess.is_visible("This job may have changed. Turn no valve until this screen says so.")
+      expect tess.texts(css("h1")) == ["Waiting for the server"]
+      expect tess.is_visible("This job may have changed. Turn no valve yet, and check your signal.")
       expect tess.count(css(".in-the-street button")) == 0
     }
 
@@ -66,6 +67,17 @@ test "if nothing has changed and she has a signal, Back leads to her step" with 
     expect tess.texts(css("h1")) == ["Close V12"]
     read_and_press(tess, "Close V12", "V12 is shut")
     expect tess.texts(css("h1")) == ["Go to V14"]
+  })
+}
+
+test "she keeps her place when her phone has been locked" with test_tabs {
+  play(() => {
+    tess = phone_at_v12(with_v9_shut())
+    tess.click("V12 won't shut")
+    tess.hide()
+    wait(1m)
+    tess.show()
+    expect tess.texts(css("h1")) == ["Open V12"]
   })
 }
 
@@ -156,7 +168,7 @@ test "a street screen that was left in another tab gives no step either" with te
     expect crew.tess.open_tab("/jobs/1").has_text(css("hgroup"), "Theo")
     street.set_network(:offline)
     street.show()
-    expect street.texts(css("h1")) == ["Waiting for a signal"]
+    expect street.texts(css("h1")) == ["Waiting for the server"]
   })
 }
 

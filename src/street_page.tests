@@ -161,7 +161,10 @@ test "going back to the street screen with no signal doesn't turn its clock back
     wait(3m)
     tab.back()
     wait(1s)
-    expect tab.texts(css("h1")) == ["Don't start on V9"]
+    expect tab.texts(css("h1")) == ["Waiting for the server"]
+    expect tab.texts(css(".deadline")) == ["Time ran out at 11:00"]
+    tab.set_network(:ok)
+    expect becomes_true(10s, () => tab.texts(css("h1")) == ["Don't start on V9"])
   })
 }
 

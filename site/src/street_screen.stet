@@ -3,11 +3,12 @@ import icons { Icon }
 import ../../share/plan { Plan }
 import ../../share/step { time_is_over }
 import ../../src/valves { Fieldwork }
+import ./fresh_reply { fresh_reply }
 import ./layout { Layout }
 import ./more_time { MoreTime }
 import ./server_clock { server_clock }
 import ./stay_awake { StayAwake }
-import ./street_steps { CurrentStep }
+import ./street_steps { CurrentStep, NoStepYet }
 import ./town_clock { clock, day_and_clock, length_text }
 import ./widen_from_street { WidenFromStreet }
 
@@ -15,6 +16,7 @@ view StreetScreen(number: Int) at "/jobs/{number}/valves" in Layout {
   live sent = await Server.valves.fieldwork(number)
   live time = server_clock(@sent.as_of)
   live work = as_of(@time.now, @sent)
+  live reply = fresh_reply(number, @sent)
 
   task live { await Server.follow_changes() }
 
@@ -27,7 +29,7 @@ view StreetScreen(number: Int) at "/jobs/{number}/valves" in Layout {
         <Deadline work={@work} permit={permit}/>
       }
     </header>
-    if @work.permit is some(permit) {
+    if @reply.has_come and @work.permit is some(permit) {
       <ol class="valve-strip">
         for valve in permit.valves {
           is_shut = @work.shut.has(valve)
@@ -48,12 +50,20 @@ view StreetScreen(number: Int) at "/jobs/{number}/valves" in Layout {
     }
     // The keys drop whatever was half chosen when the job was handed over.
     <main aria-live="polite">
-      <CurrentStep key={@work.is_handed_over} number={number} work={@work}/>
+      if not @reply.has_come { <NoStepYet in_doubt={@work.in_doubt}/> }
+      if @reply.has_ever_come {
+        // Hiding it keeps her place, so she's at the same valve after her phone has been locked.
+        <div class="current-step" hidden={not @reply.has_come}>
+          <CurrentStep key={@work.is_handed_over} number={number} work={@work}/>
+        </div>
+      }
     </main>
-    <div class="asking" key={@work.is_handed_over}>
-      <WidenFromStreet number={number} work={@work}/>
-      <MoreTime number={number} work={@work}/>
-    </div>
+    if @reply.has_come {
+      <div class="asking" key={@work.is_handed_over}>
+        <WidenFromStreet number={number} work={@work}/>
+        <MoreTime number={number} work={@work}/>
+      </div>
+    }
   </div>
 }
 

@@ -14,9 +14,7 @@ pub view CurrentStep(number: Int, work: Fieldwork) {
     <StopStep number={number} is_all_open={work.shut.is_empty()} on.cancel={@is_stopping = false}/>
     return
   }
-  for valve in work.in_doubt {
-    <h1 class="in-doubt">{doubt_warning(valve)}</h1>
-  }
+  <Doubts valves={work.in_doubt}/>
   match work.step {
     some(:go_to(valve)) => {
       <GoToStep key={valve} number={number} valve={valve} work={work}/>
@@ -49,6 +47,18 @@ pub view CurrentStep(number: Int, work: Fieldwork) {
       <Message title="Leave the valves as they are" text={work.hold_up else ""}/>
     }
   }
+}
+
+pub view NoStepYet(in_doubt: [Valve]) {
+  <Doubts valves={in_doubt}/>
+  <Message
+    title="Waiting for the server"
+    text="This job may have changed. Turn no valve yet, and check your signal."
+  />
+}
+
+view Doubts(valves: [Valve]) {
+  for valve in valves { <h1 class="in-doubt">{doubt_warning(valve)}</h1> }
 }
 
 view GoToStep(number: Int, valve: Valve, work: Fieldwork) {
