@@ -42,6 +42,12 @@ pub fn technician(name: Str, supervisor_id: Text) -> TestClient {
   client
 }
 
+// Tom is a third technician, whom Sue supervises.
+pub fn tom_and_sue() -> (TestClient, TestClient) {
+  (sue, sue_id) = invited("Sue", :supervisor)
+  (technician("Tom", sue_id), sue)
+}
+
 // Hours count from midnight on the day that a scene starts, which is just after 09:00.
 pub fn hour(count: Int) -> Moment { (time.parse("2027-03-01T00:00:00Z") else never) + 1h * count }
 

@@ -1,7 +1,8 @@
 // After a handover, whoever may be turning a valve isn't always the job's technician.
 import test_tabs { BrowserTab, css }
 import server/scenarios { wait }
-import ./crew { Crew, shut_for }
+import ./crew { Crew, mill_lane, seen_open, shut_for, tom_and_sue }
+import ./faults
 import ./handovers { handing, with_v9_shut }
 import ./main { play }
 import ./valves
@@ -59,5 +60,54 @@ test "his own reopening names her, and takes one press" with test_tabs {
     wait(2s)
     theo.click("V12 is open")
     expect theo.texts(css("h1")) == ["Open V9"] and not theo.screen().contains("Tess")
+  })
+}
+
+// ## Any run of handovers
+
+type Move = step | hand_on | hand_back | report
+
+const names: List<Text> = ["Tess", "Theo", "Tom"]
+
+test "everyone who's warned once a valve is recorded open was named to whoever recorded it" (
+  moves: [Move; 7],
+  is_by_cora: Bool,
+) with test_tabs {
+  set_time_limit(5m)
+  play(() => {
+    crew = Crew()
+    people = [copy crew.tess, copy crew.theo, tom_and_sue().0]
+    _ = crew.approved(crew.tess, mill_lane)
+    var holder = 0
+    crew.tess.send(Server.valves.begin_closing(1, :v9))
+    for move in moves {
+      match (move, people[holder].send(Server.valves.fieldwork(1)).step) {
+        (:hand_on | :hand_back, _) => {
+          holder = (holder + if move is :hand_on { 1 } else { 2 }) % 3
+          crew.cora.send(handing(crew, 1, names[holder]))
+        }
+        (:report, some(:close(valve))) => {
+          people[holder].send(Server.faults.report(1, valve))
+          fault = crew.cora.send(Server.faults.unrepaired())[0].number
+          crew.cora.send(Server.faults.mark_repaired(fault))
+        }
+        (_, some(:close(valve))) => people[holder].send(Server.valves.confirm_closed(1, valve))
+        (_, some(:go_to(valve))) => people[holder].send(Server.valves.begin_closing(1, valve))
+        else => {}
+      }
+    }
+
+    crew.cora.send(Server.valves.begin_reopening(1))
+    opener = if is_by_cora { copy crew.cora } else { copy people[holder] }
+    for valve in shut_for(crew, 1).reversed() {
+      shown = opener.open_tab("/jobs/1/valves").texts(css("main"))[0]
+      opener.send(
+        if is_by_cora { seen_open(1, valve) } else { Server.valves.confirm_open(1, valve) }
+      )
+      for i, person in people {
+        is_warned = person.send(Server.valves.doubts()).any(doubt => doubt.valve == valve)
+        expect shown.contains(names[i]) == (is_warned or (is_by_cora and i == holder))
+      }
+    }
   })
 }
