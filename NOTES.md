@@ -90,6 +90,7 @@
 - It can't go to someone who has signed its request or its permit.
 - Anyone who used to have the job sees it as a colleague does. Their street screen says "Job 1 has been handed to Theo.", naming whoever has it now, and gives no step.
 - If it's handed over between "I'm at V12" and confirming that, the new technician is told to close V12. From then on each of the two is warned if anyone else records V12 open, unless they've confirmed it themselves.
+- Whoever is about to record a valve open is shown everyone who'd then be warned. The control room confirms that they and the technician have been told to stop, as in "Tess and Theo have been told to stop", and ticks that again if the names change. The technician's own reopening, or his report that the valve won't shut, says "Tess was sent to close V12, and may not know to stop.", and takes no extra press.
 - The history says who handed it over, from whom, to whom, and when. Earlier lines and fault reports keep their names.
 
 **Overruns**

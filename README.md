@@ -2,7 +2,7 @@
 
 A leak technician asks for a water shutoff from the street. She taps valves on a diagram of Wendlebrook, an invented town, and whoever would go dry decides who has to sign. Reviewers see other crews' plans beside hers. Once it's approved, her phone leads her through one valve at a time, and back again. If a valve won't shut, she reports it, and the page suggests how to widen the job around it. At the end of her shift, she can hand the job to another technician. NOTES.md has the rules, and who may do what.
 
-**A phone with no signal can't be called off.** Unless she leaves the screen, it goes on saying "Close V9" until the approved time ends. So when the control room records a valve open, that rests on its word that the technician has been told to stop, and that the person it names saw the valve open. Her phone can only warn her once its signal is back. The same goes for a handover, which such a phone doesn't hear of either.
+**A phone with no signal can't be called off.** Unless she leaves the screen, it goes on saying "Close V9" until the approved time ends. So when the control room records a valve open, that rests on its word that the technician, and anyone else who was sent to that valve, has been told to stop, and that the person it names saw the valve open. Her phone can only warn her once its signal is back. The same goes for a handover, which such a phone doesn't hear of either.
 
 ## Starting it
 It's written in Stet, and its tests and `stet run --watch` need Node 22.15 or later.
@@ -76,7 +76,7 @@ The numbers are those of the rules in NOTES.md. A job's *footprint* is the stree
 - That a job is only offered and handed to a technician who has accepted their invitation and isn't disabled.
 - That outsiders learn nothing about jobs, that only admins see email addresses, and who may manage accounts.
 - The limits on a request's time, each job's status, the town's own data, the mail, and all that the page shows, including the history, the withdrawals on Today, the marks on faulty valves and what a widening adds.
-- The warning that someone else has recorded her valve open, before or after a handover, and its 24 hours on Today.
+- The warning that someone else has recorded her valve open, before or after a handover, its 24 hours on Today, and that whoever records the valve open is first shown who'd be warned.
 - That a street screen she comes back to gives no step until the server has answered (22). That's tried on generated trips through links, Back, Forward and two tabs.
 - Races, lost replies, stale screens and crashes, and that a phone with no signal stops asking for a closure on time.
 - That the time to list the jobs grows no faster than their number, up to 3,000 waiting requests.

@@ -63,6 +63,30 @@ test "his own reopening names her, and takes one press" with test_tabs {
   })
 }
 
+test "so does his report that the valve won't shut, which records it open too" with test_tabs {
+  play(() => {
+    crew = with_v9_shut()
+    crew.tess.send(Server.valves.begin_closing(1, :v12))
+    crew.cora.send(handing(crew, 1, "theo"))
+    theo = crew.theo.open_tab("/jobs/1/valves")
+    theo.click("V12 won't shut")
+    expect theo.is_visible(about_tess)
+  })
+}
+
+test "a tick doesn't carry over to someone who has taken the job since" with test_tabs {
+  play(() => {
+    (crew, (tom, _)) = (called_off(false), tom_and_sue())
+    cora = crew.cora.open_tab("/jobs/1/valves")
+    cora.click("Tess and Theo have been told to stop")
+    crew.theo.send(handing(crew, 1, "tom"))
+    wait(3s)
+    expect not cora.is_checked("Tess, Theo and Tom have been told to stop")
+    expect tom.open_tab("/jobs/1/valves")
+      .is_visible("Tess and Theo were sent to close V12, and may not know to stop.")
+  })
+}
+
 // ## Any run of handovers
 
 type Move = step | hand_on | hand_back | report

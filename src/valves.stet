@@ -34,6 +34,7 @@ pub data Fieldwork {
   is_handed_over: Bool,  // The viewer used to have this job, and is only told who has it now.
   needs_a_witness: Bool,
   in_doubt: List<Valve>,  // recorded open by someone else, though the viewer may have shut them
+  to_stop: Map<Valve, List<Text>>,  // for each shut valve, who else may be turning it
   later_ends: List<Moment>,
   extension: Extension?,
   why_not_widen: Text?,
@@ -101,6 +102,7 @@ export query fieldwork(user: User, now: Now, db: State, number: Int) -> Fieldwor
     is_handed_over,
     needs_a_witness: viewer.needs_a_witness(job),
     in_doubt: valves_in_doubt(db, viewer, number, job),
+    to_stop: names_to_stop(db, viewer, number, job),
     later_ends: if viewer.may(:advance, job) { later_ends(job, now) } else { [] },
     extension: extension_of(db, viewer, number, job, now),
     why_not_widen: if viewer.may(:advance, job) { job.why_not_widen() } else { not_hers_to_widen },
@@ -129,28 +131,54 @@ export query doubts(user: User, now: Now, db: State) -> List<Doubt> {
 }
 
 // The valves that the viewer was told to close and never confirmed shut, if someone else has
-// recorded them open. With no signal, her phone goes on telling her to close one, even after a
-// handover, which passes that step to the new technician too.
+// recorded them open.
 fn valves_in_doubt(db: State, viewer: Viewer, number: Int, job: Job) -> List<Valve> {
-  var turning: Valve? = none, unconfirmed = Set<Valve>()
+  unconfirmed = unconfirmed_closures(db, viewer, number)
+  Valve.all.filter(
+    valve => unconfirmed.has(Errand { person_id: viewer.id, valve }) and not job.shut.has(valve)
+  )
+}
+
+// For each shut valve, those who'd be warned if the viewer recorded it open, and its technician.
+fn names_to_stop(db: State, viewer: Viewer, number: Int, job: Job) -> Map<Valve, List<Text>> {
+  unconfirmed = unconfirmed_closures(db, viewer, number)
+  Map.of(job.shut, valve => {
+    var ids = unconfirmed.filter(it => it.valve == valve).map(it => it.person_id)
+    if not ids.has(job.technician_id) { ids.push(job.technician_id) }
+    (valve, ids.filter(id => id != viewer.id).map(id => name_of(db, id)))
+  })
+}
+
+data Errand { person_id: Text, valve: Valve }
+
+// Who was told to close which valve, and hasn't said since whether it's shut or open. With no
+// signal, her phone goes on telling her to close it, even after a handover, which passes that step
+// to the new technician too.
+fn unconfirmed_closures(db: State, viewer: Viewer, number: Int) -> List<Errand> {
+  var turning: Valve? = none, unconfirmed = List<Errand>()
   for entry in db.history_of(viewer, number) {
-    is_hers = entry.person_id == viewer.id
-    match entry.event {
+    errand = match entry.event {
       :began_closing(valve) => {
         turning = valve
-        if is_hers { unconfirmed.add(valve) }
+        Errand { person_id: entry.person_id, valve }
       }
-      :handed_over(_, to) if to == viewer.id and turning is some(valve) => unconfirmed.add(valve)
+      :handed_over(_, to) if turning is some(valve) => Errand { person_id: to, valve }
       :closed(valve) | :reported_faulty(valve) | :reopened(valve) | :seen_open(valve, _) => {
         turning = none
-        if is_hers { unconfirmed.swap_remove(valve) }
+        unconfirmed.retain(it => it != Errand { person_id: entry.person_id, valve })
+        continue
       }
-      :began_reopening => turning = none
-      else => {}
+      :began_reopening => {
+        turning = none
+        continue
+      }
+      else => continue
     }
+
+    if not unconfirmed.has(errand) { unconfirmed.push(errand) }
   }
 
-  Valve.all.filter(valve => unconfirmed.has(valve) and not job.shut.has(valve))
+  unconfirmed
 }
 
 fn extension_of(db: State, viewer: Viewer, number: Int, job: Job, now: Moment) -> Extension? {

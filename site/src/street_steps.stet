@@ -3,7 +3,7 @@ import router
 import ../../share/step { Finding }
 import ../../share/supply { dry_streets }
 import ../../share/town { Valve }
-import ../../share/wording { doubt_warning, handover_news, properties }
+import ../../share/wording { doubt_warning, handover_news, listed, properties }
 import ../../src/faults
 import ../../src/valves { Fieldwork }
 
@@ -76,7 +76,7 @@ view CloseStep(number: Int, valve: Valve, work: Fieldwork, on.stop) {
   var is_reporting = false
 
   if @is_reporting {
-    <ReportStep number={number} valve={valve} on.cancel={@is_reporting = false}/>
+    <ReportStep number={number} valve={valve} to_stop={work.to_stop[valve]} on.cancel={@is_reporting = false}/>
     return
   }
   if work.hold_up is some(reason) {
@@ -101,12 +101,13 @@ view CloseStep(number: Int, valve: Valve, work: Fieldwork, on.stop) {
   </div>
 }
 
-view ReportStep(number: Int, valve: Valve, on.cancel) {
+view ReportStep(number: Int, valve: Valve, to_stop: [Text], on.cancel) {
   <div class="step">
     <h1>"Open " <strong>{valve.label()}</strong></h1>
     <p><b>"Wind it fully open, slowly"</b></p>
     <p>"It will then be marked faulty"</p>
   </div>
+  <OthersSent valve={valve} names={to_stop}/>
   <BigButton on.press={await Server.faults.report(number, valve)}>
     "{valve.label()} is fully open"
   </BigButton>
@@ -136,8 +137,9 @@ view ReopenStep(number: Int, work: Fieldwork) {
 
   <Instruction verb="Open" valve={valve} detail="{valve.turns} turns anticlockwise, slowly"/>
   if work.needs_a_witness {
-    <WitnessForm key={valve} number={number} valve={valve} technician={work.technician}/>
+    <WitnessForm key={valve} number={number} valve={valve} to_stop={work.to_stop[valve]}/>
   } else {
+    <OthersSent valve={valve} names={work.to_stop[valve]}/>
     <BigButton key={valve} on.press={await Server.valves.confirm_open(number, valve)}>
       "{valve.label()} is open"
     </BigButton>
@@ -147,16 +149,25 @@ view ReopenStep(number: Int, work: Fieldwork) {
   }
 }
 
+view OthersSent(valve: Valve, names: [Text]) {
+  if names.is_empty() { return }
+  verb = if names.size == 1 { "was" } else { "were" }
+  <p class="caution">
+    "{listed(names)} {verb} sent to close {valve.label()}, and may not know to stop."
+  </p>
+}
+
 // Nothing is kept on the device, so that what was said of one valve can't be put back for another.
-view WitnessForm(number: Int, valve: Valve, technician: Str) {
+view WitnessForm(number: Int, valve: Valve, to_stop: [Text]) {
   <form
     class="witness"
     data-never-store=""
     on.submit={await Server.valves.confirm_seen_open(number, valve, form)}
   >
-    <label>
+    // The key clears the tick if a handover changes whom it's about.
+    <label key={listed(to_stop)}>
       <input name="was_told_to_stop" type="checkbox"/>
-      "{technician} has been told to stop"
+      "{listed(to_stop)} {if to_stop.size == 1 { "has" } else { "have" }} been told to stop"
     </label>
     <label>"Who saw {valve.label()} open?" <input name="witness" autocomplete="off"/></label>
     <button class="confirm-step several">"Record {valve.label()} open"</button>
