@@ -51,7 +51,7 @@ fn technician_of(crew: Crew, job: Int) -> Text {
 }
 
 // Returns the reason, once it has checked that job 1 and its history are as they were.
-fn harmless_refusal(crew: Crew, person: TestClient, call: ExportCall<()>) -> Text {
+pub fn harmless_refusal(crew: Crew, person: TestClient, call: ExportCall<()>) -> Text {
   before = crew.cora.send(Server.jobs.detail(1))
   reason = refusal(person, call)
   expect crew.cora.send(Server.jobs.detail(1)) == before

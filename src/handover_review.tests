@@ -1,0 +1,99 @@
+// A request that changes hands needs the signature of its new technician's supervisor.
+import test_tabs { css }
+import server/scenarios { becomes_true, checkpoint, wait }
+import ./crew { ask, Crew, hour, refusal, school_lane, signing, status, tom_and_sue }
+import ./handovers { give_role, handing, harmless_refusal, with_v9_shut }
+import ./jobs
+import ./main { play }
+import ./notice_mail { mail_to }
+import ./overruns
+
+with scenarios
+
+const your_turn = "Job 1 is waiting for your signature."
+const control_is_last = "The control room signs last, and someone else has yet to sign."
+
+// Job 1 is Tess's, for School Lane, and is waiting only for the control room.
+fn waiting_for_cora() -> Crew {
+  crew = Crew()
+  job = ask(crew.tess, school_lane)
+  for reviewer in [copy crew.sam, copy crew.lia, copy crew.finn] {
+    reviewer.send(signing(reviewer, job))
+  }
+
+  wait(1m)
+  crew
+}
+
+fn signers(crew: Crew) -> List<Text> {
+  crew.cora.send(Server.jobs.detail(1)).approvals.map(it => it.signed?.name else "")
+}
+
+test "a handover drops her supervisor's signature, and his own is mailed and signs" {
+  play(() => {
+    (crew, (_, sue)) = (waiting_for_cora(), tom_and_sue())
+    (was, since) = (crew.cora.send(Server.jobs.detail(1)), checkpoint())
+    crew.tess.send(handing(crew, 1, "tom"))
+    job = crew.cora.send(Server.jobs.detail(1))
+    expect job.summary.waiting_for == [:supervisor] and job.approvals[1..] == was.approvals[1..]
+    expect mail_to("sue", since) == [your_turn]
+    expect refusal(crew.sam, signing(crew.sam, 1)) == "This request isn't yours to review."
+    expect refusal(crew.cora, signing(crew.cora, 1)) == control_is_last
+
+    sue.send(signing(sue, 1))
+    expect mail_to("cora", since) == [your_turn]
+    crew.cora.send(signing(crew.cora, 1))
+    expect status(crew.cora, 1) is :approved and signers(crew) == ["Sue", "Lia", "Finn", "Cora"]
+    for name in ["sam", "lia", "finn"] { expect mail_to(name, since).is_empty() }
+  })
+}
+
+test "the signature stands if its signer supervises him too" {
+  play(() => {
+    crew = waiting_for_cora()
+    was = crew.cora.send(Server.jobs.detail(1))
+    crew.tess.send(handing(crew, 1, "theo"))
+    expect crew.cora.send(Server.jobs.detail(1)).approvals == was.approvals
+    crew.cora.send(signing(crew.cora, 1))
+  })
+}
+
+test "handing it straight back doesn't bring the signature back" {
+  play(() => {
+    (crew, (tom, _), since) = (waiting_for_cora(), tom_and_sue(), checkpoint())
+    crew.tess.send(handing(crew, 1, "tom"))
+    tom.send(handing(crew, 1, "tess"))
+    expect signers(crew) == ["", "Lia", "Finn", ""] and mail_to("sam", since) == [your_turn]
+    expect refusal(crew.cora, signing(crew.cora, 1)) == control_is_last
+    crew.approve(1)
+    expect signers(crew) == ["Sam", "Lia", "Finn", "Cora"]
+  })
+}
+
+test "an approval stands, but more time waits for his supervisor" with test_tabs {
+  play(() => {
+    (crew, (tom, sue)) = (with_v9_shut(), tom_and_sue())
+    crew.tess.send(Server.overruns.ask_for_time(1, hour(13)))
+    crew.sam.send(signing(crew.sam, 1))
+    crew.tess.send(handing(crew, 1, "tom"))
+    tab = tom.open_tab("/jobs/1/valves")
+    expect tab.texts(css("h1")) == ["Go to V12"] and tab.is_visible("Water on by 11:00")
+    expect refusal(crew.cora, signing(crew.cora, 1)) == control_is_last
+    sue.send(signing(sue, 1))
+    crew.cora.send(signing(crew.cora, 1))
+    expect becomes_true(5s, () => tab.is_visible("Water on by 13:00"))
+  })
+}
+
+test "a job can't go to a technician with no supervisor" {
+  play(() => {
+    crew = if each(true, false) { with_v9_shut() } else { waiting_for_cora() }
+    tom = tom_and_sue().0
+    crew.tess.send(handing(crew, 1, "tom"))
+    give_role("theo", :technician)
+    for person in [copy tom, copy crew.cora] {
+      expect harmless_refusal(crew, person, handing(crew, 1, "theo"))
+        == "Theo has no supervisor to sign for them. Ask the admin to name one."
+    }
+  })
+}
