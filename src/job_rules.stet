@@ -119,6 +119,18 @@ pub fn changes_hands_by_right(was: Job, job: Job, actor: Actor) -> Bool {
   job.technician_id == was.technician_id or actor.id == was.technician_id or actor.role is :control
 }
 
+// Whatever may still be approved for its new technician has no supervisor's signature but his own.
+pub fn goes_to_his_own_supervisor(was: Job, job: Job, actor: Actor, supervisor_id: Text?) -> Bool {
+  if job.technician_id == was.technician_id { return true }
+  his_own = supervisor_id else return false
+  not may_yet_be_approved(job, actor.now)
+    or job.signatures.all(it => it.desk is not :supervisor or it.person_id == his_own)
+}
+
+pub fn may_yet_be_approved(job: Job, now: Moment) -> Bool {
+  not has_signed(job, :control) and now < job.plan.period.end
+}
+
 pub fn changes_hands_as_it_stands(was: Job, job: Job) -> Bool {
   job.technician_id == was.technician_id or was == Job { ..job, technician_id: was.technician_id }
 }

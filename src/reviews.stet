@@ -15,6 +15,11 @@ export mutation sign(user: User, now: Now, edit db: State, seen: Seen<Request>) 
       and saved.signatures.last()?.person_id == user.id
   }
 
+  // Nothing is signed once the control room has, or once its time is over.
+  claim if succeeds {
+    (old db).saved_job(seen.value.number) is some(was) and job_rules.may_yet_be_approved(was, now)
+  }
+
   claim if (old db).is_valid() { db.is_valid() }  // This keeps the proof of `State.rules` short.
 
   (viewer, number) = (admit(user), seen.value.number)

@@ -110,6 +110,14 @@ fn handover_rules(before: State, after: State, edit tx: saved_state.Tx) {
     tx.keeps_rule("only its technician or the control room hands a job over", is_by_right)
   proved require kept_by_right
 
+  is_supervised = every_change(before, after, (was, job) => {
+    job_rules.goes_to_his_own_supervisor(was, job, actor, before.supervisors.get(job.technician_id))
+  })
+
+  kept_supervised =
+    tx.keeps_rule("after a handover, it's his own supervisor who signs", is_supervised)
+  proved require kept_supervised
+
   is_intact = every_change(before, after, job_rules.changes_hands_as_it_stands)
   kept_intact = tx.keeps_rule("a handover changes nothing else about its job", is_intact)
   proved require kept_intact

@@ -21,10 +21,12 @@ fn broken_rule(before: State, person_id: Str, now: Moment, make_edit: fn(edit St
   if tx.broken_rule is some(rule) { "{rule.text()}" } else { "" }
 }
 
-// Sam supervises Tess, whose job is number 1.
+// Sam supervises Theo and Tess, whose job is number 1. Sue supervises Tom.
 fn state_with(job: Job) -> State {
   var db = State {}
   db.supervisors.put("tess", "sam")
+  db.supervisors.put("theo", "sam")
+  db.supervisors.put("tom", "sue")
   force(edit db, 1, job, "tess")
   db
 }
@@ -448,6 +450,21 @@ test "a handover records no valve open, and drops no signature" {
   )
   expect broken_by("cora", was, theos(job), event: :handed_over("tess", "theo"))
     .contains("changes nothing else")
+}
+
+test "a job doesn't go to a technician with no supervisor, or in review with someone else's" {
+  (was, to, at, is_fair) = each(
+    (requested(), "tom", 9, true),
+    (supervised(), "theo", 9, true),
+    (approved(), "tom", 9, true),
+    (supervised(), "tom", 11, true),
+    (supervised(), "tom", 9, false),
+    (Job { ..widening(), signatures: supervised().signatures }, "tom", 9, false),
+    (requested(), "ty", 9, false),
+    (approved(), "ty", 9, false),
+  )
+  broken = broken_by("cora", was, Job { ..was, technician_id: to }, at, :handed_over("tess", to))
+  expect if is_fair { broken == "" } else { broken.contains("his own supervisor") }
 }
 
 test "a handover's line of history names just whom the job came from and went to" {
