@@ -1,8 +1,7 @@
 # Notes
 
 ## Open questions
-- If a request is handed to a technician who has another supervisor, should that one sign too? Today the first supervisor's signature stands, as it does when the admin replaces one, since the review "goes on from where it stands".
-- May a job be handed to someone who signed for it, and has since been made a technician? Today that's refused, since they'd have signed for their own job (rule 4).
+None.
 
 ## Rules that always hold
 1. Nobody is told to close a valve unless they're its job's technician, that valve is approved, and it's within the approved time.
@@ -27,6 +26,7 @@
 20. A job has one technician at a time, and only that technician or the control room can hand it over.
 21. A handover records no valve shut or open, and changes no other job.
 22. A phone that has shown that a valve is no longer hers to close never tells her to close it, until the server says so afresh.
+23. After a handover, nothing more is approved until the new technician's own supervisor has signed for it.
 
 ### Who may do what
 | Person | May |
@@ -85,8 +85,9 @@
 
 **Handovers**
 - "Hand over" is on the job's page until the job ends. It offers every other technician, apart from those who are disabled or have yet to accept their invitation. It takes effect at once, and is refused if the job has changed hands since the screen showed it.
-- Only the technician changes. The job keeps its number, valves, time, note, signatures and shut valves, and any widening or more time that's waiting. It can be handed on, or back.
-- If the supervisor's desk has yet to sign, the new technician's supervisor signs for it. He needn't have one to take a job, but it then waits until the admin names one.
+- The job keeps its number, valves, time, note, approval and shut valves, and any widening or more time that's waiting. It can be handed on, or back.
+- A request, a widening or more time that's in review loses its supervisor's signature, unless that person supervises the new technician too. His supervisor is mailed, and the other signatures stay. Handing it back doesn't restore the signature. A job that an earlier release handed over keeps the signatures that it was saved with.
+- It's refused if he has no supervisor, and says so, even if nothing is in review.
 - It can't go to someone who has signed its request or its permit.
 - Anyone who used to have the job sees it as a colleague does. Their street screen says "Job 1 has been handed to Theo.", naming whoever has it now, and gives no step.
 - If it's handed over between "I'm at V12" and confirming that, the new technician is told to close V12. From then on each of the two is warned if anyone else records V12 open, unless they've confirmed it themselves.

@@ -29,7 +29,7 @@ The numbers are those of the rules in NOTES.md. A job's *footprint* is the stree
 
 **Signatures**
 - No job is approved until all of its desks have signed, with the control room last. Nobody signs for another desk, or twice for one request (2, 4).
-- A supervisor signs only for their own technician, and nobody signs for their own job. Both go by who has the job at that moment. So a supervisor's signature outlasts a handover, and someone who has handed a job over may sign it if they're given a desk (2, 4).
+- A supervisor signs only for their own technician, and nobody signs for their own job. Both go by who has the job at that moment. So someone who has handed a job over may sign it if they're given a desk (2, 4).
 - Nobody asks for a shutoff, changes its valves or time, widens it, or asks for more time, without a supervisor to sign for them.
 - A signature only goes on the valves and the time that the signer's page sent. A change of either drops every signature. It drops the approval too, unless the job is under way (3).
 - The server names as a job's approvers just those who signed its approval, with their times (12). While more time or a widening is in review, it names those who have signed for that instead. Telling whether one is in review is only tested.
@@ -53,7 +53,8 @@ The numbers are those of the rules in NOTES.md. A job's *footprint* is the stree
 
 **Handovers**
 - A job's technician changes only when that technician or the control room hands it over (20).
-- It goes to whoever was chosen, and only if it's with the technician whom the page showed. Nothing else about it changes, so it keeps its valves, time, note and signatures, and no valve is recorded shut or open (21).
+- It goes to whoever was chosen, and only if it's with the technician whom the page showed. It keeps its valves, time, note and approval, and no valve is recorded shut or open (21).
+- It only goes to a technician who has a supervisor. Whatever could still be approved loses any other supervisor's signature, and keeps the rest. So nothing more is approved until someone who supervised him at the handover, or has since, has signed (23).
 - It never goes to someone whose signature is on its request or its approval (4).
 - Someone who used to have a job still gets its street screen while they have a role. The server gives them no step, unless it's theirs again or they're in the control room. No other colleague gets that screen.
 

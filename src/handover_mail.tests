@@ -9,7 +9,7 @@ import ./jobs
 import ./main { play }
 import ./notice_mail { mail_to }
 import ./overruns
-import ./people { invited }
+import ./people { id_of, invited }
 import ./requests
 import ./reset
 
@@ -111,6 +111,7 @@ test "the mail goes out whatever his name is" {
     since = checkpoint()
     admin.send(Server.people.invite(name, "zed@example.com", :technician))
     anonymous().send(Server.reset.set_password(mailed_code("zed", since), "a-password"))
+    give_role("zed", :technician, id_of(admin, "sam"))
     crew.cora.send(handing(crew, 1, "zed"))
     expect mail_to("tess", since).size == 1 and mail_to("mal", since).is_empty()
   })

@@ -2,7 +2,7 @@ import test_tabs { css }
 import server/scenarios { becomes_true, TestClient, wait }
 import ../share/town { Valve }
 import ./account { signed_in }
-import ./crew { ask, close, Crew, mill_lane, refusal, reopen, seen_by, seen_open }
+import ./crew { ask, close, Crew, mill_lane, refusal, reopen, seen_by, seen_open, tom_and_sue }
 import ./faults
 import ./handovers { disable, give_role, handing, with_v9_shut }
 import ./main { play }
@@ -124,7 +124,7 @@ test "her street screen gives no step once the job is his, and goes on when it's
 
 test "her screen names whoever has the job now, even once it has ended" with test_tabs {
   play(() => {
-    (crew, (tom, _)) = (with_v9_shut(), invited("Tom", :technician))
+    (crew, (tom, _)) = (with_v9_shut(), tom_and_sue())
     crew.tess.send(handing(crew, 1, "theo"))
     expect refusal(tom, Server.valves.fieldwork(1)).starts_with("Only this job's technician")
     crew.theo.send(handing(crew, 1, "tom"))

@@ -1,12 +1,16 @@
 // A request that changes hands needs the signature of its new technician's supervisor.
+import tasks
 import test_tabs { css }
 import server/scenarios { becomes_true, checkpoint, wait }
-import ./crew { ask, Crew, hour, refusal, school_lane, signing, status, tom_and_sue }
+import ./crew {
+  after_the_report, around_v12, ask, Crew, hour, refusal, school_lane, signing, status, tom_and_sue,
+}
 import ./handovers { give_role, handing, harmless_refusal, with_v9_shut }
 import ./jobs
 import ./main { play }
 import ./notice_mail { mail_to }
 import ./overruns
+import ./widenings
 
 with scenarios
 
@@ -82,6 +86,32 @@ test "an approval stands, but more time waits for his supervisor" with test_tabs
     sue.send(signing(sue, 1))
     crew.cora.send(signing(crew.cora, 1))
     expect becomes_true(5s, () => tab.is_visible("Water on by 13:00"))
+  })
+}
+
+test "a widening waits for his supervisor too, and keeps the fire service's signature" {
+  play(() => {
+    (crew, (_, sue)) = (after_the_report(), tom_and_sue())
+    crew.tess.send(Server.widenings.ask(1, around_v12, hour(12)))
+    for reviewer in [copy crew.sam, copy crew.finn] { reviewer.send(signing(reviewer, 1)) }
+    crew.cora.send(handing(crew, 1, "tom"))
+    expect refusal(crew.cora, signing(crew.cora, 1)) == control_is_last
+    sue.send(signing(sue, 1))
+    crew.cora.send(signing(crew.cora, 1))
+    expect signers(crew) == ["Sue", "Finn", "Cora"]
+  })
+}
+
+test "if the control room's approval races a handover, it only stands if it came first" {
+  play(() => {
+    (crew, _) = (waiting_for_cora(), tom_and_sue())
+    racers = [(copy crew.cora, signing(crew.cora, 1)), (copy crew.tess, handing(crew, 1, "tom"))]
+    statuses =
+      simulate(only: [], () => tasks.map_index(2, i => racers[i].0.post_call(racers[i].1).status()))
+    expect statuses[0] < 500 and statuses[1] == 200
+    expect crew.cora.send(Server.jobs.detail(1)).history.last()?.event is some(:handed_over(_, _))
+    expect signers(crew)
+      == if statuses[0] == 200 { ["Sam", "Lia", "Finn", "Cora"] } else { ["", "Lia", "Finn", ""] }
   })
 }
 

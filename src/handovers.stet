@@ -1,5 +1,5 @@
-// Handing a job to another technician, as at the end of a shift. Only its technician changes, so
-// its review, or its work in the street, goes on from where it stands.
+// Handing a job to another technician, as at the end of a shift. Its review, or its work in the
+// street, goes on from where it stands, except that only his own supervisor signs for him.
 import calls { Seen }
 import unicode
 import server/backend { Now, Tx, User }
@@ -38,12 +38,16 @@ export mutation hand_over(
   seen: Seen<Charge>,
   to_id: Text,
 ) {
-  // It goes to whoever was chosen, and all else about it stays, including what it has shut.
+  // It goes to whoever was chosen, and keeps all but some signatures, including what it has shut.
+  // `State.rules` says which signatures.
   claim if succeeds {
     (old db).saved_job(seen.value.number) is some(was)
       and was.technician_id == seen.value.technician_id
-      and db.saved_job(seen.value.number) == Job { ..was, technician_id: to_id }
+      and db.saved_job(seen.value.number) is some(saved)
+      and saved == Job { ..was, technician_id: to_id, signatures: saved.signatures }
   }
+
+  claim if (old db).is_valid() { db.is_valid() }  // This keeps the proof of `State.rules` short.
 
   (viewer, number) = (admit(user), seen.value.number)
   job = db.job_to(viewer, :wind_up, number)
@@ -59,8 +63,12 @@ export mutation hand_over(
     )
   }
 
+  supervisor_id = db.supervisors.get(to_id) else fail calls.invalid(
+    "{name_of(db, to_id)} has no supervisor to sign for them. Ask the admin to name one."
+  )
+
   queue_notices(edit db, edit tx, number)  // Any news that hasn't gone out yet is still hers.
-  handed = Job { ..job, technician_id: to_id }
+  handed = job.handed_to(to_id, supervisor_id, now)
   db.save_job(viewer, now, number, handed, :handed_over(job.technician_id, to_id))
   db.skip_old_news(number, handed, now)
   queue_handover_notices(db, edit tx, viewer, number, job.technician_id, to_id)

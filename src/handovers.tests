@@ -6,7 +6,7 @@ import ../share/role { Role }
 import ./account { signed_in }
 import ./crew {
   after_the_report, around_v12, ask, close, Crew, hour, mill_lane, plan_for, refusal, reopen,
-  school_lane, seen_by, shut_for, signing, status,
+  school_lane, seen_by, shut_for, signing, status, tom_and_sue,
 }
 import ./faults
 import ./handovers
@@ -14,7 +14,7 @@ import ./jobs
 import ./main { play }
 import ./notice_mail { mail_to }
 import ./overruns
-import ./people { id_of, invited }
+import ./people { id_of }
 import ./requests
 import ./reviews
 import ./valves
@@ -165,7 +165,7 @@ test "she can hand her job over with any role, but not with none" {
 
 test "a handover from a screen that's out of date is refused" {
   play(() => {
-    (crew, _) = (with_v9_shut(), invited("Tom", :technician))
+    (crew, _) = (with_v9_shut(), tom_and_sue())
     stale = handing(crew, 1, "tom")
     crew.tess.send(handing(crew, 1, "theo"))
     expect harmless_refusal(crew, crew.cora, stale)
@@ -173,20 +173,18 @@ test "a handover from a screen that's out of date is refused" {
   })
 }
 
-test "his own supervisor signs, unless hers already has" {
+test "his own supervisor signs, whether or not hers already has" {
   play(() => {
-    (crew, (sue, sue_id), has_signed) = (Crew(), invited("Sue", :supervisor), each(true, false))
-    give_role("theo", :technician)
+    (crew, (_, sue)) = (Crew(), tom_and_sue())
     job = ask(crew.tess, mill_lane)
-    if has_signed { crew.sam.send(signing(crew.sam, job)) }
-    crew.tess.send(handing(crew, job, "theo"))
+    if each(true, false) { crew.sam.send(signing(crew.sam, job)) }
+    crew.tess.send(handing(crew, job, "tom"))
     expect refusal(crew.sam, signing(crew.sam, job)) == "This request isn't yours to review."
 
-    give_role("theo", :technician, sue_id)
-    expect (refusal(sue, signing(sue, job)) == "") == (not has_signed)
+    sue.send(signing(sue, job))
     crew.cora.send(signing(crew.cora, job))
     expect crew.cora.send(Server.jobs.detail(job)).approvals.map(it => it.signed?.name else "")
-      == [if has_signed { "Sam" } else { "Sue" }, "Cora"]
+      == ["Sue", "Cora"]
   })
 }
 
@@ -220,7 +218,7 @@ test "a widening keeps its signatures, and the fault keeps her name" with test_t
 
 test "if she and the control room hand it to different people at once, just one of them gets it" {
   play(() => {
-    (crew, _) = (with_v9_shut(), invited("Tom", :technician))
+    (crew, _) = (with_v9_shut(), tom_and_sue())
     racers = [(copy crew.tess, handing(crew, 1, "theo")), (copy crew.cora, handing(crew, 1, "tom"))]
     statuses =
       simulate(only: [], () => tasks.map_index(2, i => racers[i].0.post_call(racers[i].1).status()))

@@ -45,7 +45,7 @@ pub fn tells_the_change(event: Event, earlier: Job?, job: Job, actor: Actor) -> 
       and job == Job { ..was, signatures: [], is_taken_back: true }
     :handed_over(from, to) => from == was.technician_id
       and to != from
-      and job == Job { ..was, technician_id: to }
+      and job == Job { ..was, technician_id: to, signatures: job.signatures }
     :began_reopening => was.stage is not :reopening and job == Job { ..was, stage: :reopening }
     :reopened(valve) | :seen_open(valve, _) => was.shut.has(valve)
       and job == Job { ..was, stage: :reopening, shut: was.shut.filter(it => it != valve) }

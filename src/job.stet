@@ -53,6 +53,14 @@ pub fn Job.asking_for(self, plan: Plan) -> Job {
   Job { ..self, plan, signatures: [], objection: none, is_taken_back: false }
 }
 
+// What's approved or has lapsed keeps its signatures. Anything else is for his supervisor to sign.
+pub fn Job.handed_to(self, technician_id: Str, supervisor_id: Str, now: Moment) -> Job {
+  is_settled = @is_signed_by(:control) or @plan.period.end <= now
+  signatures =
+    @signatures.filter(it => is_settled or it.desk is not :supervisor or it.person_id == supervisor_id)
+  Job { ..self, technician_id, signatures }
+}
+
 // Whether the last thing that was asked for was a widening, and it hasn't been approved.
 pub fn Job.asked_to_widen(self) -> Bool {
   @permit is some(permit) and permit.valves != @plan.valves

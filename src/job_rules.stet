@@ -131,8 +131,14 @@ pub fn may_yet_be_approved(job: Job, now: Moment) -> Bool {
   not has_signed(job, :control) and now < job.plan.period.end
 }
 
-pub fn changes_hands_as_it_stands(was: Job, job: Job) -> Bool {
-  job.technician_id == was.technician_id or was == Job { ..job, technician_id: was.technician_id }
+// The only signature that it may lose is one that the rule above won't let it keep.
+pub fn changes_hands_as_it_stands(was: Job, job: Job, actor: Actor, supervisor_id: Text?) -> Bool {
+  signatures = was.signatures.filter(it => {
+    not (may_yet_be_approved(was, actor.now) and it.desk is :supervisor and supervisor_id != it.person_id)
+  })
+
+  job.technician_id == was.technician_id
+    or job == Job { ..was, technician_id: job.technician_id, signatures }
 }
 
 // ## What's true of every saved job (invariants.stet)

@@ -12,7 +12,7 @@ import ./handovers { Charge }
 import ./jobs
 import ./main { play }
 import ./overruns
-import ./people { invited }
+import ./people { id_of, invited }
 import ./requests { Request }
 import ./reviews
 import ./valves
@@ -101,7 +101,8 @@ fn set_up_users(name: Str) -> Customer {
   admin.send(Server.people.set_disabled(leaver_id, true))
   control = invited("control-{name}", :control).0
   work_a_job(requester, supervisor, control)
-  hand_a_job_over(requester, invited("relief-{name}", :technician).1)
+  _ = technician("relief-{name}", supervisor_id)
+  hand_a_job_over(requester, id_of(admin, "relief-{name}"))
   _ = requester.send(Server.requests.submit(plan_for([:v19]), name))
   Customer {
     people: [requester, supervisor, control],

@@ -118,7 +118,10 @@ fn handover_rules(before: State, after: State, edit tx: saved_state.Tx) {
     tx.keeps_rule("after a handover, it's his own supervisor who signs", is_supervised)
   proved require kept_supervised
 
-  is_intact = every_change(before, after, job_rules.changes_hands_as_it_stands)
+  is_intact = every_change(before, after, (was, job) => {
+    job_rules.changes_hands_as_it_stands(was, job, actor, before.supervisors.get(job.technician_id))
+  })
+
   kept_intact = tx.keeps_rule("a handover changes nothing else about its job", is_intact)
   proved require kept_intact
 }

@@ -442,7 +442,7 @@ test "only its technician or the control room hands a job over" {
     .contains("their role allows")
 }
 
-test "a handover records no valve open, and drops no signature" {
+test "a handover records no valve open, and drops no signature of his own supervisor's" {
   (was, job) = each(
     (working([:v9]), reopening([])),
     (turning([:v9]), working([:v9])),
@@ -465,6 +465,19 @@ test "a job doesn't go to a technician with no supervisor, or in review with som
   )
   broken = broken_by("cora", was, Job { ..was, technician_id: to }, at, :handed_over("tess", to))
   expect if is_fair { broken == "" } else { broken.contains("his own supervisor") }
+}
+
+test "a handover to another supervisor's technician drops that desk's signature, and no other" {
+  asked = Job { ..signed([(:supervisor, "sam"), (:fire, "finn")]), plan: plan_for(school_lane) }
+  (was, kept, at, is_fair) = each(
+    (asked, signed([(:fire, "finn")]), 9, true),
+    (asked, requested(), 9, false),
+    (asked, signed([(:fire, "finn")]), 11, false),
+    (approved(), signed([(:control, "cora")]), 9, false),
+  )
+  job = Job { ..was, technician_id: "tom", signatures: kept.signatures }
+  broken = broken_by("cora", was, job, at, :handed_over("tess", "tom"))
+  expect if is_fair { broken == "" } else { broken.contains("changes nothing else") }
 }
 
 test "a handover's line of history names just whom the job came from and went to" {
