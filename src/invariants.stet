@@ -31,6 +31,24 @@ pub proof fn every_dry_street_is_signed_for(db: State, shut: [Valve], street: St
   if every valve in shut { unaware.has(valve) } { closing_more_never_helps(shut, unaware) }
 }
 
+// Whether every street in the job's footprint has water, with every valve that's recorded shut.
+pub spec fn State.has_water_for(self, job: Job) -> Bool {
+  every street: Street {
+    if is_in_footprint(street, job) { not is_dry(street, recorded_shut(@jobs)) }
+  }
+}
+
+spec fn recorded_shut(jobs: Jobs) -> [Valve] {
+  opaque
+
+  claim result.size <= Valve.all.size
+  claim every valve: Valve {
+    result.has(valve) == any number: Int { has_shut(jobs, number, valve) }
+  }
+
+  Valve.all.filter(valve => any number: Int { has_shut(jobs, number, valve) })
+}
+
 spec fn are_valid(jobs: Jobs) -> Bool {
   opaque
   are_sound(jobs) and are_safe_together(jobs)

@@ -173,6 +173,9 @@ fn summarize(
 ) -> Summary {
   claim result.request.number == number
 
+  // Every list and every job's page gets its status from here.
+  claim if succeeds and db.is_valid() and result.status is :restored { db.has_water_for(job) }
+
   clash = current_clash(db, viewer, number, job, network.holds, now)
   refused_for = if job.is_in_review(now) { job.refused_for(network.faulty) } else { [] }
   is_blocked = clash is not none or not refused_for.is_empty()
