@@ -27,6 +27,7 @@ None.
 21. A handover records no valve shut or open, and changes no other job.
 22. A phone that has shown that a valve is no longer hers to close never tells her to close it, until the server says so afresh.
 23. After a handover, nothing more is approved until the new technician's own supervisor has signed for it.
+24. No job says that its water is back on while the record has any of its streets dry.
 
 ### Who may do what
 | Person | May |
@@ -61,13 +62,14 @@ None.
 - Her own reopenings take one press, and so does confirming a call-off. Anyone else who records a valve open has to confirm that she has been told to stop, and name whoever saw it open, in 1 to 100 characters and not only spaces. That's asked afresh for each valve, and the history keeps the name.
 - If someone else records open a valve that she had gone to but not confirmed shut, her street screen for that job says "V9 is recorded open. If you shut it, ring the control room now." That stands above any step that she has left, and stays after the job has ended. Her Today screen says it too, for 24 hours from when the valve was recorded open. Nobody else's screen says it, except after a handover.
 - A technician who's given another role can still reopen, finish, withdraw or hand over her jobs, and report the valve that she's at, but can't close a valve. If she's left with no role, only the control room can wind them up.
+- If a job's valves are all open again and other jobs still have some of its footprint dry, it shows as "Valves open", and her screen says "Your valves are open". Its page and street screen name each such street, and the jobs whose shut valves are keeping it dry. She can still finish, and it then shows only as "Finished".
 - Once a valve has been touched, the job can't be changed or withdrawn. It can be widened, and it's reopened, and finished with what was found.
 - Once a job's reopening has begun, only the valves that it still has shut count, both for its own request for more time and against other crews. The diagram marks just those, and shades its whole footprint.
 - While it has any valve shut, its whole footprint stays signed for until its approved end, including an end that more time gives it. So another crew may take its freed valves and cut those streets off again. If it then overruns, valves that the other crew has shut stay shut, but no more are closed that would clash.
 
 **Faulty valves**
 - Between "I'm at V12" and confirming it shut, even after the approved end, she can press "V12 won't shut". She's told to wind it fully open, and can back out. Nothing is saved until she confirms, and V12 is then recorded open and faulty. She can't report it after a call-off.
-- A report doesn't begin her reopening. If it leaves her with nothing shut, the job has still begun: she can widen it, ask for more time or finish it, and the control room can call it off. If its time is over and the valve has been repaired, it shows as "Water back on".
+- A report doesn't begin her reopening. If it leaves her with nothing shut, the job has still begun: she can widen it, ask for more time or finish it, and the control room can call it off. If its time is over and the valve has been repaired, it shows as "Water back on", or "Valves open" while a street of its footprint is dry.
 - A request, a change of valves or time, or a widening that includes a faulty valve is refused, naming it. One that's already waiting shows as refused, and can't be signed.
 - An approved job that includes one shows as held up from the report on, unless it's overrunning or reopening. It keeps its approval, and other crews still have to keep clear of it.
 - A fault never stops more time. After the repair, jobs go on with the signatures that they had.

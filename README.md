@@ -23,6 +23,7 @@ The numbers are those of the rules in NOTES.md. A job's *footprint* is the stree
 **Who loses water**
 - A street counts as dry exactly when no run of open valves joins it to a source, and the desks that have to sign follow from what's in the footprint.
 - Every street that's dry on the record is in the footprint of a fully signed job that has valves shut, though that job's time may have run out. No valve is shut for two jobs (13).
+- The server only gives a job the status "Water back on" if all of its footprint has water, with every valve that's recorded shut. At her last step, it sends her street screen something that's still dry just when that isn't so (24). Which streets and jobs it names is only tested.
 - Each approval is checked for a clash with every other job that's approved or overrunning, whether or not it has begun. Each closure is checked again, against every job that has a valve shut. Nothing that fails is saved (5, 6).
 - A plan that passes never needs a valve while another of those jobs may have it shut. It can only cut off streets in its own footprint, or in that of a job that's at work then, even if some of those jobs start late or finish early (5).
 - That goes for more time and for freed valves too. Once a job's reopening has begun, it holds just the valves that it still has shut. Its whole footprint counts as signed for until its approved end, so another crew may cut those streets off again. After that end, only what its shut valves cut off counts (15).

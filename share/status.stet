@@ -10,6 +10,7 @@ pub table Status | label: Str          | tone: Literal {
   isolated       | "Valves shut"       | "at-work"
   reopening      | "Reopening"         | "at-work"
   overrun        | "Overrunning"       | "danger"
+  valves_open    | "Valves open"       | "at-work"
   restored       | "Water back on"     | "success"
   finished       | "Finished"          | "ended"
   withdrawn      | "Withdrawn"         | "ended"

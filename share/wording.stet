@@ -1,5 +1,6 @@
 // Phrases that both the page and the server's refusals use.
 import ./footprint { property_count }
+import ./outages { by_jobs, Outage }
 import ./supply { dry_streets }
 import ./town { Street, Valve }
 
@@ -10,6 +11,8 @@ pub fn listed(items: [Text]) -> Text {
 
 pub fn street_names(streets: [Street]) -> Text { listed(streets.map(street => Text(street.title))) }
 pub fn valve_names(valves: [Valve]) -> Text { listed(valves.map(valve => valve.label())) }
+
+pub fn job_names(numbers: [Int]) -> Text { listed(numbers.map(number => "job {number}")) }
 
 pub fn properties(streets: [Street]) -> Text {
   property_count(streets).with_noun("property", "properties")
@@ -30,6 +33,14 @@ pub fn doubt_warning(valve: Valve) -> Text {
 }
 
 pub fn handover_news(number: Int, to: Str) -> Text { "Job {number} has been handed to {to}" }
+
+pub fn still_dry_news(outages: [Outage]) -> Text {
+  by_jobs(outages)
+    .map((jobs, streets) => {
+      "{street_names(streets)} {if streets.size == 1 { "is" } else { "are" }} still dry for {job_names(jobs)}."
+    })
+    .join(" ")
+}
 
 // A job goes by the streets that it cuts off.
 pub fn job_title(valves: [Valve]) -> Text {

@@ -65,6 +65,23 @@ pub fn State.holds(self, _viewer: Viewer, now: Moment) -> List<Hold> {
   @holds_besides(0, now)  // Jobs are numbered from 1.
 }
 
+// The valves that are recorded shut, job by job.
+pub fn State.closures(self, _viewer: Viewer) -> List<Closure> {
+  claim if succeeds and @is_valid() { @are_as_recorded(result) } by {
+    prove every number: Int {
+      if @jobs.row(number) is some(job) and not job.shut.is_empty() {
+        not job.is_ended() and result.has(Closure { number, valves: job.shut })
+      }
+    }
+
+    closing_more_never_helps(valves_of(result), recorded_shut(@jobs))
+    closing_more_never_helps(recorded_shut(@jobs), valves_of(result))
+  }
+
+  at_work = @jobs.all_by(it => it.open).keys().filter(it => @jobs.get(it)?.shut.is_empty() == false)
+  at_work.map(number => Closure { number, valves: @jobs.get(number)?.shut else never })
+}
+
 // What would go wrong if the job's plan were approved.
 pub fn State.clash(self, _viewer: Viewer, number: Int, job: Job, now: Moment) -> Clash? {
   clash_for(job.plan, job.needed_valves(job.plan), @holds_besides(number, now), now)

@@ -38,6 +38,12 @@ pub spec fn State.has_water_for(self, job: Job) -> Bool {
   }
 }
 
+pub spec fn State.are_as_recorded(self, closures: [Closure]) -> Bool {
+  every street: Street {
+    is_dry(street, valves_of(closures)) == is_dry(street, recorded_shut(@jobs))
+  }
+}
+
 spec fn recorded_shut(jobs: Jobs) -> [Valve] {
   opaque
 

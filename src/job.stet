@@ -2,6 +2,7 @@
 import calls
 import ../share/clashes { Hold }
 import ../share/footprint { Desk, desks_for }
+import ../share/outages { Closure, Outage, outages_in }
 import ../share/plan { Note, Plan, Reason }
 import ../share/step { Finding, Step }
 import ../share/supply { dry_streets, is_dry }
@@ -49,6 +50,17 @@ pub fn Job.is_overrunning(self, now: Moment) -> Bool {
 // Nothing may be shut yet, if its first valve was reported faulty.
 pub fn Job.is_at_work(self) -> Bool { not @shut.is_empty() or @stage is :closing }
 
+// What other jobs are keeping dry of its footprint, once its own valves are open again.
+pub fn Job.still_dry(self, closures: [Closure], now: Moment) -> List<Outage> {
+  permit = @permit else return []
+  is_past_closing = @stage is :reopening or (@stage is :closing and permit.period.end <= now)
+  if is_past_closing and @shut.is_empty() {
+    outages_in(dry_streets(permit.valves), closures)
+  } else {
+    []
+  }
+}
+
 pub fn Job.asking_for(self, plan: Plan) -> Job {
   Job { ..self, plan, signatures: [], objection: none, is_taken_back: false }
 }
@@ -56,8 +68,9 @@ pub fn Job.asking_for(self, plan: Plan) -> Job {
 // What's approved or has lapsed keeps its signatures. Anything else is for his supervisor to sign.
 pub fn Job.handed_to(self, technician_id: Str, supervisor_id: Str, now: Moment) -> Job {
   is_settled = @is_signed_by(:control) or @plan.period.end <= now
-  signatures =
-    @signatures.filter(it => is_settled or it.desk is not :supervisor or it.person_id == supervisor_id)
+  signatures = @signatures.filter(
+    it => is_settled or it.desk is not :supervisor or it.person_id == supervisor_id
+  )
   Job { ..self, technician_id, signatures }
 }
 
@@ -132,7 +145,7 @@ pub fn Job.is_in_review(self, now: Moment) -> Bool { @why_not_in_review(now) is 
 
 pub fn Job.why_not_in_review(self, now: Moment) -> Text? {
   if @is_ended() { return has_ended }
-  if @next_step() is some(:finish) { return "The water is already back on." }
+  if @next_step() is some(:finish) { return "Its valves are already open." }
   if @objection is not none { return "This request has been sent back to its technician." }
   if @is_signed_by(:control) { return "This request has already been approved." }
   if @plan.period.end <= now { return "The time that was asked for has passed." }

@@ -134,7 +134,9 @@ pub fn may_yet_be_approved(job: Job, now: Moment) -> Bool {
 // The only signature that it may lose is one that the rule above won't let it keep.
 pub fn changes_hands_as_it_stands(was: Job, job: Job, actor: Actor, supervisor_id: Text?) -> Bool {
   signatures = was.signatures.filter(it => {
-    not (may_yet_be_approved(was, actor.now) and it.desk is :supervisor and supervisor_id != it.person_id)
+    not (may_yet_be_approved(was, actor.now)
+      and it.desk is :supervisor
+      and supervisor_id != it.person_id)
   })
 
   job.technician_id == was.technician_id

@@ -3,6 +3,7 @@ import server/backend { Now, User }
 import ../share/clashes { Clash, clash_for, Hold }
 import ../share/event { Event }
 import ../share/footprint { Desk, desks_for }
+import ../share/outages { Closure, Outage }
 import ../share/plan { Note, Plan }
 import ../share/status { Status }
 import ../share/step { Finding }
@@ -26,6 +27,7 @@ pub data Summary {
   clash: Clash?,             // why it can't be approved, or can't start, as things stand
   refused_for: List<Valve>,  // the faulty valves in a request that's waiting
   held_up_by: List<Valve>,   // the faulty valves on its permit
+  still_dry: List<Outage>,   // though its own valves are open
   waiting_for: List<Desk>,
   may_sign: Bool,
   to_do: ToDo?,
@@ -150,10 +152,14 @@ spec fn shows_signers(rows: [Approval], db: State, plan: Plan, signatures: [Sign
 }
 
 // What can get in any job's way. A list gathers it once.
-data Network { holds: List<Hold>, faulty: List<Valve> }
+data Network { holds: List<Hold>, faulty: List<Valve>, closures: List<Closure> }
 
 fn Network.new(db: State, viewer: Viewer, now: Moment) -> Network {
-  Network { holds: db.holds(viewer, now), faulty: db.faulty_valves(viewer) }
+  Network {
+    holds: db.holds(viewer, now),
+    faulty: db.faulty_valves(viewer),
+    closures: db.closures(viewer),
+  }
 }
 
 fn summarize_all(db: State, viewer: Viewer, numbers: [Int], now: Moment) -> List<Summary> {
@@ -171,6 +177,7 @@ fn summarize(
   network: Network,
   now: Moment,
 ) -> Summary {
+  proved require if db.is_valid() { db.are_as_recorded(network.closures) }
   claim result.request.number == number
 
   // Every list and every job's page gets its status from here.
@@ -180,7 +187,14 @@ fn summarize(
   refused_for = if job.is_in_review(now) { job.refused_for(network.faulty) } else { [] }
   is_blocked = clash is not none or not refused_for.is_empty()
   held_up_by = job.held_up_by(network.faulty, now)
-  status = status_of(job, now, is_blocked, has_a_fault: not held_up_by.is_empty())
+  still_dry = job.still_dry(network.closures, now)
+  status = status_of(
+    job,
+    now,
+    is_blocked,
+    has_a_fault: not held_up_by.is_empty(),
+    has_water: still_dry.is_empty(),
+  )
   may_sign = not is_blocked
     and db.desk_of(viewer, job) is some(desk)
     and job.signing_refusal(desk, viewer.id, now) is none
@@ -199,6 +213,7 @@ fn summarize(
     clash,
     refused_for,
     held_up_by,
+    still_dry,
     waiting_for: if is_blocked { [] } else { job.waiting_for(now) },
     may_sign,
     to_do: to_do(may_sign, is_own: viewer.is_crew_of(job), status: status),
@@ -237,14 +252,21 @@ fn may_work(viewer: Viewer, job: Job, now: Moment) -> Bool {
   viewer.may(:advance, job) and job.permit is some(permit) and now < permit.period.end
 }
 
-fn status_of(job: Job, now: Moment, is_blocked: Bool, has_a_fault: Bool) -> Status {
+fn status_of(
+  job: Job,
+  now: Moment,
+  is_blocked: Bool,
+  has_a_fault: Bool,
+  has_water: Bool,
+) -> Status {
   if job.is_overrunning(now) { return :overrun }
   if has_a_fault { return :held_up }
+  all_open: Status = if has_water { :restored } else { :valves_open }
   match job.stage {
     :withdrawn => :withdrawn
     :finished(_) => :finished
-    :reopening => if job.shut.is_empty() { :restored } else { :reopening }
-    :closing if job.permit is some(permit) and permit.period.end <= now => :restored
+    :reopening => if job.shut.is_empty() { all_open } else { :reopening }
+    :closing if job.permit is some(permit) and permit.period.end <= now => all_open
     :turning | :closing => if job.next_step() is some(:listen) { :isolated } else { :closing }
     :planning if job.objection is not none => :sent_back
     :planning if job.plan.period.end <= now => :lapsed

@@ -5,7 +5,7 @@ import ../share/plan { Reason }
 import ./job { Job, Objection, Signature }
 import ./job_rules
 import ./requests { obstacle, refuse_if, Request }
-import ./state { admit, State }
+import ./state { admit, State, Viewer }
 
 export mutation sign(user: User, now: Now, edit db: State, seen: Seen<Request>) {
   // The signature goes on the valves and the time that the signer saw.
@@ -26,9 +26,17 @@ export mutation sign(user: User, now: Now, edit db: State, seen: Seen<Request>) 
   job = db.job(viewer, number)
   desk = db.desk_to_review(viewer, job)
   seen.check_unchanged(Request(number, job))
+  check_in_review(db, viewer, job, now)
   signed = with_signature(job, Signature { desk, person_id: viewer.id, at: now })
   refuse_if(obstacle(db, viewer, number, job, now))
   db.save_job(viewer, now, number, signed, :signed(desk))
+}
+
+fn check_in_review(db: State, viewer: Viewer, job: Job, now: Moment) {
+  reason = job.why_not_in_review(now) else return
+  has_water =
+    job.next_step() is some(:finish) and job.still_dry(db.closures(viewer), now).is_empty()
+  fail calls.invalid(if has_water { "The water is already back on." } else { reason })
 }
 
 fn with_signature(job: Job, signature: Signature) -> Job {
@@ -78,7 +86,7 @@ export mutation send_back(
   var job = db.job(viewer, number)
   desk = db.desk_to_review(viewer, job)
   seen.check_unchanged(Request(number, job))
-  if job.why_not_in_review(now) is some(why_not) { fail calls.invalid(why_not) }
+  check_in_review(db, viewer, job, now)
 
   job.signatures.clear()
   job.objection = Objection { desk, person_id: viewer.id, reason }

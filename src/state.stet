@@ -20,6 +20,7 @@ import ../share/clashes {
 }
 import ../share/event { Event }
 import ../share/footprint { Desk, desks_for }
+import ../share/outages { Closure, valves_of }
 import ../share/plan { Plan }
 import ../share/role { Role }
 import ../share/supply { is_dry }

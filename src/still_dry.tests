@@ -1,7 +1,8 @@
 // A job's streets can stay dry after its valves are open, because of another job's.
 import test_tabs { css }
 import server/scenarios { wait }
-import ./crew { close, Crew, hour, refusal, reopen, seen_by, signing, status }
+import ./crew { close, Crew, hour, refusal, reopen, report_faulty, seen_by, signing, status }
+import ./faults
 import ./main { play }
 import ./overruns
 import ./reviews
@@ -29,7 +30,7 @@ test "her job says that its valves are open until its street has water" with tes
     (today, page) = (crew.lia.open_tab("/"), crew.lia.open_tab("/jobs/1"))
     schedule = crew.lia.open_tab("/jobs")
     expect today.texts(css(".job-status")) == ["Valves open", "Valves shut"]
-    expect schedule.texts(css(".who small"))[0] == "09:00 to 11:00 · Valves open"
+    expect schedule.texts(css(".who small"))[1] == "09:00 to 11:00 · Valves open"
     expect page.texts(css("header > .job-status")) == ["Valves open"] and page.is_visible(still_dry)
     for tab in [street, today, page, schedule] { expect not tab.screen().contains("back on") }
 
@@ -37,7 +38,7 @@ test "her job says that its valves are open until its street has water" with tes
     wait(3s)
     expect street.texts(css(".step > *")) == ["The water is back on", "What did you find?"]
     expect today.texts(css(".job-status")) == ["Water back on", "Reopening"]
-    expect schedule.texts(css(".who small"))[0] == "09:00 to 11:00 · Water back on"
+    expect schedule.texts(css(".who small"))[1] == "09:00 to 11:00 · Water back on"
     expect page.texts(css("header > .job-status")) == ["Water back on"]
     expect not page.is_visible(still_dry)
   })
@@ -60,6 +61,20 @@ test "a reviewer who comes too late to her request for more time isn't told that
     reopen(crew.tess, 1, [:v18])
     for call in [signing(crew.sam, 1), Server.reviews.send_back(seen_by(crew.sam, 1), "No.")] {
       expect refusal(crew.sam, call) == "Its valves are already open."
+    }
+  })
+}
+
+test "nor is the water back on for a job that ran out of time with nothing shut" with test_tabs {
+  play(() => {
+    crew = Crew()
+    report_faulty(crew.tess, crew.approved(crew.tess, [:v18]), :v18)
+    close(crew.theo, crew.approved(crew.theo, [:v14, :v15], to: 15), [:v14, :v15])
+    crew.cora.send(Server.faults.mark_repaired(1))
+    wait(2h)
+    expect status(crew.lia, 1) is :valves_open
+    for path in ["/jobs/1", "/jobs/1/valves"] {
+      expect crew.tess.open_tab(path).is_visible(still_dry)
     }
   })
 }

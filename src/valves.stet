@@ -6,6 +6,7 @@
 // a witness to record it open.
 import calls
 import server/backend { Now, User }
+import ../share/outages { Outage }
 import ../share/plan { Plan }
 import ../share/step { Finding, Step, time_is_over, Witness }
 import ../share/town { Valve }
@@ -26,8 +27,9 @@ pub data Fieldwork {
   hold_up: Text?,  // why no valve may be closed just now
   permit: Plan?,
   shut: List<Valve>,
-  faulty: List<Valve>,  // in the whole town
-  as_of: Moment,        // by the server's clock
+  faulty: List<Valve>,      // in the whole town
+  as_of: Moment,            // by the server's clock
+  still_dry: List<Outage>,  // though its own valves are open
   is_at_work: Bool,
   may_close: Bool,
   technician: Text,
@@ -66,6 +68,11 @@ export query fieldwork(user: User, now: Now, db: State, number: Int) -> Fieldwor
       and every approved in permit.valves { not db.is_faulty(approved) }
   }
 
+  // At the last step, it names something that's still dry unless all of the footprint has water.
+  claim if succeeds and db.is_valid() and result.step is some(:finish) {
+    db.saved_job(number) is some(saved) and result.still_dry.is_empty() == db.has_water_for(saved)
+  }
+
   // Whoever may reopen a job's valves always gets its screen, with all that's shut.
   claim if db.saved_job(number) is some(saved) and may_reopen(user, saved) {
     succeeds
@@ -96,6 +103,7 @@ export query fieldwork(user: User, now: Now, db: State, number: Int) -> Fieldwor
     shut: job.shut,
     faulty: db.faulty_valves(viewer),
     as_of: now,
+    still_dry: job.still_dry(db.closures(viewer), now),
     is_at_work: job.is_at_work(),
     may_close: viewer.may(:advance, job),
     technician: name_of(db, job.technician_id),

@@ -1,6 +1,8 @@
 // What needs attention about a job, at the top of its screen.
 import ../../share/supply { dry_streets }
-import ../../share/wording { fault_hold_up, fault_refusal, street_names, valve_names }
+import ../../share/wording {
+  fault_hold_up, fault_refusal, still_dry_news, street_names, valve_names,
+}
 import ../../src/jobs { Detail, Summary }
 import ./job_parts { is_for_widening }
 import ./town_clock { day_and_clock }
@@ -21,6 +23,9 @@ pub view Notices(job: Detail) {
     else => if @is_at_work {
       <p class="alert">"Shut now: {valve_names(@summary.shut)}."</p>
     }
+  }
+  if not @summary.still_dry.is_empty() {
+    <p class="alert warning">{still_dry_news(@summary.still_dry)}</p>
   }
   if not @summary.held_up_by.is_empty() {
     <p class="alert warning">{fault_hold_up(@summary.held_up_by)}</p>

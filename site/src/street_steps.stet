@@ -1,9 +1,10 @@
 // Each step of the work in the street has one instruction, and one big button.
 import router
+import ../../share/outages { Outage }
 import ../../share/step { Finding }
 import ../../share/supply { dry_streets }
 import ../../share/town { Valve }
-import ../../share/wording { doubt_warning, handover_news, listed, properties }
+import ../../share/wording { doubt_warning, handover_news, listed, properties, still_dry_news }
 import ../../src/faults
 import ../../src/valves { Fieldwork }
 
@@ -21,6 +22,7 @@ pub view CurrentStep(number: Int, work: Fieldwork) {
       if not work.shut.is_empty() {
         <button on.click={@is_stopping = true}>"Stop and reopen"</button>
       } else if work.is_at_work {
+        <StillDry outages={work.still_dry}/>
         <button on.click={@is_stopping = true}>"Finish the job"</button>
       }
     }
@@ -39,7 +41,7 @@ pub view CurrentStep(number: Int, work: Fieldwork) {
       <BigButton on.press={@is_stopping = true}>"Start reopening"</BigButton>
     }
     some(:reopen) => <ReopenStep key={work.shut.size} number={number} work={work}/>
-    some(:finish) => <FinishStep number={number}/>
+    some(:finish) => <FinishStep number={number} still_dry={work.still_dry}/>
     none if work.is_handed_over => <div class="step">
       <h1>"{handover_news(number, work.technician)}."</h1>
     </div>
@@ -76,7 +78,12 @@ view CloseStep(number: Int, valve: Valve, work: Fieldwork, on.stop) {
   var is_reporting = false
 
   if @is_reporting {
-    <ReportStep number={number} valve={valve} to_stop={work.to_stop[valve]} on.cancel={@is_reporting = false}/>
+    <ReportStep
+      number={number}
+      valve={valve}
+      to_stop={work.to_stop[valve]}
+      on.cancel={@is_reporting = false}
+    />
     return
   }
   if work.hold_up is some(reason) {
@@ -151,7 +158,9 @@ view ReopenStep(number: Int, work: Fieldwork) {
 
 view OthersSent(valve: Valve, names: [Text]) {
   if names.is_empty() { return }
+
   verb = if names.size == 1 { "was" } else { "were" }
+
   <p class="caution">
     "{listed(names)} {verb} sent to close {valve.label()}, and may not know to stop."
   </p>
@@ -174,8 +183,18 @@ view WitnessForm(number: Int, valve: Valve, to_stop: [Text]) {
   </form>
 }
 
-view FinishStep(number: Int) {
-  <Message title="The water is back on" text="What did you find?"/>
+view StillDry(outages: [Outage]) {
+  if not outages.is_empty() { <p class="caution">{still_dry_news(outages)}</p> }
+}
+
+view FinishStep(number: Int, still_dry: [Outage]) {
+  <div class="step">
+    <h1>
+      {if still_dry.is_empty() { "The water is back on" } else { "Your valves are open" }}
+    </h1>
+    <StillDry outages={still_dry}/>
+    <p>"What did you find?"</p>
+  </div>
   for finding in Finding.all {
     <BigButton
       is_one_of_several={true}
