@@ -1,7 +1,10 @@
 // Freed valves can cut off streets that they wouldn't alone, and which another job signed for.
 import test_tabs { BrowserTab, css }
 import server/scenarios { becomes_true }
-import ./crew { ask, close, Crew, mill_lane, reopen, school_lane }
+import ../share/footprint { property_count }
+import ../share/supply { dry_streets }
+import ../share/town { Street, Valve }
+import ./crew { around_v12, ask, close, Crew, mill_lane, reopen, school_lane }
 import ./jobs
 import ./main { play }
 
@@ -72,5 +75,46 @@ test "crews that don't affect each other count just their own streets" with test
     expect crew.tess.open_tab("/jobs/1/valves").is_visible("10 properties without water")
     expect crew.theo.open_tab("/jobs/2/valves").is_visible("7 properties without water")
     expect not crew.sam.open_tab("/jobs/2").screen().contains("Together with")
+  })
+}
+
+// ## Any freed valves
+
+const first_jobs: List<List<Valve>> = [school_lane, mill_lane, around_v12, [:v14, :v15], [:v1, :v2]]
+
+type FirstJob = Int where 0 <= it <= 4
+type Fate = kept | taken | left_open
+
+test "whoever goes dry when he shuts her freed valves was named beforehand, and is counted" (
+  first: FirstJob,
+  fates: [Fate; 4],
+  adds_v19: Bool,
+) with test_tabs {
+  set_time_limit(5m)
+  play(() => {
+    (crew, hers) = (Crew(), first_jobs[first])
+    close(crew.tess, crew.approved(crew.tess, hers), hers)
+
+    // She keeps the first, and he takes the last.
+    var kept: List<Valve> = [hers[0]], his: List<Valve> = if adds_v19 { [:v19] } else { [] }
+    for i, valve in hers[1..] {
+      fate = if valve == hers.last() { Fate.taken } else { fates[i] }
+      if fate is :kept { kept.push(valve) } else { reopen(crew.tess, 1, [valve]) }
+      if fate is :taken { his.push(valve) }
+    }
+
+    dry = dry_streets(kept + his)
+      .filter(street => dry_streets(his).has(street) or not dry_streets(kept).has(street))
+    page = crew.sam.open_tab("/jobs/{ask(crew.theo, his)}")
+    told = page.texts(css(".stack > .card:first-child"))[0]
+    expect Street.all.filter(street => told.contains(street.title)) == dry
+    for tab in [page, crew.sam.open_tab("/")] {
+      expect says_that_nobody_is_cut_off(tab) == dry.is_empty()
+    }
+
+    crew.approve(2)
+    close(crew.theo, 2, his)
+    expect crew.theo.open_tab("/jobs/2/valves")
+      .is_visible("{property_count(dry)} properties without water")
   })
 }
