@@ -47,6 +47,7 @@ None.
 - Valves are closed in the order that they were tapped, and changing that order counts as a change. Changing only the note keeps the signatures.
 - A valve has one crew at a time, since the first crew to finish would reopen it and put water into the other's main.
 - "Signed for" means a job's own footprint. If two jobs only cut someone off together, nobody can sign for that, so one of them has to move, or they have to be asked for as a single job.
+- The planner and a job's page also name whoever its valves cut off only together with those that other jobs hold at that time, and which jobs. That leaves out a street that the other jobs cut off anyway, and doesn't change who signs or what's refused. The lists go by a job's footprint, or by those streets if it has none, as in "School Lane, together with job 1". That follows the other jobs as they change, and a job that has ended or lapsed goes by its footprint alone.
 - Only a technician's own supervisor signs for her. To cover for one who's away, the admin names another.
 - A technician with no supervisor can't request, change a job's valves or time, widen it, or ask for more time. If her supervisor is replaced, what they've signed stands.
 - The desks before the control room sign in any order. Until it's approved, any of them, or the control room, can send a request back with a reason, which drops its signatures.
@@ -58,6 +59,7 @@ None.
 **In the street**
 - A valve counts as shut from "I'm at V9", before it's turned. Every step needs a connection. Without one, the screen keeps counting down, and stops asking for a closure at the approved end.
 - A street screen that she comes back to, by Back or Forward or from another tab or a locked phone, gives no step until the server has answered, and says why. It keeps its countdown and any warning. After another tab or a locked phone, she's then where she left off.
+- "7 properties without water" counts the job's footprint, and any other dry street that opening its valves would supply. A suggested widening counts those streets too.
 - Valves are offered for reopening in reverse, but any order is accepted.
 - Her own reopenings take one press, and so does confirming a call-off. Anyone else who records a valve open has to confirm that she has been told to stop, and name whoever saw it open, in 1 to 100 characters and not only spaces. That's asked afresh for each valve, and the history keeps the name.
 - If someone else records open a valve that she had gone to but not confirmed shut, her street screen for that job says "V9 is recorded open. If you shut it, ring the control room now." That stands above any step that she has left, and stays after the job has ended. Her Today screen says it too, for 24 hours from when the valve was recorded open. Nobody else's screen says it, except after a handover.

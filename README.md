@@ -74,6 +74,7 @@ The numbers are those of the rules in NOTES.md. A job's *footprint* is the stree
 ## What's only tested
 - That fair requests, signatures, closures, more time, widenings, repairs and handovers get through, and that a fault doesn't stop more time. The clash check is compared with a model that tries every combination of jobs, and so is the server, on generated days of two technicians' work, with faults, widenings and handovers among them. That model has no opinion once an overrun has put other jobs at odds.
 - That a request that clashes is refused as soon as it's made, and that one that was sent back can't be signed until it's sent again.
+- Whom a job cuts off only together with other jobs, and the street screen's count of who is without water.
 - That the suggested valves are the best ones. They're compared with a search of every choice of valves, and the server checks them like any others.
 - That a job is only offered and handed to a technician who has accepted their invitation and isn't disabled.
 - That outsiders learn nothing about jobs, that only admins see email addresses, and who may manage accounts.

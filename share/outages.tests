@@ -1,3 +1,4 @@
+import ./plan { Period }
 import ./wording { still_dry_news }
 
 fn numbered(jobs: [List<Valve>]) -> List<Closure> {
@@ -43,4 +44,39 @@ test "each job that's named helps to cut the street off, and the rest don't" (
       })
     }
   }
+}
+
+// ## Together
+
+fn hour(count: Int) -> Moment { Moment.from_ms(0) + 1h * count }
+
+fn holding(number: Int, valves: [Valve], from: Int, to: Int) -> Hold {
+  Hold { number, valves, signed_for: [], start: hour(from), end: hour(to) }
+}
+
+// The plan is from 09:00 to 13:00.
+fn together(valves: List<Valve>, holds: [Hold]) -> List<(Street, List<Int>)> {
+  plan = Plan { valves, period: Period { start: hour(9), end: hour(13) } }
+  cut_off_together(plan, valves, holds, hour(8)).map(it => (it.street, it.jobs))
+}
+
+test "a street is cut off together only by jobs that hold their valves at one time" {
+  expect together(
+    [:v9],
+    [holding(1, [:v4], 9, 11), holding(2, [:v7], 10, 12), holding(3, [:v3], 9, 13)],
+  ) == [(:school_lane, [1, 2])]
+  expect together([:v9], [holding(1, [:v4], 9, 11), holding(2, [:v7], 11, 12)]) == []
+  expect together([:v7, :v9], [holding(1, [:v4], 8, 9), holding(2, [:v4], 13, 14)]) == []
+  expect together([:v7, :v9], [holding(2, [:v4], 9, 10), holding(1, [:v4], 12, 14)])
+    == [(:school_lane, [1, 2])]
+}
+
+test "another job's own footprint neither counts, nor hides what's cut off together" {
+  town = holding(1, [:v1, :v2], 9, 13)
+  expect together([:v7, :v9], [town]) == []
+  expect together([:v7, :v9], [town, holding(2, [:v4], 9, 13)]) == [(:school_lane, [2])]
+
+  // Jobs 1 and 2 have the south bank dry anyway, but only until 10:00.
+  expect together([:v16], [holding(1, [:v15], 9, 10), holding(2, [:v14], 9, 13)]).map(it => it.0)
+    == [:ferry_road, :willow_drive, :heron_close]
 }

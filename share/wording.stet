@@ -42,16 +42,25 @@ pub fn still_dry_news(outages: [Outage]) -> Text {
     .join(" ")
 }
 
-// A job goes by the streets that it cuts off.
-pub fn job_title(valves: [Valve]) -> Text {
+// A job goes by its footprint, or if it has none, by what it cuts off together with other jobs.
+pub fn streets_of(valves: [Valve], together: [Outage]) -> List<Street> {
   dry = dry_streets(valves)
-  match dry.size {
-    0 => "{valve_names(valves)}, nobody cut off"
-    1 | 2 => street_names(dry)
-    else => "{dry[0].title} and {dry.size - 1} more streets"
-  }
+  if dry.is_empty() { together.map(outage => outage.street) } else { dry }
 }
 
-expect job_title([:v3]) == "V3, nobody cut off"
-expect job_title([:v14, :v15]) == "Ferry Road and 4 more streets"
+pub fn job_title(valves: [Valve], together: [Outage]) -> Text {
+  dry = dry_streets(valves)
+  if not dry.is_empty() { return in_brief(dry) }
+  if together.is_empty() { return "{valve_names(valves)}, nobody cut off" }
+  partners = Set.of(together.flat_map(outage => outage.jobs)).keys().sorted()
+  "{in_brief(streets_of(valves, together))}, together with {job_names(partners)}"
+}
+
+fn in_brief(streets: [Street]) -> Text {
+  if streets.size <= 2 { return street_names(streets) }
+  "{streets[0].title} and {streets.size - 1} more streets"
+}
+
+expect job_title([:v3], []) == "V3, nobody cut off"
+expect job_title([:v14, :v15], []) == "Ferry Road and 4 more streets"
 expect valve_names([:v3]) == "V3" and valve_names([:v3, :v1, :v2]) == "V3, V1 and V2"

@@ -1,12 +1,13 @@
 // Freed valves can cut off streets that they wouldn't alone, and which another job signed for.
 import test_tabs { BrowserTab, css }
-import server/scenarios { becomes_true }
+import server/scenarios { becomes_true, wait }
 import ../share/footprint { property_count }
 import ../share/supply { dry_streets }
 import ../share/town { Street, Valve }
-import ./crew { around_v12, ask, close, Crew, mill_lane, reopen, school_lane }
+import ./crew { around_v12, ask, close, Crew, hour, mill_lane, reopen, report_faulty, school_lane }
 import ./jobs
 import ./main { play }
+import ./widenings
 
 with scenarios
 
@@ -75,6 +76,40 @@ test "crews that don't affect each other count just their own streets" with test
     expect crew.tess.open_tab("/jobs/1/valves").is_visible("10 properties without water")
     expect crew.theo.open_tab("/jobs/2/valves").is_visible("7 properties without water")
     expect not crew.sam.open_tab("/jobs/2").screen().contains("Together with")
+  })
+}
+
+test "it only counts at the times when both hold their valves, as in an overrun" with test_tabs {
+  play(() => {
+    crew = with_v7_and_v9_freed()
+    later = ask(crew.theo, [:v7, :v9], 11, 13)
+    expect crew.sam.send(Server.jobs.detail(later)).summary.together.is_empty()
+    close(crew.theo, crew.approved(crew.theo, [:v7, :v9], to: 10), [:v7, :v9])
+    wait(3h)
+    expect_the_school_named(crew.sam.open_tab("/jobs/3"))
+  })
+}
+
+test "a suggested widening doesn't say that his shut valves cut nobody off" with test_tabs {
+  play(() => {
+    crew = with_v7_and_v9_freed()
+    close(crew.theo, crew.approved(crew.theo, [:v7, :v9, :v16]), [:v7, :v9])
+    report_faulty(crew.theo, 2, :v16)
+    expect crew.theo.open_tab("/jobs/2/widen")
+      .is_visible("That cuts off School Lane: 7 properties and 1 hydrant.")
+  })
+}
+
+test "while a widening waits, its page is about the new valves, and the lists the old"
+    with test_tabs {
+  play(() => {
+    crew = with_v7_and_v9_freed()
+    close(crew.theo, crew.approved(crew.theo, [:v7, :v9]), [:v7, :v9])
+    crew.theo.send(Server.widenings.ask(2, [:v7, :v9, :v12, :v14], hour(11)))
+    page = crew.sam.open_tab("/jobs/2")
+    expect page.texts(css("h1")) == ["Job 2: Mill Lane"]
+    expect page.is_visible("Together with job 1, this cuts off School Lane.")
+    expect crew.sam.open_tab("/").is_visible("Job 2: School Lane, together with job 1")
   })
 }
 

@@ -3,10 +3,11 @@ import server/backend { Now, User }
 import ../share/clashes { Clash, clash_for, Hold }
 import ../share/event { Event }
 import ../share/footprint { Desk, desks_for }
-import ../share/outages { Closure, Outage }
+import ../share/outages { Closure, cut_off_together, Outage }
 import ../share/plan { Note, Plan }
 import ../share/status { Status }
 import ../share/step { Finding }
+import ../share/supply { dry_streets }
 import ../share/town { Valve }
 import ./account { name_of }
 import ./handovers { Charge }
@@ -27,6 +28,7 @@ pub data Summary {
   clash: Clash?,             // why it can't be approved, or can't start, as things stand
   refused_for: List<Valve>,  // the faulty valves in a request that's waiting
   held_up_by: List<Valve>,   // the faulty valves on its permit
+  together: List<Outage>,    // what `plan` cuts off with other jobs, if it has no footprint
   still_dry: List<Outage>,   // though its own valves are open
   waiting_for: List<Desk>,
   may_sign: Bool,
@@ -42,6 +44,7 @@ pub data Happening { stamp: Stamp, event: Event }
 
 pub data Detail {
   summary: Summary,
+  together: List<Outage>,  // what the plan in `approvals` cuts off only with other jobs' valves
   charge: Charge,
   approvals: List<Approval>,
   objection: Text?,
@@ -112,8 +115,10 @@ export query detail(user: User, now: Now, db: State, number: Int) -> Detail {
     (job.plan, job.signatures)
   }
 
+  network = Network(db, viewer, now)
   Detail {
-    summary: summarize(db, viewer, number, job, Network(db, viewer, now), now),
+    summary: summarize(db, viewer, number, job, network, now),
+    together: together_with_others(number, job, plan, network.holds, now),
     charge: Charge(number, job),
     approvals: desks_for(plan.valves).map(desk => approval(db, signatures, desk)),
     objection: job.objection.map(
@@ -198,13 +203,12 @@ fn summarize(
   may_sign = not is_blocked
     and db.desk_of(viewer, job) is some(desk)
     and job.signing_refusal(desk, viewer.id, now) is none
+  plan = job.permit else job.plan
   Summary {
     request: Request(number, job),
-    plan: job.permit else job.plan,
+    plan,
     shut: job.shut,
-    needed: job.needed_valves(
-      if job.is_in_review(now) { job.plan } else { job.permit else job.plan }
-    ),
+    needed: job.needed_valves(if job.is_in_review(now) { job.plan } else { plan }),
     technician: name_of(db, job.technician_id),
     status,
     finding: if job.stage is :finished(finding) { finding } else { none },
@@ -213,6 +217,11 @@ fn summarize(
     clash,
     refused_for,
     held_up_by,
+    together: if dry_streets(plan.valves).is_empty() {
+      together_with_others(number, job, plan, network.holds, now)
+    } else {
+      []
+    },
     still_dry,
     waiting_for: if is_blocked { [] } else { job.waiting_for(now) },
     may_sign,
@@ -244,6 +253,29 @@ fn current_clash(
   permit = try job.permit
   if job.has_begun() or not permit.period.has(now) { return none }
   db.clash_on_the_ground(viewer, number, permit, now)
+}
+
+fn together_with_others(
+  number: Int,
+  job: Job,
+  plan: Plan,
+  holds: [Hold],
+  now: Moment,
+) -> List<Outage> {
+  if job.is_ended() { return [] }
+  if now < plan.period.end {
+    others = holds.filter(hold => hold.number != number and hold.overlaps(plan.period))
+    return cut_off_together(plan, job.needed_valves(plan), others, now)
+  }
+
+  // Once its time is over, only an overrun cuts anyone off.
+  if job.shut.is_empty() { return [] }
+  cut_off_together(
+    plan,
+    job.shut,
+    holds.filter(hold => hold.number != number and hold.covers(now)),
+    now,
+  )
 }
 
 // Whether the screen for the street has anything for the viewer to do.

@@ -6,10 +6,10 @@
 // a witness to record it open.
 import calls
 import server/backend { Now, User }
-import ../share/outages { Outage }
+import ../share/outages { dry_because_of, Outage }
 import ../share/plan { Plan }
 import ../share/step { Finding, Step, time_is_over, Witness }
-import ../share/town { Valve }
+import ../share/town { Street, Valve }
 import ../share/wording { fault_hold_up }
 import ./account { name_of }
 import ./job { has_ended, Job, out_of_step }
@@ -27,9 +27,10 @@ pub data Fieldwork {
   hold_up: Text?,  // why no valve may be closed just now
   permit: Plan?,
   shut: List<Valve>,
-  faulty: List<Valve>,      // in the whole town
-  as_of: Moment,            // by the server's clock
-  still_dry: List<Outage>,  // though its own valves are open
+  faulty: List<Valve>,          // in the whole town
+  as_of: Moment,                // by the server's clock
+  without_water: List<Street>,  // because of `shut`
+  still_dry: List<Outage>,      // though its own valves are open
   is_at_work: Bool,
   may_close: Bool,
   technician: Text,
@@ -96,6 +97,7 @@ export query fieldwork(user: User, now: Now, db: State, number: Int) -> Fieldwor
   job = db.job(viewer, number)
   is_handed_over = not viewer.is_shown_steps(job) and db.used_to_have(viewer, number)
   if not is_handed_over { viewer.check_may(:wind_up, job) }
+  closures = db.closures(viewer)
   Fieldwork {
     step: if is_handed_over { none } else { job.next_step() },
     hold_up: closing_refusal(db, viewer, number, job, now),
@@ -103,7 +105,8 @@ export query fieldwork(user: User, now: Now, db: State, number: Int) -> Fieldwor
     shut: job.shut,
     faulty: db.faulty_valves(viewer),
     as_of: now,
-    still_dry: job.still_dry(db.closures(viewer), now),
+    without_water: dry_because_of(job.shut, closures),
+    still_dry: job.still_dry(closures, now),
     is_at_work: job.is_at_work(),
     may_close: viewer.may(:advance, job),
     technician: name_of(db, job.technician_id),

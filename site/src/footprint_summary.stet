@@ -1,17 +1,28 @@
 // Says in words who loses supply.
 import ../../share/footprint { places_on }
+import ../../share/outages { by_jobs, Outage }
 import ../../share/places { Kind }
 import ../../share/town { Street }
-import ../../share/wording { street_names }
+import ../../share/wording { job_names, street_names }
 
-pub view FootprintSummary(dry: [Street]) {
-  live affected = places_on(dry)
-
-  if dry.is_empty() {
+pub view FootprintSummary(dry: [Street], together: [Outage]) {
+  if not dry.is_empty() {
+    <p>{street_names(dry)}</p>
+    <Tally streets={dry}/>
+  } else if together.is_empty() {
     <p class="muted">"Nobody. Water still reaches every street by another way."</p>
-    return
   }
-  <p>{street_names(dry)}</p>
+  for jobs, streets in by_jobs(together) key job_names(jobs) {
+    <p>
+      <strong>"Together with {job_names(jobs)}, this cuts off {street_names(streets)}."</strong>
+    </p>
+    <Tally streets={streets}/>
+  }
+}
+
+view Tally(streets: [Street]) {
+  live affected = places_on(streets)
+
   <ul class="tally">
     for kind in Kind.all {
       of_kind = @affected.filter(place => place.kind == kind)

@@ -2,7 +2,7 @@
 import icons { Icon }
 import ../../share/footprint { places_on, property_count }
 import ../../share/supply { dry_streets }
-import ../../share/wording { doubt_warning, job_title, listed, properties, valve_names }
+import ../../share/wording { doubt_warning, job_title, listed, properties, streets_of, valve_names }
 import ../../src/account
 import ../../src/faults
 import ../../src/jobs { Summary, ToDo, Withdrawal }
@@ -93,12 +93,16 @@ view JobCard(job: Summary) {
 
   <article class="card stack">
     <div class="row">
-      <h3><a href="/jobs/{number}">"Job {number}: {job_title(job.plan.valves)}"</a></h3>
+      <h3>
+        <a href="/jobs/{number}">"Job {number}: {job_title(job.plan.valves, job.together)}"</a>
+      </h3>
       <span class="end"><StatusBadge status={job.status}/></span>
     </div>
     <p>
       {period_text(job.plan.period)}
-      <small class="detail">"{job.technician} · {properties(dry_streets(job.plan.valves))}"</small>
+      <small class="detail">
+        "{job.technician} · {properties(streets_of(job.plan.valves, job.together))}"
+      </small>
       if not job.waiting_for.is_empty() {
         subject = if job.request.plan == job.plan {
           "Waiting for"
@@ -123,7 +127,7 @@ view WithdrawalCard(withdrawal: Withdrawal) {
 
   <article class="card stack">
     <div class="row">
-      <h3><a href="/jobs/{number}">"Job {number}: {job_title(plan.valves)}"</a></h3>
+      <h3><a href="/jobs/{number}">"Job {number}: {job_title(plan.valves, [])}"</a></h3>
       <span class="end"><StatusBadge status={:withdrawn}/></span>
     </div>
     <p>{period_text(plan.period)}</p>

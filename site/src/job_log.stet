@@ -2,8 +2,7 @@
 import fields
 import extra/data_table { DataTable }
 import ../../share/footprint { property_count }
-import ../../share/supply { dry_streets }
-import ../../share/wording { job_title, street_names }
+import ../../share/wording { job_title, street_names, streets_of }
 import ../../src/jobs { Summary }
 import ./town_clock { day_and_clock }
 
@@ -21,10 +20,10 @@ data LogRow {
 LogRow is fields.Fields
 
 fn LogRow.new(job: Summary) -> LogRow {
-  dry = dry_streets(job.plan.valves)
+  dry = streets_of(job.plan.valves, job.together)
   LogRow {
     number: job.request.number,
-    title: job_title(job.plan.valves),
+    title: job_title(job.plan.valves, job.together),
     streets: street_names(dry),
     start: job.plan.period.start,
     technician: job.technician,

@@ -1,4 +1,5 @@
 // One job: who it cuts off, who has signed, and what has happened so far.
+import ../../share/outages { Outage }
 import ../../share/supply { dry_streets }
 import ../../share/town { Valve }
 import ../../share/wording { job_title, valve_names }
@@ -30,7 +31,7 @@ view JobScreen(number: Int) at "/jobs/{number}" in Shell {
   <main class="flow">
     <header>
       <hgroup>
-        <h1>"Job {number}: {job_title(@plan.valves)}"</h1>
+        <h1>"Job {number}: {job_title(@plan.valves, @job.together)}"</h1>
         <p>"{period_text(@plan.period)} · {@job.summary.technician}"</p>
       </hgroup>
       <StatusBadge status={@job.summary.status}/>
@@ -41,7 +42,7 @@ view JobScreen(number: Int) at "/jobs/{number}" in Shell {
         if @job.may_work {
           <a class="button primary big" href="/jobs/{number}/valves">"Go to the valves"</a>
         }
-        <Footprint valves={@plan.valves} note={@job.summary.request.note}/>
+        <Footprint valves={@plan.valves} together={@job.together} note={@job.summary.request.note}/>
         if not @is_ended {
           <OtherCrews
             plan={@plan}
@@ -64,10 +65,10 @@ view JobScreen(number: Int) at "/jobs/{number}" in Shell {
   </main>
 }
 
-view Footprint(valves: [Valve], note: Str) {
+view Footprint(valves: [Valve], together: [Outage], note: Str) {
   <section class="card stack">
     <h2>"Closing {valve_names(valves)} cuts off"</h2>
-    <FootprintSummary dry={dry_streets(valves)}/>
+    <FootprintSummary dry={dry_streets(valves)} together={together}/>
     if not note.is_blank() { <blockquote>{note}</blockquote> }
   </section>
 }

@@ -79,7 +79,7 @@ view NeighborText(plan: Plan?, needed: [Valve], neighbor: Neighbor) {
 
   <div>
     <div class="row">
-      <a href="/jobs/{hold.number}">"Job {hold.number}: {job_title(shown.valves)}"</a>
+      <a href="/jobs/{hold.number}">"Job {hold.number}: {job_title(shown.valves, job.together)}"</a>
       <StatusBadge status={job.status}/>
     </div>
     <small>"{job.technician} · {valve_names(hold.valves)} · {period_text(shown.period)}"</small>

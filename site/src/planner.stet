@@ -1,9 +1,10 @@
 // Where a technician taps valves, picks a time, and sees who would go dry.
 import ../../share/clashes { clash_for }
 import ../../share/footprint { desks_for }
+import ../../share/outages { cut_off_together }
 import ../../share/plan { Note, Period, Plan, Valves }
 import ../../share/supply { dry_streets }
-import ../../share/town { Valve }
+import ../../share/town { Street, Valve }
 import ../../share/widening { widening_refusal }
 import ../../share/wording { fault_refusal, properties }
 import ../../src/jobs { Summary }
@@ -46,6 +47,7 @@ pub view Planner(
     none
   }
 
+  live together = @plan.map(plan => cut_off_together(plan, @valves, @holds, @period.start)) else []
   live chosen_faulty = @valves.filter(valve => faulty.has(valve))
   live problem = if not @chosen_faulty.is_empty() {
     some(Problem { title: "Has a faulty valve", text: fault_refusal(@chosen_faulty) })
@@ -72,7 +74,12 @@ pub view Planner(
 
   <div class="beside-map">
     <div class="map-column">
-      <Selection valves={@valves} problem={@problem} on.clear={choose([])}/>
+      <Selection
+        valves={@valves}
+        dry={@dry + @together.map(outage => outage.street)}
+        problem={@problem}
+        on.clear={choose([])}
+      />
       <NetworkMap
         shut={@valves}
         faulty={faulty}
@@ -85,7 +92,7 @@ pub view Planner(
       if not @valves.is_empty() {
         <section class="card stack" aria-label="Who loses supply">
           <h2>"Who loses supply"</h2>
-          <FootprintSummary dry={@dry}/>
+          <FootprintSummary dry={@dry} together={@together}/>
           <h2>"Who has to sign"</h2>
           <ol class="desks">
             for desk in desks_for(@valves) { <li class="badge">{desk.title}</li> }
@@ -132,7 +139,7 @@ fn first_sketch(earlier: Request?, now: Moment) -> Sketch {
 }
 
 // This keeps one height, so that the diagram below it doesn't move under a finger.
-view Selection(valves: [Valve], problem: Problem?, on.clear) {
+view Selection(valves: [Valve], dry: [Street], problem: Problem?, on.clear) {
   <div class="selection">
     <p role="status">
       if valves.is_empty() {
@@ -142,7 +149,7 @@ view Selection(valves: [Valve], problem: Problem?, on.clear) {
         if problem is some(found) {
           <strong class="danger">{found.title}</strong>
         } else {
-          <strong>"{properties(dry_streets(valves))} would go dry"</strong>
+          <strong>"{properties(dry)} would go dry"</strong>
         }
         <small class="detail">{valves.map(valve => valve.label()).join(" → ")}</small>
       }

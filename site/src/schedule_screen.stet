@@ -45,7 +45,7 @@ view TimelineRow(job: Summary, day: time.Date) {
   right = if job.status is :overrun { 100.0 } else { percent_through(day, period.end) }
 
   <div class="who">
-    <a href="/jobs/{number}">"Job {number}: {job_title(job.plan.valves)}"</a>
+    <a href="/jobs/{number}">"Job {number}: {job_title(job.plan.valves, job.together)}"</a>
     <small class="detail">
       "{clock(period.start)} to {clock(period.end)} · {job.status.label}"
     </small>

@@ -2,7 +2,6 @@
 import router
 import ../../share/outages { Outage }
 import ../../share/step { Finding }
-import ../../share/supply { dry_streets }
 import ../../share/town { Valve }
 import ../../share/wording { doubt_warning, handover_news, listed, properties, still_dry_news }
 import ../../src/faults
@@ -34,10 +33,7 @@ pub view CurrentStep(number: Int, work: Fieldwork) {
       on.stop={@is_stopping = true}
     />
     some(:listen) => {
-      <Message
-        title="All valves are shut"
-        text="{properties(dry_streets(work.shut))} without water"
-      />
+      <Message title="All valves are shut" text="{properties(work.without_water)} without water"/>
       <BigButton on.press={@is_stopping = true}>"Start reopening"</BigButton>
     }
     some(:reopen) => <ReopenStep key={work.shut.size} number={number} work={work}/>

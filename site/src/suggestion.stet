@@ -2,7 +2,7 @@
 import ../../share/footprint { desks_for, places_on }
 import ../../share/plan { Valves }
 import ../../share/supply { dry_streets }
-import ../../share/town { Valve }
+import ../../share/town { Street, Valve }
 import ../../share/widening { suggested_valves }
 import ../../share/wording { listed, properties, street_names, valve_names }
 import ../../src/valves { Fieldwork }
@@ -17,12 +17,12 @@ pub fn suggestion_for(work: Fieldwork) -> Suggestion? {
   :use(Valves.of(valves) else return :none_needed)
 }
 
-pub view SuggestionText(suggestion: Suggestion) {
+pub view SuggestionText(suggestion: Suggestion, without_water: [Street]) {
   <div class="suggestion">
     match suggestion {
       :use(valves) => {
         <h2>"Suggested: {valve_names(valves)}"</h2>
-        <p>{footprint_text(valves)}</p>
+        <p>{footprint_text(valves, without_water)}</p>
         <p>"To sign: {listed(desks_for(valves).map(desk => desk.title.lower_ascii()))}."</p>
       }
       :none_would_do => {
@@ -37,8 +37,10 @@ pub view SuggestionText(suggestion: Suggestion) {
   </div>
 }
 
-fn footprint_text(valves: [Valve]) -> Text {
-  dry = dry_streets(valves)
+// It includes her shut valves, which may have more dry than their footprint.
+fn footprint_text(valves: [Valve], without_water: [Street]) -> Text {
+  footprint = dry_streets(valves)
+  dry = Street.all.filter(street => footprint.has(street) or without_water.has(street))
   if dry.is_empty() { return "That cuts nobody off." }
   hydrants = places_on(dry).count(place => place.kind is :hydrant)
   also = if hydrants == 0 { "" } else { " and {hydrants.with_noun("hydrant", "hydrants")}" }

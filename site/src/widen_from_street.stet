@@ -41,7 +41,9 @@ view WidenSheet(number: Int, work: Fieldwork, is_waiting: Bool, on.close) {
 
   <dialog.Sheet side={:bottom} aria-label="Widen the job" on.close={on.close()}>
     <div class="more-time">
-      if @suggestion is some(found) { <SuggestionText suggestion={found}/> }
+      if @suggestion is some(found) {
+        <SuggestionText suggestion={found} without_water={work.without_water}/>
+      }
       if @suggestion is some(:use(valves)) {
         <div class="ends">
           for until in work.widening_ends key until.ms() {

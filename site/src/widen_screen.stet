@@ -27,7 +27,7 @@ view WidenScreen(number: Int, edit draft: Text = "") at "/jobs/{number}/widen" i
     } else if @work.permit is some(permit) {
       if suggestion_for(@work) is some(suggestion) {
         <section class="card" aria-label="Suggestion">
-          <SuggestionText suggestion={suggestion}/>
+          <SuggestionText suggestion={suggestion} without_water={@work.without_water}/>
         </section>
       }
       <Planner
