@@ -1,10 +1,13 @@
 // Someone's mails about one job leave in the order that things happened, whatever the relay does.
-import server/scenarios { checkpoint, kill, set_peer, start, wait }
-import ./crew { ask, Crew, mill_lane, seen_by, signing }
+import calls { Seen }
+import server/scenarios { Checkpoint, checkpoint, kill, set_peer, start, wait }
+import ./crew { ask, Crew, mill_lane, plan_for, refusal, seen_by, signing }
 import ./handovers { handing }
+import ./jobs
 import ./main { play }
 import ./notice_mail { mail_to }
 import ./requests
+import ./reviews
 
 with scenarios
 
@@ -40,6 +43,79 @@ test "after an outage, her last mail is the latest news" {
       :withdrawn => [approved, "Job 1 has been withdrawn."]
       :handed_over => [approved, "Job 1 has been handed to Theo."]
       :nothing => [approved]
+    }
+  })
+}
+
+// ## Any news, and any trouble
+
+type Move = sign | approve | send_back | change | hand_over
+type Relay = up | down | slow | dropping | restart_server
+type Pause = Int where 1 <= it <= 20
+data Turn { move: Move, relay: Relay, seconds: Pause }
+
+// A move that isn't allowed just then is refused, and the same on both jobs.
+fn make(crew: Crew, move: Move, job: Int) {
+  detail = crew.cora.send(Server.jobs.detail(job))
+  (seen, is_hers) = (Seen.of(detail.summary.request), detail.summary.technician == "Tess")
+  technician = if is_hers { copy crew.tess } else { copy crew.theo }
+  later = plan_for(detail.summary.plan.valves, to: 12 + detail.history.size)
+  if move is :sign | :approve { _ = refusal(crew.sam, Server.reviews.sign(seen)) }
+  wait(1s)
+  _ = match move {
+    :sign => ""
+    :approve => refusal(crew.cora, Server.reviews.sign(seen))
+    :send_back => refusal(crew.cora, Server.reviews.send_back(seen, "No."))
+    :change => refusal(technician, Server.requests.change(seen, later, ""))
+    :hand_over => refusal(crew.cora, handing(crew, job, if is_hers { "theo" } else { "tess" }))
+  }
+}
+
+// A mail whose confirmation was lost is sent again, so a run of the same news counts as one.
+fn news_of(name: Str, job: Int, since: Checkpoint) -> List<Text> {
+  var news = List<Text>()
+  for line in mail_to(name, since)
+      .filter_map(it => it.strip_prefix("Job {job} ").map(s => Text(s))) {
+    if news.last() != line { news.push(line) }
+  }
+
+  news
+}
+
+test "whatever the relay does, everyone hears of a job just as they would with no trouble" (
+  turns: [Turn; 6],
+) {
+  set_time_limit(5m)
+  play(() => {
+    (crew, since) = (Crew(), checkpoint())
+    for has_trouble in [false, true] {
+      job = ask(crew.tess, mill_lane)
+      for turn in turns {
+        wait(1s * turn.seconds)
+        if has_trouble {
+          match turn.relay {
+            :up => set_peer("smtp", :ok)
+            :down => set_peer("smtp", :down)
+            :slow => set_peer("smtp", :slow(15s))
+            :dropping => set_peer("smtp", :drop)
+            :restart_server => {
+              kill()
+              start([])
+            }
+          }
+        }
+
+        make(crew, turn.move, job)
+      }
+
+      wait(1s)
+      crew.cora.send(Server.requests.withdraw(seen_by(crew.cora, job), ""))
+      set_peer("smtp", :ok)
+      wait(if has_trouble { 15m } else { 10s })
+    }
+
+    for name in ["tess", "theo", "sam", "cora"] {
+      expect news_of(name, 2, since) == news_of(name, 1, since)
     }
   })
 }
