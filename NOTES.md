@@ -105,6 +105,7 @@ None.
 
 **Mail and lists**
 - Reviewers are mailed when it's their turn, or when they come to a desk that has something waiting, and a technician when her request is approved or sent back. An overrun is mailed once to her, to the desks that its permit needs, and to whoever signed for it and still has a role. A refusal and its lifting show only on the page.
+- One person's mails about one job, handovers included, leave in the order that things happened, even after an outage or a restart. A mail that the relay refuses, or that has been failing for three days, is logged and dropped, and the next goes on. A bad mailbox holds up nobody else. A fault's mail is about a valve, and isn't kept in order with these.
 - "V12 has been reported faulty." is mailed once to the control room, and once to each other technician who has a job that it holds up, or a waiting request or widening that it refuses. A repair shows only on the page.
 - "Job 1 has been handed to Theo." is mailed once to each of the two, unless they made the handover, are disabled or have no role. Later news goes to the new technician. He isn't mailed an approval, a sending back or an overrun from before he had the job.
 - A withdrawal is mailed once, as "Job 1 has been withdrawn.", to the technician and to everyone whose signature stood on it, if they still have a role and aren't disabled. Whoever withdrew it isn't mailed.

@@ -81,6 +81,7 @@ The numbers are those of the rules in NOTES.md. A job's *footprint* is the stree
 - The limits on a request's time, each job's status, the town's own data, the mail, and all that the page shows, including the history, the withdrawals on Today, the marks on faulty valves and what a widening adds.
 - The warning that someone else has recorded her valve open, before or after a handover, its 24 hours on Today, and that whoever records the valve open is first shown who'd be warned.
 - That a street screen she comes back to gives no step until the server has answered (22). That's tried on generated trips through links, Back, Forward and two tabs.
+- That someone's mails about a job keep their order through outages, a slow relay, restarts and an upgrade, and that a full or unknown mailbox holds up nobody else.
 - Races, lost replies, stale screens and crashes, and that a phone with no signal stops asking for a closure on time.
 - That the time to list the jobs grows no faster than their number, up to 3,000 waiting requests.
 

@@ -71,7 +71,7 @@ export mutation hand_over(
   handed = job.handed_to(to_id, supervisor_id, now)
   db.save_job(viewer, now, number, handed, :handed_over(job.technician_id, to_id))
   db.skip_old_news(number, handed, now)
-  queue_handover_notices(db, edit tx, viewer, number, job.technician_id, to_id)
+  queue_handover_notices(edit db, edit tx, viewer, number, job.technician_id, to_id)
 }
 
 const not_a_technician = "A job can only be handed to a leak technician."

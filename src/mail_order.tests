@@ -12,6 +12,7 @@ import ./reviews
 with scenarios
 
 const approved = "Job 1 is approved."
+const to_theo = "Job 1 has been handed to Theo."
 
 type Sequel = withdrawn | handed_over | nothing
 
@@ -41,9 +42,42 @@ test "after an outage, her last mail is the latest news" {
     wait(2m)
     expect mail_to("tess", since) == match sequel {
       :withdrawn => [approved, "Job 1 has been withdrawn."]
-      :handed_over => [approved, "Job 1 has been handed to Theo."]
+      :handed_over => [approved, to_theo]
       :nothing => [approved]
     }
+  })
+}
+
+test "once the relay is back, new news doesn't wait for the old to come round again" {
+  play(() => {
+    crew = Crew()
+    crew.sam.send(signing(crew.sam, ask(crew.tess, mill_lane)))
+    wait(10s)
+    since = checkpoint()
+    set_peer("smtp", :down)
+    crew.cora.send(signing(crew.cora, 1))
+    wait(30m)
+    set_peer("smtp", :ok)
+    crew.cora.send(handing(crew, 1, "theo"))
+    expect mail_to("tess", since) == [approved, to_theo]
+  })
+}
+
+test "a mail that has failed for three days is dropped, and doesn't stop the next" {
+  set_time_limit(2m)
+  play(() => {
+    crew = Crew()
+    crew.sam.send(signing(crew.sam, ask(crew.tess, mill_lane, 200, 202)))
+    wait(10s)
+    set_peer("smtp", each(:down, :stall))
+    crew.cora.send(signing(crew.cora, 1))
+    wait(1h)
+    crew.cora.send(handing(crew, 1, "theo"))
+    wait(73h)
+    since = checkpoint()
+    set_peer("smtp", :ok)
+    wait(15m)
+    expect mail_to("tess", since) == [to_theo]
   })
 }
 

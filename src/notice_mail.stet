@@ -1,5 +1,6 @@
 // Mails the notices that notices.stet picks. Each has one sentence, and a link.
 import error
+import logging
 import smtp
 import server/backend
 import server/jobs
@@ -7,17 +8,16 @@ import server/mail
 import server/members
 import server/saved_state { Tx }
 import ../share/town { Valve }
-import ../share/wording { handover_news }
 import ./account { name_of }
 import ./mail_settings
 import ./roles
-import ./state { database, FaultNotice, HandoverNotice, Notice, State, Viewer }
+import ./state { database, FaultNotice, HandoverNotice, Letter, State, Viewer }
 
 data Outbox {}
 
 Outbox is jobs.Queue {
-  name = "notices"
-  Value = Notice
+  name = "letters"
+  Value = Letter
 }
 
 data FaultOutbox {}
@@ -27,25 +27,32 @@ FaultOutbox is jobs.Queue {
   Value = FaultNotice
 }
 
-data HandoverOutbox {}
-
-HandoverOutbox is jobs.Queue {
-  name = "handover_notices"
-  Value = HandoverNotice
-}
+// If the queue gave up on a letter, its line would never move again. So `send` does that itself.
+const outbox_options = jobs.Options { give_up: :not_ever }
+const longest_trying = 72h
 
 pub fn add_to(edit router: backend.Router) {
   router.background(() => jobs.when_due(database, db => db.looks_due(), queue_notices))
-  router.background(() => Outbox {}.run_calls(database, :one_peer, queued => send(queued.value)))
+  router.background(() => Outbox {}.run(database, :one_peer, send, queue_next, outbox_options))
   router.background(() => FaultOutbox {}.run_calls(database, :one_peer, it => send_fault(it.value)))
-  router.background(
-    () => HandoverOutbox {}.run_calls(database, :one_peer, it => send_handover(it.value))
-  )
+}
+
+pub fn post(edit db: State, edit tx: Tx, letter: Letter) {
+  if db.join_line(letter) {
+    Outbox {}.add(edit tx, letter.person_id, letter)
+  } else {
+    // The one ahead may be minutes from its next try, though the trouble is over.
+    Outbox {}.retry_now_for(edit tx, letter.person_id)
+  }
+}
+
+fn queue_next(edit db: State, edit tx: Tx, sent: Letter, _: ()) {
+  if db.leave_line(sent) is some(next) { Outbox {}.add(edit tx, next.person_id, next) }
 }
 
 pub fn queue_notices(edit db: State, edit tx: Tx, number: Int) {
   for notice in db.take_notices(number, enabled_staff(tx), tx.now) {
-    Outbox {}.add(edit tx, notice.person_id, notice)
+    post(edit db, edit tx, notice.letter())
   }
 }
 
@@ -56,7 +63,7 @@ pub fn queue_fault_notices(db: State, edit tx: Tx, reporter: Viewer, valve: Valv
 }
 
 pub fn queue_handover_notices(
-  db: State,
+  edit db: State,
   edit tx: Tx,
   giver: Viewer,
   number: Int,
@@ -67,7 +74,7 @@ pub fn queue_handover_notices(
     if member.id == giver.id or roles.with_rank(member.role) is :newcomer { continue }
     if member.id == from_id or member.id == to_id {
       notice = HandoverNotice { person_id: member.id, number, to: name_of(db, to_id) }
-      HandoverOutbox {}.add(edit tx, member.id, notice)
+      post(edit db, edit tx, notice.letter())
     }
   }
 }
@@ -76,25 +83,30 @@ fn enabled_staff(tx: Tx) -> List<members.Member> {
   tx.members.list().items.filter(member => not member.disabled)
 }
 
-fn send(notice: Notice) {
-  link: Href = "{mail_settings.site_url()}/jobs/{notice.number}"
-  send_news(notice.person_id, "Job {notice.number} {notice.topic.news}", link)
+fn send(queued: jobs.Job<Letter>) {
+  send_unless_refused(queued.value) catch reason {
+    if Clock.now() - queued.added_at < longest_trying { fail reason }
+    logging.warn("gave up on a mail about job {queued.value.number}: {reason}")
+  }
+}
+
+fn send_unless_refused(letter: Letter) {
+  link: Href = "{mail_settings.site_url()}/jobs/{letter.number}"
+  match try_to_send(letter.person_id, letter.news, link) {
+    :give_up(reason, _) => logging.warn("a mail about job {letter.number} was refused: {reason}")
+    verdict => jobs.require_sent(verdict)
+  }
 }
 
 fn send_fault(notice: FaultNotice) {
   link: Href = "{mail_settings.site_url()}/"
-  send_news(notice.person_id, "{notice.valve.label()} has been reported faulty", link)
+  jobs.require_sent(try_to_send(notice.person_id, "{notice.valve.label()} has been reported faulty", link))
 }
 
-fn send_handover(notice: HandoverNotice) {
-  link: Href = "{mail_settings.site_url()}/jobs/{notice.number}"
-  send_news(notice.person_id, handover_news(notice.number, notice.to), link)
-}
-
-fn send_news(person_id: Str, news: Str, link: Href) {
-  member = database.members().get(person_id) else return
+fn try_to_send(person_id: Str, news: Str, link: Href) -> error.Verdict<Text> {
+  member = database.members().get(person_id) else return :done("")
   address = smtp.Address.parse_international(member.name)
-    else fail jobs.give_up(error.other("the address isn't valid"))
+    else return :give_up(error.other("the address isn't valid"), none)
   mailer = mail_settings.mailer()
   message = smtp.Mail {
     sender: smtp.Mailbox { name: "", address: mailer.sender },
@@ -103,5 +115,5 @@ fn send_news(person_id: Str, news: Str, link: Href) {
     text: "{news}.\n\n{link}\n",
   }
 
-  with mail.Transport = mailer.relay { jobs.require_sent(mail.try_send("", message)) }
+  with mail.Transport = mailer.relay { mail.try_send("", message) }
 }

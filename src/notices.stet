@@ -6,6 +6,10 @@ part of state
 pub data Notice { person_id: Text, number: Int, topic: Topic }
 pub Notice is Json { is_saved = true }
 
+pub fn Notice.letter(self) -> Letter {
+  Letter { person_id: @person_id, number: @number, news: "Job {@number} {@topic.news}" }
+}
+
 pub table Topic | news: Str {
   review        | "is waiting for your signature"
   approved      | "is approved"
@@ -125,6 +129,10 @@ pub fn State.fault_notices(
 pub data HandoverNotice { person_id: Text, number: Int, to: Text }
 pub HandoverNotice is Json { is_saved = true }
 
+pub fn HandoverNotice.letter(self) -> Letter {
+  Letter { person_id: @person_id, number: @number, news: handover_news(@number, @to) }
+}
+
 // Its new technician only hears what happens from now on, so what's true already counts as told.
 pub fn State.skip_old_news(edit self, number: Int, job: Job, now: Moment) {
   viewer = Viewer { id: job.technician_id, role: :technician }
@@ -132,4 +140,35 @@ pub fn State.skip_old_news(edit self, number: Int, job: Job, now: Moment) {
   _ = @watches.update(number, watch => {
     watch.told.extend(topics.map(topic => Notice { person_id: viewer.id, number, topic }))
   })
+}
+
+// ## Keeping them in order
+// A queue tries its jobs in any order. So only one letter to a person about a job is ever queued,
+// and later ones wait in line behind it.
+
+pub data Letter { person_id: Text, number: Int, news: Text }
+pub Letter is Json { is_saved = true }
+
+// There's a line for just as long as one of its letters is queued.
+pub data Line { waiting: List<Text> = [] }
+
+// Returns whether the letter is first, and so has to be queued.
+pub fn State.join_line(edit self, letter: Letter) -> Bool {
+  key = (letter.person_id, letter.number)
+  if @lines.update(key, line => line.waiting.push(letter.news)) { return false }
+  @lines.put(key, Line {})
+  true
+}
+
+// Returns the letter to queue next, if there is one.
+pub fn State.leave_line(edit self, letter: Letter) -> Letter? {
+  key = (letter.person_id, letter.number)
+  waiting = @lines.get(key)?.waiting else panic("a letter that's queued has a line")
+  if waiting.is_empty() {
+    @lines.remove(key)
+    return none
+  }
+
+  @lines.put(key, Line { waiting: waiting[1..] })
+  Letter { ..letter, news: waiting[0] }
 }

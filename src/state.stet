@@ -25,6 +25,7 @@ import ../share/plan { Plan }
 import ../share/role { Role }
 import ../share/supply { is_dry }
 import ../share/town { Street, Valve }
+import ../share/wording { handover_news }
 import ./clash_proof {
   closing_more_never_helps, is_in_the_footprint, no_valve_is_shared, nobody_unsigned_is_cut_off,
 }
@@ -80,6 +81,7 @@ pub type State {
   history: store.Table<(Int, Int), Entry, store.InMemory, EntryIndexes> = store.Table(),
   watches: store.Table<Int, Watch, store.InMemory, WatchIndexes> = store.Table(),  // by job
   faults: store.Table<Int, Fault, store.InMemory, FaultIndexes> = store.Table(),   // by number
+  lines: store.Table<(Text, Int), Line> = store.Table(),  // by person, and then by job
 }
 
 pub State is store.Tables
@@ -105,7 +107,7 @@ pub State is saved_state.Stored {
   // nothing is saved. Each is also proved for every mutation.
   fn rules(before: State, after: State, edit tx: saved_state.Tx) {
     // A new table won't compile until it's listed here. Give it a rule, or write `name: _`.
-    State { names, supervisors, jobs, history, watches: _, faults: _ } = after
+    State { names, supervisors, jobs, history, watches: _, faults: _, lines: _ } = after
 
     // Only the tests that break a rule on purpose can skip the proof (package.stet).
     if not tx.skips_proof {
