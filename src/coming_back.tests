@@ -172,6 +172,27 @@ test "a street screen that was left in another tab gives no step either" with te
   })
 }
 
+test "nor does a link to it, or a Back that has to wait, however long the signal is gone"
+    with test_tabs {
+  set_time_limit(2m)
+  play(() => {
+    (crew, is_by_link) = (with_v9_shut(), each(true, false))
+    tess = phone_at_v12(crew)
+    tess.click("Job 1")
+    crew.cora.send(Server.valves.begin_reopening(1))
+    wait(if is_by_link { 3s } else { 6m })  // After five minutes, Back waits as a link does.
+    tess.set_network(:offline)
+    if is_by_link { tess.click("Go to the valves") } else { tess.back() }
+    for _ in 0..20 {
+      expect not tess.texts(css("h1")).has("Close V12")
+      wait(2s)
+    }
+
+    tess.set_network(:ok)
+    expect becomes_true(10s, () => tess.texts(css("h1")) == ["Open V12"])
+  })
+}
+
 test "nor does Back while the server's answer is on its way" with test_tabs {
   play(() => {
     crew = with_v9_shut()

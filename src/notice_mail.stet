@@ -100,7 +100,9 @@ fn send_unless_refused(letter: Letter) {
 
 fn send_fault(notice: FaultNotice) {
   link: Href = "{mail_settings.site_url()}/"
-  jobs.require_sent(try_to_send(notice.person_id, "{notice.valve.label()} has been reported faulty", link))
+  jobs.require_sent(
+    try_to_send(notice.person_id, "{notice.valve.label()} has been reported faulty", link)
+  )
 }
 
 fn try_to_send(person_id: Str, news: Str, link: Href) -> error.Verdict<Text> {

@@ -80,7 +80,7 @@ pub type State {
   // By job, and then in order.
   history: store.Table<(Int, Int), Entry, store.InMemory, EntryIndexes> = store.Table(),
   watches: store.Table<Int, Watch, store.InMemory, WatchIndexes> = store.Table(),  // by job
-  faults: store.Table<Int, Fault, store.InMemory, FaultIndexes> = store.Table(),   // by number
+  faults: store.Table<Int, Fault, store.InMemory, FaultIndexes> = store.Table(),  // by number
   lines: store.Table<(Text, Int), Line> = store.Table(),  // by person, and then by job
 }
 
