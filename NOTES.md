@@ -1,7 +1,8 @@
 # Notes
 
 ## Open questions
-None.
+- Should a job's screens speak of streets that another job has dry by itself? Today a job for V16, inside the south bank's shutoff, still says "Water still reaches every street by another way", since its valve adds nobody. And a job inside another's footprint says "Water on by 11:00", its own end, though the other may last until 15:00.
+- Should an ended job remember whom it cut off together with another? Today that isn't saved, so once it's finished, a job that only cut off School Lane that way is logged as "V7 and V9, nobody cut off".
 
 ## Rules that always hold
 1. Nobody is told to close a valve unless they're its job's technician, that valve is approved, and it's within the approved time.
@@ -91,6 +92,7 @@ None.
 - "Hand over" is on the job's page until the job ends. It offers every other technician, apart from those who are disabled or have yet to accept their invitation. It takes effect at once, and is refused if the job has changed hands since the screen showed it.
 - The job keeps its number, valves, time, note, approval and shut valves, and any widening or more time that's waiting. It can be handed on, or back.
 - A request, a widening or more time that's in review loses its supervisor's signature, unless that person supervises the new technician too. His supervisor is mailed, and the other signatures stay. Handing it back doesn't restore the signature. A job that an earlier release handed over keeps the signatures that it was saved with.
+- If his supervisor has already signed the request for another desk, they can't sign it twice (rule 4). It waits until it's sent back, or he has another supervisor.
 - It's refused if he has no supervisor, and says so, even if nothing is in review.
 - It can't go to someone who has signed its request or its permit.
 - Anyone who used to have the job sees it as a colleague does. Their street screen says "Job 1 has been handed to Theo.", naming whoever has it now, and gives no step.

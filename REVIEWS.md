@@ -105,3 +105,6 @@ Each of these was seen, and may be deliberate.
 - **After a handover, who has to be told to stop?** Tess loses her signal at "Close V12". Cora hands the job to Theo and calls it off. To record V12 open, she's asked only to confirm that "Theo has been told to stop", though it's Tess's phone that still says "Close V12". Theo is offered "V12 is open" with one press. Neither's street screen mentions Tess.
 - **Should an overrun's page say whom it's holding up?** At 11:05, with Theo's 11:00 job waiting for V9, job 1's page says "Other crews at that time: Nobody else has work planned."
 - **How should two technicians with one name be told apart?** "Hand over" offers two buttons that both say "Theo". The admin can't rename either once they've accepted their invitation.
+
+## Since those reviews
+Bugs 1, 2, 6 and 7 are fixed, and the others are open. The owner has had a handover name whoever was sent to a valve, and refuse a technician with no supervisor. The other questions above are settled as built.
