@@ -33,6 +33,8 @@ export mutation sign(user: User, now: Now, edit db: State, seen: Seen<Request>) 
 }
 
 fn check_in_review(db: State, viewer: Viewer, job: Job, now: Moment) {
+  claim succeeds == job.is_in_review(now)
+
   reason = job.why_not_in_review(now) else return
   has_water =
     job.next_step() is some(:finish) and job.still_dry(db.closures(viewer), now).is_empty()
@@ -41,7 +43,7 @@ fn check_in_review(db: State, viewer: Viewer, job: Job, now: Moment) {
 
 fn with_signature(job: Job, signature: Signature) -> Job {
   claim if succeeds {
-    result.plan == job.plan and result.signatures.last() == signature
+    result.plan == job.plan and result.shut == job.shut and result.signatures.last() == signature
   }
 
   claim if succeeds { job_rules.permit_is_signed_for(job, result) }
@@ -49,7 +51,6 @@ fn with_signature(job: Job, signature: Signature) -> Job {
   // If this approves a widening, the job keeps every valve that it has shut, and all its footprint.
   claim if succeeds and job_rules.keeps_to_its_permit(job) {
     job_rules.keeps_to_its_permit(result)
-      and result.shut == job.shut
       and if job.permit is some(earlier) {
         result.permit is some(permit)
           and (permit.valves == earlier.valves
