@@ -5,30 +5,19 @@
 - Should an ended job remember whom it cut off together with another? Today that isn't saved, so once it's finished, a job that only cut off School Lane that way is logged as "V7 and V9, nobody cut off".
 
 ## Rules that always hold
-1. Nobody is told to close a valve unless they're its job's technician, that valve is approved, and it's within the approved time.
-2. A job is approved only when the technician's own supervisor has signed, and customer liaison if it cuts off a school or a care home, and the fire service if it cuts off a hydrant, and the control room after all of them.
-3. A signature covers only the valves and the time that its signer saw. Changing either sends the request back to everyone.
-4. Nobody signs for someone else, for their own job, or twice for one request.
-5. No job is approved if, together with approved or active work, it could cut off anyone that nobody signed for. That stays true whichever of those jobs starts late, finishes early or is withdrawn.
-6. No valve is closed if its job clashes with one that still has valves shut, as after an overrun.
-7. Nothing that's done to one job changes another, so a refusal leaves the others intact.
-8. No job finishes, or is withdrawn, with a valve still recorded shut. A valve stays recorded shut until someone confirms that it's open.
-9. Reopening is never refused because of the time or an approval.
-10. Every change to a job is in its history, which says who did what and when, and is never edited. A job that has ended never changes.
-11. Once a job's reopening has begun, it closes no more valves. That's how the control room calls a crew off.
-12. The people who are shown as having approved a job are those who signed for its permit, with the times that they did.
-13. With all the valves that are recorded shut, every dry street is in the footprint of a job that has valves shut. No valve is recorded shut for two jobs.
-14. A valve is recorded open only by its job's technician, or with the name of someone who saw it open.
-15. Neither more time nor a freed valve lets anyone be cut off whom nobody signed for.
-16. Nobody is told to close a valve that's marked faulty, and a job whose permit includes one closes no valve.
-17. A valve is marked faulty only by the technician who is closing it, and repaired only by the control room. Who did each, and when, is never edited.
-18. No added valve is closed until every desk has signed for the widening, and widening never cuts off anyone whom nobody signed for.
-19. A shut valve stays with its job until it's confirmed open, and neither a fault nor a widening ever stops a reopening.
-20. A job has one technician at a time, and only that technician or the control room can hand it over.
-21. A handover records no valve shut or open, and changes no other job.
-22. A phone that has shown that a valve is no longer hers to close never tells her to close it, until the server says so afresh.
-23. After a handover, nothing more is approved until the new technician's own supervisor has signed for it.
-24. No job says that its water is back on while the record has any of its streets dry.
+1. A job, more time or a widening is approved only when its technician's own supervisor has signed, and customer liaison if it cuts off a school or a care home, and the fire service if it cuts off a hydrant, and the control room after all of them. After a handover, nothing more is approved until the new technician's own supervisor has signed for it.
+2. A signature covers only the valves and the time that its signer saw. Changing either sends the request back to everyone.
+3. Nobody signs for someone else, for their own job, or twice for one request. Those who are shown as having approved a job are those who signed for its permit, with the times that they did.
+4. Nobody is cut off whom nobody signed for, even by more time, a freed valve or a widening. With all the valves that are recorded shut, every dry street is in the footprint of a job that has valves shut. So nothing is approved that could break this together with approved or active work, whichever of those jobs starts late, finishes early or is withdrawn. And no valve is closed if its job clashes with one that still has valves shut, as after an overrun.
+5. Only a job's technician closes a valve, or is told to. That valve has to be on its permit, it has to be within the approved time, and none of the permit's valves may be marked faulty. A phone that has shown that a valve is no longer hers to close never tells her to close it, until the server says so afresh.
+6. A valve is recorded shut for one job at most. It stays with that job until its technician confirms that it's open, or it's recorded open with the name of someone who saw that. No job finishes, or is withdrawn, with a valve still recorded shut.
+7. Neither the time, an approval, a fault nor a widening ever stops a reopening.
+8. Once a job's reopening has begun, it closes no more valves. That's how the control room calls a crew off.
+9. No job says that its water is back on while the record has any of its streets dry.
+10. A valve is marked faulty only by the technician who is closing it, and repaired only by the control room. Who did each, and when, is never edited.
+11. A job has one technician at a time, and only that technician or the control room can hand it over. A handover records no valve shut or open.
+12. Nothing that's done to one job changes another, so a refusal or a handover leaves the others intact.
+13. Every change to a job is in its history, which says who did what and when, and is never edited. A job that has ended never changes.
 
 ### Who may do what
 | Person | May |
@@ -92,7 +81,7 @@
 - "Hand over" is on the job's page until the job ends. It offers every other technician, apart from those who are disabled or have yet to accept their invitation. It takes effect at once, and is refused if the job has changed hands since the screen showed it.
 - The job keeps its number, valves, time, note, approval and shut valves, and any widening or more time that's waiting. It can be handed on, or back.
 - A request, a widening or more time that's in review loses its supervisor's signature, unless that person supervises the new technician too. His supervisor is mailed, and the other signatures stay. Handing it back doesn't restore the signature. A job that an earlier release handed over keeps the signatures that it was saved with.
-- If his supervisor has already signed the request for another desk, they can't sign it twice (rule 4). It waits until it's sent back, or he has another supervisor.
+- If his supervisor has already signed the request for another desk, they can't sign it twice (rule 3). It waits until it's sent back, or he has another supervisor.
 - It's refused if he has no supervisor, and says so, even if nothing is in review.
 - It can't go to someone who has signed its request or its permit.
 - Anyone who used to have the job sees it as a colleague does. Their street screen says "Job 1 has been handed to Theo.", naming whoever has it now, and gives no step.

@@ -18,52 +18,41 @@ To see a clash, request V9, V12 and V14 (Mill Lane), and then V11, V13 and V15 (
 To see a widening, get Mill Lane approved, shut V9, and press "V12 won't shut" at the next valve. Then press "Widen the job".
 
 ## What's proved
-The numbers are those of the rules in NOTES.md. A job's *footprint* is the streets that its own valves cut off. A *desk* is the supervisor, customer liaison, the fire service or the control room. A job's technician is whoever has it now.
+`stet prove` shows that the server keeps these promises, whatever it's sent. The numbers are those of the rules in NOTES.md. A job's *footprint* is the streets that its own valves cut off, and its *permit* is the valves and the time that were approved. A *desk* is the supervisor, customer liaison, the fire service or the control room. A job's technician is whoever has it now.
 
-**Who loses water**
-- A street counts as dry exactly when no run of open valves joins it to a source, and the desks that have to sign follow from what's in the footprint.
-- Every street that's dry on the record is in the footprint of a fully signed job that has valves shut, though that job's time may have run out. No valve is shut for two jobs (13).
-- The server only gives a job the status "Water back on" if all of its footprint has water, with every valve that's recorded shut. At her last step, it sends her street screen something that's still dry just when that isn't so (24). Which streets and jobs it names is only tested.
-- Each approval is checked for a clash with every other job that's approved or overrunning, whether or not it has begun. Each closure is checked again, against every job that has a valve shut. Nothing that fails is saved (5, 6).
-- A plan that passes never needs a valve while another of those jobs may have it shut. It can only cut off streets in its own footprint, or in that of a job that's at work then, even if some of those jobs start late or finish early (5).
-- That goes for more time and for freed valves too. Once a job's reopening has begun, it holds just the valves that it still has shut. Its whole footprint counts as signed for until its approved end, so another crew may cut those streets off again. After that end, only what its shut valves cut off counts (15).
+**Nobody loses water unless it was signed for (rule 4).**
+- A street counts as dry exactly when no run of open valves joins it to a source. Every street that's dry on the record is in the footprint of a fully signed job that has valves shut, though that job's time may have run out.
+- Nothing is approved, including more time or a widening, if it clashes with a job that's approved or overrunning. So it never needs a valve that such a job may have shut. It can only cut off its own footprint, or that of a job that's at work then, even if some of them start late or finish early. Each closure is checked again, against every job that has a valve shut.
+- Once a job's reopening has begun, it holds just the valves that it still has shut. Its whole footprint counts as signed for until its approved end, so another crew may cut those streets off again. After that end, only what its shut valves cut off counts.
 
-**Signatures**
-- No job is approved until all of its desks have signed, with the control room last. Nobody signs for another desk, or twice for one request (2, 4).
-- A supervisor signs only for their own technician, and nobody signs for their own job. Both go by who has the job at that moment. So someone who has handed a job over may sign it if they're given a desk (2, 4).
-- Nobody asks for a shutoff, changes its valves or time, widens it, or asks for more time, without a supervisor to sign for them.
-- A signature only goes on the valves and the time that the signer's page sent. A change of either drops every signature. It drops the approval too, unless the job is under way (3).
-- The server names as a job's approvers just those who signed its approval, with their times (12). While more time or a widening is in review, it names those who have signed for that instead. Telling whether one is in review is only tested.
+**An approval means that the right people signed for that very work (rules 1 to 3).**
+- The desks that have to sign follow from what's in the footprint, and nothing is approved until they all have, with the control room last. Nobody asks for a shutoff, a change of valves or time, more time or a widening without a supervisor to sign for them.
+- Nobody signs for another desk, twice for one request, or for their own job, and a supervisor signs only for their own technician. That goes by who has the job at that moment, so someone who has handed a job over may sign it if they're given a desk.
+- A signature only goes on the valves and the time that the signer's page sent. A change of either drops every signature. It drops the approval too, unless the job is under way.
+- The server names as a job's approvers just those who signed its permit, with their times. While more time or a widening is in review, it names those who have signed for that instead. Telling whether one is in review is only tested.
 
-**In the street**
-- Only a job's technician records a valve shut, and only an approved valve, in the approved time. The server tells nobody to close a valve otherwise (1).
-- Once reopening has begun, a job closes no more valves (11). No job ends with a valve recorded shut (8).
-- A valve is recorded open only by its job's technician, or with a witness's name for that valve in the history (14). That it's the name that was typed is only tested.
-- The control room always gets the street screen, and so does the technician while she has any role. If a valve is shut, either can begin reopening, record each shut valve open, and then finish. The control room has only to name a witness, and confirm that she has been told to stop. Neither the time, an approval, a fault nor a widening can get in the way (9, 19).
+**A valve is only closed as it was approved (rules 5 and 8).**
+- Only a job's technician records a valve shut or is told by the server to close it, and only a valve on the permit, in the approved time. Neither happens while one of the permit's valves is faulty, or while a widening waits. Once its reopening has begun, a job closes no more valves.
+- A widening keeps the start and the whole footprint, and doesn't end earlier. Until it's dropped, it includes every valve that the job has shut.
 
-**Faulty valves**
-- If one of a job's approved valves is faulty, the job records no more valves shut, and the server doesn't tell its technician to close any (16).
+**No shut valve is forgotten, and its reopening can always be recorded (rules 6, 7 and 9).**
+- No valve is recorded shut for two jobs, and no job ends with one recorded shut. A valve is recorded open only by its job's technician, or with a witness's name in the history. That it's the name that was typed is only tested.
+- The control room always gets the street screen, and so does the technician while she has any role. If a valve is shut, either can begin reopening, record each shut valve open, and then finish. The control room has only to name a witness, and confirm that she has been told to stop.
+- The server only gives a job the status "Water back on" if all of its footprint has water on the record. At her last step, it sends her street screen something that's still dry just when that isn't so. Which streets and jobs it names is only tested.
+
+**A valve that won't shut is kept out of use (rule 10).**
+- While its technician has any role, her report of the valve that she's closing is accepted. It records just that valve open, marks it faulty, and doesn't begin her reopening. Nothing else marks a valve faulty, and only the control room marks it repaired. Who did each, and when, is saved and never edited.
 - A request, a change of valves or time, or a widening is refused if it includes a faulty valve. One that was already waiting can't be signed, even if its end is moved. More time for the approved valves is the one exception.
-- While its technician has any role, her report of the valve that she's closing is accepted. It records just that valve open, marks it faulty, and doesn't begin her reopening.
-- Nothing else marks a valve faulty, and only the control room marks it repaired. Who did each, and when, is saved and never edited (17).
 
-**Widening**
-- A widening keeps the start and the whole footprint, and doesn't end earlier. Until it's dropped, it includes every valve that the job has shut (19).
-- While it waits, the job records no more valves shut, and the server doesn't tell its technician to close any.
-- All that's said above of approvals, clashes and closures goes for a widening too. So no added valve is recorded shut until every desk of the new footprint has signed, and nobody is cut off whom nobody signed for (18).
-
-**Handovers**
-- A job's technician changes only when that technician or the control room hands it over (20).
-- It goes to whoever was chosen, and only if it's with the technician whom the page showed. It keeps its valves, time, note and approval, and no valve is recorded shut or open (21).
-- It only goes to a technician who has a supervisor. Whatever could still be approved loses any other supervisor's signature, and keeps the rest. So nothing more is approved until someone who supervised him at the handover, or has since, has signed (23).
-- It never goes to someone whose signature is on its request or its approval (4).
+**A handover leaves the work as it stands (rules 1, 3 and 11).**
+- Only a job's technician or the control room hands it over. It goes to whoever was chosen, and only if it's with the technician whom the page showed. It keeps its valves, time, note and approval, and no valve is recorded shut or open.
+- It only goes to someone who has a supervisor, and whose signature isn't on its request or its permit. Whatever could still be approved loses any other supervisor's signature, and keeps the rest. So nothing more is approved until someone who supervised him at the handover, or has since, has signed.
 - Someone who used to have a job still gets its street screen while they have a role. The server gives them no step, unless it's theirs again or they're in the control room. No other colleague gets that screen.
 
-**The record**
-- No change touches two jobs, and an ended job never changes (7, 10).
-- Each change adds one line to a history that's never edited. That line says who made the change, when, and just what changed, down to the valve, the desk, the finding or the two technicians (10).
-- The list that the schedule is drawn from has every job that hasn't ended.
+**The record says who did what (rules 12 and 13).**
+- No change touches two jobs, and an ended job never changes. Each change adds one line to a history that's never edited, which says who made it, when, and just what changed.
 - Nobody does anything to a job that NOTES.md doesn't allow their role. Only an admin names a supervisor or renames someone else.
+- The list that the schedule is drawn from has every job that hasn't ended.
 
 ### Where the proofs stop
 - They're about the record and the server's replies, and not about the valves in the ground or what the page draws. With no signal, a street screen that stays in view shows an old reply, which may say to close a valve when the server no longer would.
@@ -72,18 +61,19 @@ The numbers are those of the rules in NOTES.md. A job's *footprint* is the stree
 - They cover the changes that this build makes. Jobs that another build saved are checked at a start, and the server won't start if they break src/invariants.stet. Their history isn't checked.
 
 ## What's only tested
-- That fair requests, signatures, closures, more time, widenings, repairs and handovers get through, and that a fault doesn't stop more time. The clash check is compared with a model that tries every combination of jobs, and so is the server, on generated days of two technicians' work, with faults, widenings and handovers among them. That model has no opinion once an overrun has put other jobs at odds.
-- That a request that clashes is refused as soon as it's made, and that one that was sent back can't be signed until it's sent again.
-- Whom a job cuts off only together with other jobs, and the street screen's count of who is without water.
-- That the suggested valves are the best ones. They're compared with a search of every choice of valves, and the server checks them like any others.
-- That a job is only offered and handed to a technician who has accepted their invitation and isn't disabled.
-- That outsiders learn nothing about jobs, that only admins see email addresses, and who may manage accounts.
-- The limits on a request's time, each job's status, the town's own data, the mail, and all that the page shows, including the history, the withdrawals on Today, the marks on faulty valves and what a widening adds.
-- The warning that someone else has recorded her valve open, before or after a handover, its 24 hours on Today, and that whoever records the valve open is first shown who'd be warned.
-- That a street screen she comes back to gives no step until the server has answered (22). That's tried on generated trips through links, Back, Forward and two tabs.
-- That someone's mails about a job keep their order through outages, a slow relay, restarts and an upgrade, and that a full or unknown mailbox holds up nobody else.
-- Races, lost replies, stale screens and crashes, and that a phone with no signal stops asking for a closure on time.
-- That the time to list the jobs grows no faster than their number, up to 3,000 waiting requests.
+`stet test` tries all of these on examples or on generated cases, and none of them is proved.
+- Fair requests, signatures, closures, more time, widenings, repairs and handovers get through, and a fault doesn't stop more time. The clash check is compared with a model that tries every combination of jobs. So is the server, on generated days of two technicians' work, with faults, widenings and handovers among them. That model has no opinion once an overrun has put other jobs at odds.
+- A request that clashes is refused as soon as it's made, and one that was sent back can't be signed until it's sent again.
+- The page names whom a job cuts off only together with other jobs, and the street screen counts who is without water.
+- The suggested valves are the best ones. They're compared with a search of every choice of valves, and the server checks them like any others.
+- A job is only offered and handed to a technician who has accepted their invitation and isn't disabled.
+- Outsiders learn nothing about jobs, and only admins see email addresses or manage other people's accounts.
+- The limits on a request's time, each job's status, the town's own data, the mail and all that the page shows are as they should be. That includes the history, the withdrawals on Today, the marks on faulty valves and what a widening adds.
+- She's warned if someone else records her valve open, before or after a handover, and Today repeats that for 24 hours. Whoever records the valve open is first shown who'd be warned.
+- A street screen that she comes back to gives no step until the server has answered (rule 5). That's tried on generated trips through links, Back, Forward and two tabs. A phone with no signal stops asking for a closure on time.
+- Someone's mails about a job keep their order through outages, a slow relay, restarts and an upgrade. A full or unknown mailbox holds up nobody else.
+- The record survives races, lost replies, stale screens and crashes.
+- The time to list the jobs grows no faster than their number, up to 3,000 waiting requests.
 
 Keeping a phone's screen awake isn't tested, and nothing has been tried on a real phone.
 
