@@ -1,9 +1,5 @@
 # Notes
 
-## Open questions
-- Should a job's screens speak of streets that another job has dry by itself? Today a job for V16, inside the south bank's shutoff, still says "Water still reaches every street by another way", since its valve adds nobody. And a job inside another's footprint says "Water on by 11:00", its own end, though the other may last until 15:00.
-- Should an ended job remember whom it cut off together with another? Today that isn't saved, so once it's finished, a job that only cut off School Lane that way is logged as "V7 and V9, nobody cut off".
-
 ## Rules that always hold
 1. A job, more time or a widening is approved only when its technician's own supervisor has signed, and customer liaison if it cuts off a school or a care home, and the fire service if it cuts off a hydrant, and the control room after all of them. After a handover, nothing more is approved until the new technician's own supervisor has signed for it.
 2. A signature covers only the valves and the time that its signer saw. Changing either sends the request back to everyone.
@@ -31,74 +27,62 @@
 | Admin | Give roles, name each technician's supervisor, and invite or disable people. An admin signs nothing |
 
 ## Other rules
+These add to SPEC.md and README.md. Where one of README.md's known limits differs from them, the rule here is what's intended.
+
 **Requests**
 - Times are the town's (Europe/London), and say BST or GMT in the hour that comes twice. A shutoff lasts up to 24 hours, and starts from 30 minutes ago to 90 days ahead. One job may start as another ends.
 - The valves and the time that she has chosen are kept in the planner's address, so Back and a reload bring them back.
 - Valves are closed in the order that they were tapped, and changing that order counts as a change. Changing only the note keeps the signatures.
-- A valve has one crew at a time, since the first crew to finish would reopen it and put water into the other's main.
 - "Signed for" means a job's own footprint. If two jobs only cut someone off together, nobody can sign for that, so one of them has to move, or they have to be asked for as a single job.
-- The planner and a job's page also name whoever its valves cut off only together with those that other jobs hold at that time, and which jobs. That leaves out a street that the other jobs cut off anyway, and doesn't change who signs or what's refused. The lists go by a job's footprint, or by those streets if it has none, as in "School Lane, together with job 1". That follows the other jobs as they change, and a job that has ended or lapsed goes by its footprint alone.
-- Only a technician's own supervisor signs for her. To cover for one who's away, the admin names another.
-- A technician with no supervisor can't request, change a job's valves or time, widen it, or ask for more time. If her supervisor is replaced, what they've signed stands.
+- The planner and a job's page also name whoever its valves cut off only together with those that other jobs hold at that time, and which jobs. That leaves out a street that the other jobs cut off anyway. The lists go by a job's footprint, or by those streets if it has none, as in "School Lane, together with job 1". That follows the other jobs as they change, until the job ends or lapses.
+- To cover for a supervisor who's away, the admin names another. A signature stands if its signer is replaced or disabled. So does a disabled technician's request, which can be approved and hold valves until the control room withdraws it.
 - The desks before the control room sign in any order. Until it's approved, any of them, or the control room, can send a request back with a reason, which drops its signatures.
-- A new request or a change that clashes isn't saved. A request that's only waiting reserves nothing, so if a clashing one is approved first, it shows as refused for as long as that one is in the way.
-- Waiting requests have no limit.
-- A disabled person's signatures and requests stand. Their requests can still be approved and hold valves, until the control room withdraws them.
+- A request or a widening that's only waiting reserves nothing. If a clashing one is approved first, or one of its valves is reported faulty, it shows as refused, and why, for as long as that's in the way.
 - A request whose time passes before the work begins has lapsed. It stays on its technician's list until she changes or withdraws it.
 
 **In the street**
-- A valve counts as shut from "I'm at V9", before it's turned. Every step needs a connection. Without one, the screen keeps counting down, and stops asking for a closure at the approved end.
-- A street screen that she comes back to, by Back or Forward or from another tab or a locked phone, gives no step until the server has answered, and says why. It keeps its countdown and any warning. After another tab or a locked phone, she's then where she left off.
+- A valve counts as shut from "I'm at V9", before it's turned. From then on, the job can't be changed or withdrawn. It's reopened, and finished with what was found.
+- Every step needs a connection. A street screen keeps its countdown and any warning without one, and while it's waiting for the server after Back, Forward, another tab or a locked phone. After the last two, she's then where she left off.
 - "7 properties without water" counts the job's footprint, and any other dry street that opening its valves would supply. A suggested widening counts those streets too.
-- Valves are offered for reopening in reverse, but any order is accepted.
-- Her own reopenings take one press, and so does confirming a call-off. Anyone else who records a valve open has to confirm that she has been told to stop, and name whoever saw it open, in 1 to 100 characters and not only spaces. That's asked afresh for each valve, and the history keeps the name.
-- If someone else records open a valve that she had gone to but not confirmed shut, her street screen for that job says "V9 is recorded open. If you shut it, ring the control room now." That stands above any step that she has left, and stays after the job has ended. Her Today screen says it too, for 24 hours from when the valve was recorded open. Nobody else's screen says it, except after a handover.
+- Valves are offered for reopening in reverse, but any order is accepted. Once reopening has begun, the diagram marks just those that are still shut, and shades the whole footprint.
+- Whoever is about to record a valve open is shown everyone else who may be turning it. The technician reads "Tess was sent to close V12, and may not know to stop.", and needs only one press. Anyone else has to confirm that they and the technician have been told to stop, again if the names change, and name whoever saw it open, in 1 to 100 characters and not only spaces. That's asked afresh for each valve.
+- If someone else records open a valve that she was told to close and hasn't confirmed, her street screen for that job says "V9 is recorded open. If you shut it, ring the control room now." That stands above any step that she has left, and stays after the job has ended. Today's 24 hours count from when the valve was recorded open. Nobody else's screen says it.
 - A technician who's given another role can still reopen, finish, withdraw or hand over her jobs, and report the valve that she's at, but can't close a valve. If she's left with no role, only the control room can wind them up.
 - If a job's valves are all open again and other jobs still have some of its footprint dry, it shows as "Valves open", and her screen says "Your valves are open". Its page and street screen name each such street, and the jobs whose shut valves are keeping it dry. She can still finish, and it then shows only as "Finished".
-- Once a valve has been touched, the job can't be changed or withdrawn. It can be widened, and it's reopened, and finished with what was found.
-- Once a job's reopening has begun, only the valves that it still has shut count, both for its own request for more time and against other crews. The diagram marks just those, and shades its whole footprint.
-- While it has any valve shut, its whole footprint stays signed for until its approved end, including an end that more time gives it. So another crew may take its freed valves and cut those streets off again. If it then overruns, valves that the other crew has shut stay shut, but no more are closed that would clash.
 
 **Faulty valves**
-- Between "I'm at V12" and confirming it shut, even after the approved end, she can press "V12 won't shut". She's told to wind it fully open, and can back out. Nothing is saved until she confirms, and V12 is then recorded open and faulty. She can't report it after a call-off.
-- A report doesn't begin her reopening. If it leaves her with nothing shut, the job has still begun: she can widen it, ask for more time or finish it, and the control room can call it off. If its time is over and the valve has been repaired, it shows as "Water back on", or "Valves open" while a street of its footprint is dry.
-- A request, a change of valves or time, or a widening that includes a faulty valve is refused, naming it. One that's already waiting shows as refused, and can't be signed.
-- An approved job that includes one shows as held up from the report on, unless it's overrunning or reopening. It keeps its approval, and other crews still have to keep clear of it.
-- A fault never stops more time. After the repair, jobs go on with the signatures that they had.
+- Between "I'm at V12" and confirming it shut, even after the approved end, she can press "V12 won't shut". She's told to wind it fully open, and can back out. Nothing is saved until she confirms. She can't report it after a call-off.
+- If a report leaves her with nothing shut, the job has still begun: she can widen it, ask for more time or finish it, and the control room can call it off. If its time is over and the valve has been repaired, it shows as "Water back on", or "Valves open" while a street of its footprint is dry.
+- An approved job that includes a faulty valve shows as held up from the report on, unless it's overrunning or reopening. It keeps its approval, and other crews still have to keep clear of it. After the repair, jobs go on with the signatures that they had.
 - Every diagram marks a faulty valve, and not by colour alone. Everyone's Today screen lists it, and Faults has every report and repair.
+
+**Overruns and more time**
+- A job that has a valve shut at its approved end is overrunning. Approved work that would clash with it is held up, and keeps its approval. A crew that has taken its freed valves keeps shut those that it has shut.
+- An overrun blocks clashing work on later days too, until it reopens or is given a new end. If it's at odds with an approved job, it also blocks work that touches the streets at risk, even work that would make no difference.
+- More time needs the same desks however few valves are still shut, though only those valves count in its clash check once reopening has begun. The old approval stands meanwhile, for the old time only.
 
 **Widening**
 - Its technician can ask from a job's first valve until its reopening begins, with or without a fault, but not while a closure is unconfirmed.
-- The new valves must include all that she has shut, and cut off at least the approved footprint. The start stays. The end is the approved one or later, is still to come, and keeps to the 24 hours. Asking for the very valves that are approved, in the same order, is refused, since that's only more time.
-- While the permit includes a faulty valve, the page suggests the valves that do this with the fewest properties dry, and then with the fewest valves, ignoring other crews. Her shut ones come first, and the rest in number order. If no valves would do, it says so. A job that cuts nobody off and has nothing shut gets no suggestion.
-- It's refused if it clashes, reserves nothing while it waits, and needs every desk of the new footprint afresh. Reviewers see which valves and streets are new.
-- It replaces any waiting request for more time. While it waits, even if it shows as refused, the old approval stands, but she closes nothing.
+- Its end has to be still to come, and keep to the 24 hours. Asking for the very valves that are approved, in the same order, is refused, since that's only more time.
+- While the permit includes a faulty valve, the page suggests the widening with the fewest properties dry, and then with the fewest valves, ignoring other crews. Her shut ones come first, and the rest in number order. If no valves would do, it says so. A job that cuts nobody off and has nothing shut gets no suggestion.
+- It replaces any waiting request for more time, and reviewers see which valves and streets are new. While it waits, even if it shows as refused, the old approval stands, but she closes nothing.
 - Widening again replaces it, and asking for more time moves its end. Both drop its signatures, unless they ask for just what's already waiting.
 - If it's sent back, lapses, or she takes it back, the old approval goes on, and more time is then for the old valves. Beginning to reopen, or finishing, drops it.
 - Once approved, it replaces the old approval, and frees the valves that it dropped.
 
 **Handovers**
-- "Hand over" is on the job's page until the job ends. It offers every other technician, apart from those who are disabled or have yet to accept their invitation. It takes effect at once, and is refused if the job has changed hands since the screen showed it.
-- The job keeps its number, valves, time, note, approval and shut valves, and any widening or more time that's waiting. It can be handed on, or back.
-- A request, a widening or more time that's in review loses its supervisor's signature, unless that person supervises the new technician too. His supervisor is mailed, and the other signatures stay. Handing it back doesn't restore the signature. A job that an earlier release handed over keeps the signatures that it was saved with.
+- "Hand over" is on the job's page until the job ends, and takes effect at once. It's refused if the job has changed hands since the screen showed it. A job can be handed on, or back, and any widening or more time that's waiting goes with it.
+- Handing a job back doesn't restore a supervisor's signature that it lost.
 - If his supervisor has already signed the request for another desk, they can't sign it twice (rule 3). It waits until it's sent back, or he has another supervisor.
-- It's refused if he has no supervisor, and says so, even if nothing is in review.
-- It can't go to someone who has signed its request or its permit.
-- Anyone who used to have the job sees it as a colleague does. Their street screen says "Job 1 has been handed to Theo.", naming whoever has it now, and gives no step.
-- If it's handed over between "I'm at V12" and confirming that, the new technician is told to close V12. From then on each of the two is warned if anyone else records V12 open, unless they've confirmed it themselves.
-- Whoever is about to record a valve open is shown everyone who'd then be warned. The control room confirms that they and the technician have been told to stop, as in "Tess and Theo have been told to stop", and ticks that again if the names change. The technician's own reopening, or his report that the valve won't shut, says "Tess was sent to close V12, and may not know to stop.", and takes no extra press.
-- The history says who handed it over, from whom, to whom, and when. Earlier lines and fault reports keep their names.
-
-**Overruns**
-- A job that has a valve shut at its approved end is overrunning, and can close no more. Approved work that would clash is held up, and keeps its approval.
-- An overrun blocks clashing work on later days too, until it reopens or is given a new end. If it's at odds with an approved job, it also blocks work that touches the streets at risk, even work that would make no difference.
-- More time needs every signature again, from the same desks however few valves are still shut, and is refused if it clashes. The old approval stands meanwhile, for the old time only.
+- Anyone who used to have the job sees it as a colleague does. Their street screen says "Job 1 has been handed to Theo.", naming whoever has it now.
+- If it's handed over between "I'm at V12" and confirming that, the new technician is told to close V12. Both then count as having been sent to it.
 
 **Mail and lists**
-- Reviewers are mailed when it's their turn, or when they come to a desk that has something waiting, and a technician when her request is approved or sent back. An overrun is mailed once to her, to the desks that its permit needs, and to whoever signed for it and still has a role. A refusal and its lifting show only on the page.
-- One person's mails about one job, handovers included, leave in the order that things happened, even after an outage or a restart. A mail that the relay refuses, or that has been failing for three days, is logged and dropped, and the next goes on. A bad mailbox holds up nobody else. A fault's mail is about a valve, and isn't kept in order with these.
-- "V12 has been reported faulty." is mailed once to the control room, and once to each other technician who has a job that it holds up, or a waiting request or widening that it refuses. A repair shows only on the page.
-- "Job 1 has been handed to Theo." is mailed once to each of the two, unless they made the handover, are disabled or have no role. Later news goes to the new technician. He isn't mailed an approval, a sending back or an overrun from before he had the job.
-- A withdrawal is mailed once, as "Job 1 has been withdrawn.", to the technician and to everyone whose signature stood on it, if they still have a role and aren't disabled. Whoever withdrew it isn't mailed.
-- If someone else withdrew it, it stays on her Today screen until its planned end, with who withdrew it and any reason. It comes first under "Waiting for you", and counts in the page's title.
+- Reviewers are mailed when it's their turn, or when they come to a desk that has something waiting, and a technician when her request is approved or sent back. A refusal, its lifting and a repair show only on the page. Nobody is mailed news who is disabled or has no role.
+- An overrun is mailed once to its technician, to the desks that its permit needs, and to whoever signed for it.
+- "V12 has been reported faulty." is mailed once to the control room, and once to each other technician who has a job that it holds up, or a waiting request or widening that it refuses.
+- "Job 1 has been handed to Theo." is mailed once to each of the two, unless they made the handover. Later news goes to the new technician. He isn't mailed an approval, a sending back or an overrun from before he had the job.
+- "Job 1 has been withdrawn." is mailed once to its technician and to everyone whose signature stood on it, apart from whoever withdrew it.
+- A mail about a job that the relay refuses, or that has been failing for three days, is logged and dropped, and that person's next goes on. A fault's mail is about a valve, and isn't kept in order with those.
+- If someone else withdrew her job, it stays on her Today screen until its planned end, with who withdrew it and any reason. It comes first under "Waiting for you", and counts in the page's title.
 - The schedule and the log have every job that hasn't ended, and the latest 500. Older ones are still at /jobs/NUMBER.

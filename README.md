@@ -2,8 +2,6 @@
 
 A leak technician asks for a water shutoff from the street. She taps valves on a diagram of Wendlebrook, an invented town, and whoever would go dry decides who has to sign. Reviewers see other crews' plans beside hers. Once it's approved, her phone leads her through one valve at a time, and back again. If a valve won't shut, she reports it, and the page suggests how to widen the job around it. At the end of her shift, she can hand the job to another technician. NOTES.md has the rules, and who may do what.
 
-**A phone with no signal can't be called off.** Unless she leaves the screen, it goes on saying "Close V9" until the approved time ends. So when the control room records a valve open, that rests on its word that the technician, and anyone else who was sent to that valve, has been told to stop, and that the person it names saw the valve open. Her phone can only warn her once its signal is back. The same goes for a handover, which such a phone doesn't hear of either.
-
 ## Starting it
 It's written in Stet, and its tests and `stet run --watch` need Node 22.15 or later.
 
@@ -16,6 +14,23 @@ Sign in as the admin, and open People. Invite a technician, a supervisor, custom
 To see a clash, request V9, V12 and V14 (Mill Lane), and then V11, V13 and V15 (Tannery Row) for the same time. Each is one street, but together they cut off the whole south bank.
 
 To see a widening, get Mill Lane approved, shut V9, and press "V12 won't shut" at the next valve. Then press "Widen the job".
+
+## Known limits
+**A phone with no signal can't be called off,** and doesn't hear of a handover. Unless she leaves the screen, it goes on saying "Close V9" until the approved time ends, and it can only warn her once its signal is back. So when the control room records a valve open, that rests on its word that everyone who was sent to the valve has been told to stop, and that the person it names saw it open.
+
+These bugs are still open:
+- If another crew's overrun stops a job part way, its page says "Closing valves", and not "Held up". Its street screen does say to wait, and for which job.
+- An overrun can be mailed twice to someone who is disabled and then enabled again while it lasts.
+- A handover that's delayed on its way is still accepted if the job has meanwhile gone to someone else and come back.
+- Once a job overruns, its request for more time no longer shows on other jobs' pages. So a reviewer can approve work that shuts that request out, with no warning.
+- A Change screen that was left open goes on showing the old valves and time after they've been changed on another device. It refuses once, but a second press undoes that change, and drops its approval.
+- The street screen's row of valves calls one "open" when it's another job that has it shut.
+- Near the 24-hour limit, a waiting request for more time vanishes from the street screen, along with "Ask for more time".
+- The job log's search doesn't go by the start that a row shows. "Tue" and "09:00" find nothing, and "2 Mar" can find other days.
+
+These two are meant to be so:
+- A job's screens speak of its own valves. Inside another crew's shutoff, it can still say "Water still reaches every street by another way", or "Water on by 11:00" though the other lasts until 15:00.
+- A job that has ended doesn't remember whom it cut off only together with another. The log may then say "V7 and V9, nobody cut off".
 
 ## What's proved
 `stet prove` shows that the server keeps these promises, whatever it's sent. The numbers are those of the rules in NOTES.md. A job's *footprint* is the streets that its own valves cut off, and its *permit* is the valves and the time that were approved. A *desk* is the supervisor, customer liaison, the fire service or the control room. A job's technician is whoever has it now.
@@ -58,7 +73,7 @@ To see a widening, get Mill Lane approved, shut V9, and press "V12 won't shut" a
 - They're about the record and the server's replies, and not about the valves in the ground or what the page draws. With no signal, a street screen that stays in view shows an old reply, which may say to close a valve when the server no longer would.
 - They trust Stet's store and sign-in, the server's clock, and the town's data. They say nothing of a call that panics, or whose save fails.
 - A plan is checked against the jobs as they stand when it's approved. A later overrun can still get in its way, which is why each closure is checked again. Nothing makes the water come back on time.
-- They cover the changes that this build makes. Jobs that another build saved are checked at a start, and the server won't start if they break src/invariants.stet. Their history isn't checked.
+- They cover the changes that this build makes. Jobs that another build saved are checked at a start, and the server won't start if they break src/invariants.stet. Their history isn't checked, and a job that an earlier release handed over may still have the old supervisor's signature.
 
 ## What's only tested
 `stet test` tries all of these on examples or on generated cases, and none of them is proved.
