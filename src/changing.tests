@@ -1,13 +1,12 @@
 import test_tabs { css }
 import server/scenarios { becomes_true, wait }
-import ./account { signed_in }
 import ./crew {
-  Crew, ask, close, hour, mill_lane, plan_for, refusal, seen_by, signing, status, tannery_row,
+  ask, close, Crew, disable, hour, mill_lane, plan_for, refusal, seen_by, signing, status,
+  tannery_row,
 }
 import ./jobs
 import ./main { play }
 import ./overruns
-import ./people { id_of }
 import ./requests
 import ./reviews
 
@@ -113,9 +112,9 @@ test "an approved job doesn't clash with itself while it's being changed" with t
 
 test "with no supervisor, she can't ask again or for more time, and keeps her approval" {
   play(() => {
-    (crew, admin) = (Crew(), signed_in("admin"))
+    crew = Crew()
     (tess, job) = (crew.tess, crew.approved(crew.tess, mill_lane))
-    admin.send(Server.people.set_disabled(id_of(admin, "sam"), true))
+    disable("sam")
     needs_one = "You have no supervisor to sign for you. Ask your admin to name one."
     expect refusal(tess, Server.requests.change(seen_by(tess, job), plan_for([:v19]), ""))
       == needs_one

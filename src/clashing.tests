@@ -1,7 +1,6 @@
-import tasks
 import server/scenarios { wait }
 import ./crew {
-  Crew, ask, close, mill_lane, plan_for, refusal, reopen, signing, status, tannery_row,
+  ask, close, Crew, mill_lane, plan_for, race, refusal, reopen, signing, status, tannery_row,
 }
 import ./jobs
 import ./main { play }
@@ -27,8 +26,7 @@ test "of two clashing requests that are approved at once, just one gets through"
     crew = Crew()
     numbers = [ask(crew.tess, mill_lane), ask(crew.theo, tannery_row)]
     for job in numbers { crew.sam.send(signing(crew.sam, job)) }
-    approvals = numbers.map(job => signing(crew.cora, job))
-    _ = simulate(only: [], () => tasks.map_index(2, i => crew.cora.post_call(approvals[i])))
+    _ = race(numbers.map(job => (copy crew.cora, signing(crew.cora, job))))
     statuses = numbers.map(job => status(crew.cora, job))
     expect statuses.has(:approved) and statuses.has(:refused)
   })

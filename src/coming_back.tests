@@ -2,11 +2,9 @@
 // more since.
 import test_tabs { BrowserTab, css }
 import server/scenarios { becomes_true, wait }
-import ./crew { Crew, seen_open }
+import ./crew { Crew, handing, read_and_press, seen_open, with_v9_shut }
 import ./faults
-import ./handovers { handing, with_v9_shut }
 import ./main { play }
-import ./street_page { read_and_press }
 import ./valves
 
 with scenarios

@@ -1,9 +1,8 @@
 import tasks
 import server/scenarios { checkpoint, kill, set_peer, start, wait }
 import ./account { signed_in }
-import ./crew { ask, Crew, mill_lane, seen_by }
+import ./crew { ask, Crew, mail_to, mill_lane, seen_by }
 import ./main { scene_settings }
-import ./notice_mail { mail_to }
 import ./people { id_of }
 import ./requests
 import ./state { store_options }

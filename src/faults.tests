@@ -2,35 +2,24 @@ import test_tabs { css }
 import server/scenarios { becomes_true, checkpoint, kill, start, wait }
 import ./account { signed_in }
 import ./crew {
-  after_the_report, ask, plan_for, seen_by, signing, close, Crew, hour, mill_lane, refusal, reopen,
-  report_faulty, shut_for, status,
+  after_the_report, ask, at_v12, close, Crew, give_role, hour, mail_to, mill_lane, plan_for,
+  read_and_press, refusal, reopen, report_faulty, seen_by, shut_for, signing, status,
 }
 import ./main { play }
-import ./notice_mail { mail_to }
 import ./overruns
-import ./people { id_of }
 import ./requests
 import ./reviews
-import ./street_page { read_and_press }
 import ./valves
 
 with scenarios
 
 const v12_holds_it_up = "V12 is faulty, so this job can't close any valve."
 
-// Tess has shut V9, and has pressed "I'm at V12".
-fn at_v12() -> Crew {
-  crew = Crew()
-  close(crew.tess, crew.approved(crew.tess, mill_lane), [:v9])
-  crew.tess.send(Server.valves.begin_closing(1, :v12))
-  crew
-}
-
 test "a valve that won't shut is recorded open and faulty once she has wound it back"
     with test_tabs {
   set_time_limit(2m)
   play(() => {
-    crew = at_v12()
+    crew = at_v12(minute: 0)
     tess = crew.tess.open_tab("/jobs/1/valves")
     read_and_press(tess, "Close V12", "V12 won't shut")
     read_and_press(tess, "Open V12", "Go back")
@@ -61,7 +50,7 @@ test "a valve that won't shut is recorded open and faulty once she has wound it 
 
 test "only its technician reports a valve, and only the one that she's closing" {
   play(() => {
-    crew = at_v12()
+    crew = at_v12(minute: 0)
     for valve in [Valve.v9, :v14] {
       expect refusal(crew.tess, Server.faults.report(1, valve)) == out_of_step
     }
@@ -79,12 +68,8 @@ test "only its technician reports a valve, and only the one that she's closing" 
 test "she can report it after the approved end, or in another role, and then reopen and finish"
     with test_tabs {
   play(() => {
-    (crew, admin) = (at_v12(), signed_in("admin"))
-    if each(true, false) {
-      wait(3h)
-    } else {
-      admin.send(Server.people.assign(id_of(admin, "tess"), :supervisor, none))
-    }
+    crew = at_v12(minute: 0)
+    if each(true, false) { wait(3h) } else { give_role("tess", :supervisor) }
 
     expect not crew.cora.open_tab("/jobs/1/valves").is_visible("V12 won't shut")
     tess = crew.tess.open_tab("/jobs/1/valves")
@@ -127,7 +112,7 @@ test "with nothing shut she never overruns, and can get more time to wait for th
 
 test "a fault holds up another crew's approved job, until the control room repairs it" {
   play(() => {
-    crew = at_v12()
+    crew = at_v12(minute: 0)
     next = crew.approved(crew.theo, [:v10, :v12, :v13], 14, 16)
     crew.tess.send(Server.faults.report(1, :v12))
     reopen(crew.tess, 1, [:v9])
@@ -163,7 +148,7 @@ const v12_refusal = "Refused. V12 is faulty, and can't be closed."
 
 test "a request that includes a faulty valve is refused, and keeps its signatures" with test_tabs {
   play(() => {
-    crew = at_v12()
+    crew = at_v12(minute: 0)
     (waiting, signed) = (ask(crew.theo, [:v12], 33, 35), ask(crew.theo, [:v3, :v12], 36, 37))
     crew.sam.send(signing(crew.sam, signed))
     elsewhere = ask(crew.theo, [:v19])
@@ -204,7 +189,7 @@ const v12_mail = "V12 has been reported faulty."
 
 test "a fault is mailed once to the control room, and once to a technician whose jobs it stops" {
   play(() => {
-    crew = at_v12()
+    crew = at_v12(minute: 0)
     _ = crew.approved(crew.theo, [:v10, :v12, :v13], 14, 16)
     _ = ask(crew.theo, [:v12], 33, 35)
     _ = ask(crew.tess, [:v12], 36, 37)
@@ -225,7 +210,7 @@ type Standing = waiting | approved | sent_back | withdrawn | lapsed | elsewhere
 
 test "a technician is mailed a fault only if her job could otherwise have gone ahead" {
   play(() => {
-    (crew, standing) = (at_v12(), Standing.all[each(0..6)])
+    (crew, standing) = (at_v12(minute: 0), Standing.all[each(0..6)])
     job = ask(crew.theo, if standing is :elsewhere { [:v19] } else { [:v12] }, 11, 12)
     match standing {
       :waiting => {}
@@ -244,7 +229,7 @@ test "a technician is mailed a fault only if her job could otherwise have gone a
 test "a report is recorded once, and mailed, even if the server crashes or its disk fails" {
   set_time_limit(5m)
   play(() => {
-    (crew, reporting) = (at_v12(), Server.faults.report(1, :v12))
+    (crew, reporting) = (at_v12(minute: 0), Server.faults.report(1, :v12))
     same_call = crew.tess.with_header("idempotency-key", "k1")
     since = checkpoint()
     _ = simulate(() => same_call.post_call(reporting))

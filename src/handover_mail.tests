@@ -2,12 +2,11 @@ import test_tabs
 import server/scenarios { anonymous, checkpoint, kill, start, wait }
 import ./account { mailed_code, signed_in }
 import ./crew {
-  ask, close, Crew, hour, mill_lane, report_faulty, school_lane, seen_by, shut_for, signing, status,
+  ask, close, Crew, disable, give_role, handing, hour, mail_to, mill_lane, report_faulty,
+  school_lane, seen_by, shut_for, signing, status, with_v9_shut,
 }
-import ./handovers { disable, give_role, handing, with_v9_shut }
 import ./jobs
 import ./main { play }
-import ./notice_mail { mail_to }
 import ./overruns
 import ./people { id_of, invited }
 import ./requests

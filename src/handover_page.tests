@@ -2,13 +2,14 @@ import test_tabs { css }
 import server/scenarios { becomes_true, TestClient, wait }
 import ../share/town { Valve }
 import ./account { signed_in }
-import ./crew { ask, close, Crew, mill_lane, refusal, reopen, seen_by, seen_open, tom_and_sue }
+import ./crew {
+  ask, at_v12, close, Crew, disable, give_role, handing, mill_lane, read_and_press, refusal, reopen,
+  seen_by, seen_open, tom_and_sue, with_v9_shut,
+}
 import ./faults
-import ./handovers { disable, give_role, handing, with_v9_shut }
 import ./main { play }
 import ./people { invited }
 import ./requests
-import ./street_page { read_and_press }
 import ./valves
 
 with scenarios
@@ -151,12 +152,6 @@ test "if she has moved to the control room, she gets its screen" with test_tabs 
 
 const v12_warning = "V12 is recorded open. If you shut it, ring the control room now."
 
-fn at_v12() -> Crew {
-  crew = with_v9_shut()
-  crew.tess.send(Server.valves.begin_closing(1, :v12))
-  crew
-}
-
 // What their street screen warns of, which Today has to repeat.
 fn warnings_of(person: TestClient) -> List<Valve> {
   in_doubt = person.send(Server.valves.fieldwork(1)).in_doubt
@@ -166,7 +161,7 @@ fn warnings_of(person: TestClient) -> List<Valve> {
 
 test "if he records open the valve that she's closing with no signal, she's warned" with test_tabs {
   play(() => {
-    crew = at_v12()
+    crew = at_v12(minute: 30)
     tess = crew.tess.open_tab("/jobs/1/valves")
     tess.set_network(:offline)
     crew.cora.send(handing(crew, 1, "theo"))
@@ -191,7 +186,7 @@ test "if he records open the valve that she's closing with no signal, she's warn
 
 test "he's warned too of a closure that he took over, but only if he was told to make it" {
   play(() => {
-    (crew, progress) = (at_v12(), each(0..4))
+    (crew, progress) = (at_v12(minute: 30), each(0..4))
     if progress == 1 { crew.tess.send(Server.valves.confirm_closed(1, :v12)) }
     if progress == 2 { crew.cora.send(Server.valves.begin_reopening(1)) }
     crew.cora.send(handing(crew, 1, "theo"))
@@ -205,7 +200,7 @@ test "he's warned too of a closure that he took over, but only if he was told to
 
 test "a second valve in doubt doesn't hide the first" with test_tabs {
   play(() => {
-    crew = at_v12()
+    crew = at_v12(minute: 30)
     crew.cora.send(handing(crew, 1, "theo"))
     crew.theo.send(Server.faults.report(1, :v12))
     crew.cora.send(Server.faults.mark_repaired(1))

@@ -1,14 +1,12 @@
 // A request that changes hands needs the signature of its new technician's supervisor.
-import tasks
 import test_tabs { css }
 import server/scenarios { becomes_true, checkpoint, wait }
 import ./crew {
-  after_the_report, around_v12, ask, Crew, hour, refusal, school_lane, signing, status, tom_and_sue,
+  after_the_report, around_v12, ask, Crew, give_role, handing, harmless_refusal, hour, mail_to,
+  race, refusal, school_lane, signers, signing, status, tom_and_sue, with_v9_shut,
 }
-import ./handovers { give_role, handing, harmless_refusal, with_v9_shut }
 import ./jobs
 import ./main { play }
-import ./notice_mail { mail_to }
 import ./overruns
 import ./widenings
 
@@ -29,10 +27,6 @@ fn waiting_for_cora() -> Crew {
   crew
 }
 
-fn signers(crew: Crew) -> List<Text> {
-  crew.cora.send(Server.jobs.detail(1)).approvals.map(it => it.signed?.name else "")
-}
-
 test "a handover drops her supervisor's signature, and his own is mailed and signs" {
   play(() => {
     (crew, (_, sue)) = (waiting_for_cora(), tom_and_sue())
@@ -47,7 +41,8 @@ test "a handover drops her supervisor's signature, and his own is mailed and sig
     sue.send(signing(sue, 1))
     expect mail_to("cora", since) == [your_turn]
     crew.cora.send(signing(crew.cora, 1))
-    expect status(crew.cora, 1) is :approved and signers(crew) == ["Sue", "Lia", "Finn", "Cora"]
+    expect status(crew.cora, 1) is :approved
+      and signers(crew.cora) == ["Sue", "Lia", "Finn", "Cora"]
     for name in ["sam", "lia", "finn"] { expect mail_to(name, since).is_empty() }
   })
 }
@@ -67,10 +62,10 @@ test "handing it straight back doesn't bring the signature back" {
     (crew, (tom, _), since) = (waiting_for_cora(), tom_and_sue(), checkpoint())
     crew.tess.send(handing(crew, 1, "tom"))
     tom.send(handing(crew, 1, "tess"))
-    expect signers(crew) == ["", "Lia", "Finn", ""] and mail_to("sam", since) == [your_turn]
+    expect signers(crew.cora) == ["", "Lia", "Finn", ""] and mail_to("sam", since) == [your_turn]
     expect refusal(crew.cora, signing(crew.cora, 1)) == control_is_last
     crew.approve(1)
-    expect signers(crew) == ["Sam", "Lia", "Finn", "Cora"]
+    expect signers(crew.cora) == ["Sam", "Lia", "Finn", "Cora"]
   })
 }
 
@@ -98,7 +93,7 @@ test "a widening waits for his supervisor too, and keeps the fire service's sign
     expect refusal(crew.cora, signing(crew.cora, 1)) == control_is_last
     sue.send(signing(sue, 1))
     crew.cora.send(signing(crew.cora, 1))
-    expect signers(crew) == ["Sue", "Finn", "Cora"]
+    expect signers(crew.cora) == ["Sue", "Finn", "Cora"]
   })
 }
 
@@ -106,11 +101,10 @@ test "if the control room's approval races a handover, it only stands if it came
   play(() => {
     (crew, _) = (waiting_for_cora(), tom_and_sue())
     racers = [(copy crew.cora, signing(crew.cora, 1)), (copy crew.tess, handing(crew, 1, "tom"))]
-    statuses =
-      simulate(only: [], () => tasks.map_index(2, i => racers[i].0.post_call(racers[i].1).status()))
+    statuses = race(racers)
     expect statuses[0] < 500 and statuses[1] == 200
     expect crew.cora.send(Server.jobs.detail(1)).history.last()?.event is some(:handed_over(_, _))
-    expect signers(crew)
+    expect signers(crew.cora)
       == if statuses[0] == 200 { ["Sam", "Lia", "Finn", "Cora"] } else { ["", "Lia", "Finn", ""] }
   })
 }

@@ -1,20 +1,18 @@
-import calls { ExportCall }
-import tasks
 import test_tabs { css }
-import server/scenarios { checkpoint, TestClient, wait }
+import server/scenarios { checkpoint, wait }
 import ../share/role { Role }
 import ./account { signed_in }
 import ./crew {
-  after_the_report, around_v12, ask, close, Crew, hour, mill_lane, plan_for, refusal, reopen,
-  school_lane, seen_by, shut_for, signing, status, tom_and_sue,
+  after_the_report, around_v12, ask, close, Crew, disable, give_role, handing, harmless_refusal,
+  hour, mail_to, mill_lane, plan_for, race, refusal, reopen, school_lane, seen_by, shut_for,
+  signers, signing, status, tom_and_sue, with_v9_shut,
 }
 import ./faults
 import ./handovers
 import ./jobs
 import ./main { play }
-import ./notice_mail { mail_to }
 import ./overruns
-import ./people { id_of }
+import ./people
 import ./requests
 import ./reviews
 import ./valves
@@ -22,40 +20,8 @@ import ./widenings
 
 with scenarios
 
-// The call that hands a job over from whoever has it now.
-pub fn handing(crew: Crew, job: Int, to: Str) -> ExportCall<()> {
-  charge = crew.cora.send(Server.jobs.detail(job)).charge
-  Server.handovers.hand_over(Seen.of(charge), id_of(signed_in("admin"), to))
-}
-
-// Job 1 is Tess's, for Mill Lane until 11:00. She has shut V9, and it's 09:30.
-pub fn with_v9_shut() -> Crew {
-  crew = Crew()
-  close(crew.tess, crew.approved(crew.tess, mill_lane), [:v9])
-  wait(30m)
-  crew
-}
-
-pub fn give_role(name: Str, role: Role, supervisor_id: Text? = none) {
-  admin = signed_in("admin")
-  admin.send(Server.people.assign(id_of(admin, name), role, supervisor_id))
-}
-
-pub fn disable(name: Str) {
-  admin = signed_in("admin")
-  admin.send(Server.people.set_disabled(id_of(admin, name), true))
-}
-
 fn technician_of(crew: Crew, job: Int) -> Text {
   crew.cora.send(Server.jobs.detail(job)).summary.technician
-}
-
-// Returns the reason, once it has checked that job 1 and its history are as they were.
-pub fn harmless_refusal(crew: Crew, person: TestClient, call: ExportCall<()>) -> Text {
-  before = crew.cora.send(Server.jobs.detail(1))
-  reason = refusal(person, call)
-  expect crew.cora.send(Server.jobs.detail(1)) == before
-  reason
 }
 
 test "a handover changes only the job's technician, and no other job" {
@@ -183,8 +149,7 @@ test "his own supervisor signs, whether or not hers already has" {
 
     sue.send(signing(sue, job))
     crew.cora.send(signing(crew.cora, job))
-    expect crew.cora.send(Server.jobs.detail(job)).approvals.map(it => it.signed?.name else "")
-      == ["Sue", "Cora"]
+    expect signers(crew.cora) == ["Sue", "Cora"]
   })
 }
 
@@ -220,8 +185,7 @@ test "if she and the control room hand it to different people at once, just one 
   play(() => {
     (crew, _) = (with_v9_shut(), tom_and_sue())
     racers = [(copy crew.tess, handing(crew, 1, "theo")), (copy crew.cora, handing(crew, 1, "tom"))]
-    statuses =
-      simulate(only: [], () => tasks.map_index(2, i => racers[i].0.post_call(racers[i].1).status()))
+    statuses = race(racers)
     expect statuses.count(code => code == 200) == 1 and statuses.all(code => code < 500)
     expect technician_of(crew, 1) == if statuses[0] == 200 { "Theo" } else { "Tom" }
   })
@@ -234,8 +198,7 @@ test "if a handover races her next closure, he's given the step that the record 
       (copy crew.tess, Server.valves.begin_closing(1, :v12)),
       (copy crew.cora, handing(crew, 1, "theo")),
     ]
-    statuses =
-      simulate(only: [], () => tasks.map_index(2, i => racers[i].0.post_call(racers[i].1).status()))
+    statuses = race(racers)
     expect statuses == [200, 200] or statuses == [403, 200]
     expect crew.theo.send(Server.valves.fieldwork(1)).step
       == some(if statuses[0] == 200 { :close(:v12) } else { :go_to(:v12) })

@@ -1,11 +1,9 @@
 // Someone's mails about one job leave in the order that things happened, whatever the relay does.
 import calls { Seen }
 import server/scenarios { Checkpoint, checkpoint, kill, set_peer, start, wait }
-import ./crew { ask, Crew, mill_lane, plan_for, refusal, seen_by, signing }
-import ./handovers { handing }
+import ./crew { ask, Crew, handing, mail_to, mill_lane, plan_for, refusal, seen_by, signing }
 import ./jobs
 import ./main { play }
-import ./notice_mail { mail_to }
 import ./requests
 import ./reviews
 

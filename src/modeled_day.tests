@@ -4,9 +4,8 @@ import calls { ExportCall }
 import server/scenarios { TestClient, wait }
 import ../share/supply { dry_streets }
 import ../share/town { Street, Valve }
-import ./crew { Crew, hour, plan_for, seen_by, signing }
+import ./crew { Crew, handing, hour, plan_for, seen_by, signing }
 import ./faults
-import ./handovers { handing }
 import ./jobs
 import ./main { play }
 import ./overruns

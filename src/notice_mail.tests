@@ -1,7 +1,10 @@
-import server/scenarios { Checkpoint, checkpoint, kill, last_as_reply, start, wait }
+import server/scenarios { checkpoint, kill, start, wait }
 import ../share/role { Role }
 import ./account { signed_in }
-import ./crew { Crew, ask, close, hour, mill_lane, plan_for, reopen, school_lane, seen_by, signing }
+import ./crew {
+  ask, close, Crew, give_role, hour, mail_to, mill_lane, plan_for, reopen, school_lane, seen_by,
+  signing,
+}
 import ./main { play }
 import ./overruns
 import ./people { id_of, invited }
@@ -9,13 +12,6 @@ import ./requests
 import ./reviews
 
 with scenarios
-
-// The first line of each mail that they've had.
-pub fn mail_to(name: Str, since: Checkpoint) -> List<Text> {
-  wait(10s)
-  since.outgoing_calls("MAIL {name}@example.com")
-    .map(call => Text(last_as_reply([copy call]).body.lines()[0]))
-}
 
 const your_turn = "Job 1 is waiting for your signature."
 const overrun = "Job 1 is overrunning, with valves still shut."
@@ -66,9 +62,9 @@ test "every desk that signed hears of an overrun, even across a restart" {
 
 test "a technician who's given another role still hears of her overrun" {
   play(() => {
-    (crew, admin) = (Crew(), signed_in("admin"))
+    crew = Crew()
     close(crew.tess, crew.approved(crew.tess, mill_lane), mill_lane)
-    admin.send(Server.people.assign(id_of(admin, "tess"), :supervisor, none))
+    give_role("tess", :supervisor)
     wait(1m)
     since = checkpoint()
     wait(2h)
@@ -79,11 +75,11 @@ test "a technician who's given another role still hears of her overrun" {
 test "whoever asked or signed for a job hears of its overrun, for as long as they have a role" {
   set_time_limit(2m)
   play(() => {
-    (crew, admin) = (Crew(), signed_in("admin"))
+    crew = Crew()
     close(crew.tess, crew.approved(crew.tess, school_lane), school_lane)
     concerned = ["tess", "sam", "lia", "finn", "cora"]
     (moved, role) = (concerned[each(0..5)], each(Role.technician, Role.admin, Role.newcomer))
-    admin.send(Server.people.assign(id_of(admin, moved), role, none))
+    give_role(moved, role)
     wait(1m)
     since = checkpoint()
     wait(2h)
@@ -96,11 +92,11 @@ test "whoever asked or signed for a job hears of its overrun, for as long as the
 
 test "a supervisor who's named to cover for another is mailed the request that's waiting" {
   play(() => {
-    (crew, admin, (_, sue_id)) = (Crew(), signed_in("admin"), invited("Sue", :supervisor))
+    (crew, (_, sue_id)) = (Crew(), invited("Sue", :supervisor))
     _ = ask(crew.tess, mill_lane)
     wait(1m)
     since = checkpoint()
-    admin.send(Server.people.assign(id_of(admin, "tess"), :technician, sue_id))
+    give_role("tess", :technician, sue_id)
     expect mail_to("sue", since) == [your_turn]
   })
 }
@@ -121,11 +117,11 @@ test "however someone comes to a desk, they're mailed what it has waiting, and n
     wait(1m)
 
     since = checkpoint()
-    admin.send(match arrival {
-      :given_the_role => Server.people.assign(id_of(admin, "fay"), :fire, none)
-      :invited => Server.people.invite("Fay", "fay@example.com", :fire)
-      :enabled => Server.people.set_disabled(id_of(admin, "fay"), false)
-    })
+    match arrival {
+      :given_the_role => give_role("fay", :fire)
+      :invited => admin.send(Server.people.invite("Fay", "fay@example.com", :fire))
+      :enabled => admin.send(Server.people.set_disabled(id_of(admin, "fay"), false))
+    }
 
     expect mail_to("fay", since).filter(line => line.starts_with("Job")).sorted()
       == [overrun, "Job 2 is waiting for your signature."]

@@ -1,14 +1,13 @@
-import tasks
 import test_tabs { css }
 import server/scenarios { becomes_true, wait }
 import ./crew {
-  Crew, close, hour, mill_lane, plan_for, refusal, reopen, seen_by, signing, status, tannery_row,
+  close, Crew, hour, mill_lane, plan_for, race, refusal, reopen, seen_by, signing, status,
+  tannery_row,
 }
 import ./jobs
 import ./main { play }
 import ./reviews
 import ./valves
-import ../share/town { Valve }
 
 with scenarios
 
@@ -42,16 +41,12 @@ test "if an overrun leaves room for one of two crews, and both start at once, ju
   play(() => {
     crew = Crew()
     close(crew.tess, crew.approved(crew.tess, [:v9], 9, 10), [:v9])
-    starts = [
-      (copy crew.tess, crew.approved(crew.tess, [:v10], 10, 12), Valve.v10),
-      (copy crew.theo, crew.approved(crew.theo, [:v11], 10, 12), Valve.v11),
+    racers = [
+      (copy crew.tess, Server.valves.begin_closing(crew.approved(crew.tess, [:v10], 10, 12), :v10)),
+      (copy crew.theo, Server.valves.begin_closing(crew.approved(crew.theo, [:v11], 10, 12), :v11)),
     ]
     wait(1h)
-    _ = simulate(only: [], () => tasks.map_index(2, i => {
-      (person, job, valve) = starts[i]
-      person.post_call(Server.valves.begin_closing(job, valve))
-    }))
-
+    _ = race(racers)
     statuses = [2, 3].map(job => status(crew.cora, job))
     expect statuses.has(:closing) and statuses.has(:held_up)
   })

@@ -1,9 +1,9 @@
 import tasks
 import server/scenarios { wait }
 import ./account { signed_in }
-import ./crew { Crew, ask, mill_lane, refusal, school_lane, seen_by, signing, status }
+import ./crew { ask, Crew, give_role, mill_lane, refusal, school_lane, seen_by, signing, status }
 import ./main { play }
-import ./people { id_of, invited }
+import ./people { invited }
 import ./jobs
 
 with scenarios
@@ -47,10 +47,10 @@ test "nobody reviews a request unless it needs them" {
 
 test "someone who moves to another desk doesn't sign a second time" {
   play(() => {
-    (crew, admin) = (Crew(), signed_in("admin"))
+    crew = Crew()
     job = ask(crew.tess, mill_lane)
     crew.sam.send(signing(crew.sam, job))
-    admin.send(Server.people.assign(id_of(admin, "sam"), :control, none))
+    give_role("sam", :control)
     sam = signed_in("sam")
     expect refusal(sam, signing(sam, job)) == "You've already signed this request."
   })

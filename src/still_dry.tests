@@ -1,12 +1,13 @@
 // A job's streets can stay dry after its valves are open, because of another job's.
 import test_tabs { css }
 import server/scenarios { wait }
-import ./crew { close, Crew, hour, refusal, reopen, report_faulty, seen_by, signing, status }
+import ./crew {
+  close, Crew, hour, read_and_press, refusal, reopen, report_faulty, seen_by, signing, status,
+}
 import ./faults
 import ./main { play }
 import ./overruns
 import ./reviews
-import ./street_page { read_and_press }
 
 with scenarios
 

@@ -1,20 +1,11 @@
 import test_tabs { BrowserTab, css }
 import server/scenarios { becomes_true, move_clock, wait }
-import ./account { signed_in }
-import ./crew { Crew, ask, close, mill_lane }
+import ./crew { ask, close, Crew, give_role, mill_lane, read_and_press }
 import ./jobs
 import ./main { play }
-import ./people { id_of }
 import ./valves
 
 with scenarios
-
-// Takes a moment to read the screen, as a person would.
-pub fn read_and_press(tab: BrowserTab, instruction: Str, button: Str) {
-  wait(2s)
-  expect tab.texts(css("h1")) == [instruction]
-  tab.click(button)
-}
 
 test "she's led through each valve, and back again in reverse" with test_tabs {
   play(() => {
@@ -170,9 +161,9 @@ test "going back to the street screen with no signal doesn't turn its clock back
 
 test "nobody is told to close a valve unless they're its job's technician" with test_tabs {
   play(() => {
-    (crew, admin) = (Crew(), signed_in("admin"))
+    crew = Crew()
     crew.tess.send(Server.valves.begin_closing(crew.approved(crew.tess, mill_lane), :v9))
-    admin.send(Server.people.assign(id_of(admin, "tess"), :supervisor, none))
+    give_role("tess", :supervisor)
     for person in [copy crew.tess, copy crew.cora] {
       tab = person.open_tab("/jobs/1/valves")
       expect tab.texts(css(".step"))

@@ -1,9 +1,7 @@
 import test_tabs { BrowserTab, css }
 import server/scenarios { becomes_true, wait }
-import ./account { signed_in }
-import ./crew { Crew, ask, close, reopen, school_lane, signing }
+import ./crew { ask, close, Crew, give_role, reopen, school_lane, signing }
 import ./main { play }
-import ./people { id_of }
 
 with scenarios
 
@@ -60,10 +58,10 @@ test "the diagram follows the valves, and an overrun is flagged" with test_tabs 
 test "a technician who's given another role is still sent to the valves that she shut"
     with test_tabs {
   play(() => {
-    (crew, admin) = (Crew(), signed_in("admin"))
+    crew = Crew()
     close(crew.tess, crew.approved(crew.tess, [:v19]), [:v19])
     _ = crew.approved(crew.tess, [:v3])
-    admin.send(Server.people.assign(id_of(admin, "tess"), :supervisor, none))
+    give_role("tess", :supervisor)
     expect to_dos(crew.tess.open_tab("/")) == ["Go to job 1's valves"]
   })
 }

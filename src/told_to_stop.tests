@@ -1,9 +1,8 @@
 // After a handover, whoever may be turning a valve isn't always the job's technician.
 import test_tabs { BrowserTab, css }
 import server/scenarios { wait }
-import ./crew { Crew, mill_lane, seen_open, shut_for, tom_and_sue }
+import ./crew { at_v12, Crew, handing, mill_lane, seen_open, shut_for, tom_and_sue }
 import ./faults
-import ./handovers { handing, with_v9_shut }
 import ./main { play }
 import ./valves
 
@@ -13,8 +12,7 @@ const about_tess = "Tess was sent to close V12, and may not know to stop."
 
 // Tess pressed "I'm at V12". Cora has since handed the job to Theo, and called it off.
 fn called_off(has_confirmed: Bool) -> Crew {
-  crew = with_v9_shut()
-  crew.tess.send(Server.valves.begin_closing(1, :v12))
+  crew = at_v12(minute: 30)
   if has_confirmed { crew.tess.send(Server.valves.confirm_closed(1, :v12)) }
   crew.cora.send(handing(crew, 1, "theo"))
   crew.cora.send(Server.valves.begin_reopening(1))
@@ -65,8 +63,7 @@ test "his own reopening names her, and takes one press" with test_tabs {
 
 test "so does his report that the valve won't shut, which records it open too" with test_tabs {
   play(() => {
-    crew = with_v9_shut()
-    crew.tess.send(Server.valves.begin_closing(1, :v12))
+    crew = at_v12(minute: 30)
     crew.cora.send(handing(crew, 1, "theo"))
     theo = crew.theo.open_tab("/jobs/1/valves")
     theo.click("V12 won't shut")

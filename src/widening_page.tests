@@ -1,14 +1,13 @@
 import test_tabs { css }
 import server/scenarios { becomes_true, wait }
 import ./crew {
-  after_the_report, around_v12, ask, close, Crew, hour, mill_lane, plan_for, report_faulty, seen_by,
-  seen_open, signing, status,
+  after_the_report, around_v12, ask, close, Crew, hour, mill_lane, nearly_widened, plan_for,
+  read_and_press, report_faulty, seen_by, seen_open, signing, status,
 }
 import ./main { play }
 import ./reviews
-import ./street_page { read_and_press }
 import ./valves
-import ./widenings { nearly_widened }
+import ./widenings
 
 with scenarios
 

@@ -1,18 +1,14 @@
 import calls { ExportCall }
-import tasks
 import server/scenarios { checkpoint, wait }
 import ../share/town { Valve }
-import ./account { signed_in }
 import ./crew {
-  after_the_report, around_v12, close, Crew, hour, mill_lane, plan_for, refusal, reopen, seen_by,
-  shut_for, signing, status,
+  after_the_report, around_v12, close, Crew, give_role, hour, mail_to, mill_lane, nearly_widened,
+  plan_for, race, refusal, reopen, seen_by, shut_for, signers, signing, status,
 }
 import ./faults
 import ./jobs
 import ./main { play }
-import ./notice_mail { mail_to }
 import ./overruns
-import ./people { id_of }
 import ./requests
 import ./reviews
 import ./valves
@@ -23,30 +19,17 @@ fn widening(chosen: [Valve] = around_v12, until: Moment = hour(12)) -> ExportCal
   Server.widenings.ask(1, chosen, until)
 }
 
-// The widening around V12 is waiting, signed by Sam and Finn.
-pub fn nearly_widened() -> Crew {
-  crew = after_the_report()
-  crew.tess.send(widening())
-  for person in [copy crew.sam, copy crew.finn] { person.send(signing(person, 1)) }
-  crew
-}
-
-// Who is shown as having signed job 1, with "" for a desk that hasn't.
-fn signers(crew: Crew) -> List<Text> {
-  crew.lia.send(Server.jobs.detail(1)).approvals.map(approval => approval.signed?.name else "")
-}
-
 test "no added valve is closed until every desk of the new footprint has signed" {
   play(() => {
     crew = after_the_report()
     crew.tess.send(widening())
-    expect signers(crew) == ["", "", ""]
+    expect signers(crew.lia) == ["", "", ""]
     crew.sam.send(signing(crew.sam, 1))
     expect refusal(crew.cora, signing(crew.cora, 1)).contains("signs last")
     crew.finn.send(signing(crew.finn, 1))
     expect refusal(crew.tess, Server.valves.begin_closing(1, :v10)) != ""
     crew.cora.send(signing(crew.cora, 1))
-    expect signers(crew) == ["Sam", "Finn", "Cora"] and shut_for(crew, 1) == [:v9]
+    expect signers(crew.lia) == ["Sam", "Finn", "Cora"] and shut_for(crew, 1) == [:v9]
 
     close(crew.tess, 1, [:v10, :v13, :v14])
     reopen(crew.tess, 1, around_v12)
@@ -79,14 +62,14 @@ test "a widening keeps what's shut, the footprint and the time, and has no fault
 
 test "she can widen from her first valve until reopening, between closures, with a supervisor" {
   play(() => {
-    (crew, admin) = (Crew(), signed_in("admin"))
+    crew = Crew()
     _ = crew.approved(crew.tess, mill_lane)
     expect refusal(crew.tess, widening()).starts_with("The work hasn't begun")
     crew.tess.send(Server.valves.begin_closing(1, :v9))
     expect refusal(crew.tess, widening()).starts_with("First confirm the valve")
     crew.tess.send(Server.valves.confirm_closed(1, :v9))
     crew.tess.send(widening())
-    admin.send(Server.people.assign(id_of(admin, "tess"), :technician, none))
+    give_role("tess", :technician)
     expect refusal(crew.tess, widening(until: hour(13))).starts_with("You have no supervisor")
     crew.tess.send(Server.widenings.take_back(1))
   })
@@ -125,7 +108,7 @@ test "widening again, or asking for more time, drops its signatures unless nothi
     crew = nearly_widened()
     stale = signing(crew.cora, 1)
     crew.tess.send(each(widening(), Server.overruns.ask_for_time(1, hour(12))))
-    expect signers(crew) == ["Sam", "Finn", ""]
+    expect signers(crew.lia) == ["Sam", "Finn", ""]
 
     (call, chosen, until) = each(
       (Server.overruns.ask_for_time(1, hour(12) + 30m), copy around_v12, hour(12) + 30m),
@@ -133,7 +116,7 @@ test "widening again, or asking for more time, drops its signatures unless nothi
     )
     crew.tess.send(call)
     plan = seen_by(crew.sam, 1).value.plan
-    expect plan.valves == chosen and plan.period.end == until and signers(crew) == ["", "", ""]
+    expect plan.valves == chosen and plan.period.end == until and signers(crew.lia) == ["", "", ""]
     for person in [copy crew.sam, copy crew.finn] { person.send(signing(person, 1)) }
     expect refusal(crew.cora, stale) != ""
   })
@@ -146,7 +129,7 @@ test "it replaces a request for more time, which doesn't come back with the old 
     crew.sam.send(signing(crew.sam, 1))
     crew.tess.send(widening())
     expect seen_by(crew.sam, 1).value.plan == plan_for(around_v12, to: 12)
-    expect signers(crew) == ["", "", ""]
+    expect signers(crew.lia) == ["", "", ""]
     crew.tess.send(Server.widenings.take_back(1))
     expect not crew.sam.send(Server.jobs.detail(1)).summary.is_in_review
   })
@@ -168,7 +151,7 @@ test "however a widening ends unapproved, the old approval goes on" {
     }
 
     shown = crew.cora.send(Server.jobs.detail(1)).summary
-    expect shown.plan == plan_for(mill_lane) and signers(crew) == ["Sam", "Cora"]
+    expect shown.plan == plan_for(mill_lane) and signers(crew.lia) == ["Sam", "Cora"]
     expect shown.needed.all(valve => mill_lane.has(valve))
     if ending is :taken_back | :sent_back { expect shown.status is :held_up }
     expect refusal(crew.cora, signing(crew.cora, 1)) != ""
@@ -259,8 +242,7 @@ test "if the last signature races her taking it back, or a clashing approval, ju
         (copy crew.cora, signing(crew.cora, rival)),
       ),
     ]
-    statuses =
-      simulate(only: [], () => tasks.map_index(2, i => racers[i].0.post_call(racers[i].1).status()))
+    statuses = race(racers)
     expect statuses.count(code => code == 200) == 1 and statuses.all(code => code < 500)
     approved = crew.cora.send(Server.jobs.detail(1)).summary.plan.valves
     expect approved == if statuses[0] == 200 { around_v12 } else { mill_lane }

@@ -1,12 +1,10 @@
 import test_tabs { BrowserTab, css }
 import server/scenarios { becomes_true, checkpoint, kill, start, wait }
 import ../share/role { Role }
-import ./account { signed_in }
-import ./crew { Crew, ask, plan_for, school_lane, seen_by, signing }
+import ./crew { ask, Crew, give_role, mail_to, plan_for, school_lane, seen_by, signing }
 import ./jobs
 import ./main { play }
-import ./notice_mail { mail_to }
-import ./people { id_of, invited }
+import ./people { invited }
 import ./requests
 import ./reviews
 
@@ -115,16 +113,16 @@ test "whatever a job has been through, its withdrawal reaches just those who cou
 test "a withdrawal is mailed to those who have a role when it's made, and to nobody later" {
   set_time_limit(2m)
   play(() => {
-    (crew, admin) = (Crew(), signed_in("admin"))
+    crew = Crew()
     job = crew.approved(crew.tess, school_lane, 14, 16)
     (moved, role) = (["tess", "lia"][each(0..2)], each(Role.supervisor, Role.newcomer))
-    admin.send(Server.people.assign(id_of(admin, moved), role, none))
+    give_role(moved, role)
     _ = invited("Fay", :fire)
     wait(1m)
     since = checkpoint()
     crew.cora.send(Server.requests.withdraw(seen_by(crew.cora, job), ""))
     wait(1m)
-    admin.send(Server.people.assign(id_of(admin, moved), :liaison, none))
+    give_role(moved, :liaison)
     for name in ["tess", "sam", "lia", "finn"] {
       had_left = name == moved and role is :newcomer
       expect mail_to(name, since) == if had_left { [] } else { [withdrawn] }
