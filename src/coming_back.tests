@@ -79,6 +79,27 @@ test "she keeps her place when her phone has been locked" with test_tabs {
   })
 }
 
+test "a phone that's unlocked with no signal keeps its warning and its deadline" with test_tabs {
+  play(() => {
+    crew = with_v9_shut(minute: 0)
+    tess = phone_at_v12(crew)
+    crew.cora.send(Server.valves.begin_reopening(1))
+    crew.cora.send(seen_open(1, :v12))
+    warning = "V12 is recorded open. If you shut it, ring the control room now."
+    expect becomes_true(5s, () => tess.texts(css("h1")) == [warning, "Open V9"])
+
+    tess.hide()
+    tess.set_network(:offline)
+    tess.show()
+    expect tess.texts(css("h1")) == [warning, "Waiting for the server"]
+    expect tess.is_visible("Water on by 11:00")
+    expect tess.texts(css(".in-the-street :is(a, button)")) == ["Job 1"]
+
+    tess.set_network(:ok)
+    expect becomes_true(10s, () => tess.texts(css("h1")) == [warning, "Open V9"])
+  })
+}
+
 // ## Any way of coming back
 
 type Move = follow_a_link | other_link | back | forward | switch_tabs | pause

@@ -192,11 +192,15 @@ pub fn signers(person: TestClient) -> List<Text> {
   person.send(Server.jobs.detail(1)).approvals.map(approval => approval.signed?.name else "")
 }
 
-// The first line of each mail that they've had.
-pub fn mail_to(name: Str, since: Checkpoint) -> List<Text> {
+// Each mail that they've had.
+pub fn mail_bodies(name: Str, since: Checkpoint) -> List<Text> {
   wait(10s)
-  since.outgoing_calls("MAIL {name}@example.com")
-    .map(call => Text(last_as_reply([copy call]).body.lines()[0]))
+  since.outgoing_calls("MAIL {name}@example.com").map(call => last_as_reply([copy call]).body)
+}
+
+// The first line of each.
+pub fn mail_to(name: Str, since: Checkpoint) -> List<Text> {
+  mail_bodies(name, since).map(body => Text(body.lines()[0]))
 }
 
 // ## Where scenes start

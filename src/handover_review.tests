@@ -1,6 +1,7 @@
 // A request that changes hands needs the signature of its new technician's supervisor.
 import test_tabs { css }
 import server/scenarios { becomes_true, checkpoint, wait }
+import ./account { signed_in }
 import ./crew {
   after_the_report, around_v12, ask, Crew, give_role, handing, harmless_refusal, hour, mail_to,
   race, refusal, school_lane, signers, signing, status, tom_and_sue, with_v9_shut,
@@ -8,6 +9,7 @@ import ./crew {
 import ./jobs
 import ./main { play }
 import ./overruns
+import ./people { id_of }
 import ./widenings
 
 with scenarios
@@ -119,5 +121,21 @@ test "a job can't go to a technician with no supervisor" {
       expect harmless_refusal(crew, person, handing(crew, 1, "theo"))
         == "Theo has no supervisor to sign for them. Ask the admin to name one."
     }
+  })
+}
+
+test "if his supervisor has signed for another desk, it waits until he has another" {
+  play(() => {
+    (crew, admin) = (waiting_for_cora(), signed_in("admin"))
+    give_role("lia", :supervisor)
+    give_role("theo", :technician, id_of(admin, "lia"))
+    crew.tess.send(handing(crew, 1, "theo"))
+    expect refusal(crew.lia, signing(crew.lia, 1)) == "You've already signed this request."
+    expect refusal(crew.cora, signing(crew.cora, 1)) == control_is_last
+
+    give_role("theo", :technician, id_of(admin, "sam"))
+    for reviewer in [copy crew.sam, copy crew.cora] { reviewer.send(signing(reviewer, 1)) }
+    expect signers(crew.cora) == ["Sam", "Lia", "Finn", "Cora"]
+    expect refusal(crew.cora, signing(crew.cora, 1)) == "This request has already been approved."
   })
 }

@@ -1,9 +1,9 @@
-import server/scenarios { checkpoint, kill, start, wait }
+import server/scenarios { checkpoint, Checkpoint, kill, start, wait }
 import ../share/role { Role }
 import ./account { signed_in }
 import ./crew {
-  ask, close, Crew, give_role, hour, mail_to, mill_lane, plan_for, reopen, school_lane, seen_by,
-  signing,
+  ask, close, Crew, give_role, handing, hour, mail_bodies, mail_to, mill_lane, plan_for, reopen,
+  report_faulty, school_lane, seen_by, signing,
 }
 import ./main { play }
 import ./overruns
@@ -147,5 +147,30 @@ test "an overrun is mailed once, whatever is done about it, and again only if it
     crew.approve(1)
     wait(1h)
     expect mail_to("cora", since).count(line => line == overrun) == 2
+  })
+}
+
+// The whole of each mail that they've had, as its sentence and its link.
+fn mail_with_links(name: Str, since: Checkpoint) -> List<Text> {
+  mail_bodies(name, since).map(body => body.words().list().join(" "))
+}
+
+test "a mail about a job links to its page, and one about a valve links to Today" {
+  play(() => {
+    (crew, since) = (Crew(), checkpoint())
+    job = ask(crew.tess, mill_lane)
+    crew.sam.send(signing(crew.sam, job))
+    wait(10s)
+    crew.cora.send(signing(crew.cora, job))
+    report_faulty(crew.tess, job, :v9)
+    crew.cora.send(handing(crew, job, "theo"))
+    expect mail_with_links("tess", since) == [
+      "Job 1 is approved. https://app.example/jobs/1",
+      "Job 1 has been handed to Theo. https://app.example/jobs/1",
+    ]
+    expect mail_with_links("cora", since) == [
+      "Job 1 is waiting for your signature. https://app.example/jobs/1",
+      "V9 has been reported faulty. https://app.example/",
+    ]
   })
 }

@@ -2,7 +2,7 @@ import test_tabs { css }
 import server/scenarios { becomes_true, wait }
 import ./crew {
   close, Crew, hour, mill_lane, plan_for, race, refusal, reopen, seen_by, signing, status,
-  tannery_row,
+  tannery_row, with_v9_shut,
 }
 import ./jobs
 import ./main { play }
@@ -121,5 +121,27 @@ test "she asks for more time from the street, and sees each answer" with test_ta
     tess.click("Until 12:00")
     crew.approve(1)
     expect becomes_true(5s, () => tess.texts(css(".deadline")) == ["Water on by 12:00 50 min left"])
+  })
+}
+
+test "a job's page shows more time while it's in review, and the lists show the permit"
+    with test_tabs {
+  play(() => {
+    crew = with_v9_shut(minute: 0)
+    crew.tess.send(Server.overruns.ask_for_time(1, hour(13)))
+    page = crew.lia.open_tab("/jobs/1")
+    expect page.is_visible("Mon 1 Mar, 09:00 to 13:00 · Tess")
+    expect page.texts(css(".approvals small")) == ["Not signed", "Signs last"]
+    expect crew.lia.open_tab("/jobs").texts(css(".who small"))
+      == ["09:00 to 11:00 · Closing valves"]
+    today = crew.lia.open_tab("/")
+    expect today.has_text(css("article"), "Mon 1 Mar, 09:00 to 11:00")
+    expect today.is_visible("More time is waiting for supervisor")
+
+    crew.sam.send(Server.reviews.send_back(seen_by(crew.sam, 1), "Too late."))
+    expect becomes_true(5s, () => page.is_visible("Mon 1 Mar, 09:00 to 11:00 · Tess"))
+    expect page.texts(css(".approvals small"))
+      == ["Signed by Sam, Mon 1 Mar, 09:00", "Signed by Cora, Mon 1 Mar, 09:00"]
+    expect page.is_visible("More time was declined by Sam (Supervisor): Too late.")
   })
 }

@@ -1,9 +1,11 @@
 import test_tabs { css }
 import server/scenarios { becomes_true, wait }
 import ./account { joined }
-import ./crew { Crew, ask, close, mill_lane, school_lane, seen_by, tannery_row }
+import ./crew { ask, close, Crew, mill_lane, plan_for, reopen, school_lane, seen_by, tannery_row }
 import ./main { play }
+import ./requests
 import ./reviews
+import ./valves
 
 test "a request goes from the street to approval, and each screen follows"
     with scenarios, test_tabs {
@@ -93,5 +95,36 @@ test "a job that's under way shows what's shut, and can't be changed or withdraw
     expect tab.is_visible("Closing valves") and tab.is_visible("Shut now: V9 and V12.")
     expect not tab.is_visible("Change") and not tab.is_visible("Withdraw")
     expect not crew.theo.open_tab("/jobs/1").is_visible("Go to the valves")
+  })
+}
+
+test "the history tells of a new note, a change, a call-off, a finding and a withdrawal"
+    with scenarios, test_tabs {
+  play(() => {
+    crew = Crew()
+    (tess, job) = (crew.tess, ask(crew.tess, mill_lane))
+    tess.send(Server.requests.change(seen_by(tess, job), plan_for(mill_lane), "Cones"))
+    tess.send(Server.requests.change(seen_by(tess, job), plan_for([:v19]), ""))
+    crew.approve(job)
+    close(tess, job, [:v19])
+    crew.cora.send(Server.valves.begin_reopening(job))
+    reopen(tess, job, [:v19])
+    tess.send(Server.valves.finish(job, :no_leak))
+    expect crew.sam.open_tab("/jobs/1").texts(css(".history span")).reversed() == [
+      "Tess asked to close V9, V12 and V14 on Mon 1 Mar, 09:00 to 11:00",
+      "Tess changed the note: “Cones”",
+      "Tess asked again, for V19 on Mon 1 Mar, 09:00 to 11:00",
+      "Sam signed as supervisor",
+      "Cora gave the control room's approval",
+      "Tess began closing V19",
+      "Tess confirmed V19 shut",
+      "Cora called for the valves to be reopened",
+      "Tess confirmed V19 open",
+      "Tess finished the job: “No leak in this stretch”",
+    ]
+
+    crew.theo.send(Server.requests.withdraw(seen_by(crew.theo, ask(crew.theo, [:v3])), "Rain"))
+    expect crew.sam.open_tab("/jobs/2").texts(css(".history span"))[0]
+      == "Theo withdrew the job: “Rain”"
   })
 }

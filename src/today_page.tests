@@ -1,6 +1,6 @@
 import test_tabs { BrowserTab, css }
 import server/scenarios { becomes_true, wait }
-import ./crew { ask, close, Crew, give_role, reopen, school_lane, signing }
+import ./crew { ask, close, Crew, give_role, mill_lane, reopen, school_lane, signing }
 import ./main { play }
 
 with scenarios
@@ -63,5 +63,25 @@ test "a technician who's given another role is still sent to the valves that she
     _ = crew.approved(crew.tess, [:v3])
     give_role("tess", :supervisor)
     expect to_dos(crew.tess.open_tab("/")) == ["Go to job 1's valves"]
+  })
+}
+
+test "a job that has lapsed is only on its technician's Today, and in the log" with test_tabs {
+  play(() => {
+    crew = Crew()
+    _ = crew.approved(crew.tess, mill_lane)
+    wait(2h + 5m)
+    page = crew.tess.open_tab("/jobs/1")
+    expect page.texts(css("header > .job-status")) == ["Lapsed"]
+    expect page.texts(css(".alert"))
+      == ["The time passed before the work began. It needs a new time, and new signatures."]
+    expect to_dos(crew.tess.open_tab("/")) == ["Change or withdraw job 1"]
+
+    theo = crew.theo.open_tab("/")
+    expect theo.count(css("article")) == 0
+    theo.click("Schedule")
+    expect theo.is_visible("No work on this day.")
+    expect theo.texts(css("tbody tr > *"))
+      == ["Mill Lane", "1", "Mon 1 Mar, 09:00", "Tess", "10", "Lapsed", ""]
   })
 }
