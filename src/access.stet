@@ -84,7 +84,7 @@ pub fn State.closures(self, _viewer: Viewer) -> List<Closure> {
 
 // What would go wrong if the job's plan were approved.
 pub fn State.clash(self, _viewer: Viewer, number: Int, job: Job, now: Moment) -> Clash? {
-  clash_for(job.plan, job.needed_valves(job.plan), @holds_besides(number, now), now)
+  clash_for(job.last_asked, job.needed_valves(job.last_asked), @holds_besides(number, now), now)
 }
 
 // What would go wrong if all of a plan's valves were closed beside the jobs that have valves shut.
@@ -215,7 +215,7 @@ pub fn State.desk_of(self, viewer: Viewer, job: Job) -> Desk? {
     else => return none
   }
 
-  if desks_for(job.plan.valves).has(desk) { desk } else { none }
+  if desks_for(job.last_asked.valves).has(desk) { desk } else { none }
 }
 
 pub fn State.desk_to_review(self, viewer: Viewer, job: Job) -> Desk {
@@ -238,7 +238,7 @@ pub fn State.save_job(edit self, viewer: Viewer, now: Moment, number: Int, job: 
   }
 
   @jobs.put(number, job)
-  @look_soon(number, job.plan, now)
+  @look_soon(number, job.last_asked, now)
   @history.insert((number, @history.count_under(number)), Entry {
     at: now,
     person_id: viewer.id,

@@ -10,12 +10,12 @@ import ./job_rules { Actor, speaks_for, wants_other_valves }
 pub fn tells_the_change(event: Event, earlier: Job?, job: Job, actor: Actor) -> Bool {
   was = earlier
     else return event is :requested(plan, note)
-      and job == Job { technician_id: actor.id, plan, note }
+      and job == Job { technician_id: actor.id, last_asked: plan, note }
 
   match event {
     :requested(_, _) => false
     :changed(plan, note) => was.stage is :planning
-      and job == Job { technician_id: was.technician_id, plan, note }
+      and job == Job { technician_id: was.technician_id, last_asked: plan, note }
     :noted(note) => note != was.note and job == Job { ..was, note }
     :signed(desk) => is_signing(was, job, Signature { desk, person_id: actor.id, at: actor.now })
     :sent_back(desk, reason) => job.objection is some(objection)
@@ -33,14 +33,21 @@ pub fn tells_the_change(event: Event, earlier: Job?, job: Job, actor: Actor) -> 
       and was.shut.last() == valve
       and job == Job { ..was, stage: :closing, shut: was.shut.filter(it => it != valve) }
     :asked_for_time(until) => was.permit is some(permit)
-      and job.plan.valves == (if is_widening(was, actor) { was.plan.valves } else { permit.valves })
-      and job.plan.period.start == permit.period.start
-      and job.plan.period.end == until
-      and job
-        == Job { ..was, plan: job.plan, signatures: [], objection: none, is_taken_back: false }
+      and job.last_asked.valves
+        == (if is_widening(was, actor) { was.last_asked.valves } else { permit.valves })
+      and job.last_asked.period.start == permit.period.start
+      and job.last_asked.period.end == until
+      and job == Job {
+        ..was,
+        last_asked: job.last_asked,
+        signatures: [],
+        objection: none,
+        is_taken_back: false,
+      }
     :asked_to_widen(plan) => was.stage is :closing
       and actor.now < plan.period.end
-      and job == Job { ..was, plan, signatures: [], objection: none, is_taken_back: false }
+      and job
+        == Job { ..was, last_asked: plan, signatures: [], objection: none, is_taken_back: false }
     :took_back_widening => is_widening(was, actor)
       and job == Job { ..was, signatures: [], is_taken_back: true }
     :handed_over(from, to) => from == was.technician_id
@@ -55,13 +62,13 @@ pub fn tells_the_change(event: Event, earlier: Job?, job: Job, actor: Actor) -> 
 }
 
 fn is_widening(job: Job, actor: Actor) -> Bool {
-  wants_other_valves(job) and actor.now < job.plan.period.end
+  wants_other_valves(job) and actor.now < job.last_asked.period.end
 }
 
 fn is_signing(was: Job, job: Job, signature: Signature) -> Bool {
   signatures = was.signatures + [signature]
   if signature.desk is not :control { return job == Job { ..was, signatures } }
-  job == Job { ..was, signatures, permit: was.plan, permit_signatures: signatures }
+  job == Job { ..was, signatures, permit: was.last_asked, permit_signatures: signatures }
 }
 
 // Whichever event takes a valve off the record, someone has to have seen that valve open.
@@ -91,7 +98,7 @@ pub fn is_theirs_to_do(event: Event, job: Job, actor: Actor, supervisor_id: Text
     :reported_faulty(_) => is_own and actor.role is not :newcomer
     :signed(desk) | :sent_back(desk, _) => not is_own
       and speaks_for(desk, actor.role, supervisor_id == actor.id)
-      and desks_for(job.plan.valves).has(desk)
+      and desks_for(job.last_asked.valves).has(desk)
     :handed_over(from, _) =>
       actor.role is :control or (actor.id == from and actor.role is not :newcomer)
     :withdrawn(_) | :began_reopening | :reopened(_) | :seen_open(_, _) | :finished(_) =>

@@ -1,5 +1,6 @@
 // A job is one shutoff, from its request until its last valve is open again.
 import calls
+import server/store
 import ../share/clashes { Hold }
 import ../share/footprint { Desk, desks_for }
 import ../share/outages { Closure, Outage, outages_in }
@@ -20,20 +21,20 @@ pub type Stage =
   | finished(Finding)
   | withdrawn
 
-// `plan` and `permit` only differ once more time or a widening has been asked for. If that isn't
-// approved, `plan` stays as the last thing that was asked for, and the permit goes on.
 pub data Job {
   technician_id: Text,
-  plan: Plan,  // what's being asked for
+  last_asked: Plan,  // It stays here even if it's sent back or dropped, while the permit goes on.
   note: Note,
-  signatures: List<Signature> = [],  // for `plan`
-  objection: Objection? = none,      // why `plan` was sent back
+  signatures: List<Signature> = [],  // for `last_asked`
+  objection: Objection? = none,      // why `last_asked` was sent back
   permit: Plan? = none,              // what the control room has approved
   permit_signatures: List<Signature> = [],
   stage: Stage = :planning,
   shut: List<Valve> = [],
-  is_taken_back: Bool = false,  // whether `plan` is a widening that she no longer wants
+  is_taken_back: Bool = false,  // whether `last_asked` is a widening that she no longer wants
 }
+
+pub Job is store.Row { last_asked as "plan" }
 
 pub const has_ended = "This job has ended."
 
@@ -62,12 +63,12 @@ pub fn Job.still_dry(self, closures: [Closure], now: Moment) -> List<Outage> {
 }
 
 pub fn Job.asking_for(self, plan: Plan) -> Job {
-  Job { ..self, plan, signatures: [], objection: none, is_taken_back: false }
+  Job { ..self, last_asked: plan, signatures: [], objection: none, is_taken_back: false }
 }
 
 // What's approved or has lapsed keeps its signatures. Anything else is for his supervisor to sign.
 pub fn Job.handed_to(self, technician_id: Str, supervisor_id: Str, now: Moment) -> Job {
-  is_settled = @is_signed_by(:control) or @plan.period.end <= now
+  is_settled = @is_signed_by(:control) or @last_asked.period.end <= now
   signatures = @signatures.filter(
     it => is_settled or it.desk is not :supervisor or it.person_id == supervisor_id
   )
@@ -76,7 +77,7 @@ pub fn Job.handed_to(self, technician_id: Str, supervisor_id: Str, now: Moment) 
 
 // Whether the last thing that was asked for was a widening, and it hasn't been approved.
 pub fn Job.asked_to_widen(self) -> Bool {
-  @permit is some(permit) and permit.valves != @plan.valves
+  @permit is some(permit) and permit.valves != @last_asked.valves
 }
 
 pub fn Job.awaits_widening(self, now: Moment) -> Bool {
@@ -84,7 +85,7 @@ pub fn Job.awaits_widening(self, now: Moment) -> Bool {
     and @stage is :turning | :closing
     and @objection is none
     and not @is_taken_back
-    and now < @plan.period.end
+    and now < @last_asked.period.end
 }
 
 pub fn Job.why_not_widen(self) -> Text? {
@@ -106,8 +107,8 @@ pub fn Job.held_up_by(self, faulty: [Valve], now: Moment) -> List<Valve> {
 
 // The faulty valves that its request asks for. A fault never stops more time.
 pub fn Job.refused_for(self, faulty: [Valve]) -> List<Valve> {
-  if @permit?.valves == some(@plan.valves) { return [] }
-  @plan.valves.filter(valve => faulty.has(valve))
+  if @permit?.valves == some(@last_asked.valves) { return [] }
+  @last_asked.valves.filter(valve => faulty.has(valve))
 }
 
 pub fn Job.is_stopped_by(self, faulty: Valve, now: Moment) -> Bool {
@@ -131,7 +132,7 @@ pub fn Job.has_a_signature_from(self, person_id: Str) -> Bool {
 
 // The desks that have yet to sign, with the control room last.
 fn Job.unsigned_desks(self) -> List<Desk> {
-  desks_for(@plan.valves).filter(desk => not @is_signed_by(desk))
+  desks_for(@last_asked.valves).filter(desk => not @is_signed_by(desk))
 }
 
 // The desks whose turn it is.
@@ -148,7 +149,7 @@ pub fn Job.why_not_in_review(self, now: Moment) -> Text? {
   if @next_step() is some(:finish) { return "Its valves are already open." }
   if @objection is not none { return "This request has been sent back to its technician." }
   if @is_signed_by(:control) { return "This request has already been approved." }
-  if @plan.period.end <= now { return "The time that was asked for has passed." }
+  if @last_asked.period.end <= now { return "The time that was asked for has passed." }
   if @asked_to_widen() and not @awaits_widening(now) { return "This widening has been dropped." }
   none
 }

@@ -32,7 +32,7 @@ pub table speaks_for(desk: Desk, role: Role, is_their_supervisor: Bool) -> Bool 
 
 // A job that's under way keeps its old permit while it asks for more time or a widening.
 pub fn change_needs_new_signatures(was: Job, job: Job) -> Bool {
-  job.plan == was.plan
+  job.last_asked == was.last_asked
     or (job.signatures.is_empty()
       and (job.permit is none or not job.shut.is_empty() or job.stage is :closing))
 }
@@ -41,7 +41,7 @@ pub fn permit_is_signed_for(was: Job, job: Job) -> Bool {
   permit = job.permit else return true
   if job.permit == was.permit { return true }
 
-  permit == was.plan
+  permit == was.last_asked
     and has_signed(job, :control)
     and desks_for(permit.valves).all(desk => desk is :control or has_signed(was, desk))
 }
@@ -50,7 +50,7 @@ pub fn permit_is_signed_for(was: Job, job: Job) -> Bool {
 // signs, and then last exactly as long as that permit does.
 pub fn permit_keeps_its_signatures(was: Job, job: Job) -> Bool {
   if has_signed(job, :control) and not has_signed(was, :control) {
-    return job.permit == job.plan and job.permit_signatures == job.signatures
+    return job.permit == job.last_asked and job.permit_signatures == job.signatures
   }
 
   (job.permit == was.permit and job.permit_signatures == was.permit_signatures)
@@ -79,7 +79,7 @@ pub fn closes_nothing_while_widening(was: Job, job: Job) -> Bool {
 // Whether a widening has been asked for, and nothing but the time could have ended it.
 pub fn wants_other_valves(job: Job) -> Bool {
   job.permit is some(permit)
-    and permit.valves != job.plan.valves
+    and permit.valves != job.last_asked.valves
     and job.objection is none
     and not job.is_taken_back
     and job.stage is :turning | :closing
@@ -88,8 +88,8 @@ pub fn wants_other_valves(job: Job) -> Bool {
 // A signature for more time may cover one, since that approves no new valve.
 pub fn signs_for_no_faulty_valve(was: Job, job: Job, faulty: [Valve]) -> Bool {
   job.signatures.all(signature => was.signatures.has(signature))
-    or (was.permit is some(permit) and permit.valves == job.plan.valves)
-    or job.plan.valves.all(valve => not faulty.has(valve))
+    or (was.permit is some(permit) and permit.valves == job.last_asked.valves)
+    or job.last_asked.valves.all(valve => not faulty.has(valve))
 }
 
 pub fn reopens_one_at_a_time(was: Job, job: Job, actor: Actor) -> Bool {
@@ -128,7 +128,7 @@ pub fn goes_to_his_own_supervisor(was: Job, job: Job, actor: Actor, supervisor_i
 }
 
 pub fn may_yet_be_approved(job: Job, now: Moment) -> Bool {
-  not has_signed(job, :control) and now < job.plan.period.end
+  not has_signed(job, :control) and now < job.last_asked.period.end
 }
 
 // The only signature that it may lose is one that the rule above won't let it keep.
@@ -148,7 +148,7 @@ pub fn changes_hands_as_it_stands(was: Job, job: Job, actor: Actor, supervisor_i
 // Other jobs only keep clear of a shut valve if it's on the permit of a job that hasn't ended.
 pub fn keeps_to_its_permit(job: Job) -> Bool {
   permit = job.permit else return job.shut.is_empty()
-  (permit.valves == job.plan.valves or is_a_widening(job, permit))
+  (permit.valves == job.last_asked.valves or is_a_widening(job, permit))
     and job.shut.all(valve => permit.valves.has(valve))
     and (job.shut.is_empty() or job.stage is :turning | :closing | :reopening)
 }
@@ -156,10 +156,10 @@ pub fn keeps_to_its_permit(job: Job) -> Bool {
 // Were it approved, the job would keep every valve that it has shut, and all of its footprint.
 fn is_a_widening(job: Job, permit: Plan) -> Bool {
   job.stage is not :planning
-    and job.plan.period.start == permit.period.start
-    and job.plan.period.end >= permit.period.end
-    and cuts_off_as_much(job.plan.valves, permit.valves)
-    and (not wants_other_valves(job) or job.shut.all(valve => job.plan.valves.has(valve)))
+    and job.last_asked.period.start == permit.period.start
+    and job.last_asked.period.end >= permit.period.end
+    and cuts_off_as_much(job.last_asked.valves, permit.valves)
+    and (not wants_other_valves(job) or job.shut.all(valve => job.last_asked.valves.has(valve)))
 }
 
 pub fn cuts_off_as_much(valves: [Valve], earlier: [Valve]) -> Bool {

@@ -60,7 +60,7 @@ pub data Detail {
 export query open(user: User, now: Now, db: State) -> List<Summary> {
   viewer = admit(user)
   summarize_all(db, viewer, db.open_numbers(viewer), now)
-    .sorted_by(summary => summary.request.plan.period.start)
+    .sorted_by(summary => summary.request.last_asked.period.start)
 }
 
 pub data Withdrawal { key number: Int, plan: Plan, by: Text, reason: Note }
@@ -74,7 +74,7 @@ export query withdrawals(user: User, now: Now, db: State) -> List<Withdrawal> {
     if entry.person_id == viewer.id { return none }
     Withdrawal {
       number,
-      plan: db.job(viewer, number).plan,
+      plan: db.job(viewer, number).last_asked,
       by: name_of(db, entry.person_id),
       reason,
     }
@@ -103,7 +103,7 @@ export query detail(user: User, now: Now, db: State, number: Int) -> Detail {
     if saved.permit is some(permit) and not saved.is_in_review(now) {
       shows_signers(result.approvals, db, permit, saved.permit_signatures)
     } else {
-      shows_signers(result.approvals, db, saved.plan, saved.signatures)
+      shows_signers(result.approvals, db, saved.last_asked, saved.signatures)
     }
   }
 
@@ -112,7 +112,7 @@ export query detail(user: User, now: Now, db: State, number: Int) -> Detail {
   (plan, signatures) = if job.permit is some(permit) and not job.is_in_review(now) {
     (permit, job.permit_signatures)
   } else {
-    (job.plan, job.signatures)
+    (job.last_asked, job.signatures)
   }
 
   network = Network(db, viewer, now)
@@ -203,12 +203,12 @@ fn summarize(
   may_sign = not is_blocked
     and db.desk_of(viewer, job) is some(desk)
     and job.signing_refusal(desk, viewer.id, now) is none
-  plan = job.permit else job.plan
+  plan = job.permit else job.last_asked
   Summary {
     request: Request(number, job),
     plan,
     shut: job.shut,
-    needed: job.needed_valves(if job.is_in_review(now) { job.plan } else { plan }),
+    needed: job.needed_valves(if job.is_in_review(now) { job.last_asked } else { plan }),
     technician: name_of(db, job.technician_id),
     status,
     finding: if job.stage is :finished(finding) { finding } else { none },
@@ -246,8 +246,8 @@ fn current_clash(
   now: Moment,
 ) -> Clash? {
   if job.is_in_review(now) {
-    others = holds.filter(hold => hold.number != number and hold.overlaps(job.plan.period))
-    return clash_for(job.plan, job.needed_valves(job.plan), others, now)
+    others = holds.filter(hold => hold.number != number and hold.overlaps(job.last_asked.period))
+    return clash_for(job.last_asked, job.needed_valves(job.last_asked), others, now)
   }
 
   permit = try job.permit
@@ -301,7 +301,7 @@ fn status_of(
     :closing if job.permit is some(permit) and permit.period.end <= now => all_open
     :turning | :closing => if job.next_step() is some(:listen) { :isolated } else { :closing }
     :planning if job.objection is not none => :sent_back
-    :planning if job.plan.period.end <= now => :lapsed
+    :planning if job.last_asked.period.end <= now => :lapsed
     :planning if job.permit is not none => if is_blocked { :held_up } else { :approved }
     :planning => if is_blocked { :refused } else { :in_review }
   }

@@ -18,8 +18,10 @@ pub table Topic | news: Str {
   withdrawn     | "has been withdrawn"
 }
 
-// `told` has the notices that applied to `plan` at the last look, so that none is sent twice.
-pub data Watch { next_look: Moment?, plan: Plan, told: List<Notice> = [] }
+// `told` has the notices that applied to `last_asked` at the last look, so that none is sent twice.
+pub data Watch { next_look: Moment?, last_asked: Plan, told: List<Notice> = [] }
+pub Watch is store.Row { last_asked as "plan" }
+
 pub data WatchIndexes { due: store.Due }
 
 pub WatchIndexes is store.Indexes<Int, Watch> {
@@ -28,9 +30,9 @@ pub WatchIndexes is store.Indexes<Int, Watch> {
 
 fn State.look_soon(edit self, number: Int, plan: Plan, now: Moment) {
   // A new plan needs new answers, but asking for more time doesn't make an overrun a new one.
-  earlier = @watches.get(number) else Watch { next_look: none, plan }
-  told = earlier.told.filter(notice => earlier.plan == plan or notice.topic is :overrun)
-  @watches.put(number, Watch { next_look: now, plan, told })
+  earlier = @watches.get(number) else Watch { next_look: none, last_asked: plan }
+  told = earlier.told.filter(notice => earlier.last_asked == plan or notice.topic is :overrun)
+  @watches.put(number, Watch { next_look: now, last_asked: plan, told })
 }
 
 // Call this whenever someone may have come to a desk.
@@ -68,7 +70,7 @@ pub fn State.take_notices(
       none
     }
 
-    @watches.put(number, Watch { next_look, plan: job.plan, told: current })
+    @watches.put(number, Watch { next_look, last_asked: job.last_asked, told: current })
   }
 
   current.filter(notice => not told.has(notice))
@@ -86,7 +88,7 @@ fn State.should_hear(
   has_signed = job.permit_signatures.any(signature => signature.person_id == viewer.id)
   match topic {
     :review => desk is some(theirs) and job.waiting_for(now).has(theirs)
-    :approved => is_own and job.permit == job.plan
+    :approved => is_own and job.permit == job.last_asked
     :sent_back => is_own and job.objection is not none
     :overrun => job.is_overrunning(now) and (is_own or has_signed or is_needed_by_permit(desk, job))
     :withdrawn => job.stage is :withdrawn

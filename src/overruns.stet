@@ -15,7 +15,7 @@ export mutation ask_for_time(user: User, now: Now, edit db: State, number: Int, 
   viewer = admit(user)
   job = db.job_to(viewer, :advance, number)
   plan = extended(job, until, now)
-  if plan == job.plan and job.objection is none { return }
+  if plan == job.last_asked and job.objection is none { return }
 
   db.check_may_request(viewer)
   asking = job.asking_for(plan)
@@ -33,7 +33,7 @@ fn extended(job: Job, until: Moment, now: Moment) -> Plan {
     fail calls.invalid("That would give you no more time.")
   }
 
-  valves = if job.awaits_widening(now) { job.plan.valves } else { permit.valves }
+  valves = if job.awaits_widening(now) { job.last_asked.valves } else { permit.valves }
   Plan { valves, period: period_until(permit, until) }
 }
 
@@ -63,5 +63,5 @@ pub fn widening_ends(job: Job, now: Moment) -> List<Moment> {
 
 fn period_to_extend(job: Job, now: Moment) -> Period? {
   if not job.is_at_work() { return none }
-  if job.awaits_widening(now) { job.plan.period } else { job.permit?.period }
+  if job.awaits_widening(now) { job.last_asked.period } else { job.permit?.period }
 }

@@ -44,7 +44,7 @@ test "a time is picked without typing, and is the town's on any device" with sce
     tab.type(css("input[type=date]"), "2027-04-01")
     expect tab.is_visible("Thu 1 Apr, 09:15 to 10:45")
     for button in ["Valve V19", "Send for approval"] { tab.click(button) }
-    expect seen_by(crew.tess, 1).value.plan.period.start == time.parse("2027-04-01T08:15:00Z")
+    expect seen_by(crew.tess, 1).value.last_asked.period.start == time.parse("2027-04-01T08:15:00Z")
   })
 }
 
@@ -142,6 +142,6 @@ test "however she leaves the planner and returns, she sends the plan that she le
     wait(2s)
     tab.click("Send for approval")
     sent = seen_by(crew.tess, if is_new { 2 } else { 1 }).value
-    expect sent.plan == plan_for([:v17, :v3], 57, 60) and sent.note == "Loud."
+    expect sent.last_asked == plan_for([:v17, :v3], 57, 60) and sent.note == "Loud."
   })
 }

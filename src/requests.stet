@@ -12,10 +12,10 @@ const most_days_ahead = 90
 
 // A request as someone saw it when they decided. Their screen may be out of date, so the page sends
 // this in place of a number, and the mutation refuses if any of it has changed.
-pub data Request { number: Int, plan: Plan, note: Note }
+pub data Request { number: Int, last_asked: Plan, note: Note }
 
 pub fn Request.new(number: Int, job: Job) -> Request {
-  Request { number, plan: job.plan, note: job.note }
+  Request { number, last_asked: job.last_asked, note: job.note }
 }
 
 // Says why the caller can't request a shutoff, before they've gone to the trouble of planning one.
@@ -25,13 +25,13 @@ export query why_not(user: User, db: State) -> Text? { db.request_refusal(admit(
 export mutation submit(user: User, now: Now, edit db: State, plan: Plan, note: Note) -> Int {
   // It's a new job, for just what was asked.
   claim if succeeds {
-    (old db).saved_job(result) is none and db.saved_job(result)?.plan == plan
+    (old db).saved_job(result) is none and db.saved_job(result)?.last_asked == plan
   }
 
   viewer = admit(user)
   number = db.number_for_new_job(viewer)
   check_timely(plan.period, now)
-  job = Job { technician_id: viewer.id, plan, note }
+  job = Job { technician_id: viewer.id, last_asked: plan, note }
   refuse_if(obstacle(db, viewer, number, job, now))
   db.save_job(viewer, now, number, job, :requested(plan, note))
   number
@@ -46,7 +46,7 @@ export mutation change(
   plan: Plan,
   note: Note,
 ) {
-  claim if succeeds { db.saved_job(seen.value.number)?.plan == plan }
+  claim if succeeds { db.saved_job(seen.value.number)?.last_asked == plan }
 
   (viewer, number) = (admit(user), seen.value.number)
   job = db.job_to(viewer, :advance, number)
@@ -55,7 +55,7 @@ export mutation change(
     fail calls.invalid("The work has begun, so its request can't be changed.")
   }
 
-  if plan == job.plan and job.objection is none and now < plan.period.end {
+  if plan == job.last_asked and job.objection is none and now < plan.period.end {
     if note != job.note {
       db.save_job(viewer, now, number, Job { ..job, note }, :noted(note))
     }
@@ -64,8 +64,8 @@ export mutation change(
   }
 
   db.check_may_request(viewer)
-  check_timely(plan.period, now, kept_start: job.plan.period.start)
-  afresh = Job { technician_id: job.technician_id, plan, note }
+  check_timely(plan.period, now, kept_start: job.last_asked.period.start)
+  afresh = Job { technician_id: job.technician_id, last_asked: plan, note }
   refuse_if(obstacle(db, viewer, number, afresh, now))
   db.save_job(viewer, now, number, afresh, :changed(plan, note))
 }

@@ -11,7 +11,7 @@ export mutation sign(user: User, now: Now, edit db: State, seen: Seen<Request>) 
   // The signature goes on the valves and the time that the signer saw.
   claim if succeeds {
     db.saved_job(seen.value.number) is some(saved)
-      and saved.plan == seen.value.plan
+      and saved.last_asked == seen.value.last_asked
       and saved.signatures.last()?.person_id == user.id
   }
 
@@ -43,7 +43,9 @@ fn check_in_review(db: State, viewer: Viewer, job: Job, now: Moment) {
 
 fn with_signature(job: Job, signature: Signature) -> Job {
   claim if succeeds {
-    result.plan == job.plan and result.shut == job.shut and result.signatures.last() == signature
+    result.last_asked == job.last_asked
+      and result.shut == job.shut
+      and result.signatures.last() == signature
   }
 
   claim if succeeds { job_rules.permit_is_signed_for(job, result) }
@@ -69,7 +71,7 @@ fn with_signature(job: Job, signature: Signature) -> Job {
   var signed = copy job
   signed.signatures.push(signature)
   if desk is :control {
-    signed.permit = signed.plan
+    signed.permit = signed.last_asked
     signed.permit_signatures = signed.signatures
   }
 

@@ -58,7 +58,7 @@ test "neither a newcomer nor a visitor can tell that there's a job" with scenari
 // These need an exact guess, which the tests above couldn't make up.
 fn guess_at_job(outsider: TestClient) {
   plan = plan_for([:v19])
-  guess = Seen.of(Request { number: 1, plan, note: "" })
+  guess = Seen.of(Request { number: 1, last_asked: plan, note: "" })
   _ = outsider.post_call(Server.requests.submit(plan, ""))
   guesses = [
     Server.requests.change(guess, plan, ""),

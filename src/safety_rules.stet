@@ -11,8 +11,11 @@ fn approval_rules(before: State, after: State, edit tx: saved_state.Tx) {
   kept_genuine = tx.keeps_rule("a reviewer signs only for their own desk, and once", are_genuine)
   proved require kept_genuine
 
-  is_own_plan =
-    every_change(before, after, (was, job) => job.plan == was.plan or was.technician_id == actor.id)
+  is_own_plan = every_change(
+    before,
+    after,
+    (was, job) => job.last_asked == was.last_asked or was.technician_id == actor.id,
+  )
   kept_own_plan = tx.keeps_rule("only its technician changes a job's valves or time", is_own_plan)
   proved require kept_own_plan
 
@@ -221,6 +224,9 @@ fn State.holds_besides(self, number: Int, now: Moment) -> List<Hold> {
 fn every_change(before: State, after: State, rule: fn(Job, Job) -> Bool) -> Bool {
   after.jobs.all_changes(before.jobs, (_, was, changed) => {
     job = changed else return false
-    rule(was else Job { technician_id: job.technician_id, plan: job.plan, note: job.note }, job)
+    rule(
+      was else Job { technician_id: job.technician_id, last_asked: job.last_asked, note: job.note },
+      job,
+    )
   })
 }

@@ -60,7 +60,9 @@ pub data JobIndexes {
 pub JobIndexes is store.Indexes<Int, Job> {
   fn add_keys(edit self, number: Int, job: Job) {
     if not job.is_ended() { @open.add(number) }
-    if job.stage is :withdrawn { @withdrawn.add((job.technician_id, job.plan.period.end)) }
+    if job.stage is :withdrawn {
+      @withdrawn.add((job.technician_id, job.last_asked.period.end))
+    }
   }
 }
 

@@ -54,7 +54,7 @@ fn broken_by(person_id: Str, was: Job, job: Job, at: Int = 9, event: Event = :no
 
 fn signed(signers: [(Desk, Str)]) -> Job {
   signatures = signers.map(((desk, person_id)) => Signature { desk, person_id, at: hour(9) })
-  Job { technician_id: "tess", plan: plan_for(mill_lane), note: "", signatures }
+  Job { technician_id: "tess", last_asked: plan_for(mill_lane), note: "", signatures }
 }
 
 fn requested() -> Job { signed([]) }
@@ -62,7 +62,7 @@ fn supervised() -> Job { signed([(:supervisor, "sam")]) }
 
 fn approved() -> Job {
   job = signed([(:supervisor, "sam"), (:control, "cora")])
-  Job { ..job, permit: job.plan, permit_signatures: job.signatures }
+  Job { ..job, permit: job.last_asked, permit_signatures: job.signatures }
 }
 
 test "only an admin sets someone else's name, or names a supervisor" {
@@ -103,12 +103,17 @@ test "a signature is its signer's own, for their own desk" {
 
 test "signatures don't outlast a change of valves or time" {
   plan = each(plan_for([:v19]), plan_for(mill_lane, to: 12))
-  expect broken_by("tess", supervised(), Job { ..requested(), plan }, event: :changed(plan, ""))
-    == ""
-  expect broken_by("tess", supervised(), Job { ..supervised(), plan }).contains("sends it back")
-  expect broken_by("tess", approved(), Job { ..approved(), plan, signatures: [] })
+  expect broken_by(
+    "tess",
+    supervised(),
+    Job { ..requested(), last_asked: plan },
+    event: :changed(plan, ""),
+  ) == ""
+  expect broken_by("tess", supervised(), Job { ..supervised(), last_asked: plan })
     .contains("sends it back")
-  expect broken_by("cora", supervised(), Job { ..requested(), plan })
+  expect broken_by("tess", approved(), Job { ..approved(), last_asked: plan, signatures: [] })
+    .contains("sends it back")
+  expect broken_by("cora", supervised(), Job { ..requested(), last_asked: plan })
     .contains("only its technician")
 }
 
@@ -122,8 +127,11 @@ test "a permit needs every signature, with the control room's last" {
     .contains(rule)
 
   plan = plan_for(school_lane)
-  expect broken_by("cora", Job { ..supervised(), plan }, Job { ..approved(), plan, permit: plan })
-    .contains(rule)
+  expect broken_by(
+    "cora",
+    Job { ..supervised(), last_asked: plan },
+    Job { ..approved(), last_asked: plan, permit: plan },
+  ).contains(rule)
 }
 
 test "a permit names just those who signed for it, for as long as it lasts" {
@@ -145,7 +153,7 @@ test "every change is in the history, which is never edited" {
 
 test "a job that clashes isn't approved, and doesn't push the other aside" {
   var before = state_with(supervised())
-  other = Job { ..approved(), plan: plan_for(tannery_row), permit: plan_for(tannery_row) }
+  other = Job { ..approved(), last_asked: plan_for(tannery_row), permit: plan_for(tannery_row) }
   force(edit before, 2, other, "theo")
   expect broken_rule(before, "cora", hour(9), db => force(edit db, 1, approved(), "cora"))
     .contains("clashes")
@@ -176,7 +184,7 @@ test "only its technician closes a job's valves, and only those approved, in the
 test "no valve is closed while a job that it clashes with overruns" {
   var before = state_with(approved())
   late = plan_for([:v15], 7, 9)
-  force(edit before, 2, Job { ..working([:v15]), plan: late, permit: late }, "theo")
+  force(edit before, 2, Job { ..working([:v15]), last_asked: late, permit: late }, "theo")
   expect broken_rule(before, "tess", hour(9), db => force(edit db, 1, working([:v9]), "tess"))
     .contains("already shut")
 }
@@ -185,10 +193,16 @@ test "more time is judged by all of a job's valves, until its reopening has begu
   (longer, later) = (plan_for(mill_lane, to: 12), plan_for(tannery_row, 11, 13))
   (job, is_fair) =
     each((reopening([:v9]), true), (reopening([:v14]), false), (working([:v9]), false))
-  var before = state_with(Job { ..job, plan: longer, signatures: supervised().signatures })
-  force(edit before, 2, Job { ..approved(), plan: later, permit: later }, "theo")
+  var before = state_with(Job { ..job, last_asked: longer, signatures: supervised().signatures })
+  force(edit before, 2, Job { ..approved(), last_asked: later, permit: later }, "theo")
   rule = broken_rule(before, "cora", hour(9), db => {
-    force(edit db, 1, Job { ..job, plan: longer, permit: longer }, "cora", event: :signed(:control))
+    force(
+      edit db,
+      1,
+      Job { ..job, last_asked: longer, permit: longer },
+      "cora",
+      event: :signed(:control),
+    )
   })
 
   expect if is_fair { rule == "" } else { rule.contains("clashes") }
@@ -286,17 +300,17 @@ test "people do to a job only what their role allows" {
 
   unsupervised = Job { ..requested(), technician_id: "theo" }
   expect broken_rule(State {}, "theo", hour(9), db => {
-    force(edit db, 1, unsupervised, "theo", event: :requested(unsupervised.plan, ""))
+    force(edit db, 1, unsupervised, "theo", event: :requested(unsupervised.last_asked, ""))
   }).contains(rule)
 }
 
 test "nobody asks for signatures again without a supervisor to give the first" {
   longer = plan_for(mill_lane, to: 12)
   askings: List<(Job, Job, Event)> = [
-    (approved(), Job { ..requested(), plan: longer }, :changed(longer, "")),
+    (approved(), Job { ..requested(), last_asked: longer }, :changed(longer, "")),
     (
       working([:v9]),
-      Job { ..working([:v9]), plan: longer, signatures: [] },
+      Job { ..working([:v9]), last_asked: longer, signatures: [] },
       :asked_for_time(hour(12)),
     ),
   ]
@@ -375,12 +389,18 @@ test "a job that includes a faulty valve closes none of the others either" {
 test "a faulty valve isn't asked for or signed for, but for more time" {
   longer = plan_for(mill_lane, to: 12)
   expect broken_rule(with_v12_faulty(requested()), "tess", hour(9), db => {
-    force(edit db, 1, Job { ..requested(), plan: longer }, "tess", event: :changed(longer, ""))
+    force(
+      edit db,
+      1,
+      Job { ..requested(), last_asked: longer },
+      "tess",
+      event: :changed(longer, ""),
+    )
   }).contains("nobody asks for a faulty")
 
   (was, broken) = each(
     (requested(), "nobody signs for a faulty valve, but for more time"),
-    (Job { ..working([:v9]), plan: longer, signatures: [] }, ""),
+    (Job { ..working([:v9]), last_asked: longer, signatures: [] }, ""),
   )
   expect broken_rule(with_v12_faulty(was), "sam", hour(9), db => {
     job = Job { ..was, signatures: supervised().signatures }
@@ -391,11 +411,11 @@ test "a faulty valve isn't asked for or signed for, but for more time" {
 // ## Widening
 
 fn widening() -> Job {
-  Job { ..working([:v9]), plan: plan_for(around_v12), signatures: [] }
+  Job { ..working([:v9]), last_asked: plan_for(around_v12), signatures: [] }
 }
 
 test "only its technician widens a job, between closures, and takes that back" {
-  asking = Event.asked_to_widen(widening().plan)
+  asking = Event.asked_to_widen(widening().last_asked)
   expect broken_by("tess", working([:v9]), widening(), event: asking) == ""
   expect broken_by("cora", working([:v9]), widening(), event: asking)
     .contains("only its technician")
@@ -420,7 +440,7 @@ test "a job closes nothing while its widening waits, and no added valve if that'
 
 test "a widening isn't approved by just the desks that the old footprint needed" {
   was = Job { ..widening(), signatures: supervised().signatures }
-  job = Job { ..was, signatures: approved().signatures, permit: was.plan }
+  job = Job { ..was, signatures: approved().signatures, permit: was.last_asked }
   expect broken_by("cora", was, job, event: :signed(:control)).contains("every desk")
 }
 
@@ -468,7 +488,11 @@ test "a job doesn't go to a technician with no supervisor, or in review with som
 }
 
 test "a handover to another supervisor's technician drops that desk's signature, and no other" {
-  asked = Job { ..signed([(:supervisor, "sam"), (:fire, "finn")]), plan: plan_for(school_lane) }
+  asked = Job {
+    ..signed([(:supervisor, "sam"), (:fire, "finn")]),
+    last_asked: plan_for(school_lane),
+  }
+
   (was, kept, at, is_fair) = each(
     (asked, signed([(:fire, "finn")]), 9, true),
     (asked, requested(), 9, false),
@@ -504,7 +528,7 @@ test "a start refuses a job that has strayed from its permit" {
     working([:v1]),
     Job { ..supervised(), stage: :closing, shut: [:v9] },
     Job { ..working([:v9]), stage: :withdrawn },
-    Job { ..working([:v9]), plan: plan_for([:v9]) },
+    Job { ..working([:v9]), last_asked: plan_for([:v9]) },
   )
   expect not would_start_on([requested(), strayed])
 }
@@ -517,7 +541,7 @@ test "a start refuses a widening that would lose a shut valve, a street or some 
     plan_for(around_v12, to: 10),
     plan_for(around_v12, from: 10),
   )
-  expect not would_start_on([Job { ..widening(), plan }])
+  expect not would_start_on([Job { ..widening(), last_asked: plan }])
 }
 
 test "a start refuses a permit that isn't properly signed" {
@@ -536,7 +560,7 @@ fn isolating(valves: [Valve]) -> Job {
   plan = plan_for(valves)
   Job {
     ..job,
-    plan,
+    last_asked: plan,
     permit: plan,
     permit_signatures: job.signatures,
     stage: :closing,

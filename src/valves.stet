@@ -198,7 +198,7 @@ fn extension_of(db: State, viewer: Viewer, number: Int, job: Job, now: Moment) -
   if not job.is_in_review(now) { return none }
   if db.clash(viewer, number, job, now) is some(clash) { return :declined(clash.explanation()) }
 
-  :waiting(job.plan.period.end)
+  :waiting(job.last_asked.period.end)
 }
 
 fn widening_of(db: State, viewer: Viewer, number: Int, job: Job, now: Moment) -> Widening? {
@@ -207,7 +207,7 @@ fn widening_of(db: State, viewer: Viewer, number: Int, job: Job, now: Moment) ->
   if not job.awaits_widening(now) { return none }
   if obstacle(db, viewer, number, job, now) is some(reason) { return :refused(reason) }
 
-  :waiting(job.plan)
+  :waiting(job.last_asked)
 }
 
 export mutation begin_closing(user: User, now: Now, edit db: State, number: Int, valve: Valve) {

@@ -119,7 +119,7 @@ test "the diagram starts from the suggestion, and says what's wrong with her cha
     expect tess.is_visible("Mon 1 Mar, 09:00 to 11:30")
     for button in ["End later", "Send for approval"] { tess.click(button) }
     expect tess.address() == "/jobs/1/valves"
-    expect seen_by(crew.sam, 1).value.plan == plan_for([:v10, :v14, :v9, :v11], to: 12)
+    expect seen_by(crew.sam, 1).value.last_asked == plan_for([:v10, :v14, :v9, :v11], to: 12)
 
     tess.visit("/jobs/1/widen")
     expect tess.is_visible("V10 → V14 → V9 → V11") and tess.is_visible("Mon 1 Mar, 09:00 to 12:00")
@@ -253,7 +253,7 @@ test "an overrun can be widened with no fault, and she's warned of an added valv
       tess.click(button)
     }
 
-    expect seen_by(crew.sam, 1).value.plan == plan_for(wider, to: 12)
+    expect seen_by(crew.sam, 1).value.last_asked == plan_for(wider, to: 12)
     for person in [copy crew.sam, copy crew.finn, copy crew.cora] {
       expect status(person, 1) is :overrun
       person.send(signing(person, 1))

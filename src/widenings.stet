@@ -1,6 +1,6 @@
 // Asking for other valves once the work has begun, as when one of them won't shut.
 //
-// Like more time, a widening is a new `plan` beside the old permit, which stands until the control
+// Like more time, a widening only changes `last_asked`, and the old permit stands until the control
 // room has signed. So it reserves nothing, and there's nothing to undo if it's dropped.
 import calls
 import server/backend { Now, User }
@@ -23,8 +23,8 @@ export mutation ask(
   claim if succeeds {
     (old db).saved_job(number) is some(was)
       and db.saved_job(number) is some(saved)
-      and saved.plan.valves == valves
-      and saved.plan.period.end == until
+      and saved.last_asked.valves == valves
+      and saved.last_asked.period.end == until
       and saved.permit == was.permit
       and saved.shut == was.shut
   }
@@ -49,7 +49,7 @@ export mutation ask(
   plan = Plan { valves, period: period_until(permit, until) }
   asking = job.asking_for(plan)
   refuse_if(obstacle(db, viewer, number, asking, now))
-  if plan == job.plan and job.awaits_widening(now) { return }
+  if plan == job.last_asked and job.awaits_widening(now) { return }
   db.save_job(viewer, now, number, asking, :asked_to_widen(plan))
 }
 

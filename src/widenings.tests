@@ -115,7 +115,7 @@ test "widening again, or asking for more time, drops its signatures unless nothi
       (widening(around_v12.reversed()), around_v12.reversed(), hour(12)),
     )
     crew.tess.send(call)
-    plan = seen_by(crew.sam, 1).value.plan
+    plan = seen_by(crew.sam, 1).value.last_asked
     expect plan.valves == chosen and plan.period.end == until and signers(crew.lia) == ["", "", ""]
     for person in [copy crew.sam, copy crew.finn] { person.send(signing(person, 1)) }
     expect refusal(crew.cora, stale) != ""
@@ -128,7 +128,7 @@ test "it replaces a request for more time, which doesn't come back with the old 
     crew.tess.send(Server.overruns.ask_for_time(1, hour(14)))
     crew.sam.send(signing(crew.sam, 1))
     crew.tess.send(widening())
-    expect seen_by(crew.sam, 1).value.plan == plan_for(around_v12, to: 12)
+    expect seen_by(crew.sam, 1).value.last_asked == plan_for(around_v12, to: 12)
     expect signers(crew.lia) == ["", "", ""]
     crew.tess.send(Server.widenings.take_back(1))
     expect not crew.sam.send(Server.jobs.detail(1)).summary.is_in_review

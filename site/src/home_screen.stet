@@ -104,7 +104,7 @@ view JobCard(job: Summary) {
         "{job.technician} · {properties(streets_of(job.plan.valves, job.together))}"
       </small>
       if not job.waiting_for.is_empty() {
-        subject = if job.request.plan == job.plan {
+        subject = if job.request.last_asked == job.plan {
           "Waiting for"
         } else if is_for_widening(job) {
           "A widening is waiting for"

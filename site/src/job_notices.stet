@@ -32,8 +32,8 @@ pub view Notices(job: Detail) {
   }
   if @summary.is_in_review and is_for_widening(@summary) {
     <WideningNotice job={@summary}/>
-  } else if @summary.is_in_review and @summary.request.plan != @summary.plan {
-    until = day_and_clock(@summary.request.plan.period.end)
+  } else if @summary.is_in_review and @summary.request.last_asked != @summary.plan {
+    until = day_and_clock(@summary.request.last_asked.period.end)
     <p class="alert primary">
       "{@summary.technician} asks for more time, until {until}. Everyone has to sign again."
     </p>
@@ -63,11 +63,11 @@ pub view Notices(job: Detail) {
 }
 
 view WideningNotice(job: Summary) {
-  (approved, wanted) = (job.plan.valves, job.request.plan.valves)
+  (approved, wanted) = (job.plan.valves, job.request.last_asked.valves)
   added = wanted.filter(valve => not approved.has(valve))
   dropped = approved.filter(valve => not wanted.has(valve))
   streets = dry_streets(wanted).filter(street => not dry_streets(approved).has(street))
-  until = day_and_clock(job.request.plan.period.end)
+  until = day_and_clock(job.request.last_asked.period.end)
 
   <div class="alert primary">
     <div class="widening">

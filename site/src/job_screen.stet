@@ -22,7 +22,12 @@ view JobScreen(number: Int) at "/jobs/{number}" in Shell {
   live reports = await Server.faults.unrepaired()
 
   // A reviewer has to see the valves and the time that they would be signing for.
-  live plan = if @job.summary.is_in_review { @job.summary.request.plan } else { @job.summary.plan }
+  live plan = if @job.summary.is_in_review {
+    @job.summary.request.last_asked
+  } else {
+    @job.summary.plan
+  }
+
   live is_ended = @job.summary.status is :finished | :withdrawn
   live neighbors = if @is_ended { [] } else { neighbors_of(number, @plan.period, @open_jobs) }
   var hidden: List<Int> = []

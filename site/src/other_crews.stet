@@ -25,7 +25,7 @@ fn overlapping_hold(job: Summary, period: Period) -> Hold? {
 
 fn wanted_hold(job: Summary) -> Hold? {
   if may_be_approved(job) {
-    Hold.of(job.request.number, job.request.plan, job.needed)
+    Hold.of(job.request.number, job.request.last_asked, job.needed)
   } else {
     none
   }
@@ -74,7 +74,7 @@ pub view OtherCrews(
 view NeighborText(plan: Plan?, needed: [Valve], neighbor: Neighbor) {
   Neighbor { job, hold } = neighbor
   is_approved = job.hold == hold
-  shown = if is_approved { job.plan } else { job.request.plan }
+  shown = if is_approved { job.plan } else { job.request.last_asked }
   wanted = if is_approved and not is_for_widening(job) { none } else { wanted_hold(job) }
 
   <div>
@@ -85,7 +85,7 @@ view NeighborText(plan: Plan?, needed: [Valve], neighbor: Neighbor) {
     <small>"{job.technician} · {valve_names(hold.valves)} · {period_text(shown.period)}"</small>
     if is_approved and wanted is some(wider) {
       <small>
-        "Asks to widen to {valve_names(wider.valves)} · {period_text(job.request.plan.period)}"
+        "Asks to widen to {valve_names(wider.valves)} · {period_text(job.request.last_asked.period)}"
       </small>
     }
     if wanted is some(rival)

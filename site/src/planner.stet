@@ -131,7 +131,7 @@ pub view Planner(
 
 fn first_sketch(earlier: Request?, now: Moment) -> Sketch {
   if earlier is some(request) {
-    return Sketch { valves: request.plan.valves, period: request.plan.period }
+    return Sketch { valves: request.last_asked.valves, period: request.last_asked.period }
   }
 
   start = last_quarter_hour(now)

@@ -35,7 +35,7 @@ view WidenScreen(number: Int, edit draft: Text = "") at "/jobs/{number}/widen" i
         draft={edit @draft}
         open_jobs={@open_jobs}
         faulty={@work.faulty}
-        earlier={Request { number, plan: first_plan(@work, permit), note: "" }}
+        earlier={Request { number, last_asked: first_plan(@work, permit), note: "" }}
         under_way={UnderWay { permit, shut: @work.shut }}
         on.send={
           await Server.widenings.ask(number, value.0.valves, value.0.period.end)
