@@ -32,7 +32,7 @@ fn attempt_approval(crew: Crew, job: Int) {
 fn expect_no_harm(crew: Crew) {
   at_work = crew.cora.send(Server.jobs.recent()).filter(job => not job.shut.is_empty())
   shut = at_work.flat_map(job => job.shut)
-  signed_for = at_work.flat_map(job => dry_streets(job.plan.valves))
+  signed_for = at_work.flat_map(job => dry_streets(job.standing.valves))
   expect dry_streets(shut).all(street => signed_for.has(street))
   expect Set.of(shut).size == shut.size
   expect at_work.all(job => job.status is not :finished | :withdrawn)

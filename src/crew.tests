@@ -90,7 +90,7 @@ pub fn ask(person: TestClient, valves: [Valve], from: Int = 9, to: Int = 11) -> 
 }
 
 pub fn seen_by(person: TestClient, job: Int) -> Seen<Request> {
-  Seen.of(person.send(Server.jobs.detail(job)).summary.request)
+  Seen.of(person.send(Server.jobs.detail(job)).request)
 }
 
 // The call that signs a request as it is now.

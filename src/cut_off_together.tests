@@ -83,7 +83,7 @@ test "it only counts at the times when both hold their valves, as in an overrun"
   play(() => {
     crew = with_v7_and_v9_freed()
     later = ask(crew.theo, [:v7, :v9], 11, 13)
-    expect crew.sam.send(Server.jobs.detail(later)).summary.together.is_empty()
+    expect crew.sam.send(Server.jobs.detail(later)).summary.standing_together.is_empty()
     close(crew.theo, crew.approved(crew.theo, [:v7, :v9], to: 10), [:v7, :v9])
     wait(3h)
     expect_the_school_named(crew.sam.open_tab("/jobs/3"))

@@ -179,7 +179,7 @@ test "a fault never stops more time" {
     expect crew.sam.send(Server.jobs.detail(1)).summary.may_sign
     crew.approve(1)
     shown = crew.tess.send(Server.jobs.detail(1)).summary
-    expect shown.plan == plan_for(mill_lane, to: 12) and shown.status is :held_up
+    expect shown.standing == plan_for(mill_lane, to: 12) and shown.status is :held_up
   })
 }
 

@@ -33,6 +33,7 @@ test "a handover changes only the job's technician, and no other job" {
 
     job = crew.sam.send(Server.jobs.detail(1))
     expect job.summary == jobs.Summary { ..was.summary, technician: "Theo" }
+    expect job.request == was.request
     expect job.approvals == was.approvals and job.history[..was.history.size] == was.history
     expect job.history[was.history.size..].map(it => it.event) == [:handed_over("Tess", "Theo")]
     expect crew.sam.send(Server.jobs.detail(2)) == other

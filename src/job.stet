@@ -62,6 +62,24 @@ pub fn Job.still_dry(self, closures: [Closure], now: Moment) -> List<Outage> {
   }
 }
 
+// The plan that the job goes by: what's approved, or until then what's asked for.
+pub fn Job.standing(self) -> Plan { @permit else @last_asked }
+
+// The plan that a reviewer sees, and those who have signed for it. That's the standing one, unless
+// more time or a widening is in review.
+pub fn Job.for_review(self, now: Moment) -> (Plan, List<Signature>) {
+  if @permit is some(permit) and not @is_in_review(now) { return (permit, @permit_signatures) }
+  (@last_asked, @signatures)
+}
+
+// What `last_asked` is for. More time or a widening that has been approved is then the shutoff.
+pub type Purpose = shutoff | more_time | widening
+
+pub fn Job.purpose(self) -> Purpose {
+  if @asked_to_widen() { return :widening }
+  if @permit is some(permit) and permit != @last_asked { :more_time } else { :shutoff }
+}
+
 pub fn Job.asking_for(self, plan: Plan) -> Job {
   Job { ..self, last_asked: plan, signatures: [], objection: none, is_taken_back: false }
 }

@@ -11,15 +11,18 @@ import ../share/supply { dry_streets }
 import ../share/town { Valve }
 import ./account { name_of }
 import ./handovers { Charge }
-import ./job { Job, Signature }
+import ./job { Job, Purpose, Signature }
 import ./requests { Request }
 import ./state { admit, State, Viewer }
 
+// job.stet says what `standing`, `for_review` and `purpose` mean.
 pub data Summary {
-  request: Request,
-  plan: Plan,  // what's approved, or else what's asked for
+  key number: Int,
+  standing: Plan,
+  for_review: Plan,
+  purpose: Purpose,
   shut: List<Valve>,
-  needed: List<Valve>,  // the valves that count in a clash
+  needed: List<Valve>,  // the valves of `for_review` that count in a clash
   technician: Text,
   status: Status,
   finding: Finding?,
@@ -28,8 +31,9 @@ pub data Summary {
   clash: Clash?,             // why it can't be approved, or can't start, as things stand
   refused_for: List<Valve>,  // the faulty valves in a request that's waiting
   held_up_by: List<Valve>,   // the faulty valves on its permit
-  together: List<Outage>,    // what `plan` cuts off with other jobs, if it has no footprint
-  still_dry: List<Outage>,   // though its own valves are open
+  // What `standing` cuts off only with other jobs' valves, if it has no footprint to be named by.
+  standing_together: List<Outage>,
+  still_dry: List<Outage>,  // though its own valves are open
   waiting_for: List<Desk>,
   may_sign: Bool,
   to_do: ToDo?,
@@ -44,9 +48,10 @@ pub data Happening { stamp: Stamp, event: Event }
 
 pub data Detail {
   summary: Summary,
-  together: List<Outage>,  // what the plan in `approvals` cuts off only with other jobs' valves
+  request: Request,
+  for_review_together: List<Outage>,  // what `for_review` cuts off only with other jobs' valves
   charge: Charge,
-  approvals: List<Approval>,
+  approvals: List<Approval>,  // of `for_review`
   objection: Text?,
   history: List<Happening>,
   may_send_back: Bool,
@@ -60,10 +65,10 @@ pub data Detail {
 export query open(user: User, now: Now, db: State) -> List<Summary> {
   viewer = admit(user)
   summarize_all(db, viewer, db.open_numbers(viewer), now)
-    .sorted_by(summary => summary.request.last_asked.period.start)
+    .sorted_by(summary => summary.standing.period.start)
 }
 
-pub data Withdrawal { key number: Int, plan: Plan, by: Text, reason: Note }
+pub data Withdrawal { key number: Int, standing: Plan, by: Text, reason: Note }
 
 // The caller's jobs that someone else has withdrawn, each until its planned end.
 export query withdrawals(user: User, now: Now, db: State) -> List<Withdrawal> {
@@ -74,7 +79,7 @@ export query withdrawals(user: User, now: Now, db: State) -> List<Withdrawal> {
     if entry.person_id == viewer.id { return none }
     Withdrawal {
       number,
-      plan: db.job(viewer, number).last_asked,
+      standing: db.job(viewer, number).standing(),
       by: name_of(db, entry.person_id),
       reason,
     }
@@ -87,7 +92,7 @@ export query recent(user: User, now: Now, db: State) -> List<Summary> {
   // The schedule is drawn from this, so it has every job that hasn't ended, however old.
   claim every number: Int {
     if succeeds and db.saved_job(number) is some(saved) and not saved.is_ended() {
-      any summary in result { summary.request.number == number }
+      any summary in result { summary.number == number }
     }
   }
 
@@ -109,18 +114,14 @@ export query detail(user: User, now: Now, db: State, number: Int) -> Detail {
 
   viewer = admit(user)
   job = db.job(viewer, number)
-  (plan, signatures) = if job.permit is some(permit) and not job.is_in_review(now) {
-    (permit, job.permit_signatures)
-  } else {
-    (job.last_asked, job.signatures)
-  }
-
+  (for_review, signatures) = job.for_review(now)
   network = Network(db, viewer, now)
   Detail {
     summary: summarize(db, viewer, number, job, network, now),
-    together: together_with_others(number, job, plan, network.holds, now),
+    request: Request(number, job),
+    for_review_together: together_with_others(number, job, for_review, network.holds, now),
     charge: Charge(number, job),
-    approvals: desks_for(plan.valves).map(desk => approval(db, signatures, desk)),
+    approvals: desks_for(for_review.valves).map(desk => approval(db, signatures, desk)),
     objection: job.objection.map(
       it => "{name_of(db, it.person_id)} ({it.desk.title}): {it.reason}"
     ),
@@ -168,7 +169,7 @@ fn Network.new(db: State, viewer: Viewer, now: Moment) -> Network {
 }
 
 fn summarize_all(db: State, viewer: Viewer, numbers: [Int], now: Moment) -> List<Summary> {
-  claim if succeeds { result.map(summary => summary.request.number) == numbers }
+  claim if succeeds { result.map(summary => summary.number) == numbers }
 
   network = Network(db, viewer, now)
   numbers.map(number => summarize(db, viewer, number, db.job(viewer, number), network, now))
@@ -183,13 +184,14 @@ fn summarize(
   now: Moment,
 ) -> Summary {
   proved require if db.is_valid() { db.are_as_recorded(network.closures) }
-  claim result.request.number == number
+  claim result.number == number
 
   // Every list and every job's page gets its status from here.
   claim if succeeds and db.is_valid() and result.status is :restored { db.has_water_for(job) }
 
   clash = current_clash(db, viewer, number, job, network.holds, now)
-  refused_for = if job.is_in_review(now) { job.refused_for(network.faulty) } else { [] }
+  is_in_review = job.is_in_review(now)
+  refused_for = if is_in_review { job.refused_for(network.faulty) } else { [] }
   is_blocked = clash is not none or not refused_for.is_empty()
   held_up_by = job.held_up_by(network.faulty, now)
   still_dry = job.still_dry(network.closures, now)
@@ -203,22 +205,24 @@ fn summarize(
   may_sign = not is_blocked
     and db.desk_of(viewer, job) is some(desk)
     and job.signing_refusal(desk, viewer.id, now) is none
-  plan = job.permit else job.last_asked
+  (standing, for_review) = (job.standing(), job.for_review(now).0)
   Summary {
-    request: Request(number, job),
-    plan,
+    number,
+    standing,
+    for_review,
+    purpose: job.purpose(),
     shut: job.shut,
-    needed: job.needed_valves(if job.is_in_review(now) { job.last_asked } else { plan }),
+    needed: job.needed_valves(for_review),
     technician: name_of(db, job.technician_id),
     status,
     finding: if job.stage is :finished(finding) { finding } else { none },
     hold: job.hold(number, now),
-    is_in_review: job.is_in_review(now),
+    is_in_review,
     clash,
     refused_for,
     held_up_by,
-    together: if dry_streets(plan.valves).is_empty() {
-      together_with_others(number, job, plan, network.holds, now)
+    standing_together: if dry_streets(standing.valves).is_empty() {
+      together_with_others(number, job, standing, network.holds, now)
     } else {
       []
     },

@@ -89,9 +89,9 @@ data Turn { move: Move, relay: Relay, seconds: Pause }
 // A move that isn't allowed just then is refused, and the same on both jobs.
 fn make(crew: Crew, move: Move, job: Int) {
   detail = crew.cora.send(Server.jobs.detail(job))
-  (seen, is_hers) = (Seen.of(detail.summary.request), detail.summary.technician == "Tess")
+  (seen, is_hers) = (Seen.of(detail.request), detail.summary.technician == "Tess")
   technician = if is_hers { copy crew.tess } else { copy crew.theo }
-  later = plan_for(detail.summary.plan.valves, to: 12 + detail.history.size)
+  later = plan_for(detail.summary.standing.valves, to: 12 + detail.history.size)
   if move is :sign | :approve { _ = refusal(crew.sam, Server.reviews.sign(seen)) }
   wait(1s)
   _ = match move {

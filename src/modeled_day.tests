@@ -291,8 +291,8 @@ fn Day.make(edit self, turn: Turn, edit work: Work) -> Bool {
 }
 
 fn Day.expect_agreement_and_no_harm(self) {
-  shown = @crew.cora.send(Server.jobs.open()).sorted_by(job => job.request.number)
-  expect shown.map(job => (job.request.number, job.plan, job.shut))
+  shown = @crew.cora.send(Server.jobs.open()).sorted_by(job => job.number)
+  expect shown.map(job => (job.number, job.standing, job.shut))
     == @open.map(work => (work.number, plan_for(work.valves, work.from, work.to), work.shut))
   expect shown.map(job => job.technician) == @open.map(work => name_for(work.is_theos))
 

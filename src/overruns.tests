@@ -92,7 +92,7 @@ test "more time is only for its technician, for a later end, and while valves ar
 
     // What's shown is the approval that she worked under.
     shown = crew.tess.send(Server.jobs.detail(1))
-    expect shown.summary.plan == plan_for(mill_lane)
+    expect shown.summary.standing == plan_for(mill_lane)
       and shown.approvals.all(it => it.signed is not none)
   })
 }

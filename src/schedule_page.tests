@@ -75,7 +75,7 @@ test "a job that was approved long ahead stays on the schedule, however many com
     crew.tess.send(Server.requests.withdraw(seen_by(crew.tess, ask(crew.tess, [:v3])), ""))
     _ = crew.approved(crew.tess, mill_lane, 33, 35)
     for _ in 0..500 { _ = ask(crew.theo, [:v19], 72, 73) }
-    numbers = crew.sam.send(Server.jobs.recent()).map(job => job.request.number)
+    numbers = crew.sam.send(Server.jobs.recent()).map(job => job.number)
     expect numbers.size == 501 and numbers.min() == 2 and numbers.max() == 502
   })
 }

@@ -151,7 +151,7 @@ test "however a widening ends unapproved, the old approval goes on" {
     }
 
     shown = crew.cora.send(Server.jobs.detail(1)).summary
-    expect shown.plan == plan_for(mill_lane) and signers(crew.lia) == ["Sam", "Cora"]
+    expect shown.standing == plan_for(mill_lane) and signers(crew.lia) == ["Sam", "Cora"]
     expect shown.needed.all(valve => mill_lane.has(valve))
     if ending is :taken_back | :sent_back { expect shown.status is :held_up }
     expect refusal(crew.cora, signing(crew.cora, 1)) != ""
@@ -163,7 +163,7 @@ test "however a widening ends unapproved, the old approval goes on" {
     // More time is then for the old valves.
     crew.tess.send(Server.overruns.ask_for_time(1, hour(14)))
     crew.approve(1)
-    expect crew.cora.send(Server.jobs.detail(1)).summary.plan == plan_for(mill_lane, to: 14)
+    expect crew.cora.send(Server.jobs.detail(1)).summary.standing == plan_for(mill_lane, to: 14)
   })
 }
 
@@ -244,7 +244,7 @@ test "if the last signature races her taking it back, or a clashing approval, ju
     ]
     statuses = race(racers)
     expect statuses.count(code => code == 200) == 1 and statuses.all(code => code < 500)
-    approved = crew.cora.send(Server.jobs.detail(1)).summary.plan.valves
+    approved = crew.cora.send(Server.jobs.detail(1)).summary.standing.valves
     expect approved == if statuses[0] == 200 { around_v12 } else { mill_lane }
   })
 }

@@ -48,7 +48,7 @@ await withServer(settings, async admin => {
 
   refusals.tess = "452 4.2.2 mailbox full"
   refusals.tom = "550 5.1.1 no such user"
-  for (const reviewer of [sam, cora]) await call(reviewer, "reviews/sign", { seen: (await detail()).summary.request })
+  for (const reviewer of [sam, cora]) await call(reviewer, "reviews/sign", { seen: (await detail()).request })
   await handTo("theo")
   await handTo("tom")
   await eventually(() => news.theo.length === 2 && refused.size === 2)

@@ -8,7 +8,7 @@ import ../../src/reviews
 import ./town_clock { day_and_clock }
 
 pub view Approvals(job: Detail) {
-  live decision = calls.deciding_on(job.summary.request)
+  live decision = calls.deciding_on(job.request)
   var is_objecting = false
 
   <section class="card stack">
@@ -29,7 +29,7 @@ pub view Approvals(job: Detail) {
     <small class="muted">"A signature covers only these valves and this time."</small>
   </section>
   if @is_objecting {
-    <SendBackDialog request={job.summary.request} on.close={@is_objecting = false}/>
+    <SendBackDialog request={job.request} on.close={@is_objecting = false}/>
   }
 }
 

@@ -9,7 +9,7 @@ import ../../src/jobs { Summary, ToDo, Withdrawal }
 import ../../src/valves
 import ./faults_screen { FaultyValves }
 import ./history { with_note }
-import ./job_parts { is_for_widening, StatusBadge }
+import ./job_parts { StatusBadge }
 import ./layout { Shell }
 import ./network_map { NetworkMap }
 import ./town_clock { day_and_clock, period_text }
@@ -33,7 +33,7 @@ view HomeScreen() at "/" in Shell {
     for doubt in @doubts key (doubt.number, doubt.valve) {
       <a class="in-doubt" href="/jobs/{doubt.number}">{doubt_warning(doubt.valve)}</a>
     }
-    for job in @open_jobs key job.request.number {
+    for job in @open_jobs {
       if job.status is :overrun { <OverrunAlert job={job}/> }
     }
     <div class="beside-map map-last">
@@ -69,12 +69,12 @@ view HomeScreen() at "/" in Shell {
 }
 
 view OverrunAlert(job: Summary) {
-  number = job.request.number
+  number = job.number
 
   <p class="alert danger">
     <span>
       <a href="/jobs/{number}">"Job {number} is overrunning."</a>
-      " {job.technician} still has {valve_names(job.shut)} shut, and was due to finish on {day_and_clock(job.plan.period.end)}."
+      " {job.technician} still has {valve_names(job.shut)} shut, and was due to finish on {day_and_clock(job.standing.period.end)}."
     </span>
   </p>
 }
@@ -84,37 +84,37 @@ view JobList(title: Str, withdrawals: List<Withdrawal> = [], jobs: [Summary], em
     <h2>{title}</h2>
     if withdrawals.is_empty() and jobs.is_empty() { <p class="muted">{empty}</p> }
     for withdrawal in withdrawals { <WithdrawalCard withdrawal={withdrawal}/> }
-    for job in jobs key job.request.number { <JobCard job={job}/> }
+    for job in jobs { <JobCard job={job}/> }
   </section>
 }
 
 view JobCard(job: Summary) {
-  number = job.request.number
+  number = job.number
 
   <article class="card stack">
     <div class="row">
       <h3>
-        <a href="/jobs/{number}">"Job {number}: {job_title(job.plan.valves, job.together)}"</a>
+        <a href="/jobs/{number}">
+          "Job {number}: {job_title(job.standing.valves, job.standing_together)}"
+        </a>
       </h3>
       <span class="end"><StatusBadge status={job.status}/></span>
     </div>
     <p>
-      {period_text(job.plan.period)}
+      {period_text(job.standing.period)}
       <small class="detail">
-        "{job.technician} · {properties(streets_of(job.plan.valves, job.together))}"
+        "{job.technician} · {properties(streets_of(job.standing.valves, job.standing_together))}"
       </small>
       if not job.waiting_for.is_empty() {
-        subject = if job.request.last_asked == job.plan {
-          "Waiting for"
-        } else if is_for_widening(job) {
-          "A widening is waiting for"
-        } else {
-          "More time is waiting for"
+        subject = match job.purpose {
+          :shutoff => "Waiting for"
+          :more_time => "More time is waiting for"
+          :widening => "A widening is waiting for"
         }
         <small class="detail">
           "{subject} {listed(job.waiting_for.map(desk => desk.title.lower_ascii()))}"
         </small>
-      } else if job.is_in_review and is_for_widening(job) {
+      } else if job.is_in_review and job.purpose is :widening {
         <small class="detail">"A widening is refused"</small>
       }
     </p>
@@ -123,14 +123,14 @@ view JobCard(job: Summary) {
 }
 
 view WithdrawalCard(withdrawal: Withdrawal) {
-  Withdrawal { number, plan, by, reason } = withdrawal
+  Withdrawal { number, standing, by, reason } = withdrawal
 
   <article class="card stack">
     <div class="row">
-      <h3><a href="/jobs/{number}">"Job {number}: {job_title(plan.valves, [])}"</a></h3>
+      <h3><a href="/jobs/{number}">"Job {number}: {job_title(standing.valves, [])}"</a></h3>
       <span class="end"><StatusBadge status={:withdrawn}/></span>
     </div>
-    <p>{period_text(plan.period)}</p>
+    <p>{period_text(standing.period)}</p>
     <p class="alert warning">{with_note("{by} withdrew it", reason)}</p>
   </article>
 }

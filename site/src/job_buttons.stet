@@ -6,7 +6,7 @@ import ../../src/requests { Request }
 import ./hand_over { HandOver }
 
 pub view JobButtons(job: Detail) {
-  live number = job.summary.request.number
+  live number = job.summary.number
   var is_withdrawing = false
 
   if job.may_change or job.may_withdraw {
@@ -21,7 +21,7 @@ pub view JobButtons(job: Detail) {
   }
   if job.may_hand_over { <HandOver charge={job.charge}/> }
   if @is_withdrawing {
-    <WithdrawDialog request={job.summary.request} on.close={@is_withdrawing = false}/>
+    <WithdrawDialog request={job.request} on.close={@is_withdrawing = false}/>
   }
 }
 

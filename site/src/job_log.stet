@@ -20,12 +20,12 @@ data LogRow {
 LogRow is fields.Fields
 
 fn LogRow.new(job: Summary) -> LogRow {
-  dry = streets_of(job.plan.valves, job.together)
+  dry = streets_of(job.standing.valves, job.standing_together)
   LogRow {
-    number: job.request.number,
-    title: job_title(job.plan.valves, job.together),
+    number: job.number,
+    title: job_title(job.standing.valves, job.standing_together),
     streets: street_names(dry),
-    start: job.plan.period.start,
+    start: job.standing.period.start,
     technician: job.technician,
     properties: property_count(dry),
     status: job.status.label,

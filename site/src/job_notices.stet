@@ -4,13 +4,11 @@ import ../../share/wording {
   fault_hold_up, fault_refusal, still_dry_news, street_names, valve_names,
 }
 import ../../src/jobs { Detail, Summary }
-import ./job_parts { is_for_widening }
 import ./town_clock { day_and_clock }
 
 pub view Notices(job: Detail) {
   live summary = job.summary
-  live due = day_and_clock(@summary.plan.period.end)
-  live is_at_work = not @summary.shut.is_empty()
+  live due = day_and_clock(@summary.standing.period.end)
 
   match @summary.status {
     :finished | :withdrawn => return
@@ -20,7 +18,7 @@ pub view Notices(job: Detail) {
     :lapsed => <p class="alert warning">
       "The time passed before the work began. It needs a new time, and new signatures."
     </p>
-    else => if @is_at_work {
+    else => if not @summary.shut.is_empty() {
       <p class="alert">"Shut now: {valve_names(@summary.shut)}."</p>
     }
   }
@@ -30,10 +28,10 @@ pub view Notices(job: Detail) {
   if not @summary.held_up_by.is_empty() {
     <p class="alert warning">{fault_hold_up(@summary.held_up_by)}</p>
   }
-  if @summary.is_in_review and is_for_widening(@summary) {
+  if @summary.is_in_review and @summary.purpose is :widening {
     <WideningNotice job={@summary}/>
-  } else if @summary.is_in_review and @summary.request.last_asked != @summary.plan {
-    until = day_and_clock(@summary.request.last_asked.period.end)
+  } else if @summary.is_in_review and @summary.purpose is :more_time {
+    until = day_and_clock(@summary.for_review.period.end)
     <p class="alert primary">
       "{@summary.technician} asks for more time, until {until}. Everyone has to sign again."
     </p>
@@ -51,23 +49,21 @@ pub view Notices(job: Detail) {
     }
   }
   if job.objection is some(objection) {
-    verb = if @summary.status is :sent_back {
-      "Sent back"
-    } else if is_for_widening(@summary) {
-      "The widening was sent back"
-    } else {
-      "More time was declined"
+    verb = match @summary.purpose {
+      :shutoff => "Sent back"
+      :more_time => "More time was declined"
+      :widening => "The widening was sent back"
     }
     <p class="alert warning">"{verb} by {objection}"</p>
   }
 }
 
 view WideningNotice(job: Summary) {
-  (approved, wanted) = (job.plan.valves, job.request.last_asked.valves)
+  (approved, wanted) = (job.standing.valves, job.for_review.valves)
   added = wanted.filter(valve => not approved.has(valve))
   dropped = approved.filter(valve => not wanted.has(valve))
   streets = dry_streets(wanted).filter(street => not dry_streets(approved).has(street))
-  until = day_and_clock(job.request.last_asked.period.end)
+  until = day_and_clock(job.for_review.period.end)
 
   <div class="alert primary">
     <div class="widening">

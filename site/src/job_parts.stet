@@ -2,9 +2,6 @@
 import ../../share/status { Status }
 import ../../src/jobs { Summary }
 
-// Whether its request is for other valves than those that are approved.
-pub fn is_for_widening(job: Summary) -> Bool { job.request.last_asked.valves != job.plan.valves }
-
 pub fn may_be_approved(job: Summary) -> Bool {
   job.is_in_review and job.clash is none and job.refused_for.is_empty()
 }

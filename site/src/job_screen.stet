@@ -20,24 +20,17 @@ view JobScreen(number: Int) at "/jobs/{number}" in Shell {
   live job = await Server.jobs.detail(number)
   live open_jobs = await Server.jobs.open()
   live reports = await Server.faults.unrepaired()
-
-  // A reviewer has to see the valves and the time that they would be signing for.
-  live plan = if @job.summary.is_in_review {
-    @job.summary.request.last_asked
-  } else {
-    @job.summary.plan
-  }
-
+  live for_review = @job.summary.for_review
   live is_ended = @job.summary.status is :finished | :withdrawn
-  live neighbors = if @is_ended { [] } else { neighbors_of(number, @plan.period, @open_jobs) }
+  live neighbors = if @is_ended { [] } else { neighbors_of(number, @for_review.period, @open_jobs) }
   var hidden: List<Int> = []
 
   <title>"Job {number}"</title>
   <main class="flow">
     <header>
       <hgroup>
-        <h1>"Job {number}: {job_title(@plan.valves, @job.together)}"</h1>
-        <p>"{period_text(@plan.period)} · {@job.summary.technician}"</p>
+        <h1>"Job {number}: {job_title(@for_review.valves, @job.for_review_together)}"</h1>
+        <p>"{period_text(@for_review.period)} · {@job.summary.technician}"</p>
       </hgroup>
       <StatusBadge status={@job.summary.status}/>
     </header>
@@ -47,10 +40,14 @@ view JobScreen(number: Int) at "/jobs/{number}" in Shell {
         if @job.may_work {
           <a class="button primary big" href="/jobs/{number}/valves">"Go to the valves"</a>
         }
-        <Footprint valves={@plan.valves} together={@job.together} note={@job.summary.request.note}/>
+        <Footprint
+          valves={@for_review.valves}
+          together={@job.for_review_together}
+          note={@job.request.note}
+        />
         if not @is_ended {
           <OtherCrews
-            plan={@plan}
+            plan={@for_review}
             needed={@job.summary.needed}
             neighbors={@neighbors}
             hidden={edit @hidden}
@@ -62,7 +59,7 @@ view JobScreen(number: Int) at "/jobs/{number}" in Shell {
       <NetworkMap
         shut={@job.summary.needed}
         faulty={@reports.map(report => report.valve)}
-        footprint={dry_streets(@plan.valves)}
+        footprint={dry_streets(@for_review.valves)}
         others={holds_to_show(@neighbors, @hidden)}
       />
       <History happenings={@job.history}/>

@@ -4,14 +4,14 @@ import ../../share/plan { Period, Plan }
 import ../../share/town { Valve }
 import ../../share/wording { job_title, valve_names }
 import ../../src/jobs { Summary }
-import ./job_parts { is_for_widening, may_be_approved, StatusBadge }
+import ./job_parts { may_be_approved, StatusBadge }
 import ./town_clock { period_text }
 
 // Another job, with the valves that it holds, or that it would if it were approved.
 pub data Neighbor { job: Summary, hold: Hold }
 
 pub fn neighbors_of(number: Int?, period: Period, open_jobs: [Summary]) -> List<Neighbor> {
-  open_jobs.filter(job => job.request.number != number).filter_map(job => {
+  open_jobs.filter(job => job.number != number).filter_map(job => {
     hold = try overlapping_hold(job, period)
     Neighbor { job, hold }
   })
@@ -24,11 +24,7 @@ fn overlapping_hold(job: Summary, period: Period) -> Hold? {
 }
 
 fn wanted_hold(job: Summary) -> Hold? {
-  if may_be_approved(job) {
-    Hold.of(job.request.number, job.request.last_asked, job.needed)
-  } else {
-    none
-  }
+  if may_be_approved(job) { Hold.of(job.number, job.for_review, job.needed) } else { none }
 }
 
 pub fn holds_to_show(neighbors: [Neighbor], hidden: [Int]) -> List<Hold> {
@@ -74,18 +70,20 @@ pub view OtherCrews(
 view NeighborText(plan: Plan?, needed: [Valve], neighbor: Neighbor) {
   Neighbor { job, hold } = neighbor
   is_approved = job.hold == hold
-  shown = if is_approved { job.plan } else { job.request.last_asked }
-  wanted = if is_approved and not is_for_widening(job) { none } else { wanted_hold(job) }
+  shown = if is_approved { job.standing } else { job.for_review }
+  wanted = if is_approved and job.purpose is not :widening { none } else { wanted_hold(job) }
 
   <div>
     <div class="row">
-      <a href="/jobs/{hold.number}">"Job {hold.number}: {job_title(shown.valves, job.together)}"</a>
+      <a href="/jobs/{hold.number}">
+        "Job {hold.number}: {job_title(shown.valves, job.standing_together)}"
+      </a>
       <StatusBadge status={job.status}/>
     </div>
     <small>"{job.technician} · {valve_names(hold.valves)} · {period_text(shown.period)}"</small>
     if is_approved and wanted is some(wider) {
       <small>
-        "Asks to widen to {valve_names(wider.valves)} · {period_text(job.request.last_asked.period)}"
+        "Asks to widen to {valve_names(wider.valves)} · {period_text(job.for_review.period)}"
       </small>
     }
     if wanted is some(rival)

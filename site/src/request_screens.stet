@@ -36,7 +36,7 @@ view ChangeScreen(number: Int, edit draft: Text = "") at "/jobs/{number}/change"
   live job = await Server.jobs.detail(number)
   live open_jobs = await Server.jobs.open()
   live reports = await Server.faults.unrepaired()
-  live decision = calls.deciding_on(@job.summary.request)
+  live decision = calls.deciding_on(@job.request)
 
   <title>"Change job {number}"</title>
   <main class="flow">
@@ -54,7 +54,7 @@ view ChangeScreen(number: Int, edit draft: Text = "") at "/jobs/{number}/change"
         draft={edit @draft}
         open_jobs={@open_jobs}
         faulty={@reports.map(report => report.valve)}
-        earlier={@job.summary.request}
+        earlier={@job.request}
         on.send={
           await Server.requests.change(@decision.seen, value.0, value.1)
           router.replace("/jobs/{number}")

@@ -10,7 +10,8 @@ import ./town_clock { clock, day_name, day_of, time_of }
 view ScheduleScreen() at "/jobs" in Shell {
   live recent = await Server.jobs.recent()
   var day = day_of(Clock.now())
-  live that_day = @recent.filter(job => is_on(@day, job)).sorted_by(job => job.plan.period.start)
+  live that_day =
+    @recent.filter(job => is_on(@day, job)).sorted_by(job => job.standing.period.start)
 
   fn step(days: Int) { @day = @day.plus_days(days) else return }
 
@@ -32,7 +33,7 @@ view ScheduleScreen() at "/jobs" in Shell {
       <div class="hours" aria-hidden="true">
         for hour in [0, 6, 12, 18] { <span>"{hour.zero_pad(2)}:00"</span> }
       </div>
-      for job in @that_day key job.request.number { <TimelineRow job={job} day={@day}/> }
+      for job in @that_day { <TimelineRow job={job} day={@day}/> }
       if @that_day.is_empty() { <p class="muted">"No work on this day."</p> }
     </div>
     <section><h2>"Job log"</h2><JobLog jobs={@recent}/></section>
@@ -40,12 +41,14 @@ view ScheduleScreen() at "/jobs" in Shell {
 }
 
 view TimelineRow(job: Summary, day: time.Date) {
-  (number, period) = (job.request.number, job.plan.period)
+  (number, period) = (job.number, job.standing.period)
   left = percent_through(day, period.start)
   right = if job.status is :overrun { 100.0 } else { percent_through(day, period.end) }
 
   <div class="who">
-    <a href="/jobs/{number}">"Job {number}: {job_title(job.plan.valves, job.together)}"</a>
+    <a href="/jobs/{number}">
+      "Job {number}: {job_title(job.standing.valves, job.standing_together)}"
+    </a>
     <small class="detail">
       "{clock(period.start)} to {clock(period.end)} · {job.status.label}"
     </small>
@@ -61,7 +64,7 @@ view TimelineRow(job: Summary, day: time.Date) {
 }
 
 fn is_on(day: time.Date, job: Summary) -> Bool {
-  period = job.plan.period
+  period = job.standing.period
   job.status is not :withdrawn | :sent_back | :lapsed
     and day_of(period.start) <= day
     and (day <= day_of(period.end - 1ms) or job.status is :overrun)
