@@ -1,16 +1,26 @@
 // Earlier releases kept their mail about jobs in two queues, in no order. Whatever they left there
-// joins the lines at a start, so that it goes out before any newer news.
+// joins the lines at a start, so that it goes out before any newer news. Nothing adds to these
+// queues any more.
+import json { Json }
 import server/jobs
 import server/rules
 import server/saved_state { Tx }
+import ../share/wording { handover_news }
 import ./notice_mail { post }
-import ./state { database, HandoverNotice, Letter, Notice, State }
+import ./state { database, Letter, Notice, State }
 
 pub data Notices {}
 
 pub Notices is jobs.Queue {
   name = "notices"
   Value = Notice
+}
+
+pub data HandoverNotice { person_id: Text, number: Int, to: Text }
+pub HandoverNotice is Json { is_saved = true }
+
+fn HandoverNotice.letter(self) -> Letter {
+  Letter { person_id: @person_id, number: @number, news: handover_news(@number, @to) }
 }
 
 pub data HandoverNotices {}
@@ -41,5 +51,5 @@ fn take_over_for(edit db: State, edit tx: Tx, person_id: Str) {
     HandoverNotices {}.cancel(edit tx, queued)
   }
 
-  for (_, letter) in left.sorted_by(it => it.0) { post(edit db, edit tx, letter) }
+  post(edit db, edit tx, left.sorted_by(it => it.0).map(it => it.1))
 }

@@ -7,7 +7,7 @@ import ./account { name_of }
 import ./fault { Deed, Fault }
 import ./job { Job, out_of_step }
 import ./jobs { Stamp }
-import ./notice_mail { queue_fault_notices }
+import ./notice_mail { post_fault_notices }
 import ./roles
 import ./state { admit, State, Viewer }
 import ./valves { opens_just }
@@ -79,7 +79,7 @@ export mutation report(
   reported = Job { ..job, stage: :closing, shut: job.shut.filter(other => other != valve) }
   db.save_job(viewer, now, number, reported, :reported_faulty(valve))
   db.mark_faulty(viewer, now, number, valve)
-  queue_fault_notices(db, edit tx, viewer, valve)
+  post_fault_notices(edit tx, db.fault_notices(tx, viewer, valve))
 }
 
 // This takes the fault's number, so that a stale screen can't clear a later report of that valve.

@@ -6,7 +6,7 @@ import server/backend { Now, Tx, User }
 import server/members { Member }
 import ./account { name_of }
 import ./job { Job }
-import ./notice_mail { queue_handover_notices, queue_notices }
+import ./notice_mail { post, post_news }
 import ./roles
 import ./state { admit, database, State }
 
@@ -67,11 +67,11 @@ export mutation hand_over(
     "{name_of(db, to_id)} has no supervisor to sign for them. Ask the admin to name one."
   )
 
-  queue_notices(edit db, edit tx, number)  // Any news that hasn't gone out yet is still hers.
+  post_news(edit db, edit tx, number)  // Any news that hasn't gone out yet is still hers.
   handed = job.handed_to(to_id, supervisor_id, now)
   db.save_job(viewer, now, number, handed, :handed_over(job.technician_id, to_id))
   db.skip_old_news(number, handed, now)
-  queue_handover_notices(edit db, edit tx, viewer, number, job.technician_id, to_id)
+  post(edit db, edit tx, db.handover_letters(tx, viewer, number, job.technician_id, to_id))
 }
 
 const not_a_technician = "A job can only be handed to a leak technician."

@@ -1,17 +1,14 @@
-// Mails the notices that notices.stet picks. Each has one sentence, and a link.
+// How mail about jobs and faults is sent. Each has one sentence, and a link. notices.stet picks who
+// gets it.
 import error
 import logging
 import smtp
 import server/backend
 import server/jobs
 import server/mail
-import server/members
 import server/saved_state { Tx }
-import ../share/town { Valve }
-import ./account { name_of }
 import ./mail_settings
-import ./roles
-import ./state { database, FaultNotice, HandoverNotice, Letter, State, Viewer }
+import ./state { database, FaultNotice, Letter, Line, State }
 
 data Outbox {}
 
@@ -27,85 +24,82 @@ FaultOutbox is jobs.Queue {
   Value = FaultNotice
 }
 
-// If the queue gave up on a letter, its line would never move again. So `send` does that itself.
+// If the outbox gave up on a letter, its line would never move again. So only `send_or_drop` does.
 const outbox_options = jobs.Options { give_up: :not_ever }
 const longest_trying = 72h
 
 pub fn add_to(edit router: backend.Router) {
-  router.background(() => jobs.when_due(database, db => db.looks_due(), queue_notices))
-  router.background(() => Outbox {}.run(database, :one_peer, send, queue_next, outbox_options))
-  router.background(() => FaultOutbox {}.run_calls(database, :one_peer, it => send_fault(it.value)))
+  router.background(() => jobs.when_due(database, db => db.looks_due(), post_news))
+  router.background(
+    () => Outbox {}.run(database, :one_peer, send_or_drop, move_line_on, outbox_options)
+  )
+  router.background(
+    () => FaultOutbox {}.run_calls(database, :one_peer, it => send_fault_notice(it.value))
+  )
 }
 
-pub fn post(edit db: State, edit tx: Tx, letter: Letter) {
-  if db.join_line(letter) {
-    Outbox {}.add(edit tx, letter.person_id, letter)
-  } else {
-    // The one ahead may be minutes from its next try, though the trouble is over.
-    Outbox {}.retry_now_for(edit tx, letter.person_id)
-  }
+// ## Posting
+
+pub fn post_news(edit db: State, edit tx: Tx, number: Int) {
+  post(edit db, edit tx, db.look_at(tx, number))
 }
 
-fn queue_next(edit db: State, edit tx: Tx, sent: Letter, _: ()) {
-  if db.leave_line(sent) is some(next) { Outbox {}.add(edit tx, next.person_id, next) }
-}
-
-pub fn queue_notices(edit db: State, edit tx: Tx, number: Int) {
-  for notice in db.take_notices(number, enabled_staff(tx), tx.now) {
-    post(edit db, edit tx, notice.letter())
-  }
-}
-
-pub fn queue_fault_notices(db: State, edit tx: Tx, reporter: Viewer, valve: Valve) {
-  for notice in db.fault_notices(reporter, valve, enabled_staff(tx), tx.now) {
-    FaultOutbox {}.add(edit tx, notice.person_id, notice)
-  }
-}
-
-pub fn queue_handover_notices(
-  edit db: State,
-  edit tx: Tx,
-  giver: Viewer,
-  number: Int,
-  from_id: Str,
-  to_id: Str,
-) {
-  for member in enabled_staff(tx) {
-    if member.id == giver.id or roles.with_rank(member.role) is :newcomer { continue }
-    if member.id == from_id or member.id == to_id {
-      notice = HandoverNotice { person_id: member.id, number, to: name_of(db, to_id) }
-      post(edit db, edit tx, notice.letter())
+// A queue tries its jobs in any order. So only one letter to a person about a job is ever in the
+// outbox, and later ones wait in line behind it.
+pub fn post(edit db: State, edit tx: Tx, letters: [Letter]) {
+  for letter in letters {
+    key = (letter.person_id, letter.number)
+    if db.lines.update(key, line => line.waiting.push(letter.news)) {
+      // The one ahead may be minutes from its next try, though the trouble is over.
+      Outbox {}.retry_now_for(edit tx, letter.person_id)
+    } else {
+      db.lines.put(key, Line {})
+      Outbox {}.add(edit tx, letter.person_id, letter)
     }
   }
 }
 
-fn enabled_staff(tx: Tx) -> List<members.Member> {
-  tx.members.list().items.filter(member => not member.disabled)
+fn move_line_on(edit db: State, edit tx: Tx, gone: Letter, _: ()) {
+  key = (gone.person_id, gone.number)
+  waiting = db.lines.get(key)?.waiting else panic("a letter in the outbox has a line")
+  if waiting.is_empty() {
+    db.lines.remove(key)
+  } else {
+    db.lines.put(key, Line { waiting: waiting[1..] })
+    Outbox {}.add(edit tx, gone.person_id, Letter { ..gone, news: waiting[0] })
+  }
 }
 
-fn send(queued: jobs.Job<Letter>) {
-  send_unless_refused(queued.value) catch reason {
+// These are about a valve, so they wait in no job's line.
+pub fn post_fault_notices(edit tx: Tx, notices: [FaultNotice]) {
+  for notice in notices { FaultOutbox {}.add(edit tx, notice.person_id, notice) }
+}
+
+// ## Sending
+
+// A letter is dropped if the relay refuses it, or if it has been failing for too long. Any other
+// trouble makes this fail, so that the outbox tries again.
+fn send_or_drop(queued: jobs.Job<Letter>) {
+  Letter { person_id, number, news } = queued.value
+  {
+    match offer_to_relay(person_id, news, "{mail_settings.site_url()}/jobs/{number}") {
+      :give_up(reason, _) => logging.warn("a mail about job {number} was refused: {reason}")
+      verdict => jobs.require_sent(verdict)
+    }
+  } catch reason {
     if Clock.now() - queued.added_at < longest_trying { fail reason }
-    logging.warn("gave up on a mail about job {queued.value.number}: {reason}")
+    logging.warn("gave up on a mail about job {number}: {reason}")
   }
 }
 
-fn send_unless_refused(letter: Letter) {
-  link: Href = "{mail_settings.site_url()}/jobs/{letter.number}"
-  match try_to_send(letter.person_id, letter.news, link) {
-    :give_up(reason, _) => logging.warn("a mail about job {letter.number} was refused: {reason}")
-    verdict => jobs.require_sent(verdict)
-  }
+// Nothing waits behind this, so its queue decides when to try again and when to give up.
+fn send_fault_notice(notice: FaultNotice) {
+  news = "{notice.valve.label()} has been reported faulty"
+  jobs.require_sent(offer_to_relay(notice.person_id, news, "{mail_settings.site_url()}/"))
 }
 
-fn send_fault(notice: FaultNotice) {
-  link: Href = "{mail_settings.site_url()}/"
-  jobs.require_sent(
-    try_to_send(notice.person_id, "{notice.valve.label()} has been reported faulty", link)
-  )
-}
-
-fn try_to_send(person_id: Str, news: Str, link: Href) -> error.Verdict<Text> {
+// Makes one try, and returns what came of it.
+fn offer_to_relay(person_id: Str, news: Str, link: Href) -> error.Verdict<Text> {
   member = database.members().get(person_id) else return :done("")
   address = smtp.Address.parse_international(member.name)
     else return :give_up(error.other("the address isn't valid"), none)

@@ -1,10 +1,25 @@
-// Decides who should hear about a job, since a technician may be standing in the road while nobody
-// is watching the page. Each job is looked at after it changes, when its time runs out, and when
-// the admin changes who does what.
+// Who hears what by mail, since a technician may be standing in the road while nobody is watching
+// the page. notice_mail.stet sends what's picked here.
 part of state
 
+// One sentence about a job, for one person.
+pub data Letter { person_id: Text, number: Int, news: Text }
+pub Letter is Json { is_saved = true }
+
+// Everyone who can be mailed news. That leaves out whoever is disabled, or has no role.
+fn readers(tx: saved_state.Tx) -> List<Viewer> {
+  tx.members.list().items.filter_map(member => {
+    role = roles.with_rank(member.role)
+    if member.disabled or role is :newcomer { none } else { Viewer { id: member.id, role } }
+  })
+}
+
+// ## How a job stands
+// Each job is looked at after it changes, when its time runs out, and when the admin changes who
+// does what.
+
 pub data Notice { person_id: Text, number: Int, topic: Topic }
-pub Notice is Json { is_saved = true }
+pub Notice is Json { is_saved = true }  // only so that earlier_mail.stet can read its old queue
 
 pub fn Notice.letter(self) -> Letter {
   Letter { person_id: @person_id, number: @number, news: "Job {@number} {@topic.news}" }
@@ -44,27 +59,15 @@ pub fn State.look_at_every_job(edit self, now: Moment) {
 
 pub fn State.looks_due(self) -> store.Times<Int> { @watches.times(it => it.due) }
 
-// Returns the notices that haven't been sent yet, and sets the time of the next look.
-pub fn State.take_notices(
-  edit self,
-  number: Int,
-  staff: [members.Member],
-  now: Moment,
-) -> List<Notice> {
+// Returns the news that hasn't been sent yet, and sets the time of the next look.
+pub fn State.look_at(edit self, tx: saved_state.Tx, number: Int) -> List<Letter> {
   job = @jobs.get(number) else panic("only a job is watched")
   told = @watches.get(number)?.told else []
-  current = staff.flat_map(member => {
-    role = roles.with_rank(member.role)
-    if role is :newcomer { return [] }
-    viewer = Viewer { id: member.id, role }
-    topics = Topic.all.filter(topic => @should_hear(viewer, topic, number, job, now))
-    topics.map(topic => Notice { person_id: member.id, number, topic })
-  })
-
+  current = readers(tx).flat_map(reader => @notices_for(reader, number, job, tx.now))
   if job.is_ended() {
     @watches.remove(number)
   } else {
-    next_look = if job.permit is some(permit) and now < permit.period.end {
+    next_look = if job.permit is some(permit) and tx.now < permit.period.end {
       permit.period.end
     } else {
       none
@@ -73,7 +76,12 @@ pub fn State.take_notices(
     @watches.put(number, Watch { next_look, last_asked: job.last_asked, told: current })
   }
 
-  current.filter(notice => not told.has(notice))
+  current.filter(notice => not told.has(notice)).map(notice => notice.letter())
+}
+
+fn State.notices_for(self, reader: Viewer, number: Int, job: Job, now: Moment) -> List<Notice> {
+  topics = Topic.all.filter(topic => @should_hear(reader, topic, number, job, now))
+  topics.map(topic => Notice { person_id: reader.id, number, topic })
 }
 
 fn State.should_hear(
@@ -111,66 +119,36 @@ pub FaultNotice is Json { is_saved = true }
 // There's one for each person, however many of their jobs it stops.
 pub fn State.fault_notices(
   self,
+  tx: saved_state.Tx,
   reporter: Viewer,
   valve: Valve,
-  staff: [members.Member],
-  now: Moment,
 ) -> List<FaultNotice> {
-  stopped = @jobs.all_by(it => it.open).values().filter(job => job.is_stopped_by(valve, now))
-  staff.filter_map(member => {
-    role = roles.with_rank(member.role)
-    if role is :newcomer or member.id == reporter.id { return none }
-    viewer = Viewer { id: member.id, role }
-    should_hear = viewer.may_repair() or stopped.any(job => viewer.is_crew_of(job))
-    if should_hear { FaultNotice { person_id: member.id, valve } } else { none }
-  })
+  stopped = @jobs.all_by(it => it.open).values().filter(job => job.is_stopped_by(valve, tx.now))
+  readers(tx)
+    .filter(reader => reader.id != reporter.id)
+    .filter(reader => reader.may_repair() or stopped.any(job => reader.is_crew_of(job)))
+    .map(reader => FaultNotice { person_id: reader.id, valve })
 }
 
 // ## Handovers
 
-pub data HandoverNotice { person_id: Text, number: Int, to: Text }
-pub HandoverNotice is Json { is_saved = true }
-
-pub fn HandoverNotice.letter(self) -> Letter {
-  Letter { person_id: @person_id, number: @number, news: handover_news(@number, @to) }
+// Each of the two technicians hears, unless they made the handover.
+pub fn State.handover_letters(
+  self,
+  tx: saved_state.Tx,
+  giver: Viewer,
+  number: Int,
+  from_id: Str,
+  to_id: Str,
+) -> List<Letter> {
+  news = handover_news(number, name_of(self, to_id))
+  readers(tx)
+    .filter(reader => reader.id != giver.id and (reader.id == from_id or reader.id == to_id))
+    .map(reader => Letter { person_id: reader.id, number, news })
 }
 
 // Its new technician only hears what happens from now on, so what's true already counts as told.
 pub fn State.skip_old_news(edit self, number: Int, job: Job, now: Moment) {
-  viewer = Viewer { id: job.technician_id, role: :technician }
-  topics = Topic.all.filter(topic => @should_hear(viewer, topic, number, job, now))
-  _ = @watches.update(number, watch => {
-    watch.told.extend(topics.map(topic => Notice { person_id: viewer.id, number, topic }))
-  })
-}
-
-// ## Keeping them in order
-// A queue tries its jobs in any order. So only one letter to a person about a job is ever queued,
-// and later ones wait in line behind it.
-
-pub data Letter { person_id: Text, number: Int, news: Text }
-pub Letter is Json { is_saved = true }
-
-// There's a line for just as long as one of its letters is queued.
-pub data Line { waiting: List<Text> = [] }
-
-// Returns whether the letter is first, and so has to be queued.
-pub fn State.join_line(edit self, letter: Letter) -> Bool {
-  key = (letter.person_id, letter.number)
-  if @lines.update(key, line => line.waiting.push(letter.news)) { return false }
-  @lines.put(key, Line {})
-  true
-}
-
-// Returns the letter to queue next, if there is one.
-pub fn State.leave_line(edit self, letter: Letter) -> Letter? {
-  key = (letter.person_id, letter.number)
-  waiting = @lines.get(key)?.waiting else panic("a letter that's queued has a line")
-  if waiting.is_empty() {
-    @lines.remove(key)
-    return none
-  }
-
-  @lines.put(key, Line { waiting: waiting[1..] })
-  Letter { ..letter, news: waiting[0] }
+  old_news = @notices_for(Viewer { id: job.technician_id, role: :technician }, number, job, now)
+  _ = @watches.update(number, watch => watch.told.extend(old_news))
 }

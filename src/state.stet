@@ -26,6 +26,7 @@ import ../share/role { Role }
 import ../share/supply { is_dry }
 import ../share/town { Street, Valve }
 import ../share/wording { handover_news }
+import ./account { name_of }
 import ./clash_proof {
   closing_more_never_helps, is_in_the_footprint, no_valve_is_shared, nobody_unsigned_is_cut_off,
 }
@@ -74,6 +75,9 @@ pub FaultIndexes is store.Indexes<Int, Fault> {
   }
 }
 
+// The news that's waiting behind a letter in the outbox. It lasts for as long as one is in there.
+pub data Line { waiting: List<Text> = [] }
+
 pub type State {
   // By user id. Show these to others, and not email addresses.
   pub names: store.Table<Text, UserName> = store.Table(),
@@ -82,8 +86,9 @@ pub type State {
   // By job, and then in order.
   history: store.Table<(Int, Int), Entry, store.InMemory, EntryIndexes> = store.Table(),
   watches: store.Table<Int, Watch, store.InMemory, WatchIndexes> = store.Table(),  // by job
-  faults: store.Table<Int, Fault, store.InMemory, FaultIndexes> = store.Table(),  // by number
-  lines: store.Table<(Text, Int), Line> = store.Table(),  // by person, and then by job
+  faults: store.Table<Int, Fault, store.InMemory, FaultIndexes> = store.Table(),   // by number
+  // By person, and then by job. Only notice_mail.stet uses this.
+  pub lines: store.Table<(Text, Int), Line> = store.Table(),
 }
 
 pub State is store.Tables
