@@ -28,7 +28,7 @@ pub fn fault_hold_up(faulty: [Valve]) -> Text {
   "{are_faulty(faulty)}, so this job can't close any valve."
 }
 
-pub fn doubt_warning(valve: Valve) -> Text {
+pub fn turner_warning(valve: Valve) -> Text {
   "{valve.label()} is recorded open. If you shut it, ring the control room now."
 }
 

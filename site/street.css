@@ -22,8 +22,8 @@
 .step p { margin: 0; font-size: 1.6rem; line-height: 1.25; text-wrap: balance }
 .step small { display: block; margin-top: .25rem; color: black; font-size: 1.25rem }
 
-.in-the-street .in-doubt { margin: 0; padding: .75rem 1rem; border-radius: 14px; background: #ffd92e; font-size: 2rem; line-height: 1.1; text-align: center }
-.in-the-street .in-doubt:only-child { margin-block: auto; font-size: 2.75rem }
+.in-the-street .turner-warning { margin: 0; padding: .75rem 1rem; border-radius: 14px; background: #ffd92e; font-size: 2rem; line-height: 1.1; text-align: center }
+.in-the-street .turner-warning:only-child { margin-block: auto; font-size: 2.75rem }
 .in-the-street .caution { margin: 0; padding: .6rem 1rem; border-radius: 14px; background: #ffd92e; font-size: 1.4rem; font-weight: 700; line-height: 1.2; text-align: center; overflow-wrap: anywhere }
 .in-the-street .witness :is(label, input) { align-items: center; font-size: 1.25rem; font-weight: 600 }
 .in-the-street .witness input { border: 2px solid black }

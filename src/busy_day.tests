@@ -4,6 +4,7 @@ import server/scenarios { TestClient, wait }
 import ../share/supply { dry_streets }
 import ../share/town { Valve }
 import ./crew { Crew, hour, mill_lane, plan_for, seen_by, signing }
+import ./fieldwork
 import ./jobs
 import ./main { play }
 import ./overruns
@@ -86,6 +87,6 @@ test "a closure is recorded once, even if the server crashes or its disk fails" 
       (crew.tess.with_header("idempotency-key", "k1"), Server.valves.begin_closing(job, :v9))
     _ = simulate(() => same_call.post_call(closing))
     same_call.send(closing)
-    expect crew.tess.send(Server.valves.fieldwork(job)).shut == [:v9]
+    expect crew.tess.send(Server.fieldwork.for_job(job)).shut == [:v9]
   })
 }

@@ -2,8 +2,10 @@
 import test_tabs { BrowserTab, css }
 import server/scenarios { becomes_true, wait }
 import ./crew { Crew, close, mill_lane, refusal, seen_open }
+import ./fieldwork
 import ./jobs
 import ./main { play }
+import ./turners
 import ./valves
 
 with scenarios
@@ -63,7 +65,7 @@ test "the server takes a name of 1 to 100 characters, whatever the page sends" {
     reply =
       crew.cora.with_header("idempotency-key", "k1").post("/_calls/valves/confirm_seen_open", body)
     expect (reply.status() == 200) == is_good
-    expect crew.cora.send(Server.valves.fieldwork(1)).shut.is_empty() == is_good
+    expect crew.cora.send(Server.fieldwork.for_job(1)).shut.is_empty() == is_good
   })
 }
 
@@ -128,7 +130,7 @@ test "however far she got, she's warned of just the unconfirmed valve that someo
     next = mill_lane[confirmed]
     if is_at_next { crew.tess.send(Server.valves.begin_closing(job, next)) }
 
-    shut = crew.tess.send(Server.valves.fieldwork(job)).shut
+    shut = crew.tess.send(Server.fieldwork.for_job(job)).shut
     var is_warned = false
     for valve in shut.reversed() {
       is_by_cora = each(true, false)
@@ -139,9 +141,9 @@ test "however far she got, she's warned of just the unconfirmed valve that someo
       }
 
       if is_by_cora and valve == next { is_warned = true }
-      expect crew.tess.send(Server.valves.fieldwork(job)).in_doubt
+      expect crew.tess.send(Server.fieldwork.for_job(job)).turner_warnings
         == if is_warned { [next] } else { [] }
-      expect crew.cora.send(Server.valves.fieldwork(job)).in_doubt.is_empty()
+      expect crew.cora.send(Server.fieldwork.for_job(job)).turner_warnings.is_empty()
     }
   })
 }
@@ -154,9 +156,9 @@ test "Today repeats her warning for 24 hours from when the valve was recorded op
     crew.cora.send(Server.valves.begin_reopening(1))
     wait(1h)
     tess = crew.tess.open_tab("/")
-    expect tess.count(css(".in-doubt")) == 0
+    expect tess.count(css(".turner-warning")) == 0
     crew.cora.send(seen_open(1, :v9))
-    expect becomes_true(5s, () => tess.texts(css(".in-doubt")) == [v9_warning])
+    expect becomes_true(5s, () => tess.texts(css(".turner-warning")) == [v9_warning])
     tess.close()
 
     // Neither a valve that she had confirmed nor the job's end starts the 24 hours again.
@@ -164,14 +166,14 @@ test "Today repeats her warning for 24 hours from when the valve was recorded op
     crew.cora.send(seen_open(1, :v12))
     crew.cora.send(Server.valves.finish(1, :unknown))
     for other in [copy crew.cora, copy crew.theo] {
-      expect other.send(Server.valves.doubts()).is_empty()
+      expect other.send(Server.turners.warnings()).is_empty()
     }
 
     wait(22h + 58m)
     next_day = crew.tess.open_tab("/")
-    expect next_day.texts(css(".in-doubt")) == [v9_warning]
+    expect next_day.texts(css(".turner-warning")) == [v9_warning]
     wait(3m)
-    expect next_day.count(css(".in-doubt")) == 0
-    expect crew.tess.send(Server.valves.fieldwork(1)).in_doubt == [:v9]
+    expect next_day.count(css(".turner-warning")) == 0
+    expect crew.tess.send(Server.fieldwork.for_job(1)).turner_warnings == [:v9]
   })
 }

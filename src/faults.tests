@@ -9,6 +9,7 @@ import ./main { play }
 import ./overruns
 import ./requests
 import ./reviews
+import ./turners
 import ./valves
 
 with scenarios
@@ -30,7 +31,7 @@ test "a valve that won't shut is recorded open and faulty once she has wound it 
     expect shut_for(crew, 1) == [:v9] and status(crew.sam, 1) is :held_up
     expect tess.texts(css(".valve-strip li")) == ["V9 shut", "V12 faulty", "V14 open"]
     expect tess.texts(css("h1")) == ["Leave V12 as it is"] and tess.is_visible(v12_holds_it_up)
-    expect crew.tess.send(Server.valves.doubts()).is_empty()
+    expect crew.tess.send(Server.turners.warnings()).is_empty()
     for valve in [Valve.v12, :v14] {
       expect refusal(crew.tess, Server.valves.begin_closing(1, valve)) == v12_holds_it_up
     }

@@ -5,6 +5,7 @@ import ../share/town { Valve }
 import ./crew {
   Crew, ask, close, hour, mill_lane, plan_for, refusal, reopen, signing, status, tannery_row,
 }
+import ./fieldwork
 import ./jobs
 import ./main { play }
 import ./overruns
@@ -31,7 +32,7 @@ test "more time isn't refused because of valves that are open again" with test_t
   play(() => {
     crew = overrunning(:v9, tannery_row)
     crew.tess.send(Server.overruns.ask_for_time(1, hour(12)))
-    expect crew.tess.send(Server.valves.fieldwork(1)).extension == some(:waiting(hour(12)))
+    expect crew.tess.send(Server.fieldwork.for_job(1)).extension == some(:waiting(hour(12)))
     crew.sam.send(signing(crew.sam, 1))
     expect status(crew.cora, 1) is :overrun
     crew.cora.send(signing(crew.cora, 1))

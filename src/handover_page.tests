@@ -7,9 +7,11 @@ import ./crew {
   seen_by, seen_open, tom_and_sue, with_v9_shut,
 }
 import ./faults
+import ./fieldwork
 import ./main { play }
 import ./people { invited }
 import ./requests
+import ./turners
 import ./valves
 
 with scenarios
@@ -127,7 +129,7 @@ test "her screen names whoever has the job now, even once it has ended" with tes
   play(() => {
     (crew, (tom, _)) = (with_v9_shut(), tom_and_sue())
     crew.tess.send(handing(crew, 1, "theo"))
-    expect refusal(tom, Server.valves.fieldwork(1)).starts_with("Only this job's technician")
+    expect refusal(tom, Server.fieldwork.for_job(1)).starts_with("Only this job's technician")
     crew.theo.send(handing(crew, 1, "tom"))
     reopen(tom, 1, [:v9])
     if each(false, true) { tom.send(Server.valves.finish(1, :unknown)) }
@@ -154,9 +156,9 @@ const v12_warning = "V12 is recorded open. If you shut it, ring the control room
 
 // What their street screen warns of, which Today has to repeat.
 fn warnings_of(person: TestClient) -> List<Valve> {
-  in_doubt = person.send(Server.valves.fieldwork(1)).in_doubt
-  expect person.send(Server.valves.doubts()).map(doubt => doubt.valve) == in_doubt
-  in_doubt
+  turner_warnings = person.send(Server.fieldwork.for_job(1)).turner_warnings
+  expect person.send(Server.turners.warnings()).map(warning => warning.valve) == turner_warnings
+  turner_warnings
 }
 
 test "if he records open the valve that she's closing with no signal, she's warned" with test_tabs {
@@ -178,9 +180,9 @@ test "if he records open the valve that she's closing with no signal, she's warn
     tess.close()
     wait(23h + 58m)
     today = crew.tess.open_tab("/")
-    expect today.texts(css(".in-doubt")) == [v12_warning]
+    expect today.texts(css(".turner-warning")) == [v12_warning]
     wait(3m)
-    expect today.count(css(".in-doubt")) == 0
+    expect today.count(css(".turner-warning")) == 0
   })
 }
 
@@ -198,7 +200,7 @@ test "he's warned too of a closure that he took over, but only if he was told to
   })
 }
 
-test "a second valve in doubt doesn't hide the first" with test_tabs {
+test "a warning about a second valve doesn't hide the first" with test_tabs {
   play(() => {
     crew = at_v12(minute: 30)
     crew.cora.send(handing(crew, 1, "theo"))
@@ -211,7 +213,7 @@ test "a second valve in doubt doesn't hide the first" with test_tabs {
     crew.cora.send(seen_open(1, :v12))
     expect warnings_of(crew.tess) == [:v12, :v14] and warnings_of(crew.theo) == [:v14]
     for path in ["/", "/jobs/1/valves"] {
-      expect crew.tess.open_tab(path).count(css(".in-doubt")) == 2
+      expect crew.tess.open_tab(path).count(css(".turner-warning")) == 2
     }
   })
 }

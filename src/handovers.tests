@@ -8,6 +8,7 @@ import ./crew {
   signers, signing, status, tom_and_sue, with_v9_shut,
 }
 import ./faults
+import ./fieldwork
 import ./handovers
 import ./jobs
 import ./main { play }
@@ -201,7 +202,7 @@ test "if a handover races her next closure, he's given the step that the record 
     ]
     statuses = race(racers)
     expect statuses == [200, 200] or statuses == [403, 200]
-    expect crew.theo.send(Server.valves.fieldwork(1)).step
+    expect crew.theo.send(Server.fieldwork.for_job(1)).step
       == some(if statuses[0] == 200 { :close(:v12) } else { :go_to(:v12) })
   })
 }

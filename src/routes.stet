@@ -4,6 +4,7 @@ import server/http
 import ./account
 import ./account_mail
 import ./faults
+import ./fieldwork
 import ./handovers
 import ./jobs
 import ./notice_mail
@@ -13,6 +14,7 @@ import ./requests
 import ./reset
 import ./reviews
 import ./state { database }
+import ./turners
 import ./valves
 import ./widenings
 
@@ -27,6 +29,7 @@ pub fn config() -> http.Config {
 pub fn add(edit router: backend.Router) {
   account.add_routes(edit router)
   faults.add_routes(edit router)
+  fieldwork.add_routes(edit router)
   handovers.add_routes(edit router)
   jobs.add_routes(edit router)
   overruns.add_routes(edit router)
@@ -34,6 +37,7 @@ pub fn add(edit router: backend.Router) {
   requests.add_routes(edit router)
   reset.add_routes(edit router)
   reviews.add_routes(edit router)
+  turners.add_routes(edit router)
   valves.add_routes(edit router)
   widenings.add_routes(edit router)
   backend.add_sign_out(edit router, database)

@@ -1,6 +1,7 @@
 import test_tabs { BrowserTab, css }
 import server/scenarios { becomes_true, move_clock, wait }
 import ./crew { ask, close, Crew, give_role, mill_lane, read_and_press }
+import ./fieldwork
 import ./jobs
 import ./main { play }
 import ./valves
@@ -80,7 +81,7 @@ test "before its approval or its time, the screen says to wait" with test_tabs {
     crew.approve(job)
     expect becomes_true(5s, () => tab.texts(css(".deadline")) == ["Starts Mon 1 Mar, 10:00"])
     expect tab.is_visible("Leave V19 as it is") and not tab.is_visible("I'm at V19")
-    expect crew.theo.send(Server.valves.fieldwork(job)) fails e and e.kind is :forbidden
+    expect crew.theo.send(Server.fieldwork.for_job(job)) fails e and e.kind is :forbidden
   })
 }
 

@@ -3,7 +3,9 @@ import test_tabs { BrowserTab, css }
 import server/scenarios { wait }
 import ./crew { at_v12, Crew, handing, mill_lane, seen_open, shut_for, tom_and_sue }
 import ./faults
+import ./fieldwork
 import ./main { play }
+import ./turners
 import ./valves
 
 with scenarios
@@ -102,7 +104,7 @@ test "everyone who's warned once a valve is recorded open was named to whoever r
     var holder = 0
     crew.tess.send(Server.valves.begin_closing(1, :v9))
     for move in moves {
-      match (move, people[holder].send(Server.valves.fieldwork(1)).step) {
+      match (move, people[holder].send(Server.fieldwork.for_job(1)).step) {
         (:hand_on | :hand_back, _) => {
           holder = (holder + if move is :hand_on { 1 } else { 2 }) % 3
           crew.cora.send(handing(crew, 1, names[holder]))
@@ -126,7 +128,7 @@ test "everyone who's warned once a valve is recorded open was named to whoever r
         if is_by_cora { seen_open(1, valve) } else { Server.valves.confirm_open(1, valve) }
       )
       for i, person in people {
-        is_warned = person.send(Server.valves.doubts()).any(doubt => doubt.valve == valve)
+        is_warned = person.send(Server.turners.warnings()).any(warning => warning.valve == valve)
         expect shown.contains(names[i]) == (is_warned or (is_by_cora and i == holder))
       }
     }

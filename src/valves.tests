@@ -3,9 +3,11 @@ import ./crew {
   Crew, ask, close, hour, mill_lane, plan_for, refusal, reopen, seen_by, seen_open, status,
   tannery_row,
 }
+import ./fieldwork
 import ./main { play }
 import ./requests
 import ./reviews
+import ./overruns
 
 with scenarios
 
@@ -103,7 +105,7 @@ test "valves are reopened days late, with more time refused and a clashing job w
     is_tess = each(true, false)
     person = if is_tess { crew.tess } else { crew.cora }
     person.send(Server.valves.begin_reopening(job))
-    expect person.send(Server.valves.fieldwork(job)).step is some(:reopen)
+    expect person.send(Server.fieldwork.for_job(job)).step is some(:reopen)
     for valve in mill_lane {
       person.send(
         if is_tess { Server.valves.confirm_open(job, valve) } else { seen_open(job, valve) }

@@ -266,7 +266,7 @@ test "an overrun can be widened with no fault, and she's warned of an added valv
     crew.cora.send(Server.valves.begin_reopening(1))
     for valve in wider[..4].reversed() { crew.cora.send(seen_open(1, valve)) }
     crew.cora.send(Server.valves.finish(1, :unknown))
-    expect crew.tess.open_tab("/").texts(css(".in-doubt"))
+    expect crew.tess.open_tab("/").texts(css(".turner-warning"))
       == ["V10 is recorded open. If you shut it, ring the control room now."]
   })
 }

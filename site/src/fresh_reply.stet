@@ -2,7 +2,7 @@
 // may have shown newer news on another screen.
 import router
 import tab
-import ../../src/valves { Fieldwork }
+import ../../src/fieldwork { Fieldwork }
 
 // Whether the server has answered since she came back. `sent` is the reply that's being drawn.
 pub helper fresh_reply(number: Int, sent: Fieldwork) {
@@ -23,7 +23,7 @@ pub helper fresh_reply(number: Int, sent: Fieldwork) {
   task ask_again {
     run while tab.visible and not @has_come
 
-    answer = await Server.valves.fieldwork(number) catch _ { return }
+    answer = await Server.fieldwork.for_job(number) catch _ { return }
     if sent == Fieldwork { ..answer, as_of: sent.as_of } {
       @brought_back = none
       @kept_while_hidden = none

@@ -11,4 +11,4 @@ article .button { width: 100%; min-height: 3.25rem; background: color-mix(in srg
 .figures dt { color: var(--muted-foreground); font-size: .85rem; font-weight: 400 }
 .figures dd { margin: 0; font-size: 1.9rem; font-weight: 700; line-height: 1.15 }
 
-.in-doubt { display: block; padding: .75rem 1rem; border-radius: 14px; background: #ffd92e; color: black; font-size: 1.5rem; font-weight: 700; line-height: 1.2; text-decoration: none }
+.turner-warning { display: block; padding: .75rem 1rem; border-radius: 14px; background: #ffd92e; color: black; font-size: 1.5rem; font-weight: 700; line-height: 1.2; text-decoration: none }

@@ -2,11 +2,13 @@
 import icons { Icon }
 import ../../share/footprint { places_on, property_count }
 import ../../share/supply { dry_streets }
-import ../../share/wording { doubt_warning, job_title, listed, properties, streets_of, valve_names }
+import ../../share/wording {
+  job_title, listed, properties, streets_of, turner_warning, valve_names,
+}
 import ../../src/account
 import ../../src/faults
 import ../../src/jobs { Summary, ToDo, Withdrawal }
-import ../../src/valves
+import ../../src/turners
 import ./faults_screen { FaultyValves }
 import ./history { with_note }
 import ./job_parts { StatusBadge }
@@ -18,7 +20,7 @@ view HomeScreen() at "/" in Shell {
   live me = await Server.account.me()
   live open_jobs = await Server.jobs.open()
   live withdrawals = await Server.jobs.withdrawals()
-  live doubts = await Server.valves.doubts()
+  live turner_warnings = await Server.turners.warnings()
   live reports = await Server.faults.unrepaired()
   live shut = @open_jobs.flat_map(job => job.shut)
   live mine = @open_jobs.filter(job => job.to_do is not none)
@@ -30,8 +32,8 @@ view HomeScreen() at "/" in Shell {
   </title>
   <main class="flow">
     <h1>"Today in Wendlebrook"</h1>
-    for doubt in @doubts key (doubt.number, doubt.valve) {
-      <a class="in-doubt" href="/jobs/{doubt.number}">{doubt_warning(doubt.valve)}</a>
+    for warning in @turner_warnings key (warning.number, warning.valve) {
+      <a class="turner-warning" href="/jobs/{warning.number}">{turner_warning(warning.valve)}</a>
     }
     for job in @open_jobs {
       if job.status is :overrun { <OverrunAlert job={job}/> }

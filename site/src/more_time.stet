@@ -1,7 +1,7 @@
 // Asking for more time from the street.
 import widgets/dialog
+import ../../src/fieldwork { Fieldwork }
 import ../../src/overruns
-import ../../src/valves { Fieldwork }
 import ./town_clock { clock }
 
 pub view MoreTime(number: Int, work: Fieldwork) {

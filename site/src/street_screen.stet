@@ -2,7 +2,7 @@
 import icons { Icon }
 import ../../share/plan { Plan }
 import ../../share/step { time_is_over }
-import ../../src/valves { Fieldwork }
+import ../../src/fieldwork { Fieldwork }
 import ./fresh_reply { fresh_reply }
 import ./layout { Layout }
 import ./more_time { MoreTime }
@@ -13,7 +13,7 @@ import ./town_clock { clock, day_and_clock, length_text }
 import ./widen_from_street { WidenFromStreet }
 
 view StreetScreen(number: Int) at "/jobs/{number}/valves" in Layout {
-  live sent = await Server.valves.fieldwork(number)
+  live sent = await Server.fieldwork.for_job(number)
   live time = server_clock(@sent.as_of)
   live work = as_of(@time.now, @sent)
   live reply = fresh_reply(number, @sent)
@@ -50,7 +50,7 @@ view StreetScreen(number: Int) at "/jobs/{number}/valves" in Layout {
     }
     // The keys drop whatever was half chosen when the job was handed over.
     <main aria-live="polite">
-      if not @reply.has_come { <NoStepYet in_doubt={@work.in_doubt}/> }
+      if not @reply.has_come { <NoStepYet turner_warnings={@work.turner_warnings}/> }
       if @reply.has_ever_come {
         // Hiding it keeps her place, so she's at the same valve after her phone has been locked.
         <div class="current-step" hidden={not @reply.has_come}>

@@ -3,9 +3,10 @@ import router
 import ../../share/outages { Outage }
 import ../../share/step { Finding }
 import ../../share/town { Valve }
-import ../../share/wording { doubt_warning, handover_news, listed, properties, still_dry_news }
+import ../../share/wording { handover_news, listed, properties, still_dry_news, turner_warning }
 import ../../src/faults
-import ../../src/valves { Fieldwork }
+import ../../src/fieldwork { Fieldwork }
+import ../../src/valves
 
 pub view CurrentStep(number: Int, work: Fieldwork) {
   var is_stopping = false
@@ -14,7 +15,7 @@ pub view CurrentStep(number: Int, work: Fieldwork) {
     <StopStep number={number} is_all_open={work.shut.is_empty()} on.cancel={@is_stopping = false}/>
     return
   }
-  <Doubts valves={work.in_doubt}/>
+  <TurnerWarnings valves={work.turner_warnings}/>
   match work.step {
     some(:go_to(valve)) => {
       <GoToStep key={valve} number={number} valve={valve} work={work}/>
@@ -41,22 +42,22 @@ pub view CurrentStep(number: Int, work: Fieldwork) {
     none if work.is_handed_over => <div class="step">
       <h1>"{handover_news(number, work.technician)}."</h1>
     </div>
-    none => if work.in_doubt.is_empty() {
+    none => if work.turner_warnings.is_empty() {
       <Message title="Leave the valves as they are" text={work.hold_up else ""}/>
     }
   }
 }
 
-pub view NoStepYet(in_doubt: [Valve]) {
-  <Doubts valves={in_doubt}/>
+pub view NoStepYet(turner_warnings: [Valve]) {
+  <TurnerWarnings valves={turner_warnings}/>
   <Message
     title="Waiting for the server"
     text="This job may have changed. Turn no valve yet, and check your signal."
   />
 }
 
-view Doubts(valves: [Valve]) {
-  for valve in valves { <h1 class="in-doubt">{doubt_warning(valve)}</h1> }
+view TurnerWarnings(valves: [Valve]) {
+  for valve in valves { <h1 class="turner-warning">{turner_warning(valve)}</h1> }
 }
 
 view GoToStep(number: Int, valve: Valve, work: Fieldwork) {
@@ -77,7 +78,7 @@ view CloseStep(number: Int, valve: Valve, work: Fieldwork, on.stop) {
     <ReportStep
       number={number}
       valve={valve}
-      to_stop={work.to_stop[valve]}
+      other_turners={work.other_turners[valve]}
       on.cancel={@is_reporting = false}
     />
     return
@@ -104,13 +105,13 @@ view CloseStep(number: Int, valve: Valve, work: Fieldwork, on.stop) {
   </div>
 }
 
-view ReportStep(number: Int, valve: Valve, to_stop: [Text], on.cancel) {
+view ReportStep(number: Int, valve: Valve, other_turners: [Text], on.cancel) {
   <div class="step">
     <h1>"Open " <strong>{valve.label()}</strong></h1>
     <p><b>"Wind it fully open, slowly"</b></p>
     <p>"It will then be marked faulty"</p>
   </div>
-  <OthersSent valve={valve} names={to_stop}/>
+  <OtherTurners valve={valve} names={other_turners}/>
   <BigButton on.press={await Server.faults.report(number, valve)}>
     "{valve.label()} is fully open"
   </BigButton>
@@ -140,9 +141,14 @@ view ReopenStep(number: Int, work: Fieldwork) {
 
   <Instruction verb="Open" valve={valve} detail="{valve.turns} turns anticlockwise, slowly"/>
   if work.needs_a_witness {
-    <WitnessForm key={valve} number={number} valve={valve} to_stop={work.to_stop[valve]}/>
+    <WitnessForm
+      key={valve}
+      number={number}
+      valve={valve}
+      other_turners={work.other_turners[valve]}
+    />
   } else {
-    <OthersSent valve={valve} names={work.to_stop[valve]}/>
+    <OtherTurners valve={valve} names={work.other_turners[valve]}/>
     <BigButton key={valve} on.press={await Server.valves.confirm_open(number, valve)}>
       "{valve.label()} is open"
     </BigButton>
@@ -152,7 +158,7 @@ view ReopenStep(number: Int, work: Fieldwork) {
   }
 }
 
-view OthersSent(valve: Valve, names: [Text]) {
+view OtherTurners(valve: Valve, names: [Text]) {
   if names.is_empty() { return }
 
   verb = if names.size == 1 { "was" } else { "were" }
@@ -163,16 +169,16 @@ view OthersSent(valve: Valve, names: [Text]) {
 }
 
 // Nothing is kept on the device, so that what was said of one valve can't be put back for another.
-view WitnessForm(number: Int, valve: Valve, to_stop: [Text]) {
+view WitnessForm(number: Int, valve: Valve, other_turners: [Text]) {
   <form
     class="witness"
     data-never-store=""
     on.submit={await Server.valves.confirm_seen_open(number, valve, form)}
   >
     // The key clears the tick if a handover changes whom it's about.
-    <label key={listed(to_stop)}>
+    <label key={listed(other_turners)}>
       <input name="was_told_to_stop" type="checkbox"/>
-      "{listed(to_stop)} {if to_stop.size == 1 { "has" } else { "have" }} been told to stop"
+      "{listed(other_turners)} {if other_turners.size == 1 { "has" } else { "have" }} been told to stop"
     </label>
     <label>"Who saw {valve.label()} open?" <input name="witness" autocomplete="off"/></label>
     <button class="confirm-step several">"Record {valve.label()} open"</button>

@@ -5,7 +5,7 @@ import ../../share/supply { dry_streets }
 import ../../share/town { Street, Valve }
 import ../../share/widening { suggested_valves }
 import ../../share/wording { listed, properties, street_names, valve_names }
-import ../../src/valves { Fieldwork }
+import ../../src/fieldwork { Fieldwork }
 
 pub type Suggestion = use(Valves) | none_would_do | none_needed
 

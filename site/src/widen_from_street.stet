@@ -1,7 +1,7 @@
 // Asking for a widening from the street, and hearing what has come of it.
 import widgets/dialog
 import ../../share/wording { valve_names }
-import ../../src/valves { Fieldwork }
+import ../../src/fieldwork { Fieldwork }
 import ../../src/widenings
 import ./suggestion { suggestion_for, SuggestionText }
 import ./town_clock { clock }

@@ -1,16 +1,16 @@
 // Choosing other valves, on the diagram, for a job that's under way.
 import router
 import ../../share/plan { longest_shutoff, Period, Plan }
+import ../../src/fieldwork { Fieldwork }
 import ../../src/jobs
 import ../../src/requests { Request }
-import ../../src/valves { Fieldwork }
 import ../../src/widenings
 import ./layout { Shell }
 import ./planner { Planner, UnderWay }
 import ./suggestion { suggestion_for, SuggestionText }
 
 view WidenScreen(number: Int, edit draft: Text = "") at "/jobs/{number}/widen" in Shell {
-  live work = await Server.valves.fieldwork(number)
+  live work = await Server.fieldwork.for_job(number)
   live open_jobs = await Server.jobs.open()
 
   <title>"Widen job {number}"</title>
