@@ -51,15 +51,20 @@ pub fn Job.is_overrunning(self, now: Moment) -> Bool {
 // Nothing may be shut yet, if its first valve was reported faulty.
 pub fn Job.is_at_work(self) -> Bool { not @shut.is_empty() or @stage is :closing }
 
+// Whether its reopening is over, so that all that's left is to finish it.
+fn Job.is_reopened(self) -> Bool { @stage is :reopening and @shut.is_empty() }
+
+// Whether its valves are open again, and it may close none. That's also so if its time ran out when
+// a fault had left it with nothing shut, though more time would then let it go on.
+pub fn Job.is_open_again(self, now: Moment) -> Bool {
+  is_out_of_time = @permit is some(permit) and permit.period.end <= now
+  @is_reopened() or (@stage is :closing and @shut.is_empty() and is_out_of_time)
+}
+
 // What other jobs are keeping dry of its footprint, once its own valves are open again.
 pub fn Job.still_dry(self, closures: [Closure], now: Moment) -> List<Outage> {
   permit = @permit else return []
-  is_past_closing = @stage is :reopening or (@stage is :closing and permit.period.end <= now)
-  if is_past_closing and @shut.is_empty() {
-    outages_in(dry_streets(permit.valves), closures)
-  } else {
-    []
-  }
+  if @is_open_again(now) { outages_in(dry_streets(permit.valves), closures) } else { [] }
 }
 
 // The plan that the job goes by: what's approved, or until then what's asked for.
@@ -162,18 +167,20 @@ pub fn Job.waiting_for(self, now: Moment) -> List<Desk> {
 
 pub fn Job.is_in_review(self, now: Moment) -> Bool { @why_not_in_review(now) is none }
 
-pub fn Job.why_not_in_review(self, now: Moment) -> Text? {
-  if @is_ended() { return has_ended }
-  if @next_step() is some(:finish) { return "Its valves are already open." }
-  if @objection is not none { return "This request has been sent back to its technician." }
-  if @is_signed_by(:control) { return "This request has already been approved." }
-  if @last_asked.period.end <= now { return "The time that was asked for has passed." }
-  if @asked_to_widen() and not @awaits_widening(now) { return "This widening has been dropped." }
+pub type NotInReview = ended | reopened | sent_back | approved | lapsed | dropped
+
+pub fn Job.why_not_in_review(self, now: Moment) -> NotInReview? {
+  if @is_ended() { return :ended }
+  if @is_reopened() { return :reopened }
+  if @objection is not none { return :sent_back }
+  if @is_signed_by(:control) { return :approved }
+  if @last_asked.period.end <= now { return :lapsed }
+  if @asked_to_widen() and not @awaits_widening(now) { return :dropped }
   none
 }
 
-pub fn Job.signing_refusal(self, desk: Desk, person_id: Str, now: Moment) -> Text? {
-  if @why_not_in_review(now) is some(reason) { return reason }
+// Why the person can't sign a request that's in review, or none if they can.
+pub fn Job.signing_refusal(self, desk: Desk, person_id: Str) -> Text? {
   if @signatures.any(signature => signature.person_id == person_id) {
     return "You've already signed this request."
   }
@@ -228,7 +235,7 @@ pub fn Job.hold(self, number: Int, now: Moment) -> Hold? {
       and every street: Street { held.signed_for.has(street) == @accounts_for(street, now) }
   }
 
-  if @is_ended() or @next_step() is some(:finish) { return none }
+  if @is_ended() or @is_reopened() { return none }
   permit = try @permit
   if now < permit.period.end {
     return Hold.of(number, permit, if @stage is :reopening { @shut } else { permit.valves })
@@ -252,7 +259,7 @@ pub fn Job.next_step(self) -> Step? {
       :go_to(valve)
     }
     :turning => :close(try @shut.last())
-    :reopening => if @shut.is_empty() { :finish } else { :reopen }
+    :reopening => if @is_reopened() { :finish } else { :reopen }
     :finished(_) | :withdrawn => none
   }
 }

@@ -202,9 +202,10 @@ fn summarize(
     has_a_fault: not held_up_by.is_empty(),
     has_water: still_dry.is_empty(),
   )
-  may_sign = not is_blocked
+  may_sign = is_in_review
+    and not is_blocked
     and db.desk_of(viewer, job) is some(desk)
-    and job.signing_refusal(desk, viewer.id, now) is none
+    and job.signing_refusal(desk, viewer.id) is none
   (standing, for_review) = (job.standing(), job.for_review(now).0)
   Summary {
     number,
@@ -297,12 +298,14 @@ fn status_of(
 ) -> Status {
   if job.is_overrunning(now) { return :overrun }
   if has_a_fault { return :held_up }
-  all_open: Status = if has_water { :restored } else { :valves_open }
+  if job.is_open_again(now) {
+    return if has_water { :restored } else { :valves_open }
+  }
+
   match job.stage {
     :withdrawn => :withdrawn
     :finished(_) => :finished
-    :reopening => if job.shut.is_empty() { all_open } else { :reopening }
-    :closing if job.permit is some(permit) and permit.period.end <= now => all_open
+    :reopening => :reopening
     :turning | :closing => if job.next_step() is some(:listen) { :isolated } else { :closing }
     :planning if job.objection is not none => :sent_back
     :planning if job.last_asked.period.end <= now => :lapsed

@@ -2,7 +2,7 @@
 import calls { Seen }
 import server/backend { Now, User }
 import ../share/plan { Reason }
-import ./job { Job, Objection, Signature }
+import ./job { has_ended, Job, Objection, Signature }
 import ./job_rules
 import ./requests { obstacle, refuse_if, Request }
 import ./state { admit, State, Viewer }
@@ -36,12 +36,20 @@ fn check_in_review(db: State, viewer: Viewer, job: Job, now: Moment) {
   claim succeeds == job.is_in_review(now)
 
   reason = job.why_not_in_review(now) else return
-  has_water =
-    job.next_step() is some(:finish) and job.still_dry(db.closures(viewer), now).is_empty()
-  fail calls.invalid(if has_water { "The water is already back on." } else { reason })
+  fail calls.invalid(match reason {
+    :ended => has_ended
+    :reopened if job.still_dry(db.closures(viewer), now).is_empty() =>
+      "The water is already back on."
+    :reopened => "Its valves are already open."
+    :sent_back => "This request has been sent back to its technician."
+    :approved => "This request has already been approved."
+    :lapsed => "The time that was asked for has passed."
+    :dropped => "This widening has been dropped."
+  })
 }
 
 fn with_signature(job: Job, signature: Signature) -> Job {
+  proved require job.is_in_review(signature.at)
   claim if succeeds {
     result.last_asked == job.last_asked
       and result.shut == job.shut
@@ -66,11 +74,11 @@ fn with_signature(job: Job, signature: Signature) -> Job {
     job_rules.is_properly_signed(result)
   }
 
-  Signature { desk, person_id, at } = signature
-  if job.signing_refusal(desk, person_id, at) is some(reason) { fail calls.invalid(reason) }
+  refusal = job.signing_refusal(signature.desk, signature.person_id)
+  if refusal is some(reason) { fail calls.invalid(reason) }
   var signed = copy job
   signed.signatures.push(signature)
-  if desk is :control {
+  if signature.desk is :control {
     signed.permit = signed.last_asked
     signed.permit_signatures = signed.signatures
   }
