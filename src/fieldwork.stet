@@ -22,7 +22,7 @@ pub data Fieldwork {
   permit: Plan?,
   shut: List<Valve>,
   faulty: List<Valve>,          // in the whole town
-  as_of: Moment,                // by the server's clock
+  as_of: Moment,                // by the server's clock, which also tells one reply from the next
   without_water: List<Street>,  // because of `shut`
   still_dry: List<Outage>,      // though its own valves are open
   is_at_work: Bool,

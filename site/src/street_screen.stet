@@ -29,7 +29,7 @@ view StreetScreen(number: Int) at "/jobs/{number}/valves" in Layout {
         <Deadline work={@work} permit={permit}/>
       }
     </header>
-    if @reply.has_come and @work.permit is some(permit) {
+    if @reply.is_fresh and @work.permit is some(permit) {
       <ol class="valve-strip">
         for valve in permit.valves {
           is_shut = @work.shut.has(valve)
@@ -50,15 +50,15 @@ view StreetScreen(number: Int) at "/jobs/{number}/valves" in Layout {
     }
     // The keys drop whatever was half chosen when the job was handed over.
     <main aria-live="polite">
-      if not @reply.has_come { <NoStepYet turner_warnings={@work.turner_warnings}/> }
-      if @reply.has_ever_come {
+      if not @reply.is_fresh { <NoStepYet turner_warnings={@work.turner_warnings}/> }
+      if @reply.was_ever_fresh {
         // Hiding it keeps her place, so she's at the same valve after her phone has been locked.
-        <div class="current-step" hidden={not @reply.has_come}>
+        <div class="current-step" hidden={not @reply.is_fresh}>
           <CurrentStep key={@work.is_handed_over} number={number} work={@work}/>
         </div>
       }
     </main>
-    if @reply.has_come {
+    if @reply.is_fresh {
       <div class="asking" key={@work.is_handed_over}>
         <WidenFromStreet number={number} work={@work}/>
         <MoreTime number={number} work={@work}/>
