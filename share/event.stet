@@ -21,4 +21,4 @@ pub type Event =
   | reported_faulty(Valve)
   | asked_to_widen(Plan)
   | took_back_widening
-  | handed_over(from: Text, to: Text)  // Their ids are saved, and the page is sent their names.
+  | handed_over(from_id: Text, to_id: Text)

@@ -36,6 +36,6 @@
 .asking > :is(button, .button), .in-the-street .pair > button { flex: 1; padding-inline: .5rem; line-height: 1.1; text-align: center }
 .ends { display: grid; grid-template-columns: 1fr 1fr; gap: .6rem }
 .extension { order: -1; width: 100%; margin: 0; font-size: 1.2rem; font-weight: 600; text-align: center; overflow-wrap: anywhere }
-.more-time { display: grid; gap: .75rem; max-width: 34rem; margin-inline: auto; font-size: 1.25rem }
-.more-time h2 { font-size: 1.75rem }
-.more-time > * { margin: 0 }
+.street-sheet { display: grid; gap: .75rem; max-width: 34rem; margin-inline: auto; font-size: 1.25rem }
+.street-sheet h2 { font-size: 1.75rem }
+.street-sheet > * { margin: 0 }

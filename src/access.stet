@@ -150,16 +150,16 @@ pub fn State.all_faults(self, _viewer: Viewer) -> List<(Int, Fault)> { @faults.a
 
 // ## Acting on a job
 
-// To advance a job takes water away, or asks to. To wind it up only ever gives water back,
-// or passes the job to someone else.
-pub type Action = advance | wind_up
+// To advance a job takes water away, or asks to. To wind it up only ever gives water back, or ends
+// the job.
+pub type Action = advance | wind_up | hand_over
 
 table refusal(action: Action, role: Role, is_own: Bool) -> Str? {
-  :advance | :technician | true => none
-  :advance | _           | _    => "Only this job's technician can do that."
-  :wind_up | _           | true => none
-  :wind_up | :control    | _    => none
-  :wind_up | _           | _    => "Only this job's technician or the control room can do that."
+  :advance               | :technician | true => none
+  :advance               | _           | _    => "Only this job's technician can do that."
+  :wind_up or :hand_over | _           | true => none
+  :wind_up or :hand_over | :control    | _    => none
+  :wind_up or :hand_over | _           | _    => "Only this job's technician or the control room can do that."
 }
 
 pub fn Viewer.may(self, action: Action, job: Job) -> Bool {

@@ -25,7 +25,7 @@ pub data Fieldwork {
   as_of: Moment,                // by the server's clock, which also tells one reply from the next
   without_water: List<Street>,  // because of `shut`
   still_dry: List<Outage>,      // though its own valves are open
-  is_at_work: Bool,
+  is_under_way: Bool,
   may_close: Bool,
   technician: Text,
   is_handed_over: Bool,  // The viewer used to have this job, and is only told who has it now.
@@ -101,7 +101,7 @@ export query for_job(user: User, now: Now, db: State, number: Int) -> Fieldwork 
     as_of: now,
     without_water: dry_because_of(job.shut, closures),
     still_dry: job.still_dry(closures, now),
-    is_at_work: job.is_at_work(),
+    is_under_way: job.is_under_way(),
     may_close: viewer.may(:advance, job),
     technician: name_of(db, job.technician_id),
     is_handed_over,
@@ -117,7 +117,7 @@ export query for_job(user: User, now: Now, db: State, number: Int) -> Fieldwork 
 }
 
 fn extension_of(db: State, viewer: Viewer, number: Int, job: Job, now: Moment) -> Extension? {
-  if not job.is_at_work() or job.asked_to_widen() { return none }
+  if not job.is_under_way() or job.asked_to_widen() { return none }
   if job.objection is some(objection) { return :declined(objection.reason) }
   if not job.is_in_review(now) { return none }
   if db.clash(viewer, number, job, now) is some(clash) { return :declined(clash.explanation()) }

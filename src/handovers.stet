@@ -50,7 +50,7 @@ export mutation hand_over(
   claim if (old db).is_valid() { db.is_valid() }  // This keeps the proof of `State.rules` short.
 
   (viewer, number) = (admit(user), seen.value.number)
-  job = db.job_to(viewer, :wind_up, number)
+  job = db.job_to(viewer, :hand_over, number)
   seen.check_unchanged(Charge(number, job), message: "This job has just changed hands. Look again.")
   if to_id == job.technician_id { fail calls.invalid("It's already that technician's job.") }
   member = tx.members.get(to_id) else fail calls.invalid(not_a_technician)

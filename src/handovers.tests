@@ -36,7 +36,9 @@ test "a handover changes only the job's technician, and no other job" {
     expect job.summary == jobs.Summary { ..was.summary, technician: "Theo" }
     expect job.request == was.request
     expect job.approvals == was.approvals and job.history[..was.history.size] == was.history
-    expect job.history[was.history.size..].map(it => it.event) == [:handed_over("Tess", "Theo")]
+    (tess_id, theo_id) = (was.charge.technician_id, job.charge.technician_id)
+    expect job.history[was.history.size..].map(it => it.event) == [:handed_over(tess_id, theo_id)]
+    expect job.technician_names[tess_id] == "Tess" and job.technician_names[theo_id] == "Theo"
     expect crew.sam.send(Server.jobs.detail(2)) == other
   })
 }

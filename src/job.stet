@@ -48,8 +48,10 @@ pub fn Job.is_overrunning(self, now: Moment) -> Bool {
   not @shut.is_empty() and @permit is some(permit) and permit.period.end <= now
 }
 
-// Nothing may be shut yet, if its first valve was reported faulty.
-pub fn Job.is_at_work(self) -> Bool { not @shut.is_empty() or @stage is :closing }
+// From its first valve until its last is reopened. If that first one was reported faulty, it's
+// under way with nothing shut. So this is wider than *at work*, which is for a job that has a valve
+// shut.
+pub fn Job.is_under_way(self) -> Bool { not @shut.is_empty() or @stage is :closing }
 
 // Whether its reopening is over, so that all that's left is to finish it.
 fn Job.is_reopened(self) -> Bool { @stage is :reopening and @shut.is_empty() }

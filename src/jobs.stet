@@ -13,7 +13,7 @@ import ./account { name_of }
 import ./handovers { Charge }
 import ./job { Job, Purpose, Signature }
 import ./requests { Request }
-import ./state { admit, State, Viewer }
+import ./state { admit, Entry, State, Viewer }
 
 // job.stet says what `standing`, `for_review` and `purpose` mean.
 pub data Summary {
@@ -54,6 +54,7 @@ pub data Detail {
   approvals: List<Approval>,  // of `for_review`
   objection: Text?,
   history: List<Happening>,
+  technician_names: Map<Text, Text>,  // by id, for the handovers in `history`
   may_send_back: Bool,
   may_change: Bool,
   may_withdraw: Bool,
@@ -115,7 +116,7 @@ export query detail(user: User, now: Now, db: State, number: Int) -> Detail {
   viewer = admit(user)
   job = db.job(viewer, number)
   (for_review, signatures) = job.for_review(now)
-  network = Network(db, viewer, now)
+  (network, entries) = (Network(db, viewer, now), db.history_of(viewer, number))
   Detail {
     summary: summarize(db, viewer, number, job, network, now),
     request: Request(number, job),
@@ -125,21 +126,28 @@ export query detail(user: User, now: Now, db: State, number: Int) -> Detail {
     objection: job.objection.map(
       it => "{name_of(db, it.person_id)} ({it.desk.title}): {it.reason}"
     ),
-    history: db.history_of(viewer, number).map(entry => Happening {
+    history: entries.map(entry => Happening {
       stamp: Stamp { name: name_of(db, entry.person_id), at: entry.at },
-      event: with_names(db, entry.event),
+      event: entry.event,
     }),
+    technician_names: names_in_handovers(db, entries),
     may_send_back: db.desk_of(viewer, job) is not none and job.is_in_review(now),
     may_change: viewer.may(:advance, job) and not job.has_begun(),
     may_withdraw: viewer.may(:wind_up, job) and not job.has_begun(),
-    may_hand_over: viewer.may(:wind_up, job),
+    may_hand_over: viewer.may(:hand_over, job),
     may_work: may_work(viewer, job, now),
   }
 }
 
-fn with_names(db: State, event: Event) -> Event {
-  :handed_over(from, to) = event else return event
-  :handed_over(name_of(db, from), name_of(db, to))
+fn names_in_handovers(db: State, entries: [Entry]) -> Map<Text, Text> {
+  var names = Map<Text, Text>()
+  for entry in entries {
+    :handed_over(from_id, to_id) = entry.event else continue
+    names[from_id] = name_of(db, from_id)
+    names[to_id] = name_of(db, to_id)
+  }
+
+  names
 }
 
 // There's a row for each desk that the plan needs. It's stamped if that desk has signed, with the

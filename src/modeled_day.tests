@@ -212,8 +212,8 @@ fn Day.make(edit self, turn: Turn, edit work: Work) -> Bool {
     }
     :extend => {
       longer = Work { ..work, to: max(@now, work.to) + 1, wanted: none }
-      is_at_work = not work.shut.is_empty() or (work.has_begun and not work.is_reopening)
-      may_ask = is_at_work and longer.to - longer.from <= 24
+      is_under_way = not work.shut.is_empty() or (work.has_begun and not work.is_reopening)
+      may_ask = is_under_way and longer.to - longer.from <= 24
       asking = Server.overruns.ask_for_time(number, hour(longer.to))
       if is_accepted(technician, asking, if may_ask { @has_room_for(longer) } else { false }) {
         @crew.approve(number)

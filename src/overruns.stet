@@ -25,7 +25,7 @@ export mutation ask_for_time(user: User, now: Now, edit db: State, number: Int, 
 
 fn extended(job: Job, until: Moment, now: Moment) -> Plan {
   permit = job.permit else fail calls.invalid("This job hasn't been approved.")
-  if not job.is_at_work() {
+  if not job.is_under_way() {
     fail calls.invalid("More time is only for a job that has valves shut.")
   }
 
@@ -62,6 +62,6 @@ pub fn widening_ends(job: Job, now: Moment) -> List<Moment> {
 }
 
 fn period_to_extend(job: Job, now: Moment) -> Period? {
-  if not job.is_at_work() { return none }
+  if not job.is_under_way() { return none }
   if job.awaits_widening(now) { job.last_asked.period } else { job.permit?.period }
 }

@@ -19,7 +19,7 @@ pub fn turners_of(db: State, viewer: Viewer, number: Int) -> List<Turner> {
         turning = valve
         Turner { person_id: entry.person_id, valve }
       }
-      :handed_over(_, to) if turning is some(valve) => Turner { person_id: to, valve }
+      :handed_over(_, to_id) if turning is some(valve) => Turner { person_id: to_id, valve }
       :closed(valve) | :reported_faulty(valve) | :reopened(valve) | :seen_open(valve, _) => {
         turning = none
         turners.retain(it => it != Turner { person_id: entry.person_id, valve })

@@ -79,7 +79,7 @@ export mutation begin_reopening(user: User, now: Now, edit db: State, number: In
   viewer = admit(user)
   job = db.job_to(viewer, :wind_up, number)
   if job.stage is :reopening { return }
-  if not job.is_at_work() { fail calls.invalid("This job has no valve shut.") }
+  if not job.is_under_way() { fail calls.invalid("This job has no valve shut.") }
   db.save_job(viewer, now, number, Job { ..job, stage: :reopening }, :began_reopening)
 }
 

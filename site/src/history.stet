@@ -5,21 +5,21 @@ import ../../share/wording { valve_names }
 import ../../src/jobs { Happening }
 import ./town_clock { day_and_clock, period_text }
 
-pub view History(happenings: List<Happening>) {
+pub view History(happenings: List<Happening>, technician_names: Map<Text, Text>) {
   <section class="card stack">
     <h2>"History"</h2>
     <ol class="history">
       for i, happening in happenings.reversed() key i {
         <li>
           <time>{day_and_clock(happening.stamp.at)}</time>
-          <span>"{happening.stamp.name} {describe(happening.event)}"</span>
+          <span>"{happening.stamp.name} {describe(happening.event, technician_names)}"</span>
         </li>
       }
     </ol>
   </section>
 }
 
-fn describe(event: Event) -> Text {
+fn describe(event: Event, names: Map<Text, Text>) -> Text {
   match event {
     :requested(plan, note) => with_note("asked to close {plan_text(plan)}", note)
     :changed(plan, note) => with_note("asked again, for {plan_text(plan)}", note)
@@ -32,7 +32,7 @@ fn describe(event: Event) -> Text {
     :asked_for_time(until) => "asked for more time, until {day_and_clock(until)}"
     :asked_to_widen(plan) => "asked to widen the job, to {plan_text(plan)}"
     :took_back_widening => "took the widening back"
-    :handed_over(from, to) => "handed the job over from {from} to {to}"
+    :handed_over(from_id, to_id) => "handed the job over from {names[from_id]} to {names[to_id]}"
     :began_reopening => "called for the valves to be reopened"
     :reopened(valve) => "confirmed {valve.label()} open"
     :seen_open(valve, witness) => "recorded {valve.label()} open, as seen by {witness}"

@@ -62,7 +62,7 @@ view JobScreen(number: Int) at "/jobs/{number}" in Shell {
         footprint={dry_streets(@for_review.valves)}
         others={holds_to_show(@neighbors, @hidden)}
       />
-      <History happenings={@job.history}/>
+      <History happenings={@job.history} technician_names={@job.technician_names}/>
     </div>
   </main>
 }

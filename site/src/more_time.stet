@@ -18,7 +18,7 @@ pub view MoreTime(number: Int, work: Fieldwork) {
   <button on.click={@is_choosing = true}>"Ask for more time"</button>
   if @is_choosing {
     <dialog.Sheet side={:bottom} aria-label="More time" on.close={@is_choosing = false}>
-      <div class="more-time">
+      <div class="street-sheet">
         <h2>"How long do you need?"</h2>
         if work.widening is some(:waiting(_) | :refused(_)) {
           <p>"This moves your widening's end."</p>

@@ -21,7 +21,7 @@ pub view CurrentStep(number: Int, work: Fieldwork) {
       <GoToStep key={valve} number={number} valve={valve} work={work}/>
       if not work.shut.is_empty() {
         <button on.click={@is_stopping = true}>"Stop and reopen"</button>
-      } else if work.is_at_work {
+      } else if work.is_under_way {
         <StillDry outages={work.still_dry}/>
         <button on.click={@is_stopping = true}>"Finish the job"</button>
       }

@@ -40,7 +40,7 @@ view WidenSheet(number: Int, work: Fieldwork, is_waiting: Bool, on.close) {
   live suggestion = suggestion_for(work)
 
   <dialog.Sheet side={:bottom} aria-label="Widen the job" on.close={on.close()}>
-    <div class="more-time">
+    <div class="street-sheet">
       if @suggestion is some(found) {
         <SuggestionText suggestion={found} without_water={work.without_water}/>
       }
