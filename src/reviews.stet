@@ -20,6 +20,11 @@ export mutation sign(user: User, now: Now, edit db: State, seen: Seen<Request>) 
     (old db).saved_job(seen.value.number) is some(was) and job_rules.may_yet_be_approved(was, now)
   }
 
+  // It records no valve shut or open.
+  claim if succeeds {
+    db.saved_job(seen.value.number)?.shut == (old db).saved_job(seen.value.number)?.shut
+  }
+
   claim if (old db).is_valid() { db.is_valid() }  // This keeps the proof of `State.rules` short.
 
   (viewer, number) = (admit(user), seen.value.number)
