@@ -1,19 +1,36 @@
 # Permission to Close Valves
 
-A leak technician asks for a water shutoff from the street. She taps valves on a diagram of Wendlebrook, an invented town, and whoever would go dry decides who has to sign. Reviewers see other crews' plans beside hers. Once it's approved, her phone leads her through one valve at a time, and back again. If a valve won't shut, she reports it, and the page suggests how to widen the job around it. At the end of her shift, she can hand the job to another technician. NOTES.md has the rules, and who may do what.
+This is a web app for a water company's staff. A leak technician uses it to get permission to shut off a stretch of main, so that nobody loses their water unless the right people have agreed.
 
-## Starting it
-It's written in Stet, and its tests and `stet run --watch` need Node 22.15 or later.
+She taps valves on a diagram of Wendlebrook, an invented town, and whoever would go dry decides who has to sign. Reviewers see other crews' plans beside hers. Once it's approved, her phone leads her through one valve at a time, and back again. If a valve won't shut, she reports it, and the page suggests how to widen the job around it. At the end of her shift, she can hand the job to another technician. NOTES.md has the rules, and who may do what.
 
-    ADMIN_EMAIL=you@example.com ADMIN_PASSWORD=… stet run --watch    # http://127.0.0.1:8081
-    stet test
-    stet prove
+## Your first shutoff
+You need Stet, and Node 22.15 or later. Run this in the project's folder, and wait for it to print "ready 8080":
 
-Sign in as the admin, and open People. Invite a technician, a supervisor, customer liaison, the fire service and the control room, and name the technician's supervisor under "Set role". With no mail settings, each mail is printed. People can also join by themselves, and see no jobs until they have a role. Any admin can demote or disable another.
+    ADMIN_EMAIL=admin@example.com ADMIN_PASSWORD=wendlebrook-water stet run
+
+It saves in the folder data/, and prints each mail in the terminal instead of sending it. You'll play four people in one browser. To become another, press the round badge at the top right, press "Sign out", and sign in again.
+
+1. **Invite the staff.** Open http://127.0.0.1:8080, and sign in as admin@example.com with the password `wendlebrook-water`. Open People, and invite these three:
+
+   | Name | Email | Role |
+   |-|-|-|
+   | Tess | tess@example.com | Leak technician |
+   | Sam | sam@example.com | Supervisor |
+   | Cora | cora@example.com | Control room |
+
+2. **Name her supervisor.** Press "Set role" in Tess's row, choose Sam under "Supervised by", and press "Save".
+3. **Accept the invitations.** Among the requests that it logs, the terminal has printed a link for each of them, under "You're invited". Open each link, type `wendlebrook-water`, and press "Set password". After the last, press "Sign in with it".
+4. **Ask, as Tess.** Press "Request a shutoff", and tap V19, near the bottom of the diagram. The page says "7 properties would go dry". Leave the time, which has already begun, and press "Send for approval".
+5. **Sign, as Sam and then as Cora.** Each presses "Review job 1", and then "Approve". Heron Close has only homes, so nobody else has to sign.
+6. **Close the valve, as Tess.** Press "Go to job 1's valves", "I'm at V19" and "V19 is shut". The screen says "7 properties without water".
+7. **Put the water back on.** Press "Start reopening", "Yes, reopen" and "V19 is open", and then "No leak in this stretch". The job's page now says "Finished", and its history has every step.
 
 To see a clash, request V9, V12 and V14 (Mill Lane), and then V11, V13 and V15 (Tannery Row) for the same time. Each is one street, but together they cut off the whole south bank.
 
-To see a widening, get Mill Lane approved, shut V9, and press "V12 won't shut" at the next valve. Then press "Widen the job".
+To see a widening, get Mill Lane approved, shut V9, and press "V12 won't shut" at the next valve. Confirm that it's fully open, and press "Widen the job". That cuts off a hydrant, so invite someone from the fire service to sign.
+
+People can also join by themselves, and see no jobs until an admin gives them a role. Any admin can demote or disable another.
 
 ## Known limits
 **A phone with no signal can't be called off,** and doesn't hear of a handover. Unless she leaves the screen, it goes on saying "Close V9" until the approved time ends, and it can only warn her once its signal is back. So when the control room records a valve open, that rests on its word that everyone who was sent to the valve has been told to stop, and that the person it names saw it open.
@@ -95,7 +112,10 @@ Keeping a phone's screen awake isn't tested, and nothing has been tried on a rea
 ## Finding your way
 - share/ has the town, the flow of water, the clash check and what counts as a widening, which the page and the server both use. Anyone who loads the page can read it, so a real network would have to be served only to staff.
 - src/ is the server. Start at job.stet, then access.stet, safety_rules.stet and fault_rules.stet. invariants.stet says what's true of the saved jobs as a whole, and the files that end in _proof.stet say why.
+- For the work in the street, valves.stet has the steps, fieldwork.stet has what the screen is sent, and turners.stet finds who may be turning a valve. For mail, notices.stet picks who hears, and notice_mail.stet sends it.
 - site/src/ is the page, with a file for each screen.
+
+While you work, add `--watch` to `stet run` and open http://127.0.0.1:8081, which follows your edits. Before you commit, run `stet test` and `stet prove`.
 
 The page uses Stet's look, icons, avatar, dialog, extra/zoomable and extra/data_table. It leaves out toasts, since a message mustn't fade while she's turning a key, and tooltips, menus, the combobox and MultiSelect, since their targets are too small for gloves. It leaves out tabs, since a reviewer needs the footprint and the other crews in view together.
 
