@@ -50,7 +50,7 @@ These two are meant to be so:
 - A job that has ended doesn't remember whom it cut off only together with another. The log may then say "V7 and V9, nobody cut off".
 
 ## What's proved
-`stet prove` shows that the server keeps these promises, whatever it's sent. The numbers are those of the rules in NOTES.md. A job's *footprint* is the streets that its own valves cut off, and its *permit* is the valves and the time that were approved. A *desk* is the supervisor, customer liaison, the fire service or the control room. A job's technician is whoever has it now.
+`stet prove` shows that the server's record and replies keep these promises, each as far as the lines under it say. The numbers point to the rules in NOTES.md. A job's *footprint* is the streets that its own valves cut off, and its *permit* is the valves and the time that were approved. A *desk* is the supervisor, customer liaison, the fire service or the control room. A job's technician is whoever has it now.
 
 **Nobody loses water unless it was signed for (rule 4).**
 - A street counts as dry exactly when no run of open valves joins it to a source. Every street that's dry on the record is in the footprint of a fully signed job that has valves shut, though that job's time may have run out.
@@ -67,9 +67,9 @@ These two are meant to be so:
 - Only a job's technician records a valve shut or is told by the server to close it, and only a valve on the permit, in the approved time. Neither happens while one of the permit's valves is faulty, or while a widening waits. Once its reopening has begun, a job closes no more valves.
 - A widening keeps the start and the whole footprint, and doesn't end earlier. Until it's dropped, it includes every valve that the job has shut.
 
-**No shut valve is forgotten, and its reopening can always be recorded (rules 6, 7 and 9).**
+**A shut valve stays on the record until it's confirmed open, and nothing stops that (rules 6, 7 and 9).**
 - No valve is recorded shut for two jobs, and no job ends with one recorded shut. A valve is recorded open only by its job's technician, or with a witness's name in the history. That it's the name that was typed is only tested.
-- The control room always gets the street screen, and so does the technician while she has any role. If a valve is shut, either can begin reopening, record each shut valve open, and then finish. The control room has only to name a witness, and confirm that she has been told to stop.
+- The control room always gets the street screen, and so does the technician while she has any role. If a valve is shut, either can begin reopening, record each shut valve open, and then finish. The control room has only to name a witness, and confirm that she has been told to stop. Neither the time, an approval, a fault nor a widening can get in the way.
 - The server only gives a job the status "Water back on" if all of its footprint has water on the record. At her last step, it sends her street screen something that's still dry just when that isn't so. Which streets and jobs it names is only tested.
 
 **A valve that won't shut is kept out of use (rule 10).**
